@@ -1,0 +1,61 @@
+// Chooses which materials a tile can afford.
+
+// How much of one material a tile would have if there were no limit. Each number is a sum of
+// weights over the tile's cells.
+pub data Usage { by_hand: Size = 0, by_rules: Size = 0 }
+
+pub fn Usage.is_wanted(self) -> Bool { @by_hand > 0 or @by_rules > 0 }
+
+// Hand paint outranks any amount of automatic paint.
+fn Usage.is_at_most(self, other: Usage) -> Bool {
+  if @by_hand != other.by_hand { @by_hand < other.by_hand } else { @by_rules <= other.by_rules }
+}
+
+// Returns whether each material is kept. Of two that are used equally, the later is dropped first.
+pub fn choose(usages: [Usage], limit: Size) -> List<Bool> {
+  claim result.size == usages.size
+
+  // The tile is within its limit, and loses no more than it has to.
+  claim result.count(is_kept => is_kept)
+    == min(limit, usages.count(u => u.by_hand + u.by_rules > 0))
+
+  // No slot is spent on a material that the tile doesn't use.
+  claim every m in 0..usages.size {
+    if result[m] { usages[m].by_hand + usages[m].by_rules > 0 }
+  }
+
+  // A hand-painted material only gives way to one with as much hand paint, and an automatic one
+  // only to a hand-painted one or to one that's used as much.
+  claim every kept in 0..usages.size {
+    every lost in 0..usages.size {
+      if result[kept] and not result[lost] {
+        usages[kept].by_hand >= usages[lost].by_hand
+          and (usages[kept].by_hand > 0 or usages[kept].by_rules >= usages[lost].by_rules)
+      }
+    }
+  }
+
+  var is_kept = usages.map(usage => usage.is_wanted())
+  var count = is_kept.count(each => each)
+  while count > limit {
+    is_kept[least_used(usages, is_kept)] = false
+    count -= 1
+  }
+
+  is_kept
+}
+
+fn least_used(usages: [Usage], is_kept: [Bool]) -> Size {
+  require is_kept.size == usages.size, is_kept.has(true)
+  claim result < usages.size and is_kept[result]
+  claim every m in 0..usages.size {
+    if is_kept[m] { usages[result].is_at_most(usages[m]) }
+  }
+
+  var least: Size = is_kept.find(true) else panic("a material is kept")
+  for m, usage in usages {
+    if is_kept[m] and usage.is_at_most(usages[least]) { least = m }
+  }
+
+  least
+}
