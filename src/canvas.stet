@@ -1,0 +1,132 @@
+// The weights of one tile, as they're built up.
+//
+// Paint goes on from the top down. Each cell starts with 255 that's open, a coat moves some of what
+// is still open to its material, and the ground takes the rest. So rounding can't add or lose
+// weight.
+
+// One material's weight in each cell of a tile, row by row.
+pub data Layer { material: Size, weights: List<u8> }
+
+pub type Canvas { layers: List<Layer>, open: List<u8> }
+
+pub fn Canvas.new(cells: Size) -> Canvas {
+  Canvas { layers: [], open: List.filled(cells, u8(255)) }
+}
+
+// Lays the artists' strokes, which have to come before any other paint. They keep their exact
+// weights, except in a cell where they add up to more than 255 and are scaled down in proportion.
+pub fn Canvas.lay_strokes(edit self, strokes: [Layer]) {
+  if strokes.is_empty() { return }
+  var unlaid = totals(strokes, @open.size)
+  is_crowded = count_over_full(unlaid) > 0
+  for stroke in strokes {
+    shares = if is_crowded {
+      fair_shares(stroke.weights, edit unlaid, @open)
+    } else {
+      stroke.weights
+    }
+
+    _ = @add(stroke.material, shares)
+  }
+}
+
+// Gives a material the part of each cell's open weight that `cover` says, out of 255. Returns
+// whether it got any.
+pub fn Canvas.lay_rule(edit self, material: Size, cover: [u8]) -> Bool {
+  @add(material, covered_shares(cover, @open))
+}
+
+// Gives all that's still open to `ground`. Returns the materials that have weight, in order.
+pub fn Canvas.finish(take self, ground: Size) -> List<Layer> {
+  _ = @add(ground, copy @open)
+  var layers = take @layers
+  layers.sort_by(layer => layer.material)
+  layers
+}
+
+fn Canvas.add(edit self, material: Size, shares: [u8]) -> Bool {
+  if is_blank(shares) { return false }
+  subtract(edit @open, shares)
+  if @layers.find_where(layer => layer.material == material) is some(at) {
+    increase(edit @layers[at].weights, shares)
+  } else {
+    @layers.push(Layer { material, weights: copy shares })
+  }
+
+  true
+}
+
+// Returns the sum of the layers' weights in each cell.
+pub simd fn totals(layers: [Layer], cells: Size) -> List<u32> {
+  var sums = List.filled(cells, u32(0))
+  for layer in layers {
+    weights = layer.weights[..cells]
+    for cell in 0..cells { sums[cell] += weights[cell] }
+  }
+
+  sums
+}
+
+pub simd fn count_over_full(totals: [u32]) -> Size {
+  var count: Size = 0
+  for total in totals { count += Int(total > 255) }
+  count
+}
+
+// Returns one stroke's share of each cell, and takes its weights out of `unlaid`, which is the sum
+// of the strokes that are still to be laid.
+fn fair_shares(weights: [u8], edit unlaid: [u32], open: [u8]) -> List<u8> {
+  require unlaid.size == weights.size, open.size == weights.size
+
+  var shares = copy weights
+  for cell, weight in weights {
+    wanted = Int(unlaid[cell])
+    if wanted > open[cell] {
+      shares[cell] = u8((Int(open[cell]) * weight + wanted / 2) / wanted)
+    }
+
+    unlaid[cell] -= weight
+  }
+
+  shares
+}
+
+simd fn covered_shares(cover: [u8], open: [u8]) -> List<u8> {
+  require open.size == cover.size
+
+  var shares = List.filled(cover.size, u8(0))
+  for cell in 0..cover.size { shares[cell] = scaled(open[cell], cover[cell]) }
+  shares
+}
+
+// Returns amount * fraction / 255, to the nearest whole number.
+pub inline fn scaled(amount: u8, fraction: u8) -> u8 {
+  claim result == (Int(amount) * fraction + 127) / 255
+
+  product = u16(amount) * u16(fraction) + 128
+  u8((product + (product >> 8)) >> 8)
+}
+
+simd fn subtract(edit weights: [u8], shares: [u8]) {
+  require shares.size == weights.size
+
+  for cell in 0..weights.size { weights[cell] -= shares[cell] }
+}
+
+simd fn increase(edit weights: [u8], shares: [u8]) {
+  require shares.size == weights.size
+
+  for cell in 0..weights.size { weights[cell] += shares[cell] }
+}
+
+pub simd fn is_blank(weights: [u8]) -> Bool {
+  var bits: u8 = 0
+  for weight in weights { bits |= weight }
+  bits == 0
+}
+
+pub simd fn Layer.total(self) -> Size {
+  var sum: Size = 0
+  for weight in @weights { sum += weight }
+  sum
+}
