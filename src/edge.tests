@@ -1,0 +1,50 @@
+const no_shift: u16 = 32768
+
+fn covers(edge: Edge, samples: [u16]) -> List<u8> {
+  var cover = List.filled(samples.size, u8(255))
+  edge.restrict(samples, List.filled(samples.size, no_shift), edit cover)
+  cover
+}
+
+test "a hard edge counts its threshold as above" {
+  expect covers(Edge(:above, 100), [0, 99, 100, 65535]) == [0, 0, 255, 255]
+  expect covers(Edge(:below, 100), [0, 99, 100, 65535]) == [255, 255, 0, 0]
+}
+
+test "a fade is centered on its threshold" {
+  expect covers(Edge(:above, 1000, 200), [900, 950, 1000, 1050, 1100]) == [0, 40, 128, 215, 255]
+  expect covers(Edge(:below, 1000, 200), [900, 950, 1000, 1050, 1100]) == [255, 215, 127, 40, 0]
+}
+
+test "an edge multiplies the cover that's there" {
+  var cover: List<u8> = [100, 100, 100]
+  Edge(:above, 1000, 200).restrict([0, 1000, 2000], [0, 0, 0], edit cover)
+  expect cover == [0, 50, 100]
+}
+
+test "noise moves a sample by as much as the wobble" {
+  edge = Edge(:above, 1000, wobble: 300)
+  expect edge.cover_at(1299, 0) == 0 and edge.cover_at(1300, 0) == 255
+  expect edge.cover_at(700, 65535) == 0 and edge.cover_at(701, 65535) == 255
+}
+
+test "a threshold far outside the samples' range covers all or nothing" {
+  expect Edge(:above, Int.max_value(), 65535, 65535).cover_at(65535, 65535) == 0
+  expect Edge(:above, Int.min_value(), 65535, 65535).cover_at(0, 0) == 255
+}
+
+test "the cover is within 2 of the real curve" (threshold: u16, fade: Width, step: u8) {
+  edge = Edge(:above, threshold, fade)
+  sample = u16.of(Int(edge.start) + Int(fade) * step / 255) else return
+  t = F64(Int(sample) - edge.start) / F64(fade)
+  expect (F64(edge.cover_at(sample, no_shift)) - 255.0 * t * t * (3.0 - 2.0 * t)).abs() <= 2.0
+}
+
+test "an extent holds for every sample in its range" (edge: Edge, a: u16, b: u16, noise: u16) {
+  cover = edge.cover_at(each(a, b), noise)
+  match edge.extent(min(a, b), max(a, b)) {
+    :nowhere => expect cover == 0
+    :everywhere => expect cover == 255
+    :somewhere => {}
+  }
+}
