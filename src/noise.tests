@@ -1,0 +1,47 @@
+import ./plain_noise { noise_at }
+
+type Extent = Int where 1 <= it <= 20
+
+test "the SIMD noise matches the plain version anywhere in the world" (
+  seed: u32,
+  size: Spacing,
+  octaves: u8,
+  x: u32,
+  y: u32,
+  width: Extent,
+  height: Extent,
+) {
+  // Large spacings are slow to set up, and have a test of their own.
+  spacing = (size - 1) % 100 + 1
+  pattern = Pattern { seed, spacing, octaves: Int(octaves) % spacing.bit_width() + 1 }
+  expect Noise(pattern).render(Region { x, y, width, height }).map(value => Int(value))
+    == List.filled_by(width * height, cell => noise_at(pattern, x + cell % width, y + cell / width))
+}
+
+test "the widest noise, with every octave, matches the plain version" {
+  pattern = Pattern { seed: 5, spacing: 65536, octaves: 17 }
+  values = Noise(pattern).render(Region { x: 65500, y: 9, width: 70, height: 1 })
+  for x, value in values { expect value == noise_at(pattern, 65500 + x, 9) }
+}
+
+fn sample(seed: u32, spacing: Spacing) -> List<u16> {
+  Noise(Pattern { seed, spacing, octaves: 1 }).render(Region { x: 0, y: 0, width: 64, height: 64 })
+}
+
+test "the values are spread evenly, and differ with the seed" {
+  for eighth in 0..8 {
+    expect 430 < sample(1, 1).count(value => value / 8192 == eighth) < 600
+  }
+
+  expect sample(1, 8) != sample(2, 8)
+}
+
+test "neighboring cells have nearby values" {
+  values = sample(3, 32)
+  for cell in 0..63 * 64 {
+    expect (Int(values[cell]) - values[cell + 64]).abs() <= 65536 * 3 / 2 / 32
+    if cell % 64 < 63 {
+      expect (Int(values[cell]) - values[cell + 1]).abs() <= 65536 * 3 / 2 / 32
+    }
+  }
+}

@@ -1,0 +1,4 @@
+// A rectangle of cells. The world's top left cell is at 0, 0.
+pub data Region { x: Size, y: Size, width: Size, height: Size }
+
+pub fn Region.cells(self) -> Size { @width * @height }
