@@ -1,0 +1,43 @@
+// What a rule file says, with its names resolved to positions and its numbers in samples.
+import ./edge { Edge }
+import ./noise { Pattern }
+
+pub type TileSize = Int where 1 <= it <= u32.max_value()
+pub type Limit = Int where it >= 1
+
+// `rules` go from the bottom layer to the top, and `base` is the material beneath them all.
+pub data Recipe {
+  tile_size: TileSize,
+  limit: Limit,
+  area_limits: List<AreaLimit>,
+  grids: List<Text>,
+  noises: List<Pattern>,
+  materials: List<Material>,
+  base: Size,
+  rules: List<Rule>,
+}
+
+// A tile's place among the tiles. The top left one is at 0, 0.
+pub data Place { column: Size, row: Size }
+
+// A limit for the tiles from `first` to `last`, with both included.
+pub data AreaLimit { limit: Limit, first: Place, last: Place }
+
+pub data Material { name: Text, color: [u8; 3] }
+
+// A rule's cover is its strength, out of 255, times that of each of its conditions.
+pub data Rule { name: Text, line: Size, material: Size, strength: u8, conditions: List<Condition> }
+
+// `wobble_by` is the noise that the edge's wobble follows.
+pub data Condition { field: Field, edge: Edge, wobble_by: Size? = none }
+
+pub type Field = grid(Size) | noise(Size)
+
+// Where areas overlap, the last one counts.
+pub fn Recipe.limit_at(self, place: Place) -> Limit {
+  @area_limits.last_where(area => area.has(place))?.limit else @limit
+}
+
+fn AreaLimit.has(self, place: Place) -> Bool {
+  @first.column <= place.column <= @last.column and @first.row <= place.row <= @last.row
+}

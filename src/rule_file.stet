@@ -1,0 +1,203 @@
+// Reads the artists' rule file, which README.md describes.
+import fnv
+import ./edge { Edge, Side }
+import ./noise { Pattern, Spacing }
+import ./recipe { AreaLimit, Condition, Field, Limit, Material, Place, Recipe, Rule, TileSize }
+import ./words { Number, Problem, Words, refuse }
+
+// `line` is none if the mistake is something that the file lacks.
+pub data Mistake { line: Size?, message: Text }
+
+// A field, and what its darkest and brightest samples stand for.
+data Scale { field: Field, low: Number, high: Number }
+
+type Parser {
+  tile_size: TileSize? = none,
+  limit: Limit? = none,
+  seed: u32? = none,
+  base: Size? = none,
+  area_limits: List<AreaLimit> = [],
+  grids: List<Text> = [],
+  noises: List<Pattern> = [],
+  scales: Map<Text, Scale> = Map(),
+  materials: List<Material> = [],
+  rules: List<Rule> = [],
+}
+
+pub fn parse(text: Str) -> Recipe {
+  var parser = Parser {}
+  for index, line in text.trim_prefix("\u{feff}").lines() {
+    var words = Words(line)
+    if words.is_empty() { continue }
+    parser.read_line(edit words, index + 1) catch Problem(problem) {
+      fail Mistake { line: index + 1, message: problem.message }
+    }
+  }
+
+  parser.finish()
+}
+
+fn Parser.finish(take self) -> Recipe {
+  if @grids.is_empty() {
+    fail Mistake { line: none, message: "there's no `grid` line" }
+  }
+
+  base = @base else fail Mistake { line: none, message: "there's no `base` line" }
+  seed = @seed else 0
+  Recipe {
+    tile_size: @tile_size else 64,
+    limit: @limit else 4,
+    area_limits: @area_limits,
+    grids: @grids,
+    noises: @noises.map(pattern => Pattern {
+      ..pattern,
+      seed: fnv.hash_32(seed.le_bytes(), pattern.seed),
+    }),
+    materials: @materials,
+    base,
+    rules: @rules,
+  }
+}
+
+fn Parser.read_line(edit self, edit words: Words, line: Size) {
+  keyword = words.next("a keyword")
+  match keyword {
+    "tile" => set_once(edit @tile_size, words.whole("a tile size", 1, u32.max_value()), keyword)
+    "seed" => set_once(edit @seed, u32(words.whole("a seed", 0, u32.max_value())), keyword)
+    "base" => set_once(edit @base, @read_material_name(edit words), keyword)
+    "limit" => @read_limit(edit words)
+    "grid" => @read_grid(edit words)
+    "noise" => @read_noise(edit words)
+    "material" => @read_material(edit words)
+    "rule" => @read_rule(edit words, line)
+    "where" => @read_condition(edit words)
+    else => refuse("a line can't start with `{keyword}`")
+  }
+
+  words.finish()
+}
+
+fn set_once<T>(edit setting: T?, take value: T, keyword: Str) {
+  if setting is not none { refuse("`{keyword}` is already set") }
+  setting = value
+}
+
+fn Parser.read_limit(edit self, edit words: Words) {
+  limit = words.whole("a limit", 1, u32.max_value())
+  if not words.accept("from") { return set_once(edit @limit, limit, "limit") }
+  first = read_place(edit words)
+  words.demand("to")
+  last = read_place(edit words)
+  if last.column < first.column or last.row < first.row {
+    refuse("an area goes from its top left tile to its bottom right one")
+  }
+
+  @area_limits.push(AreaLimit { limit, first, last })
+}
+
+fn read_place(edit words: Words) -> Place {
+  column = words.whole("a tile's column", 0, u32.max_value())
+  Place { column, row: words.whole("a tile's row", 0, u32.max_value()) }
+}
+
+fn Parser.read_grid(edit self, edit words: Words) {
+  name = words.name("a name for the grid")
+  low = words.number("the value of black")
+  high = words.number("the value of white")
+  if high <= low { refuse("the value of white has to be above that of black") }
+  @add_field(name, Scale { field: :grid(@grids.size), low, high })
+  @grids.push(name)
+}
+
+fn Parser.read_noise(edit self, edit words: Words) {
+  name = words.name("a name for the noise")
+  words.demand("size")
+  spacing: Spacing = words.whole("a size", 1, 65536)
+  octaves = if words.accept("octaves") {
+    words.whole("a number of octaves", 1, spacing.bit_width())
+  } else {
+    1
+  }
+
+  @add_field(name, Scale { field: :noise(@noises.size), low: 0, high: 100 })
+
+  // The name is the seed, so that adding or moving another noise doesn't change this one.
+  @noises.push(Pattern { seed: fnv.hash_32(name), spacing, octaves })
+}
+
+fn Parser.add_field(edit self, name: Str, scale: Scale) {
+  if @scales.has(name) { refuse("there's already a grid or a noise named `{name}`") }
+  @scales[name] = scale
+}
+
+fn Parser.read_material(edit self, edit words: Words) {
+  name = words.name("a name for the material")
+  if @materials.any(material => material.name == name) {
+    refuse("there's already a material named `{name}`")
+  }
+
+  @materials.push(Material { name, color: words.color() })
+}
+
+fn Parser.read_rule(edit self, edit words: Words, line: Size) {
+  name = words.name("a name for the rule")
+  if @rules.any(rule => rule.name == name) { refuse("there's already a rule named `{name}`") }
+  words.demand("paints")
+  material = @read_material_name(edit words)
+  percent = if words.accept("strength") { words.whole("a strength", 0, 100) } else { 100 }
+  @rules.push(Rule {
+    name,
+    line,
+    material,
+    strength: u8((percent * 255 + 50) / 100),
+    conditions: [],
+  })
+}
+
+fn Parser.read_condition(edit self, edit words: Words) {
+  scale = @read_field_name(edit words)
+  side = words.read("`above` or `below`", word => Side.from_name(word))
+  threshold = scale.first_sample_from(words.number("a threshold"))
+  fade = if words.accept("fade") { scale.samples_in(words.number("a fade")) } else { 0 }
+  var wobble: u16 = 0, wobble_by: Size? = none
+  if words.accept("wobble") {
+    wobble = scale.samples_in(words.number("a wobble"))
+    words.demand("by")
+    :noise(number) = @read_field_name(edit words).field else refuse("a wobble has to be by a noise")
+    wobble_by = number
+  }
+
+  edit rule = @rules.last() else refuse("`where` has to follow a rule")
+  rule.conditions.push(Condition {
+    field: scale.field,
+    edge: Edge(side, threshold, fade, wobble),
+    wobble_by,
+  })
+}
+
+fn Parser.read_material_name(self, edit words: Words) -> Size {
+  name = words.name("a material")
+  @materials.find_where(material => material.name == name)
+    else refuse("no material named `{name}` comes before this line")
+}
+
+fn Parser.read_field_name(self, edit words: Words) -> Scale {
+  name = words.name("a grid or a noise")
+  @scales.get(name) else refuse("no grid or noise named `{name}` comes before this line")
+}
+
+fn Scale.span(self) -> i128 { i128(@high.units) - @low.units }
+
+// Returns the lowest sample that stands for `value` or more. It may be outside 0..=65535.
+fn Scale.first_sample_from(self, value: Number) -> i128 {
+  scaled = (i128(value.units) - @low.units) * 65535
+  scaled / @span() + Int(scaled % @span() > 0)
+}
+
+fn Scale.samples_in(self, distance: Number) -> u16 {
+  if not 0 <= distance.units <= @span() {
+    refuse("a fade or a wobble has to be from 0 to the whole range of its grid or noise")
+  }
+
+  u16((i128(distance.units) * 65535 + @span() / 2) / @span())
+}

@@ -1,0 +1,103 @@
+const opening = """
+  grid height -100 2400
+  noise drifts size 48 octaves 3
+  material grass #5a8c3a
+  material snow #F0F4ff
+  base grass
+
+  """
+
+const whole_file = opening + """
+  tile 32  // cells on a side
+  limit 3
+  limit 2 from 1 0 to 4 2
+  limit 1 from 4 2 to 5 5
+  seed 9
+  rule caps paints snow strength 80
+    where height above 1150 fade 250 wobble 25.5 by drifts
+    where drifts below 25
+  """
+
+test "a file with every kind of line" {
+  recipe = parse(whole_file)
+  expect recipe.tile_size == 32 and recipe.grids == ["height"] and recipe.base == 0
+  expect recipe.materials[1] == Material { name: "snow", color: [0xf0, 0xf4, 0xff] }
+  expect recipe.noises.map(pattern => (pattern.spacing, pattern.octaves)) == [(48, 3)]
+  conditions = [
+    Condition { field: :grid(0), edge: Edge(:above, 32768, 6554, 668), wobble_by: 0 },
+    Condition { field: :noise(0), edge: Edge(:below, 16384) },
+  ]
+
+  expect recipe.rules == [Rule { name: "caps", line: 11, material: 1, strength: 204, conditions }]
+}
+
+test "a tile has the limit of the last area that it's in" {
+  recipe = parse(whole_file)
+  limits = [(0, 0), (1, 0), (4, 1), (4, 2), (5, 5), (3, 3), (5, 6)].map(
+    ((column, row)) => recipe.limit_at(Place { column, row })
+  )
+  expect limits == [3, 2, 2, 1, 1, 3, 3]
+}
+
+test "the defaults, in a file saved on Windows" {
+  recipe = parse("\u{feff}" + opening.replace("\n", "\r\n"))
+  expect recipe.tile_size == 64 and recipe.limit == 4
+  expect recipe == parse(opening + "seed 0")
+}
+
+test "a noise changes with the seed and with its name, but not with its position" {
+  seed = parse(opening).noises[0].seed
+  expect parse(opening + "seed 1").noises[0].seed != seed
+  noises = parse("noise other size 48 octaves 3\n" + opening).noises
+  expect noises[0].seed != seed and noises[1].seed == seed
+}
+
+test "a threshold is exact, even far outside the range" {
+  scale = Scale { field: :grid(0), low: 0, high: 255 }
+  expect scale.first_sample_from(10) == 2570 and scale.first_sample_from(10.000001) == 2571
+  expect scale.first_sample_from(-0.000001) == 0 and scale.first_sample_from(-1) == -257
+  narrow = "grid g 0 0.000001\nrule r paints snow\nwhere g above 9000000000000"
+  expect parse(opening + narrow).rules[0].conditions[0].edge.extent(0, 65535) == :nowhere
+}
+
+table Bad       | line: Str                                 | message: Str {
+  keyword       | "paint snow"                              | "a line can't start with `paint`"
+  twice         | "base snow"                               | "`base` is already set"
+  zero          | "limit 0"                                 | "expected a limit from 1 to 4294967295, but found `0`"
+  area          | "limit 1 from 2 2 to 1 2"                 | "an area goes from its top left tile to its bottom right one"
+  short         | "grid slope 0"                            | "expected a number for the value of white at the end of the line"
+  flat          | "grid slope 5 5"                          | "the value of white has to be above that of black"
+  path          | "grid ../x 0 1"                           | "a name can only have ASCII letters, digits, _ and -, unlike `../x`"
+  same_field    | "noise height size 4"                     | "there's already a grid or a noise named `height`"
+  octaves       | "noise n size 7 octaves 4"                | "expected a number of octaves from 1 to 3, but found `4`"
+  color         | "material mud #123"                       | "expected a color such as #5a8c3a, but found `#123`"
+  same_material | "material snow #ffffff"                   | "there's already a material named `snow`"
+  same_rule     | "rule caps paints grass"                  | "there's already a rule named `caps`"
+  material      | "rule r paints mud"                       | "no material named `mud` comes before this line"
+  field         | "where slope above 1"                     | "no grid or noise named `slope` comes before this line"
+  side          | "where height over 1"                     | "expected `above` or `below`, but found `over`"
+  fade          | "where height above 1 fade -1"            | "a fade or a wobble has to be from 0 to the whole range of its grid or noise"
+  wobble        | "where height above 1 wobble 2 by height" | "a wobble has to be by a noise"
+  extra         | "where height above 1 fdae 2"             | "didn't expect `fdae`"
+}
+
+test "a mistake is refused with its line" {
+  bad = each(Bad.all)
+  expect parse("{whole_file}\n{bad.line}") fails Mistake { line: 14, message }
+    and message == bad.message
+}
+
+test "a file needs a grid and a base, and a condition needs a rule" {
+  expect parse("") fails Mistake { line: none, message: "there's no `grid` line" }
+  expect parse("grid g 0 1") fails Mistake { line: none, message: "there's no `base` line" }
+  expect parse(opening + "where height above 1") fails Mistake {
+    line: 6,
+    message: "`where` has to follow a rule",
+  }
+}
+
+test "no word, wherever it's put, makes the parser panic" (at: u16, word: Text, number: Int) {
+  var words = whole_file.split(' ').map(each => Text(each))
+  words[Int(at) % words.size] = each(word, "{number}", "{Number.units(number)}")
+  _ = parse(words.join(" ")) catch Mistake(_) { return }
+}
