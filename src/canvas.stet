@@ -17,7 +17,7 @@ pub fn Canvas.new(cells: Size) -> Canvas {
 // weights, except in a cell where they add up to more than 255 and are scaled down in proportion.
 pub fn Canvas.lay_strokes(edit self, strokes: [Layer]) {
   if strokes.is_empty() { return }
-  var unlaid = totals(strokes, @open.size)
+  var unlaid = cell_sums(strokes, @open.size)
   is_crowded = count_over_full(unlaid) > 0
   for stroke in strokes {
     shares = if is_crowded {
@@ -31,10 +31,12 @@ pub fn Canvas.lay_strokes(edit self, strokes: [Layer]) {
 }
 
 // Gives a material the part of each cell's open weight that `cover` says, out of 255. Returns
-// whether it got any.
-pub fn Canvas.lay_rule(edit self, material: Size, cover: [u8]) -> Bool {
+// the weight that it got in all.
+pub fn Canvas.lay_rule(edit self, material: Size, cover: [u8]) -> Size {
   @add(material, covered_shares(cover, @open))
 }
+
+pub fn Canvas.open_weight(self) -> Size { total(@open) }
 
 // Gives all that's still open to `ground`. Returns the materials that have weight, in order.
 pub fn Canvas.finish(take self, ground: Size) -> List<Layer> {
@@ -44,8 +46,9 @@ pub fn Canvas.finish(take self, ground: Size) -> List<Layer> {
   layers
 }
 
-fn Canvas.add(edit self, material: Size, shares: [u8]) -> Bool {
-  if is_blank(shares) { return false }
+fn Canvas.add(edit self, material: Size, shares: [u8]) -> Size {
+  amount = total(shares)
+  if amount == 0 { return 0 }
   subtract(edit @open, shares)
   if @layers.find_where(layer => layer.material == material) is some(at) {
     increase(edit @layers[at].weights, shares)
@@ -53,11 +56,11 @@ fn Canvas.add(edit self, material: Size, shares: [u8]) -> Bool {
     @layers.push(Layer { material, weights: copy shares })
   }
 
-  true
+  amount
 }
 
 // Returns the sum of the layers' weights in each cell.
-pub simd fn totals(layers: [Layer], cells: Size) -> List<u32> {
+pub simd fn cell_sums(layers: [Layer], cells: Size) -> List<u32> {
   var sums = List.filled(cells, u32(0))
   for layer in layers {
     weights = layer.weights[..cells]
@@ -67,9 +70,9 @@ pub simd fn totals(layers: [Layer], cells: Size) -> List<u32> {
   sums
 }
 
-pub simd fn count_over_full(totals: [u32]) -> Size {
+pub simd fn count_over_full(sums: [u32]) -> Size {
   var count: Size = 0
-  for total in totals { count += Int(total > 255) }
+  for sum in sums { count += Int(sum > 255) }
   count
 }
 
@@ -119,14 +122,8 @@ simd fn increase(edit weights: [u8], shares: [u8]) {
   for cell in 0..weights.size { weights[cell] += shares[cell] }
 }
 
-pub simd fn is_blank(weights: [u8]) -> Bool {
-  var bits: u8 = 0
-  for weight in weights { bits |= weight }
-  bits == 0
-}
-
-pub simd fn Layer.total(self) -> Size {
+pub simd fn total(weights: [u8]) -> Size {
   var sum: Size = 0
-  for weight in @weights { sum += weight }
+  for weight in weights { sum += weight }
   sum
 }

@@ -18,14 +18,14 @@ test "the ground takes a cell that nothing paints" {
 
 test "a rule takes its part of what the paint above it left open" {
   var canvas = one_cell([55])
-  expect canvas.lay_rule(2, [128])
-  expect canvas.lay_rule(0, [51])
+  expect canvas.lay_rule(2, [128]) == 100
+  expect canvas.lay_rule(0, [51]) == 20
   expect weights_of(canvas.finish(1)) == [(0, 75), (1, 80), (2, 100)]
 }
 
 test "a rule under solid paint gets nothing" {
   var canvas = one_cell([255])
-  expect not canvas.lay_rule(1, [255])
+  expect canvas.lay_rule(1, [255]) == 0
   expect weights_of(canvas.finish(2)) == [(0, 255)]
 }
 

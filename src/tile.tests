@@ -1,0 +1,93 @@
+import ./rule_file
+
+const grass = 0
+const rock = 1
+const sand = 2
+const snow = 3
+
+const hills = """
+  grid height 0 65535
+  material grass #00ff00
+  material rock #808080
+  material sand #ffff00
+  material snow #ffffff
+  base grass
+  rule beach paints sand
+    where height below 10
+  rule crags paints rock
+    where height above 100
+  rule caps paints snow
+    where height above 200 fade 20
+
+  """
+
+// Paints one row of cells, which starts at 10, 20.
+fn paint_row(heights: [u16], limit: Limit, strokes: [Layer] = [], more_rules: Str = "") -> Tile {
+  region = Region { x: 10, y: 20, width: heights.size, height: 1 }
+  Painter(rule_file.parse(hills + more_rules))
+    .paint(Ground { region, limit, grids: [copy heights], strokes: copy strokes })
+}
+
+fn layer(material: Size, take weights: List<u8>) -> Layer { Layer { material, weights } }
+
+test "later rules go over earlier ones, and strokes over them all" {
+  expect paint_row([0, 50, 150, 200, 300], 4, [layer(sand, [0, 0, 0, 0, 55])]) == Tile {
+    layers: [
+      layer(grass, [0, 255, 0, 0, 0]),
+      layer(rock, [0, 0, 255, 127, 0]),
+      layer(sand, [255, 0, 0, 0, 55]),
+      layer(snow, [0, 0, 0, 128, 200]),
+    ],
+    fates: [:shown, :shown, :shown],
+    dropped: [],
+    conflicts: [],
+  }
+}
+
+test "what a dropped material covered shows through" {
+  tile = paint_row([50, 50, 150, 150, 300], 2)
+  expect tile.layers == [layer(grass, [255, 255, 0, 0, 0]), layer(rock, [0, 0, 255, 255, 255])]
+  expect tile.dropped == [snow] and tile.fates == [:unmatched, :shown, :dropped]
+  expect tile.conflicts == []
+}
+
+test "the most-used material stands in for a dropped base" {
+  tile = paint_row([50, 0, 0, 150, 150, 150], 2)
+  expect tile.layers
+    == [layer(rock, [255, 0, 0, 255, 255, 255]), layer(sand, [0, 255, 255, 0, 0, 0])]
+  expect tile.dropped == [grass]
+}
+
+test "a faint stroke survives at the cost of an automatic material" {
+  tile = paint_row([50, 50, 150], 2, [layer(snow, [0, 1, 0])])
+  expect tile.layers == [layer(grass, [255, 254, 255]), layer(snow, [0, 1, 0])]
+  expect tile.dropped == [rock] and tile.conflicts == []
+}
+
+test "too many hand-painted materials are a conflict" {
+  tile = paint_row([50, 50, 50], 2, [
+    layer(grass, [9, 0, 0]),
+    layer(rock, [0, 8, 0]),
+    layer(snow, [0, 0, 10]),
+  ])
+  expect tile.layers == [layer(grass, [255, 255, 245]), layer(snow, [0, 0, 10])]
+  expect tile.conflicts == [:stroke_dropped(rock)]
+}
+
+test "a stroke that has to fill the whole tile is a conflict" {
+  tile = paint_row([50, 50], 1, [layer(sand, [0, 200])])
+  expect tile.layers == [layer(sand, [255, 255])] and tile.conflicts == [:stroke_spread(sand)]
+  expect paint_row([50, 50], 1, [layer(sand, [255, 255])]).conflicts == []
+}
+
+test "strokes that add up to more than 255 are a conflict" {
+  strokes = [layer(rock, [155, 200, 156]), layer(sand, [100, 100, 100]), layer(snow, [0, 0, 0])]
+  expect paint_row([50, 50, 50], 4, strokes).conflicts
+    == [:overlap(Overlap { cells: 2, x: 11, y: 20, materials: [rock, sand] })]
+}
+
+test "a rule may never match, or be covered by a rule or a stroke" {
+  expect paint_row([0, 300], 4, [layer(grass, [255, 0])]).fates == [:covered, :covered, :shown]
+  expect paint_row([50], 4, more_rules: "rule off paints rock strength 0").fates
+    .all(fate => fate is :unmatched)
+}
