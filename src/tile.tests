@@ -1,3 +1,6 @@
+import random
+import ./generated { any_ground, any_rule_file, material_count }
+import ./plain
 import ./rule_file
 
 const grass = 0
@@ -90,4 +93,55 @@ test "a rule may never match, or be covered by a rule or a stroke" {
   expect paint_row([0, 300], 4, [layer(grass, [255, 0])]).fates == [:covered, :covered, :shown]
   expect paint_row([50], 4, more_rules: "rule off paints rock strength 0").fates
     .all(fate => fate is :unmatched)
+}
+
+fn any_tile(seed: u32) -> (Recipe, Ground, Tile) {
+  var rng = random.new(seed)
+  recipe = rule_file.parse(any_rule_file(edit rng))
+  ground = any_ground(edit rng)
+  (recipe, ground, Painter(recipe).paint(ground))
+}
+
+fn Tile.weights_at(self, cell: Int) -> List<Int> {
+  var weights = List.filled(material_count, 0)
+  for each in @layers { weights[each.material] += each.weights[cell] }
+  weights
+}
+
+test "the SIMD painter matches the plain version" (seed: u32) {
+  (recipe, ground, tile) = any_tile(seed)
+  expected = plain.paint_tile(recipe, ground)
+  expect List.filled_by(ground.region.cells(), cell => tile.weights_at(cell)) == expected.weights
+  expect tile.fates.map(fate => fate is :shown) == expected.shown
+  expect tile.dropped.map(material => Int(material)) == expected.dropped
+}
+
+test "every cell adds up to 255, and the tile is within its limit" (seed: u32) {
+  (_, ground, tile) = any_tile(seed)
+  expect tile.layers.size <= ground.limit
+  for cell in 0..ground.region.cells() { expect tile.weights_at(cell).sum() == 255 }
+}
+
+test "no hand paint is lost without a conflict that names its material" (seed: u32) {
+  (_, ground, tile) = any_tile(seed)
+  named = tile.conflicts.flat_map(conflict => match conflict {
+    :overlap(overlap) => overlap.materials
+    :stroke_dropped(material) => [material]
+    :stroke_spread(_) => []
+  })
+
+  for stroke in ground.strokes {
+    for cell, weight in stroke.weights {
+      expect tile.weights_at(cell)[stroke.material] >= weight or named.has(stroke.material)
+    }
+  }
+}
+
+test "generated tiles reach every kind of conflict and fate" {
+  tiles = List.filled_by(150, seed => any_tile(u32(seed)).2)
+  for fate in Fate.all { expect tiles.any(tile => tile.fates.has(fate)) }
+  conflicts = tiles.flat_map(tile => tile.conflicts)
+  expect conflicts.any(conflict => conflict is :overlap(_))
+  expect conflicts.any(conflict => conflict is :stroke_dropped(_))
+  expect conflicts.any(conflict => conflict is :stroke_spread(_))
 }

@@ -1,0 +1,69 @@
+// Makes up rule files and ground. Few values are used, so that ties, solid cover and crowded tiles
+// come up often.
+import random { Rng }
+import ./canvas { Layer }
+import ./region { Region }
+import ./tile { Ground }
+
+pub const material_count = 5
+
+fn one_of(edit rng: Rng, choices: [Int]) -> Int { choices[rng.below(choices.size)] }
+
+// The file has two grids, a and b, and the materials m0 to m4.
+pub fn any_rule_file(edit rng: Rng) -> Text {
+  var text = "grid a 0 100\ngrid b -50 50\nseed {rng.below(9)}\n"
+  text += "noise n size {4 + rng.below(20)} octaves {1 + rng.below(3)}\nnoise o size 1\n"
+  for m in 0..material_count { text += "material m{m} #{rng.below(1 << 24).hex(6)}\n" }
+  text += "base m{rng.below(material_count)}\n"
+  for r in 0..rng.below(7) {
+    text += "rule r{r} paints m{rng.below(material_count)}"
+    text += " strength {one_of(edit rng, [100, 100, 100, 60, 30, 1, 0])}\n"
+    for _ in 0..rng.below(3) {
+      text += "where {["a", "a", "b", "n", "o"][rng.below(5)]} {["above", "below"][rng.below(2)]}"
+      text += " {rng.below(120) - 20} fade {one_of(edit rng, [0, 1, 20, 100])}"
+      if rng.below(2) == 0 {
+        text += " wobble {one_of(edit rng, [0, 3, 25, 100])} by {["n", "o"][rng.below(2)]}"
+      }
+
+      text += "\n"
+    }
+  }
+
+  text
+}
+
+// The samples may span a narrow range, so that a tile can lie on one side of an edge.
+pub fn any_samples(edit rng: Rng, cells: Size) -> List<u16> {
+  spread = one_of(edit rng, [1, 3000, 65536, 65536])
+  low = rng.below(65537 - spread)
+  List.filled_by(cells, _ => u16(low + rng.below(spread)))
+}
+
+pub fn any_strokes(edit rng: Rng, cells: Size) -> List<Layer> {
+  var strokes = List<Layer>()
+  chance = rng.below(4)
+  for material in 0..material_count {
+    if rng.below(5) >= chance { continue }
+    rarity = one_of(edit rng, [1, 4, 40])
+    strongest = one_of(edit rng, [1, 50, 255])
+    weights = List.filled_by(cells, _ => {
+      if rng.below(rarity) > 0 { u8(0) } else { u8(one_of(edit rng, [strongest, rng.below(strongest)])) }
+    })
+
+    strokes.push(Layer { material, weights })
+  }
+
+  strokes
+}
+
+pub fn any_ground(edit rng: Rng) -> Ground {
+  region = Region {
+    x: rng.below(20_000),
+    y: rng.below(20_000),
+    width: 1 + rng.below(40),
+    height: 1 + rng.below(4),
+  }
+
+  grids: List<List<u16>> = [any_samples(edit rng, region.cells()), any_samples(edit rng, region.cells())]
+  Ground { region, limit: 1 + rng.below(4), grids, strokes: any_strokes(edit rng, region.cells()) }
+}

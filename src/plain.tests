@@ -1,0 +1,96 @@
+// The plain version of the painter. It works out one cell at a time in whole numbers, takes no
+// shortcuts, and calls none of the real painter's code.
+import ./plain_noise { noise_at }
+import ./recipe { Condition, Recipe }
+import ./tile { Ground }
+
+// `weights` has a list for each cell, with an entry for each material.
+pub data PlainTile { weights: List<List<Int>>, shown: List<Bool>, dropped: List<Int> }
+
+pub fn paint_tile(recipe: Recipe, ground: Ground) -> PlainTile {
+  materials = List.filled_by(recipe.materials.size, m => Int(m))
+  cells = List.filled_by(ground.region.width * ground.region.height, cell => Int(cell))
+  covers = cells.map(cell => covers_at(recipe, ground, cell))
+  draft = cells.map(cell => paint_cell(recipe, strokes_at(recipe, ground, cell), covers[cell], []))
+  by_hand = materials.map(m => cells.sum(cell => strokes_at(recipe, ground, cell)[m]))
+  by_rules = materials.map(m => {
+    draft.sum(cell => cell.automatic[m] + if m == recipe.base { cell.rest } else { 0 })
+  })
+
+  ranked = materials.filter(m => by_hand[m] + by_rules[m] > 0)
+    .sorted_by(m => (-by_hand[m], -by_rules[m], m))
+  kept = ranked.first_items(ground.limit).list()
+  banned = materials.filter(m => not kept.has(m))
+  filler = if kept.has(recipe.base) { recipe.base } else { kept.sorted_by(m => (-by_rules[m], m))[0] }
+  final = if kept == ranked {
+    draft
+  } else {
+    cells.map(cell => paint_cell(recipe, strokes_at(recipe, ground, cell), covers[cell], banned))
+  }
+
+  PlainTile {
+    weights: final.map(cell => {
+      materials.map(m => cell.by_hand[m] + cell.automatic[m] + if m == filler { cell.rest } else { 0 })
+    }),
+    shown: List.filled_by(recipe.rules.size, r => final.any(cell => cell.by_rule[r] > 0)),
+    dropped: ranked.filter(m => not kept.has(m)).sorted(),
+  }
+}
+
+pub fn strokes_at(recipe: Recipe, ground: Ground, cell: Int) -> List<Int> {
+  var strokes = recipe.materials.map(_ => 0)
+  for stroke in ground.strokes { strokes[stroke.material] = stroke.weights[cell] }
+  strokes
+}
+
+data Cell { by_hand: List<Int>, automatic: List<Int>, by_rule: List<Int>, rest: Int }
+
+fn paint_cell(recipe: Recipe, strokes: [Int], covers: [Int], banned: [Int]) -> Cell {
+  var by_hand = List.filled_by(strokes.size, m => if banned.has(m) { 0 } else { strokes[m] })
+  var rest = 255
+  for m in 0..by_hand.size {
+    wanted = by_hand[m..].sum()
+    if wanted > rest { by_hand[m] = rounded(rest * by_hand[m], wanted) }
+    rest -= by_hand[m]
+  }
+
+  var automatic = strokes.map(_ => 0), by_rule = covers.map(_ => 0)
+  for r, rule in reverse recipe.rules {
+    if not banned.has(rule.material) { by_rule[r] = rounded(rest * covers[r], 255) }
+    automatic[rule.material] += by_rule[r]
+    rest -= by_rule[r]
+  }
+
+  Cell { by_hand, automatic, by_rule, rest }
+}
+
+fn covers_at(recipe: Recipe, ground: Ground, cell: Int) -> List<Int> {
+  x = ground.region.x + cell % ground.region.width
+  y = ground.region.y + cell / ground.region.width
+  noises = recipe.noises.map(pattern => noise_at(pattern, x, y))
+  grids = ground.grids.map(samples => Int(samples[cell]))
+  recipe.rules.map(rule => {
+    var cover = Int(rule.strength)
+    for condition in rule.conditions { cover = rounded(cover * edge_at(condition, grids, noises), 255) }
+    cover
+  })
+}
+
+fn edge_at(condition: Condition, grids: [Int], noises: [Int]) -> Int {
+  edge = condition.edge
+  var value = match condition.field {
+    :grid(number) => grids[number]
+    :noise(number) => noises[number]
+  }
+
+  if condition.wobble_by is some(number) {
+    value += ((noises[number] - 32768) * edge.wobble).floor_div(32768)
+  }
+
+  distance = min(max(value - edge.start, 0), Int(edge.width))
+  t = distance * (Int(2).pow(31) / edge.width + 1) / Int(2).pow(23)
+  rise = rounded(255 * (3 * 256 * t * t - 2 * t * t * t), 256 * 256 * 256)
+  if edge.side is :above { rise } else { 255 - rise }
+}
+
+fn rounded(numerator: Int, denominator: Int) -> Int { (2 * numerator + denominator) / (2 * denominator) }
