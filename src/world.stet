@@ -1,0 +1,125 @@
+// A world's folder: rules.txt, NAME.pgm for each grid, and strokes/NAME.pgm for each material
+// that's painted by hand. The pictures are read a band of rows at a time, so they needn't fit in
+// memory.
+import io
+import ./band { Band, Rows }
+import ./pgm { Header, Length }
+import ./recipe { Recipe }
+import ./rule_file
+
+// Says which input is at fault, and why.
+pub data BadInput { message: Text }
+
+pub type World {
+  pub readonly recipe: Recipe,
+  pub readonly width: Length,
+  pub readonly height: Length,
+  grids: List<Picture>,
+  strokes: List<(Size, Picture)>,
+}
+
+type Picture { file: io.File, header: Header, stat_at_open: io.Stat }
+
+// How much of a file is searched for the end of its header.
+const opening_size = 1 << 16
+
+pub fn World.open(folder: Path) -> World {
+  read_world(folder) catch io.Error(error) { fail unreadable(error) }
+}
+
+fn unreadable(error: io.Error) -> BadInput { BadInput { message: error.unquoted() } }
+
+fn read_world(folder: Path) -> World {
+  recipe = read_recipe(folder)
+  grids = recipe.grids.map(name => Picture.open("{folder}/{name}.pgm"))
+  Header { width, height, .. } = grids[0].header
+  strokes = open_strokes("{folder}/strokes", recipe)
+  for picture in grids { picture.check_size(width, height) }
+  for (_, picture) in strokes { picture.check_size(width, height) }
+  World { recipe, width, height, grids, strokes }
+}
+
+fn read_recipe(folder: Path) -> Recipe {
+  path: Path = "{folder}/rules.txt"
+  rule_file.parse(io.read_text(path)) catch rule_file.Mistake(mistake) {
+    place = if mistake.line is some(line) { "{path}:{line}" } else { "{path}" }
+    fail BadInput { message: "{place}: {mistake.message}" }
+  }
+}
+
+// A file that isn't understood is refused and not passed over, since it may be an artist's work.
+fn open_strokes(folder: Path, recipe: Recipe) -> List<(Size, Picture)> {
+  var strokes = List<(Size, Picture)>()
+  if io.stat_no_follow(folder) is none { return strokes }
+  for name in io.list_names(folder) {
+    if name.starts_with(".") { continue }
+    path: Path = "{folder}/{name}"
+    material = recipe.materials.find_where(material => "{material.name}.pgm" == name)
+      else fail BadInput { message: "{path}: expected a material's name and then .pgm" }
+    picture = Picture.open(path)
+    if picture.header.depth is not :eight_bit { picture.refuse("strokes have to be 8-bit") }
+    strokes.push((material, picture))
+  }
+
+  strokes.sort_by(stroke => stroke.0)
+  strokes
+}
+
+pub fn World.read_band(self, top: Size, height: Size) -> Band {
+  require top + height <= @height
+
+  Band {
+    top,
+    width: @width,
+    height,
+    grids: @grids.map(picture => picture.read_rows(top, height)),
+    strokes: @strokes.map(
+      ((material, picture)) => (material, picture.read_rows(top, height).bytes)
+    ),
+  } catch io.Error(error) {
+    fail unreadable(error)
+  }
+}
+
+// Fails if a picture has been written to since it was opened, as its bands may not belong together.
+pub fn World.check_unchanged(self) {
+  {
+    for picture in @grids { picture.check_unchanged() }
+    for (_, picture) in @strokes { picture.check_unchanged() }
+  } catch io.Error(error) {
+    fail unreadable(error)
+  }
+}
+
+fn Picture.open(path: Path) -> Picture {
+  file = io.open(path)
+  stat_at_open = file.stat()
+  size = file.size()
+  opening = file.read_exact(0, min(size, opening_size)) else fail file.error(:changed)
+  header = pgm.read_header(opening, size) catch problem {
+    fail BadInput { message: "{file.name}: {problem.message}" }
+  }
+
+  Picture { file, header, stat_at_open }
+}
+
+fn Picture.refuse(self, reason: Str) -> never {
+  fail BadInput { message: "{@file.name}: {reason}" }
+}
+
+fn Picture.check_size(self, width: Length, height: Length) {
+  if @header.width != width or @header.height != height {
+    @refuse("it's {@header.width} by {@header.height}, but the first grid is {width} by {height}")
+  }
+}
+
+fn Picture.check_unchanged(self) {
+  if @file.stat() != @stat_at_open { fail @file.error(:changed) }
+}
+
+fn Picture.read_rows(self, top: Size, height: Size) -> Rows {
+  row_size = @header.width * @header.depth.bytes
+  bytes = @file.read_exact(@header.start + top * row_size, height * row_size)
+    else fail @file.error(:changed)
+  Rows { depth: @header.depth, bytes }
+}

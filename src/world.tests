@@ -1,0 +1,70 @@
+import system { FakeDisk }
+import ./canvas { Layer }
+import ./region { Region }
+import ./tile { Ground }
+
+const rules = """
+  grid height 0 100
+  grid slope 0 90
+  material sand #ffff00
+  material rock #808080
+  base sand
+  """
+
+fn disk_with_world() -> FakeDisk {
+  var disk = FakeDisk.new()
+  disk.files["w/rules.txt"] = rules.bytes
+  disk.files["w/height.pgm"] = concat(["P5 3 2 65535\n", [0, 1, 0, 2, 0, 3, 0, 4, 0, 5, 1, 6]])
+  disk.files["w/slope.pgm"] = concat(["P5 3 2 255\n", [1, 2, 3, 4, 5, 6]])
+  disk.files["w/strokes/rock.pgm"] = concat(["P5 3 2 255\n", [0, 0, 0, 0, 0, 9]])
+  disk.files["w/strokes/sand.pgm"] = concat(["P5 3 2 255\n", [7, 0, 0, 0, 0, 0]])
+  disk.files["w/strokes/.DS_Store"] = []
+  disk
+}
+
+with Fs, Disk, FileInfo, FileControl = disk_with_world()
+
+test "a tile is cut out of a band, without its blank strokes" {
+  world = World.open("w")
+  expect world.read_band(1, 1).ground(1, 2, 4) == Ground {
+    region: Region { x: 1, y: 1, width: 2, height: 1 },
+    limit: 4,
+    grids: [[5, 262], [5 * 257, 6 * 257]],
+    strokes: [Layer { material: 1, weights: [0, 9] }],
+  }
+
+  expect world.read_band(0, 2).ground(0, 3, 4).strokes.map(stroke => stroke.material) == [0, 1]
+}
+
+fn refusal(path: Str, contents: [u8]) -> Text {
+  Fs.files["w/{path}"] = contents
+  _ = World.open("w") catch BadInput(bad) { return bad.message }
+  "accepted"
+}
+
+test "a bad input is refused by name" {
+  (path, contents, reason) = each(
+    ("rules.txt", "tile", ":1: expected a tile size from 1 to 4294967295 at the end of the line"),
+    ("rules.txt", "", ": there's no `grid` line"),
+    ("slope.pgm", "P5 2 3 255\nabcdef", ": it's 2 by 3, but the first grid is 3 by 2"),
+    ("slope.pgm", "P5 3 2 255\nabc", ": it doesn't have as many samples as its header says"),
+    ("strokes/rock.pgm", "P5 1 1 255\na", ": it's 1 by 1, but the first grid is 3 by 2"),
+    ("strokes/rock.pgm", "P5 3 2 65535\nabcdefghijkl", ": strokes have to be 8-bit"),
+    ("strokes/rokc.pgm", "P5 3 2 255\nabcdef", ": expected a material's name and then .pgm"),
+    ("strokes/rock.png", "", ": expected a material's name and then .pgm"),
+  )
+
+  expect refusal(path, contents) == "w/{path}{reason}"
+}
+
+test "a missing grid is refused" {
+  expect refusal("rules.txt", "grid road 0 9\n" + rules) == "w/road.pgm: no such file or folder"
+}
+
+test "a picture that's written to during a run is noticed" {
+  world = World.open("w")
+  world.check_unchanged()
+  io.open_to_write(each("w/slope.pgm", "w/strokes/rock.pgm")).resize(12)
+  expect world.check_unchanged() fails BadInput(_)
+  expect world.read_band(0, 2) fails BadInput(_)
+}
