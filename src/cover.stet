@@ -41,7 +41,12 @@ pub fn Fields.cover(edit self, rule: Rule) -> List<u8>? {
     if @extent(condition) is :everywhere { continue }
 
     // Without a wobble the noise has no effect, so the field itself can stand in for it.
-    wobble: Field = if condition.wobble_by is some(number) { :noise(number) } else { condition.field }
+    wobble: Field = if condition.wobble_by is some(number) {
+      :noise(number)
+    } else {
+      condition.field
+    }
+
     @prepare(condition.field)
     @prepare(wobble)
     condition.edge.restrict(@samples(condition.field), @samples(wobble), edit cover)

@@ -17,7 +17,12 @@ pub data Edge { side: Side, start: Start, width: Width, wobble: u16 }
 // The fade is centered on the threshold. With no fade, the threshold itself counts as above.
 pub fn Edge.new(side: Side, threshold: i128, fade: u16 = 0, wobble: u16 = 0) -> Edge {
   width = max(fade, 1)
-  Edge { side, start: i32(max(-reach, min(threshold, reach)) - Int(width).ceil_div(2)), width, wobble }
+  Edge {
+    side,
+    start: i32(max(-reach, min(threshold, reach)) - Int(width).ceil_div(2)),
+    width,
+    wobble,
+  }
 }
 
 pub type Extent = nowhere | somewhere | everywhere

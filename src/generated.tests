@@ -47,7 +47,11 @@ pub fn any_strokes(edit rng: Rng, cells: Size) -> List<Layer> {
     rarity = one_of(edit rng, [1, 4, 40])
     strongest = one_of(edit rng, [1, 50, 255])
     weights = List.filled_by(cells, _ => {
-      if rng.below(rarity) > 0 { u8(0) } else { u8(one_of(edit rng, [strongest, rng.below(strongest)])) }
+      if rng.below(rarity) > 0 {
+        u8(0)
+      } else {
+        u8(one_of(edit rng, [strongest, rng.below(strongest)]))
+      }
     })
 
     strokes.push(Layer { material, weights })
@@ -64,6 +68,9 @@ pub fn any_ground(edit rng: Rng) -> Ground {
     height: 1 + rng.below(4),
   }
 
-  grids: List<List<u16>> = [any_samples(edit rng, region.cells()), any_samples(edit rng, region.cells())]
+  grids: List<List<u16>> = [
+    any_samples(edit rng, region.cells()),
+    any_samples(edit rng, region.cells()),
+  ]
   Ground { region, limit: 1 + rng.below(4), grids, strokes: any_strokes(edit rng, region.cells()) }
 }

@@ -17,11 +17,17 @@ pub fn paint_tile(recipe: Recipe, ground: Ground) -> PlainTile {
     draft.sum(cell => cell.automatic[m] + if m == recipe.base { cell.rest } else { 0 })
   })
 
-  ranked = materials.filter(m => by_hand[m] + by_rules[m] > 0)
+  ranked = materials
+    .filter(m => by_hand[m] + by_rules[m] > 0)
     .sorted_by(m => (-by_hand[m], -by_rules[m], m))
   kept = ranked.first_items(ground.limit).list()
   banned = materials.filter(m => not kept.has(m))
-  filler = if kept.has(recipe.base) { recipe.base } else { kept.sorted_by(m => (-by_rules[m], m))[0] }
+  filler = if kept.has(recipe.base) {
+    recipe.base
+  } else {
+    kept.sorted_by(m => (-by_rules[m], m))[0]
+  }
+
   final = if kept == ranked {
     draft
   } else {
@@ -30,7 +36,9 @@ pub fn paint_tile(recipe: Recipe, ground: Ground) -> PlainTile {
 
   PlainTile {
     weights: final.map(cell => {
-      materials.map(m => cell.by_hand[m] + cell.automatic[m] + if m == filler { cell.rest } else { 0 })
+      materials.map(
+        m => cell.by_hand[m] + cell.automatic[m] + if m == filler { cell.rest } else { 0 }
+      )
     }),
     shown: List.filled_by(recipe.rules.size, r => final.any(cell => cell.by_rule[r] > 0)),
     dropped: ranked.filter(m => not kept.has(m)).sorted(),
@@ -71,7 +79,10 @@ fn covers_at(recipe: Recipe, ground: Ground, cell: Int) -> List<Int> {
   grids = ground.grids.map(samples => Int(samples[cell]))
   recipe.rules.map(rule => {
     var cover = Int(rule.strength)
-    for condition in rule.conditions { cover = rounded(cover * edge_at(condition, grids, noises), 255) }
+    for condition in rule.conditions {
+      cover = rounded(cover * edge_at(condition, grids, noises), 255)
+    }
+
     cover
   })
 }
@@ -93,4 +104,6 @@ fn edge_at(condition: Condition, grids: [Int], noises: [Int]) -> Int {
   if edge.side is :above { rise } else { 255 - rise }
 }
 
-fn rounded(numerator: Int, denominator: Int) -> Int { (2 * numerator + denominator) / (2 * denominator) }
+fn rounded(numerator: Int, denominator: Int) -> Int {
+  (2 * numerator + denominator) / (2 * denominator)
+}
