@@ -1,4 +1,6 @@
 // terrain-paint WORLD OUT
+//
+// Exits with 1 if there are conflicts, 2 for a bad input, and 3 if the output can't be written.
 import cli
 import io
 import system
@@ -19,12 +21,13 @@ fn report_error(exit_code: u8, message: Str) -> u8 {
 
 fn main() -> u8 {
   options = cli.read<Options>("terrain-paint") catch e { return cli.report(e) }
-  job.run(World.open(options.world.path()), options.out.path()) catch e {
+  report = job.run(World.open(options.world.path()), options.out.path()) catch e {
     return match e {
       BadInput(bad) => report_error(2, bad.message)
       io.Error(error) => report_error(3, error.unquoted())
     }
   }
 
-  0
+  Console.print(report.summary())
+  if report.has_conflicts() { 1 } else { 0 }
 }

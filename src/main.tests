@@ -1,6 +1,9 @@
 // These tests run the real main on a simulated machine.
 import random
-import server/scenarios { CommandResult, read_file_bytes, run_command, set_disk_fault, write_file }
+import server/scenarios {
+  CommandResult, check_concurrent, read_file, read_file_bytes, run_command, set_disk_fault,
+  write_file,
+}
 import ./canvas { Layer }
 import ./generated { any_rule_file, any_samples, any_strokes }
 import ./plain
@@ -60,6 +63,102 @@ test "the weights file, worked by hand" with scenarios {
   })
 }
 
+test "the report says why each rule never showed" with scenarios {
+  with_hill(() => {
+    write_file(
+      "w/rules.txt",
+      rules + """
+
+        material sand #ffff00
+        rule dunes paints sand
+          where height above 251
+        rule summit paints sand
+          where height above 240
+        rule shore paints sand strength 10
+          where height below 5
+        rule glacier paints snow
+          where height above 220
+        """,
+    )
+
+    summary = "2 tiles painted, 1 cut down to the limit, 4 rules never showed, 0 conflicts\n"
+    expect run_command("w out") == CommandResult { stdout: summary }
+    expect read_file("out/report.txt") == summary + """
+
+      Materials
+        grass: 0.00% of the ground, in 0 tiles
+        rock: 50.00% of the ground, in 1 tile
+        snow: 50.00% of the ground, in 2 tiles
+        sand: 0.00% of the ground, in 0 tiles
+
+      Rules that never showed
+        caps (line 10): later rules or strokes cover it wherever it matches
+        dunes (line 13): it matches no cell
+        summit (line 15): later rules or strokes cover it wherever it matches
+        shore (line 17): its material was dropped from every tile where it would show
+
+      Conflicts among hand-painted materials
+        none
+
+      Tiles cut down to the limit
+        tile 0 0: dropped grass, sand to fit a limit of 2
+
+      """
+  })
+}
+
+test "conflicts are reported, and exit with 1 once the files are written" with scenarios {
+  with_hill(() => {
+    write_file("w/rules.txt", rules.replace("tile 2", "tile 1") + "\nlimit 1 from 0 0 to 1 1")
+    write_file("w/strokes/grass.pgm", picture(3, 2, [80, 0, 200, 0, 255, 0]))
+    write_file("w/strokes/rock.pgm", picture(3, 2, [90, 0, 100, 0, 0, 0]))
+    expect run_command("w out").exit_code == 1
+    expect read_file("out/report.txt") is some(report) and report.contains("""
+      Conflicts among hand-painted materials
+        tile 0 0: too many materials are painted by hand, so the strokes of grass were dropped
+        tile 0 0: hand-painted materials take every slot, so rock also fills the unpainted ground
+        tile 2 0: strokes of grass, rock add up to more than 255 in 1 cell, first at x 2 y 0, and were scaled down
+
+      """)
+  })
+}
+
+fn add_flat_world() {
+  write_file("flat/rules.txt", rules)
+  write_file("flat/height.pgm", picture(1, 1, [0]))
+}
+
+test "two runs into one folder act as if one came after the other" with scenarios {
+  with_hill(() => {
+    add_flat_world()
+    check_concurrent("w out", "flat out")
+  })
+}
+
+fn outputs() -> List<List<u8>?> {
+  ["weights.bin", "report.txt"].map(name => read_file_bytes("out/{name}"))
+}
+
+test "whatever fails, the files are whole and from one run" with scenarios {
+  with_hill(() => {
+    add_flat_world()
+    _ = run_command("w out")
+    after = outputs()
+    _ = run_command("flat out")
+    before = outputs()
+    result = simulate(() => run_command("w out"))
+    found = outputs()
+    expect found[0] is not none
+    expect [before, after].any(run => {
+      List
+        .filled_by(found.size, at => found[at] is none or found[at] == run[at])
+        .all(is_same => is_same)
+    })
+
+    if result.exit_code == 0 { expect found == after }
+  })
+}
+
 test "a bad input exits with 2, and writes nothing" with scenarios {
   with_hill(() => {
     write_file("w/rules.txt", rules + "\nrule dunes paints sand")
@@ -91,7 +190,7 @@ fn plain_record(tile: plain.PlainTile) -> List<u8> {
   words([used.size]) + words(used) + used.flat_map(m => tile.weights.map(cell => u8(cell[m])))
 }
 
-test "a whole world's file matches the plain version" (seed: u32) with scenarios {
+test "a whole world's weights and unseen rules match the plain version" (seed: u32) with scenarios {
   var rng = random.new(seed)
   (width, height, size) = (1 + rng.below(24), 1 + rng.below(12), 1 + rng.below(10))
   (limit, area_limit) = (1 + rng.below(4), 1 + rng.below(4))
@@ -102,6 +201,8 @@ test "a whole world's file matches the plain version" (seed: u32) with scenarios
 
   var expected = concat(["TPW1", words([width, height, size, 5])])
   for m in 0..5 { expected.extend(concat([words([2]), "m{m}"])) }
+  recipe = rule_file.parse(text)
+  var is_shown = recipe.rules.map(_ => false)
   for y in 0..height by size {
     for x in 0..width by size {
       region = Region { x, y, width: min(size, width - x), height: min(size, height - y) }
@@ -115,7 +216,9 @@ test "a whole world's file matches the plain version" (seed: u32) with scenarios
         }),
       }
 
-      expected.extend(plain_record(plain.paint_tile(rule_file.parse(text), ground)))
+      tile = plain.paint_tile(recipe, ground)
+      expected.extend(plain_record(tile))
+      for r, shows in tile.shown { is_shown[r] = is_shown[r] or shows }
     }
   }
 
@@ -129,5 +232,7 @@ test "a whole world's file matches the plain version" (seed: u32) with scenarios
 
     expect run_command("w out").stderr == ""
     expect read_file_bytes("out/weights.bin") == expected
+    report = read_file("out/report.txt") else panic("there's no report")
+    for r, shows in is_shown { expect report.contains("r{r} (line") == (not shows) }
   })
 }
