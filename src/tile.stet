@@ -61,7 +61,7 @@ pub fn Painter.paint(self, ground: Ground) -> Tile {
     if usages[material].by_hand > 0 { conflicts.push(:stroke_dropped(material)) }
   }
 
-  if filler != @recipe.base and usages[filler].by_rules == 0 and final.canvas.open_weight() > 0 {
+  if is_forced(filler, @recipe.base, usages, is_kept) and final.canvas.open_weight() > 0 {
     conflicts.push(:stroke_spread(filler))
   }
 
@@ -102,6 +102,15 @@ fn stand_in(usages: [Usage], is_kept: [Bool]) -> Size {
   }
 
   best
+}
+
+// Whether `filler` only replaces the base because hand-painted materials took every slot.
+fn is_forced(filler: Size, base: Size, usages: [Usage], is_kept: [Bool]) -> Bool {
+  for material, usage in usages {
+    if is_kept[material] and usage.by_hand == 0 { return false }
+  }
+
+  filler != base and usages[filler].by_rules <= usages[base].by_rules
 }
 
 table fate(is_matched: Bool, draft_amount: Size, final_amount: Size) -> Fate {

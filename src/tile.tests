@@ -83,6 +83,12 @@ test "a stroke that has to fill the whole tile is a conflict" {
   expect paint_row([50, 50], 1, [layer(sand, [255, 255])]).conflicts == []
 }
 
+test "that's so even if a rule paints a little of it, but not if the rules would choose it too" {
+  dab = [layer(rock, [9, 0, 0])]
+  expect paint_row([50, 50, 150], 1, dab).conflicts == [:stroke_spread(rock)]
+  expect paint_row([50, 150, 150], 1, dab).conflicts == []
+}
+
 test "strokes that add up to more than 255 are a conflict" {
   strokes = [layer(rock, [155, 200, 156]), layer(sand, [100, 100, 100]), layer(snow, [0, 0, 0])]
   expect paint_row([50, 50, 50], 4, strokes).conflicts
