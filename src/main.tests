@@ -7,6 +7,7 @@ import server/scenarios {
 import ./canvas { Layer }
 import ./generated { any_rule_file, any_samples, any_strokes }
 import ./plain
+import ./png
 import ./region { Region }
 import ./rule_file
 import ./tile { Ground }
@@ -60,6 +61,16 @@ test "the weights file, worked by hand" with scenarios {
       words([1, 2]),
       [255, 255],
     ])
+  })
+}
+
+test "the preview shows each cell in its material's color" with scenarios {
+  with_hill(() => {
+    expect run_command("w out").exit_code == 0
+    pixels = [0x00ff00, 0x808080, 0xffffff, 0x808080, 0x808080, 0xffffff].flat_map(
+      color => u32(color).be_bytes()[1..].list()
+    )
+    expect read_file_bytes("out/preview.png") == png.encode(3, 2, pixels)
   })
 }
 
@@ -136,7 +147,7 @@ test "two runs into one folder act as if one came after the other" with scenario
 }
 
 fn outputs() -> List<List<u8>?> {
-  ["weights.bin", "report.txt"].map(name => read_file_bytes("out/{name}"))
+  ["weights.bin", "preview.png", "report.txt"].map(name => read_file_bytes("out/{name}"))
 }
 
 test "whatever fails, the files are whole and from one run" with scenarios {
