@@ -8,6 +8,20 @@
 pub data Layer { material: Size, weights: List<u8> }
 
 pub type Canvas { layers: List<Layer>, open: List<u8> }
+  claim every layer in @layers { layer.weights.size == @open.size }
+  claim every cell in 0..@open.size { weight_at(@layers, cell) + @open[cell] == 255 }
+
+spec fn weight_at(layers: [Layer], cell: Int) -> Int {
+  layers.sum(layer => Int(layer.weights.get(cell) else 0))
+}
+
+// Each layer has a weight for every cell, and every cell's weights add up to exactly 255.
+pub spec fn is_complete(layers: [Layer], cells: Int) -> Bool {
+  (every layer in layers { layer.weights.size == cells })
+    and every cell in 0..cells { weight_at(layers, cell) == 255 }
+}
+
+pub fn Canvas.cells(self) -> Size { @open.size }
 
 pub fn Canvas.new(cells: Size) -> Canvas {
   Canvas { layers: [], open: List.filled(cells, u8(255)) }
@@ -16,6 +30,8 @@ pub fn Canvas.new(cells: Size) -> Canvas {
 // Lays the artists' strokes, which have to come before any other paint. They keep their exact
 // weights, except in a cell where they add up to more than 255 and are scaled down in proportion.
 pub fn Canvas.lay_strokes(edit self, strokes: [Layer]) {
+  claim @cells() == old @cells()
+
   if strokes.is_empty() { return }
   var unlaid = cell_sums(strokes, @open.size)
   is_crowded = count_over_full(unlaid) > 0
@@ -40,6 +56,8 @@ pub fn Canvas.open_weight(self) -> Size { total(@open) }
 
 // Gives all that's still open to `ground`. Returns the materials that have weight, in order.
 pub fn Canvas.finish(take self, ground: Size) -> List<Layer> {
+  claim is_complete(result, old @cells())
+
   _ = @add(ground, copy @open)
   var layers = take @layers
   layers.sort_by(layer => layer.material)
@@ -47,6 +65,10 @@ pub fn Canvas.finish(take self, ground: Size) -> List<Layer> {
 }
 
 fn Canvas.add(edit self, material: Size, shares: [u8]) -> Size {
+  require shares.size == @open.size
+  claim @open.size == shares.size
+  claim every cell in 0..shares.size { @open[cell] == (old @open)[cell] - shares[cell] }
+
   amount = total(shares)
   if amount == 0 { return 0 }
   subtract(edit @open, shares)
@@ -112,17 +134,21 @@ pub inline fn scaled(amount: u8, fraction: u8) -> u8 {
 
 simd fn subtract(edit weights: [u8], shares: [u8]) {
   require shares.size == weights.size
+  claim every cell in 0..weights.size { weights[cell] == (old weights)[cell] - shares[cell] }
 
   for cell in 0..weights.size { weights[cell] -= shares[cell] }
 }
 
 simd fn increase(edit weights: [u8], shares: [u8]) {
   require shares.size == weights.size
+  claim every cell in 0..weights.size { weights[cell] == (old weights)[cell] + shares[cell] }
 
   for cell in 0..weights.size { weights[cell] += shares[cell] }
 }
 
 pub simd fn total(weights: [u8]) -> Size {
+  claim result == weights.sum()
+
   var sum: Size = 0
   for weight in weights { sum += weight }
   sum

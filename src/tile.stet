@@ -39,6 +39,8 @@ pub fn Painter.new(take recipe: Recipe) -> Painter {
 }
 
 pub fn Painter.paint(self, ground: Ground) -> Tile {
+  claim canvas.is_complete(result.layers, ground.region.width * ground.region.height)
+
   var fields = Fields(ground.region, ground.grids, @noises)
   covers = @recipe.rules.map(rule => fields.cover(rule))
   draft = @lay(ground, covers, @recipe.materials.map(_ => true))
@@ -72,6 +74,8 @@ pub fn Painter.paint(self, ground: Ground) -> Tile {
 data Coats { canvas: Canvas, amounts: List<Size> }
 
 fn Painter.lay(self, ground: Ground, covers: [List<u8>?], is_allowed: [Bool]) -> Coats {
+  claim result.canvas.cells() == ground.region.cells()
+
   var canvas = Canvas(ground.region.cells()), amounts = List<Size>.filled(covers.size, 0)
   canvas.lay_strokes(ground.strokes.filter(stroke => is_allowed[stroke.material]))
   for r, rule in reverse @recipe.rules {
