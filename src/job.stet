@@ -66,12 +66,11 @@ fn paint_band(painter: Painter, frame: Frame, band: Band) -> PaintedBand {
 
   for left in 0..band.width by size {
     place = Place { column: left / size, row: band.top / size }
-    limit = painter.recipe.limit_at(place)
-    ground = band.ground(left, min(size, band.width - left), limit)
+    ground = band.ground(left, min(size, band.width - left), painter.recipe.limit_at(place))
     tile = painter.paint(ground)
     weights_file.add_tile(edit painted.weights, tile.layers)
     painted.strip.add_tile(ground.region, tile.layers, painter.recipe.materials)
-    painted.report.add_tile(place, limit, tile)
+    painted.report.add_tile(place, tile)
   }
 
   painted

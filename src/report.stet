@@ -19,7 +19,7 @@ pub fn Report.new(recipe: Recipe) -> Report {
   Report { shares: recipe.materials.map(_ => Share {}), fates: recipe.rules.map(_ => :unmatched) }
 }
 
-pub fn Report.add_tile(edit self, place: Place, limit: Limit, tile: Tile) {
+pub fn Report.add_tile(edit self, place: Place, tile: Tile) {
   @tiles += 1
   for layer in tile.layers {
     @shares[layer.material].add(Share { weight: canvas.total(layer.weights), tiles: 1 })
@@ -27,7 +27,9 @@ pub fn Report.add_tile(edit self, place: Place, limit: Limit, tile: Tile) {
 
   @raise_fates(tile.fates)
   for conflict in tile.conflicts { @conflicts.push((place, conflict)) }
-  if not tile.dropped.is_empty() { @drops.push(Drop { place, limit, materials: tile.dropped }) }
+  if not tile.dropped.is_empty() {
+    @drops.push(Drop { place, limit: tile.limit, materials: tile.dropped })
+  }
 }
 
 // Adds the report on the tiles that come next.

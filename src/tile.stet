@@ -11,11 +11,12 @@ pub data Ground { region: Region, limit: Limit, grids: List<List<u16>>, strokes:
 
 // `fates` has an entry for each rule.
 pub data Tile {
+  limit: Limit,
   layers: List<Layer>,
   fates: List<Fate>,
   dropped: List<Size>,
   conflicts: List<Conflict>,
-}
+} where layers.size <= limit
 
 // How far a rule got, from worst to best.
 pub type Fate = unmatched | covered | dropped | shown
@@ -67,7 +68,7 @@ pub fn Painter.paint(self, ground: Ground) -> Tile {
     conflicts.push(:stroke_spread(filler))
   }
 
-  Tile { layers: final.canvas.finish(filler), fates, dropped, conflicts }
+  Tile { limit: ground.limit, layers: final.canvas.finish(filler), fates, dropped, conflicts }
 }
 
 // A canvas that has everything but its base, and the weight that each rule put on it.

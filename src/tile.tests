@@ -35,6 +35,7 @@ fn layer(material: Size, take weights: List<u8>) -> Layer { Layer { material, we
 
 test "later rules go over earlier ones, and strokes over them all" {
   expect paint_row([0, 50, 150, 200, 300], 4, [layer(sand, [0, 0, 0, 0, 55])]) == Tile {
+    limit: 4,
     layers: [
       layer(grass, [0, 255, 0, 0, 0]),
       layer(rock, [0, 0, 255, 127, 0]),
