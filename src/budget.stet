@@ -46,7 +46,7 @@ pub fn choose(usages: [Usage], limit: Size) -> List<Bool> {
 }
 
 fn least_used(usages: [Usage], is_kept: [Bool]) -> Size {
-  require is_kept.size == usages.size, is_kept.has(true)
+  proved require is_kept.size == usages.size and is_kept.has(true)
   claim result < usages.size and is_kept[result]
   claim every m in 0..usages.size {
     if is_kept[m] { usages[result].is_at_most(usages[m]) }

@@ -36,6 +36,13 @@ pub fn Edge.extent(self, low: u16, high: u16) -> Extent {
   if is_all_above == (@side is :above) { :everywhere } else { :nowhere }
 }
 
+// Skipping an edge by its extent never changes a cell's cover.
+pub proof fn extent_is_exact(edge: Edge, low: u16, high: u16, sample: u16, noise: u16) {
+  require low <= sample <= high
+  claim if edge.extent(low, high) is :nowhere { edge.cover_at(sample, noise) == 0 }
+  claim if edge.extent(low, high) is :everywhere { edge.cover_at(sample, noise) == 255 }
+}
+
 // Multiplies each cell's cover by the edge's. `noise` has no effect if there's no wobble.
 pub simd fn Edge.restrict(self, samples: [u16], noise: [u16], edit cover: [u8]) {
   require samples.size == cover.size, noise.size == cover.size

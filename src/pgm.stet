@@ -50,7 +50,10 @@ fn read_number(bytes: [u8]) -> (Length, [u8])? {
   claim if result is some((_, after)) { after.size <= bytes.size }
 
   var rest = bytes.trim_start()
-  while rest.starts_with("#") { rest = rest[rest.find_in_or_end(line_ends)..].trim_start() }
+  while rest.strip_prefix("#") is some(comment) {
+    rest = comment[comment.find_in_or_end(line_ends)..].trim_start()
+  }
+
   end = rest.skip(0, digits)
   (try Length.of(try rest[..end].parse_digits(10)), rest[end..])
 }
