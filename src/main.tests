@@ -128,7 +128,7 @@ test "conflicts are reported, and exit with 1 once the files are written" with s
       Conflicts among hand-painted materials
         tile 0 0: too many materials are painted by hand, so the strokes of grass were dropped
         tile 0 0: hand-painted materials take every slot, so rock also fills the unpainted ground
-        tile 2 0: strokes of grass, rock add up to more than 255 in 1 cell, first at x 2 y 0, and were scaled down
+        tile 2 0: strokes of grass, rock add up to more than 255 in 1 cell, first at x 2 y 0
 
       """)
   })

@@ -112,7 +112,7 @@ table why_unseen(fate: Fate) -> Str? {
 fn describe(conflict: Conflict, recipe: Recipe) -> Text {
   match conflict {
     :overlap(overlap) => "strokes of {names(overlap.materials, recipe)} add up to more than 255 in "
-      + "{overlap.cells.with_noun("cell", "cells")}, first at x {overlap.x} y {overlap.y}, and were scaled down"
+      + "{overlap.cells.with_noun("cell", "cells")}, first at x {overlap.x} y {overlap.y}"
     :stroke_dropped(material) => "too many materials are painted by hand, so the strokes of {names([material], recipe)} were dropped"
     :stroke_spread(material) => "hand-painted materials take every slot, so {names([material], recipe)} also fills the unpainted ground"
   }
