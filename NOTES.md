@@ -6,7 +6,7 @@
   tile otherwise: the material with the least hand paint in that tile is dropped. The files are
   still written, and the command exits with 1.
 - **Are strokes that overlap a conflict?** Here they are once they add up to more than 255 in a
-  cell. They're scaled down in proportion, and reported in the same way.
+  cell. They're scaled down in proportion, and the command exits with 1.
 - **Where does a dropped material's weight go?** Here its rules are switched off in that tile, so
   whatever they covered shows through.
 
@@ -20,3 +20,25 @@
    gives the same files.
 6. A rule is listed as never showing exactly when it adds no weight to any cell of the output.
 7. A run that fails never leaves half a file, or a mix of two runs' files.
+
+## Other rules
+- A material's use is the sum of its weights over the tile, measured once, before any is dropped.
+  Any hand paint in the tile makes it hand-painted there. Those are ranked by their hand paint, and
+  then by their automatic use. A full tie drops the material that's declared later.
+- The base can be dropped like any automatic material. The kept material that the rules use most
+  then takes its place, or on a tie the earliest. That's a conflict only if every kept material is
+  hand-painted, and the rules use that one no more than they use the base.
+- A rule may add to a hand-painted material's weight, where the strokes leave room.
+- A rule counts as showing even if it only paints a material over the same material.
+- With no fade, a value that equals the threshold counts as above it.
+- Numbers in rules have at most six decimal places. A threshold may lie outside its grid's range,
+  but a fade or a wobble can't be wider than that range.
+- A noise depends on the seed, its name, its size and its octaves, and not on where it's declared.
+  Its finest octave has to be at least a cell wide.
+- Where two rectangles with limits overlap, the later line counts. Any part that's outside the world
+  is ignored.
+- Any file in strokes/ that isn't a material's PGM is refused, unless its name starts with a dot.
+- A link in the world's folder can't lead outside it.
+- A run fails with 2 if a picture is written to while it's being read.
+- Runs into one folder take turns. One that fails may leave the weights with no preview or report,
+  so report.txt being there means that the set is complete. Other files in that folder are left alone.
