@@ -8,7 +8,7 @@ preview and a report that lists the rules that never showed.
     python3 demo/make_world.py tmp/valley
     tmp/terrain-paint tmp/valley tmp/painted
 
-That prints `256 tiles painted, 51 cut down to the limit, 1 rule never showed, 0 conflicts`. The exit
+That prints `256 tiles painted, 41 cut down to the limit, 1 rule never showed, 0 conflicts`. The exit
 code is 0, or 1 if the files were written but hand-painted materials conflict, 2 for a bad input,
 and 3 if the output can't be written.
 
@@ -31,8 +31,12 @@ The pictures are binary PGM (P5) with a maximum of 255 or 65535, and all have th
     noise drifts size 48 octaves 5
 
     material grass #55873b
+    material rock #77706a
     material snow #f4f7fc
     base grass
+
+    rule cliffs paints rock
+      where slope above 36 fade 14
 
     rule snowfields paints snow
       where height above 235 fade 24 wobble 50 by drifts
