@@ -1,8 +1,10 @@
 #!/usr/bin/env python3
-"""make_world.py FOLDER [SIDE]
+"""make_world.py [--studio] FOLDER [SIDE]
 
 Makes the grids and strokes of a mountain valley, to go with rules.txt. The valley is 1,024 cells on
 a side, and is mirrored as often as it takes to fill a world of SIDE by SIDE cells.
+
+With --studio it has studio_rules.txt and far more strokes. That's the world to time the program on.
 """
 import array
 import math
@@ -90,15 +92,34 @@ def save(path, side, maximum, value_at):
             file.write((rows[y % len(rows)] * (side // len(rows) + 1))[:side])
 
 
-def main(folder, side=SIDE):
+def scatter_dabs(rng):
+    """Returns the strength of a few dabs at each place, which cover about 3% of the valley."""
+    strengths = {}
+    for _ in range(9):
+        center_x, center_y, radius = rng.randrange(SIDE), rng.randrange(SIDE), rng.randrange(12, 52)
+        for y in range(center_y - radius, center_y + radius):
+            for x in range(center_x - radius, center_x + radius):
+                strengths[x, y] = max(strengths.get((x, y), 0), dab(x, y, center_x, center_y, radius))
+    return strengths
+
+
+def main(is_studio, folder, side=SIDE):
     folder, side = pathlib.Path(folder), int(side)
     (folder / "strokes").mkdir(parents=True, exist_ok=True)
-    shutil.copy(pathlib.Path(__file__).with_name("rules.txt"), folder)
+    rules = pathlib.Path(__file__).with_name("studio_rules.txt" if is_studio else "rules.txt")
+    shutil.copy(rules, folder / "rules.txt")
     heights = make_heights()
     save(folder / "height.pgm", side, 65535, lambda x, y: heights[y][x] / 400)
     save(folder / "slope.pgm", side, 255, lambda x, y: slope_at(heights, x, y) / 90)
     save(folder / "wetness.pgm", side, 255, lambda x, y: math.exp(-abs(y - river_y(x)) / 130))
     save(folder / "road.pgm", side, 255, lambda x, y: abs(y - road_y(x)) * CELL_METERS / 51)
+
+    if is_studio:
+        rng = random.Random(7)
+        for material in ["grass", "dirt", "rock", "paving"]:
+            dabs = scatter_dabs(rng)
+            save(folder / f"strokes/{material}.pgm", side, 255, lambda x, y: dabs.get((x, y), 0))
+        return
 
     # A quarry beside the road, and a meadow that an artist wants in the snow.
     save(folder / "strokes/rock.pgm", side, 255, lambda x, y: dab(x, y, 330, 830, 40))
@@ -106,6 +127,7 @@ def main(folder, side=SIDE):
 
 
 if __name__ == "__main__":
-    if len(sys.argv) not in (2, 3):
+    operands = [word for word in sys.argv[1:] if word != "--studio"]
+    if len(operands) not in (1, 2):
         sys.exit(__doc__)
-    main(*sys.argv[1:])
+    main("--studio" in sys.argv, *operands)
