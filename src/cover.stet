@@ -9,19 +9,17 @@ pub type Fields {
   region: Region,
   grids: [List<u16>],
   grid_ranges: List<Range>,
-  noises: [Noise],
   rendered: List<List<u16>?>,
 }
 
 data Range { low: u16, high: u16 }
 
-pub fn Fields.new(region: Region, grids: [List<u16>], noises: [Noise]) -> Fields {
+pub fn Fields.new(region: Region, grids: [List<u16>], noise_count: Size) -> Fields {
   Fields {
     region,
     grids,
     grid_ranges: grids.map(samples => range_of(samples)),
-    noises,
-    rendered: noises.map(_ => none),
+    rendered: List.filled(noise_count, none),
   }
 }
 
@@ -33,7 +31,7 @@ simd fn range_of(samples: [u16]) -> Range {
 
 // Returns the rule's cover of each cell, out of 255, or none if that's 0 everywhere. Most tiles lie
 // wholly on one side of most edges, and those edges aren't evaluated.
-pub fn Fields.cover(edit self, rule: Rule) -> List<u8>? {
+pub fn Fields.cover(edit self, rule: Rule, edit noises: [Noise]) -> List<u8>? {
   if rule.conditions.any(condition => @extent(condition) is :nowhere) { return none }
   var cover = List.filled(@region.cells(), rule.strength)
   if is_blank(cover) { return none }
@@ -47,8 +45,8 @@ pub fn Fields.cover(edit self, rule: Rule) -> List<u8>? {
       condition.field
     }
 
-    @prepare(condition.field)
-    @prepare(wobble)
+    @prepare(condition.field, edit noises)
+    @prepare(wobble, edit noises)
     condition.edge.restrict(@samples(condition.field), @samples(wobble), edit cover)
     if is_blank(cover) { return none }
   }
@@ -63,9 +61,9 @@ fn Fields.extent(self, condition: Condition) -> Extent {
   }
 }
 
-fn Fields.prepare(edit self, field: Field) {
+fn Fields.prepare(edit self, field: Field, edit noises: [Noise]) {
   if field is :noise(number) and @rendered[number] is none {
-    @rendered[number] = @noises[number].render(@region)
+    @rendered[number] = noises[number].render_region(@region)
   }
 }
 

@@ -56,7 +56,7 @@ fn Progress.add(edit self, band: PaintedBand) {
   @report.append(band.report)
 }
 
-fn paint_band(painter: Painter, frame: Frame, band: Band) -> PaintedBand {
+fn paint_band(take painter: Painter, frame: Frame, band: Band) -> PaintedBand {
   size = painter.recipe.tile_size
   var painted = PaintedBand {
     weights: [],

@@ -2,6 +2,11 @@ import ./plain_noise { noise_at }
 
 type Extent = Int where 1 <= it <= 20
 
+fn render(pattern: Pattern, region: Region) -> List<u16> {
+  var noise = Noise(pattern)
+  noise.render_region(region)
+}
+
 test "the SIMD noise matches the plain version anywhere in the world" (
   seed: u32,
   size: Spacing,
@@ -14,18 +19,26 @@ test "the SIMD noise matches the plain version anywhere in the world" (
   // Large spacings are slow to set up, and have a test of their own.
   spacing = (size - 1) % 100 + 1
   pattern = Pattern { seed, spacing, octaves: Int(octaves) % spacing.bit_width() + 1 }
-  expect Noise(pattern).render(Region { x, y, width, height }).map(value => Int(value))
+  expect render(pattern, Region { x, y, width, height }).map(value => Int(value))
     == List.filled_by(width * height, cell => noise_at(pattern, x + cell % width, y + cell / width))
 }
 
 test "the widest noise, with every octave, matches the plain version" {
   pattern = Pattern { seed: 5, spacing: 65536, octaves: 17 }
-  values = Noise(pattern).render(Region { x: 65500, y: 9, width: 70, height: 1 })
+  values = render(pattern, Region { x: 65500, y: 9, width: 70, height: 1 })
   for x, value in values { expect value == noise_at(pattern, 65500 + x, 9) }
 }
 
+test "a whole patch matches the plain version, however fine the lattice" (x: u32, y: u32) {
+  pattern = Pattern { seed: 7, spacing: each(1, 2, 3, 31, 63), octaves: 1 }
+  values = render(pattern, Region { x, y, width: 64, height: 64 })
+  for cell in 0..values.size by 21 {
+    expect values[cell] == noise_at(pattern, x + cell % 64, y + cell / 64)
+  }
+}
+
 fn sample(seed: u32, spacing: Spacing) -> List<u16> {
-  Noise(Pattern { seed, spacing, octaves: 1 }).render(Region { x: 0, y: 0, width: 64, height: 64 })
+  render(Pattern { seed, spacing, octaves: 1 }, Region { x: 0, y: 0, width: 64, height: 64 })
 }
 
 test "the values are spread evenly, and differ with the seed" {

@@ -39,11 +39,11 @@ pub fn Painter.new(take recipe: Recipe) -> Painter {
   Painter { recipe, noises }
 }
 
-pub fn Painter.paint(self, ground: Ground) -> Tile {
+pub fn Painter.paint(edit self, ground: Ground) -> Tile {
   claim canvas.is_complete(result.layers, ground.region.width * ground.region.height)
 
-  var fields = Fields(ground.region, ground.grids, @noises)
-  covers = @recipe.rules.map(rule => fields.cover(rule))
+  var fields = Fields(ground.region, ground.grids, @noises.size)
+  covers = @recipe.rules.map(rule => fields.cover(rule, edit @noises))
   draft = @lay(ground, covers, @recipe.materials.map(_ => true))
   usages = @usages(ground, draft)
   is_kept = budget.choose(usages, ground.limit)

@@ -27,8 +27,8 @@ const hills = """
 // Paints one row of cells, which starts at 10, 20.
 fn paint_row(heights: [u16], limit: Limit, strokes: [Layer] = [], more_rules: Str = "") -> Tile {
   region = Region { x: 10, y: 20, width: heights.size, height: 1 }
-  Painter(rule_file.parse(hills + more_rules))
-    .paint(Ground { region, limit, grids: [copy heights], strokes: copy strokes })
+  var painter = Painter(rule_file.parse(hills + more_rules))
+  painter.paint(Ground { region, limit, grids: [copy heights], strokes: copy strokes })
 }
 
 fn layer(material: Size, take weights: List<u8>) -> Layer { Layer { material, weights } }
@@ -106,7 +106,9 @@ fn any_tile(seed: u32) -> (Recipe, Ground, Tile) {
   var rng = random.new(seed)
   recipe = rule_file.parse(any_rule_file(edit rng))
   ground = any_ground(edit rng)
-  (recipe, ground, Painter(recipe).paint(ground))
+  var painter = Painter(recipe)
+  tile = painter.paint(ground)
+  (recipe, ground, tile)
 }
 
 fn Tile.weights_at(self, cell: Int) -> List<Int> {
