@@ -1,8 +1,8 @@
 // One row of tiles, as it was read from the world's pictures.
 import ./canvas { Layer }
-import ./pgm { Depth }
 import ./recipe { Limit }
 import ./region { Region }
+import ./rows { Rows }
 import ./tile { Ground }
 
 // Each stroke comes with its material.
@@ -14,9 +14,7 @@ pub data Band {
   strokes: List<(Size, List<u8>)>,
 }
 
-pub data Rows { depth: Depth, bytes: List<u8> }
-
-// Copies out one tile, so that its cells are next to each other. Blank strokes are left out.
+// Copies out one tile's strokes. Blank ones are left out.
 pub fn Band.ground(self, left: Size, width: Size, limit: Limit) -> Ground {
   require left + width <= @width
 
@@ -27,18 +25,7 @@ pub fn Band.ground(self, left: Size, width: Size, limit: Limit) -> Ground {
     if canvas.total(weights) > 0 { strokes.push(Layer { material, weights }) }
   }
 
-  Ground { region, limit, grids: @grids.map(rows => cut_grid(rows, @width, region)), strokes }
-}
-
-simd fn cut_grid(rows: Rows, band_width: Size, region: Region) -> List<u16> {
-  var samples = List.filled(region.cells(), u16(0))
-  for y in 0..region.height {
-    start = (y * band_width + region.x) * rows.depth.bytes
-    bytes = rows.bytes[start..start + region.width * rows.depth.bytes]
-    pgm.decode(bytes, rows.depth, edit samples.chunk(y, region.width))
-  }
-
-  samples
+  Ground { region, limit, grids: @grids, strokes }
 }
 
 fn cut_stroke(bytes: [u8], band_width: Size, region: Region) -> List<u8> {

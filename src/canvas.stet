@@ -42,43 +42,39 @@ pub fn Canvas.lay_strokes(edit self, strokes: [Layer]) {
       stroke.weights
     }
 
-    _ = @add(stroke.material, shares)
+    @add(stroke.material, shares)
   }
 }
 
-// Gives a material the part of each cell's open weight that `cover` says, out of 255. Returns
-// the weight that it got in all.
-pub fn Canvas.lay_rule(edit self, material: Size, cover: [u8]) -> Size {
-  @add(material, covered_shares(cover, @open))
-}
+// Gives a material that much of each cell's open weight.
+pub fn Canvas.lay(edit self, take layer: Layer) {
+  claim @cells() == old @cells()
 
-pub fn Canvas.open_weight(self) -> Size { total(@open) }
+  @add(layer.material, take layer.weights)
+}
 
 // Gives all that's still open to `ground`. Returns the materials that have weight, in order.
 pub fn Canvas.finish(take self, ground: Size) -> List<Layer> {
   claim is_complete(result, old @cells())
 
-  _ = @add(ground, copy @open)
+  @add(ground, copy @open)
   var layers = take @layers
   layers.sort_by(layer => layer.material)
   layers
 }
 
-fn Canvas.add(edit self, material: Size, shares: [u8]) -> Size {
+fn Canvas.add(edit self, material: Size, take shares: List<u8>) {
   require shares.size == @open.size
   claim @open.size == shares.size
   claim every cell in 0..shares.size { @open[cell] == (old @open)[cell] - shares[cell] }
 
-  amount = total(shares)
-  if amount == 0 { return 0 }
+  if total(shares) == 0 { return }
   subtract(edit @open, shares)
   if @layers.find_where(layer => layer.material == material) is some(at) {
     increase(edit @layers[at].weights, shares)
   } else {
-    @layers.push(Layer { material, weights: copy shares })
+    @layers.push(Layer { material, weights: shares })
   }
-
-  amount
 }
 
 // Returns the sum of the layers' weights in each cell.
@@ -114,22 +110,6 @@ fn fair_shares(weights: [u8], edit unlaid: [u32], open: [u8]) -> List<u8> {
   }
 
   shares
-}
-
-simd fn covered_shares(cover: [u8], open: [u8]) -> List<u8> {
-  require open.size == cover.size
-
-  var shares = List.filled(cover.size, u8(0))
-  for cell in 0..cover.size { shares[cell] = scaled(open[cell], cover[cell]) }
-  shares
-}
-
-// Returns amount * fraction / 255, to the nearest whole number.
-pub inline fn scaled(amount: u8, fraction: u8) -> u8 {
-  claim result == (Int(amount) * fraction + 127) / 255
-
-  product = u16(amount) * u16(fraction) + 128
-  u8((product + (product >> 8)) >> 8)
 }
 
 simd fn subtract(edit weights: [u8], shares: [u8]) {

@@ -16,17 +16,12 @@ test "the ground takes a cell that nothing paints" {
   expect weights_of(one_cell([]).finish(3)) == [(3, 255)]
 }
 
-test "a rule takes its part of what the paint above it left open" {
+test "a layer comes out of what the strokes left open" {
   var canvas = one_cell([55])
-  expect canvas.lay_rule(2, [128]) == 100
-  expect canvas.lay_rule(0, [51]) == 20
+  canvas.lay(Layer { material: 2, weights: [100] })
+  canvas.lay(Layer { material: 0, weights: [20] })
+  canvas.lay(Layer { material: 3, weights: [0] })
   expect weights_of(canvas.finish(1)) == [(0, 75), (1, 80), (2, 100)]
-}
-
-test "a rule under solid paint gets nothing" {
-  var canvas = one_cell([255])
-  expect canvas.lay_rule(1, [255]) == 0
-  expect weights_of(canvas.finish(2)) == [(0, 255)]
 }
 
 test "strokes that fit keep their exact weights" {
@@ -48,13 +43,8 @@ test "a crowded cell doesn't disturb its neighbor" {
   expect canvas.finish(2).map(layer => layer.weights) == [[170, 7], [85, 9], [0, 239]]
 }
 
-test "a cell adds up to 255, and crowded strokes leave the rules none of it" (
-  strokes: List<u8>,
-  covers: List<u8>,
-) {
-  var canvas = one_cell(strokes)
-  for cover in covers { _ = canvas.lay_rule(strokes.size, [cover]) }
-  weights = weights_of(canvas.finish(strokes.size + 1))
+test "a cell adds up to 255, and crowded strokes leave the ground none of it" (strokes: List<u8>) {
+  weights = weights_of(one_cell(strokes).finish(strokes.size))
   expect weights.sum(((_, weight)) => Int(weight)) == 255
 
   by_hand = weights.filter(((material, _)) => material < strokes.size)

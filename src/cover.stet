@@ -1,81 +1,157 @@
 // Works out how much of each cell a rule covers, before anything is layered.
-import ./edge { Extent }
+//
+// Most blocks lie wholly on one side of most edges. So each field's range in each block is found
+// first, and an edge is only evaluated in the blocks that it may cross.
+import masks
+import ./coats { Coats }
 import ./noise { Noise }
-import ./recipe { Condition, Field, Rule }
+import ./patch { Block, Blocks, Patch, Sheet, Weight, Weights, block_count, block_height, lanes }
+import ./rows { Rows }
+import ./ramp { Ramp }
+import ./recipe { Condition, Field, Recipe }
 import ./region { Region }
 
-// The grids and noises over one tile. Noise costs the most, so it's only made once it's needed.
-pub type Fields {
-  region: Region,
-  grids: [List<u16>],
-  grid_ranges: List<Range>,
-  rendered: List<List<u16>?>,
+// A recipe's rules, and the room to evaluate them in. Fields are numbered with the grids first.
+//
+// A noise is only rendered once a patch needs it. Until then, its ranges allow any value.
+pub type Surveyor {
+  rules: List<Plan>,
+  noises: List<Noise>,
+  sheets: List<Sheet>,
+  ranges: List<Ranges>,
+  is_ready: List<Bool>,
 }
 
-data Range { low: u16, high: u16 }
+data Plan { strength: Weight, tests: List<Test> }
 
-pub fn Fields.new(region: Region, grids: [List<u16>], noise_count: Size) -> Fields {
-  Fields {
-    region,
-    grids,
-    grid_ranges: grids.map(samples => range_of(samples)),
-    rendered: List.filled(noise_count, none),
+// `crosses` has the blocks of the current patch that the edge may cross. Without a wobble the noise
+// has no effect, so the field itself stands in for it.
+data Test { field: Size, noise: Size, ramp: Ramp, crosses: Blocks = 0 }
+
+data Ranges {
+  lows: [u16; block_count] = [0; block_count],
+  highs: [u16; block_count] = [65535; block_count],
+}
+
+pub fn Surveyor.new(recipe: Recipe) -> Surveyor {
+  fields = recipe.grids.size + recipe.noises.size
+  Surveyor {
+    rules: recipe.rules.map(rule => Plan {
+      strength: u16(rule.strength),
+      tests: rule.conditions.map(condition => Test(condition, recipe.grids.size)),
+    }),
+    noises: recipe.noises.map(pattern => Noise(pattern)),
+    sheets: List.filled(fields, [patch.blank_block; block_count]),
+    ranges: List.filled(fields, Ranges {}),
+    is_ready: List.filled(fields, true),
   }
 }
 
-simd fn range_of(samples: [u16]) -> Range {
-  var low: u16 = 65535, high: u16 = 0
-  for sample in samples { (low, high) = (min(low, sample), max(high, sample)) }
-  Range { low, high }
+fn Test.new(condition: Condition, grid_count: Size) -> Test {
+  field: Size = match condition.field {
+    :grid(number) => number
+    :noise(number) => grid_count + number
+  }
+
+  noise: Size = if condition.wobble_by is some(number) { grid_count + number } else { field }
+  Test { field, noise, ramp: Ramp(condition.edge) }
 }
 
-// Returns the rule's cover of each cell, out of 255, or none if that's 0 everywhere. Most tiles lie
-// wholly on one side of most edges, and those edges aren't evaluated.
-pub fn Fields.cover(edit self, rule: Rule, edit noises: [Noise]) -> List<u8>? {
-  if rule.conditions.any(condition => @extent(condition) is :nowhere) { return none }
-  var cover = List.filled(@region.cells(), rule.strength)
-  if is_blank(cover) { return none }
-  for condition in rule.conditions {
-    if @extent(condition) is :everywhere { continue }
-
-    // Without a wobble the noise has no effect, so the field itself can stand in for it.
-    wobble: Field = if condition.wobble_by is some(number) {
-      :noise(number)
-    } else {
-      condition.field
+// Replaces `coats` with those of a tile.
+pub fn Surveyor.survey(edit self, tile: Region, grids: [Rows], edit coats: Coats) {
+  coats.start_tile(tile)
+  for each in patch.cut(tile) {
+    @load(each, grids)
+    coats.start_patch(each)
+    for rule in reverse 0..@rules.size {
+      blocks = @reach(rule, each)
+      if blocks != 0 {
+        cover(@rules[rule], @sheets, blocks, edit coats.add(rule, blocks))
+      }
     }
 
-    @prepare(condition.field, edit noises)
-    @prepare(wobble, edit noises)
-    condition.edge.restrict(@samples(condition.field), @samples(wobble), edit cover)
-    if is_blank(cover) { return none }
-  }
-
-  cover
-}
-
-fn Fields.extent(self, condition: Condition) -> Extent {
-  match condition.field {
-    :grid(number) => condition.edge.extent(@grid_ranges[number].low, @grid_ranges[number].high)
-    :noise(_) => condition.edge.extent(0, 65535)
+    coats.trim_patch()
   }
 }
 
-fn Fields.prepare(edit self, field: Field, edit noises: [Noise]) {
-  if field is :noise(number) and @rendered[number] is none {
-    @rendered[number] = noises[number].render_region(@region)
+fn Surveyor.load(edit self, patch: Patch, grids: [Rows]) {
+  for number, rows in grids {
+    rows.decode(patch, edit @sheets[number])
+    measure(@sheets[number], patch.height, edit @ranges[number])
+  }
+
+  @ranges[grids.size..].fill(Ranges {})
+  @is_ready[grids.size..].fill(false)
+}
+
+simd fn measure(sheet: Sheet, height: Size, edit ranges: Ranges) {
+  require height <= patch.side
+
+  for number in 0..2 * height.ceil_div(block_height) {
+    var lows = sheet[number][0], highs = sheet[number][0]
+    for y in 1..block_height {
+      for k in 0..lanes {
+        lows[k] = min(lows[k], sheet[number][y][k])
+        highs[k] = max(highs[k], sheet[number][y][k])
+      }
+    }
+
+    var low: u16 = 65535, high: u16 = 0
+    for k in 0..lanes { low = min(low, lows[k]) }
+    for k in 0..lanes { high = max(high, highs[k]) }
+    (ranges.lows[number], ranges.highs[number]) = (low, high)
   }
 }
 
-fn Fields.samples(self, field: Field) -> [u16] {
-  match field {
-    :grid(number) => @grids[number]
-    :noise(number) => @rendered[number] else panic("a noise is prepared before it's read")
+// Returns the blocks where a rule may give cover, and renders the noises that it needs there.
+fn Surveyor.reach(edit self, rule: Size, each: Patch) -> Blocks {
+  if @rules[rule].strength == 0 { return 0 }
+  loop {
+    blocks = narrow(patch.blocks_of(each), @ranges, edit @rules[rule].tests)
+    field = @missing_field(@rules[rule].tests, blocks) else return blocks
+    @noises[field - (@sheets.size - @noises.size)].render(each, edit @sheets[field])
+    measure(@sheets[field], each.height, edit @ranges[field])
+    @is_ready[field] = true
   }
 }
 
-simd fn is_blank(cover: [u8]) -> Bool {
-  var bits: u8 = 0
-  for each in cover { bits |= each }
-  bits == 0
+fn Surveyor.missing_field(self, tests: [Test], blocks: Blocks) -> Size? {
+  for test in tests {
+    if test.crosses & blocks == 0 { continue }
+    if not @is_ready[test.field] { return test.field }
+    if not @is_ready[test.noise] { return test.noise }
+  }
+
+  none
+}
+
+// Returns those of the blocks that no test rules out, and notes which each edge may cross.
+simd fn narrow(blocks: Blocks, ranges: [Ranges], edit tests: [Test]) -> Blocks {
+  var left = blocks
+  for edit test in tests {
+    edge = test.ramp.edge
+    (samples, noise) = (ranges[test.field], ranges[test.noise])
+    before = masks.bitmask_x16(k => edge.is_before(samples.highs[k], noise.highs[k]))
+    past = masks.bitmask_x16(k => edge.is_past(samples.lows[k], noise.lows[k]))
+    test.crosses = ~(before | past)
+    left &= ~if edge.side is :above { before } else { past }
+    if left == 0 { break }
+  }
+
+  left
+}
+
+// Works out the rule's cover of each of the blocks, in order.
+simd fn cover(rule: Plan, sheets: [Sheet], blocks: Blocks, edit covers: [Weights]) {
+  var rest = blocks
+  for edit stored in covers {
+    number = patch.take_first(edit rest)
+    var weights: Weights = [[rule.strength; lanes]; block_height]
+    for test in rule.tests {
+      if (test.crosses >> number) & 1 == 0 { continue }
+      test.ramp.restrict(sheets[test.field][number], sheets[test.noise][number], edit weights)
+    }
+
+    stored = weights
+  }
 }

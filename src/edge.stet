@@ -1,5 +1,4 @@
 // A soft edge, such as "above 1800, fading over 200", in the units of a field's 16-bit samples.
-import ./canvas { scaled }
 
 pub type Side = above | below
 
@@ -25,45 +24,56 @@ pub fn Edge.new(side: Side, threshold: i128, fade: u16 = 0, wobble: u16 = 0) -> 
   }
 }
 
-pub type Extent = nowhere | somewhere | everywhere
-
-// Says where the edge gives cover in a tile whose samples are all from `low` to `high`. The answer
-// is `somewhere` unless every cell is sure to get 0, or sure to get 255.
-pub fn Edge.extent(self, low: u16, high: u16) -> Extent {
-  is_all_below = Int(high) + @wobble <= @start
-  is_all_above = Int(low) - @wobble >= Int(@start) + @width
-  if not is_all_below and not is_all_above { return :somewhere }
-  if is_all_above == (@side is :above) { :everywhere } else { :nowhere }
+// Whether a sample, moved by that noise, hasn't reached the fade. Then nor has any lower sample,
+// with any lower noise.
+pub inline fn Edge.is_before(self, sample: u16, noise: u16) -> Bool {
+  i32(sample) + @shift(noise) <= @start
 }
 
-// Skipping an edge by its extent never changes a cell's cover.
-pub proof fn extent_is_exact(edge: Edge, low: u16, high: u16, sample: u16, noise: u16) {
-  require low <= sample <= high
-  claim if edge.extent(low, high) is :nowhere { edge.cover_at(sample, noise) == 0 }
-  claim if edge.extent(low, high) is :everywhere { edge.cover_at(sample, noise) == 255 }
+// Whether it's at the far end of the fade or beyond. Then so is any higher one, with higher noise.
+pub inline fn Edge.is_past(self, sample: u16, noise: u16) -> Bool {
+  i32(sample) + @shift(noise) >= @start + i32(@width)
 }
 
-// Multiplies each cell's cover by the edge's. `noise` has no effect if there's no wobble.
-pub simd fn Edge.restrict(self, samples: [u16], noise: [u16], edit cover: [u8]) {
-  require samples.size == cover.size, noise.size == cover.size
+// Skipping an edge by a block's lowest or highest sample and noise never changes a cell's cover.
+pub proof fn skipping_is_exact(
+  edge: Edge,
+  sample: u16,
+  noise: u16,
+  far_sample: u16,
+  far_noise: u16,
+) {
+  claim if sample <= far_sample and noise <= far_noise and edge.is_before(far_sample, far_noise) {
+    edge.cover_at(sample, noise) == if edge.side is :above { 0 } else { 255 }
+  }
 
-  for cell in 0..cover.size {
-    cover[cell] = scaled(cover[cell], @cover_at(samples[cell], noise[cell]))
+  claim if sample >= far_sample and noise >= far_noise and edge.is_past(far_sample, far_noise) {
+    edge.cover_at(sample, noise) == if edge.side is :above { 255 } else { 0 }
   }
 }
 
-inline fn Edge.cover_at(self, sample: u16, noise: u16) -> u8 {
-  shift = ((i32(noise) - 32768) * i32(@wobble)) >> 15
-  distance = u32((i32(sample) + shift - @start).clamp(0, i32(@width)))
-
+// This defines an edge's cover, out of 255. A Ramp gives the same answers faster.
+pub inline fn Edge.cover_at(self, sample: u16, noise: u16) -> u8 {
   // How far the sample is across the fade, from 0 to 256.
-  across = u16((distance * ((u32(1) << 31) / @width + 1)) >> 23)
+  across = u16((u32(@distance(sample, noise)) * @gain()) >> 23)
   rise = smoothstep(across)
   if @side is :above { rise } else { 255 - rise }
 }
 
+// Returns how far the sample is past the start of the fade, up to its width.
+pub inline fn Edge.distance(self, sample: u16, noise: u16) -> u16 {
+  u16((i32(sample) + @shift(noise) - @start).clamp(0, i32(@width)))
+}
+
+inline fn Edge.shift(self, noise: u16) -> i32 { ((i32(noise) - 32768) * i32(@wobble)) >> 15 }
+
+// Multiplying by this takes the place of dividing by the width.
+pub inline fn Edge.gain(self) -> u32 { (u32(1) << 31) / @width + 1 }
+
 // Maps 0..=256 to 0..=255 along the curve 3t² - 2t³.
-inline fn smoothstep(across: u16) -> u8 {
+pub inline fn smoothstep(across: u16) -> u8 {
+  require across <= 256
+
   t = u32(across)
   u8((t * t * (768 - 2 * t) * 255 + (1 << 23)) >> 24)
 }

@@ -1,9 +1,7 @@
 const no_shift: u16 = 32768
 
 fn covers(edge: Edge, samples: [u16]) -> List<u8> {
-  var cover = List.filled(samples.size, u8(255))
-  edge.restrict(samples, List.filled(samples.size, no_shift), edit cover)
-  cover
+  samples.map(sample => edge.cover_at(sample, no_shift))
 }
 
 test "a hard edge counts its threshold as above" {
@@ -14,12 +12,6 @@ test "a hard edge counts its threshold as above" {
 test "a fade is centered on its threshold" {
   expect covers(Edge(:above, 1000, 200), [900, 950, 1000, 1050, 1100]) == [0, 40, 128, 215, 255]
   expect covers(Edge(:below, 1000, 200), [900, 950, 1000, 1050, 1100]) == [255, 215, 127, 40, 0]
-}
-
-test "an edge multiplies the cover that's there" {
-  var cover: List<u8> = [100, 100, 100]
-  Edge(:above, 1000, 200).restrict([0, 1000, 2000], [0, 0, 0], edit cover)
-  expect cover == [0, 50, 100]
 }
 
 test "noise moves a sample by as much as the wobble" {
@@ -40,11 +32,9 @@ test "the cover is within 2 of the real curve" (threshold: u16, fade: Width, ste
   expect (F64(edge.cover_at(sample, no_shift)) - 255.0 * t * t * (3.0 - 2.0 * t)).abs() <= 2.0
 }
 
-test "an extent holds for every sample in its range" (edge: Edge, a: u16, b: u16, noise: u16) {
-  cover = edge.cover_at(each(a, b), noise)
-  match edge.extent(min(a, b), max(a, b)) {
-    :nowhere => expect cover == 0
-    :everywhere => expect cover == 255
-    :somewhere => {}
-  }
+test "a block's extremes speak for all its cells" (edge: Edge, a: u16, b: u16, c: u16, d: u16) {
+  cover = edge.cover_at(each(a, b), each(c, d))
+  rise = if edge.side is :above { cover } else { 255 - cover }
+  if edge.is_before(max(a, b), max(c, d)) { expect rise == 0 }
+  if edge.is_past(min(a, b), min(c, d)) { expect rise == 255 }
 }

@@ -2,8 +2,8 @@
 // come up often.
 import random { Rng }
 import ./canvas { Layer }
+import ./plain { Terrain }
 import ./region { Region }
-import ./tile { Ground }
 
 pub const material_count = 5
 
@@ -60,17 +60,28 @@ pub fn any_strokes(edit rng: Rng, cells: Size) -> List<Layer> {
   strokes
 }
 
-pub fn any_ground(edit rng: Rng) -> Ground {
-  region = Region {
-    x: rng.below(20_000),
-    y: rng.below(20_000),
-    width: 1 + rng.below(40),
-    height: 1 + rng.below(4),
-  }
+// A tilted plane with a little roughness, so that an edge crosses only some of a tile's blocks.
+pub fn any_hillside(edit rng: Rng, region: Region) -> List<u16> {
+  (middle, roughness) = (rng.below(65536), one_of(edit rng, [1, 300, 3000]))
+  (rise_x, rise_y) = (rng.below(80_000) - 40_000, rng.below(80_000) - 40_000)
+  List.filled_by(region.cells(), cell => {
+    across = rise_x * (cell % region.width) / region.width
+    down = rise_y * (cell / region.width) / region.height
+    u16((middle + across + down + rng.below(roughness)).clamp(0, 65535))
+  })
+}
 
-  grids: List<List<u16>> = [
-    any_samples(edit rng, region.cells()),
-    any_samples(edit rng, region.cells()),
-  ]
-  Ground { region, limit: 1 + rng.below(4), grids, strokes: any_strokes(edit rng, region.cells()) }
+pub fn any_ground(edit rng: Rng) -> Terrain {
+  (width, height) = (1 + rng.below(40), 1 + rng.below(4))
+  region = Region { x: rng.below(20_000), y: rng.below(20_000), width, height }
+  grids = List.filled_by(2, _ => any_samples(edit rng, region.cells()))
+  Terrain { region, limit: 1 + rng.below(4), grids, strokes: any_strokes(edit rng, region.cells()) }
+}
+
+// It has several blocks, and most shapes have several patches too.
+pub fn any_large_ground(edit rng: Rng, grid_count: Size) -> Terrain {
+  (width, height) = [(64, 16), (97, 9), (130, 3), (33, 24), (5, 131), (32, 8)][rng.below(6)]
+  region = Region { x: rng.below(20_000), y: rng.below(20_000), width, height }
+  grids = List.filled_by(grid_count, _ => any_hillside(edit rng, region))
+  Terrain { region, limit: 1 + rng.below(4), grids, strokes: any_strokes(edit rng, region.cells()) }
 }

@@ -10,7 +10,6 @@ import ./plain
 import ./png
 import ./region { Region }
 import ./rule_file
-import ./tile { Ground }
 
 const rules = """
   tile 2
@@ -217,7 +216,7 @@ test "a whole world's weights and unseen rules match the plain version" (seed: u
   for y in 0..height by size {
     for x in 0..width by size {
       region = Region { x, y, width: min(size, width - x), height: min(size, height - y) }
-      ground = Ground {
+      ground = plain.Terrain {
         region,
         limit: if 1 <= x / size <= 2 and y / size <= 1 { area_limit } else { limit },
         grids: [crop(a, width, region), crop(b, width, region).map(sample => u16(sample) * 257)],

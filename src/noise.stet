@@ -4,7 +4,6 @@
 // Each octave has a random value at each corner of a square lattice, and eases between them, first
 // along x and then along y. Each has half the spacing and half the strength of the one before.
 import ./patch { Patch, Row, Sheet, blank_block, block_height, lanes, part_of, side }
-import ./region { Region }
 
 pub type Spacing = Int where 1 <= it <= 65536
 
@@ -219,24 +218,4 @@ inline fn hash(seed: u32, x: u32, y: u32) -> u32 {
   var bits = (x *% 0x9e37_79b1) ^ (seed +% y *% 0x85eb_ca77)
   bits = (bits ^ (bits >> 16)) *% 0x7feb_352d
   (bits ^ (bits >> 15)) *% 0x846c_a68b
-}
-
-// Returns a value for each cell of the region, row by row.
-pub fn Noise.render_region(edit self, region: Region) -> List<u16> {
-  var values = List.filled(region.cells(), u16(0))
-  var sheet: Sheet = [blank_block; 16]
-  for each in patch.cut(region) {
-    @render(each, edit sheet)
-    for y in 0..each.height {
-      start = (each.y - region.y + y) * region.width + each.x - region.x
-      for x in 0..each.width by lanes {
-        count = min(lanes, each.width - x)
-        values[start + x..start + x + count].copy_from(
-          sheet[y / block_height * 2 + x / lanes][y % block_height][..count]
-        )
-      }
-    }
-  }
-
-  values
 }

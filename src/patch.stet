@@ -16,6 +16,16 @@ pub type Block = [Row; block_height]
 // short, the cells beyond it may hold anything.
 pub type Sheet = [Block; block_count]
 
+// A weight, or a rule's cover of a cell, out of 255. It has a 16-bit lane to be multiplied in.
+pub type Weight = u16 where it <= 255
+pub type Weights = [[Weight; lanes]; block_height]
+
+pub type WeightSheet = [Weights; block_count]
+
+// Some of a patch's blocks, with a bit for each.
+pub type Blocks = u16
+
+pub const no_weights: Weights = [[0; lanes]; block_height]
 pub const blank_block: Block = [[0; lanes]; block_height]
 
 // A patch is a region of the world that's no larger than a sheet.
@@ -34,5 +44,115 @@ pub fn cut(tile: Region) -> List<Patch> {
   patches
 }
 
+// Returns the blocks that have any of a patch's cells.
+pub fn blocks_of(patch: Patch) -> Blocks {
+  levels = u16((1 << (2 * patch.height.ceil_div(block_height))) - 1)
+  if patch.width > lanes { levels } else { levels & 0x5555 }
+}
+
+// Removes the first of the blocks, and returns its number.
+pub inline fn take_first(edit blocks: Blocks) -> Size {
+  require blocks != 0
+  claim result < block_count
+
+  number = blocks.trailing_zeros()
+  blocks &= blocks - 1
+  number
+}
+
+// Clears the cells of a block that are beyond the patch.
+pub simd fn trim(patch: Patch, number: Size, edit weights: Weights) {
+  require number < block_count
+
+  for y in 0..block_height {
+    is_inside = number / 2 * block_height + y < patch.height
+    count = if is_inside { u16(max(patch.width - number % 2 * lanes, 0)) } else { 0 }
+    for k in 0..lanes {
+      weights[y][k] = if u16(k) < count { weights[y][k] } else { 0 }
+    }
+  }
+}
+
+pub simd fn fill(edit sheet: WeightSheet, patch: Patch, weight: Weight) {
+  row = [weight; lanes]
+  for number in 0..2 * patch.height.ceil_div(block_height) {
+    for y in 0..block_height { sheet[number][y] = row }
+  }
+}
+
+// Calls `visit` for each run of the patch's cells that's one row of a block. It gets the block's
+// number, the row, where the run starts among the cells of `area`, and how long it is.
+pub inline fn each_run(patch: Patch, area: Region, visit: fn(Size, Size, Size, Size)) {
+  first = (patch.y - area.y) * area.width + patch.x - area.x
+  if patch.width == side {
+    for y in 0..patch.height {
+      visit(y / block_height * 2, y % block_height, first + y * area.width, lanes)
+      visit(y / block_height * 2 + 1, y % block_height, first + y * area.width + lanes, lanes)
+    }
+  } else {
+    for y in 0..patch.height {
+      for x in 0..patch.width by lanes {
+        visit(
+          y / block_height * 2 + x / lanes,
+          y % block_height,
+          first + y * area.width + x,
+          min(lanes, patch.width - x),
+        )
+      }
+    }
+  }
+}
+
+// Takes a patch's part of a tile's weights out of the sheet, which stops at 0. Returns how much
+// came out.
+pub simd fn subtract(edit sheet: WeightSheet, patch: Patch, weights: [u8], tile: Region) -> Size {
+  before = total(sheet)
+  each_run(patch, tile, (number, y, start, count) => {
+    run = weights[start..start + count]
+    for k in 0..count {
+      sheet[number][y][k] = sheet[number][y][k].saturating_sub(run[k])
+    }
+  })
+
+  before - total(sheet)
+}
+
+inline fn total(sheet: WeightSheet) -> Size {
+  var sums: Row = [0; lanes]
+  for number in 0..block_count {
+    invariant every k in 0..lanes { sums[k] <= 255 * block_height * number }
+
+    for y in 0..block_height {
+      invariant every k in 0..lanes { sums[k] <= 255 * (block_height * number + y) }
+
+      for k in 0..lanes {
+        invariant every j in 0..lanes { sums[j] <= 255 * (block_height * number + y + Int(j < k)) }
+
+        sums[k] += sheet[number][y][k]
+      }
+    }
+  }
+
+  var sum: u32 = 0
+  for k in 0..lanes { sum += sums[k] }
+  sum
+}
+
+// Copies the sheet to a patch's part of a tile's weights.
+pub simd fn store(sheet: WeightSheet, patch: Patch, edit weights: [u8], tile: Region) {
+  each_run(patch, tile, (number, y, start, count) => {
+    edit run = weights[start..start + count]
+    for k in 0..count { run[k] = u8(sheet[number][y][k]) }
+  })
+}
+
 // Returns value * fraction / 65536, rounded down, which is one instruction.
 pub inline fn part_of(value: u16, fraction: u16) -> u16 { u16((u32(value) * u32(fraction)) >> 16) }
+
+// Returns amount * fraction / 255, to the nearest whole number.
+pub inline fn scaled(amount: Weight, fraction: Weight) -> Weight {
+  claim result == (Int(amount) * fraction + 127) / 255
+  claim result <= amount
+
+  part_of(amount * fraction + 128, 257)
+}

@@ -57,13 +57,3 @@ fn read_number(bytes: [u8]) -> (Length, [u8])? {
   end = rest.skip(0, digits)
   (try Length.of(try rest[..end].parse_digits(10)), rest[end..])
 }
-
-// Stretches 8-bit samples to 16 bits, so that white is 65535 at either depth.
-pub inline fn decode(bytes: [u8], depth: Depth, edit samples: [u16]) {
-  require bytes.size == samples.size * depth.bytes
-
-  match depth {
-    :eight_bit => for at in 0..samples.size { samples[at] = u16(bytes[at]) * 257 }
-    :sixteen_bit => for at in 0..samples.size { samples[at] = bytes.load_be16(2 * at) }
-  }
-}

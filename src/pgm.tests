@@ -17,11 +17,3 @@ test "a picture that's damaged or of another kind is refused" {
   expect header_of(each("P5 2 1 255\na", "P5 2 1 255\nabc")) fails :wrong_size
   expect header_of("P5 4294967295 4294967295 65535\nab") fails :wrong_size
 }
-
-test "white is 65535 at either depth" {
-  var samples = [u16(0); 3]
-  decode([0, 1, 255], :eight_bit, edit samples)
-  expect samples == [0, 257, 65535]
-  decode([0, 1, 2, 0, 255, 255], :sixteen_bit, edit samples)
-  expect samples == [1, 512, 65535]
-}

@@ -1,13 +1,22 @@
 // The plain version of the painter. It works out one cell at a time in whole numbers, takes no
 // shortcuts, and calls none of the real painter's code.
+import ./canvas { Layer }
 import ./plain_noise { noise_at }
-import ./recipe { Condition, Recipe }
-import ./tile { Ground }
+import ./recipe { Condition, Limit, Recipe }
+import ./region { Region }
+
+// What's supplied for a tile, with each grid's samples row by row.
+pub data Terrain { region: Region, limit: Limit, grids: List<List<u16>>, strokes: List<Layer> }
 
 // `weights` has a list for each cell, with an entry for each material.
-pub data PlainTile { weights: List<List<Int>>, shown: List<Bool>, dropped: List<Int> }
+pub data PlainTile {
+  weights: List<List<Int>>,
+  matched: List<Bool>,
+  shown: List<Bool>,
+  dropped: List<Int>,
+}
 
-pub fn paint_tile(recipe: Recipe, ground: Ground) -> PlainTile {
+pub fn paint_tile(recipe: Recipe, ground: Terrain) -> PlainTile {
   materials = List.filled_by(recipe.materials.size, m => Int(m))
   cells = List.filled_by(ground.region.width * ground.region.height, cell => Int(cell))
   covers = cells.map(cell => covers_at(recipe, ground, cell))
@@ -40,12 +49,13 @@ pub fn paint_tile(recipe: Recipe, ground: Ground) -> PlainTile {
         m => cell.by_hand[m] + cell.automatic[m] + if m == filler { cell.rest } else { 0 }
       )
     }),
+    matched: List.filled_by(recipe.rules.size, r => covers.any(cell => cell[r] > 0)),
     shown: List.filled_by(recipe.rules.size, r => final.any(cell => cell.by_rule[r] > 0)),
     dropped: ranked.filter(m => not kept.has(m)).sorted(),
   }
 }
 
-pub fn strokes_at(recipe: Recipe, ground: Ground, cell: Int) -> List<Int> {
+pub fn strokes_at(recipe: Recipe, ground: Terrain, cell: Int) -> List<Int> {
   var strokes = recipe.materials.map(_ => 0)
   for stroke in ground.strokes { strokes[stroke.material] = stroke.weights[cell] }
   strokes
@@ -72,7 +82,7 @@ fn paint_cell(recipe: Recipe, strokes: [Int], covers: [Int], banned: [Int]) -> C
   Cell { by_hand, automatic, by_rule, rest }
 }
 
-fn covers_at(recipe: Recipe, ground: Ground, cell: Int) -> List<Int> {
+fn covers_at(recipe: Recipe, ground: Terrain, cell: Int) -> List<Int> {
   x = ground.region.x + cell % ground.region.width
   y = ground.region.y + cell / ground.region.width
   noises = recipe.noises.map(pattern => noise_at(pattern, x, y))

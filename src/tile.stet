@@ -1,13 +1,14 @@
 // Paints one tile: the strokes, then the rules, and then again without what the tile can't afford.
 import ./budget { Usage }
 import ./canvas { Canvas, Layer }
-import ./cover { Fields }
-import ./noise { Noise }
+import ./coats { Coats, Laid }
+import ./cover { Surveyor }
 import ./recipe { Limit, Recipe }
 import ./region { Region }
+import ./rows { Rows }
 
 // What's supplied for a tile. `grids` are in the recipe's order, and `strokes` in their materials'.
-pub data Ground { region: Region, limit: Limit, grids: List<List<u16>>, strokes: List<Layer> }
+pub data Ground { region: Region, limit: Limit, grids: [Rows], strokes: List<Layer> }
 
 // `fates` has an entry for each rule.
 pub data Tile {
@@ -32,31 +33,40 @@ pub type Conflict =
 // world.
 pub data Overlap { cells: Size, x: Size, y: Size, materials: List<Size> }
 
-pub data Painter { recipe: Recipe, noises: List<Noise> }
+// It has the room that it works in, so each core needs its own.
+pub type Painter { pub readonly recipe: Recipe, surveyor: Surveyor, coats: Coats }
 
 pub fn Painter.new(take recipe: Recipe) -> Painter {
-  noises = recipe.noises.map(pattern => Noise(pattern))
-  Painter { recipe, noises }
+  Painter { surveyor: Surveyor(recipe), coats: Coats(), recipe }
 }
 
 pub fn Painter.paint(edit self, ground: Ground) -> Tile {
   claim canvas.is_complete(result.layers, ground.region.width * ground.region.height)
 
-  var fields = Fields(ground.region, ground.grids, @noises.size)
-  covers = @recipe.rules.map(rule => fields.cover(rule, edit @noises))
-  draft = @lay(ground, covers, @recipe.materials.map(_ => true))
+  cells = ground.region.cells()
+  @surveyor.survey(ground.region, ground.grids, edit @coats)
+  var layers = List<Layer>()
+  draft = @coats.lay(@recipe.rules, ground.strokes, @recipe.materials.map(_ => true), edit layers)
   usages = @usages(ground, draft)
   is_kept = budget.choose(usages, ground.limit)
-  dropped =
-    List.filled_by(usages.size, m => Size(m)).filter(m => usages[m].is_wanted() and not is_kept[m])
-
-  draft_amounts = copy draft.amounts
-  final = if dropped.is_empty() { draft } else { @lay(ground, covers, is_kept) }
-  fates = List.filled_by(
-    covers.size,
-    r => fate(covers[r] is not none, draft_amounts[r], final.amounts[r]),
-  )
   filler = if is_kept[@recipe.base] { @recipe.base } else { stand_in(usages, is_kept) }
+
+  // The filler needs no layer yet, since it gets whatever the others leave.
+  var dropped = List<Size>()
+  for material, usage in usages {
+    if is_kept[material] and material != filler {
+      layers.push(Layer { material, weights: List.filled(cells, u8(0)) })
+    } else if usage.is_wanted() and not is_kept[material] {
+      dropped.push(material)
+    }
+  }
+
+  final = @coats.lay(@recipe.rules, ground.strokes, is_kept, edit layers)
+  var canvas = Canvas(cells)
+  canvas.lay_strokes(ground.strokes.filter(stroke => is_kept[stroke.material]))
+  is_matched = @coats.matches(@recipe.rules.size)
+  fates =
+    List.filled_by(is_matched.size, r => fate(is_matched[r], draft.amounts[r], final.amounts[r]))
 
   var conflicts = List<Conflict>()
   if find_overlap(ground) is some(overlap) { conflicts.push(:overlap(overlap)) }
@@ -64,38 +74,22 @@ pub fn Painter.paint(edit self, ground: Ground) -> Tile {
     if usages[material].by_hand > 0 { conflicts.push(:stroke_dropped(material)) }
   }
 
-  if is_forced(filler, @recipe.base, usages, is_kept) and final.canvas.open_weight() > 0 {
+  if is_forced(filler, @recipe.base, usages, is_kept) and final.open > 0 {
     conflicts.push(:stroke_spread(filler))
   }
 
-  Tile { limit: ground.limit, layers: final.canvas.finish(filler), fates, dropped, conflicts }
+  for layer in take layers { canvas.lay(layer) }
+  Tile { limit: ground.limit, layers: canvas.finish(filler), fates, dropped, conflicts }
 }
 
-// A canvas that has everything but its base, and the weight that each rule put on it.
-data Coats { canvas: Canvas, amounts: List<Size> }
-
-fn Painter.lay(self, ground: Ground, covers: [List<u8>?], is_allowed: [Bool]) -> Coats {
-  claim result.canvas.cells() == ground.region.cells()
-
-  var canvas = Canvas(ground.region.cells()), amounts = List<Size>.filled(covers.size, 0)
-  canvas.lay_strokes(ground.strokes.filter(stroke => is_allowed[stroke.material]))
-  for r, rule in reverse @recipe.rules {
-    if is_allowed[rule.material] and covers[r] is some(cover) {
-      amounts[r] = canvas.lay_rule(rule.material, cover)
-    }
-  }
-
-  Coats { canvas, amounts }
-}
-
-fn Painter.usages(self, ground: Ground, draft: Coats) -> List<Usage> {
+fn Painter.usages(self, ground: Ground, draft: Laid) -> List<Usage> {
   var usages = @recipe.materials.map(_ => Usage {})
   for stroke in ground.strokes {
     usages[stroke.material].by_hand = canvas.total(stroke.weights)
   }
 
   for r, rule in @recipe.rules { usages[rule.material].by_rules += draft.amounts[r] }
-  usages[@recipe.base].by_rules += draft.canvas.open_weight()
+  usages[@recipe.base].by_rules += draft.open
   usages
 }
 

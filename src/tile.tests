@@ -1,6 +1,6 @@
 import random
-import ./generated { any_ground, any_rule_file, material_count }
-import ./plain
+import ./generated { any_ground, any_large_ground, any_rule_file }
+import ./plain { Terrain }
 import ./rule_file
 
 const grass = 0
@@ -24,11 +24,22 @@ const hills = """
 
   """
 
+fn Painter.paint_terrain(edit self, terrain: Terrain) -> Tile {
+  Terrain { region, limit, grids, strokes } = terrain
+  rows = grids.map(samples => Rows {
+    area: region,
+    depth: :sixteen_bit,
+    bytes: samples.flat_map(sample => sample.be_bytes().list()),
+  })
+
+  @paint(Ground { region, limit, grids: rows, strokes })
+}
+
 // Paints one row of cells, which starts at 10, 20.
 fn paint_row(heights: [u16], limit: Limit, strokes: [Layer] = [], more_rules: Str = "") -> Tile {
   region = Region { x: 10, y: 20, width: heights.size, height: 1 }
   var painter = Painter(rule_file.parse(hills + more_rules))
-  painter.paint(Ground { region, limit, grids: [copy heights], strokes: copy strokes })
+  painter.paint_terrain(Terrain { region, limit, grids: [copy heights], strokes: copy strokes })
 }
 
 fn layer(material: Size, take weights: List<u8>) -> Layer { Layer { material, weights } }
@@ -46,6 +57,12 @@ test "later rules go over earlier ones, and strokes over them all" {
     dropped: [],
     conflicts: [],
   }
+}
+
+test "a rule takes its part of what the paint above it left open" {
+  washes = "rule lower paints sand strength 20\nrule upper paints rock strength 50"
+  expect paint_row([50, 50], 4, [layer(sand, [55, 255])], washes).layers
+    == [layer(grass, [80, 0]), layer(rock, [100, 0]), layer(sand, [75, 255])]
 }
 
 test "what a dropped material covered shows through" {
@@ -102,27 +119,55 @@ test "a rule may never match, or be covered by a rule or a stroke" {
     .all(fate => fate is :unmatched)
 }
 
-fn any_tile(seed: u32) -> (Recipe, Ground, Tile) {
+fn any_tile(seed: u32) -> (Recipe, Terrain, Tile) {
   var rng = random.new(seed)
   recipe = rule_file.parse(any_rule_file(edit rng))
   ground = any_ground(edit rng)
   var painter = Painter(recipe)
-  tile = painter.paint(ground)
+  tile = painter.paint_terrain(ground)
   (recipe, ground, tile)
 }
 
-fn Tile.weights_at(self, cell: Int) -> List<Int> {
+fn Tile.weights_at(self, cell: Int, material_count: Size = generated.material_count) -> List<Int> {
   var weights = List.filled(material_count, 0)
   for each in @layers { weights[each.material] += each.weights[cell] }
   weights
 }
 
+fn expect_plain(recipe: Recipe, ground: Terrain, tile: Tile) {
+  expected = plain.paint_tile(recipe, ground)
+  expect List.filled_by(ground.region.cells(), cell => tile.weights_at(cell, recipe.materials.size))
+    == expected.weights
+  expect tile.fates.map(fate => fate is :shown) == expected.shown
+  expect tile.fates.map(fate => fate is not :unmatched) == expected.matched
+  expect tile.dropped.map(material => Int(material)) == expected.dropped
+}
+
 test "the SIMD painter matches the plain version" (seed: u32) {
   (recipe, ground, tile) = any_tile(seed)
-  expected = plain.paint_tile(recipe, ground)
-  expect List.filled_by(ground.region.cells(), cell => tile.weights_at(cell)) == expected.weights
-  expect tile.fates.map(fate => fate is :shown) == expected.shown
-  expect tile.dropped.map(material => Int(material)) == expected.dropped
+  expect_plain(recipe, ground, tile)
+}
+
+test "it does for larger tiles, whatever the one before left in its buffers" (seed: u32) {
+  var rng = random.new(seed)
+  recipe = rule_file.parse(any_rule_file(edit rng))
+  var painter = Painter(recipe)
+  _ = painter.paint_terrain(any_large_ground(edit rng, 2))
+  ground = any_large_ground(edit rng, 2)
+  expect_plain(recipe, ground, painter.paint_terrain(ground))
+}
+
+const studio_rules: Str = embed "../demo/studio_rules.txt"
+
+test "it does for the studio's rules, on a tile of four patches" {
+  set_time_limit(120s)
+  var rng = random.new(each(1, 2))
+  recipe = rule_file.parse(studio_rules)
+  region = Region { x: 8000, y: 3000, width: 70, height: 66 }
+  grids = recipe.grids.map(_ => generated.any_hillside(edit rng, region))
+  ground = Terrain { region, limit: 4, grids, strokes: [] }
+  var painter = Painter(recipe)
+  expect_plain(recipe, ground, painter.paint_terrain(ground))
 }
 
 test "every cell adds up to 255, and the tile is within its limit" (seed: u32) {

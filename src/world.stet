@@ -2,7 +2,9 @@
 // that's painted by hand. The pictures are read a band of rows at a time, so they needn't fit in
 // memory.
 import io
-import ./band { Band, Rows }
+import ./band { Band }
+import ./region { Region }
+import ./rows { Rows }
 import ./pgm { Header, Length }
 import ./recipe { Recipe }
 import ./rule_file
@@ -121,5 +123,5 @@ fn Picture.read_rows(self, top: Size, height: Size) -> Rows {
   row_size = @header.width * @header.depth.bytes
   bytes = @file.read_exact(@header.start + top * row_size, height * row_size)
     else fail @file.error(:changed)
-  Rows { depth: @header.depth, bytes }
+  Rows { area: Region { x: 0, y: top, width: @header.width, height }, depth: @header.depth, bytes }
 }

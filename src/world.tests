@@ -1,7 +1,5 @@
 import system { FakeDisk }
 import ./canvas { Layer }
-import ./region { Region }
-import ./tile { Ground }
 
 const rules = """
   grid height 0 100
@@ -26,13 +24,11 @@ with Fs, Disk, FileInfo, FileControl = disk_with_world()
 
 test "a tile is cut out of a band, without its blank strokes" {
   world = World.open("w")
-  expect world.read_band(1, 1).ground(1, 2, 4) == Ground {
-    region: Region { x: 1, y: 1, width: 2, height: 1 },
-    limit: 4,
-    grids: [[5, 262], [5 * 257, 6 * 257]],
-    strokes: [Layer { material: 1, weights: [0, 9] }],
-  }
-
+  band = world.read_band(1, 1)
+  ground = band.ground(1, 2, 4)
+  expect ground.region == Region { x: 1, y: 1, width: 2, height: 1 }
+  expect ground.grids.map(rows => rows.bytes) == [[0, 4, 0, 5, 1, 6], [4, 5, 6]]
+  expect ground.strokes == [Layer { material: 1, weights: [0, 9] }]
   expect world.read_band(0, 2).ground(0, 3, 4).strokes.map(stroke => stroke.material) == [0, 1]
 }
 

@@ -1,0 +1,185 @@
+// The rules' covers of one tile, and the layering of them. They're kept for the whole tile, because
+// they're laid twice: once to see what the tile would use, and again with what it can afford.
+//
+// Paint goes on from the top down, and each rule takes its part of the weight that's still open.
+import ./canvas { Layer }
+import ./patch {
+  Blocks, Patch, Weight, WeightSheet, Weights, block_count, block_height, lanes, scaled,
+}
+import ./recipe { Rule }
+import ./region { Region }
+
+// Only the blocks that a rule may reach are kept. They're the first `used` of `covers`, whose room
+// is reused from tile to tile, as is that of `open` and `shares`.
+pub type Coats {
+  tile: Region = Region { x: 0, y: 0, width: 0, height: 0 },
+  patches: List<CoatedPatch> = [],
+  coats: List<Coat> = [],
+  covers: List<Weights> = [],
+  used: Size = 0,
+  open: Box<WeightSheet>,
+  shares: List<WeightSheet> = [],
+}
+
+// Its coats are those from `first` up to `end`, from the top down.
+data CoatedPatch { patch: Patch, first: Size, end: Size }
+
+// One rule in one patch. Each of its blocks has a cover, and they're those from `first` up to
+// `end`.
+data Coat { rule: Size, blocks: Blocks, first: Size, end: Size }
+
+const blank_sheet: WeightSheet = [patch.no_weights; block_count]
+
+pub fn Coats.new() -> Coats { Coats { open: Box.of(blank_sheet) } }
+
+pub fn Coats.start_tile(edit self, tile: Region) {
+  (@tile, @used) = (tile, 0)
+  @patches.clear()
+  @coats.clear()
+}
+
+pub fn Coats.start_patch(edit self, patch: Patch) {
+  @patches.push(CoatedPatch { patch, first: @coats.size, end: @coats.size })
+}
+
+// Adds a coat beneath the latest patch's others. Returns its covers, for the caller to fill in.
+pub fn Coats.add(edit self, rule: Size, blocks: Blocks) -> edit [Weights] {
+  first = @used
+  @used += blocks.count_ones()
+  @covers.grow_to(@used, patch.no_weights)
+  @coats.push(Coat { rule, blocks, first, end: @used })
+  @patches[@patches.size - 1].end = @coats.size
+  @covers[first..@used]
+}
+
+// Clears the latest patch's covers beyond its edges, so that only real cells are counted.
+pub fn Coats.trim_patch(edit self) {
+  latest = @patches[@patches.size - 1]
+  if latest.patch.width % lanes == 0 and latest.patch.height % block_height == 0 { return }
+  for coat in @coats[latest.first..] {
+    var rest = coat.blocks
+    for edit cover in @covers[coat.first..coat.end] {
+      patch.trim(latest.patch, patch.take_first(edit rest), edit cover)
+    }
+  }
+}
+
+// Returns whether each rule gives any cell any cover.
+pub fn Coats.matches(self, rule_count: Size) -> List<Bool> {
+  var is_matched = List.filled(rule_count, false)
+  for coat in @coats {
+    if not is_matched[coat.rule] {
+      is_matched[coat.rule] = has_cover(@covers[coat.first..coat.end])
+    }
+  }
+
+  is_matched
+}
+
+simd fn has_cover(covers: [Weights]) -> Bool {
+  for cover in covers {
+    var row = [u16(0); lanes], bits: u16 = 0
+    for y in 0..block_height {
+      for k in 0..lanes { row[k] |= cover[y][k] }
+    }
+
+    for k in 0..lanes { bits |= row[k] }
+    if bits != 0 { return true }
+  }
+
+  false
+}
+
+// The weight that each rule got in all, and the weight that's still open.
+pub data Laid { amounts: List<Size>, open: Size }
+
+// Lays the strokes and then the rules, of the materials that are allowed.
+// Each of `layers` is set to what the rules give its material.
+pub fn Coats.lay(
+  edit self,
+  rules: [Rule],
+  strokes: [Layer],
+  is_allowed: [Bool],
+  edit layers: [Layer],
+) -> Laid {
+  var amounts = List<Size>.filled(rules.size, 0), by_hand: Size = 0
+  @shares.grow_to(layers.size, blank_sheet)
+  edit open = @open.value
+  edit shares = @shares[..layers.size]
+  for CoatedPatch { patch: each, first, end } in @patches {
+    patch.fill(edit open, each, 255)
+    for stroke in strokes {
+      if is_allowed[stroke.material] {
+        by_hand += patch.subtract(edit open, each, stroke.weights, @tile)
+      }
+    }
+
+    for edit sheet in shares { patch.fill(edit sheet, each, 0) }
+    for coat in @coats[first..end] {
+      material = rules[coat.rule].material
+      if not is_allowed[material] { continue }
+      covers = @covers[coat.first..coat.end]
+      amounts[coat.rule] += if layers.find_where(layer => layer.material == material) is some(at) {
+        lay_onto(covers, coat.blocks, edit open, edit shares[at])
+      } else {
+        lay_unseen(covers, coat.blocks, edit open)
+      }
+    }
+
+    for at, sheet in shares { patch.store(sheet, each, edit layers[at].weights, @tile) }
+  }
+
+  Laid { open: 255 * @tile.cells() - by_hand - amounts.sum(), amounts }
+}
+
+simd fn lay_onto(
+  covers: [Weights],
+  blocks: Blocks,
+  edit open: WeightSheet,
+  edit shares: WeightSheet,
+) -> Size {
+  lay_coat(covers, blocks, edit open, (number, y, taken) => {
+    for k in 0..lanes { shares[number][y][k] += taken[k] }
+  })
+}
+
+simd fn lay_unseen(covers: [Weights], blocks: Blocks, edit open: WeightSheet) -> Size {
+  lay_coat(covers, blocks, edit open, (_, _, _) => {})
+}
+
+// Passes `keep` what the coat takes from each row of each block, and returns the total.
+inline fn lay_coat(
+  covers: [Weights],
+  blocks: Blocks,
+  edit open: WeightSheet,
+  keep: fn(Size, Size, [Weight; lanes]),
+) -> Size {
+  require covers.size <= block_count
+
+  var rest = blocks, sums = [u16(0); lanes]
+  for done, cover in covers {
+    invariant every k in 0..lanes { sums[k] <= 255 * block_height * done }
+
+    number = patch.take_first(edit rest)
+    for y in 0..block_height {
+      invariant every k in 0..lanes { sums[k] <= 255 * (block_height * done + y) }
+
+      var left = open[number][y], taken = [Weight(0); lanes]
+      for k in 0..lanes {
+        invariant every j in 0..lanes { sums[j] <= 255 * (block_height * done + y + Int(j < k)) }
+
+        share = scaled(left[k], cover[y][k])
+        left[k] -= share
+        sums[k] += share
+        taken[k] = share
+      }
+
+      open[number][y] = left
+      keep(number, y, taken)
+    }
+  }
+
+  var amount: u32 = 0
+  for k in 0..lanes { amount += sums[k] }
+  amount
+}

@@ -1,0 +1,46 @@
+import random
+
+test "an edge multiplies the cover that's there" {
+  var samples = blank_block, cover: Weights = [[100; lanes]; block_height]
+  samples[0][..3].copy_from([0, 1000, 2000])
+  Ramp(Edge(:above, 1000, 200)).restrict(samples, blank_block, edit cover)
+  expect cover[0][..3] == [0, 50, 100]
+}
+
+test "the curve is the edge's own at every step" {
+  for t in 0..=256 { expect smoothstep(u16(t)) == edge.smoothstep(u16(t)) }
+}
+
+// Most cells land in the fade or just outside it, and the rest are at the ends of the ranges.
+fn expect_same_cover(edge: Edge, seed: u32) {
+  var rng = random.new(seed), samples = blank_block, noise = blank_block
+  for y in 0..block_height {
+    for k in 0..lanes {
+      noise[y][k] = u16([0, 65535, rng.below(65536), rng.below(65536)][k % 4])
+      shift = (Int(noise[y][k]) - 32768) * edge.wobble / 32768
+      near = Int(edge.start) - shift + rng.below(Int(edge.width) + 5) - 2
+      samples[y][k] = u16(if y < 2 { 65535 * y } else { near.clamp(0, 65535) })
+    }
+  }
+
+  var cover: Weights = [[255; lanes]; block_height]
+  Ramp(edge).restrict(samples, noise, edit cover)
+  for y in 0..block_height {
+    for k in 0..lanes {
+      expect cover[y][k] == edge.cover_at(samples[y][k], noise[y][k])
+    }
+  }
+}
+
+test "a ramp gives the edge's cover" (edge: Edge, seed: u32) { expect_same_cover(edge, seed) }
+
+test "that's so on both sides of what fits in 16 bits" {
+  for start in [-1, 0, 1, 30_000, 65_534, 65_535, 65_536, 90_000] {
+    for width in [1, 256, 5535, 5536, 65_535] {
+      for wobble in [0, 1, 30_000, 32_767, 32_768] {
+        edge = Edge { side: :below, start: i32(start), width: u16(width), wobble: u16(wobble) }
+        expect_same_cover(edge, 1)
+      }
+    }
+  }
+}

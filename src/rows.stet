@@ -1,0 +1,20 @@
+// A rectangle of a picture, as it is in the file.
+import ./patch { Patch, Sheet }
+import ./pgm { Depth }
+import ./region { Region }
+
+pub data Rows { area: Region, depth: Depth, bytes: List<u8> }
+
+// Stretches 8-bit samples to 16 bits, so that white is 65535 at either depth.
+pub simd fn Rows.decode(self, each: Patch, edit sheet: Sheet) {
+  match @depth {
+    :eight_bit => patch.each_run(each, @area, (number, y, start, count) => {
+      run = @bytes[start..start + count]
+      for k in 0..count { sheet[number][y][k] = u16(run[k]) * 257 }
+    })
+    :sixteen_bit => patch.each_run(each, @area, (number, y, start, count) => {
+      run = @bytes[2 * start..2 * (start + count)]
+      for k in 0..count { sheet[number][y][k] = run.load_be16(2 * k) }
+    })
+  }
+}
