@@ -3,6 +3,7 @@
 // Paint goes on from the top down. Each cell starts with 255 that's open, a coat moves some of what
 // is still open to its material, and the ground takes the rest. So rounding can't add or lose
 // weight.
+import masks
 
 // One material's weight in each cell of a tile, row by row.
 pub data Layer { material: Size, weights: List<u8> }
@@ -68,7 +69,7 @@ fn Canvas.add(edit self, material: Size, take shares: List<u8>) {
   claim @open.size == shares.size
   claim every cell in 0..shares.size { @open[cell] == (old @open)[cell] - shares[cell] }
 
-  if total(shares) == 0 { return }
+  if find_paint(shares) is none { return }
   subtract(edit @open, shares)
   if @layers.find_where(layer => layer.material == material) is some(at) {
     increase(edit @layers[at].weights, shares)
@@ -126,10 +127,44 @@ simd fn increase(edit weights: [u8], shares: [u8]) {
   for cell in 0..weights.size { weights[cell] += shares[cell] }
 }
 
+// Returns where the first weight that isn't 0 is.
+pub simd fn find_paint(weights: [u8]) -> Size? {
+  claim if result is none { weights.all(weight => weight == 0) }
+
+  var at: Size = 0
+  while at + 64 <= weights.size {
+    var run = [u8(0); 64]
+    for k in 0..64 { run[k] = weights[at + k] }
+    painted = masks.bitmask_x64(k => run[k] != 0)
+    if painted != 0 { return at + masks.first_set_bit(painted) }
+    at += 64
+  }
+
+  at + try weights[at..].find_where(weight => weight != 0)
+}
+
 pub simd fn total(weights: [u8]) -> Size {
-  claim result == weights.sum()
+  tested claim result == weights.sum()
 
   var sum: Size = 0
-  for weight in weights { sum += weight }
+  for piece in weights.chunks(32 * 256) {
+    var sums = [u16(0); 32]
+    rows = piece.size / 32
+    for row in 0..rows {
+      invariant every k in 0..32 { sums[k] <= 255 * row }
+
+      for k in 0..32 {
+        invariant every j in 0..32 { sums[j] <= 255 * (row + Int(j < k)) }
+
+        sums[k] += piece[32 * row + k]
+      }
+    }
+
+    var piece_sum: u32 = 0
+    for k in 0..32 { piece_sum += sums[k] }
+    sum += piece_sum
+    for weight in piece[32 * rows..] { sum += weight }
+  }
+
   sum
 }

@@ -51,3 +51,13 @@ test "a cell adds up to 255, and crowded strokes leave the ground none of it" (s
   expect by_hand.sum(((_, weight)) => Int(weight)) == min(strokes.sum(each => Int(each)), 255)
   expect by_hand.all(((material, weight)) => weight <= strokes[material])
 }
+
+test "a long layer's total and first paint are found" {
+  var weights = List.filled(each(63, 64, 8192, 20_001), u8(255))
+  expect total(weights) == 255 * weights.size
+  weights.fill(0)
+  expect find_paint(weights) is none
+  at = each(0, weights.size / 2, weights.size - 1)
+  weights[at] = 1
+  expect find_paint(weights) == at
+}

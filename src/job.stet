@@ -1,19 +1,21 @@
-// Paints a whole world on all cores, a row of tiles at a time, and saves the results.
+// Paints a whole world on all cores, a window of tiles at a time, and saves the results.
 import cores
 import file_changes { Writer }
 import io
-import ./band { Band }
 import ./preview { Frame, Preview, Strip }
 import ./recipe { Place }
 import ./report { Report }
-import ./tile { Painter }
+import ./rows { Rows }
+import ./tile { Ground, Painter }
 import ./weights_file
+import ./window { Window }
 import ./world { World }
 
 const max_preview_side = 2048
+const max_window_width = 4096
 
 type Progress { weights: Writer, preview: Preview, report: Report }
-data PaintedBand { weights: List<u8>, strip: Strip, report: Report }
+data Painted { weights: List<u8>, strip: Strip, report: Report }
 
 // The files in `out` are always from one run. An earlier run's report and preview are only removed
 // once the new weights are ready to take the place of the old, and the new report is saved last.
@@ -38,40 +40,83 @@ pub fn run(world: World, out: Path) -> Report {
 }
 
 fn paint_world(world: World, frame: Frame, take weights: Writer) -> Progress {
-  painter = Painter(world.recipe)
-  size = world.recipe.tile_size
   weights.add(weights_file.header(world.recipe, world.width, world.height))
-  cores.fold(
-    List.filled_by(world.height.ceil_div(size), row => row * size),
-    :in_order,
-    Progress { weights, preview: Preview(frame), report: Report(world.recipe) },
-    top => paint_band(painter, frame, world.read_band(top, min(size, world.height - top))),
-    (edit progress, take painted) => progress.add(painted),
-  )
+  with Spares = Shelf {} {
+    (progress, _) = cores.fold_stream(
+      Feed {},
+      (edit feed) => feed.next(world),
+      :in_order,
+      Progress { weights, preview: Preview(frame), report: Report(world.recipe) },
+      (take window) => paint_window(world, frame, window),
+      (edit progress, take painted) => progress.add(painted),
+    )
+
+    progress
+  }
 }
 
-fn Progress.add(edit self, band: PaintedBand) {
-  @weights.add(band.weights)
-  @preview.append(band.strip)
-  @report.append(band.report)
-}
+// Hands out a world's windows in the order that their tiles are saved. `waiting` has the rest of a
+// row of them, with the next one last, and `top` is where the row after that starts.
+type Feed { waiting: List<Window> = [], top: Size = 0 }
 
-fn paint_band(take painter: Painter, frame: Frame, band: Band) -> PaintedBand {
-  size = painter.recipe.tile_size
-  var painted = PaintedBand {
-    weights: [],
-    strip: Strip(frame, band.top, band.top + band.height),
-    report: Report(painter.recipe),
+fn Feed.next(edit self, world: World) -> Window? {
+  if @waiting.is_empty() and @top < world.height {
+    @waiting = world.read_strokes(@top).split(max_window_width)
+    @waiting.reverse()
+    @top += world.recipe.tile_size
   }
 
-  for left in 0..band.width by size {
-    place = Place { column: left / size, row: band.top / size }
-    ground = band.ground(left, min(size, band.width - left), painter.recipe.limit_at(place))
-    tile = painter.paint(ground)
+  @waiting.pop()
+}
+
+fn Progress.add(edit self, take painted: Painted) {
+  @weights.add(painted.weights)
+  @preview.append(painted.strip)
+  @report.append(painted.report)
+  Spares.put_buffer(take painted.weights)
+}
+
+fn paint_window(world: World, frame: Frame, window: Window) -> Painted {
+  recipe = world.recipe
+  var bench = Spares.take_bench() else Bench { painter: Painter(recipe) }
+  world.read_grids(window.area, edit bench.grids)
+  var painted = Painted {
+    weights: Spares.take_buffer(),
+    strip: Strip(frame, window.area),
+    report: Report(recipe),
+  }
+
+  for number, strokes in window.strokes {
+    region = window.tile(number)
+    place = Place { column: region.x / recipe.tile_size, row: region.y / recipe.tile_size }
+    tile = bench.painter.paint(Ground {
+      region,
+      limit: recipe.limit_at(place),
+      grids: bench.grids,
+      strokes,
+    })
+
     weights_file.add_tile(edit painted.weights, tile.layers)
-    painted.strip.add_tile(ground.region, tile.layers, painter.recipe.materials)
+    painted.strip.add_tile(region, tile.layers, recipe.materials)
     painted.report.add_tile(place, tile)
   }
 
+  Spares.put_bench(bench)
   painted
+}
+
+// What a core needs to paint a window.
+type Bench { painter: Painter, grids: List<Rows> = [] }
+
+// Memory that's been used before is likely to be in a cache, and needn't be cleared.
+locked port Spares = Shelf { take_bench, put_bench, take_buffer, put_buffer }
+type Shelf { benches: List<Bench> = [], buffers: List<List<u8>> = [] }
+
+fn Shelf.take_bench(edit self) -> Bench? { @benches.pop() }
+fn Shelf.put_bench(edit self, take bench: Bench) { @benches.push(bench) }
+fn Shelf.take_buffer(edit self) -> List<u8> { @buffers.pop() else [] }
+
+fn Shelf.put_buffer(edit self, take buffer: List<u8>) {
+  buffer.clear()
+  @buffers.push(buffer)
 }

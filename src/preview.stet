@@ -17,26 +17,37 @@ fn Frame.columns(self) -> Size { @width.ceil_div(@step) }
 // Red, green and blue, each summed over cells and their weights.
 type Sums = [Int; 3]
 
-// The rows of pixels that one band of cells touches. It may share its first and last with others.
-pub type Strip { frame: Frame, top: Size, bottom: Size, sums: List<Sums> }
+// The pixels that an area of cells touches. It may share those around its rim with other areas.
+pub type Strip { frame: Frame, area: Region, pixels: Region, sums: List<Sums> }
 
-// The band has the rows of cells from `top` up to `bottom`.
-pub fn Strip.new(frame: Frame, top: Size, bottom: Size) -> Strip {
-  rows = bottom.ceil_div(frame.step) - top / frame.step
-  Strip { frame, top, bottom, sums: List.filled(rows * frame.columns(), [0; 3]) }
+pub fn Strip.new(frame: Frame, area: Region) -> Strip {
+  (x, y) = (area.x / frame.step, area.y / frame.step)
+  pixels = Region {
+    x,
+    y,
+    width: (area.x + area.width).ceil_div(frame.step) - x,
+    height: (area.y + area.height).ceil_div(frame.step) - y,
+  }
+
+  Strip { frame, area, pixels, sums: List.filled(pixels.cells(), [0; 3]) }
 }
 
 pub fn Strip.add_tile(edit self, region: Region, layers: [Layer], materials: [Material]) {
   step = @frame.step
-  columns = @frame.columns()
   var by_column = List.filled(region.width, u32(0))
   for layer in layers {
     for row in region.y / step..(region.y + region.height).ceil_div(step) {
       first = max(row * step - region.y, 0)
       end = min((row + 1) * step - region.y, region.height)
       sum_columns(layer.weights[first * region.width..end * region.width], edit by_column)
-      edit pixels = @sums.chunk(row - @top / step, columns)
-      add_color(edit pixels, by_column, region.x, step, materials[layer.material].color)
+      edit pixels = @sums.chunk(row - @pixels.y, @pixels.width)
+      add_color(
+        edit pixels,
+        by_column,
+        region.x - @pixels.x * step,
+        step,
+        materials[layer.material].color,
+      )
     }
   }
 }
@@ -63,34 +74,46 @@ fn add_color(edit pixels: [Sums], weights: [u32], left: Size, step: Size, color:
   }
 }
 
-// `unfinished` is the row that the next strip may add to.
-pub type Preview { frame: Frame, pixels: List<u8>, unfinished: List<Sums> }
-
-pub fn Preview.new(frame: Frame) -> Preview {
-  Preview { frame, pixels: [], unfinished: List.filled(frame.columns(), [0; 3]) }
+// `unfinished` has the rows after those in `pixels`, which later strips may add to.
+pub type Preview {
+  frame: Frame,
+  pixels: List<u8> = [],
+  finished_rows: Size = 0,
+  unfinished: List<Sums> = [],
 }
 
-// The strips have to come in order, from the top.
+pub fn Preview.new(frame: Frame) -> Preview { Preview { frame } }
+
+// The strips have to come in rows from the top, and each row from the left.
 pub fn Preview.append(edit self, strip: Strip) {
-  var row = strip.top / @frame.step
-  for sums in strip.sums.chunks(@frame.columns()) {
-    for column, pixel in sums {
-      for channel in 0..3 { @unfinished[column][channel] += pixel[channel] }
+  columns = @frame.columns()
+  @unfinished.grow_to(strip.pixels.height * columns, [0; 3])
+  for y in 0..strip.pixels.height {
+    edit sums = @unfinished[y * columns + strip.pixels.x..]
+    for x, pixel in strip.sums.chunk(y, strip.pixels.width) {
+      for channel in 0..3 { sums[x][channel] += pixel[channel] }
     }
+  }
 
-    end = min((row + 1) * @frame.step, @frame.height)
-    if end <= strip.bottom { @finish_row(end - row * @frame.step) }
-    row += 1
+  if strip.area.x + strip.area.width == @frame.width {
+    @finish_rows(strip.area.y + strip.area.height)
   }
 }
 
-fn Preview.finish_row(edit self, cells_down: Size) {
-  for column, sums in @unfinished {
-    weight = 255 * cells_down * min(@frame.step, @frame.width - column * @frame.step)
-    for sum in sums { @pixels.push(u8((sum + weight / 2) / weight)) }
+// Finishes the rows of pixels whose cells are all above `bottom`.
+fn Preview.finish_rows(edit self, bottom: Size) {
+  (columns, step) = (@frame.columns(), @frame.step)
+  end = if bottom == @frame.height { bottom.ceil_div(step) } else { bottom / step }
+  for row in @finished_rows..end {
+    cells_down = min(step, @frame.height - row * step)
+    for column, sums in @unfinished.chunk(row - @finished_rows, columns) {
+      weight = 255 * cells_down * min(step, @frame.width - column * step)
+      for sum in sums { @pixels.push(u8((sum + weight / 2) / weight)) }
+    }
   }
 
-  @unfinished.fill([0; 3])
+  @unfinished.remove_range(0, (end - @finished_rows) * columns)
+  @finished_rows = end
 }
 
 pub fn Preview.to_png(self) -> List<u8> {

@@ -7,12 +7,12 @@ const materials: List<Material> = [
   Material { name: "blue", color: [0, 90, 255] },
 ]
 
-// `reds` has the first material's weight in each cell, and the second has the rest.
+// `reds` has the first material's weight in each cell, and the second has the rest. A strip has
+// three tiles.
 fn draw(reds: [u8], frame: Frame, tile_size: Side) -> List<u8> {
-  var preview = Preview(frame)
+  var preview = Preview(frame), strip = Strip(frame, Region { x: 0, y: 0, width: 0, height: 0 })
   for y in 0..frame.height by tile_size {
     height = min(tile_size, frame.height - y)
-    var strip = Strip(frame, y, y + height)
     for x in 0..frame.width by tile_size {
       width = min(tile_size, frame.width - x)
       weights =
@@ -21,10 +21,14 @@ fn draw(reds: [u8], frame: Frame, tile_size: Side) -> List<u8> {
         Layer { material: 0, weights },
         Layer { material: 1, weights: weights.map(red => 255 - red) },
       ]
-      strip.add_tile(Region { x, y, width, height }, layers, materials)
-    }
+      region = Region { x, y, width, height }
+      if x % (3 * tile_size) == 0 {
+        strip = Strip(frame, Region { ..region, width: min(3 * tile_size, frame.width - x) })
+      }
 
-    preview.append(strip)
+      strip.add_tile(region, layers, materials)
+      if x + width == strip.area.x + strip.area.width { preview.append(strip) }
+    }
   }
 
   preview.pixels

@@ -3,7 +3,12 @@ import ./patch { Patch, Sheet }
 import ./pgm { Depth }
 import ./region { Region }
 
+// `bytes` may have room to spare after the samples.
 pub data Rows { area: Region, depth: Depth, bytes: List<u8> }
+
+pub fn Rows.new() -> Rows {
+  Rows { area: Region { x: 0, y: 0, width: 0, height: 0 }, depth: :eight_bit, bytes: [] }
+}
 
 // Stretches 8-bit samples to 16 bits, so that white is 65535 at either depth.
 pub simd fn Rows.decode(self, each: Patch, edit sheet: Sheet) {

@@ -8,7 +8,7 @@ import ./region { Region }
 import ./rows { Rows }
 
 // What's supplied for a tile. `grids` are in the recipe's order, and `strokes` in their materials'.
-pub data Ground { region: Region, limit: Limit, grids: [Rows], strokes: List<Layer> }
+pub data Ground { region: Region, limit: Limit, grids: [Rows], strokes: [Layer] }
 
 // `fates` has an entry for each rule.
 pub data Tile {

@@ -1,13 +1,12 @@
 // A world's folder: rules.txt, NAME.pgm for each grid, and strokes/NAME.pgm for each material
-// that's painted by hand. The pictures are read a band of rows at a time, so they needn't fit in
-// memory.
+// that's painted by hand. The pictures are read a window at a time, so they needn't fit in memory.
 import io
-import ./band { Band }
 import ./region { Region }
 import ./rows { Rows }
 import ./pgm { Header, Length }
 import ./recipe { Recipe }
 import ./rule_file
+import ./window { Window }
 
 // Says which input is at fault, and why.
 pub data BadInput { message: Text }
@@ -67,23 +66,41 @@ fn open_strokes(folder: Path, recipe: Recipe) -> List<(Size, Picture)> {
   strokes
 }
 
-pub fn World.read_band(self, top: Size, height: Size) -> Band {
-  require top + height <= @height
+// About how many bytes of a stroke are read before they're looked through.
+const stroke_piece_size = 1 << 15
 
-  Band {
-    top,
-    width: @width,
-    height,
-    grids: @grids.map(picture => picture.read_rows(top, height)),
-    strokes: @strokes.map(
-      ((material, picture)) => (material, picture.read_rows(top, height).bytes)
-    ),
-  } catch io.Error(error) {
-    fail unreadable(error)
+// Returns the row of tiles that starts at `top`, with its strokes. They're mostly blank, so they're
+// read in whole rows, which is quickest, and only the tiles that have paint keep any.
+pub fn World.read_strokes(self, top: Size) -> Window {
+  require top < @height
+
+  bottom = min(top + @recipe.tile_size, @height)
+  var window =
+    Window(Region { x: 0, y: top, width: @width, height: bottom - top }, @recipe.tile_size)
+  var rows = Rows()
+  step = stroke_piece_size.ceil_div(@width)
+  for (material, picture) in @strokes {
+    for first in top..bottom by step {
+      end = min(first + step, bottom)
+      picture.read(Region { x: 0, y: first, width: @width, height: end - first }, edit rows)
+      for y in first..end {
+        window.add_stroke_row(material, y, rows.bytes.chunk(y - first, @width))
+      }
+    }
   }
+
+  window
 }
 
-// Fails if a picture has been written to since it was opened, as its bands may not belong together.
+// Reads an area of each grid, and reuses the memory that `grids` has.
+pub fn World.read_grids(self, area: Region, edit grids: List<Rows>) {
+  require area.x + area.width <= @width, area.y + area.height <= @height
+
+  grids.grow_to(@grids.size, Rows())
+  for number, picture in @grids { picture.read(area, edit grids[number]) }
+}
+
+// Fails if a picture has been written to since it was opened, as its rows may not belong together.
 pub fn World.check_unchanged(self) {
   {
     for picture in @grids { picture.check_unchanged() }
@@ -119,9 +136,22 @@ fn Picture.check_unchanged(self) {
   if @file.stat() != @stat_at_open { fail @file.error(:changed) }
 }
 
-fn Picture.read_rows(self, top: Size, height: Size) -> Rows {
-  row_size = @header.width * @header.depth.bytes
-  bytes = @file.read_exact(@header.start + top * row_size, height * row_size)
-    else fail @file.error(:changed)
-  Rows { area: Region { x: 0, y: top, width: @header.width, height }, depth: @header.depth, bytes }
+fn Picture.read(self, area: Region, edit rows: Rows) {
+  depth = @header.depth
+  (rows.area, rows.depth) = (area, depth)
+  rows.bytes.grow_to(area.cells() * depth.bytes, 0)
+
+  // Whole rows follow one another in the file, so one read takes them all.
+  (reads, cells) = if area.width == @header.width {
+    (1, area.cells())
+  } else {
+    (area.height, area.width)
+  }
+
+  for y in 0..reads {
+    at = @header.start + ((area.y + y) * @header.width + area.x) * depth.bytes
+    edit bytes = rows.bytes.chunk(y, cells * depth.bytes)
+    count = @file.read_at(at, edit bytes) catch error { fail unreadable(error) }
+    if count < bytes.size { fail unreadable(@file.error(:changed)) }
+  }
 }

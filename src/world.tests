@@ -22,14 +22,23 @@ fn disk_with_world() -> FakeDisk {
 
 with Fs, Disk, FileInfo, FileControl = disk_with_world()
 
-test "a tile is cut out of a band, without its blank strokes" {
+test "an area of the grids is read, whether or not it has whole rows" {
   world = World.open("w")
-  band = world.read_band(1, 1)
-  ground = band.ground(1, 2, 4)
-  expect ground.region == Region { x: 1, y: 1, width: 2, height: 1 }
-  expect ground.grids.map(rows => rows.bytes) == [[0, 4, 0, 5, 1, 6], [4, 5, 6]]
-  expect ground.strokes == [Layer { material: 1, weights: [0, 9] }]
-  expect world.read_band(0, 2).ground(0, 3, 4).strokes.map(stroke => stroke.material) == [0, 1]
+  var grids = List<Rows>()
+  world.read_grids(Region { x: 1, y: 0, width: 2, height: 2 }, edit grids)
+  expect grids.map(rows => rows.bytes) == [[0, 2, 0, 3, 0, 5, 1, 6], [2, 3, 5, 6]]
+  world.read_grids(Region { x: 0, y: 0, width: 3, height: 2 }, edit grids)
+  expect grids[1].bytes == [1, 2, 3, 4, 5, 6]
+}
+
+test "a tile only gets the strokes that have paint in it, in their materials' order" {
+  sand = Layer { material: 0, weights: [7, 0, 0, 0, 0, 0] }
+  rock = Layer { material: 1, weights: [0, 0, 0, 0, 0, 9] }
+  expect World.open("w").read_strokes(0).strokes == [[sand, rock]]
+
+  Fs.files["w/rules.txt"] = "{rules}\ntile 2".bytes
+  expect World.open("w").read_strokes(0).strokes
+    == [[Layer { ..sand, weights: [7, 0, 0, 0] }], [Layer { ..rock, weights: [0, 9] }]]
 }
 
 fn refusal(path: Str, contents: [u8]) -> Text {
@@ -62,5 +71,11 @@ test "a picture that's written to during a run is noticed" {
   world.check_unchanged()
   io.open_to_write(each("w/slope.pgm", "w/strokes/rock.pgm")).resize(12)
   expect world.check_unchanged() fails BadInput(_)
-  expect world.read_band(0, 2) fails BadInput(_)
+  expect read_all(world) fails BadInput(_)
+}
+
+fn read_all(world: World) {
+  _ = world.read_strokes(0)
+  var grids = List<Rows>()
+  world.read_grids(Region { x: 0, y: 0, width: 3, height: 2 }, edit grids)
 }

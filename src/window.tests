@@ -1,0 +1,24 @@
+type Few = Int where 1 <= it <= 40
+
+test "splitting a row of tiles keeps each one in order, with its strokes" (
+  paint: List<u8>,
+  tile_size: Few,
+  max_width: Few,
+) {
+  row = paint + [1]
+  var whole = Window(Region { x: 0, y: 7, width: row.size, height: 1 }, tile_size)
+  whole.add_stroke_row(3, 7, row)
+
+  var x = 0
+  for window in whole.split(max_width) {
+    expect window.area.width <= max(max_width, tile_size)
+    for number, strokes in window.strokes {
+      weights = copy row[x..].first_items(tile_size)
+      expect window.tile(number) == Region { x, y: 7, width: weights.size, height: 1 }
+      expect strokes == [Layer { material: 3, weights }].filter(layer => layer.weights.max() != 0)
+      x += weights.size
+    }
+  }
+
+  expect x == row.size
+}
