@@ -1,7 +1,7 @@
 // Paints a whole world on all cores, a window of tiles at a time, and saves the results.
 import cores
-import file_changes { Writer }
 import io
+import ./draft { Draft }
 import ./preview { Frame, Preview, Strip }
 import ./recipe { Place }
 import ./report { Report }
@@ -14,7 +14,7 @@ import ./world { World }
 const max_preview_side = 2048
 const max_window_width = 4096
 
-type Progress { weights: Writer, preview: Preview, report: Report }
+type Progress { weights: Draft, preview: Preview, report: Report }
 data Painted { weights: List<u8>, strip: Strip, report: Report }
 
 // The files in `out` are always from one run. An earlier run's report and preview are only removed
@@ -23,15 +23,15 @@ pub fn run(world: World, out: Path) -> Report {
   io.make_folders(out)
   _lock = io.lock("{out}/")
   frame = Frame(world.width, world.height, max_preview_side)
-  var preview = Preview(frame), report = Report(world.recipe)
-  file_changes.save_by_writer("{out}/weights.bin", (edit weights) => {
-    progress = paint_world(world, frame, weights.take())
-    (weights, preview, report) =
-      (take progress.weights, take progress.preview, take progress.report)
+  name = draft.follow_link(out, "{out}/weights.bin", "weights.bin")
+  Progress { preview, report, .. } = draft.with_draft(out, name, :writable, (pending, weights) => {
+    progress = weights.while_syncing(() => paint_world(world, frame, weights))
     weights.sync()
     world.check_unchanged()
     io.remove("{out}/report.txt")
     io.remove("{out}/preview.png")
+    pending.commit()
+    progress
   })
 
   io.save("{out}/preview.png", preview.to_png())
@@ -39,7 +39,7 @@ pub fn run(world: World, out: Path) -> Report {
   report
 }
 
-fn paint_world(world: World, frame: Frame, take weights: Writer) -> Progress {
+fn paint_world(world: World, frame: Frame, take weights: Draft) -> Progress {
   weights.add(weights_file.header(world.recipe, world.width, world.height))
   with Spares = Shelf {} {
     (progress, _) = cores.fold_stream(

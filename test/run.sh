@@ -33,6 +33,15 @@ expect_exit 0 "$PROGRAM" world painted
 printf '\377\000\000\377' > expected
 tail -c 4 painted/weights.bin | cmp expected -
 
+# A link in the output folder is followed, whether or not its file is there yet, but not out of it.
+mkdir -p linked/store
+ln -s store/weights linked/weights.bin
+expect_exit 0 "$PROGRAM" world linked
+expect_exit 0 "$PROGRAM" world linked
+cmp linked/store/weights painted/weights.bin
+ln -sf ../expected linked/weights.bin
+expect_exit 3 "$PROGRAM" world linked
+
 expect_exit 2 "$PROGRAM" missing painted
 expect_text err 'missing/rules.txt: no such file or folder'
 

@@ -1,0 +1,36 @@
+import system { FakeDisk }
+
+with Fs, Disk, FileInfo, FileControl = FakeDisk.new()
+
+fn save_slowly() {
+  io.make_folders("out")
+  with_draft("out", "file", :writable, (pending, draft) => {
+    draft.while_syncing(() => {
+      var end = draft
+      for piece in ["a", "b", "c"] {
+        end.add(piece)
+        _ = tasks.sleep(3 * sync_pause)
+      }
+    })
+
+    pending.commit()
+  })
+}
+
+test "a draft is synced while it's being written" {
+  save_slowly()
+  expect io.read_text("out/file") == "abc"
+  expect Disk.sync_yielding.calls.size > 6
+}
+
+test "if one of those syncs fails, the old file stays" {
+  save_slowly()
+  io.save("out/file", "old")
+  expect with_draft("out", "file", :writable, (pending, draft) => {
+    Disk.sync_yielding.answer_next(:failed(:full))
+    draft.while_syncing(() => { _ = tasks.sleep(3 * sync_pause) })
+    pending.commit()
+  }) fails io.Error { reason: :full, .. }
+
+  expect io.read_text("out/file") == "old" and io.list_names("out") == ["file"]
+}
