@@ -1,6 +1,7 @@
 // A picture of the painted world. Each pixel is the average color of a square of cells, so a thin
 // stroke still leaves a trace when the world is scaled down.
 import ./canvas { Layer }
+import ./patch { Row, lanes }
 import ./png
 import ./recipe { Material }
 import ./region { Region }
@@ -32,45 +33,87 @@ pub fn Strip.new(frame: Frame, area: Region) -> Strip {
   Strip { frame, area, pixels, sums: List.filled(pixels.cells(), [0; 3]) }
 }
 
-pub fn Strip.add_tile(edit self, region: Region, layers: [Layer], materials: [Material]) {
+// So many rows of weights still add up within 16 bits.
+const max_rows = 256
+
+pub simd fn Strip.add_tile(edit self, tile: Region, layers: [Layer], materials: [Material]) {
   step = @frame.step
-  var by_column = List.filled(region.width, u32(0))
-  for layer in layers {
-    for row in region.y / step..(region.y + region.height).ceil_div(step) {
-      first = max(row * step - region.y, 0)
-      end = min((row + 1) * step - region.y, region.height)
-      sum_columns(layer.weights[first * region.width..end * region.width], edit by_column)
-      edit pixels = @sums.chunk(row - @pixels.y, @pixels.width)
-      add_color(
-        edit pixels,
-        by_column,
-        region.x - @pixels.x * step,
-        step,
-        materials[layer.material].color,
-      )
+  var top: Size = 0
+  while top < tile.height {
+    row = (tile.y + top) / step
+    height = min(min((row + 1) * step - tile.y, tile.height) - top, max_rows)
+    edit pixels = @sums.chunk(row - @pixels.y, @pixels.width)
+    var cursor = Cursor { pixel: tile.x / step - @pixels.x, cells_left: step - tile.x % step }
+    for left in 0..tile.width by lanes {
+      count = min(lanes, tile.width - left)
+      var colors = [[u32(0); lanes]; 3]
+      for layer in layers {
+        weights = layer.weights[top * tile.width + left..]
+        sums = if count == lanes {
+          sum_columns(weights, tile.width, height, lanes)
+        } else {
+          sum_columns(weights, tile.width, height, count)
+        }
+
+        color = materials[layer.material].color
+        for channel in 0..3 {
+          for k in 0..lanes { colors[channel][k] += u32(sums[k]) * u32(color[channel]) }
+        }
+      }
+
+      cursor.add(colors, count, step, edit pixels)
     }
+
+    top += height
   }
 }
 
-simd fn sum_columns(rows: [u8], edit sums: [u32]) {
-  sums.fill(0)
-  for start in 0..rows.size by sums.size {
-    row = rows[start..start + sums.size]
-    for x in 0..sums.size { sums[x] += row[x] }
+// Returns the sums of the first `count` columns of `weights`, whose rows are `width` long.
+inline fn sum_columns(weights: [u8], width: Size, height: Size, count: Size) -> Row {
+  require height <= max_rows, count <= lanes
+
+  var sums: Row = [0; lanes]
+  for y in 0..height {
+    invariant every k in 0..lanes { sums[k] <= 255 * y }
+
+    row = weights[y * width..y * width + count]
+    for k in 0..count {
+      invariant every j in 0..lanes { sums[j] <= 255 * (y + Int(j < k)) }
+
+      sums[k] += row[k]
+    }
   }
+
+  sums
 }
 
-// `weights` are for the columns of cells from `left` on.
-fn add_color(edit pixels: [Sums], weights: [u32], left: Size, step: Size, color: [u8; 3]) {
-  for column in left / step..(left + weights.size).ceil_div(step) {
-    var weight = 0
-    for each in weights[
-      max(column * step - left, 0)..min((column + 1) * step - left, weights.size)
-    ] {
-      weight += each
+// The pixel that the next column of cells belongs to, and how many more columns it takes.
+data Cursor { pixel: Size, cells_left: Size }
+
+inline fn Cursor.add(
+  edit self,
+  colors: [[u32; lanes]; 3],
+  count: Size,
+  step: Size,
+  edit pixels: [Sums],
+) {
+  require count <= lanes
+
+  var start: Size = 0
+  while start < count {
+    end = min(start + @cells_left, count)
+    var red = 0, green = 0, blue = 0
+    for k in start..end {
+      red += colors[0][k]
+      green += colors[1][k]
+      blue += colors[2][k]
     }
 
-    for channel in 0..3 { pixels[column][channel] += weight * color[channel] }
+    edit sums = pixels[@pixel]
+    sums = [sums[0] + red, sums[1] + green, sums[2] + blue]
+    @cells_left -= end - start
+    if @cells_left == 0 { (@pixel, @cells_left) = (@pixel + 1, step) }
+    start = end
   }
 }
 

@@ -9,7 +9,7 @@ const materials: List<Material> = [
 
 // `reds` has the first material's weight in each cell, and the second has the rest. A strip has
 // three tiles.
-fn draw(reds: [u8], frame: Frame, tile_size: Side) -> List<u8> {
+fn draw(reds: [u8], frame: Frame, tile_size: Size) -> List<u8> {
   var preview = Preview(frame), strip = Strip(frame, Region { x: 0, y: 0, width: 0, height: 0 })
   for y in 0..frame.height by tile_size {
     height = min(tile_size, frame.height - y)
@@ -66,4 +66,10 @@ test "a pixel is the average of its cells, however the tiles cut them" (
 
   expect draw(reds, frame, tile_size) == expected
   expect expected.size <= 3 * max_side * max_side
+}
+
+test "a pixel may be wider than a vector, and taller than the rows that are added at once" {
+  (width, height) = each((70, 3), (1, 600))
+  reds = List.filled_by(width * height, at => if at < width * height / 2 { u8(255) } else { 0 })
+  expect draw(reds, Frame(width, height, 1), each(40, 600)) == [128, 50, 128]
 }
