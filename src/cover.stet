@@ -57,8 +57,8 @@ fn Test.new(condition: Condition, grid_count: Size) -> Test {
   Test { field, noise, ramp: Ramp(condition.edge) }
 }
 
-// Replaces `coats` with those of a tile.
-pub fn Surveyor.survey(edit self, tile: Region, grids: [Rows], edit coats: Coats) {
+// Replaces `coats` with those of a tile. It calls `meanwhile` for each block that a rule reaches.
+pub fn Surveyor.survey(edit self, tile: Region, grids: [Rows], edit coats: Coats, meanwhile: fn()) {
   coats.start_tile(tile)
   for each in patch.cut(tile) {
     @load(each, grids)
@@ -66,7 +66,7 @@ pub fn Surveyor.survey(edit self, tile: Region, grids: [Rows], edit coats: Coats
     for rule in reverse 0..@rules.size {
       blocks = @reach(rule, each)
       if blocks != 0 {
-        cover(@rules[rule], @sheets, blocks, edit coats.add(rule, blocks))
+        cover(@rules[rule], @sheets, blocks, edit coats.add(rule, blocks), meanwhile)
       }
     }
 
@@ -142,9 +142,16 @@ simd fn narrow(blocks: Blocks, ranges: [Ranges], edit tests: [Test]) -> Blocks {
 }
 
 // Works out the rule's cover of each of the blocks, in order.
-simd fn cover(rule: Plan, sheets: [Sheet], blocks: Blocks, edit covers: [Weights]) {
+simd fn cover(
+  rule: Plan,
+  sheets: [Sheet],
+  blocks: Blocks,
+  edit covers: [Weights],
+  meanwhile: fn(),
+) {
   var rest = blocks
   for edit stored in covers {
+    meanwhile()
     number = patch.take_first(edit rest)
     var weights: Weights = [[rule.strength; lanes]; block_height]
     for test in rule.tests {

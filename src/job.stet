@@ -2,6 +2,8 @@
 import cores
 import io
 import ./draft { Draft }
+import ./lookahead { Lookahead }
+import ./region { Region }
 import ./preview { Frame, Preview, Strip }
 import ./recipe { Place }
 import ./report { Report }
@@ -89,13 +91,11 @@ fn paint_window(world: World, frame: Frame, window: Window) -> Painted {
   for number, strokes in window.strokes {
     region = window.tile(number)
     place = Place { column: region.x / recipe.tile_size, row: region.y / recipe.tile_size }
-    tile = bench.painter.paint(Ground {
-      region,
-      limit: recipe.limit_at(place),
-      grids: bench.grids,
-      strokes,
-    })
-
+    ground = Ground { region, limit: recipe.limit_at(place), grids: bench.grids, strokes }
+    most_bytes = min(ground.limit, recipe.materials.size) * region.cells()
+    next = Region { ..region, x: region.x + region.width }
+    var ahead = Lookahead(next, painted.weights.size, most_bytes)
+    tile = bench.painter.paint(ground, () => ahead.step(bench.grids, painted.weights))
     weights_file.add_tile(edit painted.weights, tile.layers)
     painted.strip.add_tile(region, tile.layers, recipe.materials)
     painted.report.add_tile(place, tile)

@@ -40,11 +40,12 @@ pub fn Painter.new(take recipe: Recipe) -> Painter {
   Painter { surveyor: Surveyor(recipe), coats: Coats(), recipe }
 }
 
-pub fn Painter.paint(edit self, ground: Ground) -> Tile {
+// `meanwhile` is called often during the busiest part, when memory is otherwise idle.
+pub fn Painter.paint(edit self, ground: Ground, meanwhile: fn()) -> Tile {
   claim canvas.is_complete(result.layers, ground.region.width * ground.region.height)
 
   cells = ground.region.cells()
-  @surveyor.survey(ground.region, ground.grids, edit @coats)
+  @surveyor.survey(ground.region, ground.grids, edit @coats, meanwhile)
   var layers = List<Layer>()
   draft = @coats.lay(@recipe.rules, ground.strokes, @recipe.materials.map(_ => true), edit layers)
   usages = @usages(ground, draft)

@@ -32,7 +32,7 @@ fn Painter.paint_terrain(edit self, terrain: Terrain) -> Tile {
     bytes: samples.flat_map(sample => sample.be_bytes().list()),
   })
 
-  @paint(Ground { region, limit, grids: rows, strokes })
+  @paint(Ground { region, limit, grids: rows, strokes }, () => {})
 }
 
 // Paints one row of cells, which starts at 10, 20.
