@@ -8,7 +8,7 @@ import masks
 // One material's weight in each cell of a tile, row by row.
 pub data Layer { material: Size, weights: List<u8> }
 
-pub type Canvas { layers: List<Layer>, open: List<u8> }
+pub type Canvas { layers: List<Layer>, pub readonly open: List<u8> }
   claim every layer in @layers { layer.weights.size == @open.size }
   claim every cell in 0..@open.size { weight_at(@layers, cell) + @open[cell] == 255 }
 
@@ -24,27 +24,71 @@ pub spec fn is_complete(layers: [Layer], cells: Int) -> Bool {
 
 pub fn Canvas.cells(self) -> Size { @open.size }
 
-pub fn Canvas.new(cells: Size) -> Canvas {
-  Canvas { layers: [], open: List.filled(cells, u8(255)) }
-}
+// Starts with the artists' strokes. They keep their exact weights, except in a cell where they add
+// up to more than 255 and are scaled down in proportion.
+pub fn Canvas.new(cells: Size, strokes: [Layer] = []) -> Canvas {
+  claim result.cells() == cells
 
-// Lays the artists' strokes, which have to come before any other paint. They keep their exact
-// weights, except in a cell where they add up to more than 255 and are scaled down in proportion.
-pub fn Canvas.lay_strokes(edit self, strokes: [Layer]) {
-  claim @cells() == old @cells()
-
-  if strokes.is_empty() { return }
-  var unlaid = cell_sums(strokes, @open.size)
-  is_crowded = count_over_full(unlaid) > 0
+  var canvas = Canvas { layers: [], open: List.filled(cells, u8(255)) }
+  var crowded = crowded_cells(strokes, cells)
   for stroke in strokes {
-    shares = if is_crowded {
-      fair_shares(stroke.weights, edit unlaid, @open)
-    } else {
-      stroke.weights
+    invariant canvas.cells() == cells
+
+    var shares = copy stroke.weights
+    for edit each in crowded {
+      (cell, unlaid) = (each.cell, each.unlaid)
+      (weight, open) = (Int(shares[cell]), Int(canvas.open[cell]))
+      if unlaid > open { shares[cell] = u8((open * weight + unlaid / 2) / unlaid) }
+      each.unlaid -= weight
     }
 
-    @add(stroke.material, shares)
+    canvas.add(stroke.material, shares)
   }
+
+  canvas
+}
+
+// `unlaid` starts as the sum of all the strokes in the cell.
+pub data CrowdedCell { cell: Size, unlaid: Size }
+
+// Returns the cells where the strokes add up to more than 255, in order.
+pub fn crowded_cells(strokes: [Layer], cells: Size) -> List<CrowdedCell> {
+  var crowded = List<CrowdedCell>()
+  if strokes.size < 2 { return crowded }
+  var start = next_crowded_run(strokes, 0, cells)
+  while start < cells {
+    end = min(start + run_size, cells)
+    for cell in start..end {
+      unlaid = strokes.sum(stroke => Int(stroke.weights[cell]))
+      if unlaid > 255 { crowded.push(CrowdedCell { cell, unlaid }) }
+    }
+
+    start = next_crowded_run(strokes, end, cells)
+  }
+
+  crowded
+}
+
+const run_size = 64
+
+// Passes over whole runs of cells in which the strokes fit, and returns where it stopped.
+simd fn next_crowded_run(strokes: [Layer], from: Size, cells: Size) -> Size {
+  var start = from
+  while start + run_size <= cells {
+    var room = [u8(255); run_size], excess = [u8(0); run_size]
+    for stroke in strokes {
+      weights = stroke.weights[start..start + run_size]
+      for k in 0..run_size {
+        excess[k] |= weights[k].saturating_sub(room[k])
+        room[k] = room[k].saturating_sub(weights[k])
+      }
+    }
+
+    if masks.bitmask_x64(k => excess[k] != 0) != 0 { break }
+    start += run_size
+  }
+
+  start
 }
 
 // Gives a material that much of each cell's open weight.
@@ -76,41 +120,6 @@ fn Canvas.add(edit self, material: Size, take shares: List<u8>) {
   } else {
     @layers.push(Layer { material, weights: shares })
   }
-}
-
-// Returns the sum of the layers' weights in each cell.
-pub simd fn cell_sums(layers: [Layer], cells: Size) -> List<u32> {
-  var sums = List.filled(cells, u32(0))
-  for layer in layers {
-    weights = layer.weights[..cells]
-    for cell in 0..cells { sums[cell] += weights[cell] }
-  }
-
-  sums
-}
-
-pub simd fn count_over_full(sums: [u32]) -> Size {
-  var count: Size = 0
-  for sum in sums { count += Int(sum > 255) }
-  count
-}
-
-// Returns one stroke's share of each cell, and takes its weights out of `unlaid`, which is the sum
-// of the strokes that are still to be laid.
-fn fair_shares(weights: [u8], edit unlaid: [u32], open: [u8]) -> List<u8> {
-  require unlaid.size == weights.size, open.size == weights.size
-
-  var shares = copy weights
-  for cell, weight in weights {
-    wanted = Int(unlaid[cell])
-    if wanted > open[cell] {
-      shares[cell] = u8((Int(open[cell]) * weight + wanted / 2) / wanted)
-    }
-
-    unlaid[cell] -= weight
-  }
-
-  shares
 }
 
 simd fn subtract(edit weights: [u8], shares: [u8]) {

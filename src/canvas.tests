@@ -1,11 +1,5 @@
 fn one_cell(strokes: [u8]) -> Canvas {
-  var canvas = Canvas.new(1)
-  canvas.lay_strokes(List.filled_by(strokes.size, m => Layer {
-    material: m,
-    weights: [strokes[m]],
-  }))
-
-  canvas
+  Canvas(1, List.filled_by(strokes.size, m => Layer { material: m, weights: [strokes[m]] }))
 }
 
 fn weights_of(layers: [Layer]) -> List<(Size, u8)> {
@@ -34,13 +28,18 @@ test "strokes that don't fit are scaled down in proportion" {
 }
 
 test "a crowded cell doesn't disturb its neighbor" {
-  var canvas = Canvas.new(2)
-  canvas.lay_strokes([
-    Layer { material: 0, weights: [200, 7] },
-    Layer { material: 1, weights: [100, 9] },
-  ])
+  canvas =
+    Canvas(2, [Layer { material: 0, weights: [200, 7] }, Layer { material: 1, weights: [100, 9] }])
 
   expect canvas.finish(2).map(layer => layer.weights) == [[170, 7], [85, 9], [0, 239]]
+}
+
+test "a crowded cell is found anywhere among full ones" {
+  at = each(0, 63, 64, 191, 199)
+  var strokes = List.filled_by(3, material => Layer { material, weights: List.filled(200, u8(85)) })
+  expect crowded_cells(strokes, 200) == []
+  strokes[each(0, 2)].weights[at] = 86
+  expect crowded_cells(strokes, 200) == [CrowdedCell { cell: at, unlaid: 256 }]
 }
 
 test "a cell adds up to 255, and crowded strokes leave the ground none of it" (strokes: List<u8>) {

@@ -93,28 +93,22 @@ simd fn has_cover(covers: [Weights]) -> Bool {
 // The weight that each rule got in all, and the weight that's still open.
 pub data Laid { amounts: List<Size>, open: Size }
 
-// Lays the strokes and then the rules, of the materials that are allowed.
-// Each of `layers` is set to what the rules give its material.
+// Lays the rules of the allowed materials on the weight that the strokes left in each cell. Each of
+// `layers` is set to what the rules give its material.
 pub fn Coats.lay(
   edit self,
   rules: [Rule],
-  strokes: [Layer],
+  unpainted: [u8],
   is_allowed: [Bool],
   edit layers: [Layer],
 ) -> Laid {
-  var amounts = List<Size>.filled(rules.size, 0), by_hand: Size = 0
+  var amounts = List<Size>.filled(rules.size, 0)
   @shares.grow_to(layers.size, blank_sheet)
   edit open = @open.value
   edit shares = @shares[..layers.size]
   for CoatedPatch { patch: each, first, end } in @patches {
-    patch.fill(edit open, each, 255)
-    for stroke in strokes {
-      if is_allowed[stroke.material] {
-        by_hand += patch.subtract(edit open, each, stroke.weights, @tile)
-      }
-    }
-
-    for edit sheet in shares { patch.fill(edit sheet, each, 0) }
+    patch.load(unpainted, @tile, each, edit open)
+    for edit sheet in shares { patch.clear(edit sheet, each) }
     for coat in @coats[first..end] {
       material = rules[coat.rule].material
       if not is_allowed[material] { continue }
@@ -129,7 +123,7 @@ pub fn Coats.lay(
     for at, sheet in shares { patch.store(sheet, each, edit layers[at].weights, @tile) }
   }
 
-  Laid { open: 255 * @tile.cells() - by_hand - amounts.sum(), amounts }
+  Laid { open: canvas.total(unpainted) - amounts.sum(), amounts }
 }
 
 simd fn lay_onto(

@@ -88,7 +88,8 @@ fn paint_window(world: World, frame: Frame, window: Window) -> Painted {
     report: Report(recipe),
   }
 
-  for number, strokes in window.strokes {
+  for number in 0..window.dabs.size {
+    strokes = window.strokes(number)
     region = window.tile(number)
     place = Place { column: region.x / recipe.tile_size, row: region.y / recipe.tile_size }
     ground = Ground { region, limit: recipe.limit_at(place), grids: bench.grids, strokes }

@@ -73,11 +73,8 @@ pub simd fn trim(patch: Patch, number: Size, edit weights: Weights) {
   }
 }
 
-pub simd fn fill(edit sheet: WeightSheet, patch: Patch, weight: Weight) {
-  row = [weight; lanes]
-  for number in 0..2 * patch.height.ceil_div(block_height) {
-    for y in 0..block_height { sheet[number][y] = row }
-  }
+pub simd fn clear(edit sheet: WeightSheet, patch: Patch) {
+  sheet[..2 * patch.height.ceil_div(block_height)].fill(no_weights)
 }
 
 // Calls `visit` for each run of the patch's cells that's one row of a block. It gets the block's
@@ -103,39 +100,12 @@ pub inline fn each_run(patch: Patch, area: Region, visit: fn(Size, Size, Size, S
   }
 }
 
-// Takes a patch's part of a tile's weights out of the sheet, which stops at 0. Returns how much
-// came out.
-pub simd fn subtract(edit sheet: WeightSheet, patch: Patch, weights: [u8], tile: Region) -> Size {
-  before = total(sheet)
+// Copies a patch's part of a tile's weights to the sheet.
+pub simd fn load(weights: [u8], tile: Region, patch: Patch, edit sheet: WeightSheet) {
   each_run(patch, tile, (number, y, start, count) => {
     run = weights[start..start + count]
-    for k in 0..count {
-      sheet[number][y][k] = sheet[number][y][k].saturating_sub(run[k])
-    }
+    for k in 0..count { sheet[number][y][k] = u16(run[k]) }
   })
-
-  before - total(sheet)
-}
-
-inline fn total(sheet: WeightSheet) -> Size {
-  var sums: Row = [0; lanes]
-  for number in 0..block_count {
-    invariant every k in 0..lanes { sums[k] <= 255 * block_height * number }
-
-    for y in 0..block_height {
-      invariant every k in 0..lanes { sums[k] <= 255 * (block_height * number + y) }
-
-      for k in 0..lanes {
-        invariant every j in 0..lanes { sums[j] <= 255 * (block_height * number + y + Int(j < k)) }
-
-        sums[k] += sheet[number][y][k]
-      }
-    }
-  }
-
-  var sum: u32 = 0
-  for k in 0..lanes { sum += sums[k] }
-  sum
 }
 
 // Copies the sheet to a patch's part of a tile's weights.

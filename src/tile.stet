@@ -46,8 +46,8 @@ pub fn Painter.paint(edit self, ground: Ground, meanwhile: fn()) -> Tile {
 
   cells = ground.region.cells()
   @surveyor.survey(ground.region, ground.grids, edit @coats, meanwhile)
-  var layers = List<Layer>()
-  draft = @coats.lay(@recipe.rules, ground.strokes, @recipe.materials.map(_ => true), edit layers)
+  var canvas = Canvas(cells, ground.strokes), layers = List<Layer>()
+  draft = @coats.lay(@recipe.rules, canvas.open, @recipe.materials.map(_ => true), edit layers)
   usages = @usages(ground, draft)
   is_kept = budget.choose(usages, ground.limit)
   filler = if is_kept[@recipe.base] { @recipe.base } else { stand_in(usages, is_kept) }
@@ -62,9 +62,11 @@ pub fn Painter.paint(edit self, ground: Ground, meanwhile: fn()) -> Tile {
     }
   }
 
-  final = @coats.lay(@recipe.rules, ground.strokes, is_kept, edit layers)
-  var canvas = Canvas(cells)
-  canvas.lay_strokes(ground.strokes.filter(stroke => is_kept[stroke.material]))
+  if ground.strokes.any(stroke => not is_kept[stroke.material]) {
+    canvas = Canvas(cells, ground.strokes.filter(stroke => is_kept[stroke.material]))
+  }
+
+  final = @coats.lay(@recipe.rules, canvas.open, is_kept, edit layers)
   is_matched = @coats.matches(@recipe.rules.size)
   fates =
     List.filled_by(is_matched.size, r => fate(is_matched[r], draft.amounts[r], final.amounts[r]))
@@ -121,22 +123,15 @@ table fate(is_matched: Bool, draft_amount: Size, final_amount: Size) -> Fate {
 }
 
 fn find_overlap(ground: Ground) -> Overlap? {
-  if ground.strokes.size < 2 { return none }
   region = ground.region
-  sums = canvas.cell_sums(ground.strokes, region.cells())
-  first = try sums.find_where(sum => sum > 255)
-  materials = ground.strokes.filter_map(stroke => {
-    for cell in first..sums.size {
-      if sums[cell] > 255 and stroke.weights[cell] > 0 { return stroke.material }
-    }
-
-    none
-  })
-
+  crowded = canvas.crowded_cells(ground.strokes, region.cells())
+  first = (try crowded.first()).cell
   Overlap {
-    cells: canvas.count_over_full(sums),
+    cells: crowded.size,
     x: region.x + first % region.width,
     y: region.y + first / region.width,
-    materials,
+    materials: ground.strokes.filter_map(stroke => {
+      if crowded.any(each => stroke.weights[each.cell] > 0) { stroke.material } else { none }
+    }),
   }
 }

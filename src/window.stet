@@ -4,11 +4,17 @@ import ./canvas { Layer }
 import ./recipe { TileSize }
 import ./region { Region }
 
-// `strokes` has a list for each tile, with the strokes that have any paint in it.
-pub data Window { area: Region, tile_size: TileSize, strokes: List<List<Layer>> }
+// `dabs` has a list for each tile. Strokes are mostly blank, so only the runs that have paint are
+// kept.
+pub data Window { area: Region, tile_size: TileSize, dabs: List<List<Dab>> }
+
+// The first `count` weights are those of a material in a tile's cells from `cell` on.
+pub data Dab { material: Size, cell: Size, count: Size, weights: [u8; max_dab_size] }
+
+const max_dab_size = 64
 
 pub fn Window.new(area: Region, tile_size: TileSize) -> Window {
-  Window { area, tile_size, strokes: List.filled(area.width.ceil_div(tile_size), []) }
+  Window { area, tile_size, dabs: List.filled(area.width.ceil_div(tile_size), []) }
 }
 
 pub fn Window.tile(self, number: Size) -> Region {
@@ -24,27 +30,43 @@ pub fn Window.add_stroke_row(edit self, material: Size, y: Size, row: [u8]) {
   while canvas.find_paint(row[x..]) is some(skipped) {
     number = (x + skipped) / @tile_size
     tile = @tile(number)
-    edit layers = @strokes[number]
-    if layers.last()?.material != material {
-      layers.push(Layer { material, weights: List.filled(tile.cells(), u8(0)) })
+    start = x + skipped
+    left = tile.x - @area.x
+    x = min(start + max_dab_size, left + tile.width)
+    var dab = Dab {
+      material,
+      cell: (y - tile.y) * tile.width + start - left,
+      count: x - start,
+      weights: [0; max_dab_size],
     }
 
-    x = tile.x + tile.width - @area.x
-    edit weights = layers[layers.size - 1].weights.chunk(y - tile.y, tile.width)
-    weights.copy_from(row[x - tile.width..x])
+    dab.weights[..dab.count].copy_from(row[start..x])
+    @dabs[number].push(dab)
   }
+}
+
+// Returns the strokes that have any paint in a tile.
+pub fn Window.strokes(self, number: Size) -> List<Layer> {
+  @dabs[number].chunks_by(dab => dab.material).map(dabs => {
+    var weights = List.filled(@tile(number).cells(), u8(0))
+    for dab in dabs {
+      weights[dab.cell..dab.cell + dab.count].copy_from(dab.weights[..dab.count])
+    }
+
+    Layer { material: dabs[0].material, weights }
+  })
 }
 
 // Cuts it into nearly equal windows. Each has one tile, or else is at most `max_width` cells wide.
 pub fn Window.split(take self, max_width: Size) -> List<Window> {
-  count = @strokes.size.ceil_div(max(max_width / @tile_size, 1))
-  tiles_in_each = @strokes.size.ceil_div(count)
+  count = @dabs.size.ceil_div(max(max_width / @tile_size, 1))
+  tiles_in_each = @dabs.size.ceil_div(count)
   var windows = List<Window>()
-  for first in 0..@strokes.size by tiles_in_each {
+  for first in 0..@dabs.size by tiles_in_each {
     left = first * @tile_size
     width = min(tiles_in_each * @tile_size, @area.width - left)
     var window = Window(Region { ..@area, x: @area.x + left, width }, @tile_size)
-    for number, edit layers in window.strokes { layers = @strokes[first + number].take() }
+    for number, edit dabs in window.dabs { dabs = @dabs[first + number].take() }
     windows.push(window)
   }
 

@@ -1,4 +1,4 @@
-type Few = Int where 1 <= it <= 40
+type Few = Int where 1 <= it <= 150
 
 test "splitting a row of tiles keeps each one in order, with its strokes" (
   paint: List<u8>,
@@ -12,10 +12,11 @@ test "splitting a row of tiles keeps each one in order, with its strokes" (
   var x = 0
   for window in whole.split(max_width) {
     expect window.area.width <= max(max_width, tile_size)
-    for number, strokes in window.strokes {
+    for number in 0..window.dabs.size {
       weights = copy row[x..].first_items(tile_size)
       expect window.tile(number) == Region { x, y: 7, width: weights.size, height: 1 }
-      expect strokes == [Layer { material: 3, weights }].filter(layer => layer.weights.max() != 0)
+      expect window.strokes(number)
+        == [Layer { material: 3, weights }].filter(layer => layer.weights.max() != 0)
       x += weights.size
     }
   }

@@ -34,11 +34,12 @@ test "an area of the grids is read, whether or not it has whole rows" {
 test "a tile only gets the strokes that have paint in it, in their materials' order" {
   sand = Layer { material: 0, weights: [7, 0, 0, 0, 0, 0] }
   rock = Layer { material: 1, weights: [0, 0, 0, 0, 0, 9] }
-  expect World.open("w").read_strokes(0).strokes == [[sand, rock]]
+  expect World.open("w").read_strokes(0).strokes(0) == [sand, rock]
 
   Fs.files["w/rules.txt"] = "{rules}\ntile 2".bytes
-  expect World.open("w").read_strokes(0).strokes
-    == [[Layer { ..sand, weights: [7, 0, 0, 0] }], [Layer { ..rock, weights: [0, 9] }]]
+  window = World.open("w").read_strokes(0)
+  expect window.strokes(0) == [Layer { ..sand, weights: [7, 0, 0, 0] }]
+  expect window.strokes(1) == [Layer { ..rock, weights: [0, 9] }]
 }
 
 fn refusal(path: Str, contents: [u8]) -> Text {
