@@ -28,9 +28,12 @@ data Plan { strength: Weight, tests: List<Test> }
 // has no effect, so the field itself stands in for it.
 data Test { field: Size, noise: Size, ramp: Ramp, crosses: Blocks = 0 }
 
+// A sample, widened to the lanes that it is compared in.
+type Bound = i32 where 0 <= it <= 65535
+
 data Ranges {
-  lows: [u16; block_count] = [0; block_count],
-  highs: [u16; block_count] = [65535; block_count],
+  lows: [Bound; block_count] = [0; block_count],
+  highs: [Bound; block_count] = [65535; block_count],
 }
 
 pub fn Surveyor.new(recipe: Recipe) -> Surveyor {
@@ -99,7 +102,7 @@ simd fn measure(sheet: Sheet, height: Size, edit ranges: Ranges) {
     var low: u16 = 65535, high: u16 = 0
     for k in 0..lanes { low = min(low, lows[k]) }
     for k in 0..lanes { high = max(high, highs[k]) }
-    (ranges.lows[number], ranges.highs[number]) = (low, high)
+    (ranges.lows[number], ranges.highs[number]) = (i32(low), i32(high))
   }
 }
 
@@ -131,8 +134,8 @@ simd fn narrow(blocks: Blocks, ranges: [Ranges], edit tests: [Test]) -> Blocks {
   for edit test in tests {
     edge = test.ramp.edge
     (samples, noise) = (ranges[test.field], ranges[test.noise])
-    before = masks.bitmask_x16(k => edge.is_before(samples.highs[k], noise.highs[k]))
-    past = masks.bitmask_x16(k => edge.is_past(samples.lows[k], noise.lows[k]))
+    before = masks.bitmask_x16(k => edge.is_before(u16(samples.highs[k]), u16(noise.highs[k])))
+    past = masks.bitmask_x16(k => edge.is_past(u16(samples.lows[k]), u16(noise.lows[k])))
     test.crosses = ~(before | past)
     left &= ~if edge.side is :above { before } else { past }
     if left == 0 { break }
@@ -153,12 +156,20 @@ simd fn cover(
   for edit stored in covers {
     meanwhile()
     number = patch.take_first(edit rest)
-    var weights: Weights = [[rule.strength; lanes]; block_height]
+    var weights = patch.no_weights, is_full = rule.strength == 255
+    patch.each_cell((y, k) => { weights[y][k] = rule.strength })
     for test in rule.tests {
       if (test.crosses >> number) & 1 == 0 { continue }
-      test.ramp.restrict(sheets[test.field][number], sheets[test.noise][number], edit weights)
+      edge = test.ramp.cover(sheets[test.field][number], sheets[test.noise][number])
+      if is_full {
+        patch.each_cell((y, k) => { weights[y][k] = edge[y][k] })
+      } else {
+        patch.each_cell((y, k) => { weights[y][k] = patch.scaled(weights[y][k], edge[y][k]) })
+      }
+
+      is_full = false
     }
 
-    stored = weights
+    patch.each_cell((y, k) => { stored[y][k] = weights[y][k] })
   }
 }

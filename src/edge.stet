@@ -71,7 +71,7 @@ inline fn Edge.shift(self, noise: u16) -> i32 { ((i32(noise) - 32768) * i32(@wob
 pub inline fn Edge.gain(self) -> u32 { (u32(1) << 31) / @width + 1 }
 
 // Maps 0..=256 to 0..=255 along the curve 3t² - 2t³.
-pub inline fn smoothstep(across: u16) -> u8 {
+inline fn smoothstep(across: u16) -> u8 {
   require across <= 256
 
   t = u32(across)

@@ -170,42 +170,42 @@ simd fn add_octaves(octaves: [Octave], height: Size, edit values: Sheet) {
         }
 
         at = 2 * Int(crossed[y])
-        left[y] = add_blend(left[y], highest, lines[at], lines[at + 2], octave.strength, easing[y])
-        right[y] =
-          add_blend(right[y], highest, lines[at + 1], lines[at + 3], octave.strength, easing[y])
+        add_blend(edit left[y], highest, lines[at], lines[at + 2], octave.strength, easing[y])
+        add_blend(edit right[y], highest, lines[at + 1], lines[at + 3], octave.strength, easing[y])
       }
 
       highest = raised
     }
 
-    values[2 * level] = left
-    values[2 * level + 1] = right
+    for y in 0..block_height {
+      values[2 * level][y] = left[y]
+      values[2 * level + 1][y] = right[y]
+    }
   }
 }
 
 inline fn add_blend(
-  sums: Row,
+  edit sums: Row,
   highest: u16,
   upper: Row,
   lower: Row,
   strength: u16,
   easing: u16,
-) -> Row {
+) {
   proved require Int(highest) + strength <= 65535
   proved require every k in 0..lanes {
     sums[k] <= highest and upper[k] <= strength and lower[k] <= strength
   }
 
-  claim every k in 0..lanes { result[k] <= highest + strength }
+  claim every k in 0..lanes { sums[k] <= highest + strength }
 
-  var row: Row = [0; lanes]
   for k in 0..lanes {
-    invariant every done in 0..k { row[done] <= highest + strength }
+    invariant every j in 0..lanes {
+      sums[j] <= if j < k { highest + strength } else { highest }
+    }
 
-    row[k] = sums[k] + blend(upper[k], lower[k], easing)
+    sums[k] += blend(upper[k], lower[k], easing)
   }
-
-  row
 }
 
 inline fn blend(from: u16, to: u16, easing: u16) -> u16 {

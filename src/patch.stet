@@ -44,6 +44,13 @@ pub fn cut(tile: Region) -> List<Patch> {
   patches
 }
 
+// Calls `visit` with the row and the lane of each cell of a block.
+pub inline fn each_cell(visit: fn(Size, Size)) {
+  for y in 0..block_height {
+    for k in 0..lanes { visit(y, k) }
+  }
+}
+
 // Returns the blocks that have any of a patch's cells.
 pub fn blocks_of(patch: Patch) -> Blocks {
   levels = u16((1 << (2 * patch.height.ceil_div(block_height))) - 1)
@@ -104,7 +111,9 @@ pub inline fn each_run(patch: Patch, area: Region, visit: fn(Size, Size, Size, S
 pub simd fn load(weights: [u8], tile: Region, patch: Patch, edit sheet: WeightSheet) {
   each_run(patch, tile, (number, y, start, count) => {
     run = weights[start..start + count]
-    for k in 0..count { sheet[number][y][k] = u16(run[k]) }
+    var row = [Weight(0); lanes]
+    for k in 0..count { row[k] = u16(run[k]) }
+    sheet[number][y] = row
   })
 }
 
@@ -112,7 +121,8 @@ pub simd fn load(weights: [u8], tile: Region, patch: Patch, edit sheet: WeightSh
 pub simd fn store(sheet: WeightSheet, patch: Patch, edit weights: [u8], tile: Region) {
   each_run(patch, tile, (number, y, start, count) => {
     edit run = weights[start..start + count]
-    for k in 0..count { run[k] = u8(sheet[number][y][k]) }
+    row = sheet[number][y]
+    for k in 0..count { run[k] = u8(row[k]) }
   })
 }
 

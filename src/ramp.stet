@@ -1,15 +1,9 @@
 // An edge's arithmetic, rearranged to fit 16-bit lanes. It gives exactly the edge's own answers.
 import ./edge { Edge }
-import ./patch { Block, Weight, Weights, blank_block, block_height, lanes, part_of, scaled }
+import ./patch { Block, Weights, block_height, lanes, part_of }
 
-// `flip` turns a rise into a cover, by being 255 if the edge's side is `below`.
-pub type Ramp {
-  pub readonly edge: Edge,
-  approach: Approach,
-  gain_high: u16,
-  gain_low: u16,
-  flip: Weight,
-} where Int(edge.width) * gain_high + part_of(edge.width, gain_low) <= 32768
+pub type Ramp { pub readonly edge: Edge, approach: Approach, gain_high: u16, gain_low: u16 }
+  where Int(edge.width) * gain_high + part_of(edge.width, gain_low) <= 32768
 
 // How to find a sample's distance into the fade. Subtraction stops at 0 and addition at 65535,
 // which is the clamp that the distance needs anyway.
@@ -28,7 +22,6 @@ pub fn Ramp.new(edge: Edge) -> Ramp {
     approach: approach_to(edge) else :wide,
     gain_high: u16(edge.gain() >> 16),
     gain_low: u16(edge.gain() & 0xffff),
-    flip: if edge.side is :below { 255 } else { 0 },
   }
 }
 
@@ -41,29 +34,43 @@ fn approach_to(edge: Edge) -> Approach? {
   Approach.wobbly(floor, swing, start)
 }
 
-// Multiplies each cell's cover by the edge's. `noise` has no effect if there's no wobble.
-pub inline fn Ramp.restrict(self, samples: Block, noise: Block, edit cover: Weights) {
+// Returns the edge's cover of a block. `noise` has no effect if there's no wobble.
+//
+// Each stage is done for the whole block before the next, so that eight rows are in flight at once.
+pub inline fn Ramp.cover(self, samples: Block, noise: Block) -> Weights {
+  var across = [[Across(0); lanes]; block_height]
   match @approach {
-    :steady(start) => @apply(edit cover, (y, k) => samples[y][k].saturating_sub(start))
-    :wobbly(floor, swing, start) => @apply(edit cover, (y, k) => {
+    :steady(start) =>
+      patch.each_cell((y, k) => { across[y][k] = @across(samples[y][k].saturating_sub(start)) })
+    :wobbly(floor, swing, start) => patch.each_cell((y, k) => {
       moved = samples[y][k].saturating_sub(floor).saturating_add(part_of(noise[y][k], swing))
-      moved.saturating_sub(start)
+      across[y][k] = @across(moved.saturating_sub(start))
     })
-    :wide => @apply(edit cover, (y, k) => @edge.distance(samples[y][k], noise[y][k]))
+    :wide => patch.each_cell((y, k) => {
+      across[y][k] = @across(@edge.distance(samples[y][k], noise[y][k]))
+    })
   }
-}
 
-inline fn Ramp.apply(self, edit cover: Weights, past_start: fn(Int, Int) -> u16) {
-  for y in 0..block_height {
-    for k in 0..lanes {
-      cover[y][k] = scaled(cover[y][k], @cover_at(min(past_start(y, k), @edge.width)))
-    }
+  var rise = [[Rise(0); lanes]; block_height], cover = patch.no_weights
+  patch.each_cell((y, k) => { rise[y][k] = smoothstep(across[y][k]) })
+  if @edge.side is :above {
+    patch.each_cell((y, k) => { cover[y][k] = (rise[y][k] + 64) >> 7 })
+  } else {
+    patch.each_cell((y, k) => { cover[y][k] = (full_rise + 63 - rise[y][k]) >> 7 })
   }
+
+  cover
 }
 
-inline fn Ramp.cover_at(self, distance: u16) -> Weight {
-  smoothstep((distance * @gain_high + part_of(distance, @gain_low)) >> 7) ^ @flip
+type Across = u16 where it <= 256
+
+const full_rise = 255 * 128
+type Rise = u16 where it <= full_rise
+
+inline fn Ramp.across(self, past_start: u16) -> Across {
+  distance = min(past_start, @edge.width)
+  (distance * @gain_high + part_of(distance, @gain_low)) >> 7
 }
 
-// The curve is t²(384 - t) · 255 / 2²³, whose factors make two products of 16 bits.
-inline fn smoothstep(t: u16) -> Weight { (part_of(t * (384 - t), t * 255) + 64) >> 7 }
+// The curve is t²(384 - t) · 255 / 2¹⁶, whose factors make two products of 16 bits.
+inline fn smoothstep(t: Across) -> Rise { part_of(t * (384 - t), t * 255) }

@@ -1,14 +1,12 @@
 import random
+import ./patch { blank_block }
 
-test "an edge multiplies the cover that's there" {
-  var samples = blank_block, cover: Weights = [[100; lanes]; block_height]
-  samples[0][..3].copy_from([0, 1000, 2000])
-  Ramp(Edge(:above, 1000, 200)).restrict(samples, blank_block, edit cover)
-  expect cover[0][..3] == [0, 50, 100]
-}
-
-test "the curve is the edge's own at every step" {
-  for t in 0..=256 { expect smoothstep(u16(t)) == edge.smoothstep(u16(t)) }
+test "every step of the curve is the edge's own" {
+  edge = Edge { side: each(:above, :below), start: 0, width: 256, wobble: 0 }
+  var samples = blank_block
+  patch.each_cell((y, k) => { samples[y][k] = u16(y * lanes + k + 1) })
+  cover = Ramp(edge).cover(samples, samples)
+  patch.each_cell((y, k) => { expect cover[y][k] == edge.cover_at(samples[y][k], 0) })
 }
 
 // Most cells land in the fade or just outside it, and the rest are at the ends of the ranges.
@@ -23,8 +21,7 @@ fn expect_same_cover(edge: Edge, seed: u32) {
     }
   }
 
-  var cover: Weights = [[255; lanes]; block_height]
-  Ramp(edge).restrict(samples, noise, edit cover)
+  cover = Ramp(edge).cover(samples, noise)
   for y in 0..block_height {
     for k in 0..lanes {
       expect cover[y][k] == edge.cover_at(samples[y][k], noise[y][k])

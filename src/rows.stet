@@ -1,5 +1,5 @@
 // A rectangle of a picture, as it is in the file.
-import ./patch { Patch, Sheet }
+import ./patch { Patch, Sheet, lanes }
 import ./pgm { Depth }
 import ./region { Region }
 
@@ -10,16 +10,21 @@ pub fn Rows.new() -> Rows {
   Rows { area: Region { x: 0, y: 0, width: 0, height: 0 }, depth: :eight_bit, bytes: [] }
 }
 
-// Stretches 8-bit samples to 16 bits, so that white is 65535 at either depth.
+// Stretches 8-bit samples to 16 bits, so that white is 65535 at either depth. A row that is cut
+// short is filled out with its first sample, which leaves its range as it was.
 pub simd fn Rows.decode(self, each: Patch, edit sheet: Sheet) {
   match @depth {
     :eight_bit => patch.each_run(each, @area, (number, y, start, count) => {
       run = @bytes[start..start + count]
-      for k in 0..count { sheet[number][y][k] = u16(run[k]) * 257 }
+      var row = [u16(run[0]) * 257; lanes]
+      for k in 0..count { row[k] = u16(run[k]) * 257 }
+      sheet[number][y] = row
     })
     :sixteen_bit => patch.each_run(each, @area, (number, y, start, count) => {
       run = @bytes[2 * start..2 * (start + count)]
-      for k in 0..count { sheet[number][y][k] = run.load_be16(2 * k) }
+      var row = [run.load_be16(0); lanes]
+      for k in 0..count { row[k] = run.load_be16(2 * k) }
+      sheet[number][y] = row
     })
   }
 }
