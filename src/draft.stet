@@ -37,6 +37,7 @@ pub fn follow_link(out: Path, path: Path, name: Str) -> Text {
 }
 
 pub fn Draft.add(edit self, bytes: [u8]) {
+  if bytes.is_empty() { return }
   if Disk.write_at(@file, @size, bytes) is :failed(reason) { fail @error(reason) }
   @size += bytes.size
 }
@@ -53,9 +54,9 @@ pub fn Draft.sync(self) {
 
 fn Draft.error(self, reason: FsError) -> io.Error { io.Error { path: @name, reason } }
 
-// Runs `write`, and meanwhile keeps the disk busy with what it adds to the draft. Otherwise the
+// Runs `write`, and meanwhile keeps the disk busy with what it adds to the drafts. Otherwise the
 // disk would only start at the last sync, and take about as long again as the writing did.
-pub fn Draft.while_syncing<T: Owned, E>(self, write: fn() -> T fails E | io.Error) -> T {
+pub fn while_syncing<T: Owned, E>(drafts: [Draft], write: fn() -> T fails E | io.Error) -> T {
   with Writing = Flag {} {
     (written, _) = tasks.all(
       () => {
@@ -65,7 +66,7 @@ pub fn Draft.while_syncing<T: Owned, E>(self, write: fn() -> T fails E | io.Erro
       },
       () => while not finished.wait_until(sync_pause, () => Writing.is_finished())
           and not tasks.is_canceled() {
-        @sync()
+        for draft in drafts { draft.sync() }
       },
     )
 

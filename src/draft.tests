@@ -5,7 +5,7 @@ with Fs, Disk, FileInfo, FileControl = FakeDisk.new()
 fn save_slowly() {
   io.make_folders("out")
   with_draft("out", "file", :writable, (pending, draft) => {
-    draft.while_syncing(() => {
+    while_syncing([draft], () => {
       var end = draft
       for piece in ["a", "b", "c"] {
         end.add(piece)
@@ -28,7 +28,7 @@ test "if one of those syncs fails, the old file stays" {
   io.save("out/file", "old")
   expect with_draft("out", "file", :writable, (pending, draft) => {
     Disk.sync_yielding.answer_next(:failed(:full))
-    draft.while_syncing(() => { _ = tasks.sleep(3 * sync_pause) })
+    while_syncing([draft], () => { _ = tasks.sleep(3 * sync_pause) })
     pending.commit()
   }) fails io.Error { reason: :full, .. }
 

@@ -4,6 +4,7 @@ import io
 import ./draft { Draft }
 import ./lookahead { Lookahead }
 import ./region { Region }
+import ./png { Encoder }
 import ./preview { Frame, Preview, Strip }
 import ./recipe { Place }
 import ./report { Report }
@@ -16,7 +17,7 @@ import ./world { World }
 const max_preview_side = 2048
 const max_window_width = 4096
 
-type Progress { weights: Draft, preview: Preview, report: Report }
+type Progress { weights: Draft, picture: Draft, preview: Preview, png: Encoder, report: Report }
 data Painted { weights: List<u8>, strip: Strip, report: Report }
 
 // The files in `out` are always from one run. An earlier run's report and preview are only removed
@@ -24,36 +25,50 @@ data Painted { weights: List<u8>, strip: Strip, report: Report }
 pub fn run(world: World, out: Path) -> Report {
   io.make_folders(out)
   _lock = io.lock("{out}/")
-  frame = Frame(world.width, world.height, max_preview_side)
-  name = draft.follow_link(out, "{out}/weights.bin", "weights.bin")
-  Progress { preview, report, .. } = draft.with_draft(out, name, :writable, (pending, weights) => {
-    progress = weights.while_syncing(() => paint_world(world, frame, weights))
-    weights.sync()
-    world.check_unchanged()
-    io.remove("{out}/report.txt")
-    io.remove("{out}/preview.png")
-    pending.commit()
-    progress
+
+  // A draft can't take the place of a folder, even an empty one.
+  if io.stat_no_follow("{out}/preview.png")?.kind == :folder { io.remove("{out}/preview.png") }
+  weights_name = draft.follow_link(out, "{out}/weights.bin", "weights.bin")
+  report = draft.with_draft(out, weights_name, :writable, (pending_weights, weights) => {
+    draft.with_draft(out, "preview.png", :anything, (pending_picture, picture) => {
+      report = draft.while_syncing([weights, picture], () => paint_world(world, weights, picture))
+      weights.sync()
+      picture.sync()
+      world.check_unchanged()
+      io.remove("{out}/report.txt")
+      io.remove("{out}/preview.png")
+      pending_weights.commit()
+      pending_picture.commit()
+      report
+    })
   })
 
-  io.save("{out}/preview.png", preview.to_png())
   io.save("{out}/report.txt", report.text(world.recipe))
   report
 }
 
-fn paint_world(world: World, frame: Frame, take weights: Draft) -> Progress {
+fn paint_world(world: World, take weights: Draft, picture: Draft) -> Report {
+  frame = Frame(world.width, world.height, max_preview_side)
   weights.add(weights_file.header(world.recipe, world.width, world.height))
+  start = Progress {
+    weights,
+    picture,
+    preview: Preview(frame),
+    png: Encoder(frame.columns(), frame.rows()),
+    report: Report(world.recipe),
+  }
+
   with Spares = Shelf {} {
     (progress, _) = cores.fold_stream(
       Feed {},
       (edit feed) => feed.next(world),
       :in_order,
-      Progress { weights, preview: Preview(frame), report: Report(world.recipe) },
+      start,
       (take window) => paint_window(world, frame, window),
       (edit progress, take painted) => progress.add(painted),
     )
 
-    progress
+    progress.report
   }
 }
 
@@ -73,7 +88,8 @@ fn Feed.next(edit self, world: World) -> Window? {
 
 fn Progress.add(edit self, take painted: Painted) {
   @weights.add(painted.weights)
-  @preview.append(painted.strip)
+  @preview.append(painted.strip, row => @png.add_row(row))
+  @picture.add(@png.take_output())
   @report.append(painted.report)
   Spares.put_buffer(take painted.weights)
 }

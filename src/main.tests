@@ -7,7 +7,7 @@ import server/scenarios {
 import ./canvas { Layer }
 import ./generated { any_rule_file, any_samples, any_strokes }
 import ./plain
-import ./png
+import ./plain_png
 import ./region { Region }
 import ./rule_file
 
@@ -69,7 +69,7 @@ test "the preview shows each cell in its material's color" with scenarios {
     pixels = [0x00ff00, 0x808080, 0xffffff, 0x808080, 0x808080, 0xffffff].flat_map(
       color => u32(color).be_bytes()[1..].list()
     )
-    expect read_file_bytes("out/preview.png") == png.encode(3, 2, pixels)
+    expect read_file_bytes("out/preview.png") == plain_png.encode(3, 2, pixels)
   })
 }
 

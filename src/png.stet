@@ -1,69 +1,96 @@
-// Writes an RGB picture as a PNG, without compressing it.
+// Writes an RGB picture as a PNG a row at a time, without compressing it.
 import crc
 
 const signature: [u8; 8] = [0x89, 'P', 'N', 'G', '\r', '\n', 0x1a, '\n']
+const max_block_size = 65535
 
-// `pixels` has a red, a green and a blue byte for each pixel, row by row.
-pub fn encode(width: Size, height: Size, pixels: [u8]) -> List<u8> {
-  require width > 0, height > 0, pixels.size == 3 * width * height
+// The rows go in one IDAT chunk, as a zlib stream of stored blocks. `crc` is that chunk's so far,
+// and `output` is what hasn't been taken yet.
+pub type Encoder {
+  row_size: Size,
+  left_in_stream: Size,
+  left_in_block: Size = 0,
+  adler: Adler = Adler {},
+  crc: u32 = 0,
+  output: List<u8>,
+}
 
-  var rows = List<u8>()
-  for row in pixels.chunks(3 * width) {
-    rows.push(0)  // The row has no filter.
-    rows.extend(row)
-  }
+pub fn Encoder.new(width: Size, height: Size) -> Encoder {
+  require width > 0, height > 0
 
-  var file = copy signature[..]
+  size = (1 + 3 * width) * height
+  var encoder = Encoder { row_size: 3 * width, left_in_stream: size, output: copy signature[..] }
   rgb_of_8_bits: [u8; 5] = [8, 2, 0, 0, 0]
-  add_chunk(edit file, "IHDR", concat([
-    u32(width).be_bytes(),
-    u32(height).be_bytes(),
-    rgb_of_8_bits,
-  ]))
-  add_chunk(edit file, "IDAT", zlib_stored(rows))
-  add_chunk(edit file, "IEND", [])
-  file
+  encoder.start_chunk("IHDR", 13)
+  encoder.put(concat([u32(width).be_bytes(), u32(height).be_bytes(), rgb_of_8_bits]))
+  encoder.end_chunk()
+  encoder.start_chunk("IDAT", 2 + 5 * size.ceil_div(max_block_size) + size + 4)
+  encoder.put([0x78, 0x01])
+  encoder
 }
 
-fn add_chunk(edit file: List<u8>, kind: Str, contents: [u8]) {
-  file.put_be32(u32(contents.size))
-  file.extend(kind)
-  file.extend(contents)
-  file.put_be32(crc.crc32(crc.crc32(0, kind), contents))
+// `pixels` has a red, a green and a blue byte for each pixel. The last row ends the file.
+pub fn Encoder.add_row(edit self, pixels: [u8]) {
+  require pixels.size == @row_size, pixels.size < @left_in_stream
+
+  @store([0])  // The row has no filter.
+  @store(pixels)
+  if @left_in_stream > 0 { return }
+  @put(@adler.value().be_bytes())
+  @end_chunk()
+  @start_chunk("IEND", 0)
+  @end_chunk()
 }
 
-fn zlib_stored(bytes: [u8]) -> List<u8> {
-  var stream: List<u8> = [0x78, 0x01]
-  for start in 0..bytes.size by 65535 {
-    block = bytes[start..].first_items(65535)
-    stream.push(if start + block.size == bytes.size { 1 } else { 0 })
-    stream.put_le16(u16(block.size))
-    stream.put_le16(~u16(block.size))
-    stream.extend(block)
+// Returns the next part of the file.
+pub fn Encoder.take_output(edit self) -> List<u8> { @output.take() }
+
+fn Encoder.start_chunk(edit self, kind: Str, size: Size) {
+  @output.put_be32(u32(size))
+  @crc = 0
+  @put(kind)
+}
+
+fn Encoder.put(edit self, bytes: [u8]) {
+  @output.extend(bytes)
+  @crc = crc.crc32(@crc, bytes)
+}
+
+fn Encoder.end_chunk(edit self) { @output.put_be32(@crc) }
+
+fn Encoder.store(edit self, bytes: [u8]) {
+  @adler.add(bytes)
+  var rest = bytes
+  while not rest.is_empty() {
+    if @left_in_block == 0 {
+      size = u16(min(@left_in_stream, max_block_size))
+      @put([if size == @left_in_stream { 1 } else { 0 }])
+      @put(size.le_bytes())
+      @put((~size).le_bytes())
+      @left_in_block = size
+    }
+
+    piece = rest.first_items(@left_in_block)
+    @put(piece)
+    @left_in_block -= piece.size
+    @left_in_stream -= piece.size
+    rest = rest[piece.size..]
   }
-
-  stream.put_be32(adler32(bytes))
-  stream
 }
 
-fn adler32(bytes: [u8]) -> u32 {
-  var low = 1, high = 0
+// The checksum that ends a zlib stream.
+type Adler { low: u16 = 1, high: u16 = 0 }
+
+fn Adler.add(edit self, bytes: [u8]) {
   for piece in bytes.chunks(4096) {
+    var low = Int(@low), high = Int(@high)
     for byte in piece {
       low += byte
       high += low
     }
 
-    (low, high) = (low % 65521, high % 65521)
+    (@low, @high) = (u16(low % 65521), u16(high % 65521))
   }
-
-  u32(high * 65536 + low)
 }
 
-expect adler32("Wikipedia") == 0x11e6_0398
-
-test "a long stream is split into blocks, and only the last is marked as final" {
-  stream = zlib_stored(List.filled(65537, u8(7)))
-  expect stream[2..7] == [0, 0xff, 0xff, 0, 0]
-  expect stream[65542..65549] == [1, 2, 0, 0xfd, 0xff, 7, 7]
-}
+fn Adler.value(self) -> u32 { u32(@high) * 65536 + @low }

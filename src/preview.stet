@@ -2,7 +2,6 @@
 // stroke still leaves a trace when the world is scaled down.
 import ./canvas { Layer }
 import ./patch { Row, lanes }
-import ./png
 import ./recipe { Material }
 import ./region { Region }
 
@@ -13,7 +12,8 @@ pub fn Frame.new(width: Size, height: Size, max_side: Size) -> Frame {
   Frame { width, height, step: max(width, height).ceil_div(max_side) }
 }
 
-fn Frame.columns(self) -> Size { @width.ceil_div(@step) }
+pub fn Frame.columns(self) -> Size { @width.ceil_div(@step) }
+pub fn Frame.rows(self) -> Size { @height.ceil_div(@step) }
 
 // Red, green and blue, each summed over cells and their weights.
 type Sums = [Int; 3]
@@ -117,18 +117,14 @@ inline fn Cursor.add(
   }
 }
 
-// `unfinished` has the rows after those in `pixels`, which later strips may add to.
-pub type Preview {
-  frame: Frame,
-  pixels: List<u8> = [],
-  finished_rows: Size = 0,
-  unfinished: List<Sums> = [],
-}
+// `unfinished` has the rows after the finished ones, which later strips may add to.
+pub type Preview { frame: Frame, finished_rows: Size = 0, unfinished: List<Sums> = [] }
 
 pub fn Preview.new(frame: Frame) -> Preview { Preview { frame } }
 
-// The strips have to come in rows from the top, and each row from the left.
-pub fn Preview.append(edit self, strip: Strip) {
+// The strips have to come in rows from the top, and each row from the left. Each row of pixels
+// that's finished goes to `add_row`, with a red, a green and a blue byte for each.
+pub fn Preview.append(edit self, strip: Strip, add_row: fn([u8])) {
   columns = @frame.columns()
   @unfinished.grow_to(strip.pixels.height * columns, [0; 3])
   for y in 0..strip.pixels.height {
@@ -139,26 +135,27 @@ pub fn Preview.append(edit self, strip: Strip) {
   }
 
   if strip.area.x + strip.area.width == @frame.width {
-    @finish_rows(strip.area.y + strip.area.height)
+    @finish_rows(strip.area.y + strip.area.height, add_row)
   }
 }
 
 // Finishes the rows of pixels whose cells are all above `bottom`.
-fn Preview.finish_rows(edit self, bottom: Size) {
+fn Preview.finish_rows(edit self, bottom: Size, add_row: fn([u8])) {
   (columns, step) = (@frame.columns(), @frame.step)
-  end = if bottom == @frame.height { bottom.ceil_div(step) } else { bottom / step }
+  end = if bottom == @frame.height { @frame.rows() } else { bottom / step }
+  var pixels = List.filled(3 * columns, u8(0))
   for row in @finished_rows..end {
     cells_down = min(step, @frame.height - row * step)
     for column, sums in @unfinished.chunk(row - @finished_rows, columns) {
       weight = 255 * cells_down * min(step, @frame.width - column * step)
-      for sum in sums { @pixels.push(u8((sum + weight / 2) / weight)) }
+      for channel, sum in sums {
+        pixels[3 * column + channel] = u8((sum + weight / 2) / weight)
+      }
     }
+
+    add_row(pixels)
   }
 
   @unfinished.remove_range(0, (end - @finished_rows) * columns)
   @finished_rows = end
-}
-
-pub fn Preview.to_png(self) -> List<u8> {
-  png.encode(@frame.columns(), @frame.height.ceil_div(@frame.step), @pixels)
 }

@@ -10,7 +10,8 @@ const materials: List<Material> = [
 // `reds` has the first material's weight in each cell, and the second has the rest. A strip has
 // three tiles.
 fn draw(reds: [u8], frame: Frame, tile_size: Size) -> List<u8> {
-  var preview = Preview(frame), strip = Strip(frame, Region { x: 0, y: 0, width: 0, height: 0 })
+  var pixels = List<u8>(), preview = Preview(frame)
+  var strip = Strip(frame, Region { x: 0, y: 0, width: 0, height: 0 })
   for y in 0..frame.height by tile_size {
     height = min(tile_size, frame.height - y)
     for x in 0..frame.width by tile_size {
@@ -27,11 +28,13 @@ fn draw(reds: [u8], frame: Frame, tile_size: Size) -> List<u8> {
       }
 
       strip.add_tile(region, layers, materials)
-      if x + width == strip.area.x + strip.area.width { preview.append(strip) }
+      if x + width == strip.area.x + strip.area.width {
+        preview.append(strip, row => pixels.extend(row))
+      }
     }
   }
 
-  preview.pixels
+  pixels
 }
 
 test "a small world has a pixel for each cell" {
