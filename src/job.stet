@@ -43,7 +43,7 @@ pub fn run(world: World, out: Path) -> Report {
     })
   })
 
-  io.save("{out}/report.txt", report.text(world.recipe))
+  io.save_with("{out}/report.txt", add => report.write(world.recipe, add))
   report
 }
 

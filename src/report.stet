@@ -1,6 +1,7 @@
 // Gathers what happened in each tile, and words it for the artists.
+import leb128
 import ./canvas
-import ./recipe { Limit, Place, Recipe }
+import ./recipe { Place, Recipe }
 import ./tile { Conflict, Fate, Tile }
 
 // `shares` has an entry for each material, and `fates` has the best that each rule did in any tile.
@@ -9,11 +10,14 @@ pub type Report {
   shares: List<Share>,
   fates: List<Fate>,
   conflicts: List<(Place, Conflict)> = [],
-  drops: List<Drop> = [],
+  drops: Drops = Drops {},
 }
 
 data Share { weight: Size = 0, tiles: Size = 0 }
-data Drop { place: Place, limit: Limit, materials: List<Size> }
+
+// Most tiles may be cut down, so each takes only a few bytes here: its column, row and limit, how
+// many materials it dropped, and their numbers.
+data Drops { count: Size = 0, numbers: List<u8> = [] }
 
 pub fn Report.new(recipe: Recipe) -> Report {
   Report { shares: recipe.materials.map(_ => Share {}), fates: recipe.rules.map(_ => :unmatched) }
@@ -28,7 +32,12 @@ pub fn Report.add_tile(edit self, place: Place, tile: Tile) {
   @raise_fates(tile.fates)
   for conflict in tile.conflicts { @conflicts.push((place, conflict)) }
   if not tile.dropped.is_empty() {
-    @drops.push(Drop { place, limit: tile.limit, materials: tile.dropped })
+    @drops.count += 1
+    for number in [place.column, place.row, tile.limit, tile.dropped.size] {
+      leb128.put(edit @drops.numbers, u64(number))
+    }
+
+    for material in tile.dropped { leb128.put(edit @drops.numbers, u64(material)) }
   }
 }
 
@@ -38,7 +47,8 @@ pub fn Report.append(edit self, later: Report) {
   for material, share in later.shares { @shares[material].add(share) }
   @raise_fates(later.fates)
   @conflicts.extend(later.conflicts)
-  @drops.extend(later.drops)
+  @drops.count += later.drops.count
+  @drops.numbers.extend(later.drops.numbers)
 }
 
 fn Share.add(edit self, other: Share) {
@@ -58,28 +68,54 @@ pub fn Report.summary(self) -> Text {
   unseen = @fates.count(fate => fate is not :shown)
   [
     "{@tiles.with_noun("tile", "tiles")} painted",
-    "{@drops.size.with_commas()} cut down to the limit",
+    "{@drops.count.with_commas()} cut down to the limit",
     "{unseen.with_noun("rule", "rules")} never showed",
     @conflicts.size.with_noun("conflict", "conflicts"),
   ].join(", ")
 }
 
-pub fn Report.text(self, recipe: Recipe) -> Text {
-  conflicts =
-    @conflicts.map(((place, conflict)) => "{name_of(place)}: {describe(conflict, recipe)}")
-  drops = @drops.map(drop => {
-    "{name_of(drop.place)}: dropped {names(drop.materials, recipe)} to fit a limit of {drop.limit}"
-  })
+// Passes the report's text to `add`, a piece at a time.
+pub fn Report.write<E>(self, recipe: Recipe, add: fn([u8]) fails E) {
+  add("{@summary()}\n")
+  write_section("Materials", @share_lines(recipe), add)
+  write_section("Rules that never showed", @unseen_lines(recipe), add)
+  write_heading("Conflicts among hand-painted materials", @conflicts.size, add)
+  for (place, conflict) in @conflicts {
+    add("  tile {place.column} {place.row}: {describe(conflict, recipe)}\n")
+  }
 
-  "{@summary()}\n"
-    + section("Materials", @share_lines(recipe))
-    + section("Rules that never showed", @unseen_lines(recipe))
-    + section("Conflicts among hand-painted materials", conflicts)
-    + section("Tiles cut down to the limit", drops)
+  write_heading("Tiles cut down to the limit", @drops.count, add)
+  @drops.write(recipe, add)
 }
 
-fn section(title: Str, lines: [Text]) -> Text {
-  "\n{title}\n  {if lines.is_empty() { "none" } else { lines.join("\n  ") }}\n"
+fn write_heading<E>(title: Str, line_count: Size, add: fn([u8]) fails E) {
+  add("\n{title}\n")
+  if line_count == 0 { add("  none\n") }
+}
+
+fn write_section<E>(title: Str, lines: [Text], add: fn([u8]) fails E) {
+  write_heading(title, lines.size, add)
+  for line in lines { add("  {line}\n") }
+}
+
+fn Drops.write<E>(self, recipe: Recipe, add: fn([u8]) fails E) {
+  var at = 0, line = ""
+  for _ in 0..@count {
+    (column, row, limit) = (@read(edit at), @read(edit at), @read(edit at))
+    line.clear()
+    line.add("  tile {column} {row}: dropped ")
+    for number in 0..@read(edit at) {
+      if number > 0 { line.add(", ") }
+      line.add(recipe.materials[@read(edit at)].name)
+    }
+
+    line.add(" to fit a limit of {limit}\n")
+    add(line)
+  }
+}
+
+fn Drops.read(self, edit at: Int) -> Int {
+  Int(leb128.read(@numbers, edit at) else panic("each drop has all its numbers"))
 }
 
 fn Report.share_lines(self, recipe: Recipe) -> List<Text> {
@@ -117,8 +153,6 @@ fn describe(conflict: Conflict, recipe: Recipe) -> Text {
     :stroke_spread(material) => "hand-painted materials take every slot, so {names([material], recipe)} also fills the unpainted ground"
   }
 }
-
-fn name_of(place: Place) -> Text { "tile {place.column} {place.row}" }
 
 fn names(materials: [Size], recipe: Recipe) -> Text {
   materials.map(material => recipe.materials[material].name).join(", ")
