@@ -74,7 +74,7 @@ pub fn while_syncing<T: Owned, E>(drafts: [Draft], write: fn() -> T fails E | io
   }
 }
 
-const sync_pause = 10ms
+const sync_pause = 2ms
 const finished = tasks.Notify.new()
 
 shared port Writing = Flag { finish, is_finished }

@@ -2,6 +2,7 @@
 import cores
 import io
 import ./draft { Draft }
+import ./feed { Feed }
 import ./lookahead { Lookahead }
 import ./region { Region }
 import ./png { Encoder }
@@ -60,7 +61,7 @@ fn paint_world(world: World, take weights: Draft, picture: Draft) -> Report {
 
   with Spares = Shelf {} {
     (progress, _) = cores.fold_stream(
-      Feed {},
+      Feed(world, max_window_width),
       (edit feed) => feed.next(world),
       :in_order,
       start,
@@ -70,20 +71,6 @@ fn paint_world(world: World, take weights: Draft, picture: Draft) -> Report {
 
     progress.report
   }
-}
-
-// Hands out a world's windows in the order that their tiles are saved. `waiting` has the rest of a
-// row of them, with the next one last, and `top` is where the row after that starts.
-type Feed { waiting: List<Window> = [], top: Size = 0 }
-
-fn Feed.next(edit self, world: World) -> Window? {
-  if @waiting.is_empty() and @top < world.height {
-    @waiting = world.read_strokes(@top).split(max_window_width)
-    @waiting.reverse()
-    @top += world.recipe.tile_size
-  }
-
-  @waiting.pop()
 }
 
 fn Progress.add(edit self, take painted: Painted) {

@@ -22,7 +22,7 @@ pub fn Window.tile(self, number: Size) -> Region {
   Region { ..@area, x: @area.x + left, width: min(@tile_size, @area.width - left) }
 }
 
-// Hands out the paint in one row of a stroke to the tiles. The materials have to come in order.
+// Hands out the paint in one row of a stroke to the tiles.
 pub fn Window.add_stroke_row(edit self, material: Size, y: Size, row: [u8]) {
   require row.size == @area.width
 
@@ -45,16 +45,22 @@ pub fn Window.add_stroke_row(edit self, material: Size, y: Size, row: [u8]) {
   }
 }
 
-// Returns the strokes that have any paint in a tile.
+// Returns the strokes that have any paint in a tile, in their materials' order.
 pub fn Window.strokes(self, number: Size) -> List<Layer> {
-  @dabs[number].chunks_by(dab => dab.material).map(dabs => {
-    var weights = List.filled(@tile(number).cells(), u8(0))
-    for dab in dabs {
-      weights[dab.cell..dab.cell + dab.count].copy_from(dab.weights[..dab.count])
+  var layers = List<Layer>()
+  for dab in @dabs[number] {
+    at = layers.partition_point(layer => layer.material < dab.material)
+    if layers.get(at)?.material != dab.material {
+      layers.insert(at, Layer {
+        material: dab.material,
+        weights: List.filled(@tile(number).cells(), u8(0)),
+      })
     }
 
-    Layer { material: dabs[0].material, weights }
-  })
+    layers[at].weights[dab.cell..dab.cell + dab.count].copy_from(dab.weights[..dab.count])
+  }
+
+  layers
 }
 
 // Cuts it into nearly equal windows. Each has one tile, or else is at most `max_width` cells wide.

@@ -69,14 +69,10 @@ fn open_strokes(folder: Path, recipe: Recipe) -> List<(Size, Picture)> {
 // About how many bytes of a stroke are read before they're looked through.
 const stroke_piece_size = 1 << 15
 
-// Returns the row of tiles that starts at `top`, with its strokes. They're mostly blank, so they're
-// read in whole rows, which is quickest, and only the tiles that have paint keep any.
-pub fn World.read_strokes(self, top: Size) -> Window {
-  require top < @height
+// Adds the strokes in the rows from `top` up to `bottom` to a window that's as wide as the world.
+pub fn World.read_strokes(self, top: Size, bottom: Size, edit window: Window) {
+  require bottom <= @height
 
-  bottom = min(top + @recipe.tile_size, @height)
-  var window =
-    Window(Region { x: 0, y: top, width: @width, height: bottom - top }, @recipe.tile_size)
   var rows = Rows()
   step = stroke_piece_size.ceil_div(@width)
   for (material, picture) in @strokes {
@@ -88,8 +84,6 @@ pub fn World.read_strokes(self, top: Size) -> Window {
       }
     }
   }
-
-  window
 }
 
 // Reads an area of each grid, and reuses the memory that `grids` has.

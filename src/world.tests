@@ -31,15 +31,20 @@ test "an area of the grids is read, whether or not it has whole rows" {
   expect grids[1].bytes == [1, 2, 3, 4, 5, 6]
 }
 
+fn whole_window(tile_size: Size) -> Window {
+  world = World.open("w")
+  var window = Window(Region { x: 0, y: 0, width: 3, height: 2 }, tile_size)
+  world.read_strokes(1, 2, edit window)
+  world.read_strokes(0, 1, edit window)
+  window
+}
+
 test "a tile only gets the strokes that have paint in it, in their materials' order" {
   sand = Layer { material: 0, weights: [7, 0, 0, 0, 0, 0] }
   rock = Layer { material: 1, weights: [0, 0, 0, 0, 0, 9] }
-  expect World.open("w").read_strokes(0).strokes(0) == [sand, rock]
-
-  Fs.files["w/rules.txt"] = "{rules}\ntile 2".bytes
-  window = World.open("w").read_strokes(0)
-  expect window.strokes(0) == [Layer { ..sand, weights: [7, 0, 0, 0] }]
-  expect window.strokes(1) == [Layer { ..rock, weights: [0, 9] }]
+  expect whole_window(3).strokes(0) == [sand, rock]
+  expect whole_window(2).strokes(0) == [Layer { ..sand, weights: [7, 0, 0, 0] }]
+  expect whole_window(2).strokes(1) == [Layer { ..rock, weights: [0, 9] }]
 }
 
 fn refusal(path: Str, contents: [u8]) -> Text {
@@ -76,7 +81,9 @@ test "a picture that's written to during a run is noticed" {
 }
 
 fn read_all(world: World) {
-  _ = world.read_strokes(0)
+  area = Region { x: 0, y: 0, width: 3, height: 2 }
+  var window = Window(area, 2)
+  world.read_strokes(0, 2, edit window)
   var grids = List<Rows>()
-  world.read_grids(Region { x: 0, y: 0, width: 3, height: 2 }, edit grids)
+  world.read_grids(area, edit grids)
 }

@@ -1,0 +1,40 @@
+// Hands out a world's windows with their strokes, in the order that their tiles are saved.
+//
+// Strokes are quickest to read in whole rows, so that's done here for a row of tiles. Only one core
+// can be here at a time, so each turn reads just its share of the next row of tiles.
+import ./region { Region }
+import ./window { Window }
+import ./world { World }
+
+// `ready` has the next window last. `coming` is the row of tiles after those, if there is one, and
+// has its strokes down to `read_to`.
+pub type Feed { max_width: Size, ready: List<Window> = [], coming: Window?, read_to: Size = 0 }
+
+pub fn Feed.new(world: World, max_width: Size) -> Feed {
+  Feed { max_width, coming: row_of_tiles(world, 0) }
+}
+
+fn row_of_tiles(world: World, top: Size) -> Window? {
+  if top == world.height { return none }
+  size = world.recipe.tile_size
+  Window(Region { x: 0, y: top, width: world.width, height: min(size, world.height - top) }, size)
+}
+
+pub fn Feed.next(edit self, world: World) -> Window? {
+  if @ready.is_empty() {
+    @read_share(world, 1)
+    @ready = (try replace(edit @coming, row_of_tiles(world, @read_to))).split(@max_width)
+    @ready.reverse()
+  }
+
+  @read_share(world, @ready.size)
+  @ready.pop()
+}
+
+// Reads the strokes of one of `turns` equal parts of the rows that are left.
+fn Feed.read_share(edit self, world: World, turns: Size) {
+  edit window = @coming else return
+  rows = (window.area.y + window.area.height - @read_to).ceil_div(turns)
+  world.read_strokes(@read_to, @read_to + rows, edit window)
+  @read_to += rows
+}
