@@ -4,7 +4,7 @@
 // Paint goes on from the top down, and each rule takes its part of the weight that's still open.
 import ./canvas { Layer }
 import ./patch {
-  Blocks, Patch, Weight, WeightSheet, Weights, block_count, block_height, lanes, scaled,
+  Blocks, Cover, Patch, Weight, WeightSheet, block_count, block_height, lanes, scaled,
 }
 import ./recipe { Rule }
 import ./region { Region }
@@ -15,7 +15,7 @@ pub type Coats {
   tile: Region = Region { x: 0, y: 0, width: 0, height: 0 },
   patches: List<CoatedPatch> = [],
   coats: List<Coat> = [],
-  covers: List<Weights> = [],
+  covers: List<Cover> = [],
   used: Size = 0,
   open: Box<WeightSheet>,
   shares: List<WeightSheet> = [],
@@ -43,10 +43,10 @@ pub fn Coats.start_patch(edit self, patch: Patch) {
 }
 
 // Adds a coat beneath the latest patch's others. Returns its covers, for the caller to fill in.
-pub fn Coats.add(edit self, rule: Size, blocks: Blocks) -> edit [Weights] {
+pub fn Coats.add(edit self, rule: Size, blocks: Blocks) -> edit [Cover] {
   first = @used
   @used += blocks.count_ones()
-  @covers.grow_to(@used, patch.no_weights)
+  @covers.grow_to(@used, [[0; lanes]; block_height])
   @coats.push(Coat { rule, blocks, first, end: @used })
   @patches[@patches.size - 1].end = @coats.size
   @covers[first..@used]
@@ -76,11 +76,11 @@ pub fn Coats.matches(self, rule_count: Size) -> List<Bool> {
   is_matched
 }
 
-simd fn has_cover(covers: [Weights]) -> Bool {
+simd fn has_cover(covers: [Cover]) -> Bool {
   for cover in covers {
     var row = [u16(0); lanes], bits: u16 = 0
     for y in 0..block_height {
-      for k in 0..lanes { row[k] |= cover[y][k] }
+      for k in 0..lanes { row[k] |= u16(cover[y][k]) }
     }
 
     for k in 0..lanes { bits |= row[k] }
@@ -127,7 +127,7 @@ pub fn Coats.lay(
 }
 
 simd fn lay_onto(
-  covers: [Weights],
+  covers: [Cover],
   blocks: Blocks,
   edit open: WeightSheet,
   edit shares: WeightSheet,
@@ -137,13 +137,13 @@ simd fn lay_onto(
   })
 }
 
-simd fn lay_unseen(covers: [Weights], blocks: Blocks, edit open: WeightSheet) -> Size {
+simd fn lay_unseen(covers: [Cover], blocks: Blocks, edit open: WeightSheet) -> Size {
   lay_coat(covers, blocks, edit open, (_, _, _) => {})
 }
 
 // Passes `keep` what the coat takes from each row of each block, and returns the total.
 inline fn lay_coat(
-  covers: [Weights],
+  covers: [Cover],
   blocks: Blocks,
   edit open: WeightSheet,
   keep: fn(Size, Size, [Weight; lanes]),
@@ -162,7 +162,7 @@ inline fn lay_coat(
       for k in 0..lanes {
         invariant every j in 0..lanes { sums[j] <= 255 * (block_height * done + y + Int(j < k)) }
 
-        share = scaled(left[k], cover[y][k])
+        share = scaled(left[k], u16(cover[y][k]))
         left[k] -= share
         sums[k] += share
         taken[k] = share

@@ -149,7 +149,7 @@ simd fn cover(
   rule: Plan,
   sheets: [Sheet],
   blocks: Blocks,
-  edit covers: [Weights],
+  edit covers: [patch.Cover],
   meanwhile: fn(),
 ) {
   var rest = blocks
@@ -170,6 +170,10 @@ simd fn cover(
       is_full = false
     }
 
-    patch.each_cell((y, k) => { stored[y][k] = weights[y][k] })
+    for y in 0..block_height {
+      var row = [u8(0); lanes]
+      for k in 0..lanes { row[k] = u8(weights[y][k]) }
+      stored[y] = row
+    }
   }
 }

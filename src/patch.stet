@@ -22,6 +22,9 @@ pub type Weights = [[Weight; lanes]; block_height]
 
 pub type WeightSheet = [Weights; block_count]
 
+// A block's weights, packed to be stored.
+pub type Cover = [[u8; lanes]; block_height]
+
 // Some of a patch's blocks, with a bit for each.
 pub type Blocks = u16
 
@@ -68,7 +71,7 @@ pub inline fn take_first(edit blocks: Blocks) -> Size {
 }
 
 // Clears the cells of a block that are beyond the patch.
-pub simd fn trim(patch: Patch, number: Size, edit weights: Weights) {
+pub simd fn trim(patch: Patch, number: Size, edit weights: Cover) {
   require number < block_count
 
   for y in 0..block_height {
