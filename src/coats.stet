@@ -7,12 +7,12 @@ import ./patch {
   Blocks, Cover, Patch, Weight, WeightSheet, block_count, block_height, lanes, scaled,
 }
 import ./recipe { Rule }
-import ./region { Region }
+import ./region { Region, nowhere }
 
 // Only the blocks that a rule may reach are kept. They're the first `used` of `covers`, whose room
 // is reused from tile to tile, as is that of `open` and `shares`.
 pub type Coats {
-  tile: Region = Region { x: 0, y: 0, width: 0, height: 0 },
+  tile: Region = nowhere,
   patches: List<CoatedPatch> = [],
   coats: List<Coat> = [],
   covers: List<Cover> = [],

@@ -1,16 +1,12 @@
 // Paints a whole world on all cores, a window of tiles at a time, and saves the results.
 import cores
 import io
+import ./bench { Bench, Painted }
 import ./draft { Draft }
 import ./feed { Feed }
-import ./lookahead { Lookahead }
-import ./region { Region }
 import ./png { Encoder }
-import ./preview { Frame, Preview, Strip }
-import ./recipe { Place }
+import ./preview { Frame, Preview }
 import ./report { Report }
-import ./rows { Rows }
-import ./tile { Ground, Painter }
 import ./weights_file
 import ./window { Window }
 import ./world { World }
@@ -19,7 +15,6 @@ const max_preview_side = 2048
 const max_window_width = 4096
 
 type Progress { weights: Draft, picture: Draft, preview: Preview, png: Encoder, report: Report }
-data Painted { weights: List<u8>, strip: Strip, report: Report }
 
 // The files in `out` are always from one run. An earlier run's report and preview are only removed
 // once the new weights are ready to take the place of the old, and the new report is saved last.
@@ -75,52 +70,24 @@ fn paint_world(world: World, take weights: Draft, picture: Draft) -> Report {
 
 fn Progress.add(edit self, take painted: Painted) {
   @weights.add(painted.weights)
-  @preview.append(painted.strip, row => @png.add_row(row))
+  @preview.append(painted.preview, row => @png.add_row(row))
   @picture.add(@png.take_output())
   @report.append(painted.report)
   Spares.put_buffer(take painted.weights)
 }
 
 fn paint_window(world: World, frame: Frame, window: Window) -> Painted {
-  recipe = world.recipe
-  var bench = Spares.take_bench() else Bench { painter: Painter(recipe) }
-  world.read_grids(window.area, edit bench.grids)
-  var painted = Painted {
-    weights: Spares.take_buffer(),
-    strip: Strip(frame, window.area),
-    report: Report(recipe),
-  }
-
-  for number in 0..window.dabs.size {
-    strokes = window.strokes(number)
-    region = window.tile(number)
-    place = Place { column: region.x / recipe.tile_size, row: region.y / recipe.tile_size }
-    ground = Ground { region, limit: recipe.limit_at(place), grids: bench.grids, strokes }
-    most_bytes = min(ground.limit, recipe.materials.size) * region.cells()
-    next = Region { ..region, x: region.x + region.width }
-    var ahead = Lookahead(next, painted.weights.size, most_bytes)
-    tile = bench.painter.paint(ground, () => ahead.step(bench.grids, painted.weights))
-    weights_file.add_tile(edit painted.weights, tile.layers)
-    painted.strip.add_tile(region, tile.layers, recipe.materials)
-    painted.report.add_tile(place, tile)
-  }
-
+  var bench = Spares.take_bench() else Bench(world, frame)
+  painted = bench.paint(world, window, Spares.take_buffer())
   Spares.put_bench(bench)
   painted
 }
 
-// What a core needs to paint a window.
-type Bench { painter: Painter, grids: List<Rows> = [] }
-
-// Memory that's been used before is likely to be in a cache, and needn't be cleared.
+// What the cores have finished with, for the next window to reuse.
 locked port Spares = Shelf { take_bench, put_bench, take_buffer, put_buffer }
 type Shelf { benches: List<Bench> = [], buffers: List<List<u8>> = [] }
 
 fn Shelf.take_bench(edit self) -> Bench? { @benches.pop() }
 fn Shelf.put_bench(edit self, take bench: Bench) { @benches.push(bench) }
 fn Shelf.take_buffer(edit self) -> List<u8> { @buffers.pop() else [] }
-
-fn Shelf.put_buffer(edit self, take buffer: List<u8>) {
-  buffer.clear()
-  @buffers.push(buffer)
-}
+fn Shelf.put_buffer(edit self, take buffer: List<u8>) { @buffers.push(buffer) }

@@ -3,7 +3,7 @@
 import ./canvas { Layer }
 import ./patch { Row, lanes }
 import ./recipe { Material }
-import ./region { Region }
+import ./region { Region, nowhere }
 
 // The world's size in cells, and the cells along a pixel's side.
 pub data Frame { width: Size, height: Size, step: Size } where step > 0
@@ -18,19 +18,39 @@ pub fn Frame.rows(self) -> Size { @height.ceil_div(@step) }
 // Red, green and blue, each summed over cells and their weights.
 type Sums = [Int; 3]
 
-// The pixels that an area of cells touches. It may share those around its rim with other areas.
-pub type Strip { frame: Frame, area: Region, pixels: Region, sums: List<Sums> }
+// Returns a pixel's color from its sums over all its cells.
+inline fn Frame.average(self, column: Size, row: Size, sums: Sums) -> [u8; 3] {
+  weight = 255 * min(@step, @width - column * @step) * min(@step, @height - row * @step)
+  [
+    u8((sums[0] + weight / 2) / weight),
+    u8((sums[1] + weight / 2) / weight),
+    u8((sums[2] + weight / 2) / weight),
+  ]
+}
 
-pub fn Strip.new(frame: Frame, area: Region) -> Strip {
-  (x, y) = (area.x / frame.step, area.y / frame.step)
-  pixels = Region {
-    x,
-    y,
-    width: (area.x + area.width).ceil_div(frame.step) - x,
-    height: (area.y + area.height).ceil_div(frame.step) - y,
-  }
+// Returns how many pixels lie wholly before the cell `end`, along a side of `length` cells.
+fn Frame.whole_pixels(self, end: Size, length: Size) -> Size {
+  if end == length { end.ceil_div(@step) } else { end / @step }
+}
 
-  Strip { frame, area, pixels, sums: List.filled(pixels.cells(), [0; 3]) }
+// The sums of the pixels that an area of cells touches.
+pub type Strip {
+  frame: Frame,
+  area: Region = nowhere,
+  pixels: Region = nowhere,
+  sums: List<Sums> = [],
+}
+
+pub fn Strip.new(frame: Frame) -> Strip { Strip { frame } }
+
+// Starts again on another area, in the same memory.
+pub fn Strip.start(edit self, area: Region) {
+  (x, y) = (area.x / @frame.step, area.y / @frame.step)
+  (right, bottom) =
+    ((area.x + area.width).ceil_div(@frame.step), (area.y + area.height).ceil_div(@frame.step))
+  (@area, @pixels) = (area, Region { x, y, width: right - x, height: bottom - y })
+  @sums.clear()
+  @sums.grow_by(@pixels.cells(), [0; 3])
 }
 
 // So many rows of weights still add up within 16 bits.
@@ -117,45 +137,78 @@ inline fn Cursor.add(
   }
 }
 
-// `unfinished` has the rows after the finished ones, which later strips may add to.
-pub type Preview { frame: Frame, finished_rows: Size = 0, unfinished: List<Sums> = [] }
+// A finished strip. `colors` has three bytes for each pixel, which are only set if all its cells
+// are in the area. The others are in `rim`, by their column and row.
+pub type Piece { area: Region, pixels: Region, colors: List<u8>, rim: List<((Size, Size), Sums)> }
+
+pub fn Strip.finish(self) -> Piece {
+  (left, top) = (@area.x.ceil_div(@frame.step), @area.y.ceil_div(@frame.step))
+  right = @frame.whole_pixels(@area.x + @area.width, @frame.width)
+  bottom = @frame.whole_pixels(@area.y + @area.height, @frame.height)
+  var piece = Piece {
+    area: @area,
+    pixels: @pixels,
+    colors: List.filled(3 * @sums.size, u8(0)),
+    rim: [],
+  }
+
+  for y in 0..@pixels.height {
+    edit colors = piece.colors.chunk(y, 3 * @pixels.width)
+    for x, sums in @sums.chunk(y, @pixels.width) {
+      (column, row) = (@pixels.x + x, @pixels.y + y)
+      if left <= column < right and top <= row < bottom {
+        colors.chunk(x, 3).copy_from(@frame.average(column, row, sums))
+      } else {
+        piece.rim.push(((column, row), sums))
+      }
+    }
+  }
+
+  piece
+}
+
+// `colors` has the rows from `top` on, which later pieces may add to, and `shared` has the sums of
+// their pixels that several pieces have a part of.
+pub type Preview {
+  frame: Frame,
+  top: Size = 0,
+  colors: List<u8> = [],
+  shared: Map<(Size, Size), Sums> = Map(),
+}
 
 pub fn Preview.new(frame: Frame) -> Preview { Preview { frame } }
 
-// The strips have to come in rows from the top, and each row from the left. Each row of pixels
+// The pieces have to come in rows from the top, and each row from the left. Each row of pixels
 // that's finished goes to `add_row`, with a red, a green and a blue byte for each.
-pub fn Preview.append(edit self, strip: Strip, add_row: fn([u8])) {
-  columns = @frame.columns()
-  @unfinished.grow_to(strip.pixels.height * columns, [0; 3])
-  for y in 0..strip.pixels.height {
-    edit sums = @unfinished[y * columns + strip.pixels.x..]
-    for x, pixel in strip.sums.chunk(y, strip.pixels.width) {
-      for channel in 0..3 { sums[x][channel] += pixel[channel] }
-    }
+pub fn Preview.append(edit self, piece: Piece, add_row: fn([u8])) {
+  Piece { area, pixels, .. } = piece
+  row_size = 3 * @frame.columns()
+  @colors.grow_to(pixels.height * row_size, 0)
+  for y in 0..pixels.height {
+    start = y * row_size + 3 * pixels.x
+    @colors[start..start + 3 * pixels.width].copy_from(piece.colors.chunk(y, 3 * pixels.width))
   }
 
-  if strip.area.x + strip.area.width == @frame.width {
-    @finish_rows(strip.area.y + strip.area.height, add_row)
+  for (place, part) in piece.rim {
+    edit sums = @shared.get_or_insert(place, [0; 3])
+    for channel in 0..3 { sums[channel] += part[channel] }
+  }
+
+  if area.x + area.width == @frame.width {
+    @finish_rows(@frame.whole_pixels(area.y + area.height, @frame.height), add_row)
   }
 }
 
-// Finishes the rows of pixels whose cells are all above `bottom`.
-fn Preview.finish_rows(edit self, bottom: Size, add_row: fn([u8])) {
-  (columns, step) = (@frame.columns(), @frame.step)
-  end = if bottom == @frame.height { @frame.rows() } else { bottom / step }
-  var pixels = List.filled(3 * columns, u8(0))
-  for row in @finished_rows..end {
-    cells_down = min(step, @frame.height - row * step)
-    for column, sums in @unfinished.chunk(row - @finished_rows, columns) {
-      weight = 255 * cells_down * min(step, @frame.width - column * step)
-      for channel, sum in sums {
-        pixels[3 * column + channel] = u8((sum + weight / 2) / weight)
-      }
+fn Preview.finish_rows(edit self, end: Size, add_row: fn([u8])) {
+  columns = @frame.columns()
+  for (column, row), sums in @shared {
+    if row < end {
+      @colors.chunk((row - @top) * columns + column, 3).copy_from(@frame.average(column, row, sums))
     }
-
-    add_row(pixels)
   }
 
-  @unfinished.remove_range(0, (end - @finished_rows) * columns)
-  @finished_rows = end
+  @shared.retain((place, _) => place.1 >= end)
+  for y in 0..end - @top { add_row(@colors.chunk(y, 3 * columns)) }
+  @colors.clear()
+  @top = end
 }

@@ -11,7 +11,7 @@ const materials: List<Material> = [
 // three tiles.
 fn draw(reds: [u8], frame: Frame, tile_size: Size) -> List<u8> {
   var pixels = List<u8>(), preview = Preview(frame)
-  var strip = Strip(frame, Region { x: 0, y: 0, width: 0, height: 0 })
+  var strip = Strip(frame)
   for y in 0..frame.height by tile_size {
     height = min(tile_size, frame.height - y)
     for x in 0..frame.width by tile_size {
@@ -24,12 +24,12 @@ fn draw(reds: [u8], frame: Frame, tile_size: Size) -> List<u8> {
       ]
       region = Region { x, y, width, height }
       if x % (3 * tile_size) == 0 {
-        strip = Strip(frame, Region { ..region, width: min(3 * tile_size, frame.width - x) })
+        strip.start(Region { ..region, width: min(3 * tile_size, frame.width - x) })
       }
 
       strip.add_tile(region, layers, materials)
       if x + width == strip.area.x + strip.area.width {
-        preview.append(strip, row => pixels.extend(row))
+        preview.append(strip.finish(), row => pixels.extend(row))
       }
     }
   }

@@ -1,14 +1,12 @@
 // A rectangle of a picture, as it is in the file.
 import ./patch { Patch, Sheet, lanes }
 import ./pgm { Depth }
-import ./region { Region }
+import ./region { Region, nowhere }
 
 // `bytes` may have room to spare after the samples.
 pub data Rows { area: Region, depth: Depth, bytes: List<u8> }
 
-pub fn Rows.new() -> Rows {
-  Rows { area: Region { x: 0, y: 0, width: 0, height: 0 }, depth: :eight_bit, bytes: [] }
-}
+pub fn Rows.new() -> Rows { Rows { area: nowhere, depth: :eight_bit, bytes: [] } }
 
 // Stretches 8-bit samples to 16 bits, so that white is 65535 at either depth. A row that is cut
 // short is filled out with its first sample, which leaves its range as it was.

@@ -21,3 +21,6 @@ pub fn add_tile(edit bytes: List<u8>, layers: [Layer]) {
   for layer in layers { bytes.put_le32(u32(layer.material)) }
   for layer in layers { bytes.extend(layer.weights) }
 }
+
+// Returns how many bytes a tile takes.
+pub fn tile_size(cells: Size, layers: Size) -> Size { 4 + layers * (4 + cells) }
