@@ -152,27 +152,24 @@ pub simd fn find_paint(weights: [u8]) -> Size? {
   at + try weights[at..].find_where(weight => weight != 0)
 }
 
+// It adds a piece at a time, so that the lanes can be narrow.
 pub simd fn total(weights: [u8]) -> Size {
-  tested claim result == weights.sum()
+  claim result == weights.sum()
 
-  var sum: Size = 0
-  for piece in weights.chunks(32 * 256) {
-    var sums = [u16(0); 32]
-    rows = piece.size / 32
-    for row in 0..rows {
-      invariant every k in 0..32 { sums[k] <= 255 * row }
+  var sum: Size = 0, done: Size = 0
+  while done < weights.size {
+    invariant sum == weights[..done].sum()
 
-      for k in 0..32 {
-        invariant every j in 0..32 { sums[j] <= 255 * (row + Int(j < k)) }
+    end = min(done + (1 << 20), weights.size)
+    var piece_sum: u32 = 0
+    for at in done..end {
+      invariant piece_sum <= 255 * (at - done)
+      invariant sum + piece_sum == weights[..at].sum()
 
-        sums[k] += piece[32 * row + k]
-      }
+      piece_sum += weights[at]
     }
 
-    var piece_sum: u32 = 0
-    for k in 0..32 { piece_sum += sums[k] }
-    sum += piece_sum
-    for weight in piece[32 * rows..] { sum += weight }
+    (sum, done) = (sum + piece_sum, end)
   }
 
   sum
