@@ -203,6 +203,15 @@ fn plain_record(tile: plain.PlainTile) -> List<u8> {
 test "a whole world's weights and unseen rules match the plain version" (seed: u32) with scenarios {
   var rng = random.new(seed)
   (width, height, size) = (1 + rng.below(24), 1 + rng.below(12), 1 + rng.below(10))
+  expect_plain_world(edit rng, width, height, size)
+}
+
+test "they do if the world is wider than a window" with scenarios {
+  var rng = random.new(each(1, 2))
+  expect_plain_world(edit rng, 4130, 2, 90)
+}
+
+fn expect_plain_world(edit rng: random.Rng, width: Size, height: Size, size: Size) {
   (limit, area_limit) = (1 + rng.below(4), 1 + rng.below(4))
   text = any_rule_file(edit rng) + "tile {size}\nlimit {limit}\nlimit {area_limit} from 1 0 to 2 1"
   a = any_samples(edit rng, width * height)
