@@ -12,8 +12,13 @@ That prints `256 tiles painted, 41 cut down to the limit, 1 rule never showed, 0
 code is 0, or 1 if the files were written but hand-painted materials conflict, 2 for a bad input,
 and 3 if the output can't be written.
 
-The demo over 100 square miles at a meter a cell (16,094 cells on a side) takes about 2 seconds and
-80 MB on four cores. Memory grows with the world's width times the tile size.
+`make_world.py --studio FOLDER 16094` makes a studio's world of 100 square miles at a meter a cell,
+with 12 materials, six noises and 30 rules. On four cores with AVX-512, painting it takes about 1.2
+seconds, in 35 MB with tiles of 64 and 55 MB with tiles of 128. With only AVX2 it takes about 1.5
+seconds. Writing its gigabyte of weights needs a disk that keeps up.
+
+Memory grows with the tile size and the number of cores, and hardly with the world's size. Cells are
+painted in blocks of 32 by 8, so a tile or a world that's narrower than that costs more for each cell.
 
 ## A world's folder
 | File | What it holds |
@@ -85,8 +90,8 @@ Proved:
 - In every tile that the painter returns, each cell's weights add up to exactly 255.
 - Given how much a tile uses each material, the choice keeps as many as the limit allows and no
   more, drops automatic materials before hand-painted ones, and drops the least used first.
-- Given the lowest and highest samples in a tile, skipping a condition there doesn't change what it
-  covers.
+- Given the lowest and highest samples and noise in a block of cells, skipping a condition there
+  doesn't change what it covers.
 - No PGM header can crash its reader, and one is only accepted if it matches the file's size.
 
 Checked on every tile as the program runs: it has no more materials than its limit.
@@ -94,8 +99,10 @@ Checked on every tile as the program runs: it has no more materials than its lim
 Only tested:
 - The SIMD weights match a plain version exactly, for generated tiles, and for generated worlds as
   they're written to weights.bin. That also covers measuring each material's use, finding a tile's
-  limit and its range of samples, and which rules never showed.
+  limit and each block's range of samples, the edges' 16-bit arithmetic, and which rules never showed.
 - Hand paint is never lost without a conflict.
 - The rule file's parser, the preview and the report's wording.
 - A failing disk, or two runs at once, never leaves half a file or a mix of two runs' files.
+- The built program writes exactly the files that it did before it was tuned, for a world with the
+  studio's rules in four sizes of tile.
 - A script paints 100 square miles with the built program, and adds up every cell that it wrote.

@@ -1,8 +1,7 @@
 // The weights of one tile, as they're built up.
 //
-// Paint goes on from the top down. Each cell starts with 255 that's open, a coat moves some of what
-// is still open to its material, and the ground takes the rest. So rounding can't add or lose
-// weight.
+// Each cell starts with 255 that's open. The strokes and then the rules' layers move some of that
+// to their materials, and the ground takes the rest. So rounding can't add or lose weight.
 import masks
 
 // One material's weight in each cell of a tile, row by row.

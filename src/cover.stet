@@ -5,11 +5,11 @@
 import masks
 import ./coats { Coats }
 import ./noise { Noise }
-import ./patch { Block, Blocks, Patch, Sheet, Weight, Weights, block_count, block_height, lanes }
-import ./rows { Rows }
+import ./patch { Blocks, Cover, Patch, Sheet, Weight, block_count, block_height, lanes }
 import ./ramp { Ramp }
-import ./recipe { Condition, Field, Recipe }
+import ./recipe { Condition, Recipe }
 import ./region { Region }
+import ./rows { Rows }
 
 // A recipe's rules, and the room to evaluate them in. Fields are numbered with the grids first.
 //
@@ -145,13 +145,7 @@ simd fn narrow(blocks: Blocks, ranges: [Ranges], edit tests: [Test]) -> Blocks {
 }
 
 // Works out the rule's cover of each of the blocks, in order.
-simd fn cover(
-  rule: Plan,
-  sheets: [Sheet],
-  blocks: Blocks,
-  edit covers: [patch.Cover],
-  meanwhile: fn(),
-) {
+simd fn cover(rule: Plan, sheets: [Sheet], blocks: Blocks, edit covers: [Cover], meanwhile: fn()) {
   var rest = blocks
   for edit stored in covers {
     meanwhile()

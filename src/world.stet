@@ -1,10 +1,10 @@
 // A world's folder: rules.txt, NAME.pgm for each grid, and strokes/NAME.pgm for each material
 // that's painted by hand. The pictures are read a window at a time, so they needn't fit in memory.
 import io
-import ./region { Region }
-import ./rows { Rows }
 import ./pgm { Header, Length }
 import ./recipe { Recipe }
+import ./region { Region }
+import ./rows { Rows }
 import ./rule_file
 import ./window { Window }
 
