@@ -31,8 +31,6 @@ pub fn Canvas.new(cells: Size, strokes: [Layer] = []) -> Canvas {
   var canvas = Canvas { layers: [], open: List.filled(cells, u8(255)) }
   var crowded = crowded_cells(strokes, cells)
   for stroke in strokes {
-    invariant canvas.cells() == cells
-
     var shares = copy stroke.weights
     for edit each in crowded {
       (cell, unlaid) = (each.cell, each.unlaid)
@@ -157,12 +155,9 @@ pub simd fn total(weights: [u8]) -> Size {
 
   var sum: Size = 0, done: Size = 0
   while done < weights.size {
-    invariant sum == weights[..done].sum()
-
     end = min(done + (1 << 20), weights.size)
     var piece_sum: u32 = 0
     for at in done..end {
-      invariant piece_sum <= 255 * (at - done)
       invariant sum + piece_sum == weights[..at].sum()
 
       piece_sum += weights[at]

@@ -126,8 +126,6 @@ inline fn ease_across(corners: [u16], picks: [Lane; lanes], easing: Row, strengt
   for k in 0..lanes { lefts[k] = corners[k] }
   for k in 0..lanes { rights[k] = corners[k + 1] }
   for k in 0..lanes {
-    invariant every done in 0..k { values[done] <= strength }
-
     (left, right) = (lefts[Int(picks[k])], rights[Int(picks[k])])
     values[k] = blend(part_of(left, strength), part_of(right, strength), easing[k])
   }

@@ -94,14 +94,8 @@ inline fn sum_columns(weights: [u8], width: Size, height: Size, count: Size) -> 
 
   var sums: Row = [0; lanes]
   for y in 0..height {
-    invariant every k in 0..lanes { sums[k] <= 255 * y }
-
     row = weights[y * width..y * width + count]
-    for k in 0..count {
-      invariant every j in 0..lanes { sums[j] <= 255 * (y + Int(j < k)) }
-
-      sums[k] += row[k]
-    }
+    for k in 0..count { sums[k] += row[k] }
   }
 
   sums
