@@ -1,5 +1,6 @@
 // Paints a whole world on all cores, a window of tiles at a time, and saves the results.
 import cores
+import file_changes { PendingFile }
 import io
 import ./bench { Bench, Painted }
 import ./draft { Draft }
@@ -19,11 +20,22 @@ type Progress { weights: Draft, picture: Draft, preview: Preview, png: Encoder, 
 // The files in `out` are always from one run. An earlier run's report and preview are only removed
 // once the new weights are ready to take the place of the old, and the new report is saved last.
 pub fn run(world: World, out: Path) -> Report {
+  // No output is removed or replaced while the old report is still there.
+  claim before io.remove(path, _) { path == report_path(out) or is_report_removed(out) }
+  claim before PendingFile.commit(_) { is_report_removed(out) }
+
+  // The new report is only saved once both of the other files are in place.
+  claim before save_report(_, _, _) {
+    PendingFile.commit.calls.size == 2 and PendingFile.commit never failed
+  }
+
+  claim if succeeds { save_report returned _ }
+
   io.make_folders(out)
   _lock = io.lock("{out}/")
 
   // A draft can't take the place of a folder, even an empty one.
-  if io.stat_no_follow("{out}/preview.png")?.kind == :folder { io.remove("{out}/preview.png") }
+  if io.stat_no_follow("{out}/preview.png")?.kind == :folder { remove_report_and_preview(out) }
   weights_name = draft.follow_link(out, "{out}/weights.bin", "weights.bin")
   report = draft.with_draft(out, weights_name, :writable, (pending_weights, weights) => {
     draft.with_draft(out, "preview.png", :anything, (pending_picture, picture) => {
@@ -31,16 +43,30 @@ pub fn run(world: World, out: Path) -> Report {
       weights.sync()
       picture.sync()
       world.check_unchanged()
-      io.remove("{out}/report.txt")
-      io.remove("{out}/preview.png")
+      remove_report_and_preview(out)
       pending_weights.commit()
       pending_picture.commit()
       report
     })
   })
 
-  io.save_with("{out}/report.txt", add => report.write(world.recipe, add))
+  save_report(report, world, out)
   report
+}
+
+fn report_path(out: Path) -> Path { "{out}/report.txt" }
+
+fn remove_report_and_preview(out: Path) {
+  io.remove(report_path(out))
+  io.remove("{out}/preview.png")
+}
+
+fn save_report(report: Report, world: World, out: Path) {
+  io.save_with(report_path(out), add => report.write(world.recipe, add))
+}
+
+spec fn is_report_removed(out: Path) -> Bool {
+  any io.remove(path, _) returned _ { path == report_path(out) }
 }
 
 fn paint_world(world: World, take weights: Draft, picture: Draft) -> Report {

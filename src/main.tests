@@ -4,6 +4,7 @@ import server/scenarios {
   CommandResult, check_concurrent, read_file, read_file_bytes, run_command, set_disk_fault,
   write_file,
 }
+import sim
 import ./canvas { Layer }
 import ./generated { any_rule_file, any_samples, any_strokes }
 import ./plain
@@ -165,7 +166,43 @@ test "whatever fails, the files are whole and from one run" with scenarios {
         .all(is_same => is_same)
     })
 
+    if found[2] is not none { expect found == before or found == after }
     if result.exit_code == 0 { expect found == after }
+  })
+}
+
+// A run on the hill makes fewer file operations than this.
+const past_last_operation = 120
+
+// Paints the hill, and calls `meanwhile` just before that file operation, if there is one.
+fn run_and_pause(operation: Int, meanwhile: concurrent fn()) -> CommandResult {
+  (result, pause) =
+    sim.pause_at_file_operation(operation, 1m, () => run_command("w out"), _ => meanwhile())
+  if operation == past_last_operation { expect pause is none }
+  result
+}
+
+test "whenever there's a report, the other two files of its run are there too" with scenarios {
+  with_hill(() => {
+    add_flat_world()
+    _ = run_command("w out")
+    after = outputs()
+    _ = run_command("flat out")
+    before = outputs()
+    _ = run_and_pause(each(1..=past_last_operation), () => {
+      found = outputs()
+      expect found[2] is none or found == before or found == after
+    })
+  })
+}
+
+test "a folder that's in the preview's way doesn't leave a report with no preview" with scenarios {
+  with_hill(() => {
+    _ = run_command("w out")
+    scenarios.remove_file("out/preview.png")
+    write_file("out/preview.png/notes.txt", "mine")
+    expect run_command("w out").exit_code == 3
+    expect read_file("out/report.txt") is none and read_file("out/preview.png/notes.txt") == "mine"
   })
 }
 
