@@ -24,6 +24,10 @@ pub fn run(world: World, out: Path) -> Report {
   claim before io.remove(path, _) { path == report_path(out) or is_report_removed(out) }
   claim before PendingFile.commit(_) { is_report_removed(out) }
 
+  // The new files are only kept if the pictures were found unchanged after they were last read.
+  claim before PendingFile.commit(_) { World.check_unchanged returned _ }
+  claim before paint_world(_, _, _) { World.check_unchanged never called }
+
   // The new report is only saved once both of the other files are in place.
   claim before save_report(_, _, _) {
     PendingFile.commit.calls.size == 2 and PendingFile.commit never failed

@@ -150,13 +150,16 @@ fn outputs() -> List<List<u8>?> {
   ["weights.bin", "preview.png", "report.txt"].map(name => read_file_bytes("out/{name}"))
 }
 
+fn outputs_of(world: Str) -> List<List<u8>?> {
+  _ = run_command("{world} out")
+  outputs()
+}
+
 test "whatever fails, the files are whole and from one run" with scenarios {
   with_hill(() => {
     add_flat_world()
-    _ = run_command("w out")
-    after = outputs()
-    _ = run_command("flat out")
-    before = outputs()
+    after = outputs_of("w")
+    before = outputs_of("flat")
     result = simulate(() => run_command("w out"))
     found = outputs()
     expect found[0] is not none
@@ -185,10 +188,8 @@ fn run_and_pause(operation: Int, meanwhile: concurrent fn()) -> CommandResult {
 test "whenever there's a report, the other two files of its run are there too" with scenarios {
   with_hill(() => {
     add_flat_world()
-    _ = run_command("w out")
-    after = outputs()
-    _ = run_command("flat out")
-    before = outputs()
+    after = outputs_of("w")
+    before = outputs_of("flat")
     _ = run_and_pause(each(1..=past_last_operation), () => {
       found = outputs()
       expect found[2] is none or found == before or found == after
@@ -203,6 +204,36 @@ test "a folder that's in the preview's way doesn't leave a report with no previe
     write_file("out/preview.png/notes.txt", "mine")
     expect run_command("w out").exit_code == 3
     expect read_file("out/report.txt") is none and read_file("out/preview.png/notes.txt") == "mine"
+  })
+}
+
+test "a picture that's written to while it's read exits with 2, and the old files stay"
+    with scenarios {
+  with_hill(() => {
+    path = each("w/height.pgm", "w/strokes/rock.pgm")
+    (first, second) = (picture(3, 2, [0; 6]), picture(3, 2, [255; 6]))
+    write_file("w/rules.txt", rules.replace("tile 2", "tile 1"))  // So each row is read by itself.
+    add_flat_world()
+    write_file(path, first)
+    of_first = outputs_of("w")
+    write_file(path, second)
+    of_second = outputs_of("w")
+
+    var endings = List<(Int, Text, List<List<u8>?>)>()
+    for operation in 1..=past_last_operation {
+      _ = run_command("flat out")
+      write_file(path, first)
+      result = run_and_pause(operation, () => write_file(path, second))
+      endings.push((result.exit_code, result.stderr, outputs()))
+    }
+
+    // The write comes before the picture is opened, while it's in use, or once that's over.
+    endings.dedup()
+    expect endings == [
+      (0, "", of_second),
+      (2, "terrain-paint: {path}: it has changed since it was read\n", outputs_of("flat")),
+      (0, "", of_first),
+    ]
   })
 }
 
