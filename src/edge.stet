@@ -54,10 +54,20 @@ pub proof fn skipping_is_exact(
 
 // This defines an edge's cover, out of 255. A Ramp gives the same answers faster.
 pub inline fn Edge.cover_at(self, sample: u16, noise: u16) -> u8 {
-  // How far the sample is across the fade, from 0 to 256.
-  across = u16((u32(@distance(sample, noise)) * @gain()) >> 23)
-  rise = smoothstep(across)
-  if @side is :above { rise } else { 255 - rise }
+  @side.cover(@across(@distance(sample, noise)))
+}
+
+// How far a sample is across the fade.
+pub type Across = u16 where it <= 256
+
+pub inline fn Edge.across(self, distance: u16) -> Across {
+  require distance <= @width
+
+  u16((u32(distance) * @gain()) >> 23)
+}
+
+pub inline fn Side.cover(self, across: Across) -> u8 {
+  if self is :above { smoothstep(across) } else { 255 - smoothstep(across) }
 }
 
 // Returns how far the sample is past the start of the fade, up to its width.
@@ -71,9 +81,7 @@ inline fn Edge.shift(self, noise: u16) -> i32 { ((i32(noise) - 32768) * i32(@wob
 pub inline fn Edge.gain(self) -> u32 { (u32(1) << 31) / @width + 1 }
 
 // Maps 0..=256 to 0..=255 along the curve 3t² - 2t³.
-inline fn smoothstep(across: u16) -> u8 {
-  require across <= 256
-
+inline fn smoothstep(across: Across) -> u8 {
   t = u32(across)
   u8((t * t * (768 - 2 * t) * 255 + (1 << 23)) >> 24)
 }
