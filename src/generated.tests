@@ -11,18 +11,19 @@ fn one_of(edit rng: Rng, choices: [Int]) -> Int { choices[rng.below(choices.size
 
 // The file has two grids, a and b, and the materials m0 to m4.
 pub fn any_rule_file(edit rng: Rng) -> Text {
-  var text = "grid a 0 100\ngrid b -50 50\nseed {rng.below(9)}\n"
+  var text = "grid a 0 100\ngrid b -50.5 {50 + rng.below(30)}\nseed {rng.below(9)}\n"
   text += "noise n size {4 + rng.below(20)} octaves {1 + rng.below(3)}\nnoise o size 1\n"
   for m in 0..material_count { text += "material m{m} #{rng.below(1 << 24).hex(6)}\n" }
   text += "base m{rng.below(material_count)}\n"
   for r in 0..rng.below(7) {
     text += "rule r{r} paints m{rng.below(material_count)}"
-    text += " strength {one_of(edit rng, [100, 100, 100, 60, 30, 1, 0])}\n"
+    text += " strength {one_of(edit rng, [100, 100, 100, 60, 30, 1, 0, rng.below(100)])}\n"
     for _ in 0..rng.below(3) {
       text += "where {["a", "a", "b", "n", "o"][rng.below(5)]} {["above", "below"][rng.below(2)]}"
-      text += " {rng.below(120) - 20} fade {one_of(edit rng, [0, 1, 20, 100])}"
+      text += " {rng.below(120) - 20}{["", ".5", ".000001"][rng.below(3)]}"
+      text += ["", " fade 0", " fade 0.005", " fade 1", " fade 20", " fade 100"][rng.below(6)]
       if rng.below(2) == 0 {
-        text += " wobble {one_of(edit rng, [0, 3, 25, 100])} by {["n", "o"][rng.below(2)]}"
+        text += " wobble {["0", "0.7", "3", "25", "100"][rng.below(5)]} by {["n", "o"][rng.below(2)]}"
       }
 
       text += "\n"

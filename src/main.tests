@@ -9,8 +9,8 @@ import ./canvas { Layer }
 import ./generated { any_rule_file, any_samples, any_strokes }
 import ./plain
 import ./plain_png
+import ./plain_rules
 import ./region { Region }
-import ./rule_file
 
 const rules = """
   tile 2
@@ -288,7 +288,7 @@ fn expect_plain_world(edit rng: random.Rng, width: Size, height: Size, size: Siz
 
   var expected = concat(["TPW1", words([width, height, size, 5])])
   for m in 0..5 { expected.extend(concat([words([2]), "m{m}"])) }
-  recipe = rule_file.parse(text)
+  recipe = plain_rules.read(text)
   var is_shown = recipe.rules.map(_ => false)
   for y in 0..height by size {
     for x in 0..width by size {

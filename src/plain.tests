@@ -2,7 +2,8 @@
 // shortcuts, and calls none of the real painter's code.
 import ./canvas { Layer }
 import ./plain_noise { noise_at }
-import ./recipe { Condition, Limit, Recipe }
+import ./plain_rules { PlainRecipe, rounded }
+import ./recipe { Condition, Limit }
 import ./region { Region }
 
 // What's supplied for a tile, with each grid's samples row by row.
@@ -16,7 +17,7 @@ pub data PlainTile {
   dropped: List<Int>,
 }
 
-pub fn paint_tile(recipe: Recipe, ground: Terrain) -> PlainTile {
+pub fn paint_tile(recipe: PlainRecipe, ground: Terrain) -> PlainTile {
   materials = List.filled_by(recipe.materials.size, m => Int(m))
   cells = List.filled_by(ground.region.width * ground.region.height, cell => Int(cell))
   covers = cells.map(cell => covers_at(recipe, ground, cell))
@@ -55,7 +56,7 @@ pub fn paint_tile(recipe: Recipe, ground: Terrain) -> PlainTile {
   }
 }
 
-pub fn strokes_at(recipe: Recipe, ground: Terrain, cell: Int) -> List<Int> {
+pub fn strokes_at(recipe: PlainRecipe, ground: Terrain, cell: Int) -> List<Int> {
   var strokes = recipe.materials.map(_ => 0)
   for stroke in ground.strokes { strokes[stroke.material] = stroke.weights[cell] }
   strokes
@@ -63,7 +64,7 @@ pub fn strokes_at(recipe: Recipe, ground: Terrain, cell: Int) -> List<Int> {
 
 data Cell { by_hand: List<Int>, automatic: List<Int>, by_rule: List<Int>, rest: Int }
 
-fn paint_cell(recipe: Recipe, strokes: [Int], covers: [Int], banned: [Int]) -> Cell {
+fn paint_cell(recipe: PlainRecipe, strokes: [Int], covers: [Int], banned: [Int]) -> Cell {
   var by_hand = List.filled_by(strokes.size, m => if banned.has(m) { 0 } else { strokes[m] })
   var rest = 255
   for m in 0..by_hand.size {
@@ -82,7 +83,7 @@ fn paint_cell(recipe: Recipe, strokes: [Int], covers: [Int], banned: [Int]) -> C
   Cell { by_hand, automatic, by_rule, rest }
 }
 
-fn covers_at(recipe: Recipe, ground: Terrain, cell: Int) -> List<Int> {
+fn covers_at(recipe: PlainRecipe, ground: Terrain, cell: Int) -> List<Int> {
   x = ground.region.x + cell % ground.region.width
   y = ground.region.y + cell / ground.region.width
   noises = recipe.noises.map(pattern => noise_at(pattern, x, y))
@@ -112,8 +113,4 @@ fn edge_at(condition: Condition, grids: [Int], noises: [Int]) -> Int {
   t = distance * (Int(2).pow(31) / edge.width + 1) / Int(2).pow(23)
   rise = rounded(255 * (3 * 256 * t * t - 2 * t * t * t), 256 * 256 * 256)
   if edge.side is :above { rise } else { 255 - rise }
-}
-
-fn rounded(numerator: Int, denominator: Int) -> Int {
-  (2 * numerator + denominator) / (2 * denominator)
 }

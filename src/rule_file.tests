@@ -60,6 +60,43 @@ test "a threshold is exact, even far outside the range" {
   expect parse(opening + narrow).rules[0].conditions[0].edge.is_before(65535, 65535)
 }
 
+type Meters = Int where 0 <= it <= 2500
+
+// This uses the artist's units throughout. Rounding to samples may move an edge by three of them.
+test "a condition's cover follows the numbers that the artist wrote" (
+  threshold: Meters,
+  fade: Meters,
+  wobble: Meters,
+  noise: u16,
+) {
+  side = each("above", "below")
+  line = "where height {side} {threshold} fade {fade} wobble {wobble} by drifts"
+  edge = parse("{opening}rule r paints snow\n{line}").rules[0].conditions[0].edge
+  step = 2500.0 / 65535.0
+  for sample in 0..=65535 by 257 {
+    moved = -100.0 + F64(sample) * step + F64(wobble) * (F64(noise) / 32768.0 - 1.0)
+    cover = F64(edge.cover_at(u16(sample), noise))
+    rise = if side == "above" { cover } else { 255.0 - cover }
+    expect real_rise(moved - 3.0 * step, threshold, fade) - 2.0 <= rise
+    expect rise <= real_rise(moved + 3.0 * step, threshold, fade) + 2.0
+  }
+}
+
+fn real_rise(height: F64, threshold: Meters, fade: Meters) -> F64 {
+  if fade == 0 {
+    return if height >= F64(threshold) { 255.0 } else { 0.0 }
+  }
+
+  t = ((height - F64(threshold)) / F64(fade) + 0.5).clamp(0.0, 1.0)
+  255.0 * t * t * (3.0 - 2.0 * t)
+}
+
+test "every strength is the nearest weight to its percentage" {
+  percent = each(0..=100)
+  strength = parse("{opening}rule r paints snow strength {percent}").rules[0].strength
+  expect -50 < 100 * Int(strength) - 255 * percent <= 50
+}
+
 table Bad       | line: Str                                 | message: Str {
   keyword       | "paint snow"                              | "a line can't start with `paint`"
   twice         | "base snow"                               | "`base` is already set"

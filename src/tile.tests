@@ -1,6 +1,7 @@
 import random
 import ./generated { any_ground, any_large_ground, any_rule_file }
 import ./plain { Terrain }
+import ./plain_rules
 import ./rule_file
 
 const grass = 0
@@ -119,13 +120,13 @@ test "a rule may never match, or be covered by a rule or a stroke" {
     .all(fate => fate is :unmatched)
 }
 
-fn any_tile(seed: u32) -> (Recipe, Terrain, Tile) {
+fn any_tile(seed: u32) -> (Text, Terrain, Tile) {
   var rng = random.new(seed)
-  recipe = rule_file.parse(any_rule_file(edit rng))
+  rules = any_rule_file(edit rng)
   ground = any_ground(edit rng)
-  var painter = Painter(recipe)
+  var painter = Painter(rule_file.parse(rules))
   tile = painter.paint_terrain(ground)
-  (recipe, ground, tile)
+  (rules, ground, tile)
 }
 
 fn Tile.weights_at(self, cell: Int, material_count: Size = generated.material_count) -> List<Int> {
@@ -134,7 +135,8 @@ fn Tile.weights_at(self, cell: Int, material_count: Size = generated.material_co
   weights
 }
 
-fn expect_plain(recipe: Recipe, ground: Terrain, tile: Tile) {
+fn expect_plain(rules: Str, ground: Terrain, tile: Tile) {
+  recipe = plain_rules.read(rules)
   expected = plain.paint_tile(recipe, ground)
   expect List.filled_by(ground.region.cells(), cell => tile.weights_at(cell, recipe.materials.size))
     == expected.weights
@@ -144,17 +146,17 @@ fn expect_plain(recipe: Recipe, ground: Terrain, tile: Tile) {
 }
 
 test "the SIMD painter matches the plain version" (seed: u32) {
-  (recipe, ground, tile) = any_tile(seed)
-  expect_plain(recipe, ground, tile)
+  (rules, ground, tile) = any_tile(seed)
+  expect_plain(rules, ground, tile)
 }
 
 test "it does for larger tiles, whatever the one before left in its buffers" (seed: u32) {
   var rng = random.new(seed)
-  recipe = rule_file.parse(any_rule_file(edit rng))
-  var painter = Painter(recipe)
+  rules = any_rule_file(edit rng)
+  var painter = Painter(rule_file.parse(rules))
   _ = painter.paint_terrain(any_large_ground(edit rng, 2))
   ground = any_large_ground(edit rng, 2)
-  expect_plain(recipe, ground, painter.paint_terrain(ground))
+  expect_plain(rules, ground, painter.paint_terrain(ground))
 }
 
 const studio_rules: Str = embed "../demo/studio_rules.txt"
@@ -167,7 +169,7 @@ test "it does for the studio's rules, on a tile of four patches" {
   grids = recipe.grids.map(_ => generated.any_hillside(edit rng, region))
   ground = Terrain { region, limit: 4, grids, strokes: [] }
   var painter = Painter(recipe)
-  expect_plain(recipe, ground, painter.paint_terrain(ground))
+  expect_plain(studio_rules, ground, painter.paint_terrain(ground))
 }
 
 test "every cell adds up to 255, and the tile is within its limit" (seed: u32) {

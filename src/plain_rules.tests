@@ -1,0 +1,96 @@
+// The plain version's own reading of a valid rule file, from README.md. It calls none of the real
+// parser's code, so that a slip between a rule's numbers and its edge shows up in the weights.
+// It takes for granted that no name is also a keyword.
+import fnv
+import ./edge { Edge }
+import ./noise { Pattern }
+import ./recipe { Condition, Field, Rule }
+
+pub data PlainRecipe {
+  materials: List<Text> = [],
+  base: Size = 0,
+  noises: List<Pattern> = [],
+  rules: List<Rule> = [],
+}
+
+// Its numbers are in millionths.
+data Span { field: Field, black: Int, white: Int }
+
+pub fn read(text: Str) -> PlainRecipe {
+  lines = text.lines().map(line => line.cut_text("//").0.words().map(word => Text(word)))
+  seed = u32(whole(word_after(lines.flat_map(words => words), "seed") else "0"))
+  var recipe = PlainRecipe {}, spans = Map<Text, Span>()
+  for index, words in lines {
+    [keyword, name, ..] = words else continue
+    match keyword {
+      "grid" => {
+        field = Field.grid(spans.size - recipe.noises.size)
+        spans[name] = Span { field, black: millionths(words[2]), white: millionths(words[3]) }
+      }
+      "noise" => {
+        spans[name] = Span { field: :noise(recipe.noises.size), black: 0, white: 100_000_000 }
+        recipe.noises.push(Pattern {
+          seed: fnv.hash_32(concat([name, seed.le_bytes()])),
+          spacing: whole(words[3]),
+          octaves: whole(word_after(words, "octaves") else "1"),
+        })
+      }
+      "material" => recipe.materials.push(name)
+      "base" => recipe.base = number_of(recipe, name)
+      "rule" => recipe.rules.push(Rule {
+        name,
+        line: index + 1,
+        material: number_of(recipe, words[3]),
+        strength: u8(rounded(255 * whole(word_after(words, "strength") else "100"), 100)),
+        conditions: [],
+      })
+      "where" => recipe.rules[recipe.rules.size - 1].conditions.push(condition(words, spans))
+      else => {}
+    }
+  }
+
+  recipe
+}
+
+fn condition(words: [Text], spans: Map<Text, Span>) -> Condition {
+  Span { field, black, white } = spans[words[1]]
+  first_above = ((millionths(words[3]) - black) * 65535).ceil_div(white - black)
+  fade = rounded(millionths(word_after(words, "fade") else "0") * 65535, white - black)
+  wobble = rounded(millionths(word_after(words, "wobble") else "0") * 65535, white - black)
+
+  // A hard edge rises between one sample and the next.
+  (end, width) = if fade == 0 { (first_above, 1) } else { (first_above + fade / 2, fade) }
+  Condition {
+    field,
+    edge: Edge {
+      side: if words[2] == "above" { :above } else { :below },
+      start: i32(end - width),
+      width: u16(width),
+      wobble: u16(wobble),
+    },
+    wobble_by: if word_after(words, "by") is some(name) and spans[name].field is :noise(number) {
+      number
+    } else {
+      none
+    },
+  }
+}
+
+fn number_of(recipe: PlainRecipe, material: Str) -> Size {
+  recipe.materials.find_where(name => name == material) else panic("the material is declared")
+}
+
+fn word_after(words: [Text], keyword: Str) -> Text? {
+  words[1 + try words.find_where(word => word == keyword)]
+}
+
+fn whole(word: Str) -> Int { word.to_int() else panic("it's a number") }
+
+fn millionths(word: Str) -> Int {
+  (units, places) = word.cut('.')
+  whole("{units}{(places else "").pad_end(6, '0')}")
+}
+
+pub fn rounded(numerator: Int, denominator: Int) -> Int {
+  (2 * numerator + denominator) / (2 * denominator)
+}
