@@ -1,6 +1,10 @@
 // A soft edge, such as "above 1800, fading over 200", in the units of a field's 16-bit samples.
 
-pub type Side = above | below
+// The columns are the cover before the fade, and past it.
+pub table Side | before: u8 | past: u8 {
+  above        | 0          | 255
+  below        | 255        | 0
+}
 
 // A sample and its wobble add up to between -65535 and 131070, so a threshold that's further out
 // than this, even by half of the widest fade, acts just as one at this distance does.
@@ -15,6 +19,20 @@ pub data Edge { side: Side, start: Start, width: Width, wobble: u16 }
 
 // The fade is centered on the threshold. With no fade, the threshold itself counts as above.
 pub fn Edge.new(side: Side, threshold: i128, fade: u16 = 0, wobble: u16 = 0) -> Edge {
+  // Only a sample that's within half the fade of the threshold, give or take the wobble, is partly
+  // covered. That's so however far out the threshold is.
+  claim every sample: u16 {
+    every noise: u16 {
+      if 2 * (sample - wobble - threshold) >= fade { result.cover_at(sample, noise) == side.past }
+    }
+  }
+
+  claim every sample: u16 {
+    every noise: u16 {
+      if 2 * (threshold - wobble - sample) > fade { result.cover_at(sample, noise) == side.before }
+    }
+  }
+
   width = max(fade, 1)
   Edge {
     side,
@@ -44,16 +62,19 @@ pub proof fn skipping_is_exact(
   far_noise: u16,
 ) {
   claim if sample <= far_sample and noise <= far_noise and edge.is_before(far_sample, far_noise) {
-    edge.cover_at(sample, noise) == if edge.side is :above { 0 } else { 255 }
+    edge.cover_at(sample, noise) == edge.side.before
   }
 
   claim if sample >= far_sample and noise >= far_noise and edge.is_past(far_sample, far_noise) {
-    edge.cover_at(sample, noise) == if edge.side is :above { 255 } else { 0 }
+    edge.cover_at(sample, noise) == edge.side.past
   }
 }
 
 // This defines an edge's cover, out of 255. A Ramp gives the same answers faster.
 pub inline fn Edge.cover_at(self, sample: u16, noise: u16) -> u8 {
+  claim if @is_before(sample, noise) { result == @side.before }
+  claim if @is_past(sample, noise) { result == @side.past }
+
   @side.cover(@across(@distance(sample, noise)))
 }
 
@@ -75,7 +96,11 @@ pub inline fn Edge.distance(self, sample: u16, noise: u16) -> u16 {
   u16((i32(sample) + @shift(noise) - @start).clamp(0, i32(@width)))
 }
 
-inline fn Edge.shift(self, noise: u16) -> i32 { ((i32(noise) - 32768) * i32(@wobble)) >> 15 }
+inline fn Edge.shift(self, noise: u16) -> i32 {
+  claim -@wobble <= result <= @wobble
+
+  ((i32(noise) - 32768) * i32(@wobble)) >> 15
+}
 
 // Multiplying by this takes the place of dividing by the width.
 pub inline fn Edge.gain(self) -> u32 { (u32(1) << 31) / @width + 1 }

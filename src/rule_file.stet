@@ -9,7 +9,7 @@ import ./words { Number, Problem, Words, refuse }
 pub data Mistake { line: Size?, message: Text }
 
 // A field, and what its darkest and brightest samples stand for.
-data Scale { field: Field, low: Number, high: Number }
+data Scale { field: Field, low: Number, high: Number } where low < high
 
 type Parser {
   tile_size: TileSize? = none,
@@ -188,13 +188,27 @@ fn Parser.read_field_name(self, edit words: Words) -> Scale {
 
 fn Scale.span(self) -> i128 { i128(@high.units) - @low.units }
 
+// Whether a sample stands for `value` or more.
+spec fn Scale.is_at_least(self, sample: Int, value: Number) -> Bool {
+  @low.units * (65535 - sample) + @high.units * sample >= value.units * 65535
+}
+
 // Returns the lowest sample that stands for `value` or more. It may be outside 0..=65535.
 fn Scale.first_sample_from(self, value: Number) -> i128 {
+  claim @is_at_least(result, value) and not @is_at_least(result - 1, value)
+
   scaled = (i128(value.units) - @low.units) * 65535
   scaled / @span() + Int(scaled % @span() > 0)
 }
 
 fn Scale.samples_in(self, distance: Number) -> u16 {
+  // Any distance that fits in the range becomes the nearest number of samples.
+  spec range = @high.units - @low.units
+  claim succeeds == (0 <= distance.units <= range)
+  claim if succeeds {
+    -range <= 2 * (result * range - distance.units * 65535) <= range
+  }
+
   if not 0 <= distance.units <= @span() {
     refuse("a fade or a wobble has to be from 0 to the whole range of its grid or noise")
   }
