@@ -7,12 +7,24 @@ import masks
 // One material's weight in each cell of a tile, row by row.
 pub data Layer { material: Size, weights: List<u8> }
 
-pub type Canvas { layers: List<Layer>, pub readonly open: List<u8> }
+pub type Canvas { pub readonly layers: List<Layer>, pub readonly open: List<u8> }
   claim every layer in @layers { layer.weights.size == @open.size }
   claim every cell in 0..@open.size { weight_at(@layers, cell) + @open[cell] == 255 }
+  claim @layers.all_distinct(layer => layer.material)
 
 spec fn weight_at(layers: [Layer], cell: Int) -> Int {
   layers.sum(layer => Int(layer.weights.get(cell) else 0))
+}
+
+pub spec fn has_material(layers: [Layer], material: Int) -> Bool {
+  any layer in layers { layer.material == material }
+}
+
+// Their materials rise, so none is there twice.
+pub spec fn is_in_order(layers: [Layer]) -> Bool {
+  every later in 0..layers.size {
+    every earlier in 0..later { layers[earlier].material < layers[later].material }
+  }
 }
 
 // Each layer has a weight for every cell, and every cell's weights add up to exactly 255.
@@ -27,6 +39,7 @@ pub fn Canvas.cells(self) -> Size { @open.size }
 // up to more than 255 and are scaled down in proportion.
 pub fn Canvas.new(cells: Size, strokes: [Layer] = []) -> Canvas {
   claim result.cells() == cells
+  claim every layer in result.layers { has_material(strokes, layer.material) }
 
   var canvas = Canvas { layers: [], open: List.filled(cells, u8(255)) }
   var crowded = crowded_cells(strokes, cells)
@@ -88,16 +101,23 @@ simd fn next_crowded_run(strokes: [Layer], from: Size, cells: Size) -> Size {
   start
 }
 
-// Gives a material that much of each cell's open weight.
-pub fn Canvas.lay(edit self, take layer: Layer) {
+// Gives each layer's material that much of each cell's open weight.
+pub fn Canvas.lay(edit self, take layers: List<Layer>) {
   claim @cells() == old @cells()
+  claim every each in @layers {
+    has_material(old layers, each.material) or has_material(old @layers, each.material)
+  }
 
-  @add(layer.material, take layer.weights)
+  for layer in take layers { @add(layer.material, take layer.weights) }
 }
 
 // Gives all that's still open to `ground`. Returns the materials that have weight, in order.
 pub fn Canvas.finish(take self, ground: Size) -> List<Layer> {
   claim is_complete(result, old @cells())
+  claim is_in_order(result)
+  claim every layer in result {
+    layer.material == ground or has_material(old @layers, layer.material)
+  }
 
   @add(ground, copy @open)
   var layers = take @layers
@@ -109,6 +129,9 @@ fn Canvas.add(edit self, material: Size, take shares: List<u8>) {
   require shares.size == @open.size
   claim @open.size == shares.size
   claim every cell in 0..shares.size { @open[cell] == (old @open)[cell] - shares[cell] }
+  claim every layer in @layers {
+    layer.material == material or has_material(old @layers, layer.material)
+  }
 
   if find_paint(shares) is none { return }
   subtract(edit @open, shares)

@@ -12,9 +12,8 @@ test "the ground takes a cell that nothing paints" {
 
 test "a layer comes out of what the strokes left open" {
   var canvas = one_cell([55])
-  canvas.lay(Layer { material: 2, weights: [100] })
-  canvas.lay(Layer { material: 0, weights: [20] })
-  canvas.lay(Layer { material: 3, weights: [0] })
+  canvas.lay([Layer { material: 2, weights: [100] }, Layer { material: 0, weights: [20] }])
+  canvas.lay([Layer { material: 3, weights: [0] }])
   expect weights_of(canvas.finish(1)) == [(0, 75), (1, 80), (2, 100)]
 }
 

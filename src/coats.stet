@@ -102,6 +102,8 @@ pub fn Coats.lay(
   is_allowed: [Bool],
   edit layers: [Layer],
 ) -> Laid {
+  claim every at, layer in layers { layer.material == (old layers)[at].material }
+
   var amounts = List<Size>.filled(rules.size, 0)
   @shares.grow_to(layers.size, blank_sheet)
   edit open = @open.value

@@ -11,13 +11,17 @@ import ./rows { Rows }
 pub data Ground { region: Region, limit: Limit, grids: [Rows], strokes: [Layer] }
 
 // `fates` has an entry for each rule.
-pub data Tile {
-  limit: Limit,
-  layers: List<Layer>,
-  fates: List<Fate>,
-  dropped: List<Size>,
-  conflicts: List<Conflict>,
-} where layers.size <= limit
+pub type Tile {
+  pub readonly limit: Limit,
+  pub readonly layers: List<Layer>,
+  pub readonly fates: List<Fate>,
+  pub readonly dropped: List<Size>,
+  pub readonly conflicts: List<Conflict>,
+}
+  // It's within its limit, has each material once, and has none that it says it dropped.
+  claim @layers.size <= @limit
+  claim canvas.is_in_order(@layers)
+  claim every layer in @layers { not @dropped.has(layer.material) }
 
 // How far a rule got, from worst to best.
 pub type Fate = unmatched | covered | dropped | shown
@@ -43,6 +47,7 @@ pub fn Painter.new(take recipe: Recipe) -> Painter {
 // `meanwhile` is called often during the busiest part, when memory is otherwise idle.
 pub fn Painter.paint(edit self, ground: Ground, meanwhile: fn()) -> Tile {
   claim canvas.is_complete(result.layers, ground.region.width * ground.region.height)
+  claim result.limit == ground.limit
 
   cells = ground.region.cells()
   @surveyor.survey(ground.region, ground.grids, edit @coats, meanwhile)
@@ -50,39 +55,83 @@ pub fn Painter.paint(edit self, ground: Ground, meanwhile: fn()) -> Tile {
   draft = @coats.lay(@recipe.rules, canvas.open, @recipe.materials.map(_ => true), edit layers)
   usages = @usages(ground, draft)
   is_kept = budget.choose(usages, ground.limit)
+  dropped = dropped_materials(usages, is_kept)
   filler = if is_kept[@recipe.base] { @recipe.base } else { stand_in(usages, is_kept) }
-
-  // The filler needs no layer yet, since it gets whatever the others leave.
-  var dropped = List<Size>()
-  for material, usage in usages {
-    if is_kept[material] and material != filler {
-      layers.push(Layer { material, weights: List.filled(cells, u8(0)) })
-    } else if usage.is_wanted() and not is_kept[material] {
-      dropped.push(material)
-    }
-  }
-
   if ground.strokes.any(stroke => not is_kept[stroke.material]) {
     canvas = Canvas(cells, ground.strokes.filter(stroke => is_kept[stroke.material]))
   }
 
+  layers = blank_layers(is_kept, filler, cells)
   final = @coats.lay(@recipe.rules, canvas.open, is_kept, edit layers)
   is_matched = @coats.matches(@recipe.rules.size)
   fates =
     List.filled_by(is_matched.size, r => fate(is_matched[r], draft.amounts[r], final.amounts[r]))
 
+  var conflicts = losses(ground, usages, dropped)
+  if is_forced(filler, @recipe.base, usages, is_kept) and final.open > 0 {
+    conflicts.push(:stroke_spread(filler))
+  }
+
+  prove are_kept(canvas.layers, is_kept)
+  prove are_kept(layers, is_kept)
+  canvas.lay(layers)
+  prove are_kept(canvas.layers, is_kept)
+  finished = canvas.finish(filler)
+  proof no_more_than_kept(finished, is_kept)
+  Tile { limit: ground.limit, layers: finished, fates, dropped, conflicts }
+}
+
+spec fn are_kept(layers: [Layer], is_kept: [Bool]) -> Bool {
+  every layer in layers { layer.material < is_kept.size and is_kept[layer.material] }
+}
+
+proof fn no_more_than_kept(layers: [Layer], is_kept: [Bool]) {
+  require canvas.is_in_order(layers), are_kept(layers, is_kept)
+  claim layers.size <= is_kept.count(each => each)
+
+  if layers.last() is some(last) {
+    no_more_than_kept(layers[..layers.size - 1], is_kept[..last.material])
+  }
+}
+
+fn dropped_materials(usages: [Usage], is_kept: [Bool]) -> List<Size> {
+  require is_kept.size == usages.size
+  claim every material in result { material < usages.size and not is_kept[material] }
+  claim every material, usage in usages {
+    if usage.is_wanted() and not is_kept[material] { result.has(material) }
+  }
+
+  var dropped = List<Size>()
+  for material, usage in usages {
+    if usage.is_wanted() and not is_kept[material] { dropped.push(material) }
+  }
+
+  dropped
+}
+
+// The filler needs no layer yet, since it gets whatever the others leave.
+fn blank_layers(is_kept: [Bool], filler: Size, cells: Size) -> List<Layer> {
+  claim are_kept(result, is_kept)
+
+  var layers = List<Layer>()
+  for material in 0..is_kept.size {
+    if is_kept[material] and material != filler {
+      layers.push(Layer { material, weights: List.filled(cells, u8(0)) })
+    }
+  }
+
+  layers
+}
+
+// Returns the conflicts in which hand paint is lost.
+fn losses(ground: Ground, usages: [Usage], dropped: [Size]) -> List<Conflict> {
   var conflicts = List<Conflict>()
   if find_overlap(ground) is some(overlap) { conflicts.push(:overlap(overlap)) }
   for material in dropped {
     if usages[material].by_hand > 0 { conflicts.push(:stroke_dropped(material)) }
   }
 
-  if is_forced(filler, @recipe.base, usages, is_kept) and final.open > 0 {
-    conflicts.push(:stroke_spread(filler))
-  }
-
-  for layer in take layers { canvas.lay(layer) }
-  Tile { limit: ground.limit, layers: canvas.finish(filler), fates, dropped, conflicts }
+  conflicts
 }
 
 fn Painter.usages(self, ground: Ground, draft: Laid) -> List<Usage> {
@@ -98,6 +147,8 @@ fn Painter.usages(self, ground: Ground, draft: Laid) -> List<Usage> {
 
 // Returns the material that replaces the base: of those kept, the first that the rules use most.
 fn stand_in(usages: [Usage], is_kept: [Bool]) -> Size {
+  claim result < is_kept.size and is_kept[result]
+
   var best: Size = is_kept.find(true) else panic("a tile has cells, so it keeps a material")
   for material, usage in usages {
     if is_kept[material] and usage.by_rules > usages[best].by_rules { best = material }
