@@ -12,8 +12,16 @@ pub type Canvas { pub readonly layers: List<Layer>, pub readonly open: List<u8> 
   claim every cell in 0..@open.size { weight_at(@layers, cell) + @open[cell] == 255 }
   claim @layers.all_distinct(layer => layer.material)
 
-spec fn weight_at(layers: [Layer], cell: Int) -> Int {
+pub spec fn weight_at(layers: [Layer], cell: Int) -> Int {
   layers.sum(layer => Int(layer.weights.get(cell) else 0))
+}
+
+pub spec fn weight_of(layers: [Layer], material: Int, cell: Int) -> Int {
+  layers.sum(layer => if layer.material == material {
+    Int(layer.weights.get(cell) else 0)
+  } else {
+    0
+  })
 }
 
 pub spec fn has_material(layers: [Layer], material: Int) -> Bool {
@@ -40,22 +48,49 @@ pub fn Canvas.cells(self) -> Size { @open.size }
 pub fn Canvas.new(cells: Size, strokes: [Layer] = []) -> Canvas {
   claim result.cells() == cells
   claim every layer in result.layers { has_material(strokes, layer.material) }
+  claim every cell in 0..cells {
+    every material: Size {
+      if weight_at(strokes, cell) <= 255 {
+        weight_of(result.layers, material, cell) == weight_of(strokes, material, cell)
+      }
+    }
+  }
 
   var canvas = Canvas { layers: [], open: List.filled(cells, u8(255)) }
   var crowded = crowded_cells(strokes, cells)
-  for stroke in strokes {
-    var shares = copy stroke.weights
-    for edit each in crowded {
-      (cell, unlaid) = (each.cell, each.unlaid)
-      (weight, open) = (Int(shares[cell]), Int(canvas.open[cell]))
-      if unlaid > open { shares[cell] = u8((open * weight + unlaid / 2) / unlaid) }
-      each.unlaid -= weight
+  for done, stroke in strokes {
+    invariant every each in crowded { weight_at(strokes, each.cell) > 255 }
+    invariant every cell in 0..cells {
+      every material: Size {
+        if weight_at(strokes, cell) <= 255 {
+          weight_of(canvas.layers, material, cell) == weight_of(strokes[..done], material, cell)
+        }
+      }
     }
 
-    canvas.add(stroke.material, shares)
+    canvas.add(stroke.material, thinned(stroke.weights, canvas.open, edit crowded))
   }
 
   canvas
+}
+
+// Returns a stroke's share of each cell, which is only less than its weight in a crowded one.
+fn thinned(weights: [u8], open_weights: [u8], edit crowded: [CrowdedCell]) -> List<u8> {
+  claim result.size == weights.size
+  claim every at, each in crowded { each.cell == (old crowded)[at].cell }
+  claim every cell, weight in weights {
+    result[cell] == weight or any each in old crowded { each.cell == cell }
+  }
+
+  var shares = copy weights
+  for edit each in crowded {
+    (cell, unlaid) = (each.cell, each.unlaid)
+    (weight, open) = (Int(shares[cell]), Int(open_weights[cell]))
+    if unlaid > open { shares[cell] = u8((open * weight + unlaid / 2) / unlaid) }
+    each.unlaid -= weight
+  }
+
+  shares
 }
 
 // `unlaid` starts as the sum of all the strokes in the cell.
@@ -63,6 +98,11 @@ pub data CrowdedCell { cell: Size, unlaid: Size }
 
 // Returns the cells where the strokes add up to more than 255, in order.
 pub fn crowded_cells(strokes: [Layer], cells: Size) -> List<CrowdedCell> {
+  claim every each in result { each.cell < cells and weight_at(strokes, each.cell) > 255 }
+  claim every cell in 0..cells {
+    weight_at(strokes, cell) <= 255 or any each in result { each.cell == cell }
+  }
+
   var crowded = List<CrowdedCell>()
   if strokes.size < 2 { return crowded }
   var start = next_crowded_run(strokes, 0, cells)
@@ -83,22 +123,40 @@ const run_size = 64
 
 // Passes over whole runs of cells in which the strokes fit, and returns where it stopped.
 simd fn next_crowded_run(strokes: [Layer], from: Size, cells: Size) -> Size {
-  var start = from
-  while start + run_size <= cells {
-    var room = [u8(255); run_size], excess = [u8(0); run_size]
-    for stroke in strokes {
-      weights = stroke.weights[start..start + run_size]
-      for k in 0..run_size {
-        excess[k] |= weights[k].saturating_sub(room[k])
-        room[k] = room[k].saturating_sub(weights[k])
-      }
-    }
+  claim every cell in from..result { weight_at(strokes, cell) <= 255 }
 
-    if masks.bitmask_x64(k => excess[k] != 0) != 0 { break }
-    start += run_size
+  var start = from
+  while start + run_size <= cells and fits_in_run(strokes, start) { start += run_size }
+  start
+}
+
+inline fn fits_in_run(strokes: [Layer], start: Size) -> Bool {
+  claim if result {
+    every cell in start..start + run_size { weight_at(strokes, cell) <= 255 }
   }
 
-  start
+  var room = [u8(255); run_size], excess = [u8(0); run_size]
+  for done, stroke in strokes {
+    invariant every cell in start..start + run_size {
+      excess[cell - start] != 0 or weight_at(strokes[..done], cell) + room[cell - start] == 255
+    }
+
+    use_room(stroke.weights[start..start + run_size], edit room, edit excess)
+  }
+
+  masks.bitmask_x64(k => excess[k] != 0) == 0
+}
+
+inline fn use_room(weights: [u8], edit room: [u8; run_size], edit excess: [u8; run_size]) {
+  require weights.size == run_size
+  claim every k in 0..run_size {
+    excess[k] != 0 or ((old excess)[k] == 0 and room[k] == (old room)[k] - weights[k])
+  }
+
+  for k in 0..run_size {
+    excess[k] |= weights[k].saturating_sub(room[k])
+    room[k] = room[k].saturating_sub(weights[k])
+  }
 }
 
 // Gives each layer's material that much of each cell's open weight.
@@ -106,6 +164,13 @@ pub fn Canvas.lay(edit self, take layers: List<Layer>) {
   claim @cells() == old @cells()
   claim every each in @layers {
     has_material(old layers, each.material) or has_material(old @layers, each.material)
+  }
+
+  claim every cell in 0..@cells() {
+    every material: Size {
+      weight_of(@layers, material, cell)
+        == weight_of(old @layers, material, cell) + weight_of(old layers, material, cell)
+    }
   }
 
   for layer in take layers { @add(layer.material, take layer.weights) }
@@ -117,6 +182,14 @@ pub fn Canvas.finish(take self, ground: Size) -> List<Layer> {
   claim is_in_order(result)
   claim every layer in result {
     layer.material == ground or has_material(old @layers, layer.material)
+  }
+
+  claim every cell in 0..old @cells() {
+    every material: Size {
+      weight_of(result, material, cell)
+        == weight_of(old @layers, material, cell)
+          + if material == ground { (old @open)[cell] } else { 0 }
+    }
   }
 
   @add(ground, copy @open)
@@ -131,6 +204,13 @@ fn Canvas.add(edit self, material: Size, take shares: List<u8>) {
   claim every cell in 0..shares.size { @open[cell] == (old @open)[cell] - shares[cell] }
   claim every layer in @layers {
     layer.material == material or has_material(old @layers, layer.material)
+  }
+
+  claim every cell in 0..shares.size {
+    every each: Size {
+      weight_of(@layers, each, cell)
+        == weight_of(old @layers, each, cell) + if each == material { shares[cell] } else { 0 }
+    }
   }
 
   if find_paint(shares) is none { return }
