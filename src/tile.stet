@@ -1,6 +1,6 @@
 // Paints one tile: the strokes, then the rules, and then again without what the tile can't afford.
 import ./budget { Usage }
-import ./canvas { Canvas, Layer }
+import ./canvas { Canvas, Layer, has_material, weight_at, weight_of }
 import ./coats { Coats, Laid }
 import ./cover { Surveyor }
 import ./recipe { Limit, Recipe }
@@ -49,6 +49,18 @@ pub fn Painter.paint(edit self, ground: Ground, meanwhile: fn()) -> Tile {
   claim canvas.is_complete(result.layers, ground.region.width * ground.region.height)
   claim result.limit == ground.limit
 
+  // A material has at least its hand paint in every cell, unless a conflict names it.
+  claim every cell in 0..ground.region.cells() {
+    every material: Size {
+      weight_of(result.layers, material, cell) >= weight_of(ground.strokes, material, cell)
+        or result.conflicts.has(:stroke_dropped(material))
+        or (weight_at(ground.strokes, cell) > 255 and has_overlap_of(result.conflicts, material))
+    }
+  }
+
+  // Neither of those conflicts comes without a cause.
+  claim every conflict in result.conflicts { has_cause(conflict, ground) }
+
   cells = ground.region.cells()
   @surveyor.survey(ground.region, ground.grids, edit @coats, meanwhile)
   var canvas = Canvas(cells, ground.strokes), layers = List<Layer>()
@@ -56,9 +68,16 @@ pub fn Painter.paint(edit self, ground: Ground, meanwhile: fn()) -> Tile {
   usages = @usages(ground, draft)
   is_kept = budget.choose(usages, ground.limit)
   dropped = dropped_materials(usages, is_kept)
+  proof paint_is_measured(usages, ground.strokes)
+  prove every lost in dropped {
+    if usages[lost].by_hand > 0 { ground.strokes.size > ground.limit }
+  } by {
+    no_fewer_than_kept(ground.strokes, is_kept.with_item_at(lost, true))
+  }
+
   filler = if is_kept[@recipe.base] { @recipe.base } else { stand_in(usages, is_kept) }
   if ground.strokes.any(stroke => not is_kept[stroke.material]) {
-    canvas = Canvas(cells, ground.strokes.filter(stroke => is_kept[stroke.material]))
+    canvas = Canvas(cells, kept_strokes(ground.strokes, is_kept))
   }
 
   layers = blank_layers(is_kept, filler, cells)
@@ -81,6 +100,22 @@ pub fn Painter.paint(edit self, ground: Ground, meanwhile: fn()) -> Tile {
   Tile { limit: ground.limit, layers: finished, fates, dropped, conflicts }
 }
 
+spec fn has_overlap_of(conflicts: [Conflict], material: Size) -> Bool {
+  any conflict in conflicts {
+    conflict is :overlap(overlap) and overlap.materials.has(material)
+  }
+}
+
+spec fn has_cause(conflict: Conflict, ground: Ground) -> Bool {
+  match conflict {
+    :overlap(_) => any cell in 0..ground.region.width * ground.region.height {
+      weight_at(ground.strokes, cell) > 255
+    }
+    :stroke_dropped(_) => ground.strokes.size > ground.limit
+    :stroke_spread(_) => true
+  }
+}
+
 spec fn are_kept(layers: [Layer], is_kept: [Bool]) -> Bool {
   every layer in layers { layer.material < is_kept.size and is_kept[layer.material] }
 }
@@ -91,6 +126,36 @@ proof fn no_more_than_kept(layers: [Layer], is_kept: [Bool]) {
 
   if layers.last() is some(last) {
     no_more_than_kept(layers[..layers.size - 1], is_kept[..last.material])
+  }
+}
+
+proof fn no_fewer_than_kept(strokes: [Layer], is_kept: [Bool]) {
+  require every material in 0..is_kept.size {
+    if is_kept[material] { has_material(strokes, material) }
+  }
+
+  claim is_kept.count(each => each) <= strokes.size
+  decreases strokes.size
+
+  if strokes.last() is some(last) {
+    rest = if last.material < is_kept.size {
+      is_kept.with_item_at(last.material, false)
+    } else {
+      is_kept
+    }
+
+    no_fewer_than_kept(strokes[..strokes.size - 1], rest)
+  }
+}
+
+proof fn paint_is_measured(usages: [Usage], strokes: [Layer]) {
+  require measures(usages, strokes)
+  claim every cell: Size {
+    every material: Size {
+      if weight_of(strokes, material, cell) > 0 {
+        material < usages.size and usages[material].by_hand > 0
+      }
+    }
   }
 }
 
@@ -109,6 +174,20 @@ fn dropped_materials(usages: [Usage], is_kept: [Bool]) -> List<Size> {
   dropped
 }
 
+fn kept_strokes(strokes: [Layer], is_kept: [Bool]) -> List<Layer> {
+  claim are_kept(result, is_kept)
+  claim every cell: Size { weight_at(result, cell) <= weight_at(strokes, cell) }
+  claim every cell: Size {
+    every material in 0..is_kept.size {
+      if is_kept[material] {
+        weight_of(result, material, cell) == weight_of(strokes, material, cell)
+      }
+    }
+  }
+
+  strokes.filter(stroke => is_kept[stroke.material])
+}
+
 // The filler needs no layer yet, since it gets whatever the others leave.
 fn blank_layers(is_kept: [Bool], filler: Size, cells: Size) -> List<Layer> {
   claim are_kept(result, is_kept)
@@ -125,6 +204,22 @@ fn blank_layers(is_kept: [Bool], filler: Size, cells: Size) -> List<Layer> {
 
 // Returns the conflicts in which hand paint is lost.
 fn losses(ground: Ground, usages: [Usage], dropped: [Size]) -> List<Conflict> {
+  claim every material in dropped {
+    usages[material].by_hand == 0 or result.has(:stroke_dropped(material))
+  }
+
+  claim every cell in 0..ground.region.cells() {
+    every material: Size {
+      if is_crowded_in(ground.strokes, material, cell) { has_overlap_of(result, material) }
+    }
+  }
+
+  claim every conflict in result {
+    has_cause(conflict, ground) or any material in dropped {
+      usages[material].by_hand > 0 and conflict is :stroke_dropped(_)
+    }
+  }
+
   var conflicts = List<Conflict>()
   if find_overlap(ground) is some(overlap) { conflicts.push(:overlap(overlap)) }
   for material in dropped {
@@ -134,10 +229,19 @@ fn losses(ground: Ground, usages: [Usage], dropped: [Size]) -> List<Conflict> {
   conflicts
 }
 
+// A material counts as hand-painted if any of its strokes has weight, and not if it has no stroke.
+spec fn measures(usages: [Usage], strokes: [Layer]) -> Bool {
+  (every stroke in strokes {
+    stroke.material < usages.size and usages[stroke.material].by_hand >= stroke.weights.sum()
+  }) and every material, usage in usages { usage.by_hand == 0 or has_material(strokes, material) }
+}
+
 fn Painter.usages(self, ground: Ground, draft: Laid) -> List<Usage> {
+  claim measures(result, ground.strokes)
+
   var usages = @recipe.materials.map(_ => Usage {})
   for stroke in ground.strokes {
-    usages[stroke.material].by_hand = canvas.total(stroke.weights)
+    usages[stroke.material].by_hand += canvas.total(stroke.weights)
   }
 
   for r, rule in @recipe.rules { usages[rule.material].by_rules += draft.amounts[r] }
@@ -173,7 +277,20 @@ table fate(is_matched: Bool, draft_amount: Size, final_amount: Size) -> Fate {
   true  | _ | _ => :shown
 }
 
+spec fn is_crowded_in(strokes: [Layer], material: Size, cell: Int) -> Bool {
+  weight_at(strokes, cell) > 255 and weight_of(strokes, material, cell) > 0
+}
+
 fn find_overlap(ground: Ground) -> Overlap? {
+  claim if result is some(overlap) { has_cause(:overlap(overlap), ground) }
+  claim every cell in 0..ground.region.cells() {
+    every material: Size {
+      if is_crowded_in(ground.strokes, material, cell) {
+        result is some(overlap) and overlap.materials.has(material)
+      }
+    }
+  }
+
   region = ground.region
   crowded = canvas.crowded_cells(ground.strokes, region.cells())
   first = (try crowded.first()).cell
