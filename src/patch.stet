@@ -34,6 +34,18 @@ pub const blank_block: Block = [[0; lanes]; block_height]
 // A patch is a region of the world that's no larger than a sheet.
 pub type Patch = Region where 1 <= it.width <= side and 1 <= it.height <= side
 
+// The block that has the cell that's `x` across a patch and `y` down it.
+pub spec fn block_at(x: Int, y: Int) -> Int { y / block_height * 2 + x / lanes }
+
+// A sheet's number for that cell.
+pub spec fn at<T: Exact>(sheet: [[[T; lanes]; block_height]; block_count], x: Int, y: Int) -> T {
+  require 0 <= x < side, 0 <= y < side
+
+  sheet[block_at(x, y)][y % block_height][x % lanes]
+}
+
+pub spec fn has(blocks: Blocks, number: Int) -> Bool { has_bit32(blocks, number) }
+
 // Returns the patches of a tile, row by row.
 pub fn cut(tile: Region) -> List<Patch> {
   var patches = List<Patch>()
@@ -110,8 +122,19 @@ pub inline fn each_run(patch: Patch, area: Region, visit: fn(Size, Size, Size, S
   }
 }
 
+// A tile's weight for one of the world's cells.
+pub spec fn weight_in(weights: [u8], tile: Region, x: Int, y: Int) -> Int {
+  Int(weights.get(tile.cell_at(x, y)) else 0)
+}
+
 // Copies a patch's part of a tile's weights to the sheet.
 pub simd fn load(weights: [u8], tile: Region, patch: Patch, edit sheet: WeightSheet) {
+  claim every y in 0..patch.height {
+    every x in 0..patch.width {
+      at(sheet, x, y) == weight_in(weights, tile, patch.x + x, patch.y + y)
+    }
+  }
+
   each_run(patch, tile, (number, y, start, count) => {
     run = weights[start..start + count]
     var row = [Weight(0); lanes]
@@ -122,11 +145,50 @@ pub simd fn load(weights: [u8], tile: Region, patch: Patch, edit sheet: WeightSh
 
 // Copies the sheet to a patch's part of a tile's weights.
 pub simd fn store(sheet: WeightSheet, patch: Patch, edit weights: [u8], tile: Region) {
+  claim if tile.contains(patch) {
+    is_stored_before(0, patch.height, sheet, patch, old weights, weights, tile)
+  }
+
+  spec var left = 0
+  spec var top = 0
   each_run(patch, tile, (number, y, start, count) => {
+    invariant if tile.contains(patch) {
+      is_stored_before(left, top, sheet, patch, old weights, weights, tile)
+    }
+
+    prove left == number % 2 * lanes and top == number / 2 * block_height + y
+    prove start == tile.cell_at(patch.x + left, patch.y + top)
+    proof region.run_stays_in_row(tile, patch.x + left, patch.y + top, count)
     edit run = weights[start..start + count]
     row = sheet[number][y]
     for k in 0..count { run[k] = u8(row[k]) }
+    spec top += Int(left + count == patch.width)
+    spec left = if left + count == patch.width { 0 } else { lanes }
   })
+}
+
+// The patch's cells that come before the one at `left` and `top` have the sheet's weights, and the
+// tile's other cells are as they were.
+spec fn is_stored_before(
+  left: Int,
+  top: Int,
+  sheet: WeightSheet,
+  patch: Patch,
+  were: [u8],
+  weights: [u8],
+  tile: Region,
+) -> Bool {
+  every y in tile.y..tile.y + tile.height {
+    every x in tile.x..tile.x + tile.width {
+      weight_in(weights, tile, x, y)
+        == if patch.has(x, y)
+            and (y < patch.y + top or (y == patch.y + top and x < patch.x + left)) {
+              Int(at(sheet, x - patch.x, y - patch.y))
+            } else {
+              weight_in(were, tile, x, y)
+            }
+    }
+  }
 }
 
 // Returns value * fraction / 65536, rounded down, which is one instruction.
