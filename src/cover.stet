@@ -2,12 +2,18 @@
 //
 // Most blocks lie wholly on one side of most edges. So each field's range in each block is found
 // first, and an edge is only evaluated in the blocks that it may cross.
+part proofs/cover
+
 import masks
 import ./coats { Coats }
+import ./edge { Edge }
+import ./model { Scene }
 import ./noise { Noise }
-import ./patch { Blocks, Cover, Patch, Sheet, Weight, block_count, block_height, lanes }
+import ./patch {
+  Blocks, Cover, Patch, Sheet, Weight, at, block_at, block_count, block_height, has, lanes,
+}
 import ./ramp { Ramp }
-import ./recipe { Condition, Recipe }
+import ./recipe { Condition, Field, Recipe, Rule }
 import ./region { Region }
 import ./rows { Rows }
 
@@ -20,7 +26,13 @@ pub type Surveyor {
   sheets: List<Sheet>,
   ranges: List<Ranges>,
   is_ready: List<Bool>,
+  pub readonly recipe: ProofOnly<Recipe>,
 }
+  claim @rules.size == @recipe.rules.size and @noises.size == @recipe.noises.size
+  claim every number, plan in @rules { plan.follows(@recipe.rules[number], @recipe.grids.size) }
+  claim every number, noise in @noises { noise.pattern == @recipe.noises[number] }
+  claim @sheets.size == @recipe.grids.size + @noises.size
+  claim @ranges.size == @sheets.size and @is_ready.size == @sheets.size
 
 data Plan { strength: Weight, tests: List<Test> }
 
@@ -37,6 +49,8 @@ data Ranges {
 }
 
 pub fn Surveyor.new(recipe: Recipe) -> Surveyor {
+  claim result.recipe == recipe
+
   fields = recipe.grids.size + recipe.noises.size
   Surveyor {
     rules: recipe.rules.map(rule => Plan {
@@ -47,10 +61,14 @@ pub fn Surveyor.new(recipe: Recipe) -> Surveyor {
     sheets: List.filled(fields, [patch.blank_block; block_count]),
     ranges: List.filled(fields, Ranges {}),
     is_ready: List.filled(fields, true),
+    recipe: proof_only(recipe),
   }
 }
 
 fn Test.new(condition: Condition, grid_count: Size) -> Test {
+  claim result.follows(condition, grid_count)
+    or (condition.field is :grid(number) and number >= grid_count)
+
   field: Size = match condition.field {
     :grid(number) => number
     :noise(number) => grid_count + number
@@ -62,12 +80,18 @@ fn Test.new(condition: Condition, grid_count: Size) -> Test {
 
 // Replaces `coats` with those of a tile. It calls `meanwhile` for each block that a rule reaches.
 pub fn Surveyor.survey(edit self, tile: Region, grids: [Rows], edit coats: Coats, meanwhile: fn()) {
+  require grids.size + @noises.size == @sheets.size
+  claim @recipe == old @recipe
+
+  scene: ProofOnly<Scene> = proof_only(Scene { recipe: @recipe, grids })
   coats.start_tile(tile)
   for each in patch.cut(tile) {
     @load(each, grids)
     coats.start_patch(each)
     for rule in reverse 0..@rules.size {
-      blocks = @reach(rule, each)
+      invariant @has_loaded(each, scene)
+
+      blocks = @reach(rule, each, scene)
       if blocks != 0 {
         cover(@rules[rule], @sheets, blocks, edit coats.add(rule, blocks), meanwhile)
       }
@@ -78,9 +102,20 @@ pub fn Surveyor.survey(edit self, tile: Region, grids: [Rows], edit coats: Coats
 }
 
 fn Surveyor.load(edit self, patch: Patch, grids: [Rows]) {
+  proved require grids.size == @recipe.grids.size
+  claim @has_loaded(patch, Scene { recipe: old @recipe, grids })
+
+  spec scene = Scene { recipe: @recipe, grids }
   for number, rows in grids {
+    invariant every field in 0..number {
+      is_copied(@sheets[field], field, patch, scene)
+        and is_bounded(@ranges[field], field, patch, scene)
+    }
+
     rows.decode(patch, edit @sheets[number])
     measure(@sheets[number], patch.height, edit @ranges[number])
+    prove is_copied(@sheets[number], number, patch, scene)
+    prove is_bounded(@ranges[number], number, patch, scene)
   }
 
   @ranges[grids.size..].fill(Ranges {})
@@ -89,33 +124,63 @@ fn Surveyor.load(edit self, patch: Patch, grids: [Rows]) {
 
 simd fn measure(sheet: Sheet, height: Size, edit ranges: Ranges) {
   require height <= patch.side
+  claim every y in 0..height {
+    every x in 0..patch.side { ranges.allow(block_at(x, y), at(sheet, x, y)) }
+  }
 
   for number in 0..2 * height.ceil_div(block_height) {
-    var lows = sheet[number][0], highs = sheet[number][0]
-    for y in 1..block_height {
-      for k in 0..lanes {
-        lows[k] = min(lows[k], sheet[number][y][k])
-        highs[k] = max(highs[k], sheet[number][y][k])
-      }
-    }
-
-    var low: u16 = 65535, high: u16 = 0
-    for k in 0..lanes { low = min(low, lows[k]) }
-    for k in 0..lanes { high = max(high, highs[k]) }
+    (low, high) = extremes(sheet[number])
     (ranges.lows[number], ranges.highs[number]) = (i32(low), i32(high))
   }
 }
 
+inline fn extremes(block: patch.Block) -> (u16, u16) {
+  claim every y in 0..block_height {
+    every k in 0..lanes { result.0 <= block[y][k] <= result.1 }
+  }
+
+  var lows = block[0], highs = block[0]
+  for y in 1..block_height {
+    for k in 0..lanes {
+      lows[k] = min(lows[k], block[y][k])
+      highs[k] = max(highs[k], block[y][k])
+    }
+  }
+
+  var low: u16 = 65535, high: u16 = 0
+  for k in 0..lanes { low = min(low, lows[k]) }
+  for k in 0..lanes { high = max(high, highs[k]) }
+  (low, high)
+}
+
 // Returns the blocks where a rule may give cover, and renders the noises that it needs there.
-fn Surveyor.reach(edit self, rule: Size, each: Patch) -> Blocks {
+fn Surveyor.reach(edit self, rule: Size, each: Patch, scene: ProofOnly<Scene>) -> Blocks {
+  require rule < @rules.size
+  proved require @has_loaded(each, scene)
+  claim @has_loaded(each, scene)
+  claim @rules[rule].strength == 0
+    or is_narrowed(@rules[rule].tests, @ranges, patch.blocks_of(each), result)
+  claim @missing_field(@rules[rule].tests, result) is none
+
   if @rules[rule].strength == 0 { return 0 }
   loop {
+    invariant @has_loaded(each, scene)
+
     blocks = narrow(patch.blocks_of(each), @ranges, edit @rules[rule].tests)
     field = @missing_field(@rules[rule].tests, blocks) else return blocks
-    @noises[field - (@sheets.size - @noises.size)].render(each, edit @sheets[field])
-    measure(@sheets[field], each.height, edit @ranges[field])
-    @is_ready[field] = true
+    @render(field, each, scene)
   }
+}
+
+fn Surveyor.render(edit self, field: Size, patch: Patch, scene: ProofOnly<Scene>) {
+  proved require @has_loaded(patch, scene)
+  claim @has_loaded(patch, scene)
+
+  @noises[field - (@sheets.size - @noises.size)].render(patch, edit @sheets[field])
+  measure(@sheets[field], patch.height, edit @ranges[field])
+  prove is_copied(@sheets[field], field, patch, scene)
+  prove is_bounded(@ranges[field], field, patch, scene)
+  @is_ready[field] = true
 }
 
 fn Surveyor.missing_field(self, tests: [Test], blocks: Blocks) -> Size? {
@@ -130,18 +195,48 @@ fn Surveyor.missing_field(self, tests: [Test], blocks: Blocks) -> Size? {
 
 // Returns those of the blocks that no test rules out, and notes which each edge may cross.
 simd fn narrow(blocks: Blocks, ranges: [Ranges], edit tests: [Test]) -> Blocks {
+  claim is_narrowed(tests, ranges, blocks, result)
+  claim every number, test in tests {
+    test == Test { ..(old tests)[number], crosses: test.crosses }
+  }
+
   var left = blocks
-  for edit test in tests {
-    edge = test.ramp.edge
-    (samples, noise) = (ranges[test.field], ranges[test.noise])
-    before = masks.bitmask_x16(k => edge.is_before(u16(samples.highs[k]), u16(noise.highs[k])))
-    past = masks.bitmask_x16(k => edge.is_past(u16(samples.lows[k]), u16(noise.lows[k])))
-    test.crosses = ~(before | past)
-    left &= ~if edge.side is :above { before } else { past }
+  for done, edit test in tests {
+    invariant is_narrowed(tests[..done], ranges, blocks, left)
+
+    (nowhere, everywhere) = test.verdicts(ranges)
+    test.crosses = ~(nowhere | everywhere)
+    proof blocks_combine(left, nowhere, everywhere)
+    left &= ~nowhere
     if left == 0 { break }
   }
 
   left
+}
+
+// Returns blocks in which the edge covers nothing, and blocks that it covers in full.
+inline fn Test.verdicts(self, ranges: [Ranges]) -> (Blocks, Blocks) {
+  claim every number in 0..block_count {
+    if has(result.0, number) { @always_gives(0, ranges, number) }
+  }
+
+  claim every number in 0..block_count {
+    if has(result.1, number) { @always_gives(255, ranges, number) }
+  }
+
+  edge = @ramp.edge
+  (samples, noise) = (ranges[@field], ranges[@noise])
+  before = masks.bitmask_x16(k => edge.is_before(u16(samples.highs[k]), u16(noise.highs[k])))
+  past = masks.bitmask_x16(k => edge.is_past(u16(samples.lows[k]), u16(noise.lows[k])))
+  prove every k in 0..block_count {
+    if has(before, k) { edge.is_before(u16(samples.highs[k]), u16(noise.highs[k])) }
+  }
+
+  prove every k in 0..block_count {
+    if has(past, k) { edge.is_past(u16(samples.lows[k]), u16(noise.lows[k])) }
+  }
+
+  if edge.side is :above { (before, past) } else { (past, before) }
 }
 
 // Works out the rule's cover of each of the blocks, in order.

@@ -57,11 +57,9 @@ type Crossings = u8 where it < side
 pub fn Noise.new(pattern: Pattern) -> Noise {
   claim result.pattern == pattern
 
-  Noise {
-    pattern,
-    octaves: List.filled_by(pattern.octaves, number => Octave(pattern, number)),
-    corners: List.filled(max_lines, [u16(0); 3 * lanes]),
-  }
+  var octaves = List<Octave>()
+  for number in 0..pattern.octaves { octaves.push(Octave(pattern, number)) }
+  Noise { pattern, octaves, corners: List.filled(max_lines, [u16(0); 3 * lanes]) }
 }
 
 fn Octave.new(pattern: Pattern, number: Size) -> Octave {

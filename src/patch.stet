@@ -44,7 +44,7 @@ pub spec fn at<T: Exact>(sheet: [[[T; lanes]; block_height]; block_count], x: In
   sheet[block_at(x, y)][y % block_height][x % lanes]
 }
 
-pub spec fn has(blocks: Blocks, number: Int) -> Bool { has_bit32(blocks, number) }
+pub spec fn has(blocks: Blocks, number: Int) -> Bool { has_bit(blocks, number) }
 
 // Returns the patches of a tile, row by row.
 pub fn cut(tile: Region) -> List<Patch> {
@@ -68,6 +68,11 @@ pub inline fn each_cell(visit: fn(Size, Size)) {
 
 // Returns the blocks that have any of a patch's cells.
 pub fn blocks_of(patch: Patch) -> Blocks {
+  claim every number in 0..block_count {
+    has(result, number)
+      == (number / 2 * block_height < patch.height and number % 2 * lanes < patch.width)
+  }
+
   levels = u16((1 << (2 * patch.height.ceil_div(block_height))) - 1)
   if patch.width > lanes { levels } else { levels & 0x5555 }
 }

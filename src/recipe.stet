@@ -16,6 +16,11 @@ pub data Recipe {
   base: Size,
   rules: List<Rule>,
 }
+  where every rule in rules {
+    every condition in rule.conditions {
+      if condition.field is :grid(number) { number < grids.size }
+    }
+  }
 
 // A tile's place among the tiles. The top left one is at 0, 0.
 pub data Place { column: Size, row: Size }
@@ -30,6 +35,7 @@ pub data Rule { name: Text, line: Size, material: Size, strength: u8, conditions
 
 // `wobble_by` is the noise that the edge's wobble follows.
 pub data Condition { field: Field, edge: Edge, wobble_by: Size? = none }
+  where wobble_by is not none or edge.wobble == 0
 
 pub type Field = grid(Size) | noise(Size)
 
