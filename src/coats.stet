@@ -52,18 +52,6 @@ pub fn Coats.add(edit self, rule: Size, blocks: Blocks) -> edit [Cover] {
   @covers[first..@used]
 }
 
-// Clears the latest patch's covers beyond its edges, so that only real cells are counted.
-pub fn Coats.trim_patch(edit self) {
-  latest = @patches[@patches.size - 1]
-  if latest.patch.width % lanes == 0 and latest.patch.height % block_height == 0 { return }
-  for coat in @coats[latest.first..] {
-    var rest = coat.blocks
-    for edit cover in @covers[coat.first..coat.end] {
-      patch.trim(latest.patch, patch.take_first(edit rest), edit cover)
-    }
-  }
-}
-
 // Returns whether each rule gives any cell any cover.
 pub fn Coats.matches(self, rule_count: Size) -> List<Bool> {
   var is_matched = List.filled(rule_count, false)
@@ -155,8 +143,9 @@ inline fn lay_coat(
   var rest = blocks, sums = [u16(0); lanes]
   for done, cover in covers {
     invariant every k in 0..lanes { sums[k] <= 255 * block_height * done }
+    invariant patch.is_rest(blocks, done, rest)
 
-    number = patch.take_first(edit rest)
+    number = patch.take_next(proof_only(blocks), proof_only(done), edit rest)
     for y in 0..block_height {
       invariant every k in 0..lanes { sums[k] <= 255 * (block_height * done + y) }
 

@@ -7,10 +7,10 @@ part proofs/cover
 import masks
 import ./coats { Coats }
 import ./edge { Edge }
-import ./model { Scene }
+import ./model { Scene, portion }
 import ./noise { Noise }
 import ./patch {
-  Blocks, Cover, Patch, Sheet, Weight, at, block_at, block_count, block_height, has, lanes,
+  Blocks, Cover, Patch, Sheet, Weight, Weights, at, block_at, block_count, block_height, has, lanes,
 }
 import ./ramp { Ramp }
 import ./recipe { Condition, Field, Recipe, Rule }
@@ -91,13 +91,34 @@ pub fn Surveyor.survey(edit self, tile: Region, grids: [Rows], edit coats: Coats
     for rule in reverse 0..@rules.size {
       invariant @has_loaded(each, scene)
 
-      blocks = @reach(rule, each, scene)
-      if blocks != 0 {
-        cover(@rules[rule], @sheets, blocks, edit coats.add(rule, blocks), meanwhile)
-      }
+      @coat(rule, each, scene, edit coats, meanwhile)
     }
+  }
+}
 
-    coats.trim_patch()
+// Adds the rule's coat of a patch, unless it covers none of it.
+fn Surveyor.coat(
+  edit self,
+  rule: Size,
+  each: Patch,
+  scene: ProofOnly<Scene>,
+  edit coats: Coats,
+  meanwhile: fn(),
+) {
+  proved require @has_loaded(each, scene)
+  claim @has_loaded(each, scene)
+
+  blocks = @reach(rule, each, scene)
+  proof sheets_give_cover(self, rule, each, scene, blocks)
+  if blocks == 0 { return }
+  edit covers = coats.add(rule, blocks)
+  proof patch.ranks_are_below_count(blocks)
+  cover(@rules[rule], @sheets, blocks, edit covers, meanwhile)
+  patch.trim(each, blocks, edit covers)
+  prove every y in 0..each.height {
+    every x in 0..each.width {
+      patch.cover_at(covers, blocks, x, y) == scene.cover_at(rule, each.x + x, each.y + y)
+    }
   }
 }
 
@@ -158,9 +179,7 @@ fn Surveyor.reach(edit self, rule: Size, each: Patch, scene: ProofOnly<Scene>) -
   require rule < @rules.size
   proved require @has_loaded(each, scene)
   claim @has_loaded(each, scene)
-  claim @rules[rule].strength == 0
-    or is_narrowed(@rules[rule].tests, @ranges, patch.blocks_of(each), result)
-  claim @missing_field(@rules[rule].tests, result) is none
+  claim @has_reached(rule, each, result)
 
   if @rules[rule].strength == 0 { return 0 }
   loop {
@@ -184,7 +203,10 @@ fn Surveyor.render(edit self, field: Size, patch: Patch, scene: ProofOnly<Scene>
 }
 
 fn Surveyor.missing_field(self, tests: [Test], blocks: Blocks) -> Size? {
+  claim if result is none { @are_ready(tests, blocks) }
+
   for test in tests {
+    proof blocks_combine(test.crosses, blocks, 0)
     if test.crosses & blocks == 0 { continue }
     if not @is_ready[test.field] { return test.field }
     if not @is_ready[test.noise] { return test.noise }
@@ -241,28 +263,64 @@ inline fn Test.verdicts(self, ranges: [Ranges]) -> (Blocks, Blocks) {
 
 // Works out the rule's cover of each of the blocks, in order.
 simd fn cover(rule: Plan, sheets: [Sheet], blocks: Blocks, edit covers: [Cover], meanwhile: fn()) {
+  claim is_covered(rule, sheets, blocks, covers, covers.size)
+
   var rest = blocks
-  for edit stored in covers {
+  for done, edit stored in covers {
+    invariant patch.is_rest(blocks, done, rest) and is_covered(rule, sheets, blocks, covers, done)
+
     meanwhile()
-    number = patch.take_first(edit rest)
-    var weights = patch.no_weights, is_full = rule.strength == 255
-    patch.each_cell((y, k) => { weights[y][k] = rule.strength })
-    for test in rule.tests {
-      if (test.crosses >> number) & 1 == 0 { continue }
-      edge = test.ramp.cover(sheets[test.field][number], sheets[test.noise][number])
-      if is_full {
-        patch.each_cell((y, k) => { weights[y][k] = edge[y][k] })
-      } else {
-        patch.each_cell((y, k) => { weights[y][k] = patch.scaled(weights[y][k], edge[y][k]) })
+    number = patch.take_next(proof_only(blocks), proof_only(done), edit rest)
+    pack(cover_block(rule, sheets, number), edit stored)
+  }
+}
+
+inline fn cover_block(rule: Plan, sheets: [Sheet], number: Size) -> Weights {
+  require number < block_count
+  claim is_product(result, rule.strength, rule.tests, sheets, number)
+
+  var weights = patch.no_weights, is_full = rule.strength == 255
+  patch.each_cell((y, k) => { weights[y][k] = rule.strength })
+  for done, test in rule.tests {
+    invariant is_product(weights, rule.strength, rule.tests[..done], sheets, number)
+    invariant if is_full {
+      every y in 0..block_height {
+        every k in 0..lanes { weights[y][k] == 255 }
       }
-
-      is_full = false
     }
 
-    for y in 0..block_height {
-      var row = [u8(0); lanes]
-      for k in 0..lanes { row[k] = u8(weights[y][k]) }
-      stored[y] = row
+    prove has(test.crosses, number) == ((test.crosses >> number) & 1 != 0)
+    if (test.crosses >> number) & 1 == 0 { continue }
+    edge = test.ramp.cover(sheets[test.field][number], sheets[test.noise][number])
+    multiply(edit weights, is_full, edge)
+    is_full = false
+  }
+
+  weights
+}
+
+inline fn multiply(edit weights: Weights, is_full: Bool, edge: Weights) {
+  claim every y in 0..block_height {
+    every k in 0..lanes {
+      weights[y][k] == portion(if is_full { 255 } else { (old weights)[y][k] }, edge[y][k])
     }
+  }
+
+  if is_full {
+    patch.each_cell((y, k) => { weights[y][k] = edge[y][k] })
+  } else {
+    patch.each_cell((y, k) => { weights[y][k] = patch.scaled(weights[y][k], edge[y][k]) })
+  }
+}
+
+inline fn pack(weights: Weights, edit stored: Cover) {
+  claim every y in 0..block_height {
+    every k in 0..lanes { stored[y][k] == weights[y][k] }
+  }
+
+  for y in 0..block_height {
+    var row = [u8(0); lanes]
+    for k in 0..lanes { row[k] = u8(weights[y][k]) }
+    stored[y] = row
   }
 }

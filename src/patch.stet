@@ -2,6 +2,8 @@
 //
 // A block's row is one vector of AVX-512, or two of AVX2. A block is small enough to stay in
 // registers, and to lie wholly on one side of most edges.
+part proofs/patch
+
 import ./region { Region }
 
 pub const side = 64
@@ -77,19 +79,119 @@ pub fn blocks_of(patch: Patch) -> Blocks {
   if patch.width > lanes { levels } else { levels & 0x5555 }
 }
 
+// How many of the blocks come before that one.
+pub spec fn rank(blocks: Blocks, number: Int) -> Int {
+  claim result >= 0
+
+  if number <= 0 { 0 } else { rank(blocks, number - 1) + Int(has(blocks, number - 1)) }
+}
+
+// `rest` is what's left of the blocks once the first `done` have been taken.
+pub spec fn is_rest(blocks: Blocks, done: Int, rest: Blocks) -> Bool {
+  every number in 0..block_count {
+    has(rest, number) == (has(blocks, number) and rank(blocks, number) >= done)
+  }
+}
+
+// Returns the number of the next block in a walk over `blocks`, and removes it from `rest`.
+pub inline fn take_next(
+  blocks: ProofOnly<Blocks>,
+  done: ProofOnly<Size>,
+  edit rest: Blocks,
+) -> Size {
+  require rest != 0
+  proved require is_rest(blocks, done, rest)
+  claim result < block_count
+  claim is_rest(blocks, done + 1, rest)
+  claim every number in 0..block_count {
+    (has(blocks, number) and rank(blocks, number) == done) == (number == result)
+  }
+
+  number = take_first(edit rest)
+  proof taken_in_order(blocks, done, old rest, number, rest)
+  number
+}
+
 // Removes the first of the blocks, and returns its number.
-pub inline fn take_first(edit blocks: Blocks) -> Size {
+inline fn take_first(edit blocks: Blocks) -> Size {
   require blocks != 0
   claim result < block_count
+  claim is_first(old blocks, result, blocks)
 
   number = blocks.trailing_zeros()
   blocks &= blocks - 1
   number
 }
 
-// Clears the cells of a block that are beyond the patch.
-pub simd fn trim(patch: Patch, number: Size, edit weights: Cover) {
+// A cell's cover, where each of the blocks has one of `covers`, in order, and the others have none.
+pub spec fn cover_in(covers: [Cover], blocks: Blocks, number: Int, y: Int, k: Int) -> Int {
+  require 0 <= y < block_height, 0 <= k < lanes
+
+  if has(blocks, number) and covers.get(rank(blocks, number)) is some(cover) {
+    Int(cover[y][k])
+  } else {
+    0
+  }
+}
+
+pub spec fn cover_at(covers: [Cover], blocks: Blocks, x: Int, y: Int) -> Int {
+  require x >= 0, y >= 0
+
+  cover_in(covers, blocks, block_at(x, y), y % block_height, x % lanes)
+}
+
+// A cover for each bit is enough for every block to have one.
+pub proof fn ranks_are_below_count(blocks: Blocks) {
+  claim every number in 0..block_count {
+    if has(blocks, number) { rank(blocks, number) < blocks.count_ones() }
+  }
+
+  prove every number in 0..block_count {
+    (u32(blocks) >> number).count_ones()
+      == (u32(blocks) >> (number + 1)).count_ones() + Int(has(blocks, number))
+  } by bits
+
+  prove u32(blocks).count_ones() == blocks.count_ones()
+  prove every number in 0..=block_count {
+    rank(blocks, number) + (u32(blocks) >> number).count_ones() == blocks.count_ones()
+  }
+}
+
+// Clears the cells that are beyond the patch, so that only real cells are counted.
+pub fn trim(patch: Patch, blocks: Blocks, edit covers: [Cover]) {
+  claim every y in 0..patch.height {
+    every x in 0..patch.width {
+      cover_at(covers, blocks, x, y) == cover_at(old covers, blocks, x, y)
+    }
+  }
+
+  if patch.width % lanes == 0 and patch.height % block_height == 0 { return }
+  var rest = blocks
+  for done, edit cover in covers {
+    invariant is_rest(blocks, done, rest)
+    invariant every y in 0..patch.height {
+      every x in 0..patch.width {
+        cover_at(covers, blocks, x, y) == cover_at(old covers, blocks, x, y)
+      }
+    }
+
+    trim_block(patch, take_next(proof_only(blocks), proof_only(done), edit rest), edit cover)
+  }
+}
+
+simd fn trim_block(patch: Patch, number: Size, edit weights: Cover) {
   require number < block_count
+  claim every y in 0..block_height {
+    every k in 0..lanes {
+      weights[y][k]
+        == if number / 2 * block_height + y < patch.height
+            and number % 2 * lanes + k < patch.width {
+              (old weights)[y][k]
+            } else {
+              0
+            }
+    }
+  }
 
   for y in 0..block_height {
     is_inside = number / 2 * block_height + y < patch.height
@@ -170,30 +272,6 @@ pub simd fn store(sheet: WeightSheet, patch: Patch, edit weights: [u8], tile: Re
     spec top += Int(left + count == patch.width)
     spec left = if left + count == patch.width { 0 } else { lanes }
   })
-}
-
-// The patch's cells that come before the one at `left` and `top` have the sheet's weights, and the
-// tile's other cells are as they were.
-spec fn is_stored_before(
-  left: Int,
-  top: Int,
-  sheet: WeightSheet,
-  patch: Patch,
-  were: [u8],
-  weights: [u8],
-  tile: Region,
-) -> Bool {
-  every y in tile.y..tile.y + tile.height {
-    every x in tile.x..tile.x + tile.width {
-      weight_in(weights, tile, x, y)
-        == if patch.has(x, y)
-            and (y < patch.y + top or (y == patch.y + top and x < patch.x + left)) {
-              Int(at(sheet, x - patch.x, y - patch.y))
-            } else {
-              weight_in(were, tile, x, y)
-            }
-    }
-  }
 }
 
 // Returns value * fraction / 65536, rounded down, which is one instruction.
