@@ -2,7 +2,10 @@
 // they're laid twice: once to see what the tile would use, and again with what it can afford.
 //
 // Paint goes on from the top down, and each rule takes its part of the weight that's still open.
+part proofs/coats
+
 import ./canvas { Layer }
+import ./model { Scene }
 import ./patch {
   Blocks, Cover, Patch, Weight, WeightSheet, block_count, block_height, lanes, scaled,
 }
@@ -12,7 +15,7 @@ import ./region { Region, nowhere }
 // Only the blocks that a rule may reach are kept. They're the first `used` of `covers`, whose room
 // is reused from tile to tile, as is that of `open` and `shares`.
 pub type Coats {
-  tile: Region = nowhere,
+  pub readonly tile: Region = nowhere,
   patches: List<CoatedPatch> = [],
   coats: List<Coat> = [],
   covers: List<Cover> = [],
@@ -32,24 +35,43 @@ const blank_sheet: WeightSheet = [patch.no_weights; block_count]
 
 pub fn Coats.new() -> Coats { Coats { open: Box.of(blank_sheet) } }
 
+// It has every rule's cover of every cell of its tile.
+pub spec fn Coats.are_of(self, scene: Scene) -> Bool {
+  patch.is_cut(@tile, @started()) and @are_right_down_to(0, scene)
+}
+
 pub fn Coats.start_tile(edit self, tile: Region) {
+  claim @tile == tile and @started().is_empty()
+
   (@tile, @used) = (tile, 0)
   @patches.clear()
   @coats.clear()
 }
 
-pub fn Coats.start_patch(edit self, patch: Patch) {
+pub fn Coats.start_patch(edit self, patch: Patch, scene: ProofOnly<Scene>) {
+  proved require @are_right_down_to(0, scene)
+  claim @are_right_down_to(scene.recipe.rules.size, scene)
+  claim @started() == old @started() + [patch]
+
   @patches.push(CoatedPatch { patch, first: @coats.size, end: @coats.size })
 }
 
-// Adds a coat beneath the latest patch's others. Returns its covers, for the caller to fill in.
-pub fn Coats.add(edit self, rule: Size, blocks: Blocks) -> edit [Cover] {
+// Returns the covers of the next coat, for the caller to fill in.
+pub fn Coats.room_for(edit self, blocks: Blocks) -> edit [Cover] {
+  @covers.grow_to(@used + blocks.count_ones(), [[0; lanes]; block_height])
+  @covers[@used..@used + blocks.count_ones()]
+}
+
+// Adds that coat beneath the latest patch's others.
+pub fn Coats.add(edit self, rule: Size, blocks: Blocks, scene: ProofOnly<Scene>) {
+  proved require @are_right_down_to(rule + 1, scene) and @has_filled(rule, blocks, scene)
+  claim @are_right_down_to(rule, scene)
+  claim @started() == old @started()
+
   first = @used
   @used += blocks.count_ones()
-  @covers.grow_to(@used, [[0; lanes]; block_height])
   @coats.push(Coat { rule, blocks, first, end: @used })
   @patches[@patches.size - 1].end = @coats.size
-  @covers[first..@used]
 }
 
 // Returns whether each rule gives any cell any cover.

@@ -5,7 +5,7 @@
 part proofs/cover
 
 import masks
-import ./coats { Coats }
+import ./coats { Coats, is_blank, is_coat, room_is_spare }
 import ./edge { Edge }
 import ./model { Scene, portion }
 import ./noise { Noise }
@@ -82,14 +82,19 @@ fn Test.new(condition: Condition, grid_count: Size) -> Test {
 pub fn Surveyor.survey(edit self, tile: Region, grids: [Rows], edit coats: Coats, meanwhile: fn()) {
   require grids.size + @noises.size == @sheets.size
   claim @recipe == old @recipe
+  claim coats.tile == tile and coats.are_of(Scene { recipe: @recipe, grids })
 
   scene: ProofOnly<Scene> = proof_only(Scene { recipe: @recipe, grids })
   coats.start_tile(tile)
-  for each in patch.cut(tile) {
+  patches = patch.cut(tile)
+  for done, each in patches {
+    invariant coats.started() == patches[..done] and coats.are_right_down_to(0, scene)
+
     @load(each, grids)
-    coats.start_patch(each)
+    coats.start_patch(each, scene)
     for rule in reverse 0..@rules.size {
       invariant @has_loaded(each, scene)
+      invariant coats.started() == patches[..done + 1] and coats.are_right_down_to(rule, scene)
 
       @coat(rule, each, scene, edit coats, meanwhile)
     }
@@ -106,20 +111,21 @@ fn Surveyor.coat(
   meanwhile: fn(),
 ) {
   proved require @has_loaded(each, scene)
+  proved require coats.started().last() == each and coats.are_right_down_to(rule + 1, scene)
   claim @has_loaded(each, scene)
+  claim coats.started() == (old coats).started() and coats.are_right_down_to(rule, scene)
 
   blocks = @reach(rule, each, scene)
   proof sheets_give_cover(self, rule, each, scene, blocks)
+  prove if blocks == 0 { is_blank(rule, each, scene) }
   if blocks == 0 { return }
-  edit covers = coats.add(rule, blocks)
+  edit covers = coats.room_for(blocks)
   proof patch.ranks_are_below_count(blocks)
   cover(@rules[rule], @sheets, blocks, edit covers, meanwhile)
   patch.trim(each, blocks, edit covers)
-  prove every y in 0..each.height {
-    every x in 0..each.width {
-      patch.cover_at(covers, blocks, x, y) == scene.cover_at(rule, each.x + x, each.y + y)
-    }
-  }
+  prove is_coat(covers, blocks, rule, each, scene)
+  proof room_is_spare(old coats, coats, rule + 1, scene)
+  coats.add(rule, blocks, scene)
 }
 
 fn Surveyor.load(edit self, patch: Patch, grids: [Rows]) {

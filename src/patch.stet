@@ -50,15 +50,40 @@ pub spec fn has(blocks: Blocks, number: Int) -> Bool { has_bit(blocks, number) }
 
 // Returns the patches of a tile, row by row.
 pub fn cut(tile: Region) -> List<Patch> {
-  var patches = List<Patch>()
-  for y in 0..tile.height by side {
-    for x in 0..tile.width by side {
-      (width, height) = (min(side, tile.width - x), min(side, tile.height - y))
-      patches.push(Region { x: tile.x + x, y: tile.y + y, width, height })
-    }
+  claim is_cut(tile, result)
+
+  var patches = List<Patch>(), x: Size = 0, y: Size = 0
+  while x < tile.width and y < tile.height {
+    invariant are_in_order(tile, patches) and next_corner(tile, patches) == (x, y)
+    invariant (x == 0 or x < tile.width) and y <= tile.height and (y < tile.height or x == 0)
+
+    (width, height) = (min(side, tile.width - x), min(side, tile.height - y))
+    patches.push(Region { x: tile.x + x, y: tile.y + y, width, height })
+    if x + width < tile.width { x += width } else { (x, y) = (0, y + height) }
   }
 
   patches
+}
+
+// The patches fill the tile, with no gap or overlap.
+pub spec fn is_cut(tile: Region, patches: [Patch]) -> Bool {
+  are_in_order(tile, patches)
+    and (tile.width == 0 or next_corner(tile, patches) == (0, tile.height))
+}
+
+spec fn are_in_order(tile: Region, patches: [Patch]) -> Bool {
+  every number, patch in patches {
+    tile.contains(patch)
+      and next_corner(tile, patches[..number]) == (patch.x - tile.x, patch.y - tile.y)
+      and patch.height == min(side, tile.y + tile.height - patch.y)
+  }
+}
+
+// How far across and down the tile the patch after these starts.
+pub spec fn next_corner(tile: Region, patches: [Patch]) -> (Int, Int) {
+  last = patches.last() else return (0, 0)
+  (right, top) = (last.x + last.width - tile.x, last.y - tile.y)
+  if right < tile.width { (right, top) } else { (0, top + last.height) }
 }
 
 // Calls `visit` with the row and the lane of each cell of a block.
