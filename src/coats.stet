@@ -5,9 +5,9 @@
 part proofs/coats
 
 import ./canvas { Layer }
-import ./model { Scene }
+import ./model { Layering, Scene, portion }
 import ./patch {
-  Blocks, Cover, Patch, Weight, WeightSheet, block_count, block_height, lanes, scaled,
+  Blocks, Cover, Patch, Weight, WeightSheet, block_count, block_height, lanes, scaled, weight_in,
 }
 import ./recipe { Rule }
 import ./region { Region, nowhere }
@@ -111,31 +111,166 @@ pub fn Coats.lay(
   unpainted: [u8],
   is_allowed: [Bool],
   edit layers: [Layer],
+  plain: ProofOnly<Layering>,
 ) -> Laid {
+  proved require @are_of(plain.scene) and plain.scene.recipe.rules == rules
+  proved require plain.tile == @tile
+    and plain.unpainted == unpainted
+    and plain.is_allowed == is_allowed
+  proved require layers.all_distinct(layer => layer.material)
+  claim @are_of(plain.scene)
   claim every at, layer in layers { layer.material == (old layers)[at].material }
+  claim every layer in layers { plain.gives(layer) }
 
   var amounts = List<Size>.filled(rules.size, 0)
   @shares.grow_to(layers.size, blank_sheet)
   edit open = @open.value
   edit shares = @shares[..layers.size]
-  for CoatedPatch { patch: each, first, end } in @patches {
-    patch.load(unpainted, @tile, each, edit open)
-    for edit sheet in shares { patch.clear(edit sheet, each) }
-    for coat in @coats[first..end] {
-      material = rules[coat.rule].material
-      if not is_allowed[material] { continue }
-      covers = @covers[coat.first..coat.end]
-      amounts[coat.rule] += if layers.find_where(layer => layer.material == material) is some(at) {
-        lay_onto(covers, coat.blocks, edit open, edit shares[at])
-      } else {
-        lay_unseen(covers, coat.blocks, edit open)
-      }
+  for done, coated in @patches {
+    invariant every at, layer in layers { layer.material == (old layers)[at].material }
+    invariant every layer in layers {
+      is_given_before(patch.next_corner(@tile, @started()[..done]), layer, plain)
     }
 
-    for at, sheet in shares { patch.store(sheet, each, edit layers[at].weights, @tile) }
+    each = coated.patch
+    proof patch.cut_steps(@tile, @started(), done)
+    patch.load(unpainted, @tile, each, edit open)
+    for edit sheet in shares { patch.clear(edit sheet, each) }
+    coated.lay(
+      @coats,
+      @covers,
+      rules,
+      is_allowed,
+      layers,
+      edit open,
+      edit shares,
+      edit amounts,
+      plain,
+    )
+    store(shares, each, edit layers, @tile, plain)
   }
 
   Laid { open: canvas.total(unpainted) - amounts.sum(), amounts }
+}
+
+// Moves weight from `open` to `shares`, which has a sheet for each of the layers.
+inline fn CoatedPatch.lay(
+  self,
+  coats: [Coat],
+  covers: [Cover],
+  rules: [Rule],
+  is_allowed: [Bool],
+  layers: [Layer],
+  edit open: WeightSheet,
+  edit shares: [WeightSheet],
+  edit amounts: [Size],
+  plain: ProofOnly<Layering>,
+) {
+  proved require plain.scene.recipe.rules == rules and plain.is_allowed == is_allowed
+  proved require @is_right(coats, covers, 0, plain.scene)
+  proved require is_laid_down_to(rules.size, @patch, open, shares, layers, plain)
+  claim is_laid_down_to(0, @patch, open, shares, layers, plain)
+
+  for number in @first..@end {
+    invariant is_laid_down_to(
+      lowest_rule(coats, @first, number, plain.scene),
+      @patch,
+      open,
+      shares,
+      layers,
+      plain,
+    )
+
+    coat = coats[number]
+    proof blanks_change_nothing(
+      coat.rule + 1,
+      lowest_rule(coats, @first, number, plain.scene),
+      @patch,
+      open,
+      shares,
+      layers,
+      plain,
+    )
+    material = rules[coat.rule].material
+    amounts[coat.rule] += coat.lay(
+      covers[coat.first..coat.end],
+      material,
+      is_allowed,
+      layers,
+      edit open,
+      edit shares,
+      proof_only(@patch),
+      plain,
+    )
+  }
+
+  proof blanks_change_nothing(
+    0,
+    lowest_rule(coats, @first, @end, plain.scene),
+    @patch,
+    open,
+    shares,
+    layers,
+    plain,
+  )
+}
+
+// Returns the weight that it took.
+inline fn Coat.lay(
+  self,
+  covers: [Cover],
+  material: Size,
+  is_allowed: [Bool],
+  layers: [Layer],
+  edit open: WeightSheet,
+  edit shares: [WeightSheet],
+  each: ProofOnly<Patch>,
+  plain: ProofOnly<Layering>,
+) -> Size {
+  proved require plain.scene.recipe.rules.get(@rule)?.material == material
+    and plain.is_allowed == is_allowed
+  proved require is_coat(covers, @blocks, @rule, each, plain.scene)
+  proved require is_laid_down_to(@rule + 1, each, open, shares, layers, plain)
+  claim is_laid_down_to(@rule, each, open, shares, layers, plain)
+
+  if not is_allowed[material] { return 0 }
+  if layers.find_where(layer => layer.material == material) is some(at) {
+    lay_onto(covers, @blocks, edit open, edit shares[at])
+  } else {
+    lay_unseen(covers, @blocks, edit open)
+  }
+}
+
+fn store(
+  shares: [WeightSheet],
+  each: Patch,
+  edit layers: [Layer],
+  tile: Region,
+  plain: ProofOnly<Layering>,
+) {
+  proved require plain.tile == tile
+    and tile.contains(each)
+    and each.height == min(patch.side, tile.y + tile.height - each.y)
+  proved require are_given(0, each, shares, layers, plain)
+  proved require every layer in layers {
+    is_given_before((each.x - tile.x, each.y - tile.y), layer, plain)
+  }
+
+  claim every at, layer in layers { layer.material == (old layers)[at].material }
+  claim every layer in layers {
+    is_given_before(patch.corner_after(tile, each), layer, plain)
+  }
+
+  for at, sheet in shares {
+    invariant every later in at..layers.size { layers[later] == (old layers)[later] }
+    invariant every done in 0..at {
+      layers[done].material == (old layers)[done].material
+        and is_given_before(patch.corner_after(tile, each), layers[done], plain)
+    }
+
+    patch.store(sheet, each, edit layers[at].weights, tile)
+    prove is_given_before(patch.corner_after(tile, each), layers[at], plain)
+  }
 }
 
 simd fn lay_onto(
@@ -144,12 +279,23 @@ simd fn lay_onto(
   edit open: WeightSheet,
   edit shares: WeightSheet,
 ) -> Size {
+  claim is_taken(covers, blocks, covers.size, old open, open)
+  claim is_moved(old open, open, old shares, shares)
+
   lay_coat(covers, blocks, edit open, (number, y, taken) => {
-    for k in 0..lanes { shares[number][y][k] += taken[k] }
+    add_row(edit shares[number][y], taken)
   })
 }
 
+inline fn add_row(edit shares: [Weight; lanes], taken: [Weight; lanes]) {
+  claim every k in 0..lanes { shares[k] == (old shares)[k] + taken[k] }
+
+  for k in 0..lanes { shares[k] += taken[k] }
+}
+
 simd fn lay_unseen(covers: [Cover], blocks: Blocks, edit open: WeightSheet) -> Size {
+  claim is_taken(covers, blocks, covers.size, old open, open)
+
   lay_coat(covers, blocks, edit open, (_, _, _) => {})
 }
 
@@ -161,32 +307,59 @@ inline fn lay_coat(
   keep: fn(Size, Size, [Weight; lanes]),
 ) -> Size {
   require covers.size <= block_count
+  claim is_taken(covers, blocks, covers.size, old open, open)
 
   var rest = blocks, sums = [u16(0); lanes]
   for done, cover in covers {
     invariant every k in 0..lanes { sums[k] <= 255 * block_height * done }
-    invariant patch.is_rest(blocks, done, rest)
+    invariant patch.is_rest(blocks, done, rest) and is_taken(covers, blocks, done, old open, open)
 
     number = patch.take_next(proof_only(blocks), proof_only(done), edit rest)
-    for y in 0..block_height {
-      invariant every k in 0..lanes { sums[k] <= 255 * (block_height * done + y) }
-
-      var left = open[number][y], taken = [Weight(0); lanes]
-      for k in 0..lanes {
-        invariant every j in 0..lanes { sums[j] <= 255 * (block_height * done + y + Int(j < k)) }
-
-        share = scaled(left[k], u16(cover[y][k]))
-        left[k] -= share
-        sums[k] += share
-        taken[k] = share
-      }
-
-      open[number][y] = left
-      keep(number, y, taken)
-    }
+    lay_block(cover, edit open[number], edit sums, (y, taken) => keep(number, y, taken))
   }
 
   var amount: u32 = 0
   for k in 0..lanes { amount += sums[k] }
   amount
+}
+
+inline fn lay_block(
+  cover: Cover,
+  edit open: patch.Weights,
+  edit sums: patch.Row,
+  keep: fn(Size, [Weight; lanes]),
+) {
+  proved require every k in 0..lanes { sums[k] + 255 * block_height <= 65535 }
+  claim every k in 0..lanes { sums[k] <= (old sums)[k] + 255 * block_height }
+  claim every y in 0..block_height { is_row_taken(cover[y], (old open)[y], open[y]) }
+
+  for y in 0..block_height {
+    invariant every k in 0..lanes { sums[k] <= (old sums)[k] + 255 * y }
+
+    keep(y, lay_row(cover[y], edit open[y], edit sums))
+  }
+}
+
+// Returns what the cover takes from each cell, and adds that to `sums`.
+inline fn lay_row(
+  cover: [u8; lanes],
+  edit open: [Weight; lanes],
+  edit sums: patch.Row,
+) -> [Weight; lanes] {
+  proved require every k in 0..lanes { sums[k] + 255 <= 65535 }
+  claim is_row_taken(cover, old open, open)
+  claim every k in 0..lanes {
+    result[k] == (old open)[k] - open[k] and sums[k] == (old sums)[k] + result[k]
+  }
+
+  var left = open, taken = [Weight(0); lanes]
+  for k in 0..lanes {
+    share = scaled(left[k], u16(cover[k]))
+    left[k] -= share
+    sums[k] = sums[k] +% share  // The claim shows that this never wraps.
+    taken[k] = share
+  }
+
+  open = left
+  taken
 }

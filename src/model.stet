@@ -1,7 +1,10 @@
 // What the rules paint in one cell, in whole numbers and with no shortcuts. The SIMD code is proved
 // to give these answers. `x` and `y` are always a place in the world.
+import ./canvas { Layer }
 import ./noise_model
+import ./patch { weight_in }
 import ./recipe { Condition, Field, Recipe }
+import ./region { Region }
 import ./rows { Rows }
 
 pub spec data Scene { recipe: Recipe, grids: List<Rows> }
@@ -35,6 +38,46 @@ pub spec fn Scene.cover_at(self, rule: Int, x: Int, y: Int) -> Int {
     @faded(each.strength, each.conditions, x, y)
   } else {
     0
+  }
+}
+
+// The rules of the allowed materials, laid from the top down on what a tile's strokes left
+// unpainted.
+pub spec data Layering { scene: Scene, tile: Region, unpainted: List<u8>, is_allowed: List<Bool> }
+
+// The weight that's still open once `rule` and those above it have been laid.
+pub spec fn Layering.open_under(self, rule: Int, x: Int, y: Int) -> Int {
+  decreases @scene.recipe.rules.size - rule
+
+  if rule >= @scene.recipe.rules.size { return weight_in(@unpainted, @tile, x, y) }
+  open = @open_under(rule + 1, x, y)
+  open - portion(open, @cover_at(rule, x, y))
+}
+
+pub spec fn Layering.cover_at(self, rule: Int, x: Int, y: Int) -> Int {
+  is_on = @scene.recipe.rules.get(rule) is some(each) and @is_allowed.get(each.material) == true
+  if is_on { @scene.cover_at(rule, x, y) } else { 0 }
+}
+
+// The weight that one rule takes.
+pub spec fn Layering.taken(self, rule: Int, x: Int, y: Int) -> Int {
+  portion(@open_under(rule + 1, x, y), @cover_at(rule, x, y))
+}
+
+// The weight that `rule` and those above it give to a material.
+pub spec fn Layering.given(self, material: Size, rule: Int, x: Int, y: Int) -> Int {
+  decreases @scene.recipe.rules.size - rule
+
+  each = @scene.recipe.rules.get(rule) else return 0
+  @given(material, rule + 1, x, y) + if each.material == material { @taken(rule, x, y) } else { 0 }
+}
+
+// In every cell, the layer has just what the rules give its material.
+pub spec fn Layering.gives(self, layer: Layer) -> Bool {
+  every y in @tile.y..@tile.y + @tile.height {
+    every x in @tile.x..@tile.x + @tile.width {
+      weight_in(layer.weights, @tile, x, y) == @given(layer.material, 0, x, y)
+    }
   }
 }
 

@@ -81,9 +81,12 @@ spec fn are_in_order(tile: Region, patches: [Patch]) -> Bool {
 
 // How far across and down the tile the patch after these starts.
 pub spec fn next_corner(tile: Region, patches: [Patch]) -> (Int, Int) {
-  last = patches.last() else return (0, 0)
-  (right, top) = (last.x + last.width - tile.x, last.y - tile.y)
-  if right < tile.width { (right, top) } else { (0, top + last.height) }
+  if patches.last() is some(last) { corner_after(tile, last) } else { (0, 0) }
+}
+
+pub spec fn corner_after(tile: Region, patch: Patch) -> (Int, Int) {
+  (right, top) = (patch.x + patch.width - tile.x, patch.y - tile.y)
+  if right < tile.width { (right, top) } else { (0, top + patch.height) }
 }
 
 // Calls `visit` with the row and the lane of each cell of a block.
@@ -228,6 +231,10 @@ simd fn trim_block(patch: Patch, number: Size, edit weights: Cover) {
 }
 
 pub simd fn clear(edit sheet: WeightSheet, patch: Patch) {
+  claim every y in 0..patch.height {
+    every x in 0..patch.width { at(sheet, x, y) == 0 }
+  }
+
   sheet[..2 * patch.height.ceil_div(block_height)].fill(no_weights)
 }
 

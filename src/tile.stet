@@ -3,6 +3,7 @@ import ./budget { Usage }
 import ./canvas { Canvas, Layer, has_material, weight_at, weight_of }
 import ./coats { Coats, Laid }
 import ./cover { Surveyor }
+import ./model { Layering, Scene }
 import ./recipe { Limit, Recipe }
 import ./region { Region }
 import ./rows { Rows }
@@ -39,6 +40,7 @@ pub data Overlap { cells: Size, x: Size, y: Size, materials: List<Size> }
 
 // It has the room that it works in, so each core needs its own.
 pub type Painter { pub readonly recipe: Recipe, surveyor: Surveyor, coats: Coats }
+  claim @surveyor.recipe == @recipe
 
 pub fn Painter.new(take recipe: Recipe) -> Painter {
   Painter { surveyor: Surveyor(recipe), coats: Coats(), recipe }
@@ -64,7 +66,16 @@ pub fn Painter.paint(edit self, ground: Ground, meanwhile: fn()) -> Tile {
   cells = ground.region.cells()
   @surveyor.survey(ground.region, ground.grids, edit @coats, meanwhile)
   var canvas = Canvas(cells, ground.strokes), layers = List<Layer>()
-  draft = @coats.lay(@recipe.rules, canvas.open, @recipe.materials.map(_ => true), edit layers)
+  anything = @recipe.materials.map(_ => true)
+  spec scene = Scene { recipe: @recipe, grids: ground.grids }
+  spec unlimited = Layering {
+    scene,
+    tile: ground.region,
+    unpainted: canvas.open,
+    is_allowed: anything,
+  }
+
+  draft = @coats.lay(@recipe.rules, canvas.open, anything, edit layers, proof_only(unlimited))
   usages = @usages(ground, draft)
   is_kept = budget.choose(usages, ground.limit)
   dropped = dropped_materials(usages, is_kept)
@@ -81,7 +92,8 @@ pub fn Painter.paint(edit self, ground: Ground, meanwhile: fn()) -> Tile {
   }
 
   layers = blank_layers(is_kept, filler, cells)
-  final = @coats.lay(@recipe.rules, canvas.open, is_kept, edit layers)
+  spec limited = Layering { ..unlimited, unpainted: canvas.open, is_allowed: is_kept }
+  final = @coats.lay(@recipe.rules, canvas.open, is_kept, edit layers, proof_only(limited))
   is_matched = @coats.matches(@recipe.rules.size)
   fates =
     List.filled_by(is_matched.size, r => fate(is_matched[r], draft.amounts[r], final.amounts[r]))
@@ -190,7 +202,7 @@ fn kept_strokes(strokes: [Layer], is_kept: [Bool]) -> List<Layer> {
 
 // The filler needs no layer yet, since it gets whatever the others leave.
 fn blank_layers(is_kept: [Bool], filler: Size, cells: Size) -> List<Layer> {
-  claim are_kept(result, is_kept)
+  claim are_kept(result, is_kept) and canvas.is_in_order(result)
 
   var layers = List<Layer>()
   for material in 0..is_kept.size {

@@ -86,3 +86,129 @@ pub spec fn Coats.only_differ_in_room(self, other: Coats) -> Bool {
     and @used <= min(@covers.size, other.covers.size)
     and @covers[..@used] == other.covers[..@used]
 }
+
+spec fn is_row_taken(cover: [u8; lanes], was: [Weight; lanes], open: [Weight; lanes]) -> Bool {
+  every k in 0..lanes { open[k] == was[k] - portion(was[k], cover[k]) }
+}
+
+// The first `done` of a coat's blocks have taken their part of what was open.
+spec fn is_taken(
+  covers: [Cover],
+  blocks: Blocks,
+  done: Int,
+  was: WeightSheet,
+  open: WeightSheet,
+) -> Bool {
+  every number in 0..block_count {
+    rank = patch.rank(blocks, number)
+    if patch.has(blocks, number) and rank < min(done, covers.size) {
+      every y in 0..block_height {
+        is_row_taken(covers[rank][y], was[number][y], open[number][y])
+      }
+    } else {
+      open[number] == was[number]
+    }
+  }
+}
+
+// What each cell of one sheet has lost, the other's has gained.
+spec fn is_moved(
+  from_was: WeightSheet,
+  from: WeightSheet,
+  to_was: WeightSheet,
+  to: WeightSheet,
+) -> Bool {
+  every number in 0..block_count {
+    every y in 0..block_height {
+      every k in 0..lanes {
+        from[number][y][k] + to[number][y][k] == from_was[number][y][k] + to_was[number][y][k]
+      }
+    }
+  }
+}
+
+spec fn is_laid_down_to(
+  rule: Int,
+  each: Patch,
+  open: WeightSheet,
+  shares: [WeightSheet],
+  layers: [Layer],
+  plain: Layering,
+) -> Bool {
+  layers.all_distinct(layer => layer.material)
+    and are_given(rule, each, shares, layers, plain)
+    and is_open_under(rule, each, open, plain)
+}
+
+spec fn is_open_under(rule: Int, each: Patch, open: WeightSheet, plain: Layering) -> Bool {
+  opaque
+
+  every y in 0..each.height {
+    every x in 0..each.width {
+      patch.at(open, x, y) == plain.open_under(rule, each.x + x, each.y + y)
+    }
+  }
+}
+
+spec fn are_given(
+  rule: Int,
+  each: Patch,
+  shares: [WeightSheet],
+  layers: [Layer],
+  plain: Layering,
+) -> Bool {
+  shares.size == layers.size
+    and every at, layer in layers { is_given(rule, each, shares[at], layer.material, plain) }
+}
+
+spec fn is_given(
+  rule: Int,
+  each: Patch,
+  shares: WeightSheet,
+  material: Size,
+  plain: Layering,
+) -> Bool {
+  opaque
+
+  every y in 0..each.height {
+    every x in 0..each.width {
+      patch.at(shares, x, y) == plain.given(material, rule, each.x + x, each.y + y)
+    }
+  }
+}
+
+// The layer is right in the patches that come before the one at `corner`.
+spec fn is_given_before(corner: (Int, Int), layer: Layer, plain: Layering) -> Bool {
+  opaque
+
+  tile = plain.tile
+  (left, top) = (tile.x + corner.0, tile.y + corner.1)
+  every y in tile.y..tile.y + tile.height {
+    every x in tile.x..tile.x + tile.width {
+      if y < top or (y < top + patch.side and x < left) {
+        weight_in(layer.weights, tile, x, y) == plain.given(layer.material, 0, x, y)
+      }
+    }
+  }
+}
+
+proof fn blanks_change_nothing(
+  rule: Int,
+  above: Int,
+  each: Patch,
+  open: WeightSheet,
+  shares: [WeightSheet],
+  layers: [Layer],
+  plain: Layering,
+) {
+  require 0 <= rule <= above <= plain.scene.recipe.rules.size
+  require every skipped in rule..above { is_blank(skipped, each, plain.scene) }
+  require is_laid_down_to(above, each, open, shares, layers, plain)
+  claim is_laid_down_to(rule, each, open, shares, layers, plain)
+  decreases above - rule
+
+  if rule < above {
+    blanks_change_nothing(rule + 1, above, each, open, shares, layers, plain)
+    prove is_blank(rule, each, plain.scene)
+  }
+}
