@@ -2,12 +2,13 @@
 // they're laid twice: once to see what the tile would use, and again with what it can afford.
 //
 // Paint goes on from the top down, and each rule takes its part of the weight that's still open.
-part proofs/coats
+part proofs/amounts, proofs/coats
 
 import ./canvas { Layer }
 import ./model { Layering, Scene, portion }
 import ./patch {
-  Blocks, Cover, Patch, Weight, WeightSheet, block_count, block_height, lanes, scaled, weight_in,
+  Blocks, Cover, Patch, Row, Weight, WeightRow, WeightSheet, Weights, block_count, block_height,
+  lanes, scaled, weight_in,
 }
 import ./recipe { Rule }
 import ./region { Region, nowhere }
@@ -121,6 +122,16 @@ pub fn Coats.lay(
   claim @are_of(plain.scene)
   claim every at, layer in layers { layer.material == (old layers)[at].material }
   claim every layer in layers { plain.gives(layer) }
+  claim result.amounts.size == rules.size
+  claim every rule, amount in result.amounts { amount == plain.amount(rule) }
+  claim result.open == unpainted.sum() - result.amounts.sum()
+
+  prove every rule in 0..rules.size {
+    taken_before((0, 0), rule, plain) == 0
+      and taken_before(patch.next_corner(@tile, @started()), rule, plain) == plain.amount(rule)
+  } by {
+    tile_is_counted(@started(), rule, plain)
+  }
 
   var amounts = List<Size>.filled(rules.size, 0)
   @shares.grow_to(layers.size, blank_sheet)
@@ -132,8 +143,19 @@ pub fn Coats.lay(
       is_given_before(patch.next_corner(@tile, @started()[..done]), layer, plain)
     }
 
+    invariant every rule, amount in amounts {
+      amount == taken_before(patch.next_corner(@tile, @started()[..done]), rule, plain)
+    }
+
     each = coated.patch
     proof patch.cut_steps(@tile, @started(), done)
+    prove every rule, amount in amounts {
+      taken_before(patch.corner_after(@tile, each), rule, plain)
+        == amount + taken_from(each, rule, plain)
+    } by {
+      patch_is_counted(each, rule, plain)
+    }
+
     patch.load(unpainted, @tile, each, edit open)
     for edit sheet in shares { patch.clear(edit sheet, each) }
     coated.lay(
@@ -167,9 +189,18 @@ inline fn CoatedPatch.lay(
   plain: ProofOnly<Layering>,
 ) {
   proved require plain.scene.recipe.rules == rules and plain.is_allowed == is_allowed
-  proved require @is_right(coats, covers, 0, plain.scene)
+  proved require @is_right(coats, covers, 0, plain.scene) and amounts.size == rules.size
   proved require is_laid_down_to(rules.size, @patch, open, shares, layers, plain)
   claim is_laid_down_to(0, @patch, open, shares, layers, plain)
+  claim every rule, amount in amounts {
+    amount == (old amounts)[rule] + taken_from(@patch, rule, plain)
+  }
+
+  prove every rule in 0..rules.size {
+    if is_blank(rule, @patch, plain.scene) { taken_from(@patch, rule, plain) == 0 }
+  } by {
+    nothing_is_taken(@patch, rule, plain)
+  }
 
   for number in @first..@end {
     invariant is_laid_down_to(
@@ -180,6 +211,16 @@ inline fn CoatedPatch.lay(
       layers,
       plain,
     )
+
+    invariant every rule, amount in amounts {
+      amount
+        == (old amounts)[rule]
+          + if rule < lowest_rule(coats, @first, number, plain.scene) {
+            0
+          } else {
+            taken_from(@patch, rule, plain)
+          }
+    }
 
     coat = coats[number]
     proof blanks_change_nothing(
@@ -232,13 +273,17 @@ inline fn Coat.lay(
   proved require is_coat(covers, @blocks, @rule, each, plain.scene)
   proved require is_laid_down_to(@rule + 1, each, open, shares, layers, plain)
   claim is_laid_down_to(@rule, each, open, shares, layers, plain)
+  claim result == taken_from(each, @rule, plain)
 
-  if not is_allowed[material] { return 0 }
-  if layers.find_where(layer => layer.material == material) is some(at) {
-    lay_onto(covers, @blocks, edit open, edit shares[at])
-  } else {
-    lay_unseen(covers, @blocks, edit open)
+  if not is_allowed[material] {
+    proof nothing_is_taken(each, @rule, plain)
+    return 0
   }
+
+  at = layers.find_where(layer => layer.material == material)
+  amount = lay_covers(covers, @blocks, edit open, edit shares, at)
+  proof coat_is_counted(self, covers, old open, open, each, plain)
+  amount
 }
 
 fn store(
@@ -273,49 +318,33 @@ fn store(
   }
 }
 
-simd fn lay_onto(
+// Moves what the covers take from `open` to the sheet at `target`, if there is one. Returns the
+// total.
+simd fn lay_covers(
   covers: [Cover],
   blocks: Blocks,
   edit open: WeightSheet,
-  edit shares: WeightSheet,
-) -> Size {
-  claim is_taken(covers, blocks, covers.size, old open, open)
-  claim is_moved(old open, open, old shares, shares)
-
-  lay_coat(covers, blocks, edit open, (number, y, taken) => {
-    add_row(edit shares[number][y], taken)
-  })
-}
-
-inline fn add_row(edit shares: [Weight; lanes], taken: [Weight; lanes]) {
-  claim every k in 0..lanes { shares[k] == (old shares)[k] + taken[k] }
-
-  for k in 0..lanes { shares[k] += taken[k] }
-}
-
-simd fn lay_unseen(covers: [Cover], blocks: Blocks, edit open: WeightSheet) -> Size {
-  claim is_taken(covers, blocks, covers.size, old open, open)
-
-  lay_coat(covers, blocks, edit open, (_, _, _) => {})
-}
-
-// Passes `keep` what the coat takes from each row of each block, and returns the total.
-inline fn lay_coat(
-  covers: [Cover],
-  blocks: Blocks,
-  edit open: WeightSheet,
-  keep: fn(Size, Size, [Weight; lanes]),
+  edit shares: [WeightSheet],
+  target: Size?,
 ) -> Size {
   require covers.size <= block_count
   claim is_taken(covers, blocks, covers.size, old open, open)
+  claim result == sheet_total(old open) - sheet_total(open)
+  claim is_moved_to(target, old open, open, old shares, shares)
 
   var rest = blocks, sums = [u16(0); lanes]
   for done, cover in covers {
     invariant every k in 0..lanes { sums[k] <= 255 * block_height * done }
     invariant patch.is_rest(blocks, done, rest) and is_taken(covers, blocks, done, old open, open)
+    invariant sums.sum() == sheet_total(old open) - sheet_total(open)
+    invariant is_moved_to(target, old open, open, old shares, shares)
 
     number = patch.take_next(proof_only(blocks), proof_only(done), edit rest)
-    lay_block(cover, edit open[number], edit sums, (y, taken) => keep(number, y, taken))
+    if target is some(at) {
+      lay_block_onto(cover, edit open[number], edit sums, edit shares[at][number])
+    } else {
+      lay_block(cover, edit open[number], edit sums, (_, _) => {})
+    }
   }
 
   var amount: u32 = 0
@@ -323,31 +352,38 @@ inline fn lay_coat(
   amount
 }
 
-inline fn lay_block(
-  cover: Cover,
-  edit open: patch.Weights,
-  edit sums: patch.Row,
-  keep: fn(Size, [Weight; lanes]),
-) {
+inline fn lay_block_onto(cover: Cover, edit open: Weights, edit sums: Row, edit shares: Weights) {
   proved require every k in 0..lanes { sums[k] + 255 * block_height <= 65535 }
-  claim every k in 0..lanes { sums[k] <= (old sums)[k] + 255 * block_height }
-  claim every y in 0..block_height { is_row_taken(cover[y], (old open)[y], open[y]) }
+  claim is_block_laid(cover, old open, open, old sums, sums)
+  claim every y in 0..block_height { is_moved((old open)[y], open[y], (old shares)[y], shares[y]) }
+
+  lay_block(cover, edit open, edit sums, (y, taken) => add_row(edit shares[y], taken))
+}
+
+inline fn add_row(edit shares: WeightRow, taken: WeightRow) {
+  claim every k in 0..lanes { shares[k] == (old shares)[k] + taken[k] }
+
+  for k in 0..lanes { shares[k] += taken[k] }
+}
+
+// Passes `keep` what the cover takes from each row.
+inline fn lay_block(cover: Cover, edit open: Weights, edit sums: Row, keep: fn(Size, WeightRow)) {
+  proved require every k in 0..lanes { sums[k] + 255 * block_height <= 65535 }
+  claim is_block_laid(cover, old open, open, old sums, sums)
 
   for y in 0..block_height {
     invariant every k in 0..lanes { sums[k] <= (old sums)[k] + 255 * y }
+    invariant sums.sum() + block_total(open) == (old sums).sum() + block_total(old open)
 
     keep(y, lay_row(cover[y], edit open[y], edit sums))
   }
 }
 
 // Returns what the cover takes from each cell, and adds that to `sums`.
-inline fn lay_row(
-  cover: [u8; lanes],
-  edit open: [Weight; lanes],
-  edit sums: patch.Row,
-) -> [Weight; lanes] {
+inline fn lay_row(cover: [u8; lanes], edit open: WeightRow, edit sums: Row) -> WeightRow {
   proved require every k in 0..lanes { sums[k] + 255 <= 65535 }
   claim is_row_taken(cover, old open, open)
+  claim sums.sum() + open.sum() == (old sums).sum() + (old open).sum()
   claim every k in 0..lanes {
     result[k] == (old open)[k] - open[k] and sums[k] == (old sums)[k] + result[k]
   }

@@ -54,14 +54,37 @@ pub spec fn Layering.open_under(self, rule: Int, x: Int, y: Int) -> Int {
   open - portion(open, @cover_at(rule, x, y))
 }
 
+pub spec fn Layering.is_on(self, rule: Int) -> Bool {
+  @scene.recipe.rules.get(rule) is some(each) and @is_allowed.get(each.material) == true
+}
+
 pub spec fn Layering.cover_at(self, rule: Int, x: Int, y: Int) -> Int {
-  is_on = @scene.recipe.rules.get(rule) is some(each) and @is_allowed.get(each.material) == true
-  if is_on { @scene.cover_at(rule, x, y) } else { 0 }
+  if @is_on(rule) { @scene.cover_at(rule, x, y) } else { 0 }
 }
 
 // The weight that one rule takes.
 pub spec fn Layering.taken(self, rule: Int, x: Int, y: Int) -> Int {
   portion(@open_under(rule + 1, x, y), @cover_at(rule, x, y))
+}
+
+// What it takes from the whole tile.
+pub spec fn Layering.amount(self, rule: Int) -> Int {
+  @taken_in(rule, @tile.x, @tile.x + @tile.width, @tile.y, @tile.y + @tile.height)
+}
+
+pub spec fn Layering.taken_in(
+  self,
+  rule: Int,
+  left: Int,
+  right: Int,
+  top: Int,
+  bottom: Int,
+) -> Int {
+  range_list(top, bottom).sum(y => @taken_across(rule, left, right, y))
+}
+
+pub spec fn Layering.taken_across(self, rule: Int, left: Int, right: Int, y: Int) -> Int {
+  range_list(left, right).sum(x => @taken(rule, x, y))
 }
 
 // The weight that `rule` and those above it give to a material.

@@ -20,7 +20,8 @@ pub type Sheet = [Block; block_count]
 
 // A weight, or a rule's cover of a cell, out of 255. It has a 16-bit lane to be multiplied in.
 pub type Weight = u16 where it <= 255
-pub type Weights = [[Weight; lanes]; block_height]
+pub type WeightRow = [Weight; lanes]
+pub type Weights = [WeightRow; block_height]
 
 pub type WeightSheet = [Weights; block_count]
 
@@ -187,21 +188,16 @@ pub proof fn ranks_are_below_count(blocks: Blocks) {
 
 // Clears the cells that are beyond the patch, so that only real cells are counted.
 pub fn trim(patch: Patch, blocks: Blocks, edit covers: [Cover]) {
-  claim every y in 0..patch.height {
-    every x in 0..patch.width {
-      cover_at(covers, blocks, x, y) == cover_at(old covers, blocks, x, y)
-    }
+  proved require every number in 0..block_count {
+    if has(blocks, number) { has(blocks_of(patch), number) }
   }
+
+  claim is_trimmed(patch, blocks, covers.size, old covers, covers)
 
   if patch.width % lanes == 0 and patch.height % block_height == 0 { return }
   var rest = blocks
   for done, edit cover in covers {
-    invariant is_rest(blocks, done, rest)
-    invariant every y in 0..patch.height {
-      every x in 0..patch.width {
-        cover_at(covers, blocks, x, y) == cover_at(old covers, blocks, x, y)
-      }
-    }
+    invariant is_rest(blocks, done, rest) and is_trimmed(patch, blocks, done, old covers, covers)
 
     trim_block(patch, take_next(proof_only(blocks), proof_only(done), edit rest), edit cover)
   }

@@ -3,13 +3,18 @@ part of coats
 
 pub spec fn Coats.started(self) -> [Patch] { @patches.map(each => each.patch) }
 
-// The covers are the rule's own, in every cell of the patch.
+// The covers are the rule's own in every cell of the patch, and blank beyond it.
 pub spec fn is_coat(covers: [Cover], blocks: Blocks, rule: Int, each: Patch, scene: Scene) -> Bool {
   opaque
 
-  every y in 0..each.height {
-    every x in 0..each.width {
-      patch.cover_at(covers, blocks, x, y) == scene.cover_at(rule, each.x + x, each.y + y)
+  every y in 0..patch.side {
+    every x in 0..patch.side {
+      patch.cover_at(covers, blocks, x, y)
+        == if x < each.width and y < each.height {
+          scene.cover_at(rule, each.x + x, each.y + y)
+        } else {
+          0
+        }
     }
   }
 }
@@ -87,7 +92,7 @@ pub spec fn Coats.only_differ_in_room(self, other: Coats) -> Bool {
     and @covers[..@used] == other.covers[..@used]
 }
 
-spec fn is_row_taken(cover: [u8; lanes], was: [Weight; lanes], open: [Weight; lanes]) -> Bool {
+spec fn is_row_taken(cover: [u8; lanes], was: WeightRow, open: WeightRow) -> Bool {
   every k in 0..lanes { open[k] == was[k] - portion(was[k], cover[k]) }
 }
 
@@ -111,18 +116,41 @@ spec fn is_taken(
   }
 }
 
-// What each cell of one sheet has lost, the other's has gained.
-spec fn is_moved(
-  from_was: WeightSheet,
-  from: WeightSheet,
-  to_was: WeightSheet,
-  to: WeightSheet,
+// The cover has taken its part of a block, and `sums` has gained as much.
+spec fn is_block_laid(
+  cover: Cover,
+  was: Weights,
+  open: Weights,
+  sums_were: Row,
+  sums: Row,
 ) -> Bool {
-  every number in 0..block_count {
-    every y in 0..block_height {
-      every k in 0..lanes {
-        from[number][y][k] + to[number][y][k] == from_was[number][y][k] + to_was[number][y][k]
+  (every y in 0..block_height { is_row_taken(cover[y], was[y], open[y]) })
+    and (every k in 0..lanes { sums[k] <= sums_were[k] + 255 * block_height })
+    and sums.sum() + block_total(open) == sums_were.sum() + block_total(was)
+}
+
+// What each cell of one row has lost, the other's has gained.
+spec fn is_moved(from_was: WeightRow, from: WeightRow, to_was: WeightRow, to: WeightRow) -> Bool {
+  every k in 0..lanes { from[k] + to[k] == from_was[k] + to_was[k] }
+}
+
+// The sheet at `target` has gained what `open` has lost, and the other sheets are as they were.
+spec fn is_moved_to(
+  target: Size?,
+  was: WeightSheet,
+  open: WeightSheet,
+  shares_were: [WeightSheet],
+  shares: [WeightSheet],
+) -> Bool {
+  shares.size == shares_were.size and every at, sheet in shares {
+    if target == at {
+      every number in 0..block_count {
+        every y in 0..block_height {
+          is_moved(was[number][y], open[number][y], shares_were[at][number][y], sheet[number][y])
+        }
       }
+    } else {
+      sheet == shares_were[at]
     }
   }
 }

@@ -70,7 +70,7 @@ spec fn is_flat(edge: Edge, cover: u8, samples: Ranges, noises: Ranges, number: 
 spec fn is_narrowed(tests: [Test], ranges: [Ranges], blocks: Blocks, left: Blocks) -> Bool {
   every number in 0..block_count {
     if has(left, number) {
-      every test in tests {
+      has(blocks, number) and every test in tests {
         has(test.crosses, number) or test.always_gives(255, ranges, number)
       }
     } else {

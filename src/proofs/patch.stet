@@ -52,3 +52,19 @@ pub proof fn cut_steps(tile: Region, patches: [Patch], done: Size) {
   claim next_corner(tile, patches[..done]) == (next.x - tile.x, next.y - tile.y)
   claim next_corner(tile, patches[..done + 1]) == corner_after(tile, next)
 }
+
+// The first `done` of the blocks are blank beyond the patch, and all else is as it was.
+spec fn is_trimmed(
+  patch: Patch,
+  blocks: Blocks,
+  done: Int,
+  were: [Cover],
+  covers: [Cover],
+) -> Bool {
+  every y in 0..side {
+    every x in 0..side {
+      is_cleared = (x >= patch.width or y >= patch.height) and rank(blocks, block_at(x, y)) < done
+      cover_at(covers, blocks, x, y) == if is_cleared { 0 } else { cover_at(were, blocks, x, y) }
+    }
+  }
+}
