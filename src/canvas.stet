@@ -2,6 +2,8 @@
 //
 // Each cell starts with 255 that's open. The strokes and then the rules' layers move some of that
 // to their materials, and the ground takes the rest. So rounding can't add or lose weight.
+part proofs/canvas
+
 import masks
 
 // One material's weight in each cell of a tile, row by row.
@@ -43,10 +45,48 @@ pub spec fn is_complete(layers: [Layer], cells: Int) -> Bool {
 
 pub fn Canvas.cells(self) -> Size { @open.size }
 
+// What's left of a cell once the first `count` of the strokes have had their shares.
+pub spec fn left_by(strokes: [Layer], count: Int, cell: Int) -> Int {
+  if not 0 < count <= strokes.size { return 255 }
+  open = left_by(strokes, count - 1, cell)
+  open - share_of(strokes, count - 1, cell, open)
+}
+
+// A stroke gets its weight if it and the later ones fit in what's open, and else its part of that.
+spec fn share_of(strokes: [Layer], number: Int, cell: Int, open: Int) -> Int {
+  require 0 <= number < strokes.size
+
+  fitted(Int(strokes[number].weights.get(cell) else 0), weight_at(strokes[number..], cell), open)
+}
+
+spec fn fitted(weight: Int, wanted: Int, open: Int) -> Int {
+  if wanted > max(open, 0) { (open * weight + wanted / 2) / wanted } else { weight }
+}
+
+// What the first `count` of the strokes give to a material.
+pub spec fn by_hand(strokes: [Layer], count: Int, material: Size, cell: Int) -> Int {
+  if not 0 < count <= strokes.size { return 0 }
+  share = left_by(strokes, count - 1, cell) - left_by(strokes, count, cell)
+  by_hand(strokes, count - 1, material, cell)
+    + if strokes[count - 1].material == material { share } else { 0 }
+}
+
+// It has just the first `count` of the strokes.
+pub spec fn Canvas.has_only(self, strokes: [Layer], count: Int) -> Bool {
+  opaque
+
+  every cell in 0..@open.size {
+    @open[cell] == left_by(strokes, count, cell) and every material: Size {
+      weight_of(@layers, material, cell) == by_hand(strokes, count, material, cell)
+    }
+  }
+}
+
 // Starts with the artists' strokes. They keep their exact weights, except in a cell where they add
 // up to more than 255 and are scaled down in proportion.
 pub fn Canvas.new(cells: Size, strokes: [Layer] = []) -> Canvas {
   claim result.cells() == cells
+  claim result.has_only(strokes, strokes.size)
   claim every layer in result.layers { has_material(strokes, layer.material) }
   claim every cell in 0..cells {
     every material: Size {
@@ -59,16 +99,23 @@ pub fn Canvas.new(cells: Size, strokes: [Layer] = []) -> Canvas {
   var canvas = Canvas { layers: [], open: List.filled(cells, u8(255)) }
   var crowded = crowded_cells(strokes, cells)
   for done, stroke in strokes {
-    invariant every each in crowded { weight_at(strokes, each.cell) > 255 }
-    invariant every cell in 0..cells {
-      every material: Size {
-        if weight_at(strokes, cell) <= 255 {
-          weight_of(canvas.layers, material, cell) == weight_of(strokes[..done], material, cell)
-        }
+    invariant canvas.cells() == cells and canvas.has_only(strokes, done)
+    invariant are_crowded(crowded, strokes, done, cells)
+
+    spec were = crowded
+    shares = thinned(stroke.weights, canvas.open, edit crowded)
+    proof thinned_to_shares(canvas, strokes, done, were, crowded, shares)
+    canvas.add(stroke.material, shares)
+  }
+
+  prove every cell in 0..cells {
+    every material: Size {
+      if weight_at(strokes, cell) <= 255 {
+        by_hand(strokes, strokes.size, material, cell) == weight_of(strokes, material, cell)
       }
     }
-
-    canvas.add(stroke.material, thinned(stroke.weights, canvas.open, edit crowded))
+  } by {
+    fitting_strokes_are_whole(strokes, strokes.size, material, cell)
   }
 
   canvas
@@ -76,11 +123,8 @@ pub fn Canvas.new(cells: Size, strokes: [Layer] = []) -> Canvas {
 
 // Returns a stroke's share of each cell, which is only less than its weight in a crowded one.
 fn thinned(weights: [u8], open_weights: [u8], edit crowded: [CrowdedCell]) -> List<u8> {
-  claim result.size == weights.size
-  claim every at, each in crowded { each.cell == (old crowded)[at].cell }
-  claim every cell, weight in weights {
-    result[cell] == weight or any each in old crowded { each.cell == cell }
-  }
+  proved require crowded.all_distinct(each => each.cell)
+  claim is_thinned(result, weights, open_weights, old crowded, crowded)
 
   var shares = copy weights
   for edit each in crowded {
@@ -96,19 +140,35 @@ fn thinned(weights: [u8], open_weights: [u8], edit crowded: [CrowdedCell]) -> Li
 // `unlaid` starts as the sum of all the strokes in the cell.
 pub data CrowdedCell { cell: Size, unlaid: Size }
 
+// They're just the cells where the strokes add up to more than 255, each once, with the sum of the
+// strokes after the first `done`.
+pub spec fn are_crowded(crowded: [CrowdedCell], strokes: [Layer], done: Size, cells: Int) -> Bool {
+  done <= strokes.size
+    and crowded.all_distinct(each => each.cell)
+    and (every each in crowded {
+      each.cell < cells
+        and weight_at(strokes, each.cell) > 255
+        and each.unlaid == weight_at(strokes[done..], each.cell)
+    })
+    and every cell in 0..cells {
+      weight_at(strokes, cell) <= 255 or any each in crowded { each.cell == cell }
+    }
+}
+
 // Returns the cells where the strokes add up to more than 255, in order.
 pub fn crowded_cells(strokes: [Layer], cells: Size) -> List<CrowdedCell> {
-  claim every each in result { each.cell < cells and weight_at(strokes, each.cell) > 255 }
-  claim every cell in 0..cells {
-    weight_at(strokes, cell) <= 255 or any each in result { each.cell == cell }
-  }
+  claim are_crowded(result, strokes, 0, cells)
 
   var crowded = List<CrowdedCell>()
   if strokes.size < 2 { return crowded }
   var start = next_crowded_run(strokes, 0, cells)
   while start < cells {
+    invariant are_crowded(crowded, strokes, 0, start)
+
     end = min(start + run_size, cells)
     for cell in start..end {
+      invariant are_crowded(crowded, strokes, 0, cell)
+
       unlaid = strokes.sum(stroke => Int(stroke.weights[cell]))
       if unlaid > 255 { crowded.push(CrowdedCell { cell, unlaid }) }
     }
