@@ -11,6 +11,20 @@ fn Usage.is_at_most(self, other: Usage) -> Bool {
   if @by_hand != other.by_hand { @by_hand < other.by_hand } else { @by_rules <= other.by_rules }
 }
 
+// As many materials are kept as fit, and they're the first by hand paint, then by the rules' use,
+// and then by the order that they're declared in. So only one choice is fair.
+pub spec fn is_fair(is_kept: [Bool], usages: [Usage], limit: Int) -> Bool {
+  is_kept.size == usages.size
+    and is_kept.count(each => each) == min(limit, usages.count(u => u.by_hand + u.by_rules > 0))
+    and every kept, more in usages {
+      every lost, less in usages {
+        if is_kept[kept] and not is_kept[lost] {
+          (more.by_hand, more.by_rules, lost) > (less.by_hand, less.by_rules, kept)
+        }
+      }
+    }
+}
+
 // Returns whether each material is kept. Of two that are used equally, the later is dropped first.
 pub fn choose(usages: [Usage], limit: Size) -> List<Bool> {
   claim result.size == usages.size
@@ -35,6 +49,8 @@ pub fn choose(usages: [Usage], limit: Size) -> List<Bool> {
     }
   }
 
+  claim is_fair(result, usages, limit)
+
   var is_kept = usages.map(usage => usage.is_wanted())
   var count = is_kept.count(each => each)
   while count > limit {
@@ -50,6 +66,10 @@ fn least_used(usages: [Usage], is_kept: [Bool]) -> Size {
   claim result < usages.size and is_kept[result]
   claim every m in 0..usages.size {
     if is_kept[m] { usages[result].is_at_most(usages[m]) }
+  }
+
+  claim every m in result + 1..usages.size {
+    if is_kept[m] { not usages[m].is_at_most(usages[result]) }
   }
 
   var least: Size = is_kept.find(true) else panic("a material is kept")

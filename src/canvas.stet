@@ -233,6 +233,10 @@ pub fn Canvas.lay(edit self, take layers: List<Layer>) {
     }
   }
 
+  claim every cell in 0..@cells() {
+    @open[cell] == (old @open)[cell] - weight_at(old layers, cell)
+  }
+
   for layer in take layers { @add(layer.material, take layer.weights) }
 }
 

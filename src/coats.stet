@@ -104,6 +104,12 @@ simd fn has_cover(covers: [Cover]) -> Bool {
 // The weight that each rule got in all, and the weight that's still open.
 pub data Laid { amounts: List<Size>, open: Size }
 
+pub spec fn Laid.is_total_of(self, plain: Layering) -> Bool {
+  @amounts.size == plain.scene.recipe.rules.size
+    and (every rule, amount in @amounts { amount == plain.amount(rule) })
+    and @open == plain.unpainted.sum() - @amounts.sum()
+}
+
 // Lays the rules of the allowed materials on the weight that the strokes left in each cell. Each of
 // `layers` is set to what the rules give its material.
 pub fn Coats.lay(
@@ -122,9 +128,7 @@ pub fn Coats.lay(
   claim @are_of(plain.scene)
   claim every at, layer in layers { layer.material == (old layers)[at].material }
   claim every layer in layers { plain.gives(layer) }
-  claim result.amounts.size == rules.size
-  claim every rule, amount in result.amounts { amount == plain.amount(rule) }
-  claim result.open == unpainted.sum() - result.amounts.sum()
+  claim result.is_total_of(plain)
 
   prove every rule in 0..rules.size {
     taken_before((0, 0), rule, plain) == 0

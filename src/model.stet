@@ -1,9 +1,9 @@
-// What the rules paint in one cell, in whole numbers and with no shortcuts. The SIMD code is proved
-// to give these answers. `x` and `y` are always a place in the world.
+// How a tile is painted, a cell at a time, in whole numbers and with no shortcuts. The SIMD code is
+// proved to give these answers. `x` and `y` are always a place in the world.
 import ./canvas { Layer }
 import ./noise_model
 import ./patch { weight_in }
-import ./recipe { Condition, Field, Recipe }
+import ./recipe { Condition, Field, Recipe, Rule }
 import ./region { Region }
 import ./rows { Rows }
 
@@ -102,6 +102,57 @@ pub spec fn Layering.gives(self, layer: Layer) -> Bool {
       weight_in(layer.weights, @tile, x, y) == @given(layer.material, 0, x, y)
     }
   }
+}
+
+pub spec data PlainTile { scene: Scene, region: Region, strokes: List<Layer> }
+
+pub spec fn PlainTile.layering(self, is_allowed: [Bool]) -> Layering {
+  Layering { scene: @scene, tile: @region, unpainted: @unpainted(), is_allowed }
+}
+
+// What the strokes leave of each cell.
+pub spec fn PlainTile.unpainted(self) -> [u8] {
+  range_list(0, @region.width * @region.height)
+    .map(cell => u8.wrap(canvas.left_by(@strokes, @strokes.size, cell)))
+}
+
+// How much of a material the tile would have by hand, and from the rules, if there were no limit.
+pub spec fn use_by_hand(strokes: [Layer], material: Int) -> Int {
+  strokes.sum(stroke => if stroke.material == material { stroke.weights.sum() } else { 0 })
+}
+
+pub spec fn PlainTile.use_by_rules(self, material: Int) -> Int {
+  recipe = @scene.recipe
+  unlimited = @layering(recipe.materials.map(_ => true))
+  amounts = range_list(0, recipe.rules.size).map(rule => unlimited.amount(rule))
+  amount_of(material, recipe.rules, amounts)
+    + if material == recipe.base { @unpainted().sum() - amounts.sum() } else { 0 }
+}
+
+// The sum of the amounts of a material's rules.
+pub spec fn amount_of(material: Int, rules: [Rule], amounts: [Int]) -> Int {
+  last = rules.last() else return 0
+  amount_of(material, rules[..rules.size - 1], amounts)
+    + if last.material == material { amounts.get(rules.size - 1) else 0 } else { 0 }
+}
+
+pub spec fn PlainTile.with_strokes_of(self, is_kept: [Bool]) -> PlainTile {
+  PlainTile { ..self, strokes: @strokes.filter(stroke => is_kept.get(stroke.material) == true) }
+}
+
+// A material gets its strokes and its rules' paint, and the filler also gets all that's left.
+pub spec fn PlainTile.weight(
+  self,
+  material: Size,
+  is_kept: [Bool],
+  filler: Size,
+  x: Int,
+  y: Int,
+) -> Int {
+  rules = @layering(is_kept)
+  canvas.by_hand(@strokes, @strokes.size, material, @region.cell_at(x, y))
+    + rules.given(material, 0, x, y)
+    + if material == filler { rules.open_under(0, x, y) } else { 0 }
 }
 
 // It's amount * fraction / 255, to the nearest whole number.

@@ -1,9 +1,12 @@
 // Paints one tile: the strokes, then the rules, and then again without what the tile can't afford.
+part proofs/tile
+
 import ./budget { Usage }
 import ./canvas { Canvas, Layer, has_material, weight_at, weight_of }
 import ./coats { Coats, Laid }
 import ./cover { Surveyor }
-import ./model { Layering, Scene }
+import ./model { Layering, PlainTile, Scene }
+import ./patch
 import ./recipe { Limit, Recipe }
 import ./region { Region }
 import ./rows { Rows }
@@ -63,53 +66,146 @@ pub fn Painter.paint(edit self, ground: Ground, meanwhile: fn()) -> Tile {
   // Neither of those conflicts comes without a cause.
   claim every conflict in result.conflicts { has_cause(conflict, ground) }
 
-  cells = ground.region.cells()
+  // It's exactly the plain model's tile.
+  spec plain = PlainTile {
+    scene: Scene { recipe: old @recipe, grids: ground.grids },
+    region: ground.region,
+    strokes: ground.strokes,
+  }
+
+  claim any choice: Choice {
+    choice.is_right_for(plain, ground.limit) and result.follows(choice, plain)
+  }
+
   @surveyor.survey(ground.region, ground.grids, edit @coats, meanwhile)
+  cells = ground.region.cells()
   var canvas = Canvas(cells, ground.strokes), layers = List<Layer>()
   anything = @recipe.materials.map(_ => true)
-  spec scene = Scene { recipe: @recipe, grids: ground.grids }
-  spec unlimited = Layering {
-    scene,
-    tile: ground.region,
-    unpainted: canvas.open,
-    is_allowed: anything,
-  }
-
-  draft = @coats.lay(@recipe.rules, canvas.open, anything, edit layers, proof_only(unlimited))
-  usages = @usages(ground, draft)
-  is_kept = budget.choose(usages, ground.limit)
+  proof canvas_is_unpainted(canvas, plain)
+  draft = @coats.lay(
+    @recipe.rules,
+    canvas.open,
+    anything,
+    edit layers,
+    proof_only(plain.layering(anything)),
+  )
+  choice = Choice(@usages(ground, draft, proof_only(plain)), ground.limit, @recipe.base)
+  Choice { usages, is_kept, filler } = choice
   dropped = dropped_materials(usages, is_kept)
+  prove choice.is_right_for(plain, ground.limit)
   proof paint_is_measured(usages, ground.strokes)
-  prove every lost in dropped {
-    if usages[lost].by_hand > 0 { ground.strokes.size > ground.limit }
-  } by {
-    no_fewer_than_kept(ground.strokes, is_kept.with_item_at(lost, true))
-  }
+  proof strokes_only_give_way_to_strokes(choice, ground.strokes, ground.limit)
 
-  filler = if is_kept[@recipe.base] { @recipe.base } else { stand_in(usages, is_kept) }
+  spec kept = plain.with_strokes_of(is_kept)
   if ground.strokes.any(stroke => not is_kept[stroke.material]) {
     canvas = Canvas(cells, kept_strokes(ground.strokes, is_kept))
   }
 
+  proof canvas_is_unpainted(canvas, kept)
   layers = blank_layers(is_kept, filler, cells)
-  spec limited = Layering { ..unlimited, unpainted: canvas.open, is_allowed: is_kept }
-  final = @coats.lay(@recipe.rules, canvas.open, is_kept, edit layers, proof_only(limited))
-  is_matched = @coats.matches(@recipe.rules.size)
-  fates =
-    List.filled_by(is_matched.size, r => fate(is_matched[r], draft.amounts[r], final.amounts[r]))
+  final =
+    @coats.lay(@recipe.rules, canvas.open, is_kept, edit layers, proof_only(kept.layering(is_kept)))
+  fates = fates_of(@coats.matches(@recipe.rules.size), draft, final)
 
   var conflicts = losses(ground, usages, dropped)
   if is_forced(filler, @recipe.base, usages, is_kept) and final.open > 0 {
     conflicts.push(:stroke_spread(filler))
   }
 
-  prove are_kept(canvas.layers, is_kept)
-  prove are_kept(layers, is_kept)
-  canvas.lay(layers)
-  prove are_kept(canvas.layers, is_kept)
-  finished = canvas.finish(filler)
+  finished = finish(canvas, layers, choice, proof_only(kept))
   proof no_more_than_kept(finished, is_kept)
-  Tile { limit: ground.limit, layers: finished, fates, dropped, conflicts }
+  tile = Tile { limit: ground.limit, layers: finished, fates, dropped, conflicts }
+  prove tile.follows(choice, plain)
+  tile
+}
+
+// `filler` gets whatever weight the other materials leave.
+data Choice { usages: List<Usage>, is_kept: List<Bool>, filler: Size }
+
+fn Choice.new(take usages: List<Usage>, limit: Limit, base: Size) -> Choice {
+  claim result.usages == old usages and budget.is_fair(result.is_kept, result.usages, limit)
+  claim result.has_right_filler(base)
+
+  is_kept = budget.choose(usages, limit)
+  filler = if is_kept[base] { base } else { stand_in(usages, is_kept) }
+  Choice { usages, is_kept, filler }
+}
+
+spec fn Choice.is_right_for(self, plain: PlainTile, limit: Limit) -> Bool {
+  are_uses(@usages, plain)
+    and budget.is_fair(@is_kept, @usages, limit)
+    and @has_right_filler(plain.scene.recipe.base)
+}
+
+spec fn are_uses(usages: [Usage], plain: PlainTile) -> Bool {
+  opaque
+
+  usages.size == plain.scene.recipe.materials.size and every material, usage in usages {
+    usage.by_hand == model.use_by_hand(plain.strokes, material)
+      and usage.by_rules == plain.use_by_rules(material)
+  }
+}
+
+spec fn Choice.has_right_filler(self, base: Size) -> Bool {
+  if @is_kept.get(base) == true { @filler == base } else { is_stand_in(@filler, @usages, @is_kept) }
+}
+
+spec fn is_stand_in(best: Size, usages: [Usage], is_kept: [Bool]) -> Bool {
+  best < usages.size and is_kept.get(best) == true and every other, usage in usages {
+    if is_kept.get(other) == true { (usages[best].by_rules, other) >= (usage.by_rules, best) }
+  }
+}
+
+// Its weights, the rules that it says showed and the materials that it says it dropped all follow
+// from the choice.
+spec fn Tile.follows(self, choice: Choice, plain: PlainTile) -> Bool {
+  kept = plain.with_strokes_of(choice.is_kept)
+  has_weights(@layers, choice, kept)
+    and @fates.size == plain.scene.recipe.rules.size
+    and (every rule, fate in @fates {
+      (fate is :shown) == (kept.layering(choice.is_kept).amount(rule) > 0)
+    })
+    and every material, usage in choice.usages {
+      @dropped.has(material) == (usage.is_wanted() and choice.is_kept.get(material) == false)
+    }
+}
+
+spec fn has_weights(layers: [Layer], choice: Choice, plain: PlainTile) -> Bool {
+  opaque
+
+  area = plain.region
+  every y in area.y..area.y + area.height {
+    every x in area.x..area.x + area.width {
+      every material: Size {
+        weight_of(layers, material, area.cell_at(x, y))
+          == plain.weight(material, choice.is_kept, choice.filler, x, y)
+      }
+    }
+  }
+}
+
+// Adds the rules' layers to the strokes, and then the filler.
+fn finish(
+  take strokes: Canvas,
+  take layers: List<Layer>,
+  choice: Choice,
+  plain: ProofOnly<PlainTile>,
+) -> List<Layer> {
+  proved require are_parts(strokes, layers, choice, plain)
+  proved require are_kept(strokes.layers, choice.is_kept) and are_kept(layers, choice.is_kept)
+  proved require choice.is_kept.get(choice.filler) == true
+  claim canvas.is_complete(result, old strokes.cells()) and canvas.is_in_order(result)
+  claim are_kept(result, choice.is_kept) and has_weights(result, choice, plain)
+  claim every cell in 0..old strokes.cells() {
+    every material: Size {
+      weight_of(result, material, cell) >= weight_of(old strokes.layers, material, cell)
+    }
+  }
+
+  strokes.lay(layers)
+  finished = strokes.finish(choice.filler)
+  proof parts_add_up(old strokes, old layers, choice, plain, finished)
+  finished
 }
 
 spec fn has_overlap_of(conflicts: [Conflict], material: Size) -> Bool {
@@ -128,54 +224,11 @@ spec fn has_cause(conflict: Conflict, ground: Ground) -> Bool {
   }
 }
 
-spec fn are_kept(layers: [Layer], is_kept: [Bool]) -> Bool {
-  every layer in layers { layer.material < is_kept.size and is_kept[layer.material] }
-}
-
-proof fn no_more_than_kept(layers: [Layer], is_kept: [Bool]) {
-  require canvas.is_in_order(layers), are_kept(layers, is_kept)
-  claim layers.size <= is_kept.count(each => each)
-
-  if layers.last() is some(last) {
-    no_more_than_kept(layers[..layers.size - 1], is_kept[..last.material])
-  }
-}
-
-proof fn no_fewer_than_kept(strokes: [Layer], is_kept: [Bool]) {
-  require every material in 0..is_kept.size {
-    if is_kept[material] { has_material(strokes, material) }
-  }
-
-  claim is_kept.count(each => each) <= strokes.size
-  decreases strokes.size
-
-  if strokes.last() is some(last) {
-    rest = if last.material < is_kept.size {
-      is_kept.with_item_at(last.material, false)
-    } else {
-      is_kept
-    }
-
-    no_fewer_than_kept(strokes[..strokes.size - 1], rest)
-  }
-}
-
-proof fn paint_is_measured(usages: [Usage], strokes: [Layer]) {
-  require measures(usages, strokes)
-  claim every cell: Size {
-    every material: Size {
-      if weight_of(strokes, material, cell) > 0 {
-        material < usages.size and usages[material].by_hand > 0
-      }
-    }
-  }
-}
-
 fn dropped_materials(usages: [Usage], is_kept: [Bool]) -> List<Size> {
   require is_kept.size == usages.size
   claim every material in result { material < usages.size and not is_kept[material] }
   claim every material, usage in usages {
-    if usage.is_wanted() and not is_kept[material] { result.has(material) }
+    result.has(material) == (usage.is_wanted() and not is_kept[material])
   }
 
   var dropped = List<Size>()
@@ -188,6 +241,7 @@ fn dropped_materials(usages: [Usage], is_kept: [Bool]) -> List<Size> {
 
 fn kept_strokes(strokes: [Layer], is_kept: [Bool]) -> List<Layer> {
   claim are_kept(result, is_kept)
+  claim result == strokes.filter(stroke => is_kept.get(stroke.material) == true)
   claim every cell: Size { weight_at(result, cell) <= weight_at(strokes, cell) }
   claim every cell: Size {
     every material in 0..is_kept.size {
@@ -203,6 +257,7 @@ fn kept_strokes(strokes: [Layer], is_kept: [Bool]) -> List<Layer> {
 // The filler needs no layer yet, since it gets whatever the others leave.
 fn blank_layers(is_kept: [Bool], filler: Size, cells: Size) -> List<Layer> {
   claim are_kept(result, is_kept) and canvas.is_in_order(result)
+  claim has_all_but(filler, result, is_kept)
 
   var layers = List<Layer>()
   for material in 0..is_kept.size {
@@ -241,29 +296,47 @@ fn losses(ground: Ground, usages: [Usage], dropped: [Size]) -> List<Conflict> {
   conflicts
 }
 
-// A material counts as hand-painted if any of its strokes has weight, and not if it has no stroke.
-spec fn measures(usages: [Usage], strokes: [Layer]) -> Bool {
-  (every stroke in strokes {
-    stroke.material < usages.size and usages[stroke.material].by_hand >= stroke.weights.sum()
-  }) and every material, usage in usages { usage.by_hand == 0 or has_material(strokes, material) }
-}
-
-fn Painter.usages(self, ground: Ground, draft: Laid) -> List<Usage> {
-  claim measures(result, ground.strokes)
+fn Painter.usages(self, ground: Ground, draft: Laid, plain: ProofOnly<PlainTile>) -> List<Usage> {
+  spec unlimited = plain.layering(@recipe.materials.map(_ => true))
+  proved require plain.scene.recipe == @recipe and plain.strokes == ground.strokes
+  proved require draft.is_total_of(unlimited)
+  claim measures(result, ground.strokes) and are_uses(result, plain)
 
   var usages = @recipe.materials.map(_ => Usage {})
-  for stroke in ground.strokes {
-    usages[stroke.material].by_hand += canvas.total(stroke.weights)
+  add_hand_paint(ground.strokes, edit usages)
+
+  spec amounts = range_list(0, @recipe.rules.size).map(rule => unlimited.amount(rule))
+  spec by_hand = usages
+  prove amounts.sum() == draft.amounts.sum()
+  for r, rule in @recipe.rules {
+    invariant every material, usage in usages {
+      usage.by_hand == by_hand[material].by_hand
+        and usage.by_rules == model.amount_of(material, @recipe.rules[..r], amounts)
+    }
+
+    usages[rule.material].by_rules += draft.amounts[r]
   }
 
-  for r, rule in @recipe.rules { usages[rule.material].by_rules += draft.amounts[r] }
   usages[@recipe.base].by_rules += draft.open
   usages
 }
 
+fn add_hand_paint(strokes: [Layer], edit usages: [Usage]) {
+  proved require every usage in usages { usage == Usage {} }
+  claim measures(usages, strokes)
+  claim every material, usage in usages {
+    usage.by_hand == model.use_by_hand(strokes, material) and usage.by_rules == 0
+  }
+
+  for stroke in strokes {
+    usages[stroke.material].by_hand += canvas.total(stroke.weights)
+  }
+}
+
 // Returns the material that replaces the base: of those kept, the first that the rules use most.
 fn stand_in(usages: [Usage], is_kept: [Bool]) -> Size {
-  claim result < is_kept.size and is_kept[result]
+  proved require is_kept.size == usages.size
+  claim is_stand_in(result, usages, is_kept)
 
   var best: Size = is_kept.find(true) else panic("a tile has cells, so it keeps a material")
   for material, usage in usages {
@@ -282,15 +355,23 @@ fn is_forced(filler: Size, base: Size, usages: [Usage], is_kept: [Bool]) -> Bool
   filler != base and usages[filler].by_rules <= usages[base].by_rules
 }
 
-table fate(is_matched: Bool, draft_amount: Size, final_amount: Size) -> Fate {
-  false | _ | _ => :unmatched
-  true  | 0 | 0 => :covered
-  true  | _ | 0 => :dropped
-  true  | _ | _ => :shown
+fn fates_of(is_matched: [Bool], draft: Laid, final: Laid) -> List<Fate> {
+  claim result.size == final.amounts.size
+  claim every rule, amount in final.amounts { (result[rule] is :shown) == (amount > 0) }
+
+  var fates = List.filled(final.amounts.size, Fate.unmatched)
+  for rule, amount in final.amounts {
+    fates[rule] = fate_of(is_matched[rule], draft.amounts[rule], amount)
+  }
+
+  fates
 }
 
-spec fn is_crowded_in(strokes: [Layer], material: Size, cell: Int) -> Bool {
-  weight_at(strokes, cell) > 255 and weight_of(strokes, material, cell) > 0
+table fate_of(is_matched: Bool, draft_amount: Size, final_amount: Size) -> Fate {
+  false | _ | 0 => :unmatched
+  true  | 0 | 0 => :covered
+  true  | _ | 0 => :dropped
+  _     | _ | _ => :shown
 }
 
 fn find_overlap(ground: Ground) -> Overlap? {
