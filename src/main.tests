@@ -11,6 +11,7 @@ import ./plain
 import ./plain_png
 import ./plain_rules
 import ./region { Region }
+import ./tile { Conflict, Overlap }
 
 const rules = """
   tile 2
@@ -268,7 +269,8 @@ fn plain_record(tile: plain.PlainTile) -> List<u8> {
   words([used.size]) + words(used) + used.flat_map(m => tile.weights.map(cell => u8(cell[m])))
 }
 
-test "a whole world's weights and unseen rules match the plain version" (seed: u32) with scenarios {
+test "a whole world's weights, report and exit code match the plain version" (seed: u32)
+    with scenarios {
   var rng = random.new(seed)
   (width, height, size) = (1 + rng.below(24), 1 + rng.below(12), 1 + rng.below(10))
   expect_plain_world(edit rng, width, height, size)
@@ -289,7 +291,7 @@ fn expect_plain_world(edit rng: random.Rng, width: Size, height: Size, size: Siz
   var expected = concat(["TPW1", words([width, height, size, 5])])
   for m in 0..5 { expected.extend(concat([words([2]), "m{m}"])) }
   recipe = plain_rules.read(text)
-  var is_shown = recipe.rules.map(_ => false)
+  var is_shown = recipe.rules.map(_ => false), conflicts = "", drops = ""
   for y in 0..height by size {
     for x in 0..width by size {
       region = Region { x, y, width: min(size, width - x), height: min(size, height - y) }
@@ -306,6 +308,11 @@ fn expect_plain_world(edit rng: random.Rng, width: Size, height: Size, size: Siz
       tile = plain.paint_tile(recipe, ground)
       expected.extend(plain_record(tile))
       for r, shows in tile.shown { is_shown[r] = is_shown[r] or shows }
+      place = "  tile {x / size} {y / size}"
+      for conflict in tile.conflicts { conflicts += "{place}: {wording(conflict)}\n" }
+      if tile.dropped != [] {
+        drops += "{place}: dropped {tile.dropped.map(m => "m{m}").join(", ")} to fit a limit of {ground.limit}\n"
+      }
     }
   }
 
@@ -317,9 +324,30 @@ fn expect_plain_world(edit rng: random.Rng, width: Size, height: Size, size: Siz
       write_file("w/strokes/m{stroke.material}.pgm", picture(width, height, stroke.weights))
     }
 
-    expect run_command("w out").stderr == ""
+    result = run_command("w out")
+    expect result.stderr == "" and result.exit_code == Int(conflicts != "")
     expect read_file_bytes("out/weights.bin") == expected
     report = read_file("out/report.txt") else panic("there's no report")
     for r, shows in is_shown { expect report.contains("r{r} (line") == (not shows) }
+    expect report.ends_with(
+      section("Conflicts among hand-painted materials", conflicts)
+        + section("Tiles cut down to the limit", drops)
+    )
   })
+}
+
+fn section(title: Str, lines: Str) -> Text {
+  "\n{title}\n{if lines == "" { "  none\n" } else { lines }}"
+}
+
+fn wording(conflict: Conflict) -> Text {
+  match conflict {
+    :overlap(Overlap { cells, x, y, materials }) =>
+      "strokes of {materials.map(m => "m{m}").join(", ")} add up to more than 255 in "
+        + "{cells.with_noun("cell", "cells")}, first at x {x} y {y}"
+    :stroke_dropped(m) =>
+      "too many materials are painted by hand, so the strokes of m{m} were dropped"
+    :stroke_spread(m) =>
+      "hand-painted materials take every slot, so m{m} also fills the unpainted ground"
+  }
 }

@@ -5,6 +5,7 @@ import ./plain_noise { noise_at }
 import ./plain_rules { PlainRecipe, rounded }
 import ./recipe { Condition, Limit }
 import ./region { Region }
+import ./tile { Conflict, Overlap }
 
 // What's supplied for a tile, with each grid's samples row by row.
 pub data Terrain { region: Region, limit: Limit, grids: List<List<u16>>, strokes: List<Layer> }
@@ -13,8 +14,10 @@ pub data Terrain { region: Region, limit: Limit, grids: List<List<u16>>, strokes
 pub data PlainTile {
   weights: List<List<Int>>,
   matched: List<Bool>,
+  shown_with_no_limit: List<Bool>,
   shown: List<Bool>,
   dropped: List<Int>,
+  conflicts: List<Conflict>,
 }
 
 pub fn paint_tile(recipe: PlainRecipe, ground: Terrain) -> PlainTile {
@@ -44,6 +47,17 @@ pub fn paint_tile(recipe: PlainRecipe, ground: Terrain) -> PlainTile {
     cells.map(cell => paint_cell(recipe, strokes_at(recipe, ground, cell), covers[cell], banned))
   }
 
+  dropped = ranked.filter(m => not kept.has(m)).sorted()
+  var conflicts = overlaps(recipe, ground)
+  for m in dropped {
+    if by_hand[m] > 0 { conflicts.push(:stroke_dropped(m)) }
+  }
+
+  is_forced = filler != recipe.base
+    and kept.all(m => by_hand[m] > 0)
+    and by_rules[filler] <= by_rules[recipe.base]
+  if is_forced and final.any(cell => cell.rest > 0) { conflicts.push(:stroke_spread(filler)) }
+
   PlainTile {
     weights: final.map(cell => {
       materials.map(
@@ -51,9 +65,26 @@ pub fn paint_tile(recipe: PlainRecipe, ground: Terrain) -> PlainTile {
       )
     }),
     matched: List.filled_by(recipe.rules.size, r => covers.any(cell => cell[r] > 0)),
+    shown_with_no_limit: List.filled_by(
+      recipe.rules.size,
+      r => draft.any(cell => cell.by_rule[r] > 0),
+    ),
     shown: List.filled_by(recipe.rules.size, r => final.any(cell => cell.by_rule[r] > 0)),
-    dropped: ranked.filter(m => not kept.has(m)).sorted(),
+    dropped,
+    conflicts,
   }
+}
+
+fn overlaps(recipe: PlainRecipe, ground: Terrain) -> List<Conflict> {
+  Region { x, y, width, height } = ground.region
+  crowded = List
+    .filled_by(width * height, cell => Int(cell))
+    .filter(cell => strokes_at(recipe, ground, cell).sum() > 255)
+  first = crowded.first() else return []
+  materials = List<Size>
+    .filled_by(recipe.materials.size, m => m)
+    .filter(m => crowded.any(cell => strokes_at(recipe, ground, cell)[m] > 0))
+  [:overlap(Overlap { cells: crowded.size, x: x + first % width, y: y + first / width, materials })]
 }
 
 pub fn strokes_at(recipe: PlainRecipe, ground: Terrain, cell: Int) -> List<Int> {

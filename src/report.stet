@@ -24,6 +24,9 @@ pub fn Report.new(recipe: Recipe) -> Report {
 }
 
 pub fn Report.add_tile(edit self, place: Place, tile: Tile) {
+  claim @conflicts == old @conflicts + tile.conflicts.map(conflict => (place, conflict))
+  claim are_shown_in_either(@fates, old @fates, tile.fates)
+
   @tiles += 1
   for layer in tile.layers {
     @shares[layer.material].add(Share { weight: canvas.total(layer.weights), tiles: 1 })
@@ -43,12 +46,22 @@ pub fn Report.add_tile(edit self, place: Place, tile: Tile) {
 
 // Adds the report on the tiles that come next.
 pub fn Report.append(edit self, later: Report) {
+  claim @conflicts == old @conflicts + later.conflicts
+  claim are_shown_in_either(@fates, old @fates, later.fates)
+
   @tiles += later.tiles
   for material, share in later.shares { @shares[material].add(share) }
   @raise_fates(later.fates)
   @conflicts.extend(later.conflicts)
   @drops.count += later.drops.count
   @drops.numbers.extend(later.drops.numbers)
+}
+
+// A rule has shown just if it did in one part of the world or the other.
+spec fn are_shown_in_either(fates: [Fate], first: [Fate], second: [Fate]) -> Bool {
+  fates.size == first.size and every rule, fate in fates {
+    (fate is :shown) == (first[rule] is :shown or second.get(rule) == :shown)
+  }
 }
 
 fn Share.add(edit self, other: Share) {

@@ -143,6 +143,10 @@ fn expect_plain(rules: Str, ground: Terrain, tile: Tile) {
   expect tile.fates.map(fate => fate is :shown) == expected.shown
   expect tile.fates.map(fate => fate is not :unmatched) == expected.matched
   expect tile.dropped.map(material => Int(material)) == expected.dropped
+  expect tile.conflicts == expected.conflicts
+  for r, fate in tile.fates {
+    expect (fate is :dropped) == (expected.shown_with_no_limit[r] and not expected.shown[r])
+  }
 }
 
 test "the SIMD painter matches the plain version" (seed: u32) {
