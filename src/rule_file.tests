@@ -1,3 +1,7 @@
+import random
+import ./generated { any_rule_file }
+import ./plain_rules
+
 const opening = """
   grid height -100 2400
   noise drifts size 48 octaves 3
@@ -58,6 +62,13 @@ test "a threshold is exact, even far outside the range" {
   expect scale.first_sample_from(-0.000001) == 0 and scale.first_sample_from(-1) == -257
   narrow = "grid g 0 0.000001\nrule r paints snow\nwhere g above 9000000000000"
   expect parse(opening + narrow).rules[0].conditions[0].edge.is_before(65535, 65535)
+}
+
+test "every number is the one that the plain version reads" (seed: u32) {
+  var rng = random.new(seed)
+  text = any_rule_file(edit rng)
+  (recipe, plain) = (parse(text), plain_rules.read(text))
+  expect recipe.rules == plain.rules and recipe.noises == plain.noises and recipe.base == plain.base
 }
 
 type Meters = Int where 0 <= it <= 2500
