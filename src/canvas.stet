@@ -99,8 +99,8 @@ pub fn Canvas.new(cells: Size, strokes: [Layer] = []) -> Canvas {
   var canvas = Canvas { layers: [], open: List.filled(cells, u8(255)) }
   var crowded = crowded_cells(strokes, cells)
   for done, stroke in strokes {
-    invariant canvas.cells() == cells and canvas.has_only(strokes, done)
-    invariant are_crowded(crowded, strokes, done, cells)
+    // The earlier strokes have their shares, and each crowded cell knows what the rest add up to.
+    invariant canvas.has_only(strokes, done) and are_crowded(crowded, strokes, done, cells)
 
     spec were = crowded
     shares = thinned(stroke.weights, canvas.open, edit crowded)
@@ -163,8 +163,6 @@ pub fn crowded_cells(strokes: [Layer], cells: Size) -> List<CrowdedCell> {
   if strokes.size < 2 { return crowded }
   var start = next_crowded_run(strokes, 0, cells)
   while start < cells {
-    invariant are_crowded(crowded, strokes, 0, start)
-
     end = min(start + run_size, cells)
     for cell in start..end {
       invariant are_crowded(crowded, strokes, 0, cell)

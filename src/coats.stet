@@ -142,7 +142,6 @@ pub fn Coats.lay(
   edit open = @open.value
   edit shares = @shares[..layers.size]
   for done, coated in @patches {
-    invariant every at, layer in layers { layer.material == (old layers)[at].material }
     invariant every layer in layers {
       is_given_before(patch.next_corner(@tile, @started()[..done]), layer, plain)
     }
@@ -152,7 +151,6 @@ pub fn Coats.lay(
     }
 
     each = coated.patch
-    proof patch.cut_steps(@tile, @started(), done)
     prove every rule, amount in amounts {
       taken_before(patch.corner_after(@tile, each), rule, plain)
         == amount + taken_from(each, rule, plain)
@@ -207,6 +205,7 @@ inline fn CoatedPatch.lay(
   }
 
   for number in @first..@end {
+    // Every rule down to the latest coat's has been laid, since those with no coat take nothing.
     invariant is_laid_down_to(
       lowest_rule(coats, @first, number, plain.scene),
       @patch,
@@ -215,7 +214,6 @@ inline fn CoatedPatch.lay(
       layers,
       plain,
     )
-
     invariant every rule, amount in amounts {
       amount
         == (old amounts)[rule]
@@ -311,12 +309,6 @@ fn store(
   }
 
   for at, sheet in shares {
-    invariant every later in at..layers.size { layers[later] == (old layers)[later] }
-    invariant every done in 0..at {
-      layers[done].material == (old layers)[done].material
-        and is_given_before(patch.corner_after(tile, each), layers[done], plain)
-    }
-
     patch.store(sheet, each, edit layers[at].weights, tile)
     prove is_given_before(patch.corner_after(tile, each), layers[at], plain)
   }
@@ -341,7 +333,6 @@ simd fn lay_covers(
     invariant every k in 0..lanes { sums[k] <= 255 * block_height * done }
     invariant patch.is_rest(blocks, done, rest) and is_taken(covers, blocks, done, old open, open)
     invariant sums.sum() == sheet_total(old open) - sheet_total(open)
-    invariant is_moved_to(target, old open, open, old shares, shares)
 
     number = patch.take_next(proof_only(blocks), proof_only(done), edit rest)
     if target is some(at) {

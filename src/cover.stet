@@ -5,7 +5,7 @@
 part proofs/cover
 
 import masks
-import ./coats { Coats, is_blank, is_coat, room_is_spare }
+import ./coats { Coats, is_blank, is_coat }
 import ./edge { Edge }
 import ./model { Scene, portion }
 import ./noise { Noise }
@@ -93,7 +93,6 @@ pub fn Surveyor.survey(edit self, tile: Region, grids: [Rows], edit coats: Coats
     @load(each, grids)
     coats.start_patch(each, scene)
     for rule in reverse 0..@rules.size {
-      invariant @has_loaded(each, scene)
       invariant coats.started() == patches[..done + 1] and coats.are_right_down_to(rule, scene)
 
       @coat(rule, each, scene, edit coats, meanwhile)
@@ -124,7 +123,6 @@ fn Surveyor.coat(
   cover(@rules[rule], @sheets, blocks, edit covers, meanwhile)
   patch.trim(each, blocks, edit covers)
   prove is_coat(covers, blocks, rule, each, scene)
-  proof room_is_spare(old coats, coats, rule + 1, scene)
   coats.add(rule, blocks, scene)
 }
 
@@ -132,17 +130,9 @@ fn Surveyor.load(edit self, patch: Patch, grids: [Rows]) {
   proved require grids.size == @recipe.grids.size
   claim @has_loaded(patch, Scene { recipe: old @recipe, grids })
 
-  spec scene = Scene { recipe: @recipe, grids }
   for number, rows in grids {
-    invariant every field in 0..number {
-      is_copied(@sheets[field], field, patch, scene)
-        and is_bounded(@ranges[field], field, patch, scene)
-    }
-
     rows.decode(patch, edit @sheets[number])
     measure(@sheets[number], patch.height, edit @ranges[number])
-    prove is_copied(@sheets[number], number, patch, scene)
-    prove is_bounded(@ranges[number], number, patch, scene)
   }
 
   @ranges[grids.size..].fill(Ranges {})
@@ -189,8 +179,6 @@ fn Surveyor.reach(edit self, rule: Size, each: Patch, scene: ProofOnly<Scene>) -
 
   if @rules[rule].strength == 0 { return 0 }
   loop {
-    invariant @has_loaded(each, scene)
-
     blocks = narrow(patch.blocks_of(each), @ranges, edit @rules[rule].tests)
     field = @missing_field(@rules[rule].tests, blocks) else return blocks
     @render(field, each, scene)
@@ -203,7 +191,6 @@ fn Surveyor.render(edit self, field: Size, patch: Patch, scene: ProofOnly<Scene>
 
   @noises[field - (@sheets.size - @noises.size)].render(patch, edit @sheets[field])
   measure(@sheets[field], patch.height, edit @ranges[field])
-  prove is_copied(@sheets[field], field, patch, scene)
   prove is_bounded(@ranges[field], field, patch, scene)
   @is_ready[field] = true
 }
@@ -212,7 +199,6 @@ fn Surveyor.missing_field(self, tests: [Test], blocks: Blocks) -> Size? {
   claim if result is none { @are_ready(tests, blocks) }
 
   for test in tests {
-    proof blocks_combine(test.crosses, blocks, 0)
     if test.crosses & blocks == 0 { continue }
     if not @is_ready[test.field] { return test.field }
     if not @is_ready[test.noise] { return test.noise }

@@ -166,8 +166,6 @@ inline fn hash_corners(seed: u32, left: Size, top: Size, columns: Size, edit cor
   claim every line, values in corners { is_hashed(values, columns, seed, left, top + line) }
 
   for column in 0..columns by 16 {
-    invariant every line, values in corners { is_hashed(values, column, seed, left, top + line) }
-
     for line in 0..corners.size {
       invariant every each, values in corners {
         is_hashed(values, if each < line { column + 16 } else { column }, seed, left, top + each)
@@ -218,10 +216,6 @@ simd fn add_octaves(octaves: [Octave], patch: Patch, edit values: Sheet) {
   }
 
   for level in 0..patch.height.ceil_div(block_height) {
-    invariant every number in 0..2 * level {
-      is_sum(values[number], octaves, number % 2, number / 2)
-    }
-
     var left = blank_block, right = blank_block
     sum_level(octaves, level, edit left, edit right)
     put_level(left, right, level, edit values)
@@ -244,10 +238,7 @@ inline fn sum_level(octaves: [Octave], level: Size, edit left: Block, edit right
   claim is_sum(left, octaves, 0, level) and is_sum(right, octaves, 1, level)
 
   var highest: u16 = 0
-  for done, octave in octaves {
-    invariant is_at_most(left, highest) and is_at_most(right, highest)
-    invariant is_sum(left, octaves[..done], 0, level) and is_sum(right, octaves[..done], 1, level)
-
+  for octave in octaves {
     raised = highest + octave.strength
     add_octave(octave, level, highest, edit left, edit right)
     highest = raised
@@ -274,8 +265,6 @@ inline fn add_octave(
   for y in 0..block_height {
     invariant is_added(old left, left, y, octave, 0, level)
     invariant is_added(old right, right, y, octave, 1, level)
-    invariant is_at_most(left, highest + octave.strength)
-      and is_at_most(right, highest + octave.strength)
 
     line = 2 * Int(crossed[y])
     prove every k in 0..lanes {

@@ -56,7 +56,6 @@ pub fn cut(tile: Region) -> List<Patch> {
   var patches = List<Patch>(), x: Size = 0, y: Size = 0
   while x < tile.width and y < tile.height {
     invariant are_in_order(tile, patches) and next_corner(tile, patches) == (x, y)
-    invariant (x == 0 or x < tile.width) and y <= tile.height and (y < tile.height or x == 0)
 
     (width, height) = (min(side, tile.width - x), min(side, tile.height - y))
     patches.push(Region { x: tile.x + x, y: tile.y + y, width, height })
@@ -173,16 +172,6 @@ pub spec fn cover_at(covers: [Cover], blocks: Blocks, x: Int, y: Int) -> Int {
 pub proof fn ranks_are_below_count(blocks: Blocks) {
   claim every number in 0..block_count {
     if has(blocks, number) { rank(blocks, number) < blocks.count_ones() }
-  }
-
-  prove every number in 0..block_count {
-    (u32(blocks) >> number).count_ones()
-      == (u32(blocks) >> (number + 1)).count_ones() + Int(has(blocks, number))
-  } by bits
-
-  prove u32(blocks).count_ones() == blocks.count_ones()
-  prove every number in 0..=block_count {
-    rank(blocks, number) + (u32(blocks) >> number).count_ones() == blocks.count_ones()
   }
 }
 

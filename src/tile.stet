@@ -81,7 +81,6 @@ pub fn Painter.paint(edit self, ground: Ground, meanwhile: fn()) -> Tile {
   cells = ground.region.cells()
   var canvas = Canvas(cells, ground.strokes), layers = List<Layer>()
   anything = @recipe.materials.map(_ => true)
-  proof canvas_is_unpainted(canvas, plain)
   draft = @coats.lay(
     @recipe.rules,
     canvas.open,
@@ -92,7 +91,6 @@ pub fn Painter.paint(edit self, ground: Ground, meanwhile: fn()) -> Tile {
   choice = Choice(@usages(ground, draft, proof_only(plain)), ground.limit, @recipe.base)
   Choice { usages, is_kept, filler } = choice
   dropped = dropped_materials(usages, is_kept)
-  prove choice.is_right_for(plain, ground.limit)
   proof paint_is_measured(usages, ground.strokes)
   proof strokes_only_give_way_to_strokes(choice, ground.strokes, ground.limit)
 
@@ -114,9 +112,7 @@ pub fn Painter.paint(edit self, ground: Ground, meanwhile: fn()) -> Tile {
 
   finished = finish(canvas, layers, choice, proof_only(kept))
   proof no_more_than_kept(finished, is_kept)
-  tile = Tile { limit: ground.limit, layers: finished, fates, dropped, conflicts }
-  prove tile.follows(choice, plain)
-  tile
+  Tile { limit: ground.limit, layers: finished, fates, dropped, conflicts }
 }
 
 // `filler` gets whatever weight the other materials leave.

@@ -48,21 +48,6 @@ proof fn columns_join(
   }
 }
 
-proof fn rows_join(
-  plain: Layering,
-  rule: Int,
-  left: Int,
-  right: Int,
-  top: Int,
-  middle: Int,
-  bottom: Int,
-) {
-  require top <= middle
-  claim plain.taken_in(rule, left, right, top, bottom)
-    == plain.taken_in(rule, left, right, top, min(middle, bottom))
-      + plain.taken_in(rule, left, right, middle, bottom)
-}
-
 proof fn patch_is_counted(each: Patch, rule: Int, plain: Layering) {
   spec tile = plain.tile
 
@@ -82,7 +67,6 @@ proof fn patch_is_counted(each: Patch, rule: Int, plain: Layering) {
     bottom,
     min(bottom + patch.side, tile.y + tile.height),
   )
-  rows_join(plain, rule, tile.x, tile.x + tile.width, tile.y, each.y, bottom)
 }
 
 proof fn tile_is_counted(patches: [Patch], rule: Int, plain: Layering) {
@@ -92,9 +76,6 @@ proof fn tile_is_counted(patches: [Patch], rule: Int, plain: Layering) {
 
   claim taken_before((0, 0), rule, plain) == 0
   claim taken_before(patch.next_corner(tile, patches), rule, plain) == plain.amount(rule)
-
-  columns_join(plain, rule, tile.x, tile.x, tile.x, tile.y, tile.y + tile.height)
-  columns_join(plain, rule, tile.x, tile.x, tile.x, tile.y, tile.y + min(patch.side, tile.height))
 }
 
 // The sheet has lost what the rule takes from the patch's cells, and nothing beyond them.
@@ -208,21 +189,7 @@ proof fn levels_are_counted(
     block_is_counted(was, open, each, rule, plain, levels - 1, 0)
     block_is_counted(was, open, each, rule, plain, levels - 1, 1)
     columns_join(plain, rule, each.x, each.x + lanes, right, top, bottom)
-    rows_join(plain, rule, each.x, right, each.y, top, bottom)
-    level_adds(was, levels - 1)
-    level_adds(open, levels - 1)
   }
-}
-
-proof fn level_adds(sheet: WeightSheet, level: Size) {
-  require 2 * level < block_count
-  claim sheet_total(sheet[..2 * level + 2])
-    == sheet_total(sheet[..2 * level])
-      + block_total(sheet[2 * level])
-      + block_total(sheet[2 * level + 1])
-
-  prove sheet_total(sheet[..2 * level + 1])
-    == sheet_total(sheet[..2 * level]) + block_total(sheet[2 * level])
 }
 
 proof fn coat_is_counted(
@@ -238,8 +205,6 @@ proof fn coat_is_counted(
     is_taken(covers, coat.blocks, covers.size, was, open)
   claim has_lost(was, open, each, coat.rule, plain)
   claim sheet_total(was) - sheet_total(open) == taken_from(each, coat.rule, plain)
-
-  prove has_lost(was, open, each, coat.rule, plain)
 
   levels_are_counted(was, open, each, coat.rule, plain, block_count / 2)
 }

@@ -28,7 +28,6 @@ proof fn fitting_strokes_are_whole(strokes: [Layer], count: Size, material: Size
 
   if count > 0 {
     fitting_strokes_are_whole(strokes, count - 1, material, cell)
-    first_comes_off(strokes, count - 1, cell)
   }
 }
 

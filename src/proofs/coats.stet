@@ -78,20 +78,6 @@ pub spec fn Coats.has_filled(self, rule: Size, blocks: Blocks, scene: Scene) -> 
     and is_coat(@covers[@used..end], blocks, rule, latest.patch, scene)
 }
 
-// What's in the room after the used covers doesn't matter.
-pub proof fn room_is_spare(were: Coats, coats: Coats, rule: Int, scene: Scene) {
-  require were.are_right_down_to(rule, scene), coats.only_differ_in_room(were)
-  claim coats.are_right_down_to(rule, scene)
-}
-
-pub spec fn Coats.only_differ_in_room(self, other: Coats) -> Bool {
-  @patches == other.patches
-    and @coats == other.coats
-    and @used == other.used
-    and @used <= min(@covers.size, other.covers.size)
-    and @covers[..@used] == other.covers[..@used]
-}
-
 spec fn is_row_taken(cover: [u8; lanes], was: WeightRow, open: WeightRow) -> Bool {
   every k in 0..lanes { open[k] == was[k] - portion(was[k], cover[k]) }
 }

@@ -44,15 +44,6 @@ spec fn is_stored_before(
   }
 }
 
-pub proof fn cut_steps(tile: Region, patches: [Patch], done: Size) {
-  require is_cut(tile, patches), done < patches.size
-
-  spec next = patches[done]
-  claim tile.contains(next) and next.height == min(side, tile.y + tile.height - next.y)
-  claim next_corner(tile, patches[..done]) == (next.x - tile.x, next.y - tile.y)
-  claim next_corner(tile, patches[..done + 1]) == corner_after(tile, next)
-}
-
 // The first `done` of the blocks are blank beyond the patch, and all else is as it was.
 spec fn is_trimmed(
   patch: Patch,

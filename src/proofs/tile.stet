@@ -145,8 +145,6 @@ proof fn parts_add_up_at(
     == plain.weight(material, choice.is_kept, choice.filler, x, y)
 
   rules = plain.layering(choice.is_kept)
-  prove 0 <= cell < plain.region.width * plain.region.height
-  canvas_is_unpainted(strokes, plain)
   layers_have_what_is_given(layers, rules, material, x, y)
   if material == choice.filler {
     nothing_else_is_given(layers, rules, material, 0, x, y)
