@@ -86,23 +86,44 @@ These are reported as conflicts:
   Tiles at the right and the bottom stop at the world's edge.
 
 ## What's proved and what's tested
-Proved:
-- In every tile that the painter returns, each cell's weights add up to exactly 255.
-- Given how much a tile uses each material, the choice keeps as many as the limit allows and no
-  more, drops automatic materials before hand-painted ones, and drops the least used first.
-- Given the lowest and highest samples and noise in a block of cells, skipping a condition there
-  doesn't change what it covers.
+Proved of every tile that the painter returns, given its parsed rules, samples, strokes and limit:
+- Each cell's weights add up to exactly 255.
+- It has no more materials than its limit, each only once, and none that it dropped.
+- The SIMD weights are exactly those of a plain model that works a cell at a time, in
+  [src/model.stet](src/model.stet). That covers the noise, the edges' 16-bit arithmetic, the blocks
+  that are skipped and the layering, whatever an earlier tile left in the painter's buffers.
+- It keeps as many materials as its limit allows, drops automatic ones before hand-painted ones, and
+  drops the least used first. Their use is what the model gives with no limit.
+- A material has at least its hand paint in every cell, unless a conflict names it. Strokes are only
+  said to overlap if they add up to more than 255 somewhere, and only said to be dropped if there are
+  more of them than the limit.
+- A rule counts as showing there exactly when it takes some weight.
+
+The model shares two formulas with the painter: an edge's curve and the noise's hash. A slip in one
+would be in both, so tests check them. The proofs don't say that painting never panics.
+
+Also proved:
+- A threshold becomes the first sample that reaches it, and a fade or a wobble the nearest number of
+  samples. An edge covers all or nothing of a sample that's further from its threshold than half its
+  fade plus its wobble.
+- Adding a tile to a report, or one report to another, loses no conflict, and a rule has then shown
+  exactly if it did in either.
+- A run removes the old report before it removes or replaces the other two files, and only saves
+  its own once they're in place. It only replaces them after it has finished painting, and its check
+  for changed pictures has passed. What that check notices is only tested.
 - No PGM header can crash its reader, and one is only accepted if it matches the file's size.
 
-Checked on every tile as the program runs: it has no more materials than its limit.
-
 Only tested:
-- The SIMD weights match a plain version exactly, for generated tiles, and for generated worlds as
-  they're written to weights.bin. That also covers measuring each material's use, finding a tile's
-  limit and each block's range of samples, the edges' 16-bit arithmetic, and which rules never showed.
-- Hand paint is never lost without a conflict.
-- The rule file's parser, the preview and the report's wording.
-- A failing disk, or two runs at once, never leaves half a file or a mix of two runs' files.
+- The way from the files to the painter, and from there to weights.bin: parsing the rules and their
+  strengths, reading the pictures, and handing each tile its samples, strokes and limit. Generated
+  tiles and worlds are compared with a second plain version, which reads the rule file for itself.
+- That comparison also covers why a rule never showed, an overlap's place and size, the conflict
+  where hand paint has to fill a tile, the report's lines on conflicts and drops, and the exit code.
+- Within a fade, the cover is close to the real curve for the numbers that the artist wrote.
+- The preview, and the rest of the report's wording.
+- A failing disk, or two runs at once, never leaves half a file or a mix of two runs' files. Before
+  each of a run's file operations, a report is only there with its own weights and preview.
+- A picture that's written to while it's being read fails the run, and leaves the old files.
 - The built program writes exactly the files that it did before it was tuned, for a world with the
   studio's rules in four sizes of tile.
 - A script paints 100 square miles with the built program, and adds up every cell that it wrote.

@@ -1,5 +1,6 @@
 // The plain version of the painter. It works out one cell at a time in whole numbers, takes no
-// shortcuts, and calls none of the real painter's code.
+// shortcuts, and calls none of the real painter's code. Nor does it use model.stet, which the
+// proofs are about, so it would catch a slip that the model and the painter shared.
 import ./canvas { Layer }
 import ./plain_noise { noise_at }
 import ./plain_rules { PlainRecipe, rounded }
