@@ -108,6 +108,10 @@ test "that's so even if a rule paints a little of it, but not if the rules would
   expect paint_row([50, 150, 150], 1, dab).conflicts == []
 }
 
+test "it's a conflict too where the rules would choose another material, and leave no base" {
+  expect paint_row([300, 300, 0], 1, [layer(sand, [9, 0, 0])]).conflicts == [:stroke_spread(sand)]
+}
+
 test "strokes that add up to more than 255 are a conflict" {
   strokes = [layer(rock, [155, 200, 156]), layer(sand, [100, 100, 100]), layer(snow, [0, 0, 0])]
   expect paint_row([50, 50, 50], 4, strokes).conflicts
