@@ -66,7 +66,7 @@ pub fn Painter.paint(edit self, ground: Ground, meanwhile: fn()) -> Tile {
   // Neither of those conflicts comes without a cause.
   claim every conflict in result.conflicts { has_cause(conflict, ground) }
 
-  // It's exactly the plain model's tile.
+  // It's exactly the plain model's tile, and hand paint doesn't take over its ground unreported.
   spec plain = PlainTile {
     scene: Scene { recipe: old @recipe, grids: ground.grids },
     region: ground.region,
@@ -74,7 +74,9 @@ pub fn Painter.paint(edit self, ground: Ground, meanwhile: fn()) -> Tile {
   }
 
   claim any choice: Choice {
-    choice.is_right_for(plain, ground.limit) and result.follows(choice, plain)
+    choice.is_right_for(plain, ground.limit)
+      and result.follows(choice, plain)
+      and result.reports_spread(choice, plain)
   }
 
   @surveyor.survey(ground.region, ground.grids, edit @coats, meanwhile)
@@ -164,6 +166,18 @@ spec fn Tile.follows(self, choice: Choice, plain: PlainTile) -> Bool {
     and every material, usage in choice.usages {
       @dropped.has(material) == (usage.is_wanted() and choice.is_kept.get(material) == false)
     }
+}
+
+// Bare ground only goes to a material other than the base if the rules use no other more, or if a
+// conflict says so.
+spec fn Tile.reports_spread(self, choice: Choice, plain: PlainTile) -> Bool {
+  Choice { usages, is_kept, filler } = choice
+  rules = plain.with_strokes_of(is_kept).layering(is_kept)
+  laid = range_list(0, plain.scene.recipe.rules.size).map(rule => rules.amount(rule)).sum()
+  if filler != plain.scene.recipe.base and laid < rules.unpainted.sum() {
+    @conflicts.has(:stroke_spread(filler))
+      or every usage in usages { usage.by_rules <= usages[filler].by_rules }
+  }
 }
 
 spec fn has_weights(layers: [Layer], choice: Choice, plain: PlainTile) -> Bool {
