@@ -27,7 +27,7 @@
   then by their automatic use. A full tie drops the material that's declared later.
 - The base can be dropped like any automatic material. The kept material that the rules use most
   then takes its place, or on a tie the earliest. That's a conflict only if every kept material is
-  hand-painted, and the rules use that one no more than they use the base.
+  hand-painted, and the rules use a material that isn't kept at least as much as that one.
 - A rule may add to a hand-painted material's weight, where the strokes leave room.
 - A rule counts as showing even if it only paints a material over the same material.
 - With no fade, a value that equals the threshold counts as above it.

@@ -69,7 +69,8 @@ through. That can leave a visible seam, so the report lists each such tile.
 These are reported as conflicts:
 - Strokes add up to more than 255 in a cell. They're scaled down in proportion.
 - A tile has more hand-painted materials than its limit. Those with the least hand paint are dropped.
-- Hand-painted materials take all of a tile's slots, so that one has to fill its unpainted ground.
+- Hand-painted materials take all of a tile's slots, so that one has to fill its unpainted ground in
+  place of the base, although the rules wouldn't choose it.
 
 ## What's written
 - `report.txt`: each material's share, the rules that never showed and why, the conflicts, and what
@@ -97,6 +98,8 @@ Proved of every tile that the painter returns, given its parsed rules, samples, 
 - A material has at least its hand paint in every cell, unless a conflict names it. Strokes are only
   said to overlap if they add up to more than 255 somewhere, and only said to be dropped if there are
   more of them than the limit.
+- Where the base is dropped, unpainted ground goes to the material that the rules use most, or else
+  a conflict names the one that got it.
 - A rule counts as showing there exactly when it takes some weight.
 
 The model shares two formulas with the painter: an edge's curve and the noise's hash. A slip in one
@@ -117,13 +120,14 @@ Only tested:
 - The way from the files to the painter, and from there to weights.bin: parsing the rules and their
   strengths, reading the pictures, and handing each tile its samples, strokes and limit. Generated
   tiles and worlds are compared with a second plain version, which reads the rule file for itself.
-- That comparison also covers why a rule never showed, an overlap's place and size, the conflict
-  where hand paint has to fill a tile, the report's lines on conflicts and drops, and the exit code.
+- That comparison also covers why a rule never showed, an overlap's place and size, that hand paint
+  is only said to fill a tile when it has to, the report's lines on conflicts and drops, and the
+  exit code.
 - Within a fade, the cover is close to the real curve for the numbers that the artist wrote.
 - The preview, and the rest of the report's wording.
 - A failing disk, or two runs at once, never leaves half a file or a mix of two runs' files. Before
   each of a run's file operations, a report is only there with its own weights and preview.
 - A picture that's written to while it's being read fails the run, and leaves the old files.
-- The built program writes exactly the files that it did before it was tuned, for a world with the
-  studio's rules in four sizes of tile.
+- The built program writes exactly the weights and the preview that it did before it was tuned, for
+  a world with the studio's rules in four sizes of tile.
 - A script paints 100 square miles with the built program, and adds up every cell that it wrote.

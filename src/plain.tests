@@ -56,7 +56,7 @@ pub fn paint_tile(recipe: PlainRecipe, ground: Terrain) -> PlainTile {
 
   is_forced = filler != recipe.base
     and kept.all(m => by_hand[m] > 0)
-    and by_rules[filler] <= by_rules[recipe.base]
+    and banned.any(m => by_rules[m] >= by_rules[filler])
   if is_forced and final.any(cell => cell.rest > 0) { conflicts.push(:stroke_spread(filler)) }
 
   PlainTile {

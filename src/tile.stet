@@ -358,11 +358,24 @@ fn stand_in(usages: [Usage], is_kept: [Bool]) -> Size {
 
 // Whether `filler` only replaces the base because hand-painted materials took every slot.
 fn is_forced(filler: Size, base: Size, usages: [Usage], is_kept: [Bool]) -> Bool {
+  proved require is_kept.size == usages.size and filler < usages.size
+  claim result
+    or filler == base
+    or (any material, usage in usages { is_kept[material] and usage.by_hand == 0 })
+    or every material, usage in usages {
+      is_kept[material] or usage.by_rules < usages[filler].by_rules
+    }
+
   for material, usage in usages {
     if is_kept[material] and usage.by_hand == 0 { return false }
   }
 
-  filler != base and usages[filler].by_rules <= usages[base].by_rules
+  if filler == base { return false }
+  for material, usage in usages {
+    if not is_kept[material] and usage.by_rules >= usages[filler].by_rules { return true }
+  }
+
+  false
 }
 
 fn fates_of(is_matched: [Bool], draft: Laid, final: Laid) -> List<Fate> {

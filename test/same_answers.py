@@ -1,5 +1,5 @@
 #!/usr/bin/env python3
-"""Checks that the built program still writes what it did before it was tuned.
+"""Checks that the built program still paints what it did before it was tuned.
 
 Other tests run vector code a lane at a time, so this is what checks the real instructions. The world
 is wider than a window, and is made with whole numbers only, so that it's the same on any machine.
@@ -11,10 +11,10 @@ import subprocess
 
 WIDTH, HEIGHT = 4301, 203
 DIGESTS = {
-    64: "326aa571e17714ab81f3be2ef32c9da10e5b33dbb61e1d55fc91ef9f65ff487d",
-    128: "899b863a7aa4e46ab4e423f09ee49d8419850f690f1c181a0f14db2ef16f2fff",
-    100: "d45f7a371c73f9525521171d22bdba9ad2bfa374061a226cfe0ee2810de00385",
-    13: "9466bea2a52d7fc2efe3c12b6a9f35cc9f24dc3eb1fedf53d74da16095b9c9ab",
+    64: "6b15b28b02fa8add06af8f73539df9214c57479bdb64103b31e93df0ea37718d",
+    128: "43860189003e4be29dbe37f0d970910c4590a744806ad58b87ca6bb21ba795fe",
+    100: "ab3e61276a42ce417b93c8e6148cfbe26306485ca340dfc44443519274cfd66c",
+    13: "39d8d144cbdeffb1534a57f748f628eeb8d4fd1a260de0072d1396948c7e9979",
 }
 
 
