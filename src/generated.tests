@@ -33,6 +33,24 @@ pub fn any_rule_file(edit rng: Rng) -> Text {
   text
 }
 
+// Returns `limit` lines, and each tile's limit by its row and column. The areas come in any order,
+// and may overlap or lie outside the world.
+pub fn any_limits(edit rng: Rng, columns: Size, rows: Size) -> (Text, List<List<Int>>) {
+  usual = 1 + rng.below(4)
+  var text = "limit {usual}\n", limits = List.filled(rows, List.filled(columns, usual))
+  for _ in 0..rng.below(9) {
+    (limit, left, top) = (1 + rng.below(4), rng.below(columns + 2), rng.below(rows + 1))
+    right = left + one_of(edit rng, [0, 1, rng.below(columns), 1 << 31])
+    bottom = top + one_of(edit rng, [0, 1, rng.below(rows), 1 << 31])
+    text += "limit {limit} from {left} {top} to {right} {bottom}\n"
+    for row in top..min(bottom + 1, rows) {
+      for column in left..min(right + 1, columns) { limits[row][column] = limit }
+    }
+  }
+
+  (text, limits)
+}
+
 // The samples may span a narrow range, so that a tile can lie on one side of an edge.
 pub fn any_samples(edit rng: Rng, cells: Size) -> List<u16> {
   spread = one_of(edit rng, [1, 3000, 65536, 65536])

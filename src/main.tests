@@ -6,7 +6,7 @@ import server/scenarios {
 }
 import sim
 import ./canvas { Layer }
-import ./generated { any_rule_file, any_samples, any_strokes }
+import ./generated { any_limits, any_rule_file, any_samples, any_strokes }
 import ./plain
 import ./plain_png
 import ./plain_rules
@@ -282,8 +282,8 @@ test "they do if the world is wider than a window" with scenarios {
 }
 
 fn expect_plain_world(edit rng: random.Rng, width: Size, height: Size, size: Size) {
-  (limit, area_limit) = (1 + rng.below(4), 1 + rng.below(4))
-  text = any_rule_file(edit rng) + "tile {size}\nlimit {limit}\nlimit {area_limit} from 1 0 to 2 1"
+  (limit_lines, limits) = any_limits(edit rng, width.ceil_div(size), height.ceil_div(size))
+  text = any_rule_file(edit rng) + "tile {size}\n" + limit_lines
   a = any_samples(edit rng, width * height)
   b = any_samples(edit rng, width * height).map(sample => u8(sample / 256))
   strokes = any_strokes(edit rng, width * height)
@@ -297,7 +297,7 @@ fn expect_plain_world(edit rng: random.Rng, width: Size, height: Size, size: Siz
       region = Region { x, y, width: min(size, width - x), height: min(size, height - y) }
       ground = plain.Terrain {
         region,
-        limit: if 1 <= x / size <= 2 and y / size <= 1 { area_limit } else { limit },
+        limit: limits[y / size][x / size],
         grids: [crop(a, width, region), crop(b, width, region).map(sample => u16(sample) * 257)],
         strokes: strokes.map(stroke => Layer {
           ..stroke,

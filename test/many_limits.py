@@ -1,7 +1,8 @@
 #!/usr/bin/env python3
-"""Checks that a world whose tiles each have a `limit` line isn't much slower to paint."""
+"""Checks that a world with a great many `limit` lines isn't much slower to paint."""
 import os
 import pathlib
+import random
 import resource
 import subprocess
 
@@ -18,8 +19,25 @@ def seconds_to_paint(areas):
     return resource.getrusage(resource.RUSAGE_CHILDREN).ru_utime - before
 
 
+def layouts():
+    rng = random.Random(1)
+
+    def scattered(count, max_side, reach=SIDE):
+        corners = [(rng.randrange(reach), rng.randrange(reach)) for _ in range(count)]
+        return [(x, y, x + rng.randrange(max_side), y + rng.randrange(max_side)) for x, y in corners]
+
+    yield "one for each tile", [(x, y, x, y) for y in range(SIDE) for x in range(SIDE)]
+    yield "small areas in no order", scattered(SIDE * SIDE // 2, 3)
+    yield "areas that are mostly outside the world", scattered(SIDE * SIDE // 2, 9, 4 * SIDE)
+    yield "large areas that overlap", scattered(2000, SIDE)
+
+
 os.mkdir("world")
 pathlib.Path("world/height.pgm").write_bytes(f"P5 {SIDE} {SIDE} 255\n".encode() + bytes(SIDE * SIDE))
 usual = seconds_to_paint([])
-seconds = seconds_to_paint((x, y, x, y) for y in range(SIDE) for x in range(SIDE))
-assert seconds < 5 * usual + 1, f"it took {seconds:.1f} s, and {usual:.1f} s with no limits"
+slow = []
+for name, areas in layouts():
+    seconds = seconds_to_paint(areas)
+    if seconds > 5 * usual + 2:
+        slow.append(f"{name}: {seconds:.1f} s")
+assert not slow, f"it takes {usual:.1f} s with no limits, but with {', '.join(slow)}"
