@@ -130,4 +130,5 @@ Only tested:
 - A picture that's written to while it's being read fails the run, and leaves the old files.
 - The built program writes exactly the weights and the preview that it did before it was tuned, for
   a world with the studio's rules in four sizes of tile.
+- A `limit` line for every tile, or for many areas that overlap, doesn't slow a run much.
 - A script paints 100 square miles with the built program, and adds up every cell that it wrote.

@@ -38,12 +38,3 @@ pub data Condition { field: Field, edge: Edge, wobble_by: Size? = none }
   where wobble_by is not none or edge.wobble == 0
 
 pub type Field = grid(Size) | noise(Size)
-
-// Where areas overlap, the last one counts.
-pub fn Recipe.limit_at(self, place: Place) -> Limit {
-  @area_limits.last_where(area => area.has(place))?.limit else @limit
-}
-
-fn AreaLimit.has(self, place: Place) -> Bool {
-  @first.column <= place.column <= @last.column and @first.row <= place.row <= @last.row
-}

@@ -1,5 +1,6 @@
 import random
 import ./generated { any_rule_file }
+import ./limits { Limits }
 import ./plain_rules
 
 const opening = """
@@ -37,8 +38,10 @@ test "a file with every kind of line" {
 
 test "a tile has the limit of the last area that it's in" {
   recipe = parse(whole_file)
+  var sweep = Limits(recipe)
+  rows = List.filled_by(7, _ => sweep.next_row(recipe, 6))
   limits = [(0, 0), (1, 0), (4, 1), (4, 2), (5, 5), (3, 3), (5, 6)].map(
-    ((column, row)) => recipe.limit_at(Place { column, row })
+    ((column, row)) => rows[row][column]
   )
   expect limits == [3, 2, 2, 1, 1, 3, 3]
 }

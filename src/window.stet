@@ -1,20 +1,22 @@
 // A window is some tiles that lie side by side, and is what a core paints at one time. It's narrow
 // enough to stay near that core's cache, and wide enough that reading it a row at a time is cheap.
 import ./canvas { Layer }
-import ./recipe { TileSize }
+import ./recipe { Limit, TileSize }
 import ./region { Region }
 
-// `dabs` has a list for each tile. Strokes are mostly blank, so only the runs that have paint are
-// kept.
-pub data Window { area: Region, tile_size: TileSize, dabs: List<List<Dab>> }
+// `limits` and `dabs` have an entry for each tile. Strokes are mostly blank, so only the runs that
+// have paint are kept.
+pub data Window { area: Region, tile_size: TileSize, limits: List<Limit>, dabs: List<List<Dab>> }
 
 // The first `count` weights are those of a material in a tile's cells from `cell` on.
 pub data Dab { material: Size, cell: Size, count: Size, weights: [u8; max_dab_size] }
 
 const max_dab_size = 64
 
-pub fn Window.new(area: Region, tile_size: TileSize) -> Window {
-  Window { area, tile_size, dabs: List.filled(area.width.ceil_div(tile_size), []) }
+pub fn Window.new(area: Region, tile_size: TileSize, take limits: List<Limit>) -> Window {
+  require limits.size == area.width.ceil_div(tile_size)
+
+  Window { area, tile_size, dabs: List.filled(limits.size, []), limits }
 }
 
 pub fn Window.tile(self, number: Size) -> Region {
@@ -71,7 +73,8 @@ pub fn Window.split(take self, max_width: Size) -> List<Window> {
   for first in 0..@dabs.size by tiles_in_each {
     left = first * @tile_size
     width = min(tiles_in_each * @tile_size, @area.width - left)
-    var window = Window(Region { ..@area, x: @area.x + left, width }, @tile_size)
+    limits = copy @limits[first..].first_items(tiles_in_each)
+    var window = Window(Region { ..@area, x: @area.x + left, width }, @tile_size, limits)
     for number, edit dabs in window.dabs { dabs = @dabs[first + number].take() }
     windows.push(window)
   }

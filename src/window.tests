@@ -1,12 +1,13 @@
 type Few = Int where 1 <= it <= 150
 
-test "splitting a row of tiles keeps each one in order, with its strokes" (
+test "splitting a row of tiles keeps each one in order, with its strokes and limit" (
   paint: List<u8>,
   tile_size: Few,
   max_width: Few,
 ) {
   row = paint + [1]
-  var whole = Window(Region { x: 0, y: 7, width: row.size, height: 1 }, tile_size)
+  limits = List<Limit>.filled_by(row.size.ceil_div(tile_size), number => number + 1)
+  var whole = Window(Region { x: 0, y: 7, width: row.size, height: 1 }, tile_size, limits)
   whole.add_stroke_row(3, 7, row)
 
   var x = 0
@@ -17,6 +18,7 @@ test "splitting a row of tiles keeps each one in order, with its strokes" (
       expect window.tile(number) == Region { x, y: 7, width: weights.size, height: 1 }
       expect window.strokes(number)
         == [Layer { material: 3, weights }].filter(layer => layer.weights.max() != 0)
+      expect window.limits[number] == limits[x / tile_size]
       x += weights.size
     }
   }

@@ -33,7 +33,11 @@ test "an area of the grids is read, whether or not it has whole rows" {
 
 fn whole_window(tile_size: Size) -> Window {
   world = World.open("w")
-  var window = Window(Region { x: 0, y: 0, width: 3, height: 2 }, tile_size)
+  var window = Window(
+    Region { x: 0, y: 0, width: 3, height: 2 },
+    tile_size,
+    List.filled(3.ceil_div(tile_size), 4),
+  )
   world.read_strokes(1, 2, edit window)
   world.read_strokes(0, 1, edit window)
   window
@@ -82,7 +86,7 @@ test "a picture that's written to during a run is noticed" {
 
 fn read_all(world: World) {
   area = Region { x: 0, y: 0, width: 3, height: 2 }
-  var window = Window(area, 2)
+  var window = Window(area, 2, [4, 4])
   world.read_strokes(0, 2, edit window)
   var grids = List<Rows>()
   world.read_grids(area, edit grids)
