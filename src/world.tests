@@ -1,3 +1,4 @@
+import file_details
 import system { FakeDisk }
 import ./canvas { Layer }
 
@@ -82,6 +83,16 @@ test "a picture that's written to during a run is noticed" {
   io.open_to_write(each("w/slope.pgm", "w/strokes/rock.pgm")).resize(12)
   expect world.check_unchanged() fails BadInput(_)
   expect read_all(world) fails BadInput(_)
+}
+
+test "that's so even if the write keeps its size, and its time is put back" {
+  world = World.open("w")
+  file = io.open_to_write("w/slope.pgm")
+  time = file.stat().modified
+  Fs.time += 1_000_000_000
+  file.write_at(file.size() - 1, [99])
+  file_details.set_times("w/slope.pgm", time, time)
+  expect world.check_unchanged() fails BadInput(_)
 }
 
 fn read_all(world: World) {
