@@ -95,6 +95,47 @@ test "that's so even if the write keeps its size, and its time is put back" {
   expect world.check_unchanged() fails BadInput(_)
 }
 
+type Meddling = write | rewrite | put_time_back | read
+
+test "whatever is done to a picture, the check passes just if nothing was written" (
+  steps: List<Meddling>,
+) {
+  path: Path = each("w/height.pgm", "w/slope.pgm", "w/strokes/rock.pgm", "w/strokes/sand.pgm")
+  world = World.open("w")
+  file = io.open_to_write(path)
+  (contents, time) = (io.read(path), file.stat().modified)
+  var is_written = false
+  for step in steps {
+    Fs.time += 1_000_000_000
+    match step {
+      :write => file.write_at(contents.size - 1, [99])
+      :rewrite => {
+        file.resize(0)
+        file.add(contents)
+      }
+      :put_time_back => if is_written { file_details.set_times(path, time, time) }
+      :read => { _ = io.read(path) }
+    }
+
+    if step is :write | :rewrite { is_written = true }
+    if is_written {
+      expect world.check_unchanged() fails BadInput(_)
+    } else {
+      world.check_unchanged()
+    }
+  }
+}
+
+test "a picture that's replaced by another file is still read as it was" {
+  world = World.open("w")
+  Fs.time += 1_000_000_000
+  io.save("w/slope.pgm", "P5 3 2 255\nabcdef")
+  var grids = List<Rows>()
+  world.read_grids(Region { x: 0, y: 0, width: 3, height: 2 }, edit grids)
+  expect grids[1].bytes == [1, 2, 3, 4, 5, 6]
+  world.check_unchanged()
+}
+
 fn read_all(world: World) {
   area = Region { x: 0, y: 0, width: 3, height: 2 }
   var window = Window(area, 2, [4, 4])
