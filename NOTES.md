@@ -40,6 +40,7 @@
 - Any file in strokes/ that isn't a material's PGM is refused, unless its name starts with a dot.
 - A link in the world's folder can't lead outside it.
 - A run fails with 2 if a picture is written to while it's being read. That's judged by its size
-  and its time, so a write that leaves both as they were isn't noticed.
+  and its times, so setting its date or its permissions, or moving it, fails the run too. If a new
+  file is saved in its place, the run finishes with the old one.
 - Runs into one folder take turns. One that fails may leave the weights with no preview or report,
   so report.txt being there means that the set is complete. Other files in that folder are left alone.

@@ -127,7 +127,9 @@ Only tested:
 - The preview, and the rest of the report's wording.
 - A failing disk, or two runs at once, never leaves half a file or a mix of two runs' files. Before
   each of a run's file operations, a report is only there with its own weights and preview.
-- A picture that's written to while it's being read fails the run, and leaves the old files.
+- A picture that's written to while it's being read fails the run, and leaves the old files, even if
+  its date is put back. The disk's times don't show every write: one through a memory mapping, or
+  within a clock tick of the one before, can be missed.
 - The built program writes exactly the weights and the preview that it did before it was tuned, for
   a world with the studio's rules in four sizes of tile.
 - A `limit` line for every tile, or for many areas that overlap, doesn't slow a run much.

@@ -1,6 +1,8 @@
 // A world's folder: rules.txt, NAME.pgm for each grid, and strokes/NAME.pgm for each material
 // that's painted by hand. The pictures are read a window at a time, so they needn't fit in memory.
+import file_details
 import io
+import unix { Metadata }
 import ./pgm { Header, Length }
 import ./recipe { Recipe }
 import ./region { Region }
@@ -19,7 +21,7 @@ pub type World {
   strokes: List<(Size, Picture)>,
 }
 
-type Picture { file: io.File, header: Header, stat_at_open: io.Stat }
+type Picture { file: io.File, header: Header, at_open: Metadata }
 
 // How much of a file is searched for the end of its header.
 const opening_size = 1 << 16
@@ -106,14 +108,14 @@ pub fn World.check_unchanged(self) {
 
 fn Picture.open(path: Path) -> Picture {
   file = io.open(path)
-  stat_at_open = file.stat()
+  at_open = file_details.metadata_of(file)
   size = file.size()
   opening = file.read_exact(0, min(size, opening_size)) else fail file.error(:changed)
   header = pgm.read_header(opening, size) catch problem {
     fail BadInput { message: "{file.name}: {problem.message}" }
   }
 
-  Picture { file, header, stat_at_open }
+  Picture { file, header, at_open }
 }
 
 fn Picture.refuse(self, reason: Str) -> never {
@@ -126,8 +128,14 @@ fn Picture.check_size(self, width: Length, height: Length) {
   }
 }
 
+// A writer can put `modified` back, but not `changed`. That also moves when the file gains or loses
+// a name, as when an editor saves a new one in its place, which does a run no harm.
 fn Picture.check_unchanged(self) {
-  if @file.stat() != @stat_at_open { fail @file.error(:changed) }
+  now = file_details.metadata_of(@file)
+  is_touched = now.changed != @at_open.changed and now.links == @at_open.links
+  if is_touched or now.size != @at_open.size or now.modified != @at_open.modified {
+    fail @file.error(:changed)
+  }
 }
 
 fn Picture.read(self, area: Region, edit rows: Rows) {
