@@ -42,6 +42,14 @@ cmp linked/store/weights painted/weights.bin
 ln -sf ../expected linked/weights.bin
 expect_exit 3 "$PROGRAM" world linked
 
+# It can't lead to another of the three files, which would take the weights' place.
+ln -sf report.txt linked/weights.bin
+expect_exit 3 "$PROGRAM" world linked
+
+rm linked/store/weights
+ln -sf store/weights linked/weights.bin
+expect_exit 0 "$PROGRAM" world linked/
+
 expect_exit 2 "$PROGRAM" missing painted
 expect_text err 'missing/rules.txt: no such file or folder'
 
