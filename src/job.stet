@@ -41,6 +41,7 @@ pub fn run(world: World, out: Path) -> Report {
   // A draft can't take the place of a folder, even an empty one.
   if io.stat_no_follow("{out}/preview.png")?.kind == :folder { remove_report_and_preview(out) }
   weights_name = draft.follow_link(out, "{out}/weights.bin", "weights.bin")
+  if weights_name is "preview.png" | "report.txt" { fail io.error("{out}/weights.bin", :link) }
   report = draft.with_draft(out, weights_name, :writable, (pending_weights, weights) => {
     draft.with_draft(out, "preview.png", :anything, (pending_picture, picture) => {
       report = draft.while_syncing([weights, picture], () => paint_world(world, weights, picture))

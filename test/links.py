@@ -17,7 +17,8 @@ NAMES = ["weights.bin", "preview.png", "report.txt"]
 # Where the command is run, and what it calls the folder.
 SPELLINGS = [(TOP, name) for name in ["out", "out/", "./out", "alias", "out/store/..", OUT]]
 SPELLINGS += [(OUT, "."), (OUT / "store", "..")]
-FOLLOWED = ["kept", "store/kept", "./store/../kept", "via/kept", "store/onward", OUT / "store/kept"]
+FOLLOWED = ["kept", "store/kept", "./store/../kept", "via/kept", "store/onward"]
+FOLLOWED += [OUT / "store/kept", TOP / "alias/kept"]
 REFUSED = ["../kept", TOP / "kept", "report.txt", "store/../preview.png", "store/back"]
 
 
