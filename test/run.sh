@@ -57,3 +57,9 @@ expect_exit 3 "$PROGRAM" world expected
 
 expect_exit 0 "$PROGRAM" --help
 expect_text out usage
+
+# The summary is output too.
+if [ -w /dev/full ]; then
+  expect_exit 3 sh -c '"$PROGRAM" world painted > /dev/full'
+  expect_text err 'terrain-paint: '
+fi
