@@ -44,5 +44,6 @@
 - A run fails with 2 if a picture is written to while it's being read. That's judged by its size
   and its times, so setting its date or its permissions, or moving it, fails the run too. If a new
   file is saved in its place, the run finishes with the old one.
+- If the summary can't be printed, as into a closed pipe, the files are kept and the exit code is 3.
 - Runs into one folder take turns. One that fails may leave the weights with no preview or report,
   so report.txt being there means that the set is complete. Other files in that folder are left alone.

@@ -28,6 +28,6 @@ fn main() -> u8 {
     }
   }
 
-  Console.print(report.summary())
+  io.write_stdout("{report.summary()}\n") catch e { return report_error(3, e.unquoted()) }
   if report.has_conflicts() { 1 } else { 0 }
 }
