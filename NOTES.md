@@ -8,18 +8,28 @@
 - **Are strokes that overlap a conflict?** Here they are once they add up to more than 255 in a
   cell. They're scaled down in proportion, and the command exits with 1.
 - **Where does a dropped material's weight go?** Here its rules are switched off in that tile, so
-  whatever they covered shows through.
+  whatever they covered shows through, if the tile keeps that material.
+- **Is it a conflict if the base is hand-painted, and fills a tile whose slots all go to hand
+  paint?** Here it isn't, since the base lies under everything. So with a limit of 1, a dab of grass
+  turns a snowfield to grass, the report lists snow as dropped, and the command exits with 0.
+- **Should a stroke that an overlap thins to nothing take a slot?** Here it does, since materials
+  are chosen by the paint that the artists gave them. Strokes of 255, 255 and 1 in one cell can cost
+  a tile a material that it turns out to have room for. The overlap is reported. The alternative is
+  to count that stroke as dropped.
+- **Should Ctrl-C remove the unfinished files?** Here it doesn't. They're hidden, can be as large as
+  the weights, and stay in the output folder until the next run into it.
 
 ## Rules that must always hold
 1. Every cell's weights add up to exactly 255.
 2. No tile has more materials than its limit.
 3. A tile over its limit loses its least-used automatic material first, and loses no more than it
-   has to.
+   has to. A stroke counts towards the limit even if an overlap thins it to nothing.
 4. What an artist painted by hand is never lost or thinned without a conflict in the report.
 5. The SIMD code gives exactly the weights that the plain version does, and the same world always
    gives the same files.
 6. A rule is listed as never showing exactly when it adds no weight to any cell of the output.
-7. A run that fails never leaves half a file, or a mix of two runs' files.
+7. A run that fails never leaves half a file under an output's name, or a mix of two runs'
+   files.
 
 ## Other rules
 - A material's use is the sum of its weights over the tile, measured once, before any is dropped.
@@ -30,6 +40,7 @@
   hand-painted, and the rules use a material that isn't kept at least as much as that one.
 - A rule may add to a hand-painted material's weight, where the strokes leave room.
 - A rule counts as showing even if it only paints a material over the same material.
+- A rule whose cover rounds to nothing everywhere, as with a strength of 0, is said to match no cell.
 - With no fade, a value that equals the threshold counts as above it.
 - Numbers in rules have at most six decimal places. A threshold may lie outside its grid's range,
   but a fade or a wobble can't be wider than that range.

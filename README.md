@@ -17,8 +17,9 @@ with 12 materials, six noises and 30 rules. On four cores with AVX-512, painting
 seconds, in 35 MB with tiles of 64 and 55 MB with tiles of 128. With only AVX2 it takes about 1.5
 seconds. Writing its gigabyte of weights needs a disk that keeps up.
 
-Memory grows with the tile size and the number of cores, and hardly with the world's size. Cells are
-painted in blocks of 32 by 8, so a tile or a world that's narrower than that costs more for each cell.
+Memory grows with the tile size, to about 2 GB with tiles of 4,096, and with the number of cores,
+the `limit` lines and the conflicts, but hardly with the world's size. Cells are painted in blocks
+of 32 by 8, so a tile or a world that's narrower than that costs more for each cell.
 
 ## A world's folder
 | File | What it holds |
@@ -94,7 +95,8 @@ Proved of every tile that the painter returns, given its parsed rules, samples, 
   [src/model.stet](src/model.stet). That covers the noise, the edges' 16-bit arithmetic, the blocks
   that are skipped and the layering, whatever an earlier tile left in the painter's buffers.
 - It keeps as many materials as its limit allows, drops automatic ones before hand-painted ones, and
-  drops the least used first. Their use is what the model gives with no limit.
+  drops the least used first. Their use is what the model gives with no limit. A kept stroke that an
+  overlap thins to nothing isn't written, so that tile can end up with fewer.
 - A material has at least its hand paint in every cell, unless a conflict names it. Strokes are only
   said to overlap if they add up to more than 255 somewhere, and only said to be dropped if there are
   more of them than the limit.

@@ -118,6 +118,25 @@ test "strokes that add up to more than 255 are a conflict" {
     == [:overlap(Overlap { cells: 2, x: 11, y: 20, materials: [rock, sand] })]
 }
 
+// NOTES.md has an open question on each of the next two.
+test "a stroke that an overlap thins to nothing still takes a slot" {
+  strokes = [layer(rock, [255, 0, 0]), layer(sand, [255, 0, 0]), layer(snow, [1, 0, 0])]
+  tile = paint_row([50, 50, 150], 3, strokes)
+  expect tile.layers.map(each => each.material) == [rock, sand] and tile.dropped == [grass]
+  expect tile.conflicts.has(:overlap(Overlap {
+    cells: 1,
+    x: 10,
+    y: 20,
+    materials: [rock, sand, snow],
+  }))
+}
+
+test "a hand-painted base fills the tile with no conflict" {
+  tile = paint_row([300, 300], 1, [layer(grass, [9, 0])])
+  expect tile.layers == [layer(grass, [255, 255])] and tile.dropped == [snow]
+  expect tile.conflicts == []
+}
+
 test "a rule may never match, or be covered by a rule or a stroke" {
   expect paint_row([0, 300], 4, [layer(grass, [255, 0])]).fates == [:covered, :covered, :shown]
   expect paint_row([50], 4, more_rules: "rule off paints rock strength 0").fates
