@@ -1,23 +1,10 @@
 # Notes
 
 ## Open questions
-- **What if a tile's hand-painted materials alone are over its limit?** The spec says that this is
-  reported, but not which promise gives way. Here the limit wins, since an engine can't draw the
-  tile otherwise: the material with the least hand paint in that tile is dropped. The files are
-  still written, and the command exits with 1.
-- **Are strokes that overlap a conflict?** Here they are once they add up to more than 255 in a
-  cell. They're scaled down in proportion, and the command exits with 1.
-- **Where does a dropped material's weight go?** Here its rules are switched off in that tile, so
-  whatever they covered shows through, if the tile keeps that material.
-- **Is it a conflict if the base is hand-painted, and fills a tile whose slots all go to hand
-  paint?** Here it isn't, since the base lies under everything. So with a limit of 1, a dab of grass
-  turns a snowfield to grass, the report lists snow as dropped, and the command exits with 0.
-- **Should a stroke that an overlap thins to nothing take a slot?** Here it does, since materials
-  are chosen by the paint that the artists gave them. Strokes of 255, 255 and 1 in one cell can cost
-  a tile a material that it turns out to have room for. The overlap is reported. The alternative is
-  to count that stroke as dropped.
-- **Should Ctrl-C remove the unfinished files?** Here it doesn't. They're hidden, can be as large as
-  the weights, and stay in the output folder until the next run into it.
+- **Can blending cause a conflict?** Here it can, in one way. Where hand paint takes all of a tile's
+  slots and none is the base or a stand-in, ground that a faded rule leaves bare counts like any
+  other. So a hand-painted material that has to fill it is reported, and the command exits with 1,
+  though the same world gives 0 without blending. The alternative lets hand paint spread unreported.
 
 ## Rules that must always hold
 1. Every cell's weights add up to exactly 255.
@@ -30,14 +17,40 @@
 6. A rule is listed as never showing exactly when it adds no weight to any cell of the output.
 7. A run that fails never leaves half a file under an output's name, or a mix of two runs'
    files.
+8. Neither stand-ins nor blending changes which materials a tile keeps or drops.
+9. With blending on, a cell that touches a tile which dropped a material has none of it, except hand
+   paint and the ground's remainder, and the report lists all of that.
+10. Blending changes no cell whose gap to every other cut-down tile is the blend's width or more.
 
 ## Other rules
+- If a tile's hand-painted materials alone are over its limit, the limit wins: the one with the least
+  hand paint there is dropped. The files are still written, and the command exits with 1.
+- Strokes that overlap are a conflict once they add up to more than 255 in a cell. They're scaled
+  down in proportion, and the command exits with 1.
+- Materials are chosen by the paint that the artists gave them. So strokes of 255, 255 and 1 in one
+  cell can cost a tile a material that it turns out to have room for.
+- A dropped material's rules are switched off in that tile, so whatever they covered shows through,
+  if the tile keeps that material.
 - A material's use is the sum of its weights over the tile, measured once, before any is dropped.
   Any hand paint in the tile makes it hand-painted there. Those are ranked by their hand paint, and
   then by their automatic use. A full tie drops the material that's declared later.
-- The base can be dropped like any automatic material. The kept material that the rules use most
-  then takes its place, or on a tie the earliest. That's a conflict only if every kept material is
-  hand-painted, and the rules use a material that isn't kept at least as much as that one.
+- A tile only keeps materials that it would use with no limit, so being the base or a stand-in earns
+  no slot. One that it keeps still counts as kept if blending leaves it no weight, but isn't written.
+- The base can be dropped like any automatic material. The first stand-in that the tile keeps then
+  takes its place, which is never a conflict. If it keeps none, the kept material that the rules use
+  most does, or on a tie the earliest. That's a conflict only if every kept material is hand-painted,
+  and the rules use a material that isn't kept at least as much as that one.
+- It's no conflict if the base is hand-painted, and fills a tile whose slots all go to hand paint. So
+  with a limit of 1, a dab of grass turns a snowfield to grass, the report lists snow as dropped, and
+  the command exits with 0.
+- The base can't be its own stand-in.
+- With blending, a rule's cover fades towards the nearest tile that dropped its material. The base's
+  and each stand-in's share of bare ground fades towards the nearest cut-down tile that doesn't keep
+  it. What they leave goes to the material that would have the ground without blending.
+- A tile that dropped a hand-painted material counts as dropping it, like any other.
+- A cell counts once in a seam, however many of the tiles that it touches dropped the material.
+- A rule that never shows is said to be faded out if, with no limit, it would show in any tile that
+  keeps its material, even if other tiles dropped it.
 - A rule may add to a hand-painted material's weight, where the strokes leave room.
 - A rule counts as showing even if it only paints a material over the same material.
 - A rule whose cover rounds to nothing everywhere, as with a strength of 0, is said to match no cell.
@@ -55,6 +68,7 @@
 - A run fails with 2 if a picture is written to while it's being read. That's judged by its size
   and its times, so setting its date or its permissions, or moving it, fails the run too. If a new
   file is saved in its place, the run finishes with the old one.
+- Ctrl-C doesn't remove the unfinished files. The next run into that folder does.
 - If the summary can't be printed, as into a closed pipe, the files are kept and the exit code is 3.
 - Runs into one folder take turns. One that fails may leave the weights with no preview or report,
   so report.txt being there means that the set is complete. Other files in that folder are left alone.

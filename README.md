@@ -87,6 +87,9 @@ These are reported as conflicts:
 
   Tiles at the right and the bottom stop at the world's edge.
 
+Ctrl-C leaves the unfinished files in the output folder. They're hidden, can be as large as the
+weights, and stay until the next run into that folder.
+
 ## What's proved and what's tested
 Proved of every tile that the painter returns, given its parsed rules, samples, strokes and limit:
 - Each cell's weights add up to exactly 255.

@@ -118,7 +118,6 @@ test "strokes that add up to more than 255 are a conflict" {
     == [:overlap(Overlap { cells: 2, x: 11, y: 20, materials: [rock, sand] })]
 }
 
-// NOTES.md has an open question on each of the next two.
 test "a stroke that an overlap thins to nothing still takes a slot" {
   strokes = [layer(rock, [255, 0, 0]), layer(sand, [255, 0, 0]), layer(snow, [1, 0, 0])]
   tile = paint_row([50, 50, 150], 3, strokes)
