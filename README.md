@@ -39,7 +39,7 @@ The pictures are binary PGM (P5) with a maximum of 255 or 65535, and all have th
     material grass #55873b
     material rock #77706a
     material snow #f4f7fc
-    base grass
+    base grass else rock
 
     rule cliffs paints rock
       where slope above 36 fade 14
@@ -53,7 +53,7 @@ The pictures are binary PGM (P5) with a maximum of 255 or 65535, and all have th
 | `grid NAME BLACK WHITE` | Reads NAME.pgm. There has to be at least one. |
 | `noise NAME size CELLS [octaves N]` | Repeatable noise from 0 to 100, with features of up to 65,536 cells. Each octave adds detail of half the size. |
 | `material NAME #RRGGBB` | A material, and its color in the preview |
-| `base MATERIAL` | What lies beneath all the rules. This is required. |
+| `base MATERIAL [else MATERIAL ...]` | What lies beneath all the rules, which is required, and any number of stand-ins for it |
 | `rule NAME paints MATERIAL [strength PERCENT]` | Paints over the earlier rules, wherever all its conditions hold |
 | `where FIELD above\|below VALUE [fade WIDTH] [wobble AMOUNT by NOISE]` | A condition on a grid or a noise. The fade is centered on VALUE, and the wobble moves the edge by up to AMOUNT either way. |
 | `tile CELLS` | A tile's side, 64 by default |
@@ -67,11 +67,14 @@ Strokes keep their exact weights, and the rules share what's left of each cell's
 then has too many materials, the least-used automatic ones are dropped, and what they covered shows
 through. That can leave a visible seam, so the report lists each such tile.
 
+Where a tile doesn't keep the base, bare ground goes to the first stand-in that it keeps. If it keeps
+none, that goes to the kept material that the rules use most.
+
 These are reported as conflicts:
 - Strokes add up to more than 255 in a cell. They're scaled down in proportion.
 - A tile has more hand-painted materials than its limit. Those with the least hand paint are dropped.
 - Hand-painted materials take all of a tile's slots, so that one has to fill its unpainted ground in
-  place of the base, although the rules wouldn't choose it.
+  place of the base, although it's no stand-in and the rules wouldn't choose it.
 
 ## What's written
 - `report.txt`: each material's share, the rules that never showed and why, the conflicts, and what

@@ -14,7 +14,9 @@ pub fn any_rule_file(edit rng: Rng) -> Text {
   var text = "grid a 0 100\ngrid b -50.5 {50 + rng.below(30)}\nseed {rng.below(9)}\n"
   text += "noise n size {4 + rng.below(20)} octaves {1 + rng.below(3)}\nnoise o size 1\n"
   for m in 0..material_count { text += "material m{m} #{rng.below(1 << 24).hex(6)}\n" }
-  text += "base m{rng.below(material_count)}\n"
+  var names = List.filled_by(material_count, m => "m{m}")
+  rng.shuffle(edit names)
+  text += "base {names[..one_of(edit rng, [1, 1, 1, 2, 3, material_count])].join(" else ")}\n"
   for r in 0..rng.below(7) {
     text += "rule r{r} paints m{rng.below(material_count)}"
     text += " strength {one_of(edit rng, [100, 100, 100, 60, 30, 1, 0, rng.below(100)])}\n"

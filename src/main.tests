@@ -351,3 +351,56 @@ fn wording(conflict: Conflict) -> Text {
       "hand-painted materials take every slot, so m{m} also fills the unpainted ground"
   }
 }
+
+// The cases of the ticket for stand-ins and blending. Each adds its own lines to these.
+const meadow = """
+  grid h 0 255
+  material grass #55873b
+  material moss #35602c
+  material sand #d9c48f
+  material snow #f4f7fc
+
+  """
+
+const moss = 1
+const sand = 2
+const damp = "rule damp paints moss\n  where h below 50\n"
+
+// `heights` has a character for each cell.
+fn paint_meadow(lines: Str, heights: [Str]) -> CommandResult {
+  write_file("w/rules.txt", meadow + lines)
+  write_file("w/h.pgm", picture(heights[0].size, heights.size, heights.join("")))
+  run_command("w out")
+}
+
+// Each of a tile's materials, with its weights.
+fn record(layers: [(Int, List<u8>)]) -> List<u8> {
+  words([layers.size]) + words(layers.map(layer => layer.0)) + layers.flat_map(layer => layer.1)
+}
+
+fn expect_tiles(records: [List<u8>]) {
+  weights = read_file_bytes("out/weights.bin") else panic("there are no weights")
+  expect weights.cut_bytes("snow").1 == records.flat_map(each => each)
+}
+
+test "bare ground goes to the first stand-in that's kept" with scenarios {
+  with_hill(() => {
+    write_file("w/strokes/moss.pgm", picture(8, 1, [0, 0, 0, 0, 0, 0, 0, 100]))
+    write_file("w/strokes/sand.pgm", picture(8, 1, [100, 0, 0, 0, 0, 0, 0, 0]))
+    lines = "tile 8\nlimit 2\nbase grass else snow else moss else sand\n"
+      + "{damp}rule dunes paints sand\n  where h above 100\n"
+    stdout = "1 tile painted, 1 cut down to the limit, 0 rules never showed, 0 conflicts\n"
+    expect paint_meadow(lines, ["zzzAAA00"]) == CommandResult { stdout }
+    expect_tiles([
+      record([(moss, [0, 0, 0, 255, 255, 255, 255, 255]), (sand, [255, 255, 255, 0, 0, 0, 0, 0])]),
+    ])
+  })
+}
+
+test "a repeated stand-in exits with 2" with scenarios {
+  with_hill(() => {
+    stderr = "terrain-paint: w/rules.txt:7: `moss` is already in this line\n"
+    expect paint_meadow("tile 4\nbase grass else moss else moss\n", ["AAAA"])
+      == CommandResult { exit_code: 2, stderr }
+  })
+}

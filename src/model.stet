@@ -129,6 +129,11 @@ pub spec fn PlainTile.use_by_rules(self, material: Int) -> Int {
     + if material == recipe.base { @unpainted().sum() - amounts.sum() } else { 0 }
 }
 
+// The base and then its stand-ins, without those that the tile doesn't keep.
+pub spec fn kept_grounds(recipe: Recipe, is_kept: [Bool]) -> [Size] {
+  ([recipe.base] + recipe.stand_ins).filter(material => is_kept.get(material) == true)
+}
+
 // The sum of the amounts of a material's rules.
 pub spec fn amount_of(material: Int, rules: [Rule], amounts: [Int]) -> Int {
   last = rules.last() else return 0

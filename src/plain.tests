@@ -36,11 +36,8 @@ pub fn paint_tile(recipe: PlainRecipe, ground: Terrain) -> PlainTile {
     .sorted_by(m => (-by_hand[m], -by_rules[m], m))
   kept = ranked.first_items(ground.limit).list()
   banned = materials.filter(m => not kept.has(m))
-  filler = if kept.has(recipe.base) {
-    recipe.base
-  } else {
-    kept.sorted_by(m => (-by_rules[m], m))[0]
-  }
+  grounds = ([recipe.base] + recipe.stand_ins).filter_map(m => kept.first_where(each => each == m))
+  filler = grounds.first() else kept.sorted_by(m => (-by_rules[m], m))[0]
 
   final = if kept == ranked {
     draft
@@ -54,7 +51,7 @@ pub fn paint_tile(recipe: PlainRecipe, ground: Terrain) -> PlainTile {
     if by_hand[m] > 0 { conflicts.push(:stroke_dropped(m)) }
   }
 
-  is_forced = filler != recipe.base
+  is_forced = grounds.is_empty()
     and kept.all(m => by_hand[m] > 0)
     and banned.any(m => by_rules[m] >= by_rules[filler])
   if is_forced and final.any(cell => cell.rest > 0) { conflicts.push(:stroke_spread(filler)) }

@@ -9,6 +9,7 @@ import ./recipe { Condition, Field, Rule }
 pub data PlainRecipe {
   materials: List<Text> = [],
   base: Size = 0,
+  stand_ins: List<Size> = [],
   noises: List<Pattern> = [],
   rules: List<Rule> = [],
 }
@@ -36,7 +37,10 @@ pub fn read(text: Str) -> PlainRecipe {
         })
       }
       "material" => recipe.materials.push(name)
-      "base" => recipe.base = number_of(recipe, name)
+      "base" => {
+        recipe.base = number_of(recipe, name)
+        recipe.stand_ins = words[2..].chunks(2).map(pair => number_of(recipe, pair[1]))
+      }
       "rule" => recipe.rules.push(Rule {
         name,
         line: index + 1,

@@ -6,6 +6,7 @@ pub type TileSize = Int where 1 <= it <= u32.max_value()
 pub type Limit = Int where it >= 1
 
 // `rules` go from the bottom layer to the top, and `base` is the material beneath them all.
+// In a tile that doesn't keep the base, the first of `stand_ins` that it does keep takes its place.
 pub data Recipe {
   tile_size: TileSize,
   limit: Limit,
@@ -14,6 +15,7 @@ pub data Recipe {
   noises: List<Pattern>,
   materials: List<Material>,
   base: Size,
+  stand_ins: List<Size>,
   rules: List<Rule>,
 }
   where every rule in rules {
@@ -21,6 +23,10 @@ pub data Recipe {
       if condition.field is :grid(number) { number < grids.size }
     }
   }
+
+pub fn Recipe.is_base_or_stand_in(self, material: Size) -> Bool {
+  material == @base or @stand_ins.has(material)
+}
 
 // A tile's place among the tiles. The top left one is at 0, 0.
 pub data Place { column: Size, row: Size }

@@ -16,6 +16,7 @@ type Parser {
   limit: Limit? = none,
   seed: u32? = none,
   base: Size? = none,
+  stand_ins: List<Size> = [],
   area_limits: List<AreaLimit> = [],
   grids: List<Text> = [],
   noises: List<Pattern> = [],
@@ -55,6 +56,7 @@ fn Parser.finish(take self) -> Recipe {
     }),
     materials: @materials,
     base,
+    stand_ins: @stand_ins,
     rules: @rules,
   }
 }
@@ -64,7 +66,7 @@ fn Parser.read_line(edit self, edit words: Words, line: Size) {
   match keyword {
     "tile" => set_once(edit @tile_size, words.whole("a tile size", 1, u32.max_value()), keyword)
     "seed" => set_once(edit @seed, u32(words.whole("a seed", 0, u32.max_value())), keyword)
-    "base" => set_once(edit @base, @read_material_name(edit words), keyword)
+    "base" => @read_base(edit words)
     "limit" => @read_limit(edit words)
     "grid" => @read_grid(edit words)
     "noise" => @read_noise(edit words)
@@ -80,6 +82,19 @@ fn Parser.read_line(edit self, edit words: Words, line: Size) {
 fn set_once<T>(edit setting: T?, take value: T, keyword: Str) {
   if setting is not none { refuse("`{keyword}` is already set") }
   setting = value
+}
+
+fn Parser.read_base(edit self, edit words: Words) {
+  base = @read_material_name(edit words)
+  set_once(edit @base, base, "base")
+  while words.accept("else") {
+    stand_in = @read_material_name(edit words)
+    if stand_in == base or @stand_ins.has(stand_in) {
+      refuse("`{@materials[stand_in].name}` is already in this line")
+    }
+
+    @stand_ins.push(stand_in)
+  }
 }
 
 fn Parser.read_limit(edit self, edit words: Words) {

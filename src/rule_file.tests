@@ -72,6 +72,7 @@ test "every number is the one that the plain version reads" (seed: u32) {
   text = any_rule_file(edit rng)
   (recipe, plain) = (parse(text), plain_rules.read(text))
   expect recipe.rules == plain.rules and recipe.noises == plain.noises and recipe.base == plain.base
+  expect recipe.stand_ins == plain.stand_ins
 }
 
 type Meters = Int where 0 <= it <= 2500
@@ -136,6 +137,24 @@ test "a mistake is refused with its line" {
   bad = each(Bad.all)
   expect parse("{whole_file}\n{bad.line}") fails Mistake { line: 14, message }
     and message == bad.message
+}
+
+fn with_base(materials: Str) -> Recipe {
+  parse(opening.replace("base grass", "material else #000000\nbase {materials}"))
+}
+
+test "the base can have stand-ins, which are declared and all differ" {
+  expect with_base("grass").stand_ins == []
+  expect with_base("snow else else else grass").stand_ins == [2, 0]
+  (materials, reason) = each(
+    ("grass else mud", "no material named `mud` comes before this line"),
+    ("grass else grass", "`grass` is already in this line"),
+    ("grass else snow else else else snow", "`snow` is already in this line"),
+    ("grass else", "expected a material at the end of the line"),
+    ("grass snow", "didn't expect `snow`"),
+  )
+
+  expect with_base(materials) fails Mistake { line: 6, message } and message == reason
 }
 
 test "a file needs a grid and a base, and a condition needs a rule" {

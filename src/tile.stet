@@ -90,7 +90,7 @@ pub fn Painter.paint(edit self, ground: Ground, meanwhile: fn()) -> Tile {
     edit layers,
     proof_only(plain.layering(anything)),
   )
-  choice = Choice(@usages(ground, draft, proof_only(plain)), ground.limit, @recipe.base)
+  choice = Choice(@usages(ground, draft, proof_only(plain)), ground.limit, @recipe)
   Choice { usages, is_kept, filler } = choice
   dropped = dropped_materials(usages, is_kept)
   proof paint_is_measured(usages, ground.strokes)
@@ -108,7 +108,9 @@ pub fn Painter.paint(edit self, ground: Ground, meanwhile: fn()) -> Tile {
   fates = fates_of(@coats.matches(@recipe.rules.size), draft, final)
 
   var conflicts = losses(ground, usages, dropped)
-  if is_forced(filler, @recipe.base, usages, is_kept) and final.open > 0 {
+  if not @recipe.is_base_or_stand_in(filler)
+      and is_forced(filler, usages, is_kept)
+      and final.open > 0 {
     conflicts.push(:stroke_spread(filler))
   }
 
@@ -120,19 +122,21 @@ pub fn Painter.paint(edit self, ground: Ground, meanwhile: fn()) -> Tile {
 // `filler` gets whatever weight the other materials leave.
 data Choice { usages: List<Usage>, is_kept: List<Bool>, filler: Size }
 
-fn Choice.new(take usages: List<Usage>, limit: Limit, base: Size) -> Choice {
+fn Choice.new(take usages: List<Usage>, limit: Limit, recipe: Recipe) -> Choice {
   claim result.usages == old usages and budget.is_fair(result.is_kept, result.usages, limit)
-  claim result.has_right_filler(base)
+  claim result.has_right_filler(recipe)
 
   is_kept = budget.choose(usages, limit)
-  filler = if is_kept[base] { base } else { stand_in(usages, is_kept) }
+  if is_kept[recipe.base] { return Choice { usages, is_kept, filler: recipe.base } }
+  filler =
+    recipe.stand_ins.first_where(material => is_kept[material]) else most_used(usages, is_kept)
   Choice { usages, is_kept, filler }
 }
 
 spec fn Choice.is_right_for(self, plain: PlainTile, limit: Limit) -> Bool {
   are_uses(@usages, plain)
     and budget.is_fair(@is_kept, @usages, limit)
-    and @has_right_filler(plain.scene.recipe.base)
+    and @has_right_filler(plain.scene.recipe)
 }
 
 spec fn are_uses(usages: [Usage], plain: PlainTile) -> Bool {
@@ -144,11 +148,13 @@ spec fn are_uses(usages: [Usage], plain: PlainTile) -> Bool {
   }
 }
 
-spec fn Choice.has_right_filler(self, base: Size) -> Bool {
-  if @is_kept.get(base) == true { @filler == base } else { is_stand_in(@filler, @usages, @is_kept) }
+spec fn Choice.has_right_filler(self, recipe: Recipe) -> Bool {
+  first = model.kept_grounds(recipe, @is_kept).first()
+    else return is_most_used(@filler, @usages, @is_kept)
+  @filler == first
 }
 
-spec fn is_stand_in(best: Size, usages: [Usage], is_kept: [Bool]) -> Bool {
+spec fn is_most_used(best: Size, usages: [Usage], is_kept: [Bool]) -> Bool {
   best < usages.size and is_kept.get(best) == true and every other, usage in usages {
     if is_kept.get(other) == true { (usages[best].by_rules, other) >= (usage.by_rules, best) }
   }
@@ -168,13 +174,17 @@ spec fn Tile.follows(self, choice: Choice, plain: PlainTile) -> Bool {
     }
 }
 
-// Bare ground only goes to a material other than the base if the rules use no other more, or if a
-// conflict says so.
+// Bare ground that goes to the base or a stand-in is never a conflict. It only goes to another
+// material if the rules use no other more, or if a conflict says so.
 spec fn Tile.reports_spread(self, choice: Choice, plain: PlainTile) -> Bool {
   Choice { usages, is_kept, filler } = choice
+  if filler == plain.scene.recipe.base or plain.scene.recipe.stand_ins.has(filler) {
+    return every conflict in @conflicts { conflict is not :stroke_spread(_) }
+  }
+
   rules = plain.with_strokes_of(is_kept).layering(is_kept)
   laid = range_list(0, plain.scene.recipe.rules.size).map(rule => rules.amount(rule)).sum()
-  if filler != plain.scene.recipe.base and laid < rules.unpainted.sum() {
+  if laid < rules.unpainted.sum() {
     @conflicts.has(:stroke_spread(filler))
       or every usage in usages { usage.by_rules <= usages[filler].by_rules }
   }
@@ -291,6 +301,7 @@ fn losses(ground: Ground, usages: [Usage], dropped: [Size]) -> List<Conflict> {
     }
   }
 
+  claim every conflict in result { conflict is not :stroke_spread(_) }
   claim every conflict in result {
     has_cause(conflict, ground) or any material in dropped {
       usages[material].by_hand > 0 and conflict is :stroke_dropped(_)
@@ -343,10 +354,10 @@ fn add_hand_paint(strokes: [Layer], edit usages: [Usage]) {
   }
 }
 
-// Returns the material that replaces the base: of those kept, the first that the rules use most.
-fn stand_in(usages: [Usage], is_kept: [Bool]) -> Size {
+// Returns the first of the kept materials that the rules use most.
+fn most_used(usages: [Usage], is_kept: [Bool]) -> Size {
   proved require is_kept.size == usages.size
-  claim is_stand_in(result, usages, is_kept)
+  claim is_most_used(result, usages, is_kept)
 
   var best: Size = is_kept.find(true) else panic("a tile has cells, so it keeps a material")
   for material, usage in usages {
@@ -357,10 +368,9 @@ fn stand_in(usages: [Usage], is_kept: [Bool]) -> Size {
 }
 
 // Whether `filler` only replaces the base because hand-painted materials took every slot.
-fn is_forced(filler: Size, base: Size, usages: [Usage], is_kept: [Bool]) -> Bool {
+fn is_forced(filler: Size, usages: [Usage], is_kept: [Bool]) -> Bool {
   proved require is_kept.size == usages.size and filler < usages.size
   claim result
-    or filler == base
     or (any material, usage in usages { is_kept[material] and usage.by_hand == 0 })
     or every material, usage in usages {
       is_kept[material] or usage.by_rules < usages[filler].by_rules
@@ -370,7 +380,6 @@ fn is_forced(filler: Size, base: Size, usages: [Usage], is_kept: [Bool]) -> Bool
     if is_kept[material] and usage.by_hand == 0 { return false }
   }
 
-  if filler == base { return false }
   for material, usage in usages {
     if not is_kept[material] and usage.by_rules >= usages[filler].by_rules { return true }
   }

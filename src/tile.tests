@@ -37,9 +37,15 @@ fn Painter.paint_terrain(edit self, terrain: Terrain) -> Tile {
 }
 
 // Paints one row of cells, which starts at 10, 20.
-fn paint_row(heights: [u16], limit: Limit, strokes: [Layer] = [], more_rules: Str = "") -> Tile {
+fn paint_row(
+  heights: [u16],
+  limit: Limit,
+  strokes: [Layer] = [],
+  more_rules: Str = "",
+  base: Str = "grass",
+) -> Tile {
   region = Region { x: 10, y: 20, width: heights.size, height: 1 }
-  var painter = Painter(rule_file.parse(hills + more_rules))
+  var painter = Painter(rule_file.parse(hills.replace("base grass", "base {base}") + more_rules))
   painter.paint_terrain(Terrain { region, limit, grids: [copy heights], strokes: copy strokes })
 }
 
@@ -78,6 +84,24 @@ test "the most-used material stands in for a dropped base" {
   expect tile.layers
     == [layer(rock, [255, 0, 0, 255, 255, 255]), layer(sand, [0, 255, 255, 0, 0, 0])]
   expect tile.dropped == [grass]
+}
+
+test "but the first stand-in that the tile keeps comes before it" {
+  tile = paint_row([50, 0, 0, 150, 150, 150], 2, base: "grass else snow else sand else rock")
+  expect tile.layers
+    == [layer(rock, [0, 0, 0, 255, 255, 255]), layer(sand, [255, 255, 255, 0, 0, 0])]
+  expect tile.dropped == [grass]
+}
+
+test "a stand-in changes nothing if the tile keeps the base, or doesn't keep the stand-in" {
+  (limit, base) = each((3, "grass else sand"), (2, "grass else snow"))
+  heights: List<u16> = [50, 0, 0, 150, 150, 150]
+  expect paint_row(heights, limit, base: base) == paint_row(heights, limit)
+}
+
+test "a hand-painted stand-in fills the tile with no conflict" {
+  tile = paint_row([50, 50], 1, [layer(sand, [0, 200])], base: "grass else sand")
+  expect tile.layers == [layer(sand, [255, 255])] and tile.conflicts == []
 }
 
 test "a faint stroke survives at the cost of an automatic material" {
