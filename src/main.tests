@@ -404,3 +404,11 @@ test "a repeated stand-in exits with 2" with scenarios {
       == CommandResult { exit_code: 2, stderr }
   })
 }
+
+test "a blend that's wider than a tile exits with 2" with scenarios {
+  with_hill(() => {
+    stderr = "terrain-paint: w/rules.txt:6: a blend can't be wider than a tile, which is 4\n"
+    expect paint_meadow("blend 5\ntile 4\nbase grass\n", ["AAAA"])
+      == CommandResult { exit_code: 2, stderr }
+  })
+}

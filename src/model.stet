@@ -41,6 +41,32 @@ pub spec fn Scene.cover_at(self, rule: Int, x: Int, y: Int) -> Int {
   }
 }
 
+// How many cells lie between a cell and a tile, across or down, whichever is more.
+pub spec fn gap(tile: Region, x: Int, y: Int) -> Int {
+  across = max(tile.x - 1 - x, x - (tile.x + tile.width))
+  down = max(tile.y - 1 - y, y - (tile.y + tile.height))
+  max(max(across, down), 0)
+}
+
+// The gap to the nearest of the tiles, or `blend` if that's less.
+pub spec fn nearest_gap(tiles: [Region], blend: Size, x: Int, y: Int) -> Int {
+  claim 0 <= result <= blend
+  claim every tile in tiles { result <= gap(tile, x, y) }
+  claim result == blend or any tile in tiles { result == gap(tile, x, y) }
+
+  last = tiles.last() else return blend
+  min(nearest_gap(tiles[..tiles.size - 1], blend, x, y), gap(last, x, y))
+}
+
+// It's 255 * gap / blend, to the nearest whole number with halves up.
+pub spec fn reach(tiles: [Region], blend: Size, x: Int, y: Int) -> Int {
+  if blend == 0 {
+    255
+  } else {
+    (2 * 255 * nearest_gap(tiles, blend, x, y) + blend) / (2 * blend)
+  }
+}
+
 // The rules of the allowed materials, laid from the top down on what a tile's strokes left
 // unpainted.
 pub spec data Layering { scene: Scene, tile: Region, unpainted: List<u8>, is_allowed: List<Bool> }

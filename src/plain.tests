@@ -112,6 +112,19 @@ fn paint_cell(recipe: PlainRecipe, strokes: [Int], covers: [Int], banned: [Int])
   Cell { by_hand, automatic, by_rule, rest }
 }
 
+// It's measured to the other tile's nearest cell.
+pub fn gap_at(tile: Region, cell: Int, other: Region) -> Int {
+  (x, y) = (tile.x + cell % tile.width, tile.y + cell / tile.width)
+  across = x - x.clamp(other.x, other.x + other.width - 1)
+  down = y - y.clamp(other.y, other.y + other.height - 1)
+  max(max(across.abs(), down.abs()) - 1, 0)
+}
+
+pub fn reach_at(tile: Region, cell: Int, others: [Region], blend: Int) -> Int {
+  gap = others.map(other => gap_at(tile, cell, other)).min() else return 255
+  if blend == 0 { 255 } else { min(rounded(255 * gap, blend), 255) }
+}
+
 fn covers_at(recipe: PlainRecipe, ground: Terrain, cell: Int) -> List<Int> {
   x = ground.region.x + cell % ground.region.width
   y = ground.region.y + cell / ground.region.width

@@ -7,8 +7,10 @@ pub type Limit = Int where it >= 1
 
 // `rules` go from the bottom layer to the top, and `base` is the material beneath them all.
 // In a tile that doesn't keep the base, the first of `stand_ins` that it does keep takes its place.
+// `blend` is how many cells a material fades over. It's at most `tile_size`, and 0 is off.
 pub data Recipe {
   tile_size: TileSize,
+  blend: Size,
   limit: Limit,
   area_limits: List<AreaLimit>,
   grids: List<Text>,

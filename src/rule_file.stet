@@ -11,8 +11,12 @@ pub data Mistake { line: Size?, message: Text }
 // A field, and what its darkest and brightest samples stand for.
 data Scale { field: Field, low: Number, high: Number } where low < high
 
+// Its line is kept, since it can only be checked once the tile size is known.
+data Blend { cells: Size, line: Size }
+
 type Parser {
   tile_size: TileSize? = none,
+  blend: Blend? = none,
   limit: Limit? = none,
   seed: u32? = none,
   base: Size? = none,
@@ -44,9 +48,18 @@ fn Parser.finish(take self) -> Recipe {
   }
 
   base = @base else fail Mistake { line: none, message: "there's no `base` line" }
+  tile_size = @tile_size else 64
+  if @blend is some(blend) and blend.cells > tile_size {
+    fail Mistake {
+      line: blend.line,
+      message: "a blend can't be wider than a tile, which is {tile_size}",
+    }
+  }
+
   seed = @seed else 0
   Recipe {
-    tile_size: @tile_size else 64,
+    tile_size,
+    blend: @blend?.cells else 0,
     limit: @limit else 4,
     area_limits: @area_limits,
     grids: @grids,
@@ -65,6 +78,10 @@ fn Parser.read_line(edit self, edit words: Words, line: Size) {
   keyword = words.next("a keyword")
   match keyword {
     "tile" => set_once(edit @tile_size, words.whole("a tile size", 1, u32.max_value()), keyword)
+    "blend" => {
+      cells = words.whole("a blend's width", 0, u32.max_value())
+      set_once(edit @blend, Blend { cells, line }, keyword)
+    }
     "seed" => set_once(edit @seed, u32(words.whole("a seed", 0, u32.max_value())), keyword)
     "base" => @read_base(edit words)
     "limit" => @read_limit(edit words)

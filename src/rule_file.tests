@@ -157,6 +157,23 @@ test "the base can have stand-ins, which are declared and all differ" {
   expect with_base(materials) fails Mistake { line: 6, message } and message == reason
 }
 
+test "a blend is from 0 to the tile size, whichever line comes first" {
+  expect parse(opening).blend == 0 and parse(opening + "blend 64").blend == 64
+  expect parse(opening + each("blend 100\ntile 100", "tile 100\nblend 100")).blend == 100
+  (lines, at, reason) = each(
+    ("blend 65", 6, "a blend can't be wider than a tile, which is 64"),
+    ("blend 5\ntile 4", 6, "a blend can't be wider than a tile, which is 4"),
+    ("tile 4\nblend 5", 7, "a blend can't be wider than a tile, which is 4"),
+    ("blend 0\nblend 0", 7, "`blend` is already set"),
+    ("blend -1", 6, "expected a blend's width from 0 to 4294967295, but found `-1`"),
+    ("blend 1.5", 6, "expected a blend's width from 0 to 4294967295, but found `1.5`"),
+    ("blend", 6, "expected a blend's width from 0 to 4294967295 at the end of the line"),
+    ("blend 1 2", 6, "didn't expect `2`"),
+  )
+
+  expect parse(opening + lines) fails Mistake { line, message } and line == at and message == reason
+}
+
 test "a file needs a grid and a base, and a condition needs a rule" {
   expect parse("") fails Mistake { line: none, message: "there's no `grid` line" }
   expect parse("grid g 0 1") fails Mistake { line: none, message: "there's no `base` line" }

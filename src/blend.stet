@@ -1,0 +1,46 @@
+// How a tile's materials fade towards the tiles around it that were cut down to their limits.
+import ./model
+import ./patch
+import ./region { Region }
+
+// Returns the reach in each of a tile's cells, row by row. It's 0 in a cell that touches one of
+// `others`, and rises to 255 at a gap of `blend` cells from the nearest.
+pub simd fn reach(tile: Region, others: [Region], blend: Size) -> List<u8> {
+  claim is_reach(result, tile, others, blend)
+
+  var weights = List.filled(tile.cells(), u8(255))
+  for other in others {
+    // A wider gap never has less reach, so a cell has that of its column or its row.
+    columns =
+      List.filled_by(tile.width, x => reach_at(gap(tile.x + x, other.x, other.width), blend))
+    for y in 0..tile.height {
+      row = reach_at(gap(tile.y + y, other.y, other.height), blend)
+      if row < 255 { lower(edit weights.chunk(y, tile.width), columns, row) }
+    }
+  }
+
+  weights
+}
+
+pub spec fn is_reach(weights: [u8], tile: Region, others: [Region], blend: Size) -> Bool {
+  weights.size == tile.width * tile.height and every y in tile.y..tile.y + tile.height {
+    every x in tile.x..tile.x + tile.width {
+      patch.weight_in(weights, tile, x, y) == model.reach(others, blend, x, y)
+    }
+  }
+}
+
+// The number of cells between the one at `at` and a run of them.
+inline fn gap(at: Size, start: Size, length: Size) -> Size {
+  if at < start { start - at - 1 } else { max(at - start - length, 0) }
+}
+
+inline fn reach_at(gap: Size, blend: Size) -> u8 {
+  if gap >= blend { 255 } else { u8((255 * gap + blend / 2) / blend) }
+}
+
+inline fn lower(edit weights: [u8], columns: [u8], row: u8) {
+  require columns.size == weights.size
+
+  for x in 0..weights.size { weights[x] = min(weights[x], max(columns[x], row)) }
+}
