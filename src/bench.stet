@@ -37,7 +37,7 @@ pub fn Bench.paint(edit self, world: World, window: Window, take weights: List<u
     region = window.tile(number)
     place = Place { column: region.x / recipe.tile_size, row: region.y / recipe.tile_size }
     strokes = window.strokes(number)
-    ground = Ground { region, limit: window.limits[number], grids: @grids, strokes }
+    ground = Ground { region, limit: window.limits[number], grids: @grids, strokes, neighbors: [] }
     next = Region { ..region, x: region.x + region.width }
     var ahead = Lookahead(next, weights.size, usual_layers * region.cells())
     tile = @painter.paint(ground, () => ahead.step(@grids, weights))

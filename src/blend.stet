@@ -1,7 +1,58 @@
 // How a tile's materials fade towards the tiles around it that were cut down to their limits.
+import ./canvas { Layer }
 import ./model
 import ./patch
 import ./region { Region }
+
+// The materials that a cut-down tile keeps, and those that it dropped. It never used the others.
+pub data Cut { kept: List<Size>, dropped: List<Size> }
+
+pub data Neighbor { region: Region, cut: Cut }
+
+// Returns the reach of each kept material that a neighbor dropped. The others' rules don't fade.
+pub fn rule_reaches(
+  tile: Region,
+  neighbors: [Neighbor],
+  is_kept: [Bool],
+  blend: Size,
+) -> List<Layer> {
+  claim are_rule_reaches(result, tile, neighbors, is_kept, blend)
+
+  var reaches = List<Layer>()
+  if neighbors.is_empty() { return reaches }
+  for material in 0..is_kept.size {
+    if not is_kept[material] { continue }
+    others = dropping(neighbors, material)
+    if not others.is_empty() {
+      reaches.push(Layer { material, weights: reach(tile, others, blend) })
+    }
+  }
+
+  reaches
+}
+
+pub spec fn are_rule_reaches(
+  reaches: [Layer],
+  tile: Region,
+  neighbors: [Neighbor],
+  is_kept: [Bool],
+  blend: Size,
+) -> Bool {
+  (every each in reaches {
+    is_reach(each.weights, tile, model.dropping(neighbors, each.material), blend)
+  })
+    and every material in 0..is_kept.size {
+      if is_kept[material] {
+        canvas.has_material(reaches, material) or model.dropping(neighbors, material).is_empty()
+      }
+    }
+}
+
+fn dropping(neighbors: [Neighbor], material: Size) -> List<Region> {
+  claim result == model.dropping(neighbors, material)
+
+  neighbors.filter_map(each => if each.cut.dropped.has(material) { each.region } else { none })
+}
 
 // Returns the reach in each of a tile's cells, row by row. It's 0 in a cell that touches one of
 // `others`, and rises to 255 at a gap of `blend` cells from the nearest.

@@ -4,6 +4,7 @@
 // Paint goes on from the top down, and each rule takes its part of the weight that's still open.
 part proofs/amounts, proofs/coats
 
+import ./blend
 import ./canvas { Layer }
 import ./model { Layering, Scene, portion }
 import ./patch {
@@ -111,12 +112,14 @@ pub spec fn Laid.is_total_of(self, plain: Layering) -> Bool {
 }
 
 // Lays the rules of the allowed materials on the weight that the strokes left in each cell. Each of
-// `layers` is set to what the rules give its material.
+// `layers` is set to what the rules give its material. A rule's cover is faded by its material's
+// layer in `reaches`, if there is one.
 pub fn Coats.lay(
   edit self,
   rules: [Rule],
   unpainted: [u8],
   is_allowed: [Bool],
+  reaches: [Layer],
   edit layers: [Layer],
   plain: ProofOnly<Layering>,
 ) -> Laid {
@@ -124,6 +127,7 @@ pub fn Coats.lay(
   proved require plain.tile == @tile
     and plain.unpainted == unpainted
     and plain.is_allowed == is_allowed
+  proved require are_reaches_of(reaches, plain)
   proved require layers.all_distinct(layer => layer.material)
   claim @are_of(plain.scene)
   claim every at, layer in layers { layer.material == (old layers)[at].material }
@@ -165,6 +169,8 @@ pub fn Coats.lay(
       @covers,
       rules,
       is_allowed,
+      reaches,
+      @tile,
       layers,
       edit open,
       edit shares,
@@ -184,6 +190,8 @@ inline fn CoatedPatch.lay(
   covers: [Cover],
   rules: [Rule],
   is_allowed: [Bool],
+  reaches: [Layer],
+  tile: Region,
   layers: [Layer],
   edit open: WeightSheet,
   edit shares: [WeightSheet],
@@ -239,10 +247,12 @@ inline fn CoatedPatch.lay(
       covers[coat.first..coat.end],
       material,
       is_allowed,
+      reaches,
+      tile,
       layers,
       edit open,
       edit shares,
-      proof_only(@patch),
+      @patch,
       plain,
     )
   }
@@ -264,10 +274,12 @@ inline fn Coat.lay(
   covers: [Cover],
   material: Size,
   is_allowed: [Bool],
+  reaches: [Layer],
+  tile: Region,
   layers: [Layer],
   edit open: WeightSheet,
   edit shares: [WeightSheet],
-  each: ProofOnly<Patch>,
+  each: Patch,
   plain: ProofOnly<Layering>,
 ) -> Size {
   proved require plain.scene.recipe.rules.get(@rule)?.material == material
@@ -283,9 +295,42 @@ inline fn Coat.lay(
   }
 
   at = layers.find_where(layer => layer.material == material)
+  if reaches.first_where(layer => layer.material == material) is some(reach) {
+    faded = fade(covers, @blocks, reach.weights, tile, each)
+    amount = lay_covers(faded, @blocks, edit open, edit shares, at)
+    proof coat_is_counted(self, faded, old open, open, each, plain)
+    return amount
+  }
+
   amount = lay_covers(covers, @blocks, edit open, edit shares, at)
   proof coat_is_counted(self, covers, old open, open, each, plain)
   amount
+}
+
+// Returns the covers of a patch's blocks, times the reach in each of the tile's cells.
+simd fn fade(
+  covers: [Cover],
+  blocks: Blocks,
+  reach: [u8],
+  tile: Region,
+  each: Patch,
+) -> List<Cover> {
+  var sheet = blank_sheet, faded = copy covers, rest = blocks
+  patch.load(reach, tile, each, edit sheet)
+  for done, edit cover in faded {
+    number = patch.take_next(proof_only(blocks), proof_only(done), edit rest)
+    for y in 0..block_height { cover[y] = faded_row(cover[y], sheet[number][y]) }
+  }
+
+  faded
+}
+
+inline fn faded_row(cover: [u8; lanes], reach: WeightRow) -> [u8; lanes] {
+  claim every k in 0..lanes { result[k] == portion(cover[k], reach[k]) }
+
+  var row = [u8(0); lanes]
+  for k in 0..lanes { row[k] = u8(scaled(u16(cover[k]), reach[k])) }
+  row
 }
 
 fn store(

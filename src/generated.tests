@@ -1,6 +1,7 @@
 // Makes up rule files and ground. Few values are used, so that ties, solid cover and crowded tiles
 // come up often.
 import random { Rng }
+import ./blend { Cut, Neighbor }
 import ./canvas { Layer }
 import ./plain { Terrain }
 import ./region { Region }
@@ -105,4 +106,31 @@ pub fn any_large_ground(edit rng: Rng, grid_count: Size) -> Terrain {
   region = Region { x: rng.below(20_000), y: rng.below(20_000), width, height }
   grids = List.filled_by(grid_count, _ => any_hillside(edit rng, region))
   Terrain { region, limit: 1 + rng.below(4), grids, strokes: any_strokes(edit rng, region.cells()) }
+}
+
+// Returns a `blend` line for tiles of that size. The blend may be 0, or as wide as a tile.
+pub fn any_blend(edit rng: Rng, tile_size: Size) -> Text {
+  "blend {one_of(edit rng, [1, tile_size, rng.below(tile_size + 1), rng.below(tile_size + 1)])}\n"
+}
+
+// Some of the eight tiles around a region, each of which keeps a material and dropped another.
+pub fn any_neighbors(edit rng: Rng, region: Region) -> List<Neighbor> {
+  var neighbors = List<Neighbor>()
+  chance = 1 + rng.below(8)
+  for place in [0, 1, 2, 3, 5, 6, 7, 8] {
+    x = region.x + (place % 3 - 1) * region.width
+    y = region.y + (place / 3 - 1) * region.height
+    if x < 0 or y < 0 or rng.below(8) >= chance { continue }
+    var materials = List<Size>.filled_by(material_count, m => m)
+    rng.shuffle(edit materials)
+    kept = 1 + rng.below(material_count - 1)
+    cut = Cut {
+      kept: materials[..kept].sorted(),
+      dropped: materials[kept..].first_items(1 + rng.below(3)).sorted(),
+    }
+
+    neighbors.push(Neighbor { region: Region { ..region, x, y }, cut })
+  }
+
+  neighbors
 }

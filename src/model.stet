@@ -1,5 +1,6 @@
 // How a tile is painted, a cell at a time, in whole numbers and with no shortcuts. The SIMD code is
 // proved to give these answers. `x` and `y` are always a place in the world.
+import ./blend { Neighbor }
 import ./canvas { Layer }
 import ./noise_model
 import ./patch { weight_in }
@@ -67,9 +68,19 @@ pub spec fn reach(tiles: [Region], blend: Size, x: Int, y: Int) -> Int {
   }
 }
 
+pub spec fn dropping(neighbors: [Neighbor], material: Int) -> [Region] {
+  neighbors.filter(each => each.cut.dropped.any(lost => lost == material)).map(each => each.region)
+}
+
 // The rules of the allowed materials, laid from the top down on what a tile's strokes left
-// unpainted.
-pub spec data Layering { scene: Scene, tile: Region, unpainted: List<u8>, is_allowed: List<Bool> }
+// unpainted. Each fades towards the neighbors that dropped its material.
+pub spec data Layering {
+  scene: Scene,
+  tile: Region,
+  unpainted: List<u8>,
+  is_allowed: List<Bool>,
+  neighbors: List<Neighbor>,
+}
 
 // The weight that's still open once `rule` and those above it have been laid.
 pub spec fn Layering.open_under(self, rule: Int, x: Int, y: Int) -> Int {
@@ -85,7 +96,12 @@ pub spec fn Layering.is_on(self, rule: Int) -> Bool {
 }
 
 pub spec fn Layering.cover_at(self, rule: Int, x: Int, y: Int) -> Int {
-  if @is_on(rule) { @scene.cover_at(rule, x, y) } else { 0 }
+  if @is_on(rule) { portion(@scene.cover_at(rule, x, y), @reach_of(rule, x, y)) } else { 0 }
+}
+
+pub spec fn Layering.reach_of(self, rule: Int, x: Int, y: Int) -> Int {
+  each = @scene.recipe.rules.get(rule) else return 0
+  reach(dropping(@neighbors, each.material), @scene.recipe.blend, x, y)
 }
 
 // The weight that one rule takes.
@@ -130,10 +146,26 @@ pub spec fn Layering.gives(self, layer: Layer) -> Bool {
   }
 }
 
-pub spec data PlainTile { scene: Scene, region: Region, strokes: List<Layer> }
+pub spec data PlainTile {
+  scene: Scene,
+  region: Region,
+  strokes: List<Layer>,
+  neighbors: List<Neighbor>,
+}
 
 pub spec fn PlainTile.layering(self, is_allowed: [Bool]) -> Layering {
-  Layering { scene: @scene, tile: @region, unpainted: @unpainted(), is_allowed }
+  Layering {
+    scene: @scene,
+    tile: @region,
+    unpainted: @unpainted(),
+    is_allowed,
+    neighbors: @neighbors,
+  }
+}
+
+// All the rules, with no blending.
+pub spec fn PlainTile.unlimited(self) -> Layering {
+  Layering { ..@layering(@scene.recipe.materials.map(_ => true)), neighbors: [] }
 }
 
 // What the strokes leave of each cell.
@@ -149,7 +181,7 @@ pub spec fn use_by_hand(strokes: [Layer], material: Int) -> Int {
 
 pub spec fn PlainTile.use_by_rules(self, material: Int) -> Int {
   recipe = @scene.recipe
-  unlimited = @layering(recipe.materials.map(_ => true))
+  unlimited = @unlimited()
   amounts = range_list(0, recipe.rules.size).map(rule => unlimited.amount(rule))
   amount_of(material, recipe.rules, amounts)
     + if material == recipe.base { @unpainted().sum() - amounts.sum() } else { 0 }

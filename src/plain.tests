@@ -1,6 +1,7 @@
 // The plain version of the painter. It works out one cell at a time in whole numbers, takes no
 // shortcuts, and calls none of the real painter's code. Nor does it use model.stet, which the
 // proofs are about, so it would catch a slip that the model and the painter shared.
+import ./blend { Neighbor }
 import ./canvas { Layer }
 import ./plain_noise { noise_at }
 import ./plain_rules { PlainRecipe, rounded }
@@ -8,8 +9,15 @@ import ./recipe { Condition, Limit }
 import ./region { Region }
 import ./tile { Conflict, Overlap }
 
-// What's supplied for a tile, with each grid's samples row by row.
-pub data Terrain { region: Region, limit: Limit, grids: List<List<u16>>, strokes: List<Layer> }
+// What's supplied for a tile, with each grid's samples row by row. `neighbors` are the other tiles
+// that were cut down, however far away they are.
+pub data Terrain {
+  region: Region,
+  limit: Limit,
+  grids: List<List<u16>>,
+  strokes: List<Layer>,
+  neighbors: List<Neighbor> = [],
+}
 
 // `weights` has a list for each cell, with an entry for each material.
 pub data PlainTile {
@@ -17,6 +25,7 @@ pub data PlainTile {
   matched: List<Bool>,
   shown_with_no_limit: List<Bool>,
   shown: List<Bool>,
+  kept: List<Int>,
   dropped: List<Int>,
   conflicts: List<Conflict>,
 }
@@ -39,10 +48,20 @@ pub fn paint_tile(recipe: PlainRecipe, ground: Terrain) -> PlainTile {
   grounds = ([recipe.base] + recipe.stand_ins).filter_map(m => kept.first_where(each => each == m))
   filler = grounds.first() else kept.sorted_by(m => (-by_rules[m], m))[0]
 
-  final = if kept == ranked {
+  droppers = materials.map(
+    m => ground.neighbors.filter(each => each.cut.dropped.has(m)).map(each => each.region)
+  )
+  final = if kept == ranked and ground.neighbors == [] {
     draft
   } else {
-    cells.map(cell => paint_cell(recipe, strokes_at(recipe, ground, cell), covers[cell], banned))
+    cells.map(cell => {
+      reaches = droppers.map(others => reach_at(ground.region, cell, others, recipe.blend))
+      faded = List.filled_by(
+        recipe.rules.size,
+        r => rounded(covers[cell][r] * reaches[recipe.rules[r].material], 255),
+      )
+      paint_cell(recipe, strokes_at(recipe, ground, cell), faded, banned)
+    })
   }
 
   dropped = ranked.filter(m => not kept.has(m)).sorted()
@@ -68,6 +87,7 @@ pub fn paint_tile(recipe: PlainRecipe, ground: Terrain) -> PlainTile {
       r => draft.any(cell => cell.by_rule[r] > 0),
     ),
     shown: List.filled_by(recipe.rules.size, r => final.any(cell => cell.by_rule[r] > 0)),
+    kept,
     dropped,
     conflicts,
   }

@@ -8,6 +8,7 @@ import ./recipe { Condition, Field, Rule }
 
 pub data PlainRecipe {
   materials: List<Text> = [],
+  blend: Size = 0,
   base: Size = 0,
   stand_ins: List<Size> = [],
   noises: List<Pattern> = [],
@@ -36,6 +37,7 @@ pub fn read(text: Str) -> PlainRecipe {
           octaves: whole(word_after(words, "octaves") else "1"),
         })
       }
+      "blend" => recipe.blend = whole(name)
       "material" => recipe.materials.push(name)
       "base" => {
         recipe.base = number_of(recipe, name)

@@ -155,6 +155,7 @@ table why_unseen(fate: Fate) -> Str? {
   :unmatched => "it matches no cell"
   :covered   => "later rules or strokes cover it wherever it matches"
   :dropped   => "its material was dropped from every tile where it would show"
+  :faded     => "blending faded it out wherever its material was kept"
   :shown     => none
 }
 

@@ -1,18 +1,26 @@
 // Paints one tile: the strokes, then the rules, and then again without what the tile can't afford.
 part proofs/tile
 
+import ./blend { Neighbor }
 import ./budget { Usage }
 import ./canvas { Canvas, Layer, has_material, weight_at, weight_of }
 import ./coats { Coats, Laid }
 import ./cover { Surveyor }
 import ./model { Layering, PlainTile, Scene }
 import ./patch
-import ./recipe { Limit, Recipe }
+import ./recipe { Limit, Recipe, Rule }
 import ./region { Region }
 import ./rows { Rows }
 
 // What's supplied for a tile. `grids` are in the recipe's order, and `strokes` in their materials'.
-pub data Ground { region: Region, limit: Limit, grids: [Rows], strokes: [Layer] }
+// `neighbors` are the cut-down tiles that it blends towards.
+pub data Ground {
+  region: Region,
+  limit: Limit,
+  grids: [Rows],
+  strokes: [Layer],
+  neighbors: [Neighbor],
+}
 
 // `fates` has an entry for each rule.
 pub type Tile {
@@ -28,7 +36,7 @@ pub type Tile {
   claim every layer in @layers { not @dropped.has(layer.material) }
 
 // How far a rule got, from worst to best.
-pub type Fate = unmatched | covered | dropped | shown
+pub type Fate = unmatched | covered | dropped | faded | shown
 
 pub type Conflict =
   | overlap(Overlap)
@@ -71,6 +79,7 @@ pub fn Painter.paint(edit self, ground: Ground, meanwhile: fn()) -> Tile {
     scene: Scene { recipe: old @recipe, grids: ground.grids },
     region: ground.region,
     strokes: ground.strokes,
+    neighbors: ground.neighbors,
   }
 
   claim any choice: Choice {
@@ -83,13 +92,8 @@ pub fn Painter.paint(edit self, ground: Ground, meanwhile: fn()) -> Tile {
   cells = ground.region.cells()
   var canvas = Canvas(cells, ground.strokes), layers = List<Layer>()
   anything = @recipe.materials.map(_ => true)
-  draft = @coats.lay(
-    @recipe.rules,
-    canvas.open,
-    anything,
-    edit layers,
-    proof_only(plain.layering(anything)),
-  )
+  draft =
+    @coats.lay(@recipe.rules, canvas.open, anything, [], edit layers, proof_only(plain.unlimited()))
   choice = Choice(@usages(ground, draft, proof_only(plain)), ground.limit, @recipe)
   Choice { usages, is_kept, filler } = choice
   dropped = dropped_materials(usages, is_kept)
@@ -103,9 +107,16 @@ pub fn Painter.paint(edit self, ground: Ground, meanwhile: fn()) -> Tile {
 
   proof canvas_is_unpainted(canvas, kept)
   layers = blank_layers(is_kept, filler, cells)
-  final =
-    @coats.lay(@recipe.rules, canvas.open, is_kept, edit layers, proof_only(kept.layering(is_kept)))
-  fates = fates_of(@coats.matches(@recipe.rules.size), draft, final)
+  reaches = blend.rule_reaches(ground.region, ground.neighbors, is_kept, @recipe.blend)
+  final = @coats.lay(
+    @recipe.rules,
+    canvas.open,
+    is_kept,
+    reaches,
+    edit layers,
+    proof_only(kept.layering(is_kept)),
+  )
+  fates = fates_of(@recipe.rules, @coats.matches(@recipe.rules.size), is_kept, draft, final)
 
   var conflicts = losses(ground, usages, dropped)
   if not @recipe.is_base_or_stand_in(filler)
@@ -318,7 +329,7 @@ fn losses(ground: Ground, usages: [Usage], dropped: [Size]) -> List<Conflict> {
 }
 
 fn Painter.usages(self, ground: Ground, draft: Laid, plain: ProofOnly<PlainTile>) -> List<Usage> {
-  spec unlimited = plain.layering(@recipe.materials.map(_ => true))
+  spec unlimited = plain.unlimited()
   proved require plain.scene.recipe == @recipe and plain.strokes == ground.strokes
   proved require draft.is_total_of(unlimited)
   claim measures(result, ground.strokes) and are_uses(result, plain)
@@ -387,23 +398,31 @@ fn is_forced(filler: Size, usages: [Usage], is_kept: [Bool]) -> Bool {
   false
 }
 
-fn fates_of(is_matched: [Bool], draft: Laid, final: Laid) -> List<Fate> {
+fn fates_of(
+  rules: [Rule],
+  is_matched: [Bool],
+  is_kept: [Bool],
+  draft: Laid,
+  final: Laid,
+) -> List<Fate> {
   claim result.size == final.amounts.size
   claim every rule, amount in final.amounts { (result[rule] is :shown) == (amount > 0) }
 
   var fates = List.filled(final.amounts.size, Fate.unmatched)
   for rule, amount in final.amounts {
-    fates[rule] = fate_of(is_matched[rule], draft.amounts[rule], amount)
+    fates[rule] =
+      fate_of(is_matched[rule], draft.amounts[rule], is_kept[rules[rule].material], amount)
   }
 
   fates
 }
 
-table fate_of(is_matched: Bool, draft_amount: Size, final_amount: Size) -> Fate {
-  false | _ | 0 => :unmatched
-  true  | 0 | 0 => :covered
-  true  | _ | 0 => :dropped
-  _     | _ | _ => :shown
+table fate_of(is_matched: Bool, draft_amount: Size, is_kept: Bool, final_amount: Size) -> Fate {
+  false | _ | _     | 0 => :unmatched
+  true  | 0 | _     | 0 => :covered
+  true  | _ | false | 0 => :dropped
+  true  | _ | true  | 0 => :faded
+  _     | _ | _     | _ => :shown
 }
 
 fn find_overlap(ground: Ground) -> Overlap? {

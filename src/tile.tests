@@ -1,5 +1,6 @@
 import random
-import ./generated { any_ground, any_large_ground, any_rule_file }
+import ./blend { Cut }
+import ./generated { any_blend, any_ground, any_large_ground, any_neighbors, any_rule_file }
 import ./plain { Terrain }
 import ./plain_rules
 import ./rule_file
@@ -26,14 +27,14 @@ const hills = """
   """
 
 fn Painter.paint_terrain(edit self, terrain: Terrain) -> Tile {
-  Terrain { region, limit, grids, strokes } = terrain
+  Terrain { region, limit, grids, strokes, neighbors } = terrain
   rows = grids.map(samples => Rows {
     area: region,
     depth: :sixteen_bit,
     bytes: samples.flat_map(sample => sample.be_bytes().list()),
   })
 
-  @paint(Ground { region, limit, grids: rows, strokes }, () => {})
+  @paint(Ground { region, limit, grids: rows, strokes, neighbors }, () => {})
 }
 
 // Paints one row of cells, which starts at 10, 20.
@@ -43,10 +44,17 @@ fn paint_row(
   strokes: [Layer] = [],
   more_rules: Str = "",
   base: Str = "grass",
+  neighbors: [Neighbor] = [],
 ) -> Tile {
   region = Region { x: 10, y: 20, width: heights.size, height: 1 }
   var painter = Painter(rule_file.parse(hills.replace("base grass", "base {base}") + more_rules))
-  painter.paint_terrain(Terrain { region, limit, grids: [copy heights], strokes: copy strokes })
+  painter.paint_terrain(Terrain {
+    region,
+    limit,
+    grids: [copy heights],
+    strokes: copy strokes,
+    neighbors: copy neighbors,
+  })
 }
 
 fn layer(material: Size, take weights: List<u8>) -> Layer { Layer { material, weights } }
@@ -166,10 +174,51 @@ test "a rule may never match, or be covered by a rule or a stroke" {
     .all(fate => fate is :unmatched)
 }
 
-fn any_tile(seed: u32) -> (Text, Terrain, Tile) {
+// The cut-down tile to the right of a row of four cells.
+fn next_door(take kept: List<Size>, take dropped: List<Size>) -> List<Neighbor> {
+  [Neighbor { region: Region { x: 14, y: 20, width: 4, height: 1 }, cut: Cut { kept, dropped } }]
+}
+
+test "a rule fades towards a tile that dropped its material, and what's beneath shows through" {
+  neighbors = next_door([rock], [snow])
+  expect paint_row([150, 300, 300, 300], 4, more_rules: "blend 4", neighbors: neighbors).layers
+    == [layer(rock, [255, 127, 191, 255]), layer(snow, [0, 128, 64, 0])]
+}
+
+test "it doesn't if that tile just never used the material, and strokes never fade" {
+  tile = paint_row(
+    [50, 300, 300, 300],
+    4,
+    [layer(sand, [0, 0, 0, 55])],
+    "blend 4",
+    neighbors: next_door([grass], [sand]),
+  )
+  expect tile.layers
+    == [layer(grass, [255, 0, 0, 0]), layer(sand, [0, 0, 0, 55]), layer(snow, [0, 255, 255, 200])]
+}
+
+test "a rule that only matches beside that tile is faded out" {
+  tile = paint_row([50, 50, 50, 0], 4, more_rules: "blend 1", neighbors: next_door([grass], [sand]))
+  expect tile.layers == [layer(grass, [255, 255, 255, 255])] and tile.dropped == []
+  expect tile.fates == [:faded, :unmatched, :unmatched]
+}
+
+// NOTES.md has an open question on this.
+test "hand paint that has to fill what blending leaves bare is a conflict" {
+  (heights, dab) = ([u16(300); 4], [layer(rock, [9, 0, 0, 0])])
+  expect paint_row(heights, 1, dab).conflicts == []
+  expect paint_row(heights, 1, dab, "blend 1", neighbors: next_door([grass], [rock])).conflicts
+    == [:stroke_spread(rock)]
+}
+
+fn any_tile(seed: u32, is_blended: Bool) -> (Text, Terrain, Tile) {
   var rng = random.new(seed)
-  rules = any_rule_file(edit rng)
-  ground = any_ground(edit rng)
+  var rules = any_rule_file(edit rng), ground = any_ground(edit rng)
+  if is_blended {
+    rules += any_blend(edit rng, ground.region.width)
+    ground.neighbors = any_neighbors(edit rng, ground.region)
+  }
+
   var painter = Painter(rule_file.parse(rules))
   tile = painter.paint_terrain(ground)
   (rules, ground, tile)
@@ -191,12 +240,16 @@ fn expect_plain(rules: Str, ground: Terrain, tile: Tile) {
   expect tile.dropped.map(material => Int(material)) == expected.dropped
   expect tile.conflicts == expected.conflicts
   for r, fate in tile.fates {
-    expect (fate is :dropped) == (expected.shown_with_no_limit[r] and not expected.shown[r])
+    is_lost = expected.shown_with_no_limit[r] and not expected.shown[r]
+    is_kept = expected.kept.has(recipe.rules[r].material)
+    expect (fate is :dropped) == (is_lost and not is_kept)
+    expect (fate is :faded) == (is_lost and is_kept)
+    if fate is :faded { expect ground.neighbors != [] }
   }
 }
 
 test "the SIMD painter matches the plain version" (seed: u32) {
-  (rules, ground, tile) = any_tile(seed)
+  (rules, ground, tile) = any_tile(seed, each(false, true))
   expect_plain(rules, ground, tile)
 }
 
@@ -206,6 +259,14 @@ test "it does for larger tiles, whatever the one before left in its buffers" (se
   var painter = Painter(rule_file.parse(rules))
   _ = painter.paint_terrain(any_large_ground(edit rng, 2))
   ground = any_large_ground(edit rng, 2)
+  expect_plain(rules, ground, painter.paint_terrain(ground))
+}
+
+test "it does for larger tiles that are blended" (seed: u32) {
+  var rng = random.new(seed)
+  rules = any_rule_file(edit rng) + "tile 600\n" + any_blend(edit rng, [9, 70, 600][rng.below(3)])
+  var ground = any_large_ground(edit rng, 2), painter = Painter(rule_file.parse(rules))
+  ground.neighbors = any_neighbors(edit rng, ground.region)
   expect_plain(rules, ground, painter.paint_terrain(ground))
 }
 
@@ -223,13 +284,13 @@ test "it does for the studio's rules, on a tile of four patches" {
 }
 
 test "every cell adds up to 255, and the tile is within its limit" (seed: u32) {
-  (_, ground, tile) = any_tile(seed)
+  (_, ground, tile) = any_tile(seed, each(false, true))
   expect tile.layers.size <= ground.limit
   for cell in 0..ground.region.cells() { expect tile.weights_at(cell).sum() == 255 }
 }
 
 test "no hand paint is lost without a conflict that names its material" (seed: u32) {
-  (_, ground, tile) = any_tile(seed)
+  (_, ground, tile) = any_tile(seed, each(false, true))
   named = tile.conflicts.flat_map(conflict => match conflict {
     :overlap(overlap) => overlap.materials
     :stroke_dropped(material) => [material]
@@ -244,7 +305,7 @@ test "no hand paint is lost without a conflict that names its material" (seed: u
 }
 
 test "generated tiles reach every kind of conflict and fate" {
-  tiles = List.filled_by(150, seed => any_tile(u32(seed)).2)
+  tiles = List.filled_by(150, seed => any_tile(u32(seed), true).2)
   for fate in Fate.all { expect tiles.any(tile => tile.fates.has(fate)) }
   conflicts = tiles.flat_map(tile => tile.conflicts)
   expect conflicts.any(conflict => conflict is :overlap(_))

@@ -19,6 +19,12 @@ pub spec fn is_coat(covers: [Cover], blocks: Blocks, rule: Int, each: Patch, sce
   }
 }
 
+pub spec fn are_reaches_of(reaches: [Layer], plain: Layering) -> Bool {
+  blend.are_rule_reaches(
+    reaches, plain.tile, plain.neighbors, plain.is_allowed, plain.scene.recipe.blend,
+  )
+}
+
 pub spec fn is_blank(rule: Int, each: Patch, scene: Scene) -> Bool {
   opaque
 
