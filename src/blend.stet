@@ -2,6 +2,7 @@
 import ./canvas { Layer }
 import ./model
 import ./patch
+import ./recipe { Recipe }
 import ./region { Region }
 
 // The materials that a cut-down tile keeps, and those that it dropped. It never used the others.
@@ -52,6 +53,46 @@ fn dropping(neighbors: [Neighbor], material: Size) -> List<Region> {
   claim result == model.dropping(neighbors, material)
 
   neighbors.filter_map(each => if each.cut.dropped.has(material) { each.region } else { none })
+}
+
+// Returns the reach over bare ground of the base and then of each stand-in, if they're kept. With
+// no neighbors there are none, since the first would take it all, and is the tile's filler anyway.
+pub fn ground_reaches(
+  tile: Region,
+  neighbors: [Neighbor],
+  is_kept: [Bool],
+  recipe: Recipe,
+) -> List<Layer> {
+  claim if neighbors.is_empty() {
+    result.is_empty()
+  } else {
+    are_ground_reaches(result, tile, neighbors, model.kept_grounds(recipe, is_kept), recipe.blend)
+  }
+
+  if neighbors.is_empty() { return [] }
+  ([recipe.base] + recipe.stand_ins).filter(material => is_kept[material]).map(material => Layer {
+    material,
+    weights: reach(tile, lacking(neighbors, material), recipe.blend),
+  })
+}
+
+pub spec fn are_ground_reaches(
+  reaches: [Layer],
+  tile: Region,
+  neighbors: [Neighbor],
+  grounds: [Size],
+  blend: Size,
+) -> Bool {
+  reaches.size == grounds.size and every at, each in reaches {
+    each.material == grounds[at]
+      and is_reach(each.weights, tile, model.lacking(neighbors, each.material), blend)
+  }
+}
+
+fn lacking(neighbors: [Neighbor], material: Size) -> List<Region> {
+  claim result == model.lacking(neighbors, material)
+
+  neighbors.filter_map(each => if each.cut.kept.has(material) { none } else { each.region })
 }
 
 // Returns the reach in each of a tile's cells, row by row. It's 0 in a cell that touches one of

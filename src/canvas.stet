@@ -5,6 +5,8 @@
 part proofs/canvas
 
 import masks
+import ./model { portion }
+import ./patch
 
 // One material's weight in each cell of a tile, row by row.
 pub data Layer { material: Size, weights: List<u8> }
@@ -236,6 +238,38 @@ pub fn Canvas.lay(edit self, take layers: List<Layer>) {
   }
 
   for layer in take layers { @add(layer.material, take layer.weights) }
+}
+
+// Gives the layer's material a part of each cell's open weight, which its weights are out of 255.
+pub fn Canvas.offer(edit self, reach: Layer) {
+  claim @cells() == old @cells()
+  claim every layer in @layers {
+    layer.material == reach.material or has_material(old @layers, layer.material)
+  }
+
+  claim every cell in 0..@cells() {
+    part = portion((old @open)[cell], reach.weights.get(cell) else 0)
+    @open[cell] == (old @open)[cell] - part and every material: Size {
+      weight_of(@layers, material, cell)
+        == weight_of(old @layers, material, cell)
+          + if material == reach.material { part } else { 0 }
+    }
+  }
+
+  @add(reach.material, portions(@open, reach.weights))
+}
+
+simd fn portions(amounts: [u8], fractions: [u8]) -> List<u8> {
+  require fractions.size == amounts.size
+  claim result.size == amounts.size
+  claim every cell, part in result { part == portion(amounts[cell], fractions[cell]) }
+
+  var parts = copy amounts
+  for cell in 0..parts.size {
+    parts[cell] = u8(patch.scaled(u16(parts[cell]), u16(fractions[cell])))
+  }
+
+  parts
 }
 
 // Gives all that's still open to `ground`. Returns the materials that have weight, in order.

@@ -68,8 +68,13 @@ pub spec fn reach(tiles: [Region], blend: Size, x: Int, y: Int) -> Int {
   }
 }
 
-pub spec fn dropping(neighbors: [Neighbor], material: Int) -> [Region] {
-  neighbors.filter(each => each.cut.dropped.any(lost => lost == material)).map(each => each.region)
+pub spec fn dropping(neighbors: [Neighbor], material: Size) -> [Region] {
+  neighbors.filter(each => each.cut.dropped.has(material)).map(each => each.region)
+}
+
+// Those that don't keep it, whether they dropped it or never used it.
+pub spec fn lacking(neighbors: [Neighbor], material: Size) -> [Region] {
+  neighbors.filter(each => not each.cut.kept.has(material)).map(each => each.region)
 }
 
 // The rules of the allowed materials, laid from the top down on what a tile's strokes left
@@ -203,7 +208,30 @@ pub spec fn PlainTile.with_strokes_of(self, is_kept: [Bool]) -> PlainTile {
   PlainTile { ..self, strokes: @strokes.filter(stroke => is_kept.get(stroke.material) == true) }
 }
 
-// A material gets its strokes and its rules' paint, and the filler also gets all that's left.
+// What's left of a cell's bare ground once each of `grounds` in turn has taken its part.
+pub spec fn PlainTile.remainder(self, grounds: [Size], bare: Int, x: Int, y: Int) -> Int {
+  last = grounds.last() else return bare
+  left = @remainder(grounds[..grounds.size - 1], bare, x, y)
+  left - portion(left, reach(lacking(@neighbors, last), @scene.recipe.blend, x, y))
+}
+
+// What one material takes of it.
+pub spec fn PlainTile.ground_of(
+  self,
+  material: Size,
+  grounds: [Size],
+  bare: Int,
+  x: Int,
+  y: Int,
+) -> Int {
+  last = grounds.last() else return 0
+  earlier = grounds[..grounds.size - 1]
+  part = @remainder(earlier, bare, x, y) - @remainder(grounds, bare, x, y)
+  @ground_of(material, earlier, bare, x, y) + if last == material { part } else { 0 }
+}
+
+// A material gets its strokes, its rules' paint and its part of the bare ground. The filler also
+// gets all that's left.
 pub spec fn PlainTile.weight(
   self,
   material: Size,
@@ -213,9 +241,11 @@ pub spec fn PlainTile.weight(
   y: Int,
 ) -> Int {
   rules = @layering(is_kept)
+  (grounds, bare) = (kept_grounds(@scene.recipe, is_kept), rules.open_under(0, x, y))
   canvas.by_hand(@strokes, @strokes.size, material, @region.cell_at(x, y))
     + rules.given(material, 0, x, y)
-    + if material == filler { rules.open_under(0, x, y) } else { 0 }
+    + @ground_of(material, grounds, bare, x, y)
+    + if material == filler { @remainder(grounds, bare, x, y) } else { 0 }
 }
 
 // It's amount * fraction / 255, to the nearest whole number.

@@ -75,12 +75,24 @@ pub fn paint_tile(recipe: PlainRecipe, ground: Terrain) -> PlainTile {
     and banned.any(m => by_rules[m] >= by_rules[filler])
   if is_forced and final.any(cell => cell.rest > 0) { conflicts.push(:stroke_spread(filler)) }
 
+  lackers = materials.map(
+    m => ground.neighbors.filter(each => not each.cut.kept.has(m)).map(each => each.region)
+  )
+  weights = cells.map(cell => {
+    var mix = materials.map(m => final[cell].by_hand[m] + final[cell].automatic[m])
+    var rest = final[cell].rest
+    for m in grounds {
+      part = rounded(rest * reach_at(ground.region, cell, lackers[m], recipe.blend), 255)
+      mix[m] += part
+      rest -= part
+    }
+
+    mix[filler] += rest
+    mix
+  })
+
   PlainTile {
-    weights: final.map(cell => {
-      materials.map(
-        m => cell.by_hand[m] + cell.automatic[m] + if m == filler { cell.rest } else { 0 }
-      )
-    }),
+    weights,
     matched: List.filled_by(recipe.rules.size, r => covers.any(cell => cell[r] > 0)),
     shown_with_no_limit: List.filled_by(
       recipe.rules.size,

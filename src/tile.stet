@@ -106,7 +106,11 @@ pub fn Painter.paint(edit self, ground: Ground, meanwhile: fn()) -> Tile {
   }
 
   proof canvas_is_unpainted(canvas, kept)
-  layers = blank_layers(is_kept, filler, cells)
+  offers = blend.ground_reaches(ground.region, ground.neighbors, is_kept, @recipe)
+
+  // The filler gets whatever the others leave. So its rules need no layer, unless their paint has
+  // to be told from the bare ground.
+  layers = blank_layers(is_kept, if offers.is_empty() { filler } else { none }, cells)
   reaches = blend.rule_reaches(ground.region, ground.neighbors, is_kept, @recipe.blend)
   final = @coats.lay(
     @recipe.rules,
@@ -125,7 +129,7 @@ pub fn Painter.paint(edit self, ground: Ground, meanwhile: fn()) -> Tile {
     conflicts.push(:stroke_spread(filler))
   }
 
-  finished = finish(canvas, layers, choice, proof_only(kept))
+  finished = finish(canvas, layers, offers, choice, proof_only(kept))
   proof no_more_than_kept(finished, is_kept)
   Tile { limit: ground.limit, layers: finished, fates, dropped, conflicts }
 }
@@ -215,10 +219,12 @@ spec fn has_weights(layers: [Layer], choice: Choice, plain: PlainTile) -> Bool {
   }
 }
 
-// Adds the rules' layers to the strokes, and then the filler.
+// Adds the rules' layers to the strokes, offers the bare ground around, and gives the filler the
+// rest.
 fn finish(
   take strokes: Canvas,
   take layers: List<Layer>,
+  offers: [Layer],
   choice: Choice,
   plain: ProofOnly<PlainTile>,
 ) -> List<Layer> {
@@ -234,6 +240,7 @@ fn finish(
   }
 
   strokes.lay(layers)
+  for reach in offers { strokes.offer(reach) }
   finished = strokes.finish(choice.filler)
   proof parts_add_up(old strokes, old layers, choice, plain, finished)
   finished
@@ -285,14 +292,13 @@ fn kept_strokes(strokes: [Layer], is_kept: [Bool]) -> List<Layer> {
   strokes.filter(stroke => is_kept[stroke.material])
 }
 
-// The filler needs no layer yet, since it gets whatever the others leave.
-fn blank_layers(is_kept: [Bool], filler: Size, cells: Size) -> List<Layer> {
+fn blank_layers(is_kept: [Bool], skipped: Size?, cells: Size) -> List<Layer> {
   claim are_kept(result, is_kept) and canvas.is_in_order(result)
-  claim has_all_but(filler, result, is_kept)
+  claim has_all_but(skipped, result, is_kept)
 
   var layers = List<Layer>()
   for material in 0..is_kept.size {
-    if is_kept[material] and material != filler {
+    if is_kept[material] and material != skipped {
       layers.push(Layer { material, weights: List.filled(cells, u8(0)) })
     }
   }

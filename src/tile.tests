@@ -203,6 +203,24 @@ test "a rule that only matches beside that tile is faded out" {
   expect tile.fates == [:faded, :unmatched, :unmatched]
 }
 
+test "the base fades into its stand-in, towards a cut-down tile that doesn't keep it" {
+  neighbors = next_door([rock], [each(grass, snow)])
+  tile = paint_row([150, 50, 50, 50], 4, [], "blend 4", "grass else sand else rock", neighbors)
+  expect tile.layers == [layer(grass, [0, 128, 64, 0]), layer(rock, [255, 127, 191, 255])]
+}
+
+test "each stand-in takes its part of what's left, and the remainder goes back to the base" {
+  tile =
+    paint_row([150, 50, 50, 50], 4, [], "blend 4", "grass else rock", next_door([sand], [snow]))
+  expect tile.layers == [layer(grass, [0, 191, 207, 255]), layer(rock, [255, 64, 48, 0])]
+}
+
+test "what a rule paints with the base isn't bare ground" {
+  lawn = "blend 4\nrule lawn paints grass strength 20"
+  tile = paint_row([150, 50, 50, 50], 4, [], lawn, "grass else rock", next_door([rock], [snow]))
+  expect tile.layers == [layer(grass, [51, 153, 102, 51]), layer(rock, [204, 102, 153, 204])]
+}
+
 // NOTES.md has an open question on this.
 test "hand paint that has to fill what blending leaves bare is a conflict" {
   (heights, dab) = ([u16(300); 4], [layer(rock, [9, 0, 0, 0])])

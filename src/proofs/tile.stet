@@ -70,9 +70,9 @@ proof fn canvas_is_unpainted(strokes: Canvas, plain: PlainTile) {
   claim strokes.open == plain.unpainted()
 }
 
-spec fn has_all_but(filler: Size, layers: [Layer], is_kept: [Bool]) -> Bool {
-  not has_material(layers, filler) and every material in 0..is_kept.size {
-    if is_kept[material] and material != filler { has_material(layers, material) }
+spec fn has_all_but(skipped: Size?, layers: [Layer], is_kept: [Bool]) -> Bool {
+  (every layer in layers { layer.material != skipped }) and every material in 0..is_kept.size {
+    if is_kept[material] and material != skipped { has_material(layers, material) }
   }
 }
 
