@@ -1,5 +1,7 @@
 // What one core needs to paint a window. It's kept from one window to the next, since memory that's
 // been used before is likely to be in a cache, and needn't be cleared.
+import ./blend { Cut }
+import ./cuts { Cuts }
 import ./lookahead { Lookahead }
 import ./preview { Frame, Piece, Strip }
 import ./recipe { Place }
@@ -23,8 +25,28 @@ pub fn Bench.new(world: World, frame: Frame) -> Bench {
   Bench { painter: Painter(world.recipe), strip: Strip(frame) }
 }
 
-// `weights` is a list whose memory can be reused.
-pub fn Bench.paint(edit self, world: World, window: Window, take weights: List<u8>) -> Painted {
+// Returns how each of a window's tiles is cut down.
+pub fn Bench.cut(edit self, world: World, window: Window) -> List<Cut?> {
+  world.read_grids(window.area, edit @grids)
+  var cuts = List<Cut?>()
+  for number in 0..window.dabs.size {
+    (region, strokes) = (window.tile(number), window.strokes(number))
+    ground = Ground { region, limit: window.limits[number], grids: @grids, strokes, neighbors: [] }
+    var ahead = Lookahead(Region { ..region, x: region.x + region.width }, 0, 0)
+    cuts.push(@painter.cut(ground, () => ahead.step(@grids, [])))
+  }
+
+  cuts
+}
+
+// `cuts` is none if blending is off. `weights` is a list whose memory can be reused.
+pub fn Bench.paint(
+  edit self,
+  world: World,
+  cuts: Cuts?,
+  window: Window,
+  take weights: List<u8>,
+) -> Painted {
   recipe = world.recipe
   world.read_grids(window.area, edit @grids)
   @strip.start(window.area)
@@ -37,7 +59,8 @@ pub fn Bench.paint(edit self, world: World, window: Window, take weights: List<u
     region = window.tile(number)
     place = Place { column: region.x / recipe.tile_size, row: region.y / recipe.tile_size }
     strokes = window.strokes(number)
-    ground = Ground { region, limit: window.limits[number], grids: @grids, strokes, neighbors: [] }
+    neighbors = cuts?.around(place) else []
+    ground = Ground { region, limit: window.limits[number], grids: @grids, strokes, neighbors }
     next = Region { ..region, x: region.x + region.width }
     var ahead = Lookahead(next, weights.size, usual_layers * region.cells())
     tile = @painter.paint(ground, () => ahead.step(@grids, weights))

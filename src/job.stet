@@ -1,8 +1,11 @@
-// Paints a whole world on all cores, a window of tiles at a time, and saves the results.
+// Paints a whole world on all cores, a window of tiles at a time, and saves the results. To blend,
+// it first goes over the world once more, to learn how each tile is cut down.
 import cores
 import file_changes { PendingFile }
 import io
 import ./bench { Bench, Painted }
+import ./blend { Cut }
+import ./cuts { Cuts }
 import ./draft { Draft }
 import ./feed { Feed }
 import ./png { Encoder }
@@ -86,12 +89,13 @@ fn paint_world(world: World, take weights: Draft, picture: Draft) -> Report {
   }
 
   with Spares = Shelf {} {
+    cuts = if world.recipe.blend > 0 { cut_world(world, frame) } else { none }
     (progress, _) = cores.fold_stream(
       Feed(world, max_window_width),
       (edit feed) => feed.next(world),
       :in_order,
       start,
-      (take window) => paint_window(world, frame, window),
+      (take window) => paint_window(world, frame, cuts, window),
       (edit progress, take painted) => progress.add(painted),
     )
 
@@ -107,9 +111,29 @@ fn Progress.add(edit self, take painted: Painted) {
   Spares.put_buffer(take painted.weights)
 }
 
-fn paint_window(world: World, frame: Frame, window: Window) -> Painted {
+fn cut_world(world: World, frame: Frame) -> Cuts {
+  (cuts, _) = cores.fold_stream(
+    Feed(world, max_window_width),
+    (edit feed) => feed.next(world),
+    :in_order,
+    Cuts(world.width, world.height, world.recipe.tile_size),
+    (take window) => cut_window(world, frame, window),
+    (edit cuts, take next) => cuts.extend(next),
+  )
+
+  cuts
+}
+
+fn cut_window(world: World, frame: Frame, window: Window) -> List<Cut?> {
   var bench = Spares.take_bench() else Bench(world, frame)
-  painted = bench.paint(world, window, Spares.take_buffer())
+  cuts = bench.cut(world, window)
+  Spares.put_bench(bench)
+  cuts
+}
+
+fn paint_window(world: World, frame: Frame, cuts: Cuts?, window: Window) -> Painted {
+  var bench = Spares.take_bench() else Bench(world, frame)
+  painted = bench.paint(world, cuts, window, Spares.take_buffer())
   Spares.put_bench(bench)
   painted
 }

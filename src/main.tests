@@ -5,8 +5,9 @@ import server/scenarios {
   write_file,
 }
 import sim
+import ./blend { Cut, Neighbor }
 import ./canvas { Layer }
-import ./generated { any_limits, any_rule_file, any_samples, any_strokes }
+import ./generated { any_blend, any_limits, any_rule_file, any_samples, any_strokes }
 import ./plain
 import ./plain_png
 import ./plain_rules
@@ -281,9 +282,35 @@ test "they do if the world is wider than a window" with scenarios {
   expect_plain_world(edit rng, 4130, 2, 90)
 }
 
-fn expect_plain_world(edit rng: random.Rng, width: Size, height: Size, size: Size) {
+test "they do with blending" (seed: u32) with scenarios {
+  var rng = random.new(seed)
+  (width, height, size) = (1 + rng.below(18), 1 + rng.below(12), 1 + rng.below(7))
+  blend_line = any_blend(edit rng, size)
+  expect_plain_world(edit rng, width, height, size, blend_line)
+}
+
+test "they do if it blends from one window into the next" with scenarios {
+  set_time_limit(120s)
+  var rng = random.new(each(1, 2))
+  expect_plain_world(edit rng, 4130, 1, 90, "blend 70\n")
+}
+
+fn plain_cut(recipe: plain_rules.PlainRecipe, ground: plain.Terrain) -> Neighbor? {
+  tile = plain.paint_tile(recipe, ground)
+  if tile.dropped == [] { return none }
+  cut = Cut { kept: tile.kept.map(m => Size(m)), dropped: tile.dropped.map(m => Size(m)) }
+  Neighbor { region: ground.region, cut }
+}
+
+fn expect_plain_world(
+  edit rng: random.Rng,
+  width: Size,
+  height: Size,
+  size: Size,
+  blend_line: Str = "",
+) {
   (limit_lines, limits) = any_limits(edit rng, width.ceil_div(size), height.ceil_div(size))
-  text = any_rule_file(edit rng) + "tile {size}\n" + limit_lines
+  text = any_rule_file(edit rng) + blend_line + "tile {size}\n" + limit_lines
   a = any_samples(edit rng, width * height)
   b = any_samples(edit rng, width * height).map(sample => u8(sample / 256))
   strokes = any_strokes(edit rng, width * height)
@@ -291,11 +318,11 @@ fn expect_plain_world(edit rng: random.Rng, width: Size, height: Size, size: Siz
   var expected = concat(["TPW1", words([width, height, size, 5])])
   for m in 0..5 { expected.extend(concat([words([2]), "m{m}"])) }
   recipe = plain_rules.read(text)
-  var is_shown = recipe.rules.map(_ => false), conflicts = "", drops = ""
+  var grounds = List<plain.Terrain>()
   for y in 0..height by size {
     for x in 0..width by size {
       region = Region { x, y, width: min(size, width - x), height: min(size, height - y) }
-      ground = plain.Terrain {
+      grounds.push(plain.Terrain {
         region,
         limit: limits[y / size][x / size],
         grids: [crop(a, width, region), crop(b, width, region).map(sample => u16(sample) * 257)],
@@ -303,16 +330,26 @@ fn expect_plain_world(edit rng: random.Rng, width: Size, height: Size, size: Siz
           ..stroke,
           weights: crop(stroke.weights, width, region),
         }),
-      }
+      })
+    }
+  }
 
-      tile = plain.paint_tile(recipe, ground)
-      expected.extend(plain_record(tile))
-      for r, shows in tile.shown { is_shown[r] = is_shown[r] or shows }
-      place = "  tile {x / size} {y / size}"
-      for conflict in tile.conflicts { conflicts += "{place}: {wording(conflict)}\n" }
-      if tile.dropped != [] {
-        drops += "{place}: dropped {tile.dropped.map(m => "m{m}").join(", ")} to fit a limit of {ground.limit}\n"
-      }
+  cut_down = if recipe.blend > 0 {
+    grounds.filter_map(ground => plain_cut(recipe, ground))
+  } else {
+    []
+  }
+
+  var is_shown = recipe.rules.map(_ => false), conflicts = "", drops = ""
+  for edit ground in grounds {
+    ground.neighbors = cut_down.filter(other => other.region != ground.region)
+    tile = plain.paint_tile(recipe, ground)
+    expected.extend(plain_record(tile))
+    for r, shows in tile.shown { is_shown[r] = is_shown[r] or shows }
+    place = "  tile {ground.region.x / size} {ground.region.y / size}"
+    for conflict in tile.conflicts { conflicts += "{place}: {wording(conflict)}\n" }
+    if tile.dropped != [] {
+      drops += "{place}: dropped {tile.dropped.map(m => "m{m}").join(", ")} to fit a limit of {ground.limit}\n"
     }
   }
 
@@ -362,8 +399,11 @@ const meadow = """
 
   """
 
+const grass = 0
 const moss = 1
 const sand = 2
+const snow = 3
+const peaks = "rule peaks paints snow\n  where h above 100\n"
 const damp = "rule damp paints moss\n  where h below 50\n"
 
 // `heights` has a character for each cell.
@@ -410,5 +450,49 @@ test "a blend that's wider than a tile exits with 2" with scenarios {
     stderr = "terrain-paint: w/rules.txt:6: a blend can't be wider than a tile, which is 4\n"
     expect paint_meadow("blend 5\ntile 4\nbase grass\n", ["AAAA"])
       == CommandResult { exit_code: 2, stderr }
+  })
+}
+
+const second_tile_has_one = "tile 4\nlimit 1 from 1 0 to 1 0\n"
+
+test "snow fades out towards the tile that dropped it" with scenarios {
+  with_hill(() => {
+    expect paint_meadow("{second_tile_has_one}blend 4\nbase grass\n{peaks}", ["AzzzzAAA"]).exit_code
+      == 0
+    expect_tiles([
+      record([(grass, [255, 127, 191, 255]), (snow, [0, 128, 64, 0])]),
+      record([(grass, [255, 255, 255, 255])]),
+    ])
+  })
+}
+
+test "a rule that only matches by that tile's corner is faded out" with scenarios {
+  with_hill(() => {
+    lines = "tile 2\nblend 2\nlimit 1 from 1 1 to 1 1\nbase grass\n{peaks}"
+    expect paint_meadow(lines, ["AAAA", "AzAA", "AAzA", "AAAA"]).exit_code == 0
+    expect_tiles(List.filled(4, record([(grass, [255, 255, 255, 255])])))
+    expect read_file("out/report.txt") is some(report)
+      and report.contains(
+        "  peaks (line 10): blending faded it out wherever its material was kept\n"
+      )
+  })
+}
+
+test "the base fades into its stand-in" with scenarios {
+  with_hill(() => {
+    lines = "{second_tile_has_one}blend 4\nlimit 2\nbase grass else moss\n{damp}"
+    expect paint_meadow(lines, ["0AAAA000"]).exit_code == 0
+    expect_tiles([
+      record([(grass, [0, 128, 64, 0]), (moss, [255, 127, 191, 255])]),
+      record([(moss, [255, 255, 255, 255])]),
+    ])
+  })
+}
+
+test "a blend of 0 gives the same files as none" with scenarios {
+  with_hill(() => {
+    unblended = outputs_of("w")
+    write_file("w/rules.txt", rules + "\nblend 0")
+    expect outputs_of("w") == unblended
   })
 }

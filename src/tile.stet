@@ -1,7 +1,7 @@
 // Paints one tile: the strokes, then the rules, and then again without what the tile can't afford.
 part proofs/tile
 
-import ./blend { Neighbor }
+import ./blend { Cut, Neighbor }
 import ./budget { Usage }
 import ./canvas { Canvas, Layer, has_material, weight_at, weight_of }
 import ./coats { Coats, Laid }
@@ -75,26 +75,16 @@ pub fn Painter.paint(edit self, ground: Ground, meanwhile: fn()) -> Tile {
   claim every conflict in result.conflicts { has_cause(conflict, ground) }
 
   // It's exactly the plain model's tile, and hand paint doesn't take over its ground unreported.
-  spec plain = PlainTile {
-    scene: Scene { recipe: old @recipe, grids: ground.grids },
-    region: ground.region,
-    strokes: ground.strokes,
-    neighbors: ground.neighbors,
-  }
-
+  spec plain = plain_tile(old @recipe, ground)
   claim any choice: Choice {
     choice.is_right_for(plain, ground.limit)
       and result.follows(choice, plain)
       and result.reports_spread(choice, plain)
   }
 
-  @surveyor.survey(ground.region, ground.grids, edit @coats, meanwhile)
   cells = ground.region.cells()
-  var canvas = Canvas(cells, ground.strokes), layers = List<Layer>()
-  anything = @recipe.materials.map(_ => true)
-  draft =
-    @coats.lay(@recipe.rules, canvas.open, anything, [], edit layers, proof_only(plain.unlimited()))
-  choice = Choice(@usages(ground, draft, proof_only(plain)), ground.limit, @recipe)
+  var canvas = Canvas(cells, ground.strokes)
+  (draft, choice) = @draft(ground, canvas, meanwhile)
   Choice { usages, is_kept, filler } = choice
   dropped = dropped_materials(usages, is_kept)
   proof paint_is_measured(usages, ground.strokes)
@@ -110,7 +100,7 @@ pub fn Painter.paint(edit self, ground: Ground, meanwhile: fn()) -> Tile {
 
   // The filler gets whatever the others leave. So its rules need no layer, unless their paint has
   // to be told from the bare ground.
-  layers = blank_layers(is_kept, if offers.is_empty() { filler } else { none }, cells)
+  var layers = blank_layers(is_kept, if offers.is_empty() { filler } else { none }, cells)
   reaches = blend.rule_reaches(ground.region, ground.neighbors, is_kept, @recipe.blend)
   final = @coats.lay(
     @recipe.rules,
@@ -134,6 +124,51 @@ pub fn Painter.paint(edit self, ground: Ground, meanwhile: fn()) -> Tile {
   Tile { limit: ground.limit, layers: finished, fates, dropped, conflicts }
 }
 
+// Returns how `paint` would cut the tile down, or none if it's within its limit.
+pub fn Painter.cut(edit self, ground: Ground, meanwhile: fn()) -> Cut? {
+  claim any choice: Choice {
+    choice.is_right_for(plain_tile(old @recipe, ground), ground.limit) and choice.makes(result)
+  }
+
+  (_, choice) = @draft(ground, Canvas(ground.region.cells(), ground.strokes), meanwhile)
+  dropped = dropped_materials(choice.usages, choice.is_kept)
+  if dropped.is_empty() { return none }
+  Cut { kept: kept_materials(choice.is_kept), dropped }
+}
+
+spec fn plain_tile(recipe: Recipe, ground: Ground) -> PlainTile {
+  PlainTile {
+    scene: Scene { recipe, grids: ground.grids },
+    region: ground.region,
+    strokes: ground.strokes,
+    neighbors: ground.neighbors,
+  }
+}
+
+// Lays all the rules under the strokes, with no limit and no blending, and chooses the materials
+// from that. It leaves the tile's coats ready to be laid again.
+fn Painter.draft(edit self, ground: Ground, strokes: Canvas, meanwhile: fn()) -> (Laid, Choice) {
+  spec plain = plain_tile(old @recipe, ground)
+  proved require strokes.has_only(ground.strokes, ground.strokes.size)
+  proved require strokes.cells() == ground.region.width * ground.region.height
+  claim @recipe == old @recipe and @coats.tile == ground.region and @coats.are_of(plain.scene)
+  claim result.1.is_right_for(plain, ground.limit) and measures(result.1.usages, ground.strokes)
+
+  @surveyor.survey(ground.region, ground.grids, edit @coats, meanwhile)
+  var layers = List<Layer>()
+  anything = @recipe.materials.map(_ => true)
+  draft = @coats.lay(
+    @recipe.rules,
+    strokes.open,
+    anything,
+    [],
+    edit layers,
+    proof_only(plain.unlimited()),
+  )
+  choice = Choice(@usages(ground, draft, proof_only(plain)), ground.limit, @recipe)
+  (draft, choice)
+}
+
 // `filler` gets whatever weight the other materials leave.
 data Choice { usages: List<Usage>, is_kept: List<Bool>, filler: Size }
 
@@ -152,6 +187,18 @@ spec fn Choice.is_right_for(self, plain: PlainTile, limit: Limit) -> Bool {
   are_uses(@usages, plain)
     and budget.is_fair(@is_kept, @usages, limit)
     and @has_right_filler(plain.scene.recipe)
+}
+
+spec fn Choice.makes(self, cut: Cut?) -> Bool {
+  Cut { kept, dropped } = cut else return every material: Size { not @drops(material) }
+  not dropped.is_empty() and every material: Size {
+    kept.has(material) == (@is_kept.get(material) == true)
+      and dropped.has(material) == @drops(material)
+  }
+}
+
+spec fn Choice.drops(self, material: Size) -> Bool {
+  @usages.get(material) is some(usage) and usage.is_wanted() and @is_kept.get(material) == false
 }
 
 spec fn are_uses(usages: [Usage], plain: PlainTile) -> Bool {
@@ -275,6 +322,17 @@ fn dropped_materials(usages: [Usage], is_kept: [Bool]) -> List<Size> {
   }
 
   dropped
+}
+
+fn kept_materials(is_kept: [Bool]) -> List<Size> {
+  claim every material: Size { result.has(material) == (is_kept.get(material) == true) }
+
+  var kept = List<Size>()
+  for material in 0..is_kept.size {
+    if is_kept[material] { kept.push(material) }
+  }
+
+  kept
 }
 
 fn kept_strokes(strokes: [Layer], is_kept: [Bool]) -> List<Layer> {

@@ -26,7 +26,7 @@ const hills = """
 
   """
 
-fn Painter.paint_terrain(edit self, terrain: Terrain) -> Tile {
+fn with_rows<T: Owned>(terrain: Terrain, use: fn(Ground) -> T) -> T {
   Terrain { region, limit, grids, strokes, neighbors } = terrain
   rows = grids.map(samples => Rows {
     area: region,
@@ -34,7 +34,11 @@ fn Painter.paint_terrain(edit self, terrain: Terrain) -> Tile {
     bytes: samples.flat_map(sample => sample.be_bytes().list()),
   })
 
-  @paint(Ground { region, limit, grids: rows, strokes, neighbors }, () => {})
+  use(Ground { region, limit, grids: rows, strokes, neighbors })
+}
+
+fn Painter.paint_terrain(edit self, terrain: Terrain) -> Tile {
+  with_rows(terrain, ground => @paint(ground, () => {}))
 }
 
 // Paints one row of cells, which starts at 10, 20.
@@ -305,6 +309,16 @@ test "every cell adds up to 255, and the tile is within its limit" (seed: u32) {
   (_, ground, tile) = any_tile(seed, each(false, true))
   expect tile.layers.size <= ground.limit
   for cell in 0..ground.region.cells() { expect tile.weights_at(cell).sum() == 255 }
+}
+
+test "a tile is cut down as it was said to be beforehand, however it's blended" (seed: u32) {
+  (rules, ground, tile) = any_tile(seed, true)
+  var painter = Painter(rule_file.parse(rules))
+  cut = with_rows(ground, each => painter.cut(each, () => {}))
+  expect (cut?.dropped else []) == tile.dropped
+  if cut is some(Cut { kept, .. }) {
+    expect kept.size == ground.limit and tile.layers.all(each => kept.has(each.material))
+  }
 }
 
 test "no hand paint is lost without a conflict that names its material" (seed: u32) {
