@@ -136,3 +136,68 @@ inline fn lower(edit weights: [u8], columns: [u8], row: u8) {
 
   for x in 0..weights.size { weights[x] = min(weights[x], max(columns[x], row)) }
 }
+
+// The weight that a material still has in those of a tile's cells that touch a tile which dropped
+// it, and how many of them have any.
+pub data Seam { material: Size, weight: Size, cells: Size }
+
+// Returns a seam for each of the layers that has one, in their order.
+pub fn seams(tile: Region, neighbors: [Neighbor], layers: [Layer]) -> List<Seam> {
+  claim are_seams(result, tile, neighbors, layers)
+
+  var found = List<Seam>()
+  if neighbors.is_empty() { return found }
+  for layer in layers {
+    others = dropping(neighbors, layer.material)
+    if others.is_empty() { continue }
+
+    // Over one cell, only those that touch have no reach. A wide blend rounds others' to 0 too.
+    weights = out_of_reach(layer.weights, reach(tile, others, 1))
+    weight = canvas.total(weights)
+    if weight > 0 {
+      found.push(Seam { material: layer.material, weight, cells: painted_cells(weights) })
+    }
+  }
+
+  found
+}
+
+// Each is a layer's seam, and no layer's is left out.
+pub spec fn are_seams(found: [Seam], tile: Region, neighbors: [Neighbor], layers: [Layer]) -> Bool {
+  (every seam in found {
+    seam.weight > 0 and any layer in layers { is_seam_of(seam, layer, tile, neighbors) }
+  })
+    and every layer in layers {
+      model.at_seam(layer, tile, neighbors).sum() == 0
+        or any seam in found { is_seam_of(seam, layer, tile, neighbors) }
+    }
+}
+
+spec fn is_seam_of(seam: Seam, layer: Layer, tile: Region, neighbors: [Neighbor]) -> Bool {
+  weights = model.at_seam(layer, tile, neighbors)
+  seam.material == layer.material
+    and seam.weight == weights.sum()
+    and seam.cells == weights.count(weight => weight > 0)
+}
+
+// Returns the weights of the cells that have no reach, with 0 for the others.
+simd fn out_of_reach(weights: [u8], reaches: [u8]) -> List<u8> {
+  require reaches.size == weights.size
+  claim result.size == weights.size
+  claim every cell, weight in result {
+    weight == if reaches[cell] == 0 { weights[cell] } else { 0 }
+  }
+
+  var left = copy weights
+  for cell in 0..left.size {
+    left[cell] = if reaches[cell] == 0 { left[cell] } else { 0 }
+  }
+
+  left
+}
+
+simd fn painted_cells(weights: [u8]) -> Size {
+  claim result == weights.count(weight => weight > 0)
+
+  weights.count(weight => weight > 0)
+}

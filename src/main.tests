@@ -341,6 +341,7 @@ fn expect_plain_world(
   }
 
   var is_shown = recipe.rules.map(_ => false), conflicts = "", drops = ""
+  var seams = List<((Int, Int, Int, Int), Text)>()
   for edit ground in grounds {
     ground.neighbors = cut_down.filter(other => other.region != ground.region)
     tile = plain.paint_tile(recipe, ground)
@@ -348,6 +349,12 @@ fn expect_plain_world(
     for r, shows in tile.shown { is_shown[r] = is_shown[r] or shows }
     place = "  tile {ground.region.x / size} {ground.region.y / size}"
     for conflict in tile.conflicts { conflicts += "{place}: {wording(conflict)}\n" }
+    for seam in tile.seams {
+      amount = "weight {seam.weight.with_commas()} in {seam.cells.with_noun("cell", "cells")}"
+      rank = (-seam.weight, Int(ground.region.y), Int(ground.region.x), Int(seam.material))
+      seams.push((rank, "{place}: m{seam.material}, {amount}\n"))
+    }
+
     if tile.dropped != [] {
       drops += "{place}: dropped {tile.dropped.map(m => "m{m}").join(", ")} to fit a limit of {ground.limit}\n"
     }
@@ -366,9 +373,13 @@ fn expect_plain_world(
     expect read_file_bytes("out/weights.bin") == expected
     report = read_file("out/report.txt") else panic("there's no report")
     for r, shows in is_shown { expect report.contains("r{r} (line") == (not shows) }
+    seam_lines = seams.sorted_by(seam => seam.0).map(seam => seam.1).join("")
+    expect result.stdout.ends_with(", {seams.size.with_noun("seam", "seams")} left\n")
+      == (recipe.blend > 0)
     expect report.ends_with(
       section("Conflicts among hand-painted materials", conflicts)
         + section("Tiles cut down to the limit", drops)
+        + if recipe.blend > 0 { section("Seams that blending left", seam_lines) } else { "" }
     )
   })
 }
@@ -423,6 +434,11 @@ fn expect_tiles(records: [List<u8>]) {
   expect weights.cut_bytes("snow").1 == records.flat_map(each => each)
 }
 
+fn expect_seams(lines: Str) {
+  expect read_file("out/report.txt") is some(report)
+    and report.ends_with("\n\nSeams that blending left\n{lines}")
+}
+
 test "bare ground goes to the first stand-in that's kept" with scenarios {
   with_hill(() => {
     write_file("w/strokes/moss.pgm", picture(8, 1, [0, 0, 0, 0, 0, 0, 0, 100]))
@@ -457,8 +473,11 @@ const second_tile_has_one = "tile 4\nlimit 1 from 1 0 to 1 0\n"
 
 test "snow fades out towards the tile that dropped it" with scenarios {
   with_hill(() => {
-    expect paint_meadow("{second_tile_has_one}blend 4\nbase grass\n{peaks}", ["AzzzzAAA"]).exit_code
-      == 0
+    stdout =
+      "2 tiles painted, 1 cut down to the limit, 0 rules never showed, 0 conflicts, 0 seams left\n"
+    expect paint_meadow("{second_tile_has_one}blend 4\nbase grass\n{peaks}", ["AzzzzAAA"])
+      == CommandResult { stdout }
+    expect_seams("  none\n")
     expect_tiles([
       record([(grass, [255, 127, 191, 255]), (snow, [0, 128, 64, 0])]),
       record([(grass, [255, 255, 255, 255])]),
@@ -469,7 +488,9 @@ test "snow fades out towards the tile that dropped it" with scenarios {
 test "a rule that only matches by that tile's corner is faded out" with scenarios {
   with_hill(() => {
     lines = "tile 2\nblend 2\nlimit 1 from 1 1 to 1 1\nbase grass\n{peaks}"
-    expect paint_meadow(lines, ["AAAA", "AzAA", "AAzA", "AAAA"]).exit_code == 0
+    stdout =
+      "4 tiles painted, 1 cut down to the limit, 1 rule never showed, 0 conflicts, 0 seams left\n"
+    expect paint_meadow(lines, ["AAAA", "AzAA", "AAzA", "AAAA"]) == CommandResult { stdout }
     expect_tiles(List.filled(4, record([(grass, [255, 255, 255, 255])])))
     expect read_file("out/report.txt") is some(report)
       and report.contains(
@@ -481,10 +502,42 @@ test "a rule that only matches by that tile's corner is faded out" with scenario
 test "the base fades into its stand-in" with scenarios {
   with_hill(() => {
     lines = "{second_tile_has_one}blend 4\nlimit 2\nbase grass else moss\n{damp}"
-    expect paint_meadow(lines, ["0AAAA000"]).exit_code == 0
+    stdout =
+      "2 tiles painted, 1 cut down to the limit, 0 rules never showed, 0 conflicts, 0 seams left\n"
+    expect paint_meadow(lines, ["0AAAA000"]) == CommandResult { stdout }
     expect_tiles([
       record([(grass, [0, 128, 64, 0]), (moss, [255, 127, 191, 255])]),
       record([(moss, [255, 255, 255, 255])]),
+    ])
+  })
+}
+
+test "with no stand-in, the base's remainder is a seam" with scenarios {
+  with_hill(() => {
+    lines = "{second_tile_has_one}blend 4\nlimit 2\nbase grass\n{damp}"
+    stdout =
+      "2 tiles painted, 1 cut down to the limit, 0 rules never showed, 0 conflicts, 1 seam left\n"
+    expect paint_meadow(lines, ["0AAAA000"]) == CommandResult { stdout }
+    expect_seams("  tile 0 0: grass, weight 255 in 1 cell\n")
+    expect_tiles([
+      record([(grass, [0, 255, 255, 255]), (moss, [255, 0, 0, 0])]),
+      record([(moss, [255, 255, 255, 255])]),
+    ])
+  })
+}
+
+test "hand paint is a seam too, and the heaviest comes first" with scenarios {
+  with_hill(() => {
+    write_file("w/strokes/snow.pgm", picture(12, 1, [0, 0, 0, 40, 0, 0, 0, 0, 100, 0, 0, 0]))
+    stdout =
+      "3 tiles painted, 1 cut down to the limit, 0 rules never showed, 0 conflicts, 2 seams left\n"
+    expect paint_meadow("{second_tile_has_one}blend 2\nbase grass\n{peaks}", ["AzzzzAAAzzzA"])
+      == CommandResult { stdout }
+    expect_seams("  tile 2 0: snow, weight 100 in 1 cell\n  tile 0 0: snow, weight 40 in 1 cell\n")
+    expect_tiles([
+      record([(grass, [255, 0, 127, 215]), (snow, [0, 255, 128, 40])]),
+      record([(grass, [255, 255, 255, 255])]),
+      record([(grass, [155, 127, 0, 255]), (snow, [100, 128, 255, 0])]),
     ])
   })
 }

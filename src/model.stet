@@ -248,5 +248,22 @@ pub spec fn PlainTile.weight(
     + if material == filler { @remainder(grounds, bare, x, y) } else { 0 }
 }
 
+pub spec fn touches(tiles: [Region], x: Int, y: Int) -> Bool {
+  any tile in tiles { gap(tile, x, y) == 0 }
+}
+
+// A layer's weight in each cell that touches a tile which dropped its material, and 0 in the
+// others.
+pub spec fn at_seam(layer: Layer, tile: Region, neighbors: [Neighbor]) -> [u8] {
+  range_list(0, tile.width * tile.height).map(cell => {
+    (x, y) = (tile.x + cell % tile.width, tile.y + cell / tile.width)
+    if touches(dropping(neighbors, layer.material), x, y) {
+      layer.weights.get(cell) else 0
+    } else {
+      0
+    }
+  })
+}
+
 // It's amount * fraction / 255, to the nearest whole number.
 pub spec fn portion(amount: Int, fraction: Int) -> Int { (amount * fraction + 127) / 255 }

@@ -1,7 +1,7 @@
 // The plain version of the painter. It works out one cell at a time in whole numbers, takes no
 // shortcuts, and calls none of the real painter's code. Nor does it use model.stet, which the
 // proofs are about, so it would catch a slip that the model and the painter shared.
-import ./blend { Neighbor }
+import ./blend { Neighbor, Seam }
 import ./canvas { Layer }
 import ./plain_noise { noise_at }
 import ./plain_rules { PlainRecipe, rounded }
@@ -28,6 +28,7 @@ pub data PlainTile {
   kept: List<Int>,
   dropped: List<Int>,
   conflicts: List<Conflict>,
+  seams: List<Seam>,
 }
 
 pub fn paint_tile(recipe: PlainRecipe, ground: Terrain) -> PlainTile {
@@ -91,6 +92,14 @@ pub fn paint_tile(recipe: PlainRecipe, ground: Terrain) -> PlainTile {
     mix
   })
 
+  seams = materials.filter_map(m => {
+    left = cells
+      .filter(cell => droppers[m].any(other => gap_at(ground.region, cell, other) == 0))
+      .map(cell => weights[cell][m])
+      .filter(weight => weight > 0)
+    if left == [] { none } else { Seam { material: m, weight: left.sum(), cells: left.size } }
+  })
+
   PlainTile {
     weights,
     matched: List.filled_by(recipe.rules.size, r => covers.any(cell => cell[r] > 0)),
@@ -102,6 +111,7 @@ pub fn paint_tile(recipe: PlainRecipe, ground: Terrain) -> PlainTile {
     kept,
     dropped,
     conflicts,
+    seams,
   }
 }
 

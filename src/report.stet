@@ -1,5 +1,6 @@
 // Gathers what happened in each tile, and words it for the artists.
 import leb128
+import ./blend { Seam }
 import ./canvas
 import ./recipe { Place, Recipe }
 import ./tile { Conflict, Fate, Tile }
@@ -11,6 +12,8 @@ pub type Report {
   fates: List<Fate>,
   conflicts: List<(Place, Conflict)> = [],
   drops: Drops = Drops {},
+  is_blended: Bool,
+  seams: List<(Place, Seam)> = [],
 }
 
 data Share { weight: Size = 0, tiles: Size = 0 }
@@ -20,11 +23,16 @@ data Share { weight: Size = 0, tiles: Size = 0 }
 data Drops { count: Size = 0, numbers: List<u8> = [] }
 
 pub fn Report.new(recipe: Recipe) -> Report {
-  Report { shares: recipe.materials.map(_ => Share {}), fates: recipe.rules.map(_ => :unmatched) }
+  Report {
+    shares: recipe.materials.map(_ => Share {}),
+    fates: recipe.rules.map(_ => :unmatched),
+    is_blended: recipe.blend > 0,
+  }
 }
 
 pub fn Report.add_tile(edit self, place: Place, tile: Tile) {
   claim @conflicts == old @conflicts + tile.conflicts.map(conflict => (place, conflict))
+  claim @seams == old @seams + tile.seams.map(seam => (place, seam))
   claim are_shown_in_either(@fates, old @fates, tile.fates)
 
   @tiles += 1
@@ -34,6 +42,7 @@ pub fn Report.add_tile(edit self, place: Place, tile: Tile) {
 
   @raise_fates(tile.fates)
   for conflict in tile.conflicts { @conflicts.push((place, conflict)) }
+  for seam in tile.seams { @seams.push((place, seam)) }
   if not tile.dropped.is_empty() {
     @drops.count += 1
     for number in [place.column, place.row, tile.limit, tile.dropped.size] {
@@ -47,12 +56,14 @@ pub fn Report.add_tile(edit self, place: Place, tile: Tile) {
 // Adds the report on the tiles that come next.
 pub fn Report.append(edit self, later: Report) {
   claim @conflicts == old @conflicts + later.conflicts
+  claim @seams == old @seams + later.seams
   claim are_shown_in_either(@fates, old @fates, later.fates)
 
   @tiles += later.tiles
   for material, share in later.shares { @shares[material].add(share) }
   @raise_fates(later.fates)
   @conflicts.extend(later.conflicts)
+  @seams.extend(later.seams)
   @drops.count += later.drops.count
   @drops.numbers.extend(later.drops.numbers)
 }
@@ -84,7 +95,7 @@ pub fn Report.summary(self) -> Text {
     "{@drops.count.with_commas()} cut down to the limit",
     "{unseen.with_noun("rule", "rules")} never showed",
     @conflicts.size.with_noun("conflict", "conflicts"),
-  ].join(", ")
+  ].join(", ") + if @is_blended { ", {@seams.size.with_noun("seam", "seams")} left" } else { "" }
 }
 
 // Passes the report's text to `add`, a piece at a time.
@@ -99,6 +110,20 @@ pub fn Report.write<E>(self, recipe: Recipe, add: fn([u8]) fails E) {
 
   write_heading("Tiles cut down to the limit", @drops.count, add)
   @drops.write(recipe, add)
+  if @is_blended { @write_seams(recipe, add) }
+}
+
+fn Report.write_seams<E>(self, recipe: Recipe, add: fn([u8]) fails E) {
+  write_heading("Seams that blending left", @seams.size, add)
+
+  // They were added by row, column and material, and those of equal weight stay in that order.
+  var order = List<Size>.filled_by(@seams.size, at => at)
+  order.sort_by_int(at => -@seams[at].1.weight)
+  for at in order {
+    (place, seam) = @seams[at]
+    amount = "weight {seam.weight.with_commas()} in {seam.cells.with_noun("cell", "cells")}"
+    add("  tile {place.column} {place.row}: {recipe.materials[seam.material].name}, {amount}\n")
+  }
 }
 
 fn write_heading<E>(title: Str, line_count: Size, add: fn([u8]) fails E) {

@@ -1,7 +1,7 @@
 // Paints one tile: the strokes, then the rules, and then again without what the tile can't afford.
 part proofs/tile
 
-import ./blend { Cut, Neighbor }
+import ./blend { Cut, Neighbor, Seam }
 import ./budget { Usage }
 import ./canvas { Canvas, Layer, has_material, weight_at, weight_of }
 import ./coats { Coats, Laid }
@@ -29,6 +29,7 @@ pub type Tile {
   pub readonly fates: List<Fate>,
   pub readonly dropped: List<Size>,
   pub readonly conflicts: List<Conflict>,
+  pub readonly seams: List<Seam>,
 }
   // It's within its limit, has each material once, and has none that it says it dropped.
   claim @layers.size <= @limit
@@ -73,6 +74,9 @@ pub fn Painter.paint(edit self, ground: Ground, meanwhile: fn()) -> Tile {
 
   // Neither of those conflicts comes without a cause.
   claim every conflict in result.conflicts { has_cause(conflict, ground) }
+
+  // Its seams have all the weight that's left beside a tile which dropped the material.
+  claim blend.are_seams(result.seams, ground.region, ground.neighbors, result.layers)
 
   // It's exactly the plain model's tile, and hand paint doesn't take over its ground unreported.
   spec plain = plain_tile(old @recipe, ground)
@@ -121,7 +125,8 @@ pub fn Painter.paint(edit self, ground: Ground, meanwhile: fn()) -> Tile {
 
   finished = finish(canvas, layers, offers, choice, proof_only(kept))
   proof no_more_than_kept(finished, is_kept)
-  Tile { limit: ground.limit, layers: finished, fates, dropped, conflicts }
+  seams = blend.seams(ground.region, ground.neighbors, finished)
+  Tile { limit: ground.limit, layers: finished, fates, dropped, conflicts, seams }
 }
 
 // Returns how `paint` would cut the tile down, or none if it's within its limit.

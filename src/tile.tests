@@ -75,6 +75,7 @@ test "later rules go over earlier ones, and strokes over them all" {
     fates: [:shown, :shown, :shown],
     dropped: [],
     conflicts: [],
+    seams: [],
   }
 }
 
@@ -225,6 +226,18 @@ test "what a rule paints with the base isn't bare ground" {
   expect tile.layers == [layer(grass, [51, 153, 102, 51]), layer(rock, [204, 102, 153, 204])]
 }
 
+test "a seam only has the cells that touch, even if a wide blend leaves others no reach" {
+  strokes = [layer(snow, [1, 2, 3, 4])]
+  tile = paint_row(
+    [50, 50, 50, 50],
+    4,
+    strokes,
+    "tile 2000\nblend 2000",
+    neighbors: next_door([grass], [snow]),
+  )
+  expect tile.seams == [Seam { material: snow, weight: 4, cells: 1 }]
+}
+
 // NOTES.md has an open question on this.
 test "hand paint that has to fill what blending leaves bare is a conflict" {
   (heights, dab) = ([u16(300); 4], [layer(rock, [9, 0, 0, 0])])
@@ -261,6 +274,7 @@ fn expect_plain(rules: Str, ground: Terrain, tile: Tile) {
   expect tile.fates.map(fate => fate is not :unmatched) == expected.matched
   expect tile.dropped.map(material => Int(material)) == expected.dropped
   expect tile.conflicts == expected.conflicts
+  expect tile.seams == expected.seams
   for r, fate in tile.fates {
     is_lost = expected.shown_with_no_limit[r] and not expected.shown[r]
     is_kept = expected.kept.has(recipe.rules[r].material)
@@ -339,6 +353,7 @@ test "no hand paint is lost without a conflict that names its material" (seed: u
 test "generated tiles reach every kind of conflict and fate" {
   tiles = List.filled_by(150, seed => any_tile(u32(seed), true).2)
   for fate in Fate.all { expect tiles.any(tile => tile.fates.has(fate)) }
+  expect tiles.any(tile => tile.seams.size > 1)
   conflicts = tiles.flat_map(tile => tile.conflicts)
   expect conflicts.any(conflict => conflict is :overlap(_))
   expect conflicts.any(conflict => conflict is :stroke_dropped(_))
