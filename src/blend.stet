@@ -1,7 +1,9 @@
 // How a tile's materials fade towards the tiles around it that were cut down to their limits.
+part proofs/blend
+
 import ./canvas { Layer }
 import ./model
-import ./patch
+import ./patch { weight_in }
 import ./recipe { Recipe }
 import ./region { Region }
 
@@ -97,28 +99,45 @@ fn lacking(neighbors: [Neighbor], material: Size) -> List<Region> {
 
 // Returns the reach in each of a tile's cells, row by row. It's 0 in a cell that touches one of
 // `others`, and rises to 255 at a gap of `blend` cells from the nearest.
-pub simd fn reach(tile: Region, others: [Region], blend: Size) -> List<u8> {
+pub fn reach(tile: Region, others: [Region], blend: Size) -> List<u8> {
   claim is_reach(result, tile, others, blend)
 
   var weights = List.filled(tile.cells(), u8(255))
-  for other in others {
-    // A wider gap never has less reach, so a cell has that of its column or its row.
-    columns =
-      List.filled_by(tile.width, x => reach_at(gap(tile.x + x, other.x, other.width), blend))
-    for y in 0..tile.height {
-      row = reach_at(gap(tile.y + y, other.y, other.height), blend)
-      if row < 255 { lower(edit weights.chunk(y, tile.width), columns, row) }
+  for done, other in others {
+    invariant is_reach(weights, tile, others[..done], blend)
+
+    lower_towards(other, blend, tile, edit weights)
+    prove every y in tile.y..tile.y + tile.height {
+      every x in tile.x..tile.x + tile.width {
+        weight_in(weights, tile, x, y) == model.reach(others[..done + 1], blend, x, y)
+      }
+    } by {
+      one_more_tile(others, done, blend, x, y)
     }
   }
 
   weights
 }
 
-pub spec fn is_reach(weights: [u8], tile: Region, others: [Region], blend: Size) -> Bool {
-  weights.size == tile.width * tile.height and every y in tile.y..tile.y + tile.height {
-    every x in tile.x..tile.x + tile.width {
-      patch.weight_in(weights, tile, x, y) == model.reach(others, blend, x, y)
+// A wider gap never has less reach, so a cell has the greater of its column's and its row's.
+simd fn lower_towards(other: Region, blend: Size, tile: Region, edit weights: [u8]) {
+  proved require weights.size == tile.width * tile.height
+  claim is_lowered(old weights, weights, tile, other, blend, tile.y + tile.height)
+
+  columns = List.filled_by(tile.width, x => reach_at(gap(tile.x + x, other.x, other.width), blend))
+  for y in 0..tile.height {
+    invariant is_lowered(old weights, weights, tile, other, blend, tile.y + y)
+
+    row = reach_at(gap(tile.y + y, other.y, other.height), blend)
+    prove every x in tile.x..tile.x + tile.width {
+      max(columns[x - tile.x], row) == model.reach_at(model.gap(other, x, tile.y + y), blend)
+    } by {
+      reach_rises(gap(x, other.x, other.width), gap(tile.y + y, other.y, other.height), blend)
+      reach_rises(gap(tile.y + y, other.y, other.height), gap(x, other.x, other.width), blend)
     }
+
+    proof region.run_stays_in_row(tile, tile.x, tile.y + y, tile.width)
+    if row < 255 { lower(edit weights.chunk(y, tile.width), columns, row) }
   }
 }
 
@@ -128,11 +147,14 @@ inline fn gap(at: Size, start: Size, length: Size) -> Size {
 }
 
 inline fn reach_at(gap: Size, blend: Size) -> u8 {
+  claim result == model.reach_at(gap, blend)
+
   if gap >= blend { 255 } else { u8((255 * gap + blend / 2) / blend) }
 }
 
 inline fn lower(edit weights: [u8], columns: [u8], row: u8) {
   require columns.size == weights.size
+  claim every x, weight in weights { weight == min((old weights)[x], max(columns[x], row)) }
 
   for x in 0..weights.size { weights[x] = min(weights[x], max(columns[x], row)) }
 }
@@ -147,35 +169,60 @@ pub fn seams(tile: Region, neighbors: [Neighbor], layers: [Layer]) -> List<Seam>
 
   var found = List<Seam>()
   if neighbors.is_empty() { return found }
-  for layer in layers {
-    others = dropping(neighbors, layer.material)
-    if others.is_empty() { continue }
+  for done, layer in layers {
+    invariant are_seams(found, tile, neighbors, layers[..done])
 
-    // Over one cell, only those that touch have no reach. A wide blend rounds others' to 0 too.
-    weights = out_of_reach(layer.weights, reach(tile, others, 1))
-    weight = canvas.total(weights)
-    if weight > 0 {
-      found.push(Seam { material: layer.material, weight, cells: painted_cells(weights) })
-    }
+    if seam_of(layer, tile, neighbors) is some(seam) { found.push(seam) }
   }
 
   found
 }
 
+fn seam_of(layer: Layer, tile: Region, neighbors: [Neighbor]) -> Seam? {
+  claim (result is none) == has_no_seam(layer, tile, neighbors)
+  claim if result is some(seam) { is_seam_of(seam, layer, tile, neighbors) }
+
+  others = dropping(neighbors, layer.material)
+  if others.is_empty() { return none }
+
+  // Over one cell, only those that touch have no reach. A wide blend rounds others' to 0 too.
+  reaches = reach(tile, others, 1)
+  weights = out_of_reach(layer.weights, reaches)
+  prove every cell in 0..tile.width * tile.height {
+    weights[cell] == model.at_seam(layer, tile, neighbors)[cell]
+  } by {
+    only_touching_has_no_reach(reaches, tile, others, cell)
+  }
+
+  prove weights == model.at_seam(layer, tile, neighbors)
+  weight = canvas.total(weights)
+  if weight == 0 { return none }
+  Seam { material: layer.material, weight, cells: painted_cells(weights) }
+}
+
 // Each is a layer's seam, and no layer's is left out.
 pub spec fn are_seams(found: [Seam], tile: Region, neighbors: [Neighbor], layers: [Layer]) -> Bool {
   (every seam in found {
-    seam.weight > 0 and any layer in layers { is_seam_of(seam, layer, tile, neighbors) }
+    any layer in layers { is_seam_of(seam, layer, tile, neighbors) }
   })
     and every layer in layers {
-      model.at_seam(layer, tile, neighbors).sum() == 0
+      has_no_seam(layer, tile, neighbors)
         or any seam in found { is_seam_of(seam, layer, tile, neighbors) }
     }
 }
 
+spec fn has_no_seam(layer: Layer, tile: Region, neighbors: [Neighbor]) -> Bool {
+  opaque
+
+  model.at_seam(layer, tile, neighbors).sum() == 0
+}
+
 spec fn is_seam_of(seam: Seam, layer: Layer, tile: Region, neighbors: [Neighbor]) -> Bool {
+  opaque
+
   weights = model.at_seam(layer, tile, neighbors)
   seam.material == layer.material
+    and seam.weight > 0
     and seam.weight == weights.sum()
     and seam.cells == weights.count(weight => weight > 0)
 }

@@ -247,16 +247,26 @@ pub fn Canvas.offer(edit self, reach: Layer) {
     layer.material == reach.material or has_material(old @layers, layer.material)
   }
 
+  claim @has_offered(reach, old self)
   claim every cell in 0..@cells() {
-    part = portion((old @open)[cell], reach.weights.get(cell) else 0)
-    @open[cell] == (old @open)[cell] - part and every material: Size {
-      weight_of(@layers, material, cell)
-        == weight_of(old @layers, material, cell)
-          + if material == reach.material { part } else { 0 }
+    every material: Size {
+      weight_of(@layers, material, cell) >= weight_of(old @layers, material, cell)
     }
   }
 
   @add(reach.material, portions(@open, reach.weights))
+}
+
+pub spec fn Canvas.has_offered(self, reach: Layer, was: Canvas) -> Bool {
+  opaque
+
+  @open.size == was.open.size and every cell in 0..@open.size {
+    part = portion(was.open[cell], reach.weights.get(cell) else 0)
+    @open[cell] == was.open[cell] - part and every material: Size {
+      weight_of(@layers, material, cell)
+        == weight_of(was.layers, material, cell) + if material == reach.material { part } else { 0 }
+    }
+  }
 }
 
 simd fn portions(amounts: [u8], fractions: [u8]) -> List<u8> {

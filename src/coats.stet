@@ -199,6 +199,7 @@ inline fn CoatedPatch.lay(
   plain: ProofOnly<Layering>,
 ) {
   proved require plain.scene.recipe.rules == rules and plain.is_allowed == is_allowed
+  proved require are_reaches_of(reaches, plain) and plain.tile == tile and tile.contains(@patch)
   proved require @is_right(coats, covers, 0, plain.scene) and amounts.size == rules.size
   proved require is_laid_down_to(rules.size, @patch, open, shares, layers, plain)
   claim is_laid_down_to(0, @patch, open, shares, layers, plain)
@@ -284,6 +285,7 @@ inline fn Coat.lay(
 ) -> Size {
   proved require plain.scene.recipe.rules.get(@rule)?.material == material
     and plain.is_allowed == is_allowed
+  proved require are_reaches_of(reaches, plain) and plain.tile == tile and tile.contains(each)
   proved require is_coat(covers, @blocks, @rule, each, plain.scene)
   proved require is_laid_down_to(@rule + 1, each, open, shares, layers, plain)
   claim is_laid_down_to(@rule, each, open, shares, layers, plain)
@@ -294,43 +296,71 @@ inline fn Coat.lay(
     return 0
   }
 
-  at = layers.find_where(layer => layer.material == material)
   if reaches.first_where(layer => layer.material == material) is some(reach) {
     faded = fade(covers, @blocks, reach.weights, tile, each)
-    amount = lay_covers(faded, @blocks, edit open, edit shares, at)
-    proof coat_is_counted(self, faded, old open, open, each, plain)
-    return amount
+    proof faded_is_blended(self, covers, reach, faded, each, plain)
+    return @lay_blended(faded, material, layers, edit open, edit shares, proof_only(each), plain)
   }
 
+  proof unfaded_is_blended(self, covers, material, each, plain)
+  @lay_blended(covers, material, layers, edit open, edit shares, proof_only(each), plain)
+}
+
+inline fn Coat.lay_blended(
+  self,
+  covers: [Cover],
+  material: Size,
+  layers: [Layer],
+  edit open: WeightSheet,
+  edit shares: [WeightSheet],
+  each: ProofOnly<Patch>,
+  plain: ProofOnly<Layering>,
+) -> Size {
+  proved require plain.scene.recipe.rules.get(@rule)?.material == material
+  proved require is_blended(covers, @blocks, @rule, each, plain)
+  proved require is_laid_down_to(@rule + 1, each, open, shares, layers, plain)
+  claim is_laid_down_to(@rule, each, open, shares, layers, plain)
+  claim result == taken_from(each, @rule, plain)
+
+  at = layers.find_where(layer => layer.material == material)
   amount = lay_covers(covers, @blocks, edit open, edit shares, at)
   proof coat_is_counted(self, covers, old open, open, each, plain)
   amount
 }
 
 // Returns the covers of a patch's blocks, times the reach in each of the tile's cells.
-simd fn fade(
-  covers: [Cover],
-  blocks: Blocks,
-  reach: [u8],
-  tile: Region,
-  each: Patch,
-) -> List<Cover> {
-  var sheet = blank_sheet, faded = copy covers, rest = blocks
-  patch.load(reach, tile, each, edit sheet)
-  for done, edit cover in faded {
-    number = patch.take_next(proof_only(blocks), proof_only(done), edit rest)
-    for y in 0..block_height { cover[y] = faded_row(cover[y], sheet[number][y]) }
-  }
+fn fade(covers: [Cover], blocks: Blocks, reach: [u8], tile: Region, each: Patch) -> List<Cover> {
+  claim is_faded(covers, blocks, reach, tile, each, result)
 
+  var sheet = blank_sheet, faded = copy covers
+  patch.load(reach, tile, each, edit sheet)
+  multiply(edit faded, blocks, sheet)
   faded
 }
 
-inline fn faded_row(cover: [u8; lanes], reach: WeightRow) -> [u8; lanes] {
-  claim every k in 0..lanes { result[k] == portion(cover[k], reach[k]) }
+simd fn multiply(edit covers: [Cover], blocks: Blocks, sheet: WeightSheet) {
+  claim is_multiplied(old covers, blocks, sheet, covers.size, covers)
 
-  var row = [u8(0); lanes]
-  for k in 0..lanes { row[k] = u8(scaled(u16(cover[k]), reach[k])) }
-  row
+  var rest = blocks
+  for done, edit cover in covers {
+    invariant patch.is_rest(blocks, done, rest)
+      and is_multiplied(old covers, blocks, sheet, done, covers)
+
+    number = patch.take_next(proof_only(blocks), proof_only(done), edit rest)
+    multiply_block(edit cover, sheet[number])
+  }
+}
+
+inline fn multiply_block(edit cover: Cover, weights: Weights) {
+  claim every y in 0..block_height {
+    every k in 0..lanes { cover[y][k] == portion((old cover)[y][k], weights[y][k]) }
+  }
+
+  for y in 0..block_height {
+    var row = [u8(0); lanes]
+    for k in 0..lanes { row[k] = u8(scaled(u16(cover[y][k]), weights[y][k])) }
+    cover[y] = row
+  }
 }
 
 fn store(

@@ -1,5 +1,7 @@
 // How a tile is painted, a cell at a time, in whole numbers and with no shortcuts. The SIMD code is
 // proved to give these answers. `x` and `y` are always a place in the world.
+part proofs/model
+
 import ./blend { Neighbor }
 import ./canvas { Layer }
 import ./noise_model
@@ -59,13 +61,17 @@ pub spec fn nearest_gap(tiles: [Region], blend: Size, x: Int, y: Int) -> Int {
   min(nearest_gap(tiles[..tiles.size - 1], blend, x, y), gap(last, x, y))
 }
 
-// It's 255 * gap / blend, to the nearest whole number with halves up.
+// It's 255 * gap / blend, to the nearest whole number with halves up, and at most 255.
+pub spec fn reach_at(gap: Int, blend: Size) -> Int {
+  opaque
+
+  claim 0 <= result <= 255
+
+  if max(gap, 0) >= blend { 255 } else { (2 * 255 * max(gap, 0) + blend) / (2 * blend) }
+}
+
 pub spec fn reach(tiles: [Region], blend: Size, x: Int, y: Int) -> Int {
-  if blend == 0 {
-    255
-  } else {
-    (2 * 255 * nearest_gap(tiles, blend, x, y) + blend) / (2 * blend)
-  }
+  reach_at(nearest_gap(tiles, blend, x, y), blend)
 }
 
 pub spec fn dropping(neighbors: [Neighbor], material: Size) -> [Region] {
@@ -89,6 +95,7 @@ pub spec data Layering {
 
 // The weight that's still open once `rule` and those above it have been laid.
 pub spec fn Layering.open_under(self, rule: Int, x: Int, y: Int) -> Int {
+  claim 0 <= result <= 255
   decreases @scene.recipe.rules.size - rule
 
   if rule >= @scene.recipe.rules.size { return weight_in(@unpainted, @tile, x, y) }
@@ -105,6 +112,10 @@ pub spec fn Layering.cover_at(self, rule: Int, x: Int, y: Int) -> Int {
 }
 
 pub spec fn Layering.reach_of(self, rule: Int, x: Int, y: Int) -> Int {
+  opaque
+
+  claim 0 <= result <= 255
+
   each = @scene.recipe.rules.get(rule) else return 0
   reach(dropping(@neighbors, each.material), @scene.recipe.blend, x, y)
 }
@@ -240,8 +251,21 @@ pub spec fn PlainTile.weight(
   x: Int,
   y: Int,
 ) -> Int {
+  @weight_after(kept_grounds(@scene.recipe, is_kept), material, is_kept, filler, x, y)
+}
+
+// That's if the bare ground is only offered to `grounds`.
+pub spec fn PlainTile.weight_after(
+  self,
+  grounds: [Size],
+  material: Size,
+  is_kept: [Bool],
+  filler: Size,
+  x: Int,
+  y: Int,
+) -> Int {
   rules = @layering(is_kept)
-  (grounds, bare) = (kept_grounds(@scene.recipe, is_kept), rules.open_under(0, x, y))
+  bare = rules.open_under(0, x, y)
   canvas.by_hand(@strokes, @strokes.size, material, @region.cell_at(x, y))
     + rules.given(material, 0, x, y)
     + @ground_of(material, grounds, bare, x, y)

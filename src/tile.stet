@@ -126,7 +126,10 @@ pub fn Painter.paint(edit self, ground: Ground, meanwhile: fn()) -> Tile {
   finished = finish(canvas, layers, offers, choice, proof_only(kept))
   proof no_more_than_kept(finished, is_kept)
   seams = blend.seams(ground.region, ground.neighbors, finished)
-  Tile { limit: ground.limit, layers: finished, fates, dropped, conflicts, seams }
+  tile = Tile { limit: ground.limit, layers: finished, fates, dropped, conflicts, seams }
+  prove tile.follows(choice, plain)
+  prove tile.reports_spread(choice, plain)
+  tile
 }
 
 // Returns how `paint` would cut the tile down, or none if it's within its limit.
@@ -280,7 +283,10 @@ fn finish(
   choice: Choice,
   plain: ProofOnly<PlainTile>,
 ) -> List<Layer> {
-  proved require are_parts(strokes, layers, choice, plain)
+  spec skipped = if offers.is_empty() { choice.filler } else { none }
+  spec grounds = model.kept_grounds(plain.scene.recipe, choice.is_kept)
+  proved require are_parts(strokes, layers, skipped, choice, plain)
+    and are_offers(offers, choice, plain)
   proved require are_kept(strokes.layers, choice.is_kept) and are_kept(layers, choice.is_kept)
   proved require choice.is_kept.get(choice.filler) == true
   claim canvas.is_complete(result, old strokes.cells()) and canvas.is_in_order(result)
@@ -292,9 +298,19 @@ fn finish(
   }
 
   strokes.lay(layers)
-  for reach in offers { strokes.offer(reach) }
+  proof parts_add_up(old strokes, old layers, skipped, choice, plain, strokes)
+  for done, reach in offers {
+    invariant is_shared(strokes, grounds[..done], choice, plain)
+    invariant offers.is_empty() or is_bare(strokes, grounds[..done], choice, plain)
+
+    spec was = strokes
+    strokes.offer(reach)
+    proof offer_is_shared(was, reach, grounds, done, choice, plain, strokes)
+  }
+
+  spec shared = strokes
   finished = strokes.finish(choice.filler)
-  proof parts_add_up(old strokes, old layers, choice, plain, finished)
+  proof filler_has_the_rest(shared, grounds[..offers.size], choice, plain, finished)
   finished
 }
 

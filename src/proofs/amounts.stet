@@ -200,7 +200,7 @@ proof fn coat_is_counted(
   each: Patch,
   plain: Layering,
 ) {
-  require plain.is_on(coat.rule), is_coat(covers, coat.blocks, coat.rule, each, plain.scene)
+  require is_blended(covers, coat.blocks, coat.rule, each, plain)
   require is_open_under(coat.rule + 1, each, was, plain),
     is_taken(covers, coat.blocks, covers.size, was, open)
   claim has_lost(was, open, each, coat.rule, plain)

@@ -25,6 +25,118 @@ pub spec fn are_reaches_of(reaches: [Layer], plain: Layering) -> Bool {
   )
 }
 
+// They're the rule's covers once they've been faded by its material's reach.
+spec fn is_blended(
+  covers: [Cover],
+  blocks: Blocks,
+  rule: Int,
+  each: Patch,
+  plain: Layering,
+) -> Bool {
+  opaque
+
+  every y in 0..patch.side {
+    every x in 0..patch.side {
+      patch.cover_at(covers, blocks, x, y)
+        == if x < each.width and y < each.height {
+          plain.cover_at(rule, each.x + x, each.y + y)
+        } else {
+          0
+        }
+    }
+  }
+}
+
+// The first `done` of the blocks have been multiplied by the sheet's, and the rest are as they
+// were.
+spec fn is_multiplied(
+  were: [Cover],
+  blocks: Blocks,
+  sheet: WeightSheet,
+  done: Int,
+  covers: [Cover],
+) -> Bool {
+  covers.size == were.size and every number in 0..block_count {
+    every y in 0..block_height {
+      every k in 0..lanes {
+        was = patch.cover_in(were, blocks, number, y, k)
+        patch.cover_in(covers, blocks, number, y, k)
+          == if patch.rank(blocks, number) < done { portion(was, sheet[number][y][k]) } else { was }
+      }
+    }
+  }
+}
+
+// Beyond the patch, a blank cell stays blank.
+spec fn is_faded(
+  covers: [Cover],
+  blocks: Blocks,
+  reach: [u8],
+  tile: Region,
+  each: Patch,
+  faded: [Cover],
+) -> Bool {
+  opaque
+
+  every y in 0..patch.side {
+    every x in 0..patch.side {
+      (was, now) = (patch.cover_at(covers, blocks, x, y), patch.cover_at(faded, blocks, x, y))
+      if x < each.width and y < each.height {
+        now == portion(was, weight_in(reach, tile, each.x + x, each.y + y))
+      } else {
+        was != 0 or now == 0
+      }
+    }
+  }
+}
+
+proof fn faded_is_blended(
+  coat: Coat,
+  covers: [Cover],
+  reach: Layer,
+  faded: [Cover],
+  each: Patch,
+  plain: Layering,
+) {
+  spec recipe = plain.scene.recipe
+
+  require plain.is_on(coat.rule), recipe.rules.get(coat.rule)?.material == reach.material
+  require is_coat(covers, coat.blocks, coat.rule, each, plain.scene), plain.tile.contains(each)
+  require blend.is_reach(
+    reach.weights,
+    plain.tile,
+    model.dropping(plain.neighbors, reach.material),
+    recipe.blend,
+  )
+  require is_faded(covers, coat.blocks, reach.weights, plain.tile, each, faded)
+
+  claim is_blended(faded, coat.blocks, coat.rule, each, plain)
+
+  prove every y in 0..each.height {
+    every x in 0..each.width {
+      weight_in(reach.weights, plain.tile, each.x + x, each.y + y)
+        == plain.reach_of(coat.rule, each.x + x, each.y + y)
+    }
+  }
+}
+
+proof fn unfaded_is_blended(
+  coat: Coat,
+  covers: [Cover],
+  material: Size,
+  each: Patch,
+  plain: Layering,
+) {
+  require plain.is_on(coat.rule), plain.scene.recipe.rules.get(coat.rule)?.material == material
+  require is_coat(covers, coat.blocks, coat.rule, each, plain.scene)
+  require model.dropping(plain.neighbors, material).is_empty()
+  claim is_blended(covers, coat.blocks, coat.rule, each, plain)
+
+  prove every y in 0..each.height {
+    every x in 0..each.width { plain.reach_of(coat.rule, each.x + x, each.y + y) == 255 }
+  }
+}
+
 pub spec fn is_blank(rule: Int, each: Patch, scene: Scene) -> Bool {
   opaque
 
