@@ -335,6 +335,19 @@ test "a tile is cut down as it was said to be beforehand, however it's blended" 
   }
 }
 
+test "blending changes no cell that's far from every neighbor, nor what's dropped" (seed: u32) {
+  (rules, ground, tile) = any_tile(seed, true)
+  var painter = Painter(rule_file.parse(rules))
+  alone = painter.paint_terrain(Terrain { ..ground, neighbors: [] })
+  expect tile.dropped == alone.dropped
+  for cell in 0..ground.region.cells() {
+    gaps = ground.neighbors.map(each => plain.gap_at(ground.region, cell, each.region))
+    if gaps.all(gap => gap >= painter.recipe.blend) {
+      expect tile.weights_at(cell) == alone.weights_at(cell)
+    }
+  }
+}
+
 test "no hand paint is lost without a conflict that names its material" (seed: u32) {
   (_, ground, tile) = any_tile(seed, each(false, true))
   named = tile.conflicts.flat_map(conflict => match conflict {
