@@ -1,7 +1,9 @@
 #!/usr/bin/env python3
-"""Paints the demo over 100 square miles at a meter a cell, and reads back all that's written."""
+"""Paints the demo over 100 square miles at a meter a cell, and reads back all that's written. Then it
+does so again with blending, and works out the seams from the weights."""
 import os
 import pathlib
+import re
 import shutil
 import struct
 import subprocess
@@ -11,6 +13,7 @@ import zlib
 
 SIDE = 16094
 LIMIT = 3
+NAMES = ["grass", "rock", "sand", "snow"]
 
 if shutil.disk_usage(".").free < 4 << 30:
     pathlib.Path(os.environ["SKIP_FILE"]).write_text("it needs 4 GB of free disk")
@@ -21,7 +24,8 @@ def numbers(file, count):
     return struct.unpack(f"<{count}I", file.read(4 * count))
 
 
-def check_weights(file):
+def checked_tiles(file):
+    """Yields each tile's column and row, its width and its layers."""
     assert file.read(4) == b"TPW1"
     width, height, tile, material_count = numbers(file, 4)
     names = [file.read(*numbers(file, 1)) for _ in range(material_count)]
@@ -44,6 +48,7 @@ def check_weights(file):
             # The middle of the hand-painted quarry is all rock.
             if (x, y) == (320, 768):
                 assert layers[1][(830 - y) * tile + 330 - x] == 255
+            yield (x // tile, y // tile), min(tile, width - x), layers
     assert file.read() == b""
 
 
@@ -62,17 +67,66 @@ def check_preview(file):
     assert rows[quarry:quarry + 3].hex() == "77706a"
 
 
-try:
-    demo = pathlib.Path(__file__).resolve().parent.parent / "demo/make_world.py"
-    subprocess.run([sys.executable, demo, "world", str(SIDE)], check=True)
+def paint():
+    """Returns the report, and the materials that each cut-down tile dropped."""
     start = time.monotonic()
     subprocess.run([os.environ["PROGRAM"], "world", "painted"], check=True)
     print(f"painted in {time.monotonic() - start:.1f} s")
-    with open("painted/weights.bin", "rb") as file:
-        check_weights(file)
     with open("painted/preview.png", "rb") as file:
         check_preview(file)
-    assert "glacier_lake (line 44): it matches no cell" in pathlib.Path("painted/report.txt").read_text()
+    report = pathlib.Path("painted/report.txt").read_text()
+    assert "glacier_lake (line 44): it matches no cell" in report
+    lines = re.findall(r"tile (\d+) (\d+): dropped (.*) to fit", report)
+    return report, {(int(column), int(row)): names.split(", ") for column, row, names in lines}
+
+
+def fingerprint(layers):
+    return hash(tuple(layers.items()))
+
+
+def touching_cells(width, height, across, down):
+    """The cells that touch the next tile in that direction."""
+    columns, rows = [range(width), [width - 1], [0]][across], [range(height), [height - 1], [0]][down]
+    return {y * width + x for y in rows for x in columns}
+
+
+def seam_lines(tiles, drops, unblended):
+    """Returns the report's lines on seams, and checks that tiles far from any drop haven't changed."""
+    seams, changed = [], 0
+    directions = [(across, down) for across in (-1, 0, 1) for down in (-1, 0, 1) if across or down]
+    for (column, row), width, layers in tiles:
+        near = {step: drops[place] for step in directions if (place := (column + step[0], row + step[1])) in drops}
+        if fingerprint(layers) != unblended[column, row]:
+            assert near, (column, row)
+            changed += 1
+        for material, weights in layers.items():
+            sides = [step for step, names in near.items() if NAMES[material] in names]
+            cells = set().union(*(touching_cells(width, len(weights) // width, *step) for step in sides))
+            if left := [weights[cell] for cell in cells if weights[cell]]:
+                seams.append((-sum(left), row, column, material, len(left)))
+    assert changed and seams
+    return "".join(
+        f"  tile {column} {row}: {NAMES[material]}, weight {-weight:,} in {cells} cell{'s' * (cells > 1)}\n"
+        for weight, row, column, material, cells in sorted(seams)
+    )
+
+
+try:
+    demo = pathlib.Path(__file__).resolve().parent.parent / "demo/make_world.py"
+    subprocess.run([sys.executable, demo, "world", str(SIDE)], check=True)
+
+    # The demo never drops its base, so blending would leave no seams without a tighter limit.
+    rules = pathlib.Path("world/rules.txt")
+    rules.write_text(rules.read_text() + "limit 2 from 200 200 to 251 251\n")
+    _, drops = paint()
+    with open("painted/weights.bin", "rb") as file:
+        unblended = {place: fingerprint(layers) for place, _, layers in checked_tiles(file)}
+
+    rules.write_text(rules.read_text() + "blend 64\n")
+    report, blended_drops = paint()
+    assert blended_drops == drops
+    with open("painted/weights.bin", "rb") as file:
+        assert report.endswith("\nSeams that blending left\n" + seam_lines(checked_tiles(file), drops, unblended))
 finally:
     shutil.rmtree("world", ignore_errors=True)
     shutil.rmtree("painted", ignore_errors=True)
