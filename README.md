@@ -15,11 +15,12 @@ and 3 if the output can't be written.
 `make_world.py --studio FOLDER 16094` makes a studio's world of 100 square miles at a meter a cell,
 with 12 materials, six noises and 30 rules. On four cores with AVX-512, painting it takes about 1.2
 seconds, in 35 MB with tiles of 64 and 55 MB with tiles of 128. With only AVX2 it takes about 1.5
-seconds. Writing its gigabyte of weights needs a disk that keeps up.
+seconds. Writing its gigabyte of weights needs a disk that keeps up. Blending goes over the world
+twice, and takes two to two and a half times as long, in about 40 MB with tiles of 64.
 
 Memory grows with the tile size, to about 2 GB with tiles of 4,096, and with the number of cores,
-the `limit` lines and the conflicts, but hardly with the world's size. Cells are painted in blocks
-of 32 by 8, so a tile or a world that's narrower than that costs more for each cell.
+the `limit` lines, the conflicts and the seams, but hardly with the world's size. Cells are painted
+in blocks of 32 by 8, so a tile or a world that's narrower than that costs more for each cell.
 
 ## A world's folder
 | File | What it holds |
@@ -39,7 +40,13 @@ The pictures are binary PGM (P5) with a maximum of 255 or 65535, and all have th
     material grass #55873b
     material rock #77706a
     material snow #f4f7fc
+
+    // Rock stands in for grass in a tile that doesn't keep grass.
     base grass else rock
+
+    // A material fades out over 16 cells towards a tile that dropped it.
+    limit 2
+    blend 16
 
     rule cliffs paints rock
       where slope above 36 fade 14
@@ -58,6 +65,7 @@ The pictures are binary PGM (P5) with a maximum of 255 or 65535, and all have th
 | `where FIELD above\|below VALUE [fade WIDTH] [wobble AMOUNT by NOISE]` | A condition on a grid or a noise. The fade is centered on VALUE, and the wobble moves the edge by up to AMOUNT either way. |
 | `tile CELLS` | A tile's side, 64 by default |
 | `limit N [from COLUMN ROW to COLUMN ROW]` | The most materials in a tile, 4 by default, or a different limit for a rectangle of tiles, which are counted from 0 |
+| `blend CELLS` | How many cells a material fades over, from 0 to the tile size. The default, 0, is off. |
 | `seed N` | Changes every noise, 0 by default |
 
 A name has to be declared before it's used. [demo/rules.txt](demo/rules.txt) is a fuller example.
@@ -76,9 +84,36 @@ These are reported as conflicts:
 - Hand-painted materials take all of a tile's slots, so that one has to fill its unpainted ground in
   place of the base, although it's no stand-in and the rules wouldn't choose it.
 
+## Blending
+Blending softens the seams, and never changes which materials a tile keeps or drops.
+- A cell's *gap* to another tile is the number of cells between them, across or down, whichever is
+  more. It's 0 if they touch, even by a corner.
+- A material's *reach* in a cell is 255 × gap ÷ CELLS, for the nearest tile that dropped it. It's at
+  most 255, and is 255 if no tile did.
+- Each rule's cover is multiplied by its material's reach ÷ 255. What lies beneath shows through, if
+  the tile keeps it. Strokes never fade.
+- Bare ground is offered to the base and then to each stand-in that the tile keeps, and each takes
+  reach ÷ 255 of what's left. Here reach is for the nearest cut-down tile that doesn't keep the
+  material, even if it never used it. The remainder goes to the material that would have the ground
+  without blending.
+- Each reach and each product is rounded to the nearest whole number, with halves up.
+
+So only hand paint and that remainder can be left in a cell that touches a tile which dropped their
+material. The report ends with these seams, heaviest first, in lines such as
+`tile 3 4: grass, weight 1,020 in 4 cells`, and the summary counts them. They don't change the exit
+code.
+
+The list only has materials that the tile next door dropped, so it can miss these visible steps:
+- A material that the other tile never used, and so didn't drop. It may be what shows through where
+  a rule was dropped or faded, or a stand-in or another material that was given the bare ground.
+- A material that both tiles keep, in different amounts, as when each gives its bare ground to a
+  different one.
+- A step inside a tile, where the blend is too narrow to hide it.
+- A hard edge in the strokes, the grids or the rules themselves.
+
 ## What's written
-- `report.txt`: each material's share, the rules that never showed and why, the conflicts, and what
-  was dropped.
+- `report.txt`: each material's share, the rules that never showed and why, the conflicts, what was
+  dropped and, with blending, the seams that are left.
 - `preview.png`: the materials' colors, scaled down to at most 2,048 pixels on a side.
 - `weights.bin`, in which each number is 32 bits and little-endian:
 
@@ -94,31 +129,39 @@ Ctrl-C leaves the unfinished files in the output folder. They're hidden, can be 
 weights, and stay until the next run into that folder.
 
 ## What's proved and what's tested
-Proved of every tile that the painter returns, given its parsed rules, samples, strokes and limit:
+Proved of every tile that the painter returns, given its parsed rules, samples, strokes and limit,
+and the cut-down tiles around it:
 - Each cell's weights add up to exactly 255.
 - It has no more materials than its limit, each only once, and none that it dropped.
 - The SIMD weights are exactly those of a plain model that works a cell at a time, in
   [src/model.stet](src/model.stet). That covers the noise, the edges' 16-bit arithmetic, the blocks
-  that are skipped and the layering, whatever an earlier tile left in the painter's buffers.
+  that are skipped, the layering and the blending, whatever an earlier tile left in the painter's
+  buffers.
 - It keeps as many materials as its limit allows, drops automatic ones before hand-painted ones, and
-  drops the least used first. Their use is what the model gives with no limit. A kept stroke that an
-  overlap thins to nothing isn't written, so that tile can end up with fewer.
+  drops the least used first. Their use is what the model gives with no limit and no blending. A kept
+  material that an overlap or blending thins to nothing isn't written, so that tile can end up with
+  fewer.
 - A material has at least its hand paint in every cell, unless a conflict names it. Strokes are only
   said to overlap if they add up to more than 255 somewhere, and only said to be dropped if there are
   more of them than the limit.
-- Where the base is dropped, unpainted ground goes to the material that the rules use most, or else
-  a conflict names the one that got it.
+- Where the base isn't kept, the first stand-in that is takes its place, with no conflict for that.
+  If there's none, unpainted ground goes to the material that the rules use most, or else a conflict
+  names the one that got it.
+- With blending on, a cell that touches a tile which dropped a material has none of it, except hand
+  paint and the ground's remainder. The tile's seams give all such weight, and its number of cells.
+- Blending changes no cell whose gap to each of those tiles is the blend's width or more.
 - A rule counts as showing there exactly when it takes some weight.
 
 The model shares two formulas with the painter: an edge's curve and the noise's hash. A slip in one
 would be in both, so tests check them. The proofs don't say that painting never panics.
 
 Also proved:
+- Blending's first pass chooses what a tile keeps and drops by the same rules as the painter.
 - A threshold becomes the first sample that reaches it, and a fade or a wobble the nearest number of
   samples. An edge covers all or nothing of a sample that's further from its threshold than half its
   fade plus its wobble.
-- Adding a tile to a report, or one report to another, loses no conflict, and a rule has then shown
-  exactly if it did in either.
+- Adding a tile to a report, or one report to another, loses no conflict or seam, and a rule has
+  then shown exactly if it did in either.
 - A run removes the old report before it removes or replaces the other two files, and only saves
   its own once they're in place. It only replaces them after it has finished painting, and its check
   for changed pictures has passed. What that check notices is only tested.
@@ -126,11 +169,12 @@ Also proved:
 
 Only tested:
 - The way from the files to the painter, and from there to weights.bin: parsing the rules and their
-  strengths, reading the pictures, and handing each tile its samples, strokes and limit. Generated
-  tiles and worlds are compared with a second plain version, which reads the rule file for itself.
+  strengths, reading the pictures, and handing each tile its samples, strokes, limit and neighbors.
+  Generated tiles and worlds are compared with a second plain version, which reads the rule file for
+  itself, and blends towards every cut-down tile in the world.
 - That comparison also covers why a rule never showed, an overlap's place and size, that hand paint
-  is only said to fill a tile when it has to, the report's lines on conflicts and drops, and the
-  exit code.
+  is only said to fill a tile when it has to, the report's lines on conflicts, drops and seams, their
+  order, and the exit code.
 - Within a fade, the cover is close to the real curve for the numbers that the artist wrote.
 - The preview, and the rest of the report's wording.
 - A failing disk, or two runs at once, never leaves half a file or a mix of two runs' files. Before
@@ -141,4 +185,5 @@ Only tested:
 - The built program writes exactly the weights and the preview that it did before it was tuned, for
   a world with the studio's rules in four sizes of tile.
 - A `limit` line for every tile, or for many areas that overlap, doesn't slow a run much.
-- A script paints 100 square miles with the built program, and adds up every cell that it wrote.
+- A script paints 100 square miles with the built program, and adds up every cell that it wrote. It
+  does so again with blending, and works out the list of seams from the weights.
