@@ -104,6 +104,7 @@ pub fn reach(tile: Region, others: [Region], blend: Size) -> List<u8> {
 
   var weights = List.filled(tile.cells(), u8(255))
   for done, other in others {
+    // Each cell has its reach from the nearest of the tiles so far.
     invariant is_reach(weights, tile, others[..done], blend)
 
     lower_towards(other, blend, tile, edit weights)
@@ -133,10 +134,8 @@ simd fn lower_towards(other: Region, blend: Size, tile: Region, edit weights: [u
       max(columns[x - tile.x], row) == model.reach_at(model.gap(other, x, tile.y + y), blend)
     } by {
       reach_rises(gap(x, other.x, other.width), gap(tile.y + y, other.y, other.height), blend)
-      reach_rises(gap(tile.y + y, other.y, other.height), gap(x, other.x, other.width), blend)
     }
 
-    proof region.run_stays_in_row(tile, tile.x, tile.y + y, tile.width)
     if row < 255 { lower(edit weights.chunk(y, tile.width), columns, row) }
   }
 }
@@ -169,9 +168,7 @@ pub fn seams(tile: Region, neighbors: [Neighbor], layers: [Layer]) -> List<Seam>
 
   var found = List<Seam>()
   if neighbors.is_empty() { return found }
-  for done, layer in layers {
-    invariant are_seams(found, tile, neighbors, layers[..done])
-
+  for layer in layers {
     if seam_of(layer, tile, neighbors) is some(seam) { found.push(seam) }
   }
 

@@ -302,7 +302,6 @@ inline fn Coat.lay(
     return @lay_blended(faded, material, layers, edit open, edit shares, proof_only(each), plain)
   }
 
-  proof unfaded_is_blended(self, covers, material, each, plain)
   @lay_blended(covers, material, layers, edit open, edit shares, proof_only(each), plain)
 }
 

@@ -300,6 +300,7 @@ fn finish(
   strokes.lay(layers)
   proof parts_add_up(old strokes, old layers, skipped, choice, plain, strokes)
   for done, reach in offers {
+    // The earlier offers have taken their parts, and what's open is the bare ground that they left.
     invariant is_shared(strokes, grounds[..done], choice, plain)
     invariant offers.is_empty() or is_bare(strokes, grounds[..done], choice, plain)
 

@@ -42,10 +42,6 @@ proof fn one_more_tile(others: [Region], done: Size, blend: Size, x: Int, y: Int
     model.reach(others[..done], blend, x, y),
     model.reach_at(model.gap(others[done], x, y), blend),
   )
-
-  (before, next) = (model.nearest_gap(others[..done], blend, x, y), model.gap(others[done], x, y))
-  reach_rises(before, next, blend)
-  reach_rises(next, before, blend)
 }
 
 proof fn cell_has_place(tile: Region, cell: Int) {

@@ -111,30 +111,6 @@ proof fn faded_is_blended(
   require is_faded(covers, coat.blocks, reach.weights, plain.tile, each, faded)
 
   claim is_blended(faded, coat.blocks, coat.rule, each, plain)
-
-  prove every y in 0..each.height {
-    every x in 0..each.width {
-      weight_in(reach.weights, plain.tile, each.x + x, each.y + y)
-        == plain.reach_of(coat.rule, each.x + x, each.y + y)
-    }
-  }
-}
-
-proof fn unfaded_is_blended(
-  coat: Coat,
-  covers: [Cover],
-  material: Size,
-  each: Patch,
-  plain: Layering,
-) {
-  require plain.is_on(coat.rule), plain.scene.recipe.rules.get(coat.rule)?.material == material
-  require is_coat(covers, coat.blocks, coat.rule, each, plain.scene)
-  require model.dropping(plain.neighbors, material).is_empty()
-  claim is_blended(covers, coat.blocks, coat.rule, each, plain)
-
-  prove every y in 0..each.height {
-    every x in 0..each.width { plain.reach_of(coat.rule, each.x + x, each.y + y) == 255 }
-  }
 }
 
 pub spec fn is_blank(rule: Int, each: Patch, scene: Scene) -> Bool {

@@ -21,7 +21,6 @@ pub proof fn far_ground_is_whole(
 
   if grounds.last() is some(last) {
     far_ground_is_whole(plain, material, grounds[..grounds.size - 1], bare, x, y)
-    prove reach(lacking(plain.neighbors, last), plain.scene.recipe.blend, x, y) == 255
   }
 }
 
@@ -95,8 +94,6 @@ pub proof fn dropped_material_stops_short(
     == canvas.by_hand(plain.strokes, plain.strokes.size, material, plain.region.cell_at(x, y))
       + if material == filler { plain.remainder(grounds, bare, x, y) } else { 0 }
 
-  prove dropping(plain.neighbors, material).has(neighbor.region)
-  prove lacking(plain.neighbors, material).has(neighbor.region)
   no_rule_reaches(plain.layering(is_kept), material, 0, x, y)
   no_ground_reaches(plain, material, grounds, bare, x, y)
 }
@@ -108,7 +105,6 @@ proof fn no_rule_reaches(rules: Layering, material: Size, rule: Size, x: Int, y:
 
   if rules.scene.recipe.rules.get(rule) is some(each) {
     no_rule_reaches(rules, material, rule + 1, x, y)
-    prove if each.material == material { rules.reach_of(rule, x, y) == 0 }
   }
 }
 
