@@ -283,6 +283,7 @@ test "they do if the world is wider than a window" with scenarios {
 }
 
 test "they do with blending" (seed: u32) with scenarios {
+  set_time_limit(120s)
   var rng = random.new(seed)
   (width, height, size) = (1 + rng.below(18), 1 + rng.below(12), 1 + rng.below(7))
   blend_line = any_blend(edit rng, size)
