@@ -1,16 +1,19 @@
 # Notes
 
 ## Open questions
-- **Can blending cause a conflict?** Here it can, in one way. Where hand paint takes all of a tile's
-  slots and none is the base or a stand-in, ground that a faded rule leaves bare counts like any
-  other. So a hand-painted material that has to fill it is reported, and the command exits with 1,
-  though the same world gives 0 without blending. The alternative lets hand paint spread unreported.
+- **Is it a conflict when a mark costs a tile its base, and something else fills the ground?** Here
+  it isn't, as long as the tile keeps an automatic material. With no stand-in kept, the ground goes
+  to the kept material that the rules use most, as it always has. But that can now be a thin road,
+  or a hand-painted material that the rules hardly use. So with a limit of 2, a marked road and a dab
+  of rock, a meadow is paved over, the report lists grass as dropped, and the command exits with 0.
+  The alternative is a new kind of conflict, which would exit with 1.
 
 ## Rules that must always hold
 1. Every cell's weights add up to exactly 255.
 2. No tile has more materials than its limit.
-3. A tile over its limit loses its least-used automatic material first, and loses no more than it
-   has to. A stroke counts towards the limit even if an overlap thins it to nothing.
+3. A tile over its limit loses its unmarked automatic materials first, and then those that `keep`
+   marks. Of each kind the least used goes first, and it loses no more than it has to. A stroke
+   counts towards the limit even if an overlap thins it to nothing.
 4. What an artist painted by hand is never lost or thinned without a conflict in the report.
 5. The SIMD code gives exactly the weights that the plain version does, and the same world always
    gives the same files.
@@ -21,6 +24,8 @@
 9. With blending on, a cell that touches a tile which dropped a material has none of it, except hand
    paint and the ground's remainder, and the report lists all of that.
 10. Blending changes no cell whose gap to every other cut-down tile is the blend's width or more.
+11. A marked material never loses its slot to an unmarked automatic one.
+12. A world with no `keep` line gives the same files as it did before there were marks, as fast.
 
 ## Other rules
 - If a tile's hand-painted materials alone are over its limit, the limit wins: the one with the least
@@ -34,8 +39,11 @@
 - A material's use is the sum of its weights over the tile, measured once, before any is dropped.
   Any hand paint in the tile makes it hand-painted there. Those are ranked by their hand paint, and
   then by their automatic use. A full tie drops the material that's declared later.
-- A tile only keeps materials that it would use with no limit, so being the base or a stand-in earns
-  no slot. One that it keeps still counts as kept if blending leaves it no weight, but isn't written.
+- Any hand paint outranks a mark, and marks don't change the order among hand-painted materials.
+  Dropping a marked automatic material is no conflict.
+- A tile only keeps materials that it would use with no limit, so being the base, a stand-in or
+  marked earns no slot. One that it keeps still counts as kept if blending leaves it no weight, but
+  isn't written.
 - The base can be dropped like any automatic material. The first stand-in that the tile keeps then
   takes its place, which is never a conflict. If it keeps none, the kept material that the rules use
   most does, or on a tie the earliest. That's a conflict only if every kept material is hand-painted,
@@ -43,11 +51,15 @@
 - It's no conflict if the base is hand-painted, and fills a tile whose slots all go to hand paint. So
   with a limit of 1, a dab of grass turns a snowfield to grass, the report lists snow as dropped, and
   the command exits with 0.
+- Blending can cause a conflict, in one way. Where hand paint takes all of a tile's slots and none is
+  the base or a stand-in, ground that a faded rule leaves bare counts like any other. So a
+  hand-painted material that has to fill it is reported, and the command exits with 1, though the
+  same world gives 0 without blending.
 - The base can't be its own stand-in.
 - With blending, a rule's cover fades towards the nearest tile that dropped its material. The base's
   and each stand-in's share of bare ground fades towards the nearest cut-down tile that doesn't keep
   it. What they leave goes to the material that would have the ground without blending.
-- A tile that dropped a hand-painted material counts as dropping it, like any other.
+- A tile that dropped a hand-painted or marked material counts as dropping it, like any other.
 - A cell counts once in a seam, however many of the tiles that it touches dropped the material.
 - A rule that never shows is said to be faded out if, with no limit, it would show in any tile that
   keeps its material, even if other tiles dropped it.

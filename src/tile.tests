@@ -238,7 +238,6 @@ test "a seam only has the cells that touch, even if a wide blend leaves others n
   expect tile.seams == [Seam { material: snow, weight: 4, cells: 1 }]
 }
 
-// NOTES.md has an open question on this.
 test "hand paint that has to fill what blending leaves bare is a conflict" {
   (heights, dab) = ([u16(300); 4], [layer(rock, [9, 0, 0, 0])])
   expect paint_row(heights, 1, dab).conflicts == []
