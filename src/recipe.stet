@@ -36,7 +36,8 @@ pub data Place { column: Size, row: Size }
 // A limit for the tiles from `first` to `last`, with both included.
 pub data AreaLimit { limit: Limit, first: Place, last: Place }
 
-pub data Material { name: Text, color: [u8; 3] }
+// `is_marked` is whether a `keep` line names it.
+pub data Material { name: Text, color: [u8; 3], is_marked: Bool = false }
 
 // A rule's cover is its strength, out of 255, times that of each of its conditions.
 pub data Rule { name: Text, line: Size, material: Size, strength: u8, conditions: List<Condition> }

@@ -84,6 +84,7 @@ fn Parser.read_line(edit self, edit words: Words, line: Size) {
     }
     "seed" => set_once(edit @seed, u32(words.whole("a seed", 0, u32.max_value())), keyword)
     "base" => @read_base(edit words)
+    "keep" => @read_keep(edit words)
     "limit" => @read_limit(edit words)
     "grid" => @read_grid(edit words)
     "noise" => @read_noise(edit words)
@@ -112,6 +113,13 @@ fn Parser.read_base(edit self, edit words: Words) {
 
     @stand_ins.push(stand_in)
   }
+}
+
+fn Parser.read_keep(edit self, edit words: Words) {
+  number = @read_material_name(edit words)
+  edit material = @materials[number]
+  if material.is_marked { refuse("`{material.name}` already has a `keep` line") }
+  material.is_marked = true
 }
 
 fn Parser.read_limit(edit self, edit words: Words) {

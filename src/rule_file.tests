@@ -21,6 +21,7 @@ const whole_file = opening + """
   rule caps paints snow strength 80
     where height above 1150 fade 250 wobble 25.5 by drifts
     where drifts below 25
+  keep grass
   """
 
 test "a file with every kind of line" {
@@ -135,7 +136,7 @@ table Bad       | line: Str                                 | message: Str {
 
 test "a mistake is refused with its line" {
   bad = each(Bad.all)
-  expect parse("{whole_file}\n{bad.line}") fails Mistake { line: 14, message }
+  expect parse("{whole_file}\n{bad.line}") fails Mistake { line: 15, message }
     and message == bad.message
 }
 
@@ -169,6 +170,41 @@ test "a blend is from 0 to the tile size, whichever line comes first" {
     ("blend 1.5", 6, "expected a blend's width from 0 to 4294967295, but found `1.5`"),
     ("blend", 6, "expected a blend's width from 0 to 4294967295 at the end of the line"),
     ("blend 1 2", 6, "didn't expect `2`"),
+  )
+
+  expect parse(opening + lines) fails Mistake { line, message } and line == at and message == reason
+}
+
+fn marks(lines: Str) -> List<Bool> {
+  parse(opening + lines).materials.map(material => material.is_marked)
+}
+
+test "`keep` marks any material, and the lines' order means nothing" {
+  expect marks("") == [false, false] and marks("keep snow") == [false, true]
+  expect marks("keep grass  // the base") == [true, false]
+  expect marks("material keep #000000\nkeep keep") == [false, false, true]
+  expect marks(each("keep snow\nkeep grass", "keep grass\nkeep snow")) == [true, true]
+}
+
+test "it can come before the base's line, or between a rule and its condition" {
+  early = opening.replace("base grass", "keep snow\nbase grass else snow")
+  expect parse(early).materials[1].is_marked
+  recipe = parse(opening + "rule caps paints snow\nkeep snow\nwhere height above 1")
+  expect recipe.materials[1].is_marked and recipe.rules[0].conditions.size == 1
+}
+
+test "it takes one material, which is declared and isn't marked yet" {
+  (lines, at, reason) = each(
+    ("keep", 6, "expected a material at the end of the line"),
+    ("keep snow grass", 6, "didn't expect `grass`"),
+    (
+      "keep snow,grass",
+      6,
+      "a name can only have ASCII letters, digits, _ and -, unlike `snow,grass`",
+    ),
+    ("keep height", 6, "no material named `height` comes before this line"),
+    ("keep mud\nmaterial mud #000000", 6, "no material named `mud` comes before this line"),
+    ("keep snow\nkeep grass\nkeep snow", 8, "`snow` already has a `keep` line"),
   )
 
   expect parse(opening + lines) fails Mistake { line, message } and line == at and message == reason
