@@ -113,6 +113,21 @@ pub fn any_blend(edit rng: Rng, tile_size: Size) -> Text {
   "blend {one_of(edit rng, [1, tile_size, rng.below(tile_size + 1), rng.below(tile_size + 1)])}\n"
 }
 
+// Returns more lines for a rule file, or often none: `keep` lines in any order, and faint rules
+// that crowd the tiles, since a mark seldom matters otherwise.
+pub fn any_marks(edit rng: Rng, rule_file: Str) -> Text {
+  if rng.below(2) == 0 { return "" }
+  var names = List.filled_by(material_count, m => "m{m}"), text = ""
+  rng.shuffle(edit names)
+  for number, name in names[rng.below(3)..] {
+    text += "rule r{rule_file.count("rule ") + number} paints {name} strength {1 + rng.below(3)}\n"
+  }
+
+  rng.shuffle(edit names)
+  for name in names[..one_of(edit rng, [1, 2, 2, 3, 4])] { text += "keep {name}\n" }
+  text
+}
+
 // Some of the eight tiles around a region, each of which keeps a material and dropped another.
 pub fn any_neighbors(edit rng: Rng, region: Region) -> List<Neighbor> {
   var neighbors = List<Neighbor>()

@@ -7,7 +7,7 @@ import server/scenarios {
 import sim
 import ./blend { Cut, Neighbor }
 import ./canvas { Layer }
-import ./generated { any_blend, any_limits, any_rule_file, any_samples, any_strokes }
+import ./generated { any_blend, any_limits, any_marks, any_rule_file, any_samples, any_strokes }
 import ./plain
 import ./plain_png
 import ./plain_rules
@@ -311,10 +311,11 @@ fn expect_plain_world(
   blend_line: Str = "",
 ) {
   (limit_lines, limits) = any_limits(edit rng, width.ceil_div(size), height.ceil_div(size))
-  text = any_rule_file(edit rng) + blend_line + "tile {size}\n" + limit_lines
+  var text = any_rule_file(edit rng) + blend_line + "tile {size}\n" + limit_lines
   a = any_samples(edit rng, width * height)
   b = any_samples(edit rng, width * height).map(sample => u8(sample / 256))
   strokes = any_strokes(edit rng, width * height)
+  text += any_marks(edit rng, text)
 
   var expected = concat(["TPW1", words([width, height, size, 5])])
   for m in 0..5 { expected.extend(concat([words([2]), "m{m}"])) }

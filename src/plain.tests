@@ -41,9 +41,11 @@ pub fn paint_tile(recipe: PlainRecipe, ground: Terrain) -> PlainTile {
     draft.sum(cell => cell.automatic[m] + if m == recipe.base { cell.rest } else { 0 })
   })
 
-  ranked = materials
+  used = materials
     .filter(m => by_hand[m] + by_rules[m] > 0)
     .sorted_by(m => (-by_hand[m], -by_rules[m], m))
+  first_to_go = used.filter(m => by_hand[m] == 0 and not recipe.marked.has(m))
+  ranked = used.filter(m => not first_to_go.has(m)) + first_to_go
   kept = ranked.first_items(ground.limit).list()
   banned = materials.filter(m => not kept.has(m))
   grounds = ([recipe.base] + recipe.stand_ins).filter_map(m => kept.first_where(each => each == m))

@@ -11,6 +11,7 @@ pub data PlainRecipe {
   blend: Size = 0,
   base: Size = 0,
   stand_ins: List<Size> = [],
+  marked: List<Int> = [],
   noises: List<Pattern> = [],
   rules: List<Rule> = [],
 }
@@ -43,6 +44,7 @@ pub fn read(text: Str) -> PlainRecipe {
         recipe.base = number_of(recipe, name)
         recipe.stand_ins = words[2..].chunks(2).map(pair => number_of(recipe, pair[1]))
       }
+      "keep" => recipe.marked.push(number_of(recipe, name))
       "rule" => recipe.rules.push(Rule {
         name,
         line: index + 1,

@@ -215,6 +215,7 @@ spec fn are_uses(usages: [Usage], plain: PlainTile) -> Bool {
   usages.size == plain.scene.recipe.materials.size and every material, usage in usages {
     usage.by_hand == model.use_by_hand(plain.strokes, material)
       and usage.by_rules == plain.use_by_rules(material)
+      and usage.is_marked == plain.scene.recipe.materials[material].is_marked
   }
 }
 
@@ -245,7 +246,7 @@ spec fn Tile.follows(self, choice: Choice, plain: PlainTile) -> Bool {
 }
 
 // Bare ground that goes to the base or a stand-in is never a conflict. It only goes to another
-// material if the rules use no other more, or if a conflict says so.
+// material if a conflict says so, or if each that the rules use more gave way to a mark.
 spec fn Tile.reports_spread(self, choice: Choice, plain: PlainTile) -> Bool {
   Choice { usages, is_kept, filler } = choice
   if filler == plain.scene.recipe.base or plain.scene.recipe.stand_ins.has(filler) {
@@ -255,9 +256,18 @@ spec fn Tile.reports_spread(self, choice: Choice, plain: PlainTile) -> Bool {
   rules = plain.with_strokes_of(is_kept).layering(is_kept)
   laid = range_list(0, plain.scene.recipe.rules.size).map(rule => rules.amount(rule)).sum()
   if laid < rules.unpainted.sum() {
-    @conflicts.has(:stroke_spread(filler))
-      or every usage in usages { usage.by_rules <= usages[filler].by_rules }
+    @conflicts.has(:stroke_spread(filler)) or every material, usage in usages {
+      usage.by_rules <= usages[filler].by_rules or choice.drops_for_a_mark(material)
+    }
   }
+}
+
+// The material is unmarked and automatic, and was dropped while a marked automatic one was kept.
+spec fn Choice.drops_for_a_mark(self, material: Size) -> Bool {
+  @drops(material)
+    and not @usages[material].is_marked
+    and @usages[material].by_hand == 0
+    and any kept, usage in @usages { @is_kept.get(kept) == true and usage.has_mark_that_counts() }
 }
 
 spec fn has_weights(layers: [Layer], choice: Choice, plain: PlainTile) -> Bool {
@@ -420,7 +430,7 @@ fn Painter.usages(self, ground: Ground, draft: Laid, plain: ProofOnly<PlainTile>
   proved require draft.is_total_of(unlimited)
   claim measures(result, ground.strokes) and are_uses(result, plain)
 
-  var usages = @recipe.materials.map(_ => Usage {})
+  var usages = @recipe.materials.map(material => Usage { is_marked: material.is_marked })
   add_hand_paint(ground.strokes, edit usages)
 
   spec amounts = range_list(0, @recipe.rules.size).map(rule => unlimited.amount(rule))
@@ -429,6 +439,7 @@ fn Painter.usages(self, ground: Ground, draft: Laid, plain: ProofOnly<PlainTile>
   for r, rule in @recipe.rules {
     invariant every material, usage in usages {
       usage.by_hand == by_hand[material].by_hand
+        and usage.is_marked == by_hand[material].is_marked
         and usage.by_rules == model.amount_of(material, @recipe.rules[..r], amounts)
     }
 
@@ -440,10 +451,12 @@ fn Painter.usages(self, ground: Ground, draft: Laid, plain: ProofOnly<PlainTile>
 }
 
 fn add_hand_paint(strokes: [Layer], edit usages: [Usage]) {
-  proved require every usage in usages { usage == Usage {} }
+  proved require every usage in usages { usage.by_hand == 0 and usage.by_rules == 0 }
   claim measures(usages, strokes)
   claim every material, usage in usages {
-    usage.by_hand == model.use_by_hand(strokes, material) and usage.by_rules == 0
+    usage.by_hand == model.use_by_hand(strokes, material)
+      and usage.by_rules == 0
+      and usage.is_marked == (old usages)[material].is_marked
   }
 
   for stroke in strokes {

@@ -1,6 +1,8 @@
 import random
 import ./blend { Cut }
-import ./generated { any_blend, any_ground, any_large_ground, any_neighbors, any_rule_file }
+import ./generated {
+  any_blend, any_ground, any_large_ground, any_marks, any_neighbors, any_rule_file,
+}
 import ./plain { Terrain }
 import ./plain_rules
 import ./rule_file
@@ -179,6 +181,37 @@ test "a rule may never match, or be covered by a rule or a stroke" {
     .all(fate => fate is :unmatched)
 }
 
+test "a thin marked material survives at the cost of an unmarked one" {
+  tile = paint_row([0, 50, 50, 50, 150, 150], 2, more_rules: "keep sand")
+  expect tile.layers
+    == [layer(grass, [0, 255, 255, 255, 255, 255]), layer(sand, [255, 0, 0, 0, 0, 0])]
+  expect tile.dropped == [rock] and tile.fates == [:shown, :dropped, :unmatched]
+}
+
+test "but not at the cost of a stroke, and dropping it is no conflict" {
+  tile = paint_row([0, 0, 50], 2, [layer(grass, [0, 0, 1]), layer(snow, [0, 0, 1])], "keep sand")
+  expect tile.layers == [layer(grass, [255, 255, 254]), layer(snow, [0, 0, 1])]
+  expect tile.dropped == [sand] and tile.conflicts == []
+}
+
+test "a mark earns no slot for a material that only a dropped one hides" {
+  tile = paint_row([50, 50, 300], 1, more_rules: "keep rock")
+  expect tile.layers == [layer(grass, [255, 255, 255])] and tile.dropped == [snow]
+}
+
+// NOTES.md has an open question on this.
+test "where a mark costs a tile its base, the most-used kept material fills it with no conflict" {
+  dab = [layer(rock, [0, 9, 0, 0, 0, 0])]
+  paved = paint_row([0, 50, 50, 50, 50, 50], 2, dab, "keep sand")
+  expect paved.layers == [dab[0], layer(sand, [255, 246, 255, 255, 255, 255])]
+  expect paved.dropped == [grass] and paved.conflicts == []
+
+  rocky = paint_row([0, 150, 150, 50, 50, 50], 2, dab, "keep sand")
+  expect rocky.layers
+    == [layer(rock, [0, 255, 255, 255, 255, 255]), layer(sand, [255, 0, 0, 0, 0, 0])]
+  expect rocky.dropped == [grass] and rocky.conflicts == []
+}
+
 // The cut-down tile to the right of a row of four cells.
 fn next_door(take kept: List<Size>, take dropped: List<Size>) -> List<Neighbor> {
   [Neighbor { region: Region { x: 14, y: 20, width: 4, height: 1 }, cut: Cut { kept, dropped } }]
@@ -253,6 +286,7 @@ fn any_tile(seed: u32, is_blended: Bool) -> (Text, Terrain, Tile) {
     ground.neighbors = any_neighbors(edit rng, ground.region)
   }
 
+  rules += any_marks(edit rng, rules)
   var painter = Painter(rule_file.parse(rules))
   tile = painter.paint_terrain(ground)
   (rules, ground, tile)
@@ -360,6 +394,17 @@ test "no hand paint is lost without a conflict that names its material" (seed: u
       expect tile.weights_at(cell)[stroke.material] >= weight or named.has(stroke.material)
     }
   }
+}
+
+test "generated tiles often have marks that change what's dropped" {
+  changed = List
+    .filled_by(150, seed => any_tile(u32(seed), false))
+    .count(((rules, ground, tile)) => {
+      var painter = Painter(rule_file.parse(rules.cut_text("keep").0))
+      painter.paint_terrain(ground).dropped != tile.dropped
+    })
+
+  expect changed >= 10
 }
 
 test "generated tiles reach every kind of conflict and fate" {
