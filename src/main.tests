@@ -419,9 +419,11 @@ const snow = 3
 const peaks = "rule peaks paints snow\n  where h above 100\n"
 const damp = "rule damp paints moss\n  where h below 50\n"
 
+fn paint_meadow(lines: Str, heights: [Str]) -> CommandResult { paint(meadow + lines, heights) }
+
 // `heights` has a character for each cell.
-fn paint_meadow(lines: Str, heights: [Str]) -> CommandResult {
-  write_file("w/rules.txt", meadow + lines)
+fn paint(rule_file: Str, heights: [Str]) -> CommandResult {
+  write_file("w/rules.txt", rule_file)
   write_file("w/h.pgm", picture(heights[0].size, heights.size, heights.join("")))
   run_command("w out")
 }
@@ -431,9 +433,10 @@ fn record(layers: [(Int, List<u8>)]) -> List<u8> {
   words([layers.size]) + words(layers.map(layer => layer.0)) + layers.flat_map(layer => layer.1)
 }
 
-fn expect_tiles(records: [List<u8>]) {
+// The tiles start after the last material's name.
+fn expect_tiles(records: [List<u8>], last_material: Str = "snow") {
   weights = read_file_bytes("out/weights.bin") else panic("there are no weights")
-  expect weights.cut_bytes("snow").1 == records.flat_map(each => each)
+  expect weights.cut_bytes(last_material).1 == records.flat_map(each => each)
 }
 
 fn expect_seams(lines: Str) {
@@ -549,5 +552,117 @@ test "a blend of 0 gives the same files as none" with scenarios {
     unblended = outputs_of("w")
     write_file("w/rules.txt", rules + "\nblend 0")
     expect outputs_of("w") == unblended
+  })
+}
+
+// The cases of the ticket for marks. Materials are numbered by their place in `materials`.
+fn paint_valley(materials: Str, lines: Str, heights: Str) -> CommandResult {
+  declarations = materials.words().map(name => "material {name} #55873b\n").join("")
+  paint("grid h 0 255\n{declarations}{lines}", [heights])
+}
+
+// A rule that paints just the cells of one height.
+fn band(name: Str, material: Str, height: u8) -> Text {
+  "rule {name} paints {material}\n  where h above {height - 2}\n  where h below {height + 2}\n"
+}
+
+const lane = band("lane", "road", 'P')
+const cliffs = band("cliffs", "rock", 'Z')
+
+test "a marked road outlasts rock that's used more" with scenarios {
+  with_hill(() => {
+    lines = "limit 2\nbase grass\nkeep road\n{cliffs}{band("summits", "rock", 'z')}{lane}"
+    stdout = "1 tile painted, 1 cut down to the limit, 2 rules never showed, 0 conflicts\n"
+    expect paint_valley("grass rock road", lines, "AAPAAZZz") == CommandResult { stdout }
+    expect_tiles(
+      [record([(0, [255, 255, 0, 255, 255, 255, 255, 255]), (2, [0, 0, 255, 0, 0, 0, 0, 0])])],
+      "road",
+    )
+  })
+}
+
+test "with two marks, a tie among the unmarked still drops the later" with scenarios {
+  with_hill(() => {
+    lines = "limit 4\nbase grass\nkeep mud\nkeep road\n{cliffs}{band("dunes", "sand", 'd')}"
+      + "{band("beach", "sand", 'n')}{lane}{band("ford", "mud", 'z')}"
+    stdout = "1 tile painted, 1 cut down to the limit, 2 rules never showed, 0 conflicts\n"
+    expect paint_valley("grass rock sand road mud", lines, "AAAPzZZdn") == CommandResult { stdout }
+    tile = record([
+      (0, [255, 255, 255, 0, 0, 0, 0, 255, 255]),
+      (1, [0, 0, 0, 0, 0, 255, 255, 0, 0]),
+      (3, [0, 0, 0, 255, 0, 0, 0, 0, 0]),
+      (4, [0, 0, 0, 0, 255, 0, 0, 0, 0]),
+    ])
+
+    expect_tiles([tile], "mud")
+  })
+}
+
+test "a marked road that's covered takes no slot" with scenarios {
+  with_hill(() => {
+    lines = "limit 2\nbase grass\nkeep road\n{band("lane", "road", 'Z')}{cliffs}"
+    stdout = "1 tile painted, 0 cut down to the limit, 1 rule never showed, 0 conflicts\n"
+    expect paint_valley("grass rock road", lines, "AAAAAZZZ") == CommandResult { stdout }
+    expect_tiles(
+      [record([(0, [255, 255, 255, 255, 255, 0, 0, 0]), (1, [0, 0, 0, 0, 0, 255, 255, 255])])],
+      "road",
+    )
+    expect read_file("out/report.txt") is some(report)
+      and report.contains("  lane (line 8): later rules or strokes cover it wherever it matches\n")
+  })
+}
+
+test "the base can be marked" with scenarios {
+  with_hill(() => {
+    lines = "limit 2\nbase grass\nkeep grass\n{cliffs}{band("dunes", "sand", 'd')}"
+    stdout = "1 tile painted, 1 cut down to the limit, 1 rule never showed, 0 conflicts\n"
+    expect paint_valley("grass rock sand", lines, "AZZZZddd") == CommandResult { stdout }
+    expect_tiles(
+      [record([(0, [255, 0, 0, 0, 0, 255, 255, 255]), (1, [0, 255, 255, 255, 255, 0, 0, 0])])],
+      "sand",
+    )
+  })
+}
+
+test "a stand-in takes the place of a base that gave way to a mark" with scenarios {
+  with_hill(() => {
+    lines = "limit 2\nbase grass else moss\nkeep road\n{band("damp", "moss", 'Z')}{lane}"
+    stdout = "1 tile painted, 1 cut down to the limit, 0 rules never showed, 0 conflicts\n"
+    expect paint_valley("grass moss road", lines, "AAPZZZZZ") == CommandResult { stdout }
+    expect_tiles(
+      [record([(1, [255, 255, 0, 255, 255, 255, 255, 255]), (2, [0, 0, 255, 0, 0, 0, 0, 0])])],
+      "road",
+    )
+  })
+}
+
+test "a road doesn't fade towards a tile that now keeps it, but what that dropped does"
+    with scenarios {
+  with_hill(() => {
+    lines =
+      "tile 8\nlimit 2\nlimit 3 from 0 0 to 0 0\nblend 4\nbase grass\nkeep road\n{cliffs}{lane}"
+    stdout =
+      "2 tiles painted, 1 cut down to the limit, 0 rules never showed, 0 conflicts, 0 seams left\n"
+    expect paint_valley("grass rock road", lines, "ZAAAZAAPPAAAAZZZ") == CommandResult { stdout }
+    first = record([
+      (0, [0, 255, 255, 255, 64, 255, 255, 0]),
+      (1, [255, 0, 0, 0, 191, 0, 0, 0]),
+      (2, [0, 0, 0, 0, 0, 0, 0, 255]),
+    ])
+
+    second = record([(0, [0, 255, 255, 255, 255, 255, 255, 255]), (2, [255, 0, 0, 0, 0, 0, 0, 0])])
+    expect_tiles([first, second], "road")
+  })
+}
+
+test "marking a material twice, or an undeclared one, exits with 2" with scenarios {
+  with_hill(() => {
+    (marks, message) = each(
+      ("keep road\nkeep road", "7: `road` already has a `keep` line"),
+      ("keep paving", "6: no material named `paving` comes before this line"),
+    )
+
+    expect paint_valley("grass road", "limit 2\nbase grass\n{marks}\n{lane}", "AAPA")
+      == CommandResult { exit_code: 2, stderr: "terrain-paint: w/rules.txt:{message}\n" }
   })
 }
