@@ -75,6 +75,16 @@ pub fn Painter.paint(edit self, ground: Ground, meanwhile: fn()) -> Tile {
   // Neither of those conflicts comes without a cause.
   claim every conflict in result.conflicts { has_cause(conflict, ground) }
 
+  // If it dropped a marked material, each one that it has is marked too, or painted by hand.
+  spec materials = old @recipe.materials
+  claim every lost in result.dropped {
+    if materials[lost].is_marked {
+      every layer in result.layers {
+        materials[layer.material].is_marked or model.use_by_hand(ground.strokes, layer.material) > 0
+      }
+    }
+  }
+
   // Its seams have all the weight that's left beside a tile which dropped the material.
   claim blend.are_seams(result.seams, ground.region, ground.neighbors, result.layers)
 
