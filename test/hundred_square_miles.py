@@ -1,6 +1,6 @@
 #!/usr/bin/env python3
 """Paints the demo over 100 square miles at a meter a cell, and reads back all that's written. Then it
-does so again with blending, and works out the seams from the weights."""
+does so again with blending, and works out the seams from the weights. Last, it marks a material."""
 import os
 import pathlib
 import re
@@ -127,6 +127,15 @@ try:
     assert blended_drops == drops
     with open("painted/weights.bin", "rb") as file:
         assert report.endswith("\nSeams that blending left\n" + seam_lines(checked_tiles(file), drops, unblended))
+
+    # No tile's strokes take all of its slots, so none has to drop the one marked material.
+    rules.write_text(rules.read_text() + "keep sand\n")
+    _, marked_drops = paint()
+    assert any("sand" in names for names in drops.values())
+    assert marked_drops.keys() == drops.keys()
+    for place, names in marked_drops.items():
+        assert "sand" not in names and len(names) == len(drops[place]), place
+        assert names == drops[place] or "sand" in drops[place], place
 finally:
     shutil.rmtree("world", ignore_errors=True)
     shutil.rmtree("painted", ignore_errors=True)
