@@ -39,8 +39,8 @@
 - A material's use is the sum of its weights over the tile, measured once, before any is dropped.
   Any hand paint in the tile makes it hand-painted there. Those are ranked by their hand paint, and
   then by their automatic use. A full tie drops the material that's declared later.
-- Any hand paint outranks a mark, and marks don't change the order among hand-painted materials.
-  Dropping a marked automatic material is no conflict.
+- Marks don't change the order among hand-painted materials, and dropping a marked automatic
+  material is no conflict.
 - A tile only keeps materials that it would use with no limit, so being the base, a stand-in or
   marked earns no slot. One that it keeps still counts as kept if blending leaves it no weight, but
   isn't written.

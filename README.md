@@ -44,6 +44,9 @@ The pictures are binary PGM (P5) with a maximum of 255 or 65535, and all have th
     // Rock stands in for grass in a tile that doesn't keep grass.
     base grass else rock
 
+    // A tile that's over its limit drops grass or rock before snow, however little snow it has.
+    keep snow
+
     // A material fades out over 16 cells towards a tile that dropped it.
     limit 2
     blend 16
@@ -61,6 +64,7 @@ The pictures are binary PGM (P5) with a maximum of 255 or 65535, and all have th
 | `noise NAME size CELLS [octaves N]` | Repeatable noise from 0 to 100, with features of up to 65,536 cells. Each octave adds detail of half the size. |
 | `material NAME #RRGGBB` | A material, and its color in the preview |
 | `base MATERIAL [else MATERIAL ...]` | What lies beneath all the rules, which is required, and any number of stand-ins for it |
+| `keep MATERIAL` | Marks a material for the whole world, so that tiles drop unmarked automatic ones first. Any number of materials can be marked, each once. |
 | `rule NAME paints MATERIAL [strength PERCENT]` | Paints over the earlier rules, wherever all its conditions hold |
 | `where FIELD above\|below VALUE [fade WIDTH] [wobble AMOUNT by NOISE]` | A condition on a grid or a noise. The fade is centered on VALUE, and the wobble moves the edge by up to AMOUNT either way. |
 | `tile CELLS` | A tile's side, 64 by default |
@@ -72,11 +76,15 @@ A name has to be declared before it's used. [demo/rules.txt](demo/rules.txt) is 
 
 ## How a tile is painted
 Strokes keep their exact weights, and the rules share what's left of each cell's 255. If the tile
-then has too many materials, the least-used automatic ones are dropped, and what they covered shows
-through. That can leave a visible seam, so the report lists each such tile.
+then has too many materials, the unmarked automatic ones are dropped, least used first, and what they
+covered shows through. That can leave a visible seam, so the report lists each such tile.
+
+If that isn't enough, the marked automatic ones go next, least used first. So hand paint outranks a
+mark. A mark earns no slot in a tile that wouldn't use the material with no limit.
 
 Where a tile doesn't keep the base, bare ground goes to the first stand-in that it keeps. If it keeps
-none, that goes to the kept material that the rules use most.
+none, that goes to the kept material that the rules use most. An unmarked base can give way to a
+thin marked material, which may then fill the tile, so mark the base too where limits are tight.
 
 These are reported as conflicts:
 - Strokes add up to more than 255 in a cell. They're scaled down in proportion.
@@ -137,16 +145,19 @@ and the cut-down tiles around it:
   [src/model.stet](src/model.stet). That covers the noise, the edges' 16-bit arithmetic, the blocks
   that are skipped, the layering and the blending, whatever an earlier tile left in the painter's
   buffers.
-- It keeps as many materials as its limit allows, drops automatic ones before hand-painted ones, and
-  drops the least used first. Their use is what the model gives with no limit and no blending. A kept
-  material that an overlap or blending thins to nothing isn't written, so that tile can end up with
-  fewer.
+- It keeps as many materials as its limit allows, and only those that it would use with no limit. It
+  drops unmarked automatic ones first, then marked automatic ones, then hand-painted ones, and of
+  each kind the least used first. Their use is what the model gives with no limit and no blending. A
+  kept material that an overlap or blending thins to nothing isn't written, so that tile can end up
+  with fewer.
+- If it dropped a marked material, each one that it has is marked too, or painted by hand.
 - A material has at least its hand paint in every cell, unless a conflict names it. Strokes are only
   said to overlap if they add up to more than 255 somewhere, and only said to be dropped if there are
   more of them than the limit.
 - Where the base isn't kept, the first stand-in that is takes its place, with no conflict for that.
   If there's none, unpainted ground goes to the material that the rules use most, or else a conflict
-  names the one that got it.
+  names the one that got it. That leaves out unmarked materials that were dropped while a marked
+  automatic one was kept, which the rules may use more.
 - With blending on, a cell that touches a tile which dropped a material has none of it, except hand
   paint and the ground's remainder. The tile's seams give all such weight, and its number of cells.
 - Blending changes no cell whose gap to each of those tiles is the blend's width or more.
@@ -168,10 +179,10 @@ Also proved:
 - No PGM header can crash its reader, and one is only accepted if it matches the file's size.
 
 Only tested:
-- The way from the files to the painter, and from there to weights.bin: parsing the rules and their
-  strengths, reading the pictures, and handing each tile its samples, strokes, limit and neighbors.
-  Generated tiles and worlds are compared with a second plain version, which reads the rule file for
-  itself, and blends towards every cut-down tile in the world.
+- The way from the files to the painter, and from there to weights.bin: parsing the rules, their
+  strengths and the marks, reading the pictures, and handing each tile its samples, strokes, limit
+  and neighbors. Generated tiles and worlds are compared with a second plain version, which reads the
+  rule file for itself, and blends towards every cut-down tile in the world.
 - That comparison also covers why a rule never showed, an overlap's place and size, that hand paint
   is only said to fill a tile when it has to, the report's lines on conflicts, drops and seams, their
   order, and the exit code.
@@ -186,4 +197,5 @@ Only tested:
   a world with the studio's rules in four sizes of tile.
 - A `limit` line for every tile, or for many areas that overlap, doesn't slow a run much.
 - A script paints 100 square miles with the built program, and adds up every cell that it wrote. It
-  does so again with blending, and works out the list of seams from the weights.
+  does so again with blending, and works out the list of seams from the weights. Then it marks a
+  material, and checks in the report that no tile drops it.
