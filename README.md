@@ -137,45 +137,45 @@ Ctrl-C leaves the unfinished files in the output folder. They're hidden, can be 
 weights, and stay until the next run into that folder.
 
 ## What's proved and what's tested
-Proved of every tile that the painter returns, given its parsed rules, samples, strokes and limit,
-and the cut-down tiles around it:
+These are proved of every tile that the painter returns. They take its rules, samples, strokes, limit
+and neighbors as given, since getting those from the files is only tested.
 - Each cell's weights add up to exactly 255.
-- It has no more materials than its limit, each only once, and none that it dropped.
+- The tile has no more materials than its limit, each only once, and none that it dropped.
 - The SIMD weights are exactly those of a plain model that works a cell at a time, in
-  [src/model.stet](src/model.stet). That covers the noise, the edges' 16-bit arithmetic, the blocks
-  that are skipped, the layering and the blending, whatever an earlier tile left in the painter's
-  buffers.
-- It keeps as many materials as its limit allows, and only those that it would use with no limit. It
-  drops unmarked automatic ones first, then marked automatic ones, then hand-painted ones, and of
-  each kind the least used first. Their use is what the model gives with no limit and no blending. A
-  kept material that an overlap or blending thins to nothing isn't written, so that tile can end up
-  with fewer.
-- If it dropped a marked material, each one that it has is marked too, or painted by hand.
+  [src/model.stet](src/model.stet), whichever tiles were painted before. That covers the noise, the
+  edges, the layering and the blending.
+- The tile keeps as many materials as its limit allows, out of those that it would use with no limit
+  and no blending. One that an overlap or blending then thins to nothing isn't written.
+- It drops unmarked automatic materials first, then marked automatic ones, each starting with the
+  least used. Hand-painted ones go last, starting with the one that has the least hand paint.
+- So if it dropped a marked material, each one that it has is marked too, or painted by hand.
 - A material has at least its hand paint in every cell, unless a conflict names it. Strokes are only
-  said to overlap if they add up to more than 255 somewhere, and only said to be dropped if there are
-  more of them than the limit.
-- Where the base isn't kept, the first stand-in that is takes its place, with no conflict for that.
-  If there's none, unpainted ground goes to the material that the rules use most, or else a conflict
-  names the one that got it. That leaves out unmarked materials that were dropped while a marked
-  automatic one was kept, which the rules may use more.
+  said to overlap if they add up to more than 255 somewhere, and only said to be dropped if the tile
+  has more hand-painted materials than its limit.
+- If the tile doesn't keep the base, the first stand-in that it keeps takes the base's place, which
+  is never a conflict.
+- If it keeps no stand-in either, bare ground goes to the kept material that the rules use most.
+  That's reported as a conflict if they use a dropped one more, unless the tile keeps a marked
+  automatic material. So a mark can let a thin road or a small stroke fill a tile, with no conflict.
 - With blending on, a cell that touches a tile which dropped a material has none of it, except hand
   paint and the ground's remainder. The tile's seams give all such weight, and its number of cells.
-- Blending changes no cell whose gap to each of those tiles is the blend's width or more.
-- A rule counts as showing there exactly when it takes some weight.
+- Blending changes no cell whose gap to every other cut-down tile is the blend's width or more.
+- A rule counts as showing in the tile exactly when it gives some cell some weight.
 
-The model shares two formulas with the painter: an edge's curve and the noise's hash. A slip in one
-would be in both, so tests check them. The proofs don't say that painting never panics.
+The model shares two formulas with the painter: how an edge fades and wobbles, and the noise's hash.
+A slip in one would be in both, so tests check them. The proofs don't say that painting never panics.
 
 Also proved:
 - Blending's first pass chooses what a tile keeps and drops by the same rules as the painter.
 - A threshold becomes the first sample that reaches it, and a fade or a wobble the nearest number of
   samples. An edge covers all or nothing of a sample that's further from its threshold than half its
   fade plus its wobble.
-- Adding a tile to a report, or one report to another, loses no conflict or seam, and a rule has
-  then shown exactly if it did in either.
-- A run removes the old report before it removes or replaces the other two files, and only saves
-  its own once they're in place. It only replaces them after it has finished painting, and its check
-  for changed pictures has passed. What that check notices is only tested.
+- Gathering the tiles into a report loses no conflict or seam, and a rule counts as showing there
+  exactly if it did in some tile.
+- A run saves in this order: it finishes painting, passes its check for changed pictures, removes the
+  old report, replaces the other two files, and saves the new report. Only the order is proved. What
+  the check notices, and that the three files end up together in one folder, are only tested, and
+  [REVIEWS.md](REVIEWS.md) has cases where they fail.
 - No PGM header can crash its reader, and one is only accepted if it matches the file's size.
 
 Only tested:
