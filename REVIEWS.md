@@ -84,3 +84,63 @@ These follow README.md or NOTES.md, but could hurt an artist.
 I also tried two gaps that are already accepted as rules, and they act as described. With `limit 1`, a
 dab of grass turns a snowfield to grass with exit code 0. And the list of seams doesn't name a road
 that fills its tile beside one that never used it.
+
+## 2027-01-08, a second look, of 48abbee
+Two more bugs: one in runs that wait their turn, and one in narrow fades. The code hasn't changed
+since the review above, so its three bugs are still open.
+
+### What I tried
+- Queued runs with edits between them, removing the world or the output folder during a run, and
+  adding a stroke during one. Ctrl-C during the weights and the report, closed standard streams,
+  folder names that aren't UTF-8, and 5,000 random chains of links from weights.bin.
+- About 2,000 runs of the built program with one system call failed or killed by strace. None left
+  half a file, a mix of two runs' files, or exit code 0 with a wrong file.
+- Fades and thresholds against the real curve, at both depths. Odd numbers, line ends and encodings.
+- Noises with other names, seeds and tile sizes, and previews of worlds over 500,000 cells long.
+- A picture of 9.8 GB, weights of 4.9 GB, and a single tile of over 2 GB. Nothing panicked.
+- One core, and no AVX-512 (under valgrind), give the same files. The program from before marks
+  (f1f6317) gives the same files for 100 square miles, in the same time.
+
+### Bugs, worst first
+**1. A run that waited its turn can overwrite a later run's files with those of older rules.** This
+is what painting on every save would do. `big` is as above.
+
+    for n in 4 3 2; do
+      sed -i "s/^limit .*/limit $n/" big/rules.txt
+      terrain-paint big out & sleep 0.4
+    done
+    wait; tail -1 out/report.txt
+
+- Right: `out` ends up painted with `limit 2`, which rules.txt says and the last run was given. Or
+  else the outdated run says so. NOTES.md promises no order for the turns, but an owner wouldn't want
+  the newest result to be lost in silence.
+- Seen, 7 times out of 14: the report ends "to fit a limit of 3", so its tiles are over the limit in
+  rules.txt. Each run prints its usual summary, and none reports an error.
+
+**2. A narrow fade on a 16-bit grid isn't centered on its value.** Here road.pgm is in whole meters,
+and its cells are 2, 3, 4, 5 and 6 meters from a road.
+
+    mkdir world; printf 'P5 5 1 65535\n\0\2\0\3\0\4\0\5\0\6' > world/road.pgm
+    printf '%s\n' 'grid road 0 65535' 'material grass #55873b' 'material gravel #9b958a' \
+      'base grass' 'rule lane paints gravel' 'where road below 4 fade 3' > world/rules.txt
+    terrain-paint world out; tail -c 5 out/weights.bin | od -An -tu1
+
+- Right: gravel is about 255, 237, 127, 19, 0. README.md says that "the fade is centered on VALUE",
+  and that its cover is close to the real curve. The same distances in 8 bits, with
+  `grid road 0 255`, give just those weights. The 4 and the 3 are both whole numbers of samples.
+- Seen: 255, 189, 67, 0, 0, with exit code 0, so the road is half a meter narrower on each side.
+  `fade 1` gives a hard edge, with 0 at 4 meters instead of 127.
+- It can also err the other way. `below 3.1 fade 2` gives 127 at 4 meters, where 2 is right. With
+  `grid road 0 16094`, which spans 100 square miles, `below 3 fade 1` is out by up to 70 of 255.
+  With the studio's `grid road 0 51`, `below 5 fade 4` is within 2.
+- The test of this curve lets an edge move by three samples, so some of this may be accepted. But
+  README.md gives no such allowance, and only says that the value and the fade are rounded.
+
+### For the owner to decide
+1. **Memory also grows with the number of rules,** which README.md doesn't say. With `tile 4096`,
+   `big` takes 2.1 GB, and 8.8 GB with 100 more rules that each cover much of the world.
+2. **A comment can change another rule, with exit code 0.** If a `rule` line is commented out, its
+   `where` lines join the rule before it, even across a blank line. And a comment that ends in a lone
+   CR or U+2028, which some editors show as a line's end, hides the `where` line after it.
+3. **A stroke file that's added during a run is left out,** with no warning, though writing to one
+   that's already there fails the run.
