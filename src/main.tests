@@ -666,3 +666,50 @@ test "marking a material twice, or an undeclared one, exits with 2" with scenari
       == CommandResult { exit_code: 2, stderr: "terrain-paint: w/rules.txt:{message}\n" }
   })
 }
+
+// The cases of the ticket for five wrong paintings.
+fn expect_takeover(result: CommandResult, filler: Str) {
+  stdout = "1 tile painted, 1 cut down to the limit, 1 rule never showed, 1 conflict\n"
+  expect result == CommandResult { exit_code: 1, stdout }
+  line = "  tile 0 0: a marked material takes a slot, so {filler} fills the unpainted ground\n"
+  expect read_file("out/report.txt") is some(report) and report.contains("\n{line}\n")
+}
+
+test "a dab of rock that fills a meadow, because of a marked road, is a conflict" with scenarios {
+  with_hill(() => {
+    write_file("w/strokes/rock.pgm", picture(8, 1, [1, 0, 0, 0, 0, 0, 0, 0]))
+    lines = "limit 2\nbase grass\nkeep road\n{cliffs}{lane}{band("ford", "mud", 'd')}"
+    expect_takeover(paint_valley("grass rock road mud", lines, "AAAPddZA"), "rock")
+    expect_tiles(
+      [record([(1, [255, 255, 255, 0, 255, 255, 255, 255]), (2, [0, 0, 0, 255, 0, 0, 0, 0])])],
+      "mud",
+    )
+  })
+}
+
+test "so is a marked road that fills a snowfield, which never used the base" with scenarios {
+  with_hill(() => {
+    lines = "limit 1\nbase grass\nkeep road\nrule snowfields paints snow\nwhere h above 60\n{lane}"
+    expect_takeover(paint_valley("grass snow road", lines, "zzzPzzzz"), "road")
+    expect_tiles([record([(2, List.filled(8, u8(255)))])], "road")
+  })
+}
+
+test "it's no conflict if the road ties with what was dropped" with scenarios {
+  with_hill(() => {
+    stdout = "1 tile painted, 1 cut down to the limit, 0 rules never showed, 0 conflicts\n"
+    expect paint_valley("grass road", "limit 1\nbase grass\nkeep road\n{lane}", "AAPP")
+      == CommandResult { stdout }
+    expect_tiles([record([(1, [255, 255, 255, 255])])], "road")
+  })
+}
+
+test "nor if its own rule leaves no ground bare" with scenarios {
+  with_hill(() => {
+    lines = "limit 1\nbase grass\nkeep road\nrule square paints road\nwhere h above 60\n"
+      + "rule drifts paints snow\nwhere h above 100\n"
+    stdout = "1 tile painted, 1 cut down to the limit, 1 rule never showed, 0 conflicts\n"
+    expect paint_valley("grass snow road", lines, "zzzPzzzz") == CommandResult { stdout }
+    expect_tiles([record([(2, List.filled(8, u8(255)))])], "road")
+  })
+}
