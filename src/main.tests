@@ -399,6 +399,7 @@ fn wording(conflict: Conflict) -> Text {
       "too many materials are painted by hand, so the strokes of m{m} were dropped"
     :stroke_spread(m) =>
       "hand-painted materials take every slot, so m{m} also fills the unpainted ground"
+    :mark_spread(m) => "a marked material takes a slot, so m{m} fills the unpainted ground"
   }
 }
 

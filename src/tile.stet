@@ -46,6 +46,9 @@ pub type Conflict =
   // Hand-painted materials took every slot, so this one also had to fill the unpainted ground.
   | stroke_spread(material: Size)
 
+  // A mark cost a more-used material its slot, so this one had to fill the unpainted ground.
+  | mark_spread(material: Size)
+
 // The cells whose strokes add up to more than 255. `x` and `y` are the first one's place in the
 // world.
 pub data Overlap { cells: Size, x: Size, y: Size, materials: List<Size> }
@@ -88,12 +91,13 @@ pub fn Painter.paint(edit self, ground: Ground, meanwhile: fn()) -> Tile {
   // Its seams have all the weight that's left beside a tile which dropped the material.
   claim blend.are_seams(result.seams, ground.region, ground.neighbors, result.layers)
 
-  // It's exactly the plain model's tile, and hand paint doesn't take over its ground unreported.
+  // It's exactly the plain model's tile, and nothing takes over its ground unreported.
   spec plain = plain_tile(old @recipe, ground)
   claim any choice: Choice {
     choice.is_right_for(plain, ground.limit)
       and result.follows(choice, plain)
       and result.reports_spread(choice, plain)
+      and result.blames_marks_rightly(choice, plain)
   }
 
   cells = ground.region.cells()
@@ -256,28 +260,42 @@ spec fn Tile.follows(self, choice: Choice, plain: PlainTile) -> Bool {
 }
 
 // Bare ground that goes to the base or a stand-in is never a conflict. It only goes to another
-// material if a conflict says so, or if each that the rules use more gave way to a mark.
+// material if the rules use none more, or if a conflict says so.
 spec fn Tile.reports_spread(self, choice: Choice, plain: PlainTile) -> Bool {
-  Choice { usages, is_kept, filler } = choice
+  Choice { usages, filler, .. } = choice
   if filler == plain.scene.recipe.base or plain.scene.recipe.stand_ins.has(filler) {
-    return every conflict in @conflicts { conflict is not :stroke_spread(_) }
+    return every conflict in @conflicts { conflict is not :stroke_spread(_) | :mark_spread(_) }
   }
 
-  rules = plain.with_strokes_of(is_kept).layering(is_kept)
-  laid = range_list(0, plain.scene.recipe.rules.size).map(rule => rules.amount(rule)).sum()
-  if laid < rules.unpainted.sum() {
-    @conflicts.has(:stroke_spread(filler)) or every material, usage in usages {
-      usage.by_rules <= usages[filler].by_rules or choice.drops_for_a_mark(material)
-    }
+  if choice.leaves_bare_ground(plain) {
+    @conflicts.has(:stroke_spread(filler))
+      or @conflicts.has(:mark_spread(filler))
+      or every usage in usages { usage.by_rules <= usages[filler].by_rules }
   }
 }
 
-// The material is unmarked and automatic, and was dropped while a marked automatic one was kept.
-spec fn Choice.drops_for_a_mark(self, material: Size) -> Bool {
-  @drops(material)
-    and not @usages[material].is_marked
-    and @usages[material].by_hand == 0
-    and any kept, usage in @usages { @is_kept.get(kept) == true and usage.has_mark_that_counts() }
+// A mark is blamed just if the tile keeps an automatic material, but neither the base nor a
+// stand-in, and gives bare ground to a material that the rules use less than a dropped one. That's
+// said once, and last.
+spec fn Tile.blames_marks_rightly(self, choice: Choice, plain: PlainTile) -> Bool {
+  Choice { usages, is_kept, filler } = choice
+  is_takeover = (any kept, usage in usages { is_kept.get(kept) == true and usage.by_hand == 0 })
+    and model.kept_grounds(plain.scene.recipe, is_kept).is_empty()
+    and choice.leaves_bare_ground(plain)
+    and any lost, usage in usages {
+      choice.drops(lost) and usage.by_rules > usages[filler].by_rules
+    }
+
+  (@conflicts.last() == :mark_spread(filler)) == is_takeover and every at, conflict in @conflicts {
+    if conflict is :mark_spread(_) { is_takeover and at == @conflicts.size - 1 }
+  }
+}
+
+// The kept strokes and rules, once they're blended, don't cover all of the tile.
+spec fn Choice.leaves_bare_ground(self, plain: PlainTile) -> Bool {
+  rules = plain.with_strokes_of(@is_kept).layering(@is_kept)
+  laid = range_list(0, plain.scene.recipe.rules.size).map(rule => rules.amount(rule)).sum()
+  laid < rules.unpainted.sum()
 }
 
 spec fn has_weights(layers: [Layer], choice: Choice, plain: PlainTile) -> Bool {
@@ -347,7 +365,7 @@ spec fn has_cause(conflict: Conflict, ground: Ground) -> Bool {
       weight_at(ground.strokes, cell) > 255
     }
     :stroke_dropped(_) => ground.strokes.size > ground.limit
-    :stroke_spread(_) => true
+    :stroke_spread(_) | :mark_spread(_) => true
   }
 }
 
@@ -418,7 +436,7 @@ fn losses(ground: Ground, usages: [Usage], dropped: [Size]) -> List<Conflict> {
     }
   }
 
-  claim every conflict in result { conflict is not :stroke_spread(_) }
+  claim every conflict in result { conflict is not :stroke_spread(_) | :mark_spread(_) }
   claim every conflict in result {
     has_cause(conflict, ground) or any material in dropped {
       usages[material].by_hand > 0 and conflict is :stroke_dropped(_)

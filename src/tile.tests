@@ -386,7 +386,7 @@ test "no hand paint is lost without a conflict that names its material" (seed: u
   named = tile.conflicts.flat_map(conflict => match conflict {
     :overlap(overlap) => overlap.materials
     :stroke_dropped(material) => [material]
-    :stroke_spread(_) => []
+    :stroke_spread(_) | :mark_spread(_) => []
   })
 
   for stroke in ground.strokes {
@@ -415,4 +415,5 @@ test "generated tiles reach every kind of conflict and fate" {
   expect conflicts.any(conflict => conflict is :overlap(_))
   expect conflicts.any(conflict => conflict is :stroke_dropped(_))
   expect conflicts.any(conflict => conflict is :stroke_spread(_))
+  expect conflicts.any(conflict => conflict is :mark_spread(_))
 }
