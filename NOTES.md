@@ -1,12 +1,7 @@
 # Notes
 
 ## Open questions
-- **Is it a conflict when a mark costs a tile its base, and something else fills the ground?** Here
-  it isn't, as long as the tile keeps an automatic material. With no stand-in kept, the ground goes
-  to the kept material that the rules use most, as it always has. But that can now be a thin road,
-  or a hand-painted material that the rules hardly use. So with a limit of 2, a marked road and a dab
-  of rock, a meadow is paved over, the report lists grass as dropped, and the command exits with 0.
-  The alternative is a new kind of conflict, which would exit with 1.
+None.
 
 ## Rules that must always hold
 1. Every cell's weights add up to exactly 255.
@@ -26,6 +21,8 @@
 10. Blending changes no cell whose gap to every other cut-down tile is the blend's width or more.
 11. A marked material never loses its slot to an unmarked automatic one.
 12. A world with no `keep` line gives the same files as it did before there were marks, as fast.
+13. A mark never hands a tile's bare ground to a lesser-used material, other than the base or a
+    stand-in, without a conflict.
 
 ## Other rules
 - If a tile's hand-painted materials alone are over its limit, the limit wins: the one with the least
@@ -40,21 +37,22 @@
   Any hand paint in the tile makes it hand-painted there. Those are ranked by their hand paint, and
   then by their automatic use. A full tie drops the material that's declared later.
 - Marks don't change the order among hand-painted materials, and dropping a marked automatic
-  material is no conflict.
+  material is no conflict in itself.
 - A tile only keeps materials that it would use with no limit, so being the base, a stand-in or
   marked earns no slot. One that it keeps still counts as kept if blending leaves it no weight, but
   isn't written.
 - The base can be dropped like any automatic material. The first stand-in that the tile keeps then
   takes its place, which is never a conflict. If it keeps none, the kept material that the rules use
-  most does, or on a tie the earliest. That's a conflict only if every kept material is hand-painted,
-  and the rules use a material that isn't kept at least as much as that one.
+  most does, or on a tie the earliest. If every kept material is hand-painted, that's a conflict when
+  the rules use a material that isn't kept at least as much as that one. Otherwise they have to use
+  it more.
 - It's no conflict if the base is hand-painted, and fills a tile whose slots all go to hand paint. So
   with a limit of 1, a dab of grass turns a snowfield to grass, the report lists snow as dropped, and
   the command exits with 0.
-- Blending can cause a conflict, in one way. Where hand paint takes all of a tile's slots and none is
-  the base or a stand-in, ground that a faded rule leaves bare counts like any other. So a
-  hand-painted material that has to fill it is reported, and the command exits with 1, though the
-  same world gives 0 without blending.
+- Blending can cause a conflict, in one way. Where a tile keeps neither the base nor a stand-in,
+  ground that a faded rule leaves bare counts like any other. So a hand-painted or lesser-used
+  material that has to fill it is reported, and the command exits with 1, though the same world gives
+  0 without blending.
 - The base can't be its own stand-in.
 - With blending, a rule's cover fades towards the nearest tile that dropped its material. The base's
   and each stand-in's share of bare ground fades towards the nearest cut-down tile that doesn't keep

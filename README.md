@@ -9,8 +9,8 @@ preview and a report that lists the rules that never showed.
     tmp/terrain-paint tmp/valley tmp/painted
 
 That prints `256 tiles painted, 41 cut down to the limit, 1 rule never showed, 0 conflicts`. The exit
-code is 0, or 1 if the files were written but hand-painted materials conflict, 2 for a bad input,
-and 3 if the output can't be written.
+code is 0, or 1 if the files were written but there are conflicts, 2 for a bad input, and 3 if
+the output can't be written.
 
 `make_world.py --studio FOLDER 16094` makes a studio's world of 100 square miles at a meter a cell,
 with 12 materials, six noises and 30 rules. On four cores with AVX-512, painting it takes about 1.2
@@ -84,13 +84,15 @@ mark. A mark earns no slot in a tile that wouldn't use the material with no limi
 
 Where a tile doesn't keep the base, bare ground goes to the first stand-in that it keeps. If it keeps
 none, that goes to the kept material that the rules use most. An unmarked base can give way to a
-thin marked material, which may then fill the tile, so mark the base too where limits are tight.
+thin marked material, so mark the base too, or give it a stand-in, where limits are tight.
 
 These are reported as conflicts:
 - Strokes add up to more than 255 in a cell. They're scaled down in proportion.
 - A tile has more hand-painted materials than its limit. Those with the least hand paint are dropped.
 - Hand-painted materials take all of a tile's slots, so that one has to fill its unpainted ground in
   place of the base, although it's no stand-in and the rules wouldn't choose it.
+- A marked material takes a slot, so that the tile keeps neither the base nor a stand-in, and its
+  bare ground goes to a material that the rules use less than a dropped one. A tie isn't a conflict.
 
 ## Blending
 Blending softens the seams, and never changes which materials a tile keeps or drops.
@@ -155,8 +157,8 @@ and neighbors as given, since getting those from the files is only tested.
 - If the tile doesn't keep the base, the first stand-in that it keeps takes the base's place, which
   is never a conflict.
 - If it keeps no stand-in either, bare ground goes to the kept material that the rules use most.
-  That's reported as a conflict if they use a dropped one more, unless the tile keeps a marked
-  automatic material. So a mark can let a thin road or a small stroke fill a tile, with no conflict.
+  That's reported as a conflict if there's any bare ground, and they use a dropped one more. The
+  conflict names a mark just if the tile also keeps an automatic material, and then it comes last.
 - With blending on, a cell that touches a tile which dropped a material has none of it, except hand
   paint and the ground's remainder. The tile's seams give all such weight, and its number of cells.
 - Blending changes no cell whose gap to every other cut-down tile is the blend's width or more.

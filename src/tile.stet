@@ -132,9 +132,9 @@ pub fn Painter.paint(edit self, ground: Ground, meanwhile: fn()) -> Tile {
 
   var conflicts = losses(ground, usages, dropped)
   if not @recipe.is_base_or_stand_in(filler)
-      and is_forced(filler, usages, is_kept)
-      and final.open > 0 {
-    conflicts.push(:stroke_spread(filler))
+      and final.open > 0
+      and takeover(filler, usages, is_kept) is some(conflict) {
+    conflicts.push(conflict)
   }
 
   finished = finish(canvas, layers, offers, choice, proof_only(kept))
@@ -143,6 +143,7 @@ pub fn Painter.paint(edit self, ground: Ground, meanwhile: fn()) -> Tile {
   tile = Tile { limit: ground.limit, layers: finished, fates, dropped, conflicts, seams }
   prove tile.follows(choice, plain)
   prove tile.reports_spread(choice, plain)
+  prove tile.blames_marks_rightly(choice, plain)
   tile
 }
 
@@ -505,24 +506,35 @@ fn most_used(usages: [Usage], is_kept: [Bool]) -> Size {
   best
 }
 
-// Whether `filler` only replaces the base because hand-painted materials took every slot.
-fn is_forced(filler: Size, usages: [Usage], is_kept: [Bool]) -> Bool {
+// Returns the conflict if `filler` only replaces the base because hand paint or a mark took the
+// slot of a material that the rules would choose.
+fn takeover(filler: Size, usages: [Usage], is_kept: [Bool]) -> Conflict? {
   proved require is_kept.size == usages.size and filler < usages.size
-  claim result
-    or (any material, usage in usages { is_kept[material] and usage.by_hand == 0 })
-    or every material, usage in usages {
-      is_kept[material] or usage.by_rules < usages[filler].by_rules
+  spec has_automatic = any material, usage in usages { is_kept[material] and usage.by_hand == 0 }
+  spec is_outdone = any material, usage in usages {
+    not is_kept[material] and usage.by_rules > usages[filler].by_rules
+  }
+
+  claim (result == :mark_spread(filler)) == (has_automatic and is_outdone)
+  claim result == :mark_spread(filler)
+    or result == :stroke_spread(filler)
+    or (result is none and not is_outdone)
+
+  var keeps_automatic = false
+  for material, usage in usages {
+    if is_kept[material] and usage.by_hand == 0 { keeps_automatic = true }
+  }
+
+  for material, usage in usages {
+    if is_kept[material] { continue }
+    if keeps_automatic {
+      if usage.by_rules > usages[filler].by_rules { return :mark_spread(filler) }
+    } else if usage.by_rules >= usages[filler].by_rules {
+      return :stroke_spread(filler)
     }
-
-  for material, usage in usages {
-    if is_kept[material] and usage.by_hand == 0 { return false }
   }
 
-  for material, usage in usages {
-    if not is_kept[material] and usage.by_rules >= usages[filler].by_rules { return true }
-  }
-
-  false
+  none
 }
 
 fn fates_of(

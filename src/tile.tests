@@ -199,17 +199,27 @@ test "a mark earns no slot for a material that only a dropped one hides" {
   expect tile.layers == [layer(grass, [255, 255, 255])] and tile.dropped == [snow]
 }
 
-// NOTES.md has an open question on this.
-test "where a mark costs a tile its base, the most-used kept material fills it with no conflict" {
+test "where a mark costs a tile its base, a lesser-used material that fills it is a conflict" {
   dab = [layer(rock, [0, 9, 0, 0, 0, 0])]
   paved = paint_row([0, 50, 50, 50, 50, 50], 2, dab, "keep sand")
   expect paved.layers == [dab[0], layer(sand, [255, 246, 255, 255, 255, 255])]
-  expect paved.dropped == [grass] and paved.conflicts == []
+  expect paved.dropped == [grass] and paved.conflicts == [:mark_spread(sand)]
 
   rocky = paint_row([0, 150, 150, 50, 50, 50], 2, dab, "keep sand")
   expect rocky.layers
     == [layer(rock, [0, 255, 255, 255, 255, 255]), layer(sand, [255, 0, 0, 0, 0, 0])]
-  expect rocky.dropped == [grass] and rocky.conflicts == []
+  expect rocky.dropped == [grass] and rocky.conflicts == [:mark_spread(rock)]
+}
+
+test "it's none if a stand-in fills it, however little that's used" {
+  tile = paint_row([0, 50, 50], 1, more_rules: "keep sand", base: "grass else sand")
+  expect tile.layers == [layer(sand, [255, 255, 255])] and tile.conflicts == []
+}
+
+test "that conflict comes after an overlap" {
+  strokes = [layer(rock, [200, 0, 0, 0]), layer(snow, [200, 0, 0, 0])]
+  expect paint_row([50, 0, 50, 50], 3, strokes, "keep sand").conflicts
+    == [:overlap(Overlap { cells: 1, x: 10, y: 20, materials: [rock, snow] }), :mark_spread(sand)]
 }
 
 // The cut-down tile to the right of a row of four cells.
@@ -276,6 +286,13 @@ test "hand paint that has to fill what blending leaves bare is a conflict" {
   expect paint_row(heights, 1, dab).conflicts == []
   expect paint_row(heights, 1, dab, "blend 1", neighbors: next_door([grass], [rock])).conflicts
     == [:stroke_spread(rock)]
+}
+
+test "so is a marked material that has to" {
+  (heights, lines) = ([u16(150), 300, 300, 300], "keep rock\nblend 1")
+  expect paint_row(heights, 1, [], lines).conflicts == []
+  expect paint_row(heights, 1, [], lines, neighbors: next_door([grass], [rock])).conflicts
+    == [:mark_spread(rock)]
 }
 
 fn any_tile(seed: u32, is_blended: Bool) -> (Text, Terrain, Tile) {
