@@ -20,7 +20,8 @@ None.
    paint and the ground's remainder, and the report lists all of that.
 10. Blending changes no cell whose gap to every other cut-down tile is the blend's width or more.
 11. A marked material never loses its slot to an unmarked automatic one.
-12. A world with no `keep` line gives the same files as it did before there were marks, as fast.
+12. A world with no `keep` line gives the same files as it did before there were marks, as fast,
+    except for the conflicts' heading.
 13. A mark never hands a tile's bare ground to a lesser-used material, other than the base or a
     stand-in, without a conflict.
 

@@ -110,7 +110,7 @@ test "the report says why each rule never showed" with scenarios {
         summit (line 15): later rules or strokes cover it wherever it matches
         shore (line 17): its material was dropped from every tile where it would show
 
-      Conflicts among hand-painted materials
+      Conflicts
         none
 
       Tiles cut down to the limit
@@ -127,7 +127,7 @@ test "conflicts are reported, and exit with 1 once the files are written" with s
     write_file("w/strokes/rock.pgm", picture(3, 2, [90, 0, 100, 0, 0, 0]))
     expect run_command("w out").exit_code == 1
     expect read_file("out/report.txt") is some(report) and report.contains("""
-      Conflicts among hand-painted materials
+      Conflicts
         tile 0 0: too many materials are painted by hand, so the strokes of grass were dropped
         tile 0 0: hand-painted materials take every slot, so rock also fills the unpainted ground
         tile 2 0: strokes of grass, rock add up to more than 255 in 1 cell, first at x 2 y 0
@@ -379,7 +379,7 @@ fn expect_plain_world(
     expect result.stdout.ends_with(", {seams.size.with_noun("seam", "seams")} left\n")
       == (recipe.blend > 0)
     expect report.ends_with(
-      section("Conflicts among hand-painted materials", conflicts)
+      section("Conflicts", conflicts)
         + section("Tiles cut down to the limit", drops)
         + if recipe.blend > 0 { section("Seams that blending left", seam_lines) } else { "" }
     )

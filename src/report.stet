@@ -103,7 +103,7 @@ pub fn Report.write<E>(self, recipe: Recipe, add: fn([u8]) fails E) {
   add("{@summary()}\n")
   write_section("Materials", @share_lines(recipe), add)
   write_section("Rules that never showed", @unseen_lines(recipe), add)
-  write_heading("Conflicts among hand-painted materials", @conflicts.size, add)
+  write_heading("Conflicts", @conflicts.size, add)
   for (place, conflict) in @conflicts {
     add("  tile {place.column} {place.row}: {describe(conflict, recipe)}\n")
   }

@@ -11,10 +11,10 @@ import subprocess
 
 WIDTH, HEIGHT = 4301, 203
 DIGESTS = {
-    64: "6b15b28b02fa8add06af8f73539df9214c57479bdb64103b31e93df0ea37718d",
-    128: "43860189003e4be29dbe37f0d970910c4590a744806ad58b87ca6bb21ba795fe",
-    100: "ab3e61276a42ce417b93c8e6148cfbe26306485ca340dfc44443519274cfd66c",
-    13: "39d8d144cbdeffb1534a57f748f628eeb8d4fd1a260de0072d1396948c7e9979",
+    64: "1f218d5571ae1e2628835fa50d3248c36ead06a47bacf2a89ce1fdc0eebe2dd0",
+    128: "582b3e423b88e5cac2277c66b13b3404bfcc5bb953649f829b5c607f4f4a8d75",
+    100: "d89b6e3af9fe2ef5128b46aa0229f90fc8b2a8b4ef149d979c581b22a6fbe507",
+    13: "088c00be865f5773f0edfd9b6429bc735e7485c4e14c32b3d61dc1e031905b17",
 }
 
 
