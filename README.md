@@ -200,4 +200,4 @@ Only tested:
 - A `limit` line for every tile, or for many areas that overlap, doesn't slow a run much.
 - A script paints 100 square miles with the built program, and adds up every cell that it wrote. It
   does so again with blending, and works out the list of seams from the weights. Then it marks a
-  material, and checks in the report that no tile drops it.
+  material, checks in the report that no tile drops it, and works out the conflicts that follow.

@@ -1,6 +1,7 @@
 #!/usr/bin/env python3
 """Paints the demo over 100 square miles at a meter a cell, and reads back all that's written. Then it
-does so again with blending, and works out the seams from the weights. Last, it marks a material."""
+does so again with blending, and works out the seams from the weights. Last, it marks a material,
+and works out the conflicts that follow."""
 import os
 import pathlib
 import re
@@ -24,7 +25,7 @@ def numbers(file, count):
     return struct.unpack(f"<{count}I", file.read(4 * count))
 
 
-def checked_tiles(file):
+def checked_tiles(file, limit=LIMIT):
     """Yields each tile's column and row, its width and its layers."""
     assert file.read(4) == b"TPW1"
     width, height, tile, material_count = numbers(file, 4)
@@ -34,7 +35,7 @@ def checked_tiles(file):
         for x in range(0, width, tile):
             cells = min(tile, width - x) * min(tile, height - y)
             materials = numbers(file, *numbers(file, 1))
-            assert len(materials) <= LIMIT, (x, y)
+            assert len(materials) <= limit, (x, y)
             layers = {material: file.read(cells) for material in materials}
 
             # Bytes add up to 255 if their big number does, with no carry from one to the next.
@@ -67,10 +68,10 @@ def check_preview(file):
     assert rows[quarry:quarry + 3].hex() == "77706a"
 
 
-def paint():
+def paint(exit_code=0):
     """Returns the report, and the materials that each cut-down tile dropped."""
     start = time.monotonic()
-    subprocess.run([os.environ["PROGRAM"], "world", "painted"], check=True)
+    assert subprocess.run([os.environ["PROGRAM"], "world", "painted"]).returncode == exit_code
     print(f"painted in {time.monotonic() - start:.1f} s")
     with open("painted/preview.png", "rb") as file:
         check_preview(file)
@@ -111,6 +112,23 @@ def seam_lines(tiles, drops, unblended):
     )
 
 
+def takeover_lines(unlimited_tiles, drops, quarry):
+    """Returns the report's lines on conflicts, given the weights that the world has with no limit."""
+    lines = ""
+    for (column, row), width, layers in unlimited_tiles:
+        dropped = drops.get((column, row), [])
+        if "grass" not in dropped:
+            continue
+        uses = {NAMES[material]: sum(weights) for material, weights in layers.items()}
+        for y in range(len(layers[0]) // width if "rock" in uses else 0):
+            quarry.seek((row * 64 + y - SIDE) * SIDE + column * 64, os.SEEK_END)
+            uses["rock"] -= sum(quarry.read(width))
+        filler = max((name for name in uses if name not in dropped), key=uses.get)
+        if any(uses[name] > uses[filler] for name in dropped):
+            lines += f"  tile {column} {row}: a marked material takes a slot, so {filler} fills the unpainted ground\n"
+    return lines
+
+
 try:
     demo = pathlib.Path(__file__).resolve().parent.parent / "demo/make_world.py"
     subprocess.run([sys.executable, demo, "world", str(SIDE)], check=True)
@@ -130,12 +148,18 @@ try:
 
     # No tile's strokes take all of its slots, so none has to drop the one marked material.
     rules.write_text(rules.read_text() + "keep sand\n")
-    _, marked_drops = paint()
+    report, marked_drops = paint(exit_code=1)
     assert any("sand" in names for names in drops.values())
     assert marked_drops.keys() == drops.keys()
     for place, names in marked_drops.items():
         assert "sand" not in names and len(names) == len(drops[place]), place
         assert names == drops[place] or "sand" in drops[place], place
+
+    # Where the limit is 2, the quarry and the sand leave no slot for the grass.
+    rules.write_text(demo.with_name("rules.txt").read_text().replace("limit 3", "limit 4"))
+    paint()
+    with open("painted/weights.bin", "rb") as file, open("world/strokes/rock.pgm", "rb") as quarry:
+        assert f"\nConflicts\n{takeover_lines(checked_tiles(file, 4), marked_drops, quarry)}\n" in report
 finally:
     shutil.rmtree("world", ignore_errors=True)
     shutil.rmtree("painted", ignore_errors=True)
