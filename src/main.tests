@@ -1,8 +1,9 @@
 // These tests run the real main on a simulated machine.
+import io
 import random
 import server/scenarios {
   CommandResult, check_concurrent, read_file, read_file_bytes, run_command, set_disk_fault,
-  write_file,
+  write_file, HostProcess,
 }
 import sim
 import ./blend { Cut, Neighbor }
@@ -712,5 +713,27 @@ test "nor if its own rule leaves no ground bare" with scenarios {
     stdout = "1 tile painted, 1 cut down to the limit, 1 rule never showed, 0 conflicts\n"
     expect paint_valley("grass snow road", lines, "zzzPzzzz") == CommandResult { stdout }
     expect_tiles([record([(2, List.filled(8, u8(255)))])], "road")
+  })
+}
+
+// Starts a run that has to wait its turn, and gives it time to get that far.
+fn queue_run() -> HostProcess {
+  run = scenarios.start_command("w out")
+  scenarios.wait(1s)
+  run
+}
+
+// Holds the turn in `out`, as a long run would.
+fn take_turn() -> io.Lock { scenarios.main_host().run_function(() => io.lock("out/")) }
+
+test "a run that waited its turn paints the rules that were saved last" with scenarios {
+  with_hill(() => {
+    _ = run_command("w out")
+    turn = take_turn()
+    run = queue_run()
+    write_file("w/rules.txt", rules.replace("limit 2", "limit 1"))
+    _ = take turn
+    expect run.wait_for_exit(1m) == 0
+    expect read_file("out/report.txt") is some(report) and report.ends_with("a limit of 1\n")
   })
 }
