@@ -149,8 +149,8 @@ test "two runs into one folder act as if one came after the other" with scenario
   })
 }
 
-fn outputs() -> List<List<u8>?> {
-  ["weights.bin", "preview.png", "report.txt"].map(name => read_file_bytes("out/{name}"))
+fn outputs(folder: Str = "out") -> List<List<u8>?> {
+  ["weights.bin", "preview.png", "report.txt"].map(name => read_file_bytes("{folder}/{name}"))
 }
 
 fn outputs_of(world: Str) -> List<List<u8>?> {
@@ -245,7 +245,7 @@ test "a bad input exits with 2, and writes nothing" with scenarios {
     write_file("w/rules.txt", rules + "\nrule dunes paints sand")
     stderr = "terrain-paint: w/rules.txt:12: no material named `sand` comes before this line\n"
     expect run_command("w out") == CommandResult { exit_code: 2, stderr }
-    expect read_file_bytes("out/weights.bin") is none
+    expect not scenarios.main_host().run_function(() => io.exists("out"))
     expect run_command("w").exit_code == 2
   })
 }
@@ -735,5 +735,60 @@ test "a run that waited its turn paints the rules that were saved last" with sce
     _ = take turn
     expect run.wait_for_exit(1m) == 0
     expect read_file("out/report.txt") is some(report) and report.ends_with("a limit of 1\n")
+  })
+}
+
+type Step =
+  | start_run
+  | set_limit(Bool)
+  | break_rules
+  | write_grid([u8; 6])
+  | replace_grid([u8; 6])
+  | replace_stroke([u8; 6])
+  | remove_stroke
+
+type Steps = List<Step> where it.size <= 8
+
+// Puts a new file in the picture's place, as most editors do.
+fn replace_picture(path: Path, samples: [u8]) {
+  scenarios.main_host().run_function(() => io.save(path, picture(3, 2, samples)))
+}
+
+test "whatever is saved while runs wait, each acts as if it had started at its turn" (steps: Steps)
+    with scenarios {
+  with_hill(() => {
+    add_flat_world()
+    write_file("w/strokes/.keep", "")
+    before = outputs_of("flat")
+    turn = take_turn()
+    var runs = [queue_run()].list(), is_broken = false
+    for step in steps {
+      match step {
+        :start_run if is_broken => expect run_command("w out").exit_code == 2
+        :start_run => runs.push(queue_run())
+        :set_limit(is_tight) => {
+          write_file(
+            "w/rules.txt",
+            rules.replace("limit 2", "limit {if is_tight { 1 } else { 3 }}"),
+          )
+          is_broken = false
+        }
+        :break_rules => {
+          write_file("w/rules.txt", "limit")
+          is_broken = true
+        }
+        :write_grid(samples) => write_file("w/height.pgm", picture(3, 2, samples))
+        :replace_grid(samples) => replace_picture("w/height.pgm", samples)
+        :replace_stroke(samples) => replace_picture("w/strokes/rock.pgm", samples)
+        :remove_stroke => scenarios.main_host().run_function(() => io.remove("w/strokes/rock.pgm"))
+      }
+    }
+
+    expect outputs() == before
+    _ = take turn
+    endings = runs.map(run => (run.wait_for_exit(1m), run.stdout(), run.stderr()))
+    fresh = run_command("w fresh")
+    expect endings.all(ending => ending == (some(fresh.exit_code), fresh.stdout, fresh.stderr))
+    expect outputs() == if is_broken { before } else { outputs("fresh") }
   })
 }
