@@ -24,6 +24,8 @@ None.
     except for the conflicts' heading.
 13. A mark never hands a tile's bare ground to a lesser-used material, other than the base or a
     stand-in, without a conflict.
+14. Waiting never makes a run outdated: it paints the rules, grids and strokes as they stand when its
+    turn comes.
 
 ## Other rules
 - If a tile's hand-painted materials alone are over its limit, the limit wins: the one with the least
@@ -81,5 +83,8 @@ None.
   file is saved in its place, the run finishes with the old one.
 - Ctrl-C doesn't remove the unfinished files. The next run into that folder does.
 - If the summary can't be printed, as into a closed pipe, the files are kept and the exit code is 3.
-- Runs into one folder take turns. One that fails may leave the weights with no preview or report,
-  so report.txt being there means that the set is complete. Other files in that folder are left alone.
+- Runs into one folder take turns, in no set order. One that fails may leave the weights with no
+  preview or report, so report.txt being there means that the set is complete. Other files in that
+  folder are left alone.
+- A world that's bad from the start exits with 2 at once, without waiting or making the output
+  folder. One that has gone bad by the run's turn exits with 2 then, and leaves the old files.

@@ -135,6 +135,9 @@ The list only has materials that the tile next door dropped, so it can miss thes
 
   Tiles at the right and the bottom stop at the world's edge.
 
+Runs into one folder take turns, and each paints the world as it stands when its turn comes. So you
+can start a run on every save.
+
 Ctrl-C leaves the unfinished files in the output folder. They're hidden, can be as large as the
 weights, and stay until the next run into that folder.
 
@@ -192,6 +195,7 @@ Only tested:
 - The preview, and the rest of the report's wording.
 - A failing disk, or two runs at once, never leaves half a file or a mix of two runs' files. Before
   each of a run's file operations, a report is only there with its own weights and preview.
+- A run that waits its turn ends as a fresh one would, whatever was saved meanwhile.
 - A picture that's written to while it's being read fails the run, and leaves the old files, even if
   its date is put back. The disk's times don't show every write: one through a memory mapping, or
   within a clock tick of the one before, can be missed.

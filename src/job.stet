@@ -20,9 +20,19 @@ const max_window_width = 4096
 
 type Progress { weights: Draft, picture: Draft, preview: Preview, png: Encoder, report: Report }
 
+// Runs into one folder take turns, in no set order. So each paints the world as it is at its turn.
+pub fn run(world_folder: Path, out: Path) -> Report {
+  // A world that's bad from the start is refused at once, before there's an output folder.
+  _ = World.open(world_folder)
+
+  io.make_folders(out)
+  _lock = io.lock("{out}/")
+  paint_and_save(World.open(world_folder), out)
+}
+
 // The files in `out` are always from one run. An earlier run's report and preview are only removed
 // once the new weights are ready to take the place of the old, and the new report is saved last.
-pub fn run(world: World, out: Path) -> Report {
+fn paint_and_save(world: World, out: Path) -> Report {
   // No output is removed or replaced while the old report is still there.
   claim before io.remove(path, _) { path == report_path(out) or is_report_removed(out) }
   claim before PendingFile.commit(_) { is_report_removed(out) }
@@ -37,9 +47,6 @@ pub fn run(world: World, out: Path) -> Report {
   }
 
   claim if succeeds { save_report returned _ }
-
-  io.make_folders(out)
-  _lock = io.lock("{out}/")
 
   // A draft can't take the place of a folder, even an empty one.
   if io.stat_no_follow("{out}/preview.png")?.kind == :folder { remove_report_and_preview(out) }

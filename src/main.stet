@@ -5,7 +5,7 @@ import cli
 import io
 import system
 import ./job
-import ./world { BadInput, World }
+import ./world { BadInput }
 
 // Paints a world's ground from its rules and its artists' strokes.
 data Options {
@@ -21,7 +21,7 @@ fn report_error(exit_code: u8, message: Str) -> u8 {
 
 fn main() -> u8 {
   options = cli.read<Options>("terrain-paint") catch e { return cli.report(e) }
-  report = job.run(World.open(options.world.path()), options.out.path()) catch e {
+  report = job.run(options.world.path(), options.out.path()) catch e {
     return match e {
       BadInput(bad) => report_error(2, bad.message)
       io.Error(error) => report_error(3, error.unquoted())
