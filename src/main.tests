@@ -792,3 +792,21 @@ test "whatever is saved while runs wait, each acts as if it had started at its t
     expect outputs() == if is_broken { before } else { outputs("fresh") }
   })
 }
+
+fn rename(from: Path, to: Path) {
+  scenarios.main_host().run_function(() => io.rename(from, to))
+}
+
+test "a run whose folder is renamed leaves the next one's files alone" with scenarios {
+  with_hill(() => {
+    add_flat_world()
+    (hill, flat) = (outputs_of("w"), outputs_of("flat"))
+    result = run_and_pause(55, () => {
+      rename("out", "out.old")
+      expect run_command("flat out").exit_code == 0
+    })
+
+    expect outputs() == flat
+    expect result.exit_code == 0 and outputs("out.old") == hill
+  })
+}
