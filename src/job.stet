@@ -22,6 +22,21 @@ type Progress { weights: Draft, picture: Draft, preview: Preview, png: Encoder, 
 
 // Runs into one folder take turns, in no set order. So each paints the world as it is at its turn.
 pub fn run(world_folder: Path, out: Path) -> Report {
+  // It opens one folder, and changes files only through that, so a rename can't redirect it.
+  claim io.Folder.open_to_edit.calls.size <= 1
+  claim never uses files except [
+    files.read,
+    io.make_folders,
+    io.Folder.open_to_edit,
+    io.Folder.lock,
+    io.Folder.remove,
+    io.Folder.save_with,
+    file_changes.with_uncommitted_file_in,
+    PendingFile.commit,
+    Draft.add,
+    Draft.sync,
+  ]
+
   // A world that's bad from the start is refused at once, before there's an output folder.
   _ = World.open(world_folder)
 

@@ -1,4 +1,5 @@
 // These tests run the real main on a simulated machine.
+import file_details
 import io
 import random
 import server/scenarios {
@@ -809,4 +810,57 @@ test "a run whose folder is renamed leaves the next one's files alone" with scen
     expect outputs() == flat
     expect result.exit_code == 0 and outputs("out.old") == hill
   })
+}
+
+type Move = rename | remove | rename_and_repaint | remove_and_repaint | replace
+
+// Does that to `out`. What's painted or put in its place is the flat world.
+fn move_output(move: Move) {
+  if move is :remove | :remove_and_repaint {
+    scenarios.main_host().run_function(() => io.remove_tree("out"))
+  } else {
+    rename("out", "out.old")
+  }
+
+  match move {
+    :rename | :remove => {}
+    :rename_and_repaint | :remove_and_repaint => expect run_command("flat out").exit_code == 0
+    :replace => rename("spare", "out")
+  }
+}
+
+// The hill is painted over the earlier files of the cliff. `link` is where weights.bin leads.
+fn expect_whole_sets(move: Move, operation: Int, link: Str?) {
+  with_hill(() => {
+    add_flat_world()
+    write_file("cliff/rules.txt", rules)
+    write_file("cliff/height.pgm", picture(1, 1, [150]))
+    _ = (run_command("w hill"), run_command("flat spare"))
+    if link is some(target) { link_in("out", "weights.bin", target) }
+    (hill, flat, cliff) = (outputs("hill"), outputs("spare"), outputs_of("cliff"))
+
+    result = run_and_pause(operation, () => move_output(move))
+    nothing: List<List<u8>?> = [none, none, none]
+    other = if move is :rename | :remove { nothing } else { flat }
+    found = (result.exit_code, outputs("out"), outputs("out.old"))
+    endings = if move is :remove | :remove_and_repaint {
+      [(0, hill, nothing), (0, other, nothing), (3, other, nothing)]
+    } else {
+      [(0, hill, cliff), (0, other, hill), (3, other, cliff)]
+    }
+
+    expect endings.has(found) or (operation == past_last_operation and found == (0, hill, nothing))
+  })
+}
+
+fn link_in(folder: Path, name: Str, target: Str) {
+  scenarios.main_host().run_function(
+    () => file_details.make_symlink_below(io.Folder.open_or_create(folder), name, target)
+  )
+}
+
+test "whenever its folder is moved, a run finishes in one folder, or exits with 3 and spoils none"
+    with scenarios {
+  set_time_limit(120s)
+  expect_whole_sets(each(Move.all), each(1..=past_last_operation), none)
 }
