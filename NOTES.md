@@ -26,6 +26,9 @@ None.
     stand-in, without a conflict.
 14. Waiting never makes a run outdated: it paints the rules, grids and strokes as they stand when its
     turn comes.
+15. A folder's report always sits beside its own run's weights and preview. If the folder is renamed,
+    removed or replaced, a run finishes all three files in one folder or exits with 3, and never
+    spoils another run's set.
 
 ## Other rules
 - If a tile's hand-painted materials alone are over its limit, the limit wins: the one with the least
@@ -88,3 +91,5 @@ None.
   folder are left alone.
 - A world that's bad from the start exits with 2 at once, without waiting or making the output
   folder. One that has gone bad by the run's turn exits with 2 then, and leaves the old files.
+- A run whose output folder is renamed after its turn has come finishes there, under the new name. If
+  that happens while it's still waiting, it exits with 3 and changes nothing.

@@ -136,7 +136,8 @@ The list only has materials that the tile next door dropped, so it can miss thes
   Tiles at the right and the bottom stop at the world's edge.
 
 Runs into one folder take turns, and each paints the world as it stands when its turn comes. So you
-can start a run on every save.
+can start a run on every save. If the folder is renamed, removed or replaced meanwhile, a run either
+finishes all three files in the folder that it started with, or exits with 3.
 
 Ctrl-C leaves the unfinished files in the output folder. They're hidden, can be as large as the
 weights, and stay until the next run into that folder.
@@ -178,9 +179,9 @@ Also proved:
 - Gathering the tiles into a report loses no conflict or seam, and a rule counts as showing there
   exactly if it did in some tile.
 - A run saves in this order: it finishes painting, passes its check for changed pictures, removes the
-  old report, replaces the other two files, and saves the new report. Only the order is proved. What
-  the check notices, and that the three files end up together in one folder, are only tested, and
-  [REVIEWS.md](REVIEWS.md) has cases where they fail.
+  old report, replaces the other two files, and saves the new report. It opens its output folder once,
+  and changes files only through that, never by the folder's name. What the check notices, and where
+  a link named weights.bin leads, are only tested.
 - No PGM header can crash its reader, and one is only accepted if it matches the file's size.
 
 Only tested:
@@ -195,6 +196,7 @@ Only tested:
 - The preview, and the rest of the report's wording.
 - A failing disk, or two runs at once, never leaves half a file or a mix of two runs' files. Before
   each of a run's file operations, a report is only there with its own weights and preview.
+- Moving the output folder before any of a run's file operations leaves only whole sets of files.
 - A run that waits its turn ends as a fresh one would, whatever was saved meanwhile.
 - A picture that's written to while it's being read fails the run, and leaves the old files, even if
   its date is put back. The disk's times don't show every write: one through a memory mapping, or

@@ -12,18 +12,17 @@ pub data Draft { file: FileId, name: Text, size: Size = 0 }
 
 // `write` has to commit the file, or it's dropped.
 pub fn with_draft<T: Owned, E>(
-  out: Path,
+  folder: io.Folder,
   name: Str,
   overwrite: Overwrite,
   write: fn(PendingFile, Draft) -> T fails E | io.Error,
 ) -> T {
-  folder = io.Folder.open_to_edit(out)
   file_changes.with_uncommitted_file_in(
     folder,
     name,
     SaveOptions { mode: 0o666, overwrite },
     pending => {
-      write(pending, Draft { file: pending.file, name: "{out}/{name}" })
+      write(pending, Draft { file: pending.file, name: folder.name_of(name) })
     },
   )
 }

@@ -3,8 +3,7 @@ import system { FakeDisk }
 with Fs, Disk, FileInfo, FileControl = FakeDisk.new()
 
 fn save_slowly() {
-  io.make_folders("out")
-  with_draft("out", "file", :writable, (pending, draft) => {
+  with_draft(io.Folder.open_or_create("out"), "file", :writable, (pending, draft) => {
     while_syncing([draft], () => {
       var end = draft
       for piece in ["a", "b", "c"] {
@@ -26,7 +25,7 @@ test "a draft is synced while it's being written" {
 test "if one of those syncs fails, the old file stays" {
   save_slowly()
   io.save("out/file", "old")
-  expect with_draft("out", "file", :writable, (pending, draft) => {
+  expect with_draft(io.Folder.open_or_create("out"), "file", :writable, (pending, draft) => {
     Disk.sync_yielding.answer_next(:failed(:full))
     while_syncing([draft], () => { _ = tasks.sleep(3 * sync_pause) })
     pending.commit()

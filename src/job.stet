@@ -41,16 +41,38 @@ pub fn run(world_folder: Path, out: Path) -> Report {
   _ = World.open(world_folder)
 
   io.make_folders(out)
-  _lock = io.lock("{out}/")
-  paint_and_save(World.open(world_folder), out)
+  folder = io.Folder.open_to_edit(out)
+  _lock = folder.lock()
+  check_in_place(folder, out)
+  world = World.open(world_folder)
+  paint_and_save(world, folder, find_weights(folder, out))
 }
 
-// The files in `out` are always from one run. An earlier run's report and preview are only removed
-// once the new weights are ready to take the place of the old, and the new report is saved last.
-fn paint_and_save(world: World, out: Path) -> Report {
+// Fails if `out` no longer leads to the folder that was opened by that name.
+fn check_in_place(folder: io.Folder, out: Path) {
+  if io.stat(out) is some(named) and folder.stat() is some(opened) and named.is_same_file(opened) {
+    return
+  }
+
+  fail io.error(out, :changed)
+}
+
+// Returns the name in `folder` to save the weights under.
+fn find_weights(folder: io.Folder, out: Path) -> Text {
+  if folder.stat("weights.bin")?.kind != :link { return "weights.bin" }
+  name = draft.follow_link(out, "{out}/weights.bin", "weights.bin")
+  check_in_place(folder, out)  // Otherwise that may have been another folder's link.
+  if name is "preview.png" | "report.txt" { fail folder.error("weights.bin", :link) }
+  name
+}
+
+// The files in `folder` are always from one run. An earlier run's report and preview are only
+// removed once the new weights are ready to take the place of the old, and the new report is saved
+// last.
+fn paint_and_save(world: World, folder: io.Folder, weights_name: Str) -> Report {
   // No output is removed or replaced while the old report is still there.
-  claim before io.remove(path, _) { path == report_path(out) or is_report_removed(out) }
-  claim before PendingFile.commit(_) { is_report_removed(out) }
+  claim before io.Folder.remove(_, name, _) { name == "report.txt" or is_report_removed() }
+  claim before PendingFile.commit(_) { is_report_removed() }
 
   // The new files are only kept if the pictures were found unchanged after they were last read.
   claim before PendingFile.commit(_) { World.check_unchanged returned _ }
@@ -64,39 +86,35 @@ fn paint_and_save(world: World, out: Path) -> Report {
   claim if succeeds { save_report returned _ }
 
   // A draft can't take the place of a folder, even an empty one.
-  if io.stat_no_follow("{out}/preview.png")?.kind == :folder { remove_report_and_preview(out) }
-  weights_name = draft.follow_link(out, "{out}/weights.bin", "weights.bin")
-  if weights_name is "preview.png" | "report.txt" { fail io.error("{out}/weights.bin", :link) }
-  report = draft.with_draft(out, weights_name, :writable, (pending_weights, weights) => {
-    draft.with_draft(out, "preview.png", :anything, (pending_picture, picture) => {
+  if folder.stat("preview.png")?.kind == :folder { remove_report_and_preview(folder) }
+  report = draft.with_draft(folder, weights_name, :writable, (pending_weights, weights) => {
+    draft.with_draft(folder, "preview.png", :anything, (pending_picture, picture) => {
       report = draft.while_syncing([weights, picture], () => paint_world(world, weights, picture))
       weights.sync()
       picture.sync()
       world.check_unchanged()
-      remove_report_and_preview(out)
+      remove_report_and_preview(folder)
       pending_weights.commit()
       pending_picture.commit()
       report
     })
   })
 
-  save_report(report, world, out)
+  save_report(report, world, folder)
   report
 }
 
-fn report_path(out: Path) -> Path { "{out}/report.txt" }
-
-fn remove_report_and_preview(out: Path) {
-  io.remove(report_path(out))
-  io.remove("{out}/preview.png")
+fn remove_report_and_preview(folder: io.Folder) {
+  folder.remove("report.txt")
+  folder.remove("preview.png")
 }
 
-fn save_report(report: Report, world: World, out: Path) {
-  io.save_with(report_path(out), add => report.write(world.recipe, add))
+fn save_report(report: Report, world: World, folder: io.Folder) {
+  folder.save_with("report.txt", add => report.write(world.recipe, add))
 }
 
-spec fn is_report_removed(out: Path) -> Bool {
-  any io.remove(path, _) returned _ { path == report_path(out) }
+spec fn is_report_removed() -> Bool {
+  any io.Folder.remove(_, name, _) returned _ { name == "report.txt" }
 }
 
 fn paint_world(world: World, take weights: Draft, picture: Draft) -> Report {

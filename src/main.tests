@@ -150,8 +150,14 @@ test "two runs into one folder act as if one came after the other" with scenario
   })
 }
 
-fn outputs(folder: Str = "out") -> List<List<u8>?> {
-  ["weights.bin", "preview.png", "report.txt"].map(name => read_file_bytes("{folder}/{name}"))
+// Unlike `read_file_bytes`, this follows links.
+fn outputs(folder: Path = "out") -> List<List<u8>?> {
+  scenarios.main_host().run_function(() => {
+    ["weights.bin", "preview.png", "report.txt"].map(name => {
+      path: Path = "{folder}/{name}"
+      if io.exists(path) { io.read(path) } else { none }
+    })
+  })
 }
 
 fn outputs_of(world: Str) -> List<List<u8>?> {
@@ -839,7 +845,11 @@ fn expect_whole_sets(move: Move, operation: Int, link: Str?) {
     if link is some(target) { link_in("out", "weights.bin", target) }
     (hill, flat, cliff) = (outputs("hill"), outputs("spare"), outputs_of("cliff"))
 
-    result = run_and_pause(operation, () => move_output(move))
+    (result, pause) =
+      sim.pause_at_file_operation(operation, 1m, () => run_command("w out"), _ => move_output(move))
+    if pause is none { return }
+    expect operation < past_last_operation
+
     nothing: List<List<u8>?> = [none, none, none]
     other = if move is :rename | :remove { nothing } else { flat }
     found = (result.exit_code, outputs("out"), outputs("out.old"))
@@ -849,7 +859,7 @@ fn expect_whole_sets(move: Move, operation: Int, link: Str?) {
       [(0, hill, cliff), (0, other, hill), (3, other, cliff)]
     }
 
-    expect endings.has(found) or (operation == past_last_operation and found == (0, hill, nothing))
+    expect endings.has(found)
   })
 }
 
@@ -863,4 +873,23 @@ test "whenever its folder is moved, a run finishes in one folder, or exits with 
     with scenarios {
   set_time_limit(120s)
   expect_whole_sets(each(Move.all), each(1..=past_last_operation), none)
+}
+
+test "that's so if its weights.bin is a link" with scenarios {
+  set_time_limit(120s)
+  expect_whole_sets(each(:rename_and_repaint, :replace), each(1..=past_last_operation), "kept")
+}
+
+test "a run whose folder is moved while it waits exits with 3, and changes nothing" with scenarios {
+  with_hill(() => {
+    add_flat_world()
+    before = outputs_of("flat")
+    turn = take_turn()
+    run = queue_run()
+    rename("out", "out.old")
+    _ = take turn
+    expect run.wait_for_exit(1m) == 3
+    expect run.stderr() == "terrain-paint: out: it has changed since it was read\n"
+    expect outputs("out.old") == before
+  })
 }
