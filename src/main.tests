@@ -893,3 +893,12 @@ test "a run whose folder is moved while it waits exits with 3, and changes nothi
     expect outputs("out.old") == before
   })
 }
+
+test "weights.bin can't lead through a link that's named preview.png" with scenarios {
+  with_hill(() => {
+    write_file("out/kept", "old")
+    link_in("out", "preview.png", "kept")
+    link_in("out", "weights.bin", "preview.png")
+    expect run_command("w out").exit_code == 3 and read_file("out/kept") == "old"
+  })
+}
