@@ -79,8 +79,9 @@ None.
   is ignored.
 - Any file in strokes/ that isn't a material's PGM is refused, unless its name starts with a dot.
 - A link in the world's folder can't lead outside it. If weights.bin is a link, it's followed, unless
-  it leads outside the output folder or to one of the other two files, which exits with 3. A link
-  named preview.png or report.txt is replaced by the file.
+  it leads outside the output folder, or to or through one of the other two files, which exits with
+  3. A link named preview.png or report.txt is replaced by the file. If weights.bin is a link too,
+  the old report and preview are removed before the painting starts.
 - A run fails with 2 if a picture is written to while it's being read. That's judged by its size
   and its times, so setting its date or its permissions, or moving it, fails the run too. If a new
   file is saved in its place, the run finishes with the old one.

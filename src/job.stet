@@ -37,6 +37,10 @@ pub fn run(world_folder: Path, out: Path) -> Report {
     Draft.sync,
   ]
 
+  // No output is removed or replaced while the old report is still there.
+  claim before io.Folder.remove(_, name, _) { name == "report.txt" or is_report_removed() }
+  claim before PendingFile.commit(_) { is_report_removed() }
+
   // A world that's bad from the start is refused at once, before there's an output folder.
   _ = World.open(world_folder)
 
@@ -60,6 +64,12 @@ fn check_in_place(folder: io.Folder, out: Path) {
 // Returns the name in `folder` to save the weights under.
 fn find_weights(folder: io.Folder, out: Path) -> Text {
   if folder.stat("weights.bin")?.kind != :link { return "weights.bin" }
+
+  // The link may lead through one of these, which won't be there once the run is over.
+  if ["preview.png", "report.txt"].any(other => folder.stat(other)?.kind == :link) {
+    remove_report_and_preview(folder)
+  }
+
   name = draft.follow_link(out, "{out}/weights.bin", "weights.bin")
   check_in_place(folder, out)  // Otherwise that may have been another folder's link.
   if name is "preview.png" | "report.txt" { fail folder.error("weights.bin", :link) }
@@ -70,10 +80,6 @@ fn find_weights(folder: io.Folder, out: Path) -> Text {
 // removed once the new weights are ready to take the place of the old, and the new report is saved
 // last.
 fn paint_and_save(world: World, folder: io.Folder, weights_name: Str) -> Report {
-  // No output is removed or replaced while the old report is still there.
-  claim before io.Folder.remove(_, name, _) { name == "report.txt" or is_report_removed() }
-  claim before PendingFile.commit(_) { is_report_removed() }
-
   // The new files are only kept if the pictures were found unchanged after they were last read.
   claim before PendingFile.commit(_) { World.check_unchanged returned _ }
   claim before paint_world(_, _, _) { World.check_unchanged never called }
