@@ -933,3 +933,14 @@ test "wherever the folder's links lead, a run leaves its three files, or no repo
     }
   })
 }
+
+test "hand paint in a folder named Strokes exits with 2, and nothing is written" with scenarios {
+  with_hill(() => {
+    write_file("w/Strokes/rock.pgm", picture(4, 1, ['z', 'z', 0, 0]))
+    stderr =
+      "terrain-paint: w/Strokes: hand paint goes in a folder named `strokes`, with no capitals\n"
+    expect paint_valley("grass rock", "base grass\n", "AAAA")
+      == CommandResult { exit_code: 2, stderr }
+    expect not scenarios.main_host().run_function(() => io.exists("out"))
+  })
+}
