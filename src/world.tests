@@ -73,6 +73,38 @@ test "a bad input is refused by name" {
   expect refusal(path, contents) == "w/{path}{reason}"
 }
 
+type Thing = folder | file | broken_link
+
+fn put(thing: Thing, name: Str) {
+  match thing {
+    :folder => Fs.files["w/{name}/rock.pgm"] = []
+    :file => Fs.files["w/{name}"] = []
+    :broken_link => file_details.make_symlink_below(io.Folder.open_to_edit("w"), name, "nowhere")
+  }
+}
+
+test "anything that's named strokes with any capitals is refused by name" {
+  capitals = each(1..128)
+  var name = ""
+  for at, letter in "strokes".bytes {
+    name.push_char(Char(if (capitals >> at) & 1 == 1 { letter - 32 } else { letter }))
+  }
+
+  if each(false, true) { io.remove_tree("w/strokes") }
+  put(each(Thing.all), name)
+  expect World.open("w") fails BadInput(bad) and bad.message.starts_with("w/{name}: ")
+}
+
+test "any other name in the world's folder is passed over" {
+  put(each(Thing.all), each("Stroke", "Strokes.old", "Strokes ", ".Strokes", "\u{17f}trokes"))
+  expect World.open("w").strokes.size == 2
+}
+
+test "a disk that ignores case doesn't make a proper strokes look misnamed" {
+  Fs.ignores_case = true
+  expect World.open("w").strokes.size == 2
+}
+
 test "a missing grid is refused" {
   expect refusal("rules.txt", "grid road 0 9\n" + rules) == "w/road.pgm: no such file or folder"
 }
