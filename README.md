@@ -30,6 +30,8 @@ in blocks of 32 by 8, so a tile or a world that's narrower than that costs more 
 | `strokes/MATERIAL.pgm` | Optional, in 8 bits: that material's hand-painted weight in each cell |
 
 The pictures are binary PGM (P5) with a maximum of 255 or 65535, and all have the same size.
+Anything that's named `strokes` with capitals, such as `Strokes`, is bad input. Everything else in
+the folder is passed over.
 
 ## The rule file
     // What black and white stand for in height.pgm and slope.pgm

@@ -36,6 +36,7 @@ fn read_world(folder: Path) -> World {
   recipe = read_recipe(folder)
   grids = recipe.grids.map(name => Picture.open("{folder}/{name}.pgm"))
   Header { width, height, .. } = grids[0].header
+  check_strokes_name(folder)
   strokes = open_strokes("{folder}/strokes", recipe)
   for picture in grids { picture.check_size(width, height) }
   for (_, picture) in strokes { picture.check_size(width, height) }
@@ -48,6 +49,29 @@ fn read_recipe(folder: Path) -> Recipe {
     place = if mistake.line is some(line) { "{path}:{line}" } else { "{path}" }
     fail BadInput { message: "{place}: {mistake.message}" }
   }
+}
+
+// Otherwise its hand paint would be left out wherever names are case-sensitive.
+fn check_strokes_name(folder: Path) {
+  names = io.list_names(folder) catch io.Error { reason: :denied, .. } {
+    // A folder that can't be listed may still be read by name.
+    spellings("strokes").filter(name => io.stat_no_follow("{folder}/{name}") is not none)
+  }
+
+  for name in names {
+    if name != "strokes" and name.equals_no_case_ascii("strokes") {
+      path: Path = "{folder}/{name}"
+      fail BadInput {
+        message: "{path}: hand paint goes in a folder named `strokes`, with no capitals",
+      }
+    }
+  }
+}
+
+// Returns each way to write a word in small letters and capitals.
+fn spellings(word: Str) -> List<Text> {
+  if word.is_empty() { return [""] }
+  spellings(word[1..]).flat_map(rest => [word[..1] + rest, word[..1].upper_ascii() + rest].list())
 }
 
 // A file that isn't understood is refused and not passed over, since it may be an artist's work.

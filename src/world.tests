@@ -100,6 +100,16 @@ test "any other name in the world's folder is passed over" {
   expect World.open("w").strokes.size == 2
 }
 
+test "a world's folder that can't be listed is still read, and still checked" {
+  Fs.files["v/rules.txt"] = "grid g 0 1\nmaterial m #000000\nbase m".bytes
+  Fs.files["v/g.pgm"] = "P5 1 1 255\na".bytes
+  file_details.chmod("v", 0o311)
+  expect io.list_names("v") fails io.Error { reason: :denied, .. }
+  expect World.open("v").width == 1
+  Fs.files["v/sTrokeS"] = []
+  expect World.open("v") fails BadInput(bad) and bad.message.starts_with("v/sTrokeS: ")
+}
+
 test "a disk that ignores case doesn't make a proper strokes look misnamed" {
   Fs.ignores_case = true
   expect World.open("w").strokes.size == 2
