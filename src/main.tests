@@ -944,3 +944,48 @@ test "hand paint in a folder named Strokes exits with 2, and nothing is written"
     expect not scenarios.main_host().run_function(() => io.exists("out"))
   })
 }
+
+// Paints gravel beside a road, on a 16-bit grid in whole meters. Returns the summary and the
+// gravel.
+fn paint_lane(condition: Str, meters: [u16]) -> (Text, List<u8>) {
+  write_file(
+    "w/rules.txt",
+    "grid road 0 65535\nmaterial grass #55873b\nmaterial gravel #9b958a\nbase grass\n"
+      + "rule lane paints gravel\nwhere road {condition}\n",
+  )
+  write_file("w/road.pgm", picture(meters.size, 1, meters.flat_map(each => each.be_bytes().list())))
+  result = run_command("w out")
+  expect result.exit_code == 0
+  weights = read_file_bytes("out/weights.bin") else panic("there are no weights")
+  (result.stdout, weights.last_items(meters.size).list())
+}
+
+fn is_near(weight: u8, real: F64) -> Bool { (F64(weight) - real).abs() <= 4.0 }
+
+test "a fade of a few samples is centered on its value" with scenarios {
+  with_hill(() => {
+    (summary, gravel) = paint_lane("below 4 fade 3", [2, 3, 4, 5, 6])
+    expect summary == "1 tile painted, 0 cut down to the limit, 0 rules never showed, 0 conflicts\n"
+    expect gravel[0] == 255 and gravel[4] == 0
+    expect is_near(gravel[1], 236.1) and is_near(gravel[2], 127.5) and is_near(gravel[3], 18.9)
+  })
+}
+
+test "so is a fade of one sample, or one whose value is between two" with scenarios {
+  with_hill(() => {
+    (condition, real) = each(("below 4 fade 1", 127.5), ("below 3.1 fade 2", 1.8))
+    (summary, gravel) = paint_lane(condition, [4, 5, 6])
+    expect summary == "1 tile painted, 0 cut down to the limit, 0 rules never showed, 0 conflicts\n"
+    expect is_near(gravel[0], real) and gravel[1..] == [0, 0]
+  })
+}
+
+test "a narrow fade that ends short of a cell doesn't match it" with scenarios {
+  with_hill(() => {
+    (summary, _) = paint_lane("below 3.1 fade 1.6", [4, 5, 6])
+    expect summary == "1 tile painted, 0 cut down to the limit, 1 rule never showed, 0 conflicts\n"
+    expect_tiles([record([(0, [255, 255, 255])])], "gravel")
+    expect read_file("out/report.txt") is some(report)
+      and report.contains("  lane (line 5): it matches no cell\n")
+  })
+}
