@@ -21,7 +21,7 @@ None.
 10. Blending changes no cell whose gap to every other cut-down tile is the blend's width or more.
 11. A marked material never loses its slot to an unmarked automatic one.
 12. A world with no `keep` line gives the same files as it did before there were marks, as fast,
-    except for the conflicts' heading.
+    except for the conflicts' heading and narrow fades.
 13. A mark never hands a tile's bare ground to a lesser-used material, other than the base or a
     stand-in, without a conflict.
 14. Waiting never makes a run outdated: it paints the rules, grids and strokes as they stand when its
@@ -29,6 +29,8 @@ None.
 15. A folder's report always sits beside its own run's weights and preview. If the folder is renamed,
     removed or replaced, a run finishes all three files in one folder or exits with 3, and never
     spoils another run's set.
+16. For a fade of one step or more, with no wobble, a condition's cover is within 4 of the real
+    curve, and is exactly all or nothing at the fade's ends and beyond.
 
 ## Other rules
 - If a tile's hand-painted materials alone are over its limit, the limit wins: the one with the least

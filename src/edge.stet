@@ -15,7 +15,10 @@ type Width = u16 where it > 0
 
 // The edge rises from nothing at `start` to full cover at `start + width`, or the other way round
 // if its side is `below`. Noise may move a sample up or down by as much as `wobble`.
-pub data Edge { side: Side, start: Start, width: Width, wobble: u16 }
+//
+// Whole samples are too coarse for a narrow fade, so that has a `fraction`. It begins that many
+// 256ths of a sample after `start`, and its `width` is in 256ths too.
+pub data Edge { side: Side, start: Start, width: Width, wobble: u16, fraction: u8? = none }
 
 // The fade is centered on the threshold. With no fade, the threshold itself counts as above.
 pub fn Edge.new(side: Side, threshold: i128, fade: u16 = 0, wobble: u16 = 0) -> Edge {
@@ -42,15 +45,38 @@ pub fn Edge.new(side: Side, threshold: i128, fade: u16 = 0, wobble: u16 = 0) -> 
   }
 }
 
+// Returns an edge whose fade runs from `low` to `high`, which are in 256ths of a sample.
+pub fn Edge.narrow(side: Side, low: i128, high: i128, wobble: u16) -> Edge {
+  require 0 < high - low <= 65535
+  claim every sample: u16 {
+    every noise: u16 {
+      if 256 * (sample - wobble) >= high { result.cover_at(sample, noise) == side.past }
+    }
+  }
+
+  claim every sample: u16 {
+    every noise: u16 {
+      if 256 * (sample + wobble) <= low { result.cover_at(sample, noise) == side.before }
+    }
+  }
+
+  start = Int(max(-256 * reach, min(low, 256 * reach)))
+  Edge {
+    side,
+    start: i32(start.floor_div(256)),
+    width: u16(high - low),
+    wobble,
+    fraction: u8(start.floor_mod(256)),
+  }
+}
+
 // Whether a sample, moved by that noise, hasn't reached the fade. Then nor has any lower sample,
 // with any lower noise.
-pub inline fn Edge.is_before(self, sample: u16, noise: u16) -> Bool {
-  i32(sample) + @shift(noise) <= @start
-}
+pub inline fn Edge.is_before(self, sample: u16, noise: u16) -> Bool { @offset(sample, noise) <= 0 }
 
 // Whether it's at the far end of the fade or beyond. Then so is any higher one, with higher noise.
 pub inline fn Edge.is_past(self, sample: u16, noise: u16) -> Bool {
-  i32(sample) + @shift(noise) >= @start + i32(@width)
+  @offset(sample, noise) >= i32(@width)
 }
 
 // Skipping an edge by a block's lowest or highest sample and noise never changes a cell's cover.
@@ -93,7 +119,13 @@ pub inline fn Side.cover(self, across: Across) -> u8 {
 
 // Returns how far the sample is past the start of the fade, up to its width.
 pub inline fn Edge.distance(self, sample: u16, noise: u16) -> u16 {
-  u16((i32(sample) + @shift(noise) - @start).clamp(0, i32(@width)))
+  u16(@offset(sample, noise).clamp(0, i32(@width)))
+}
+
+// How far the moved sample is past the start of the fade, in the same units as its width.
+inline fn Edge.offset(self, sample: u16, noise: u16) -> i32 {
+  whole = i32(sample) + @shift(noise) - @start
+  if @fraction is some(fraction) { 256 * whole - i32(fraction) } else { whole }
 }
 
 inline fn Edge.shift(self, noise: u16) -> i32 {

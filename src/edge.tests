@@ -14,6 +14,11 @@ test "a fade is centered on its threshold" {
   expect covers(Edge(:below, 1000, 200), [900, 950, 1000, 1050, 1100]) == [255, 215, 127, 40, 0]
 }
 
+test "a narrow fade can begin and end between samples" {
+  expect covers(Edge.narrow(:above, 640, 1408, 0), [2, 3, 4, 5, 6]) == [0, 18, 128, 236, 255]
+  expect covers(Edge.narrow(:below, -128, 128, 0), [0, 1]) == [127, 0]
+}
+
 test "noise moves a sample by as much as the wobble" {
   edge = Edge(:above, 1000, wobble: 300)
   expect edge.cover_at(1299, 0) == 0 and edge.cover_at(1300, 0) == 255
@@ -23,6 +28,9 @@ test "noise moves a sample by as much as the wobble" {
 test "a threshold far outside the samples' range covers all or nothing" {
   expect Edge(:above, Int.max_value(), 65535, 65535).cover_at(65535, 65535) == 0
   expect Edge(:above, Int.min_value(), 65535, 65535).cover_at(0, 0) == 255
+  far = i128(Int.max_value())
+  expect Edge.narrow(:above, far, far + 65535, 65535).cover_at(65535, 65535) == 0
+  expect Edge.narrow(:above, -far, 65535 - far, 65535).cover_at(0, 0) == 255
 }
 
 test "the cover is within 2 of the real curve" (threshold: u16, fade: Width, step: u8) {

@@ -24,7 +24,10 @@ pub fn any_rule_file(edit rng: Rng) -> Text {
     for _ in 0..rng.below(3) {
       text += "where {["a", "a", "b", "n", "o"][rng.below(5)]} {["above", "below"][rng.below(2)]}"
       text += " {rng.below(120) - 20}{["", ".5", ".000001"][rng.below(3)]}"
-      text += ["", " fade 0", " fade 0.005", " fade 1", " fade 20", " fade 100"][rng.below(6)]
+      text += [
+        "", " fade 0", " fade 0.005", " fade 1", " fade 20", " fade 100", " fade 0.001",
+        " fade 0.39",
+      ][rng.below(8)]
       if rng.below(2) == 0 {
         text += " wobble {["0", "0.7", "3", "25", "100"][rng.below(5)]} by {["n", "o"][rng.below(2)]}"
       }

@@ -2,7 +2,7 @@
 // parser's code, so that a slip between a rule's numbers and its edge shows up in the weights.
 // It takes for granted that no name is also a keyword.
 import fnv
-import ./edge { Edge }
+import ./edge { Edge, Side }
 import ./noise { Pattern }
 import ./recipe { Condition, Field, Rule }
 
@@ -62,20 +62,31 @@ pub fn read(text: Str) -> PlainRecipe {
 
 fn condition(words: [Text], spans: Map<Text, Span>) -> Condition {
   Span { field, black, white } = spans[words[1]]
-  first_above = ((millionths(words[3]) - black) * 65535).ceil_div(white - black)
-  fade = rounded(millionths(word_after(words, "fade") else "0") * 65535, white - black)
-  wobble = rounded(millionths(word_after(words, "wobble") else "0") * 65535, white - black)
+  (value, range) = (millionths(words[3]) - black, white - black)
+  fade = millionths(word_after(words, "fade") else "0")
+  side: Side = if words[2] == "above" { :above } else { :below }
+  wobble = u16(rounded(millionths(word_after(words, "wobble") else "0") * 65535, range))
+  edge = if 1 <= fade * 65535 / range < 256 {
+    // Its ends are the first and the last 256th of a step that are within the fade.
+    first = ((2 * value - fade) * 65535 * 256).ceil_div(2 * range)
+    last = ((2 * value + fade) * 65535 * 256).floor_div(2 * range)
+    Edge {
+      side,
+      start: i32(first >> 8),
+      width: u16(last - first),
+      wobble,
+      fraction: u8(first & 255),
+    }
+  } else {
+    // A hard edge rises between one sample and the next.
+    (first_above, steps) = ((value * 65535).ceil_div(range), rounded(fade * 65535, range))
+    (end, width) = if steps == 0 { (first_above, 1) } else { (first_above + steps / 2, steps) }
+    Edge { side, start: i32(end - width), width: u16(width), wobble }
+  }
 
-  // A hard edge rises between one sample and the next.
-  (end, width) = if fade == 0 { (first_above, 1) } else { (first_above + fade / 2, fade) }
   Condition {
     field,
-    edge: Edge {
-      side: if words[2] == "above" { :above } else { :below },
-      start: i32(end - width),
-      width: u16(width),
-      wobble: u16(wobble),
-    },
+    edge,
     wobble_by: if word_after(words, "by") is some(name) and spans[name].field is :noise(number) {
       number
     } else {

@@ -15,10 +15,12 @@ type Approach =
   // The noise adds from 0 to `swing`. To leave room for that, `floor` comes off the sample first.
   | wobbly(floor: u16, swing: u16, start: u16)
 
-  // The fade starts below 0, or it and the wobble span more than 16 bits, so it takes 32.
+  // The fade is narrow, or starts below 0, or with the wobble spans more than 16 bits, so it
+  // takes 32.
   | wide
 
 spec fn Approach.suits(self, edge: Edge) -> Bool {
+  if edge.fraction is not none { return self is :wide }
   match self {
     :steady(start) => edge.wobble == 0 and start == edge.start
     :wobbly(floor, swing, start) => swing == 2 * edge.wobble
@@ -41,6 +43,7 @@ pub fn Ramp.new(edge: Edge) -> Ramp {
 }
 
 fn approach_to(edge: Edge) -> Approach? {
+  if edge.fraction is not none { return none }
   if edge.wobble == 0 { return Approach.steady(try u16.of(edge.start)) }
   swing = try u16.of(2 * Int(edge.wobble))
   floor = try u16.of(max(Int(edge.start) - edge.wobble, 0))

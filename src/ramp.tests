@@ -12,11 +12,12 @@ test "every step of the curve is the edge's own" {
 // Most cells land in the fade or just outside it, and the rest are at the ends of the ranges.
 fn expect_same_cover(edge: Edge, seed: u32) {
   var rng = random.new(seed), samples = blank_block, noise = blank_block
+  span = if edge.fraction is none { Int(edge.width) } else { Int(edge.width).ceil_div(256) }
   for y in 0..block_height {
     for k in 0..lanes {
       noise[y][k] = u16([0, 65535, rng.below(65536), rng.below(65536)][k % 4])
       shift = (Int(noise[y][k]) - 32768) * edge.wobble / 32768
-      near = Int(edge.start) - shift + rng.below(Int(edge.width) + 5) - 2
+      near = Int(edge.start) - shift + rng.below(span + 5) - 2
       samples[y][k] = u16(if y < 2 { 65535 * y } else { near.clamp(0, 65535) })
     }
   }
@@ -37,6 +38,7 @@ test "that's so on both sides of what fits in 16 bits" {
       for wobble in [0, 1, 30_000, 32_767, 32_768] {
         edge = Edge { side: :below, start: i32(start), width: u16(width), wobble: u16(wobble) }
         expect_same_cover(edge, 1)
+        expect_same_cover(Edge { ..edge, fraction: u8.wrap(start) }, 1)
       }
     }
   }

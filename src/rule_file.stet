@@ -197,8 +197,9 @@ fn Parser.read_rule(edit self, edit words: Words, line: Size) {
 fn Parser.read_condition(edit self, edit words: Words) {
   scale = @read_field_name(edit words)
   side = words.read("`above` or `below`", word => Side.from_name(word))
-  threshold = scale.first_sample_from(words.number("a threshold"))
-  fade = if words.accept("fade") { scale.samples_in(words.number("a fade")) } else { 0 }
+  threshold = words.number("a threshold")
+  fade: Number = if words.accept("fade") { words.number("a fade") } else { 0 }
+  scale.check_distance(fade)
   var wobble: u16 = 0, wobble_by: Size? = none
   if words.accept("wobble") {
     wobble = scale.samples_in(words.number("a wobble"))
@@ -210,7 +211,7 @@ fn Parser.read_condition(edit self, edit words: Words) {
   edit rule = @rules.last() else refuse("`where` has to follow a rule")
   rule.conditions.push(Condition {
     field: scale.field,
-    edge: Edge(side, threshold, fade, wobble),
+    edge: scale.edge(side, threshold, fade, wobble),
     wobble_by,
   })
 }
@@ -228,6 +229,20 @@ fn Parser.read_field_name(self, edit words: Words) -> Scale {
 
 fn Scale.span(self) -> i128 { i128(@high.units) - @low.units }
 
+// A fade is narrow if it's at least one sample wide, but under 256. Its ends are rounded inwards,
+// to 256ths of a sample. Any other is rounded to whole samples.
+fn Scale.edge(self, side: Side, threshold: Number, fade: Number, wobble: u16) -> Edge {
+  width = i128(fade.units) * 65535
+  if not @span() <= width < 256 * @span() {
+    return Edge(side, @first_sample_from(threshold), @samples_in(fade), wobble)
+  }
+
+  middle = (i128(threshold.units) - @low.units) * 65535
+  low = divide_up(256 * middle - 128 * width, @span())
+  high = -divide_up(-256 * middle - 128 * width, @span())
+  Edge.narrow(side, low, high, wobble)
+}
+
 // Whether a sample stands for `value` or more.
 spec fn Scale.is_at_least(self, sample: Int, value: Number) -> Bool {
   @low.units * (65535 - sample) + @high.units * sample >= value.units * 65535
@@ -237,8 +252,14 @@ spec fn Scale.is_at_least(self, sample: Int, value: Number) -> Bool {
 fn Scale.first_sample_from(self, value: Number) -> i128 {
   claim @is_at_least(result, value) and not @is_at_least(result - 1, value)
 
-  scaled = (i128(value.units) - @low.units) * 65535
-  scaled / @span() + Int(scaled % @span() > 0)
+  divide_up((i128(value.units) - @low.units) * 65535, @span())
+}
+
+fn divide_up(amount: i128, divisor: i128) -> i128 {
+  require divisor > 0
+  claim (result - 1) * divisor < amount <= result * divisor
+
+  amount / divisor + Int(amount % divisor > 0)
 }
 
 fn Scale.samples_in(self, distance: Number) -> u16 {
@@ -249,9 +270,12 @@ fn Scale.samples_in(self, distance: Number) -> u16 {
     -range <= 2 * (result * range - distance.units * 65535) <= range
   }
 
+  @check_distance(distance)
+  u16((i128(distance.units) * 65535 + @span() / 2) / @span())
+}
+
+fn Scale.check_distance(self, distance: Number) {
   if not 0 <= distance.units <= @span() {
     refuse("a fade or a wobble has to be from 0 to the whole range of its grid or noise")
   }
-
-  u16((i128(distance.units) * 65535 + @span() / 2) / @span())
 }
