@@ -186,6 +186,8 @@ Also proved:
 - A wobble becomes the nearest number of steps. Unless the fade is narrow, so does that, and a
   threshold becomes the first sample that reaches it. An edge covers all or nothing of a sample
   that's further outside its fade than its wobble.
+- A narrow fade with no wobble is exactly all or nothing at its ends and beyond, for the numbers as
+  written, and its width is right to within 1/128 of a step.
 - Gathering the tiles into a report loses no conflict or seam, and a rule counts as showing there
   exactly if it did in some tile.
 - A run saves in this order: it finishes painting, passes its check for changed pictures, removes the

@@ -232,6 +232,36 @@ fn Scale.span(self) -> i128 { i128(@high.units) - @low.units }
 // A fade is narrow if it's at least one sample wide, but under 256. Its ends are rounded inwards,
 // to 256ths of a sample. Any other is rounded to whole samples.
 fn Scale.edge(self, side: Side, threshold: Number, fade: Number, wobble: u16) -> Edge {
+  spec range = @high.units - @low.units
+  spec is_narrow = range <= fade.units * 65535 < 256 * range
+
+  // At a narrow fade's ends and beyond, give or take the wobble, the cover is all or nothing.
+  claim if is_narrow { succeeds }
+  claim if succeeds and is_narrow {
+    every sample: u16 {
+      every noise: u16 {
+        if 2 * @excess(sample - wobble, threshold) >= fade.units * 65535 {
+          result.cover_at(sample, noise) == side.past
+        }
+      }
+    }
+  }
+
+  claim if succeeds and is_narrow {
+    every sample: u16 {
+      every noise: u16 {
+        if 2 * @excess(sample + wobble, threshold) <= -fade.units * 65535 {
+          result.cover_at(sample, noise) == side.before
+        }
+      }
+    }
+  }
+
+  // And it's less than 2/256 of a sample narrower than it was written.
+  claim if succeeds and is_narrow {
+    result.fraction is not none and 0 <= 256 * fade.units * 65535 - result.width * range < 2 * range
+  }
+
   width = i128(fade.units) * 65535
   if not @span() <= width < 256 * @span() {
     return Edge(side, @first_sample_from(threshold), @samples_in(fade), wobble)
@@ -243,14 +273,14 @@ fn Scale.edge(self, side: Side, threshold: Number, fade: Number, wobble: u16) ->
   Edge.narrow(side, low, high, wobble)
 }
 
-// Whether a sample stands for `value` or more.
-spec fn Scale.is_at_least(self, sample: Int, value: Number) -> Bool {
-  @low.units * (65535 - sample) + @high.units * sample >= value.units * 65535
+// How much more than `value` a sample stands for, times 65,535.
+spec fn Scale.excess(self, sample: Int, value: Number) -> Int {
+  @low.units * (65535 - sample) + @high.units * sample - value.units * 65535
 }
 
 // Returns the lowest sample that stands for `value` or more. It may be outside 0..=65535.
 fn Scale.first_sample_from(self, value: Number) -> i128 {
-  claim @is_at_least(result, value) and not @is_at_least(result - 1, value)
+  claim @excess(result - 1, value) < 0 <= @excess(result, value)
 
   divide_up((i128(value.units) - @low.units) * 65535, @span())
 }
