@@ -137,8 +137,6 @@ pub fn Coats.lay(
   prove every rule in 0..rules.size {
     taken_before((0, 0), rule, plain) == 0
       and taken_before(patch.next_corner(@tile, @started()), rule, plain) == plain.amount(rule)
-  } by {
-    tile_is_counted(@started(), rule, plain)
   }
 
   var amounts = List<Size>.filled(rules.size, 0)

@@ -93,6 +93,7 @@ pub fn Surveyor.survey(edit self, tile: Region, grids: [Rows], edit coats: Coats
     @load(each, grids)
     coats.start_patch(each, scene)
     for rule in reverse 0..@rules.size {
+      // The rules above this one have their coats of this patch.
       invariant coats.started() == patches[..done + 1] and coats.are_right_down_to(rule, scene)
 
       @coat(rule, each, scene, edit coats, meanwhile)
@@ -242,13 +243,6 @@ inline fn Test.verdicts(self, ranges: [Ranges]) -> (Blocks, Blocks) {
   (samples, noise) = (ranges[@field], ranges[@noise])
   before = masks.bitmask_x16(k => edge.is_before(u16(samples.highs[k]), u16(noise.highs[k])))
   past = masks.bitmask_x16(k => edge.is_past(u16(samples.lows[k]), u16(noise.lows[k])))
-  prove every k in 0..block_count {
-    if has(before, k) { edge.is_before(u16(samples.highs[k]), u16(noise.highs[k])) }
-  }
-
-  prove every k in 0..block_count {
-    if has(past, k) { edge.is_past(u16(samples.lows[k]), u16(noise.lows[k])) }
-  }
 
   if edge.side is :above { (before, past) } else { (past, before) }
 }

@@ -69,15 +69,6 @@ proof fn patch_is_counted(each: Patch, rule: Int, plain: Layering) {
   )
 }
 
-proof fn tile_is_counted(patches: [Patch], rule: Int, plain: Layering) {
-  spec tile = plain.tile
-
-  require patch.is_cut(tile, patches)
-
-  claim taken_before((0, 0), rule, plain) == 0
-  claim taken_before(patch.next_corner(tile, patches), rule, plain) == plain.amount(rule)
-}
-
 // The sheet has lost what the rule takes from the patch's cells, and nothing beyond them.
 spec fn has_lost(
   was: WeightSheet,
