@@ -94,7 +94,7 @@ mark. A mark earns no slot in a tile that wouldn't use the material with no limi
 
 Where a tile doesn't keep the base, bare ground goes to the first stand-in that it keeps. If it keeps
 none, that goes to the kept material that the rules use most. An unmarked base can give way to a
-thin marked material, so mark the base too, or give it a stand-in, where limits are tight.
+thin marked material, which may then fill the tile, so mark the base too where limits are tight.
 
 These are reported as conflicts:
 - Strokes add up to more than 255 in a cell. They're scaled down in proportion.
@@ -170,9 +170,9 @@ and neighbors as given, since getting those from the files is only tested.
   has more hand-painted materials than its limit.
 - If the tile doesn't keep the base, the first stand-in that it keeps takes the base's place, which
   is never a conflict.
-- If it keeps no stand-in either, bare ground goes to the kept material that the rules use most.
-  That's reported as a conflict if there's any bare ground, and they use a dropped one more. The
-  conflict names a mark just if the tile also keeps an automatic material, and then it comes last.
+- If it keeps no stand-in either, bare ground goes to the kept material that the rules use most. If
+  there is any, and they use a dropped material more, that's always a conflict. A mark is blamed just
+  if the tile also keeps an automatic material, and that conflict comes last.
 - With blending on, a cell that touches a tile which dropped a material has none of it, except hand
   paint and the ground's remainder. The tile's seams give all such weight, and its number of cells.
 - Blending changes no cell whose gap to every other cut-down tile is the blend's width or more.
@@ -183,17 +183,17 @@ A slip in one would be in both, so tests check them. The proofs don't say that p
 
 Also proved:
 - Blending's first pass chooses what a tile keeps and drops by the same rules as the painter.
-- A wobble becomes the nearest number of steps. Unless the fade is narrow, so does that, and a
-  threshold becomes the first sample that reaches it. An edge covers all or nothing of a sample
-  that's further outside its fade than its wobble.
+- Rounding to whole steps gives the first sample that reaches a threshold, and the nearest number of
+  steps to a fade or a wobble. That a fade which isn't narrow is rounded so is only tested. An edge
+  covers all or nothing of a sample that's further outside its fade than its wobble.
 - A narrow fade with no wobble is exactly all or nothing at its ends and beyond, for the numbers as
   written, and its width is right to within 1/128 of a step.
 - Gathering the tiles into a report loses no conflict or seam, and a rule counts as showing there
   exactly if it did in some tile.
 - A run saves in this order: it finishes painting, passes its check for changed pictures, removes the
   old report, replaces the other two files, and saves the new report. It opens its output folder once,
-  and changes files only through that, never by the folder's name. What the check notices, and where
-  a link named weights.bin leads, are only tested.
+  and saves and removes files only through that, never by the folder's name. What the check notices,
+  that runs take turns, and where a link named weights.bin leads are only tested.
 - No PGM header can crash its reader, and one is only accepted if it matches the file's size.
 
 Only tested:
@@ -212,7 +212,8 @@ Only tested:
 - A run that waits its turn ends as a fresh one would, whatever was saved meanwhile.
 - A picture that's written to while it's being read fails the run, and leaves the old files, even if
   its date is put back. The disk's times don't show every write: one through a memory mapping, or
-  within a clock tick of the one before, can be missed.
+  within a clock tick of the one before, can be missed. So can one whose date is put back, if the
+  file also gains or loses a name.
 - The built program writes exactly the weights and the preview that it did before it was tuned, for
   a world with the studio's rules in four sizes of tile.
 - A `limit` line for every tile, or for many areas that overlap, doesn't slow a run much.
