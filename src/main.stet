@@ -19,7 +19,7 @@ fn report_error(exit_code: u8, message: Str) -> u8 {
   io.report(exit_code, "terrain-paint: {system.unquoted_line(message)}")
 }
 
-fn main() -> u8 {
+pub fn main() -> u8 {
   options = cli.read<Options>("terrain-paint") catch e { return cli.report(e) }
   report = job.run(options.world.path(), options.out.path()) catch e {
     return match e {

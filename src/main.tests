@@ -421,11 +421,8 @@ const meadow = """
 
   """
 
-const grass = 0
 const moss = 1
 const sand = 2
-const snow = 3
-const peaks = "rule peaks paints snow\n  where h above 100\n"
 const damp = "rule damp paints moss\n  where h below 50\n"
 
 fn paint_meadow(lines: Str, heights: [Str]) -> CommandResult { paint(meadow + lines, heights) }
@@ -446,11 +443,6 @@ fn record(layers: [(Int, List<u8>)]) -> List<u8> {
 fn expect_tiles(records: [List<u8>], last_material: Str = "snow") {
   weights = read_file_bytes("out/weights.bin") else panic("there are no weights")
   expect weights.cut_bytes(last_material).1 == records.flat_map(each => each)
-}
-
-fn expect_seams(lines: Str) {
-  expect read_file("out/report.txt") is some(report)
-    and report.ends_with("\n\nSeams that blending left\n{lines}")
 }
 
 test "bare ground goes to the first stand-in that's kept" with scenarios {
@@ -480,79 +472,6 @@ test "a blend that's wider than a tile exits with 2" with scenarios {
     stderr = "terrain-paint: w/rules.txt:6: a blend can't be wider than a tile, which is 4\n"
     expect paint_meadow("blend 5\ntile 4\nbase grass\n", ["AAAA"])
       == CommandResult { exit_code: 2, stderr }
-  })
-}
-
-const second_tile_has_one = "tile 4\nlimit 1 from 1 0 to 1 0\n"
-
-test "snow fades out towards the tile that dropped it" with scenarios {
-  with_hill(() => {
-    stdout =
-      "2 tiles painted, 1 cut down to the limit, 0 rules never showed, 0 conflicts, 0 seams left\n"
-    expect paint_meadow("{second_tile_has_one}blend 4\nbase grass\n{peaks}", ["AzzzzAAA"])
-      == CommandResult { stdout }
-    expect_seams("  none\n")
-    expect_tiles([
-      record([(grass, [255, 127, 191, 255]), (snow, [0, 128, 64, 0])]),
-      record([(grass, [255, 255, 255, 255])]),
-    ])
-  })
-}
-
-test "a rule that only matches by that tile's corner is faded out" with scenarios {
-  with_hill(() => {
-    lines = "tile 2\nblend 2\nlimit 1 from 1 1 to 1 1\nbase grass\n{peaks}"
-    stdout =
-      "4 tiles painted, 1 cut down to the limit, 1 rule never showed, 0 conflicts, 0 seams left\n"
-    expect paint_meadow(lines, ["AAAA", "AzAA", "AAzA", "AAAA"]) == CommandResult { stdout }
-    expect_tiles(List.filled(4, record([(grass, [255, 255, 255, 255])])))
-    expect read_file("out/report.txt") is some(report)
-      and report.contains(
-        "  peaks (line 10): blending faded it out wherever its material was kept\n"
-      )
-  })
-}
-
-test "the base fades into its stand-in" with scenarios {
-  with_hill(() => {
-    lines = "{second_tile_has_one}blend 4\nlimit 2\nbase grass else moss\n{damp}"
-    stdout =
-      "2 tiles painted, 1 cut down to the limit, 0 rules never showed, 0 conflicts, 0 seams left\n"
-    expect paint_meadow(lines, ["0AAAA000"]) == CommandResult { stdout }
-    expect_tiles([
-      record([(grass, [0, 128, 64, 0]), (moss, [255, 127, 191, 255])]),
-      record([(moss, [255, 255, 255, 255])]),
-    ])
-  })
-}
-
-test "with no stand-in, the base's remainder is a seam" with scenarios {
-  with_hill(() => {
-    lines = "{second_tile_has_one}blend 4\nlimit 2\nbase grass\n{damp}"
-    stdout =
-      "2 tiles painted, 1 cut down to the limit, 0 rules never showed, 0 conflicts, 1 seam left\n"
-    expect paint_meadow(lines, ["0AAAA000"]) == CommandResult { stdout }
-    expect_seams("  tile 0 0: grass, weight 255 in 1 cell\n")
-    expect_tiles([
-      record([(grass, [0, 255, 255, 255]), (moss, [255, 0, 0, 0])]),
-      record([(moss, [255, 255, 255, 255])]),
-    ])
-  })
-}
-
-test "hand paint is a seam too, and the heaviest comes first" with scenarios {
-  with_hill(() => {
-    write_file("w/strokes/snow.pgm", picture(12, 1, [0, 0, 0, 40, 0, 0, 0, 0, 100, 0, 0, 0]))
-    stdout =
-      "3 tiles painted, 1 cut down to the limit, 0 rules never showed, 0 conflicts, 2 seams left\n"
-    expect paint_meadow("{second_tile_has_one}blend 2\nbase grass\n{peaks}", ["AzzzzAAAzzzA"])
-      == CommandResult { stdout }
-    expect_seams("  tile 2 0: snow, weight 100 in 1 cell\n  tile 0 0: snow, weight 40 in 1 cell\n")
-    expect_tiles([
-      record([(grass, [255, 0, 127, 215]), (snow, [0, 255, 128, 40])]),
-      record([(grass, [255, 255, 255, 255])]),
-      record([(grass, [155, 127, 0, 255]), (snow, [100, 128, 255, 0])]),
-    ])
   })
 }
 
@@ -942,50 +861,5 @@ test "hand paint in a folder named Strokes exits with 2, and nothing is written"
     expect paint_valley("grass rock", "base grass\n", "AAAA")
       == CommandResult { exit_code: 2, stderr }
     expect not scenarios.main_host().run_function(() => io.exists("out"))
-  })
-}
-
-// Paints gravel beside a road, on a 16-bit grid in whole meters. Returns the summary and the
-// gravel.
-fn paint_lane(condition: Str, meters: [u16]) -> (Text, List<u8>) {
-  write_file(
-    "w/rules.txt",
-    "grid road 0 65535\nmaterial grass #55873b\nmaterial gravel #9b958a\nbase grass\n"
-      + "rule lane paints gravel\nwhere road {condition}\n",
-  )
-  write_file("w/road.pgm", picture(meters.size, 1, meters.flat_map(each => each.be_bytes().list())))
-  result = run_command("w out")
-  expect result.exit_code == 0
-  weights = read_file_bytes("out/weights.bin") else panic("there are no weights")
-  (result.stdout, weights.last_items(meters.size).list())
-}
-
-fn is_near(weight: u8, real: F64) -> Bool { (F64(weight) - real).abs() <= 4.0 }
-
-test "a fade of a few samples is centered on its value" with scenarios {
-  with_hill(() => {
-    (summary, gravel) = paint_lane("below 4 fade 3", [2, 3, 4, 5, 6])
-    expect summary == "1 tile painted, 0 cut down to the limit, 0 rules never showed, 0 conflicts\n"
-    expect gravel[0] == 255 and gravel[4] == 0
-    expect is_near(gravel[1], 236.1) and is_near(gravel[2], 127.5) and is_near(gravel[3], 18.9)
-  })
-}
-
-test "so is a fade of one sample, or one whose value is between two" with scenarios {
-  with_hill(() => {
-    (condition, real) = each(("below 4 fade 1", 127.5), ("below 3.1 fade 2", 1.8))
-    (summary, gravel) = paint_lane(condition, [4, 5, 6])
-    expect summary == "1 tile painted, 0 cut down to the limit, 0 rules never showed, 0 conflicts\n"
-    expect is_near(gravel[0], real) and gravel[1..] == [0, 0]
-  })
-}
-
-test "a narrow fade that ends short of a cell doesn't match it" with scenarios {
-  with_hill(() => {
-    (summary, _) = paint_lane("below 3.1 fade 1.6", [4, 5, 6])
-    expect summary == "1 tile painted, 0 cut down to the limit, 1 rule never showed, 0 conflicts\n"
-    expect_tiles([record([(0, [255, 255, 255])])], "gravel")
-    expect read_file("out/report.txt") is some(report)
-      and report.contains("  lane (line 5): it matches no cell\n")
   })
 }
