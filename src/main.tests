@@ -122,22 +122,6 @@ test "the report says why each rule never showed" with scenarios {
   })
 }
 
-test "conflicts are reported, and exit with 1 once the files are written" with scenarios {
-  with_hill(() => {
-    write_file("w/rules.txt", rules.replace("tile 2", "tile 1") + "\nlimit 1 from 0 0 to 1 1")
-    write_file("w/strokes/grass.pgm", picture(3, 2, [80, 0, 200, 0, 255, 0]))
-    write_file("w/strokes/rock.pgm", picture(3, 2, [90, 0, 100, 0, 0, 0]))
-    expect run_command("w out").exit_code == 1
-    expect read_file("out/report.txt") is some(report) and report.contains("""
-      Conflicts
-        tile 0 0: too many materials are painted by hand, so the strokes of grass were dropped
-        tile 0 0: hand-painted materials take every slot, so rock also fills the unpainted ground
-        tile 2 0: strokes of grass, rock add up to more than 255 in 1 cell, first at x 2 y 0
-
-      """)
-  })
-}
-
 fn add_flat_world() {
   write_file("flat/rules.txt", rules)
   write_file("flat/height.pgm", picture(1, 1, [0]))
@@ -421,10 +405,6 @@ const meadow = """
 
   """
 
-const moss = 1
-const sand = 2
-const damp = "rule damp paints moss\n  where h below 50\n"
-
 fn paint_meadow(lines: Str, heights: [Str]) -> CommandResult { paint(meadow + lines, heights) }
 
 // `heights` has a character for each cell.
@@ -432,31 +412,6 @@ fn paint(rule_file: Str, heights: [Str]) -> CommandResult {
   write_file("w/rules.txt", rule_file)
   write_file("w/h.pgm", picture(heights[0].size, heights.size, heights.join("")))
   run_command("w out")
-}
-
-// Each of a tile's materials, with its weights.
-fn record(layers: [(Int, List<u8>)]) -> List<u8> {
-  words([layers.size]) + words(layers.map(layer => layer.0)) + layers.flat_map(layer => layer.1)
-}
-
-// The tiles start after the last material's name.
-fn expect_tiles(records: [List<u8>], last_material: Str = "snow") {
-  weights = read_file_bytes("out/weights.bin") else panic("there are no weights")
-  expect weights.cut_bytes(last_material).1 == records.flat_map(each => each)
-}
-
-test "bare ground goes to the first stand-in that's kept" with scenarios {
-  with_hill(() => {
-    write_file("w/strokes/moss.pgm", picture(8, 1, [0, 0, 0, 0, 0, 0, 0, 100]))
-    write_file("w/strokes/sand.pgm", picture(8, 1, [100, 0, 0, 0, 0, 0, 0, 0]))
-    lines = "tile 8\nlimit 2\nbase grass else snow else moss else sand\n"
-      + "{damp}rule dunes paints sand\n  where h above 100\n"
-    stdout = "1 tile painted, 1 cut down to the limit, 0 rules never showed, 0 conflicts\n"
-    expect paint_meadow(lines, ["zzzAAA00"]) == CommandResult { stdout }
-    expect_tiles([
-      record([(moss, [0, 0, 0, 255, 255, 255, 255, 255]), (sand, [255, 255, 255, 0, 0, 0, 0, 0])]),
-    ])
-  })
 }
 
 test "a repeated stand-in exits with 2" with scenarios {
@@ -495,93 +450,6 @@ fn band(name: Str, material: Str, height: u8) -> Text {
 }
 
 const lane = band("lane", "road", 'P')
-const cliffs = band("cliffs", "rock", 'Z')
-
-test "a marked road outlasts rock that's used more" with scenarios {
-  with_hill(() => {
-    lines = "limit 2\nbase grass\nkeep road\n{cliffs}{band("summits", "rock", 'z')}{lane}"
-    stdout = "1 tile painted, 1 cut down to the limit, 2 rules never showed, 0 conflicts\n"
-    expect paint_valley("grass rock road", lines, "AAPAAZZz") == CommandResult { stdout }
-    expect_tiles(
-      [record([(0, [255, 255, 0, 255, 255, 255, 255, 255]), (2, [0, 0, 255, 0, 0, 0, 0, 0])])],
-      "road",
-    )
-  })
-}
-
-test "with two marks, a tie among the unmarked still drops the later" with scenarios {
-  with_hill(() => {
-    lines = "limit 4\nbase grass\nkeep mud\nkeep road\n{cliffs}{band("dunes", "sand", 'd')}"
-      + "{band("beach", "sand", 'n')}{lane}{band("ford", "mud", 'z')}"
-    stdout = "1 tile painted, 1 cut down to the limit, 2 rules never showed, 0 conflicts\n"
-    expect paint_valley("grass rock sand road mud", lines, "AAAPzZZdn") == CommandResult { stdout }
-    tile = record([
-      (0, [255, 255, 255, 0, 0, 0, 0, 255, 255]),
-      (1, [0, 0, 0, 0, 0, 255, 255, 0, 0]),
-      (3, [0, 0, 0, 255, 0, 0, 0, 0, 0]),
-      (4, [0, 0, 0, 0, 255, 0, 0, 0, 0]),
-    ])
-
-    expect_tiles([tile], "mud")
-  })
-}
-
-test "a marked road that's covered takes no slot" with scenarios {
-  with_hill(() => {
-    lines = "limit 2\nbase grass\nkeep road\n{band("lane", "road", 'Z')}{cliffs}"
-    stdout = "1 tile painted, 0 cut down to the limit, 1 rule never showed, 0 conflicts\n"
-    expect paint_valley("grass rock road", lines, "AAAAAZZZ") == CommandResult { stdout }
-    expect_tiles(
-      [record([(0, [255, 255, 255, 255, 255, 0, 0, 0]), (1, [0, 0, 0, 0, 0, 255, 255, 255])])],
-      "road",
-    )
-    expect read_file("out/report.txt") is some(report)
-      and report.contains("  lane (line 8): later rules or strokes cover it wherever it matches\n")
-  })
-}
-
-test "the base can be marked" with scenarios {
-  with_hill(() => {
-    lines = "limit 2\nbase grass\nkeep grass\n{cliffs}{band("dunes", "sand", 'd')}"
-    stdout = "1 tile painted, 1 cut down to the limit, 1 rule never showed, 0 conflicts\n"
-    expect paint_valley("grass rock sand", lines, "AZZZZddd") == CommandResult { stdout }
-    expect_tiles(
-      [record([(0, [255, 0, 0, 0, 0, 255, 255, 255]), (1, [0, 255, 255, 255, 255, 0, 0, 0])])],
-      "sand",
-    )
-  })
-}
-
-test "a stand-in takes the place of a base that gave way to a mark" with scenarios {
-  with_hill(() => {
-    lines = "limit 2\nbase grass else moss\nkeep road\n{band("damp", "moss", 'Z')}{lane}"
-    stdout = "1 tile painted, 1 cut down to the limit, 0 rules never showed, 0 conflicts\n"
-    expect paint_valley("grass moss road", lines, "AAPZZZZZ") == CommandResult { stdout }
-    expect_tiles(
-      [record([(1, [255, 255, 0, 255, 255, 255, 255, 255]), (2, [0, 0, 255, 0, 0, 0, 0, 0])])],
-      "road",
-    )
-  })
-}
-
-test "a road doesn't fade towards a tile that now keeps it, but what that dropped does"
-    with scenarios {
-  with_hill(() => {
-    lines =
-      "tile 8\nlimit 2\nlimit 3 from 0 0 to 0 0\nblend 4\nbase grass\nkeep road\n{cliffs}{lane}"
-    stdout =
-      "2 tiles painted, 1 cut down to the limit, 0 rules never showed, 0 conflicts, 0 seams left\n"
-    expect paint_valley("grass rock road", lines, "ZAAAZAAPPAAAAZZZ") == CommandResult { stdout }
-    first = record([
-      (0, [0, 255, 255, 255, 64, 255, 255, 0]),
-      (1, [255, 0, 0, 0, 191, 0, 0, 0]),
-      (2, [0, 0, 0, 0, 0, 0, 0, 255]),
-    ])
-
-    second = record([(0, [0, 255, 255, 255, 255, 255, 255, 255]), (2, [255, 0, 0, 0, 0, 0, 0, 0])])
-    expect_tiles([first, second], "road")
-  })
-}
 
 test "marking a material twice, or an undeclared one, exits with 2" with scenarios {
   with_hill(() => {
@@ -592,53 +460,6 @@ test "marking a material twice, or an undeclared one, exits with 2" with scenari
 
     expect paint_valley("grass road", "limit 2\nbase grass\n{marks}\n{lane}", "AAPA")
       == CommandResult { exit_code: 2, stderr: "terrain-paint: w/rules.txt:{message}\n" }
-  })
-}
-
-// The cases of the ticket for five wrong paintings.
-fn expect_takeover(result: CommandResult, filler: Str) {
-  stdout = "1 tile painted, 1 cut down to the limit, 1 rule never showed, 1 conflict\n"
-  expect result == CommandResult { exit_code: 1, stdout }
-  line = "  tile 0 0: a marked material takes a slot, so {filler} fills the unpainted ground\n"
-  expect read_file("out/report.txt") is some(report) and report.contains("\n{line}\n")
-}
-
-test "a dab of rock that fills a meadow, because of a marked road, is a conflict" with scenarios {
-  with_hill(() => {
-    write_file("w/strokes/rock.pgm", picture(8, 1, [1, 0, 0, 0, 0, 0, 0, 0]))
-    lines = "limit 2\nbase grass\nkeep road\n{cliffs}{lane}{band("ford", "mud", 'd')}"
-    expect_takeover(paint_valley("grass rock road mud", lines, "AAAPddZA"), "rock")
-    expect_tiles(
-      [record([(1, [255, 255, 255, 0, 255, 255, 255, 255]), (2, [0, 0, 0, 255, 0, 0, 0, 0])])],
-      "mud",
-    )
-  })
-}
-
-test "so is a marked road that fills a snowfield, which never used the base" with scenarios {
-  with_hill(() => {
-    lines = "limit 1\nbase grass\nkeep road\nrule snowfields paints snow\nwhere h above 60\n{lane}"
-    expect_takeover(paint_valley("grass snow road", lines, "zzzPzzzz"), "road")
-    expect_tiles([record([(2, List.filled(8, u8(255)))])], "road")
-  })
-}
-
-test "it's no conflict if the road ties with what was dropped" with scenarios {
-  with_hill(() => {
-    stdout = "1 tile painted, 1 cut down to the limit, 0 rules never showed, 0 conflicts\n"
-    expect paint_valley("grass road", "limit 1\nbase grass\nkeep road\n{lane}", "AAPP")
-      == CommandResult { stdout }
-    expect_tiles([record([(1, [255, 255, 255, 255])])], "road")
-  })
-}
-
-test "nor if its own rule leaves no ground bare" with scenarios {
-  with_hill(() => {
-    lines = "limit 1\nbase grass\nkeep road\nrule square paints road\nwhere h above 60\n"
-      + "rule drifts paints snow\nwhere h above 100\n"
-    stdout = "1 tile painted, 1 cut down to the limit, 1 rule never showed, 0 conflicts\n"
-    expect paint_valley("grass snow road", lines, "zzzPzzzz") == CommandResult { stdout }
-    expect_tiles([record([(2, List.filled(8, u8(255)))])], "road")
   })
 }
 

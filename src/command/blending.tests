@@ -1,6 +1,6 @@
 // Small worlds that are blended, with their weights and seams worked out by hand.
 import server/scenarios { CommandResult }
-import ./sketch { Sketch, on_machine, report, weights }
+import ./sketch { Sketch, band, on_machine, report, weights }
 
 const materials = "grass moss sand snow"
 const peaks = "rule peaks paints snow\n  where h above 100\n"
@@ -79,6 +79,26 @@ test "hand paint beside a tile that dropped its material is a seam, and the heav
       [("grass", [255, 0, 127, 215]), ("snow", [0, 255, 128, 40])],
       [("grass", [255, 255, 255, 255])],
       [("grass", [155, 127, 0, 255]), ("snow", [100, 128, 255, 0])],
+    ]
+  })
+}
+
+test "a marked road doesn't fade towards a tile that keeps it, but what that tile dropped does"
+    with scenarios {
+  on_machine(() => {
+    lines = "tile 8\nlimit 2\nlimit 3 from 0 0 to 0 0\nblend 4\nbase grass\nkeep road\n"
+      + "{band("cliffs", "rock", 'Z')}{band("lane", "road", 'P')}"
+    stdout =
+      "2 tiles painted, 1 cut down to the limit, 0 rules never showed, 0 conflicts, 0 seams left\n"
+    expect Sketch("grass rock road", lines, ["ZAAAZAAPPAAAAZZZ"]).paint()
+      == CommandResult { stdout }
+    expect weights().tiles == [
+      [
+        ("grass", [0, 255, 255, 255, 64, 255, 255, 0]),
+        ("rock", [255, 0, 0, 0, 191, 0, 0, 0]),
+        ("road", [0, 0, 0, 0, 0, 0, 0, 255]),
+      ],
+      [("grass", [0, 255, 255, 255, 255, 255, 255, 255]), ("road", [255, 0, 0, 0, 0, 0, 0, 0])],
     ]
   })
 }

@@ -42,6 +42,25 @@ pub fn Sketch.paint(self) -> CommandResult {
   run_command("w out")
 }
 
+const hill_rules = """
+  tile 2
+  limit 2
+  grid height 0 255
+  material grass #00ff00
+  material rock #808080
+  material snow #ffffff
+  base grass
+  rule crags paints rock
+    where height above 100
+  rule caps paints snow
+    where height above 200
+  """
+
+// The world for tests that need no particular one. It has two tiles, and the first drops its snow.
+pub const hill = Sketch { rules: hill_rules, width: 3, height: 2 }.with_picture("height", [
+  0, 150, 250, 150, 250, 250,
+])
+
 // Returns a rule that paints just the cells of one height.
 pub fn band(name: Str, material: Str, height: u8) -> Text {
   "rule {name} paints {material}\n  where h above {height - 2}\n  where h below {height + 2}\n"
