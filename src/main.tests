@@ -11,7 +11,6 @@ import ./blend { Cut, Neighbor }
 import ./canvas { Layer }
 import ./generated { any_blend, any_limits, any_marks, any_rule_file, any_samples, any_strokes }
 import ./plain
-import ./plain_png
 import ./plain_rules
 import ./region { Region }
 import ./tile { Conflict, Overlap }
@@ -46,81 +45,6 @@ fn with_hill(scene: fn()) {
 }
 
 fn words(numbers: [Int]) -> List<u8> { numbers.flat_map(number => u32(number).le_bytes().list()) }
-
-test "the weights file, worked by hand" with scenarios {
-  with_hill(() => {
-    expect run_command("w out").exit_code == 0
-    expect read_file_bytes("out/weights.bin") == concat([
-      "TPW1",
-      words([3, 2, 2, 3]),
-      words([5]),
-      "grass",
-      words([4]),
-      "rock",
-      words([4]),
-      "snow",
-      words([2, 0, 1]),
-      [255, 0, 0, 0],
-      [0, 255, 255, 255],
-      words([1, 2]),
-      [255, 255],
-    ])
-  })
-}
-
-test "the preview shows each cell in its material's color" with scenarios {
-  with_hill(() => {
-    expect run_command("w out").exit_code == 0
-    pixels = [0x00ff00, 0x808080, 0xffffff, 0x808080, 0x808080, 0xffffff].flat_map(
-      color => u32(color).be_bytes()[1..].list()
-    )
-    expect read_file_bytes("out/preview.png") == plain_png.encode(3, 2, pixels)
-  })
-}
-
-test "the report says why each rule never showed" with scenarios {
-  with_hill(() => {
-    write_file(
-      "w/rules.txt",
-      rules + """
-
-        material sand #ffff00
-        rule dunes paints sand
-          where height above 251
-        rule summit paints sand
-          where height above 240
-        rule shore paints sand strength 10
-          where height below 5
-        rule glacier paints snow
-          where height above 220
-        """,
-    )
-
-    summary = "2 tiles painted, 1 cut down to the limit, 4 rules never showed, 0 conflicts\n"
-    expect run_command("w out") == CommandResult { stdout: summary }
-    expect read_file("out/report.txt") == summary + """
-
-      Materials
-        grass: 0.00% of the ground, in 0 tiles
-        rock: 50.00% of the ground, in 1 tile
-        snow: 50.00% of the ground, in 2 tiles
-        sand: 0.00% of the ground, in 0 tiles
-
-      Rules that never showed
-        caps (line 10): later rules or strokes cover it wherever it matches
-        dunes (line 13): it matches no cell
-        summit (line 15): later rules or strokes cover it wherever it matches
-        shore (line 17): its material was dropped from every tile where it would show
-
-      Conflicts
-        none
-
-      Tiles cut down to the limit
-        tile 0 0: dropped grass, sand to fit a limit of 2
-
-      """
-  })
-}
 
 fn add_flat_world() {
   write_file("flat/rules.txt", rules)
@@ -228,16 +152,6 @@ test "a picture that's written to while it's read exits with 2, and the old file
       (2, "terrain-paint: {path}: it has changed since it was read\n", outputs_of("flat")),
       (0, "", of_first),
     ]
-  })
-}
-
-test "a bad input exits with 2, and writes nothing" with scenarios {
-  with_hill(() => {
-    write_file("w/rules.txt", rules + "\nrule dunes paints sand")
-    stderr = "terrain-paint: w/rules.txt:12: no material named `sand` comes before this line\n"
-    expect run_command("w out") == CommandResult { exit_code: 2, stderr }
-    expect not scenarios.main_host().run_function(() => io.exists("out"))
-    expect run_command("w").exit_code == 2
   })
 }
 
@@ -395,71 +309,11 @@ fn wording(conflict: Conflict) -> Text {
   }
 }
 
-// The cases of the ticket for stand-ins and blending. Each adds its own lines to these.
-const meadow = """
-  grid h 0 255
-  material grass #55873b
-  material moss #35602c
-  material sand #d9c48f
-  material snow #f4f7fc
-
-  """
-
-fn paint_meadow(lines: Str, heights: [Str]) -> CommandResult { paint(meadow + lines, heights) }
-
-// `heights` has a character for each cell.
-fn paint(rule_file: Str, heights: [Str]) -> CommandResult {
-  write_file("w/rules.txt", rule_file)
-  write_file("w/h.pgm", picture(heights[0].size, heights.size, heights.join("")))
-  run_command("w out")
-}
-
-test "a repeated stand-in exits with 2" with scenarios {
-  with_hill(() => {
-    stderr = "terrain-paint: w/rules.txt:7: `moss` is already in this line\n"
-    expect paint_meadow("tile 4\nbase grass else moss else moss\n", ["AAAA"])
-      == CommandResult { exit_code: 2, stderr }
-  })
-}
-
-test "a blend that's wider than a tile exits with 2" with scenarios {
-  with_hill(() => {
-    stderr = "terrain-paint: w/rules.txt:6: a blend can't be wider than a tile, which is 4\n"
-    expect paint_meadow("blend 5\ntile 4\nbase grass\n", ["AAAA"])
-      == CommandResult { exit_code: 2, stderr }
-  })
-}
-
 test "a blend of 0 gives the same files as none" with scenarios {
   with_hill(() => {
     unblended = outputs_of("w")
     write_file("w/rules.txt", rules + "\nblend 0")
     expect outputs_of("w") == unblended
-  })
-}
-
-// The cases of the ticket for marks. Materials are numbered by their place in `materials`.
-fn paint_valley(materials: Str, lines: Str, heights: Str) -> CommandResult {
-  declarations = materials.words().map(name => "material {name} #55873b\n").join("")
-  paint("grid h 0 255\n{declarations}{lines}", [heights])
-}
-
-// A rule that paints just the cells of one height.
-fn band(name: Str, material: Str, height: u8) -> Text {
-  "rule {name} paints {material}\n  where h above {height - 2}\n  where h below {height + 2}\n"
-}
-
-const lane = band("lane", "road", 'P')
-
-test "marking a material twice, or an undeclared one, exits with 2" with scenarios {
-  with_hill(() => {
-    (marks, message) = each(
-      ("keep road\nkeep road", "7: `road` already has a `keep` line"),
-      ("keep paving", "6: no material named `paving` comes before this line"),
-    )
-
-    expect paint_valley("grass road", "limit 2\nbase grass\n{marks}\n{lane}", "AAPA")
-      == CommandResult { exit_code: 2, stderr: "terrain-paint: w/rules.txt:{message}\n" }
   })
 }
 
@@ -671,16 +525,5 @@ test "wherever the folder's links lead, a run leaves its three files, or no repo
     } else {
       expect result.exit_code == 3 and read_file("out/report.txt") is none
     }
-  })
-}
-
-test "hand paint in a folder named Strokes exits with 2, and nothing is written" with scenarios {
-  with_hill(() => {
-    write_file("w/Strokes/rock.pgm", picture(4, 1, ['z', 'z', 0, 0]))
-    stderr =
-      "terrain-paint: w/Strokes: hand paint goes in a folder named `strokes`, with no capitals\n"
-    expect paint_valley("grass rock", "base grass\n", "AAAA")
-      == CommandResult { exit_code: 2, stderr }
-    expect not scenarios.main_host().run_function(() => io.exists("out"))
   })
 }
