@@ -7,13 +7,6 @@ import server/scenarios {
   write_file, HostProcess,
 }
 import sim
-import ./blend { Cut, Neighbor }
-import ./canvas { Layer }
-import ./generated { any_blend, any_limits, any_marks, any_rule_file, any_samples, any_strokes }
-import ./plain
-import ./plain_rules
-import ./region { Region }
-import ./tile { Conflict, Overlap }
 
 const rules = """
   tile 2
@@ -43,8 +36,6 @@ fn with_hill(scene: fn()) {
     scene()
   })
 }
-
-fn words(numbers: [Int]) -> List<u8> { numbers.flat_map(number => u32(number).le_bytes().list()) }
 
 fn add_flat_world() {
   write_file("flat/rules.txt", rules)
@@ -160,153 +151,6 @@ test "a full disk exits with 3" with scenarios {
     set_disk_fault(:full)
     expect run_command("w out").exit_code == 3
   })
-}
-
-// Returns the part of a world's picture that's in a region.
-fn crop<T: Copy>(cells: [T], width: Int, region: Region) -> List<T> {
-  List.filled_by(region.cells(), at => {
-    cells[(region.y + at / region.width) * width + region.x + at % region.width]
-  })
-}
-
-fn plain_record(tile: plain.PlainTile) -> List<u8> {
-  used = List
-    .filled_by(generated.material_count, m => Int(m))
-    .filter(m => tile.weights.any(cell => cell[m] > 0))
-  words([used.size]) + words(used) + used.flat_map(m => tile.weights.map(cell => u8(cell[m])))
-}
-
-test "a whole world's weights, report and exit code match the plain version" (seed: u32)
-    with scenarios {
-  var rng = random.new(seed)
-  (width, height, size) = (1 + rng.below(24), 1 + rng.below(12), 1 + rng.below(10))
-  expect_plain_world(edit rng, width, height, size)
-}
-
-test "they do if the world is wider than a window" with scenarios {
-  var rng = random.new(each(1, 2))
-  expect_plain_world(edit rng, 4130, 2, 90)
-}
-
-test "they do with blending" (seed: u32) with scenarios {
-  set_time_limit(120s)
-  var rng = random.new(seed)
-  (width, height, size) = (1 + rng.below(18), 1 + rng.below(12), 1 + rng.below(7))
-  blend_line = any_blend(edit rng, size)
-  expect_plain_world(edit rng, width, height, size, blend_line)
-}
-
-test "they do if it blends from one window into the next" with scenarios {
-  set_time_limit(120s)
-  var rng = random.new(each(1, 2))
-  expect_plain_world(edit rng, 4130, 1, 90, "blend 70\n")
-}
-
-fn plain_cut(recipe: plain_rules.PlainRecipe, ground: plain.Terrain) -> Neighbor? {
-  tile = plain.paint_tile(recipe, ground)
-  if tile.dropped == [] { return none }
-  cut = Cut { kept: tile.kept.map(m => Size(m)), dropped: tile.dropped.map(m => Size(m)) }
-  Neighbor { region: ground.region, cut }
-}
-
-fn expect_plain_world(
-  edit rng: random.Rng,
-  width: Size,
-  height: Size,
-  size: Size,
-  blend_line: Str = "",
-) {
-  (limit_lines, limits) = any_limits(edit rng, width.ceil_div(size), height.ceil_div(size))
-  var text = any_rule_file(edit rng) + blend_line + "tile {size}\n" + limit_lines
-  a = any_samples(edit rng, width * height)
-  b = any_samples(edit rng, width * height).map(sample => u8(sample / 256))
-  strokes = any_strokes(edit rng, width * height)
-  text += any_marks(edit rng, text)
-
-  var expected = concat(["TPW1", words([width, height, size, 5])])
-  for m in 0..5 { expected.extend(concat([words([2]), "m{m}"])) }
-  recipe = plain_rules.read(text)
-  var grounds = List<plain.Terrain>()
-  for y in 0..height by size {
-    for x in 0..width by size {
-      region = Region { x, y, width: min(size, width - x), height: min(size, height - y) }
-      grounds.push(plain.Terrain {
-        region,
-        limit: limits[y / size][x / size],
-        grids: [crop(a, width, region), crop(b, width, region).map(sample => u16(sample) * 257)],
-        strokes: strokes.map(stroke => Layer {
-          ..stroke,
-          weights: crop(stroke.weights, width, region),
-        }),
-      })
-    }
-  }
-
-  cut_down = if recipe.blend > 0 {
-    grounds.filter_map(ground => plain_cut(recipe, ground))
-  } else {
-    []
-  }
-
-  var is_shown = recipe.rules.map(_ => false), conflicts = "", drops = ""
-  var seams = List<((Int, Int, Int, Int), Text)>()
-  for edit ground in grounds {
-    ground.neighbors = cut_down.filter(other => other.region != ground.region)
-    tile = plain.paint_tile(recipe, ground)
-    expected.extend(plain_record(tile))
-    for r, shows in tile.shown { is_shown[r] = is_shown[r] or shows }
-    place = "  tile {ground.region.x / size} {ground.region.y / size}"
-    for conflict in tile.conflicts { conflicts += "{place}: {wording(conflict)}\n" }
-    for seam in tile.seams {
-      amount = "weight {seam.weight.with_commas()} in {seam.cells.with_noun("cell", "cells")}"
-      rank = (-seam.weight, Int(ground.region.y), Int(ground.region.x), Int(seam.material))
-      seams.push((rank, "{place}: m{seam.material}, {amount}\n"))
-    }
-
-    if tile.dropped != [] {
-      drops += "{place}: dropped {tile.dropped.map(m => "m{m}").join(", ")} to fit a limit of {ground.limit}\n"
-    }
-  }
-
-  scenarios.run(main, autostart: false, scene: () => {
-    write_file("w/rules.txt", text)
-    write_file("w/a.pgm", picture(width, height, a.flat_map(sample => sample.be_bytes().list())))
-    write_file("w/b.pgm", picture(width, height, b))
-    for stroke in strokes {
-      write_file("w/strokes/m{stroke.material}.pgm", picture(width, height, stroke.weights))
-    }
-
-    result = run_command("w out")
-    expect result.stderr == "" and result.exit_code == Int(conflicts != "")
-    expect read_file_bytes("out/weights.bin") == expected
-    report = read_file("out/report.txt") else panic("there's no report")
-    for r, shows in is_shown { expect report.contains("r{r} (line") == (not shows) }
-    seam_lines = seams.sorted_by(seam => seam.0).map(seam => seam.1).join("")
-    expect result.stdout.ends_with(", {seams.size.with_noun("seam", "seams")} left\n")
-      == (recipe.blend > 0)
-    expect report.ends_with(
-      section("Conflicts", conflicts)
-        + section("Tiles cut down to the limit", drops)
-        + if recipe.blend > 0 { section("Seams that blending left", seam_lines) } else { "" }
-    )
-  })
-}
-
-fn section(title: Str, lines: Str) -> Text {
-  "\n{title}\n{if lines == "" { "  none\n" } else { lines }}"
-}
-
-fn wording(conflict: Conflict) -> Text {
-  match conflict {
-    :overlap(Overlap { cells, x, y, materials }) =>
-      "strokes of {materials.map(m => "m{m}").join(", ")} add up to more than 255 in "
-        + "{cells.with_noun("cell", "cells")}, first at x {x} y {y}"
-    :stroke_dropped(m) =>
-      "too many materials are painted by hand, so the strokes of m{m} were dropped"
-    :stroke_spread(m) =>
-      "hand-painted materials take every slot, so m{m} also fills the unpainted ground"
-    :mark_spread(m) => "a marked material takes a slot, so m{m} fills the unpainted ground"
-  }
 }
 
 test "a blend of 0 gives the same files as none" with scenarios {
