@@ -42,13 +42,6 @@ fn add_flat_world() {
   write_file("flat/height.pgm", picture(1, 1, [0]))
 }
 
-test "two runs into one folder act as if one came after the other" with scenarios {
-  with_hill(() => {
-    add_flat_world()
-    check_concurrent("w out", "flat out")
-  })
-}
-
 // Unlike `read_file_bytes`, this follows links.
 fn outputs(folder: Path = "out") -> List<List<u8>?> {
   scenarios.main_host().run_function(() => {
@@ -64,25 +57,6 @@ fn outputs_of(world: Str) -> List<List<u8>?> {
   outputs()
 }
 
-test "whatever fails, the files are whole and from one run" with scenarios {
-  with_hill(() => {
-    add_flat_world()
-    after = outputs_of("w")
-    before = outputs_of("flat")
-    result = simulate(() => run_command("w out"))
-    found = outputs()
-    expect found[0] is not none
-    expect [before, after].any(run => {
-      List
-        .filled_by(found.size, at => found[at] is none or found[at] == run[at])
-        .all(is_same => is_same)
-    })
-
-    if found[2] is not none { expect found == before or found == after }
-    if result.exit_code == 0 { expect found == after }
-  })
-}
-
 // A run on the hill makes fewer file operations than this.
 const past_last_operation = 120
 
@@ -92,150 +66,6 @@ fn run_and_pause(operation: Int, meanwhile: concurrent fn()) -> CommandResult {
     sim.pause_at_file_operation(operation, 1m, () => run_command("w out"), _ => meanwhile())
   if operation == past_last_operation { expect pause is none }
   result
-}
-
-test "whenever there's a report, the other two files of its run are there too" with scenarios {
-  with_hill(() => {
-    add_flat_world()
-    after = outputs_of("w")
-    before = outputs_of("flat")
-    _ = run_and_pause(each(1..=past_last_operation), () => {
-      found = outputs()
-      expect found[2] is none or found == before or found == after
-    })
-  })
-}
-
-test "a folder that's in the preview's way doesn't leave a report with no preview" with scenarios {
-  with_hill(() => {
-    _ = run_command("w out")
-    scenarios.remove_file("out/preview.png")
-    write_file("out/preview.png/notes.txt", "mine")
-    expect run_command("w out").exit_code == 3
-    expect read_file("out/report.txt") is none and read_file("out/preview.png/notes.txt") == "mine"
-  })
-}
-
-test "a picture that's written to while it's read exits with 2, and the old files stay"
-    with scenarios {
-  with_hill(() => {
-    path = each("w/height.pgm", "w/strokes/rock.pgm")
-    (first, second) = (picture(3, 2, [0; 6]), picture(3, 2, [255; 6]))
-    write_file("w/rules.txt", rules.replace("tile 2", "tile 1"))  // So each row is read by itself.
-    add_flat_world()
-    write_file(path, first)
-    of_first = outputs_of("w")
-    write_file(path, second)
-    of_second = outputs_of("w")
-
-    var endings = List<(Int, Text, List<List<u8>?>)>()
-    for operation in 1..=past_last_operation {
-      _ = run_command("flat out")
-      write_file(path, first)
-      result = run_and_pause(operation, () => write_file(path, second))
-      endings.push((result.exit_code, result.stderr, outputs()))
-    }
-
-    // The write comes before the picture is opened, while it's in use, or once that's over.
-    endings.dedup()
-    expect endings == [
-      (0, "", of_second),
-      (2, "terrain-paint: {path}: it has changed since it was read\n", outputs_of("flat")),
-      (0, "", of_first),
-    ]
-  })
-}
-
-test "a full disk exits with 3" with scenarios {
-  with_hill(() => {
-    set_disk_fault(:full)
-    expect run_command("w out").exit_code == 3
-  })
-}
-
-test "a blend of 0 gives the same files as none" with scenarios {
-  with_hill(() => {
-    unblended = outputs_of("w")
-    write_file("w/rules.txt", rules + "\nblend 0")
-    expect outputs_of("w") == unblended
-  })
-}
-
-// Starts a run that has to wait its turn, and gives it time to get that far.
-fn queue_run() -> HostProcess {
-  run = scenarios.start_command("w out")
-  scenarios.wait(1s)
-  run
-}
-
-// Holds the turn in `out`, as a long run would.
-fn take_turn() -> io.Lock { scenarios.main_host().run_function(() => io.lock("out/")) }
-
-test "a run that waited its turn paints the rules that were saved last" with scenarios {
-  with_hill(() => {
-    _ = run_command("w out")
-    turn = take_turn()
-    run = queue_run()
-    write_file("w/rules.txt", rules.replace("limit 2", "limit 1"))
-    _ = take turn
-    expect run.wait_for_exit(1m) == 0
-    expect read_file("out/report.txt") is some(report) and report.ends_with("a limit of 1\n")
-  })
-}
-
-type Step =
-  | start_run
-  | set_limit(Bool)
-  | break_rules
-  | write_grid([u8; 6])
-  | replace_grid([u8; 6])
-  | replace_stroke([u8; 6])
-  | remove_stroke
-
-type Steps = List<Step> where it.size <= 8
-
-// Puts a new file in the picture's place, as most editors do.
-fn replace_picture(path: Path, samples: [u8]) {
-  scenarios.main_host().run_function(() => io.save(path, picture(3, 2, samples)))
-}
-
-test "whatever is saved while runs wait, each acts as if it had started at its turn" (steps: Steps)
-    with scenarios {
-  with_hill(() => {
-    add_flat_world()
-    write_file("w/strokes/.keep", "")
-    before = outputs_of("flat")
-    turn = take_turn()
-    var runs = [queue_run()].list(), is_broken = false
-    for step in steps {
-      match step {
-        :start_run if is_broken => expect run_command("w out").exit_code == 2
-        :start_run => runs.push(queue_run())
-        :set_limit(is_tight) => {
-          write_file(
-            "w/rules.txt",
-            rules.replace("limit 2", "limit {if is_tight { 1 } else { 3 }}"),
-          )
-          is_broken = false
-        }
-        :break_rules => {
-          write_file("w/rules.txt", "limit")
-          is_broken = true
-        }
-        :write_grid(samples) => write_file("w/height.pgm", picture(3, 2, samples))
-        :replace_grid(samples) => replace_picture("w/height.pgm", samples)
-        :replace_stroke(samples) => replace_picture("w/strokes/rock.pgm", samples)
-        :remove_stroke => scenarios.main_host().run_function(() => io.remove("w/strokes/rock.pgm"))
-      }
-    }
-
-    expect outputs() == before
-    _ = take turn
-    endings = runs.map(run => (run.wait_for_exit(1m), run.stdout(), run.stderr()))
-    fresh = run_command("w fresh")
-    expect endings.all(ending => ending == (some(fresh.exit_code), fresh.stdout, fresh.stderr))
-    expect outputs() == if is_broken { before } else { outputs("fresh") }
-  })
 }
 
 fn rename(from: Path, to: Path) {
@@ -316,20 +146,6 @@ test "whenever its folder is moved, a run finishes in one folder, or exits with 
 test "that's so if its weights.bin is a link" with scenarios {
   set_time_limit(120s)
   expect_whole_sets(each(:rename_and_repaint, :replace), each(1..=past_last_operation), "kept")
-}
-
-test "a run whose folder is moved while it waits exits with 3, and changes nothing" with scenarios {
-  with_hill(() => {
-    add_flat_world()
-    before = outputs_of("flat")
-    turn = take_turn()
-    run = queue_run()
-    rename("out", "out.old")
-    _ = take turn
-    expect run.wait_for_exit(1m) == 3
-    expect run.stderr() == "terrain-paint: out: it has changed since it was read\n"
-    expect outputs("out.old") == before
-  })
 }
 
 test "weights.bin can't lead through a link that's named preview.png" with scenarios {

@@ -1,6 +1,7 @@
 // Small worlds that are blended, with their weights and seams worked out by hand.
 import server/scenarios { CommandResult }
-import ./sketch { Sketch, band, on_machine, report, weights }
+import ./runs { outputs }
+import ./sketch { Sketch, band, hill, on_machine, report, weights }
 
 const materials = "grass moss sand snow"
 const peaks = "rule peaks paints snow\n  where h above 100\n"
@@ -100,5 +101,14 @@ test "a marked road doesn't fade towards a tile that keeps it, but what that til
       ],
       [("grass", [0, 255, 255, 255, 255, 255, 255, 255]), ("road", [255, 0, 0, 0, 0, 0, 0, 0])],
     ]
+  })
+}
+
+test "a blend of 0 gives the same files as none" with scenarios {
+  on_machine(() => {
+    expect hill.paint().exit_code == 0
+    unblended = outputs()
+    expect Sketch { ..hill, rules: hill.rules + "\nblend 0" }.paint().exit_code == 0
+    expect outputs() == unblended
   })
 }
