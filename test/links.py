@@ -21,6 +21,9 @@ FOLLOWED = ["kept", "store/kept", "./store/../kept", "via/kept", "store/onward"]
 FOLLOWED += [OUT / "store/kept", TOP / "alias/kept"]
 REFUSED = ["../kept", TOP / "kept", "report.txt", "store/../preview.png", "store/back"]
 
+# What's there beforehand: nothing, the file that the link leads to, or that and the other two.
+OLD_FILES = [[], NAMES[:1], NAMES]
+
 
 def paint(folder, out):
     return subprocess.run([os.environ["PROGRAM"], TOP.parent / "world", out], cwd=folder, capture_output=True)
@@ -37,7 +40,7 @@ assert paint(".", "plain").returncode == 0
 expected = [pathlib.Path("plain", name).read_bytes() for name in NAMES]
 
 wrong = []
-for (folder, out), target, is_there in itertools.product(SPELLINGS, FOLLOWED + REFUSED, [False, True]):
+for (folder, out), target, old_files in itertools.product(SPELLINGS, FOLLOWED + REFUSED, OLD_FILES):
     shutil.rmtree(TOP, ignore_errors=True)
     (OUT / "store").mkdir(parents=True)
     (TOP / "alias").symlink_to("out")
@@ -45,8 +48,8 @@ for (folder, out), target, is_there in itertools.product(SPELLINGS, FOLLOWED + R
     (OUT / "store/onward").symlink_to("kept")
     (OUT / "store/back").symlink_to("../report.txt")
     (OUT / "weights.bin").symlink_to(target)
-    if is_there:
-        (OUT / "weights.bin").write_text("old")
+    for name in old_files:
+        (OUT / name).write_text("old")
 
     before = files_in(TOP)
     code = paint(folder, out).returncode
@@ -55,6 +58,6 @@ for (folder, out), target, is_there in itertools.product(SPELLINGS, FOLLOWED + R
     else:
         is_right = code == 0 and [(OUT / name).read_bytes() for name in NAMES] == expected
     if not is_right or not (OUT / "weights.bin").is_symlink():
-        wrong.append(f"{out} with a link to {target}, which {'is' if is_there else 'is not'} there: exit {code}")
+        wrong.append(f"{out} with a link to {target}, over {old_files}: exit {code}")
 
 assert not wrong, "\n".join([f"{len(wrong)} cases are wrong", *wrong])

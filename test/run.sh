@@ -33,23 +33,6 @@ expect_exit 0 "$PROGRAM" world painted
 printf '\377\000\000\377' > expected
 tail -c 4 painted/weights.bin | cmp expected -
 
-# A link in the output folder is followed, whether or not its file is there yet, but not out of it.
-mkdir -p linked/store
-ln -s store/weights linked/weights.bin
-expect_exit 0 "$PROGRAM" world linked
-expect_exit 0 "$PROGRAM" world linked
-cmp linked/store/weights painted/weights.bin
-ln -sf ../expected linked/weights.bin
-expect_exit 3 "$PROGRAM" world linked
-
-# It can't lead to another of the three files, which would take the weights' place.
-ln -sf report.txt linked/weights.bin
-expect_exit 3 "$PROGRAM" world linked
-
-rm linked/store/weights
-ln -sf store/weights linked/weights.bin
-expect_exit 0 "$PROGRAM" world linked/
-
 expect_exit 2 "$PROGRAM" missing painted
 expect_text err 'missing/rules.txt: no such file or folder'
 
