@@ -22,7 +22,7 @@ test "a draft is synced while it's being written" {
   expect Disk.sync_yielding.calls.size > 6
 }
 
-test "if one of those syncs fails, the old file stays" {
+test "if a sync fails while a draft is being written, the old file stays" {
   save_slowly()
   io.save("out/file", "old")
   expect with_draft(io.Folder.open_or_create("out"), "file", :writable, (pending, draft) => {

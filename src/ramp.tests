@@ -32,7 +32,7 @@ fn expect_same_cover(edge: Edge, seed: u32) {
 
 test "a ramp gives the edge's cover" (edge: Edge, seed: u32) { expect_same_cover(edge, seed) }
 
-test "that's so on both sides of what fits in 16 bits" {
+test "a ramp gives the edge's cover on both sides of what fits in 16 bits" {
   for start in [-1, 0, 1, 30_000, 65_534, 65_535, 65_536, 90_000] {
     for width in [1, 256, 5535, 5536, 65_535] {
       for wobble in [0, 1, 30_000, 32_767, 32_768] {

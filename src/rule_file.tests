@@ -164,7 +164,7 @@ test "a fade of a step or more is within 4 of the real curve, and exact at its e
   }
 }
 
-test "a wobble moves that same curve by whole steps" (seed: u32, noise: u16, steps: u8) {
+test "a wobble moves a fade's curve by whole steps" (seed: u32, noise: u16, steps: u8) {
   var rng = random.new(seed)
   written = any_fade(edit rng)
   wobble = Int(steps) * written.range / 65535
@@ -265,14 +265,14 @@ test "`keep` marks any material, and the lines' order means nothing" {
   expect marks(each("keep snow\nkeep grass", "keep grass\nkeep snow")) == [true, true]
 }
 
-test "it can come before the base's line, or between a rule and its condition" {
+test "`keep` can come before the base's line, or between a rule and its condition" {
   early = opening.replace("base grass", "keep snow\nbase grass else snow")
   expect parse(early).materials[1].is_marked
   recipe = parse(opening + "rule caps paints snow\nkeep snow\nwhere height above 1")
   expect recipe.materials[1].is_marked and recipe.rules[0].conditions.size == 1
 }
 
-test "it takes one material, which is declared and isn't marked yet" {
+test "`keep` takes one material, which is declared and isn't marked yet" {
   (lines, at, reason) = each(
     ("keep", 6, "expected a material at the end of the line"),
     ("keep snow grass", 6, "didn't expect `grass`"),

@@ -65,6 +65,8 @@ fn paint_row(
 
 fn layer(material: Size, take weights: List<u8>) -> Layer { Layer { material, weights } }
 
+// Layering
+
 test "later rules go over earlier ones, and strokes over them all" {
   expect paint_row([0, 50, 150, 200, 300], 4, [layer(sand, [0, 0, 0, 0, 55])]) == Tile {
     limit: 4,
@@ -87,6 +89,14 @@ test "a rule takes its part of what the paint above it left open" {
     == [layer(grass, [80, 0]), layer(rock, [100, 0]), layer(sand, [75, 255])]
 }
 
+test "a rule may never match, or be covered by a rule or a stroke" {
+  expect paint_row([0, 300], 4, [layer(grass, [255, 0])]).fates == [:covered, :covered, :shown]
+  expect paint_row([50], 4, more_rules: "rule off paints rock strength 0").fates
+    .all(fate => fate is :unmatched)
+}
+
+// Choosing the materials
+
 test "what a dropped material covered shows through" {
   tile = paint_row([50, 50, 150, 150, 300], 2)
   expect tile.layers == [layer(grass, [255, 255, 0, 0, 0]), layer(rock, [0, 0, 255, 255, 255])]
@@ -94,67 +104,10 @@ test "what a dropped material covered shows through" {
   expect tile.conflicts == []
 }
 
-test "the most-used material stands in for a dropped base" {
-  tile = paint_row([50, 0, 0, 150, 150, 150], 2)
-  expect tile.layers
-    == [layer(rock, [255, 0, 0, 255, 255, 255]), layer(sand, [0, 255, 255, 0, 0, 0])]
-  expect tile.dropped == [grass]
-}
-
-test "but the first stand-in that the tile keeps comes before it" {
-  tile = paint_row([50, 0, 0, 150, 150, 150], 2, base: "grass else snow else sand else rock")
-  expect tile.layers
-    == [layer(rock, [0, 0, 0, 255, 255, 255]), layer(sand, [255, 255, 255, 0, 0, 0])]
-  expect tile.dropped == [grass]
-}
-
-test "a stand-in changes nothing if the tile keeps the base, or doesn't keep the stand-in" {
-  (limit, base) = each((3, "grass else sand"), (2, "grass else snow"))
-  heights: List<u16> = [50, 0, 0, 150, 150, 150]
-  expect paint_row(heights, limit, base: base) == paint_row(heights, limit)
-}
-
-test "a hand-painted stand-in fills the tile with no conflict" {
-  tile = paint_row([50, 50], 1, [layer(sand, [0, 200])], base: "grass else sand")
-  expect tile.layers == [layer(sand, [255, 255])] and tile.conflicts == []
-}
-
 test "a faint stroke survives at the cost of an automatic material" {
   tile = paint_row([50, 50, 150], 2, [layer(snow, [0, 1, 0])])
   expect tile.layers == [layer(grass, [255, 254, 255]), layer(snow, [0, 1, 0])]
   expect tile.dropped == [rock] and tile.conflicts == []
-}
-
-test "too many hand-painted materials are a conflict" {
-  tile = paint_row([50, 50, 50], 2, [
-    layer(grass, [9, 0, 0]),
-    layer(rock, [0, 8, 0]),
-    layer(snow, [0, 0, 10]),
-  ])
-  expect tile.layers == [layer(grass, [255, 255, 245]), layer(snow, [0, 0, 10])]
-  expect tile.conflicts == [:stroke_dropped(rock)]
-}
-
-test "a stroke that has to fill the whole tile is a conflict" {
-  tile = paint_row([50, 50], 1, [layer(sand, [0, 200])])
-  expect tile.layers == [layer(sand, [255, 255])] and tile.conflicts == [:stroke_spread(sand)]
-  expect paint_row([50, 50], 1, [layer(sand, [255, 255])]).conflicts == []
-}
-
-test "that's so even if a rule paints a little of it, but not if the rules would choose it too" {
-  dab = [layer(rock, [9, 0, 0])]
-  expect paint_row([50, 50, 150], 1, dab).conflicts == [:stroke_spread(rock)]
-  expect paint_row([50, 150, 150], 1, dab).conflicts == []
-}
-
-test "it's a conflict too where the rules would choose another material, and leave no base" {
-  expect paint_row([300, 300, 0], 1, [layer(sand, [9, 0, 0])]).conflicts == [:stroke_spread(sand)]
-}
-
-test "strokes that add up to more than 255 are a conflict" {
-  strokes = [layer(rock, [155, 200, 156]), layer(sand, [100, 100, 100]), layer(snow, [0, 0, 0])]
-  expect paint_row([50, 50, 50], 4, strokes).conflicts
-    == [:overlap(Overlap { cells: 2, x: 11, y: 20, materials: [rock, sand] })]
 }
 
 test "a stroke that an overlap thins to nothing still takes a slot" {
@@ -169,18 +122,6 @@ test "a stroke that an overlap thins to nothing still takes a slot" {
   }))
 }
 
-test "a hand-painted base fills the tile with no conflict" {
-  tile = paint_row([300, 300], 1, [layer(grass, [9, 0])])
-  expect tile.layers == [layer(grass, [255, 255])] and tile.dropped == [snow]
-  expect tile.conflicts == []
-}
-
-test "a rule may never match, or be covered by a rule or a stroke" {
-  expect paint_row([0, 300], 4, [layer(grass, [255, 0])]).fates == [:covered, :covered, :shown]
-  expect paint_row([50], 4, more_rules: "rule off paints rock strength 0").fates
-    .all(fate => fate is :unmatched)
-}
-
 test "a thin marked material survives at the cost of an unmarked one" {
   tile = paint_row([0, 50, 50, 50, 150, 150], 2, more_rules: "keep sand")
   expect tile.layers
@@ -188,7 +129,7 @@ test "a thin marked material survives at the cost of an unmarked one" {
   expect tile.dropped == [rock] and tile.fates == [:shown, :dropped, :unmatched]
 }
 
-test "but not at the cost of a stroke, and dropping it is no conflict" {
+test "a marked material gives way to a stroke, and dropping it is no conflict" {
   tile = paint_row([0, 0, 50], 2, [layer(grass, [0, 0, 1]), layer(snow, [0, 0, 1])], "keep sand")
   expect tile.layers == [layer(grass, [255, 255, 254]), layer(snow, [0, 0, 1])]
   expect tile.dropped == [sand] and tile.conflicts == []
@@ -197,6 +138,75 @@ test "but not at the cost of a stroke, and dropping it is no conflict" {
 test "a mark earns no slot for a material that only a dropped one hides" {
   tile = paint_row([50, 50, 300], 1, more_rules: "keep rock")
   expect tile.layers == [layer(grass, [255, 255, 255])] and tile.dropped == [snow]
+}
+
+// Bare ground
+
+test "with no stand-in, the most-used material fills the bare ground of a dropped base" {
+  tile = paint_row([50, 0, 0, 150, 150, 150], 2)
+  expect tile.layers
+    == [layer(rock, [255, 0, 0, 255, 255, 255]), layer(sand, [0, 255, 255, 0, 0, 0])]
+  expect tile.dropped == [grass]
+}
+
+test "the first stand-in that a tile keeps fills its bare ground, ahead of a more-used material" {
+  tile = paint_row([50, 0, 0, 150, 150, 150], 2, base: "grass else snow else sand else rock")
+  expect tile.layers
+    == [layer(rock, [0, 0, 0, 255, 255, 255]), layer(sand, [255, 255, 255, 0, 0, 0])]
+  expect tile.dropped == [grass]
+}
+
+test "a stand-in changes nothing if the tile keeps the base, or doesn't keep the stand-in" {
+  (limit, base) = each((3, "grass else sand"), (2, "grass else snow"))
+  heights: List<u16> = [50, 0, 0, 150, 150, 150]
+  expect paint_row(heights, limit, base: base) == paint_row(heights, limit)
+}
+
+// Conflicts in which hand paint is lost
+
+test "too many hand-painted materials are a conflict" {
+  tile = paint_row([50, 50, 50], 2, [
+    layer(grass, [9, 0, 0]),
+    layer(rock, [0, 8, 0]),
+    layer(snow, [0, 0, 10]),
+  ])
+  expect tile.layers == [layer(grass, [255, 255, 245]), layer(snow, [0, 0, 10])]
+  expect tile.conflicts == [:stroke_dropped(rock)]
+}
+
+test "strokes that add up to more than 255 are a conflict" {
+  strokes = [layer(rock, [155, 200, 156]), layer(sand, [100, 100, 100]), layer(snow, [0, 0, 0])]
+  expect paint_row([50, 50, 50], 4, strokes).conflicts
+    == [:overlap(Overlap { cells: 2, x: 11, y: 20, materials: [rock, sand] })]
+}
+
+// Takeovers
+
+test "a stroke that has to fill the whole tile is a conflict" {
+  tile = paint_row([50, 50], 1, [layer(sand, [0, 200])])
+  expect tile.layers == [layer(sand, [255, 255])] and tile.conflicts == [:stroke_spread(sand)]
+  expect paint_row([50, 50], 1, [layer(sand, [255, 255])]).conflicts == []
+}
+
+test "a stroke that fills a tile is a conflict unless the rules use its material most" {
+  dab = [layer(rock, [9, 0, 0])]
+  expect paint_row([50, 50, 150], 1, dab).conflicts == [:stroke_spread(rock)]
+  expect paint_row([50, 150, 150], 1, dab).conflicts == []
+}
+
+test "a stroke that fills a tile in place of a rule's material is a conflict, with no base in use" {
+  expect paint_row([300, 300, 0], 1, [layer(sand, [9, 0, 0])]).conflicts == [:stroke_spread(sand)]
+}
+
+test "a hand-painted base fills the tile with no conflict" {
+  tile = paint_row([300, 300], 1, [layer(grass, [9, 0])])
+  expect tile.layers == [layer(grass, [255, 255])] and tile.dropped == [snow]
+  expect tile.conflicts == []
+}
+
+test "a hand-painted stand-in fills the tile with no conflict" {
+  tile = paint_row([50, 50], 1, [layer(sand, [0, 200])], base: "grass else sand")
+  expect tile.layers == [layer(sand, [255, 255])] and tile.conflicts == []
 }
 
 test "where a mark costs a tile its base, a lesser-used material that fills it is a conflict" {
@@ -211,16 +221,18 @@ test "where a mark costs a tile its base, a lesser-used material that fills it i
   expect rocky.dropped == [grass] and rocky.conflicts == [:mark_spread(rock)]
 }
 
-test "it's none if a stand-in fills it, however little that's used" {
+test "a marked stand-in that fills a tile is no conflict, however little it's used" {
   tile = paint_row([0, 50, 50], 1, more_rules: "keep sand", base: "grass else sand")
   expect tile.layers == [layer(sand, [255, 255, 255])] and tile.conflicts == []
 }
 
-test "that conflict comes after an overlap" {
+test "a mark's takeover is listed after an overlap" {
   strokes = [layer(rock, [200, 0, 0, 0]), layer(snow, [200, 0, 0, 0])]
   expect paint_row([50, 0, 50, 50], 3, strokes, "keep sand").conflicts
     == [:overlap(Overlap { cells: 1, x: 10, y: 20, materials: [rock, snow] }), :mark_spread(sand)]
 }
+
+// Blending
 
 // The cut-down tile to the right of a row of four cells.
 fn next_door(take kept: List<Size>, take dropped: List<Size>) -> List<Neighbor> {
@@ -233,7 +245,7 @@ test "a rule fades towards a tile that dropped its material, and what's beneath 
     == [layer(rock, [255, 127, 191, 255]), layer(snow, [0, 128, 64, 0])]
 }
 
-test "it doesn't if that tile just never used the material, and strokes never fade" {
+test "a rule doesn't fade towards a tile that never used its material, and strokes never fade" {
   tile = paint_row(
     [50, 300, 300, 300],
     4,
@@ -245,7 +257,7 @@ test "it doesn't if that tile just never used the material, and strokes never fa
     == [layer(grass, [255, 0, 0, 0]), layer(sand, [0, 0, 0, 55]), layer(snow, [0, 255, 255, 200])]
 }
 
-test "a rule that only matches beside that tile is faded out" {
+test "a rule that only matches beside a tile that dropped its material is faded out" {
   tile = paint_row([50, 50, 50, 0], 4, more_rules: "blend 1", neighbors: next_door([grass], [sand]))
   expect tile.layers == [layer(grass, [255, 255, 255, 255])] and tile.dropped == []
   expect tile.fates == [:faded, :unmatched, :unmatched]
@@ -288,12 +300,14 @@ test "hand paint that has to fill what blending leaves bare is a conflict" {
     == [:stroke_spread(rock)]
 }
 
-test "so is a marked material that has to" {
+test "a marked material that has to fill what blending leaves bare is a conflict" {
   (heights, lines) = ([u16(150), 300, 300, 300], "keep rock\nblend 1")
   expect paint_row(heights, 1, [], lines).conflicts == []
   expect paint_row(heights, 1, [], lines, neighbors: next_door([grass], [rock])).conflicts
     == [:mark_spread(rock)]
 }
+
+// Generated tiles
 
 fn any_tile(seed: u32, is_blended: Bool) -> (Text, Terrain, Tile) {
   var rng = random.new(seed)
@@ -339,7 +353,7 @@ test "the SIMD painter matches the plain version" (seed: u32) {
   expect_plain(rules, ground, tile)
 }
 
-test "it does for larger tiles, whatever the one before left in its buffers" (seed: u32) {
+test "a large tile matches the plain version, whatever was painted before it" (seed: u32) {
   var rng = random.new(seed)
   rules = any_rule_file(edit rng)
   var painter = Painter(rule_file.parse(rules))
@@ -348,7 +362,7 @@ test "it does for larger tiles, whatever the one before left in its buffers" (se
   expect_plain(rules, ground, painter.paint_terrain(ground))
 }
 
-test "it does for larger tiles that are blended" (seed: u32) {
+test "a large tile that's blended matches the plain version" (seed: u32) {
   var rng = random.new(seed)
   rules = any_rule_file(edit rng) + "tile 600\n" + any_blend(edit rng, [9, 70, 600][rng.below(3)])
   var ground = any_large_ground(edit rng, 2), painter = Painter(rule_file.parse(rules))
@@ -358,7 +372,7 @@ test "it does for larger tiles that are blended" (seed: u32) {
 
 const studio_rules: Str = embed "../demo/studio_rules.txt"
 
-test "it does for the studio's rules, on a tile of four patches" {
+test "a tile of four patches with the studio's rules matches the plain version" {
   set_time_limit(120s)
   var rng = random.new(each(1, 2))
   recipe = rule_file.parse(studio_rules)

@@ -95,7 +95,7 @@ test "anything that's named strokes with any capitals is refused by name" {
   expect World.open("w") fails BadInput(bad) and bad.message.starts_with("w/{name}: ")
 }
 
-test "any other name in the world's folder is passed over" {
+test "a name in the world's folder that's only near to strokes is passed over" {
   put(each(Thing.all), each("Stroke", "Strokes.old", "Strokes ", ".Strokes", "\u{17f}trokes"))
   expect World.open("w").strokes.size == 2
 }
@@ -127,7 +127,7 @@ test "a picture that's written to during a run is noticed" {
   expect read_all(world) fails BadInput(_)
 }
 
-test "that's so even if the write keeps its size, and its time is put back" {
+test "a write to a picture is noticed even if it keeps its size, and its time is put back" {
   world = World.open("w")
   file = io.open_to_write("w/slope.pgm")
   time = file.stat().modified
