@@ -1,9 +1,40 @@
 // Small worlds that are over their limit, with what they keep worked out by hand.
 import server/scenarios { CommandResult }
-import ./sketch { Sketch, band, on_machine, report, weights }
+import ./sketch { Layers, Sketch, band, on_machine, report, weights }
 
 const lane = band("lane", "road", 'P')
 const cliffs = band("cliffs", "rock", 'Z')
+
+test "where two areas with limits overlap, the later line counts" with scenarios {
+  on_machine(() => {
+    lines = "tile 2\nlimit 1 from 1 0 to 9 9\nlimit 2 from 2 0 to 2 0\nbase grass\n"
+      + "rule cliffs paints rock\n  where h above 100\n"
+    stdout = "4 tiles painted, 2 cut down to the limit, 0 rules never showed, 0 conflicts\n"
+    expect Sketch("grass rock", lines, ["AzAzAzAz"]).paint() == CommandResult { stdout }
+    both: Layers = [("grass", [255, 0]), ("rock", [0, 255])]
+    grass: Layers = [("grass", [255, 255])]
+    expect weights().tiles == [both, grass, both, grass]
+    expect report().ends_with(rock_dropped_from([1, 3]))
+  })
+}
+
+fn rock_dropped_from(columns: [Int]) -> Text {
+  lines = columns.map(column => "  tile {column} 0: dropped rock to fit a limit of 1\n")
+  "\nTiles cut down to the limit\n{lines.join("")}"
+}
+
+test "only the tiles that a wobbling edge crosses are cut down" with scenarios {
+  on_machine(() => {
+    lines = "tile 2\nlimit 1\nseed 7\nnoise rough size 4 octaves 2\nbase grass\n"
+      + "rule cliffs paints rock\n  where h above 100 wobble 20 by rough\n"
+    stdout = "16 tiles painted, 2 cut down to the limit, 0 rules never showed, 0 conflicts\n"
+    expect Sketch("grass rock", lines, ["d".repeat(32)]).paint() == CommandResult { stdout }
+    rock: Layers = [("rock", [255, 255])]
+    grass: Layers = [("grass", [255, 255])]
+    expect weights().tiles == List.filled(7, rock) + List.filled(9, grass)
+    expect report().ends_with(rock_dropped_from([7, 10]))
+  })
+}
 
 test "bare ground goes to the first stand-in that's kept" with scenarios {
   on_machine(() => {

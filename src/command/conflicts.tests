@@ -4,6 +4,10 @@ import ./sketch { Sketch, band, hill, on_machine, report, weights }
 
 const lane = band("lane", "road", 'P')
 
+fn expect_conflict(text: Str) {
+  expect report().contains("\nConflicts\n  tile 0 0: {text}\n\n")
+}
+
 test "conflicts are reported, and exit with 1 once the files are written" with scenarios {
   on_machine(() => {
     rules = hill.rules.replace("tile 2", "tile 1") + "\nlimit 1 from 0 0 to 1 1"
@@ -21,11 +25,68 @@ test "conflicts are reported, and exit with 1 once the files are written" with s
   })
 }
 
+test "overlapping strokes are scaled down, but not where they add up to exactly 255"
+    with scenarios {
+  on_machine(() => {
+    world = Sketch("grass rock sand snow", "base grass\n", ["AA"])
+      .with_picture("strokes/rock", [120, 85])
+      .with_picture("strokes/sand", [120, 85])
+      .with_picture("strokes/snow", [120, 85])
+    stdout = "1 tile painted, 0 cut down to the limit, 0 rules never showed, 1 conflict\n"
+    expect world.paint() == CommandResult { exit_code: 1, stdout }
+    expect weights().tiles == [[("rock", [85, 85]), ("sand", [85, 85]), ("snow", [85, 85])]]
+    expect_conflict(
+      "strokes of rock, sand, snow add up to more than 255 in 1 cell, first at x 0 y 0"
+    )
+  })
+}
+
+test "of too many hand-painted materials, the faintest is dropped with a conflict" with scenarios {
+  on_machine(() => {
+    world = Sketch("grass rock sand", "limit 2\nbase grass\n", ["AAA"])
+      .with_picture("strokes/grass", [100, 0, 0])
+      .with_picture("strokes/rock", [0, 50, 0])
+      .with_picture("strokes/sand", [0, 0, 60])
+    stdout = "1 tile painted, 1 cut down to the limit, 0 rules never showed, 1 conflict\n"
+    expect world.paint() == CommandResult { exit_code: 1, stdout }
+    expect weights().tiles == [[("grass", [255, 255, 195]), ("sand", [0, 0, 60])]]
+    expect_conflict("too many materials are painted by hand, so the strokes of rock were dropped")
+  })
+}
+
+// Half of it is grass and half is rock, but it has only one slot.
+const foothill = Sketch(
+  "grass rock",
+  "limit 1\nbase grass\nrule cliffs paints rock\n  where h above 100\n",
+  ["AAzz"],
+)
+
+test "hand paint that fills a tile is a conflict if it ties with what was dropped" with scenarios {
+  on_machine(() => {
+    world = foothill.with_picture("strokes/rock", [1, 0, 1, 0])  // The rules use 509 of each.
+    stdout = "1 tile painted, 1 cut down to the limit, 0 rules never showed, 1 conflict\n"
+    expect world.paint() == CommandResult { exit_code: 1, stdout }
+    expect weights().tiles == [[("rock", [255, 255, 255, 255])]]
+    expect_conflict(
+      "hand-painted materials take every slot, so rock also fills the unpainted ground"
+    )
+  })
+}
+
+test "hand paint that fills a tile is no conflict if the rules use its material most"
+    with scenarios {
+  on_machine(() => {
+    world = foothill.with_picture("strokes/rock", [1, 0, 0, 0])  // Rock has 510, and grass 509.
+    stdout = "1 tile painted, 1 cut down to the limit, 0 rules never showed, 0 conflicts\n"
+    expect world.paint() == CommandResult { stdout }
+    expect weights().tiles == [[("rock", [255, 255, 255, 255])]]
+  })
+}
+
 fn expect_mark_takeover(result: CommandResult, filler: Str) {
   stdout = "1 tile painted, 1 cut down to the limit, 1 rule never showed, 1 conflict\n"
   expect result == CommandResult { exit_code: 1, stdout }
-  line = "  tile 0 0: a marked material takes a slot, so {filler} fills the unpainted ground\n"
-  expect report().contains("\n{line}\n")
+  expect_conflict("a marked material takes a slot, so {filler} fills the unpainted ground")
 }
 
 test "a dab of rock that fills a meadow, because of a marked road, is a conflict" with scenarios {

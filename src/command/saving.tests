@@ -3,7 +3,7 @@ import server/scenarios { read_file, run_command, set_disk_fault, write_file }
 import ./runs {
   Outputs, outputs, outputs_of, past_last_operation, run_and_pause, with_hill_and_flat,
 }
-import ./sketch { hill }
+import ./sketch { Sketch, hill, on_machine }
 
 test "whatever fails, the files are whole and from one run" with scenarios {
   with_hill_and_flat(() => {
@@ -79,5 +79,15 @@ test "a picture that's written to while it's read exits with 2, and the old file
       (2, "terrain-paint: {path}: it has changed since it was read\n", outputs_of("flat")),
       (0, "", of_first),
     ]
+  })
+}
+
+test "a file that's in the output folder's place exits with 3, and is left as it was"
+    with scenarios {
+  on_machine(() => {
+    write_file("out", "notes\n")
+    result = Sketch("grass", "base grass\n", ["AAAA"]).paint()
+    expect result.exit_code == 3 and result.stdout == "" and result.stderr.contains("out")
+    expect read_file("out") == "notes\n"
   })
 }

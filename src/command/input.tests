@@ -1,6 +1,6 @@
-// Worlds and command lines that are refused.
+// Mistakes in a world or a command line, and what comes of them.
 import server/scenarios { CommandResult, run_command }
-import ./sketch { Sketch, band, has_output_folder, hill, on_machine }
+import ./sketch { Sketch, band, has_output_folder, hill, on_machine, report, weights }
 
 fn expect_refusal(world: Sketch, message: Str) {
   expect world.paint() == CommandResult { exit_code: 2, stderr: "terrain-paint: {message}\n" }
@@ -48,5 +48,16 @@ test "hand paint in a folder named Strokes exits with 2, and nothing is written"
       world,
       "w/Strokes: hand paint goes in a folder named `strokes`, with no capitals",
     )
+  })
+}
+
+test "commenting out only a `rule` line gives its conditions to the rule before it" with scenarios {
+  on_machine(() => {
+    lines = "base grass\nrule cliffs paints rock\n  where h above 100\n\n"
+      + "// rule beach paints sand\n  where h below 70\n"
+    stdout = "1 tile painted, 0 cut down to the limit, 1 rule never showed, 0 conflicts\n"
+    expect Sketch("grass rock sand", lines, ["AAzz"]).paint() == CommandResult { stdout }
+    expect weights().tiles == [[("grass", [255, 255, 255, 255])]]
+    expect report().contains("  cliffs (line 6): it matches no cell\n")
   })
 }
