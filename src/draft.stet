@@ -3,7 +3,6 @@
 // It does without a `file_changes.Writer`, which would copy every byte once more, and can't be
 // synced while it's being added to.
 import file_changes { PendingFile, SaveOptions }
-import file_details
 import io
 import system { FileId, FsError, Overwrite }
 import tasks
@@ -25,26 +24,6 @@ pub fn with_draft<T: Owned, E>(
       write(pending, Draft { file: pending.file, name: folder.name_of(name) })
     },
   )
-}
-
-// Returns where a save to `path` would go, as a name below `out`. That's `name` unless it's a link,
-// which `io.save` follows and a draft doesn't. A link that leads outside `out` is left to be
-// refused.
-pub fn follow_link(out: Path, path: Path, name: Str) -> Text {
-  :other(target) = Disk.save_target(path) else return name
-  resolved = io.real_path(path) catch io.Error { reason: :missing, .. } { target }
-
-  // A missing file's path may start at the working folder, which this program can't look at.
-  if not resolved.starts_with("/") { return follow_relative_links(out, name) }
-  resolved.strip_prefix("{io.real_path(out)}/") else name
-}
-
-fn follow_relative_links(out: Path, name: Str) -> Text {
-  folder = io.Folder.open_to_read(out)
-  if folder.stat(name)?.kind != :link { return name }
-  parent = name[..(name.find_last('/') else -1) + 1]
-  target = system.decode_file_name(file_details.link_target_in(folder, name))
-  follow_relative_links(out, file_details.resolve_inside_text(out, "{parent}{target}", :keep_link))
 }
 
 pub fn Draft.add(edit self, bytes: [u8]) {

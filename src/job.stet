@@ -3,6 +3,7 @@
 import file_changes { PendingFile }
 import io
 import ./draft { Draft }
+import ./output { preview_name, report_name }
 import ./passes { paint_world }
 import ./report { Report }
 import ./world { World }
@@ -25,7 +26,7 @@ pub fn run(world_folder: Path, out: Path) -> Report {
   ]
 
   // No output is removed or replaced while the old report is still there.
-  claim before io.Folder.remove(_, name, _) { name == "report.txt" or is_report_removed() }
+  claim before io.Folder.remove(_, name, _) { name == report_name or is_report_removed() }
   claim before PendingFile.commit(_) { is_report_removed() }
 
   // A world that's bad from the start is refused at once, before there's an output folder.
@@ -34,40 +35,16 @@ pub fn run(world_folder: Path, out: Path) -> Report {
   io.make_folders(out)
   folder = io.Folder.open_to_edit(out)
   _lock = folder.lock()
-  check_in_place(folder, out)
+  output.check_in_place(folder, out)
   world = World.open(world_folder)
-  paint_and_save(world, folder, find_weights(folder, out))
+  paint_and_save(world, folder, output.make_way(folder, out))
 }
 
-// Fails if `out` no longer leads to the folder that was opened by that name.
-fn check_in_place(folder: io.Folder, out: Path) {
-  if io.stat(out) is some(named) and folder.stat() is some(opened) and named.is_same_file(opened) {
-    return
-  }
-
-  fail io.error(out, :changed)
-}
-
-// Returns the name in `folder` to save the weights under.
-fn find_weights(folder: io.Folder, out: Path) -> Text {
-  if folder.stat("weights.bin")?.kind != :link { return "weights.bin" }
-
-  // The link may lead through one of these, which won't be there once the run is over.
-  if ["preview.png", "report.txt"].any(other => folder.stat(other)?.kind == :link) {
-    remove_report_and_preview(folder)
-  }
-
-  name = draft.follow_link(out, "{out}/weights.bin", "weights.bin")
-  check_in_place(folder, out)  // Otherwise that may have been another folder's link.
-  if name is "preview.png" | "report.txt" { fail folder.error("weights.bin", :link) }
-  name
-}
-
-// The files in `folder` are always from one run. An earlier run's report and preview are only
-// removed once the new weights are ready to take the place of the old, and the new report is saved
-// last.
-fn paint_and_save(world: World, folder: io.Folder, weights_name: Str) -> Report {
-  // The new files are only kept if the pictures were found unchanged after they were last read.
+// The files in `folder` are always from one run. This removes an earlier run's report and preview
+// only once the new weights are ready to take the place of the old, and saves the new report last.
+fn paint_and_save(world: World, folder: io.Folder, weights_target: Str) -> Report {
+  // Nothing is removed or replaced until the pictures are found unchanged, after their last read.
+  claim before io.Folder.remove(_, _, _) { World.check_unchanged returned _ }
   claim before PendingFile.commit(_) { World.check_unchanged returned _ }
   claim before paint_world(_, _, _) { World.check_unchanged never called }
 
@@ -78,15 +55,13 @@ fn paint_and_save(world: World, folder: io.Folder, weights_name: Str) -> Report 
 
   claim if succeeds { save_report returned _ }
 
-  // A draft can't take the place of a folder, even an empty one.
-  if folder.stat("preview.png")?.kind == :folder { remove_report_and_preview(folder) }
-  report = draft.with_draft(folder, weights_name, :writable, (pending_weights, weights) => {
-    draft.with_draft(folder, "preview.png", :anything, (pending_picture, picture) => {
+  report = draft.with_draft(folder, weights_target, :writable, (pending_weights, weights) => {
+    draft.with_draft(folder, preview_name, :anything, (pending_picture, picture) => {
       report = draft.while_syncing([weights, picture], () => paint_world(world, weights, picture))
       weights.sync()
       picture.sync()
       world.check_unchanged()
-      remove_report_and_preview(folder)
+      output.remove_report_and_preview(folder)
       pending_weights.commit()
       pending_picture.commit()
       report
@@ -97,15 +72,10 @@ fn paint_and_save(world: World, folder: io.Folder, weights_name: Str) -> Report 
   report
 }
 
-fn remove_report_and_preview(folder: io.Folder) {
-  folder.remove("report.txt")
-  folder.remove("preview.png")
-}
-
 fn save_report(report: Report, world: World, folder: io.Folder) {
-  folder.save_with("report.txt", add => report.write(world.recipe, add))
+  folder.save_with(report_name, add => report.write(world.recipe, add))
 }
 
 spec fn is_report_removed() -> Bool {
-  any io.Folder.remove(_, name, _) returned _ { name == "report.txt" }
+  any io.Folder.remove(_, name, _) returned _ { name == report_name }
 }

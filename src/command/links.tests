@@ -42,3 +42,13 @@ test "wherever the folder's links lead, a run leaves its three files, or no repo
     }
   })
 }
+
+test "a weights.bin that leads to the report is refused before a folder in the way is cleared"
+    with scenarios {
+  with_hill_and_flat(() => {
+    write_file("out/report.txt", "old")
+    write_file("out/preview.png/notes.txt", "mine")
+    link_in("out", "weights.bin", "report.txt")
+    expect run_command("w out").exit_code == 3 and read_file("out/report.txt") == "old"
+  })
+}
