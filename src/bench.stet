@@ -5,7 +5,6 @@ import ./cuts { Cuts }
 import ./lookahead { Lookahead }
 import ./preview { Frame, Piece, Strip }
 import ./recipe { Place }
-import ./region { Region }
 import ./report { Report }
 import ./rows { Rows }
 import ./tile { Ground, Painter }
@@ -27,14 +26,11 @@ pub fn Bench.new(world: World, frame: Frame) -> Bench {
 
 // Returns how each of a window's tiles is cut down.
 pub fn Bench.cut(edit self, world: World, window: Window) -> List<Cut?> {
-  world.read_grids(window.area, edit @grids)
   var cuts = List<Cut?>()
-  for number in 0..window.dabs.size {
-    (region, strokes) = (window.tile(number), window.strokes(number))
-    ground = Ground { region, limit: window.limits[number], grids: @grids, strokes, neighbors: [] }
-    var ahead = Lookahead(Region { ..region, x: region.x + region.width }, 0, 0)
-    cuts.push(@painter.cut(ground, () => ahead.step(@grids, [])))
-  }
+  each_tile(world, none, window, edit @grids, (_, ground) => {
+    var ahead = Lookahead.after(ground.region, 0, 0)
+    cuts.push(@painter.cut(ground, () => ahead.step(ground.grids, [])))
+  })
 
   cuts
 }
@@ -48,26 +44,37 @@ pub fn Bench.paint(
   take weights: List<u8>,
 ) -> Painted {
   recipe = world.recipe
-  world.read_grids(window.area, edit @grids)
   @strip.start(window.area)
   weights.clear()
   weights.reserve_exact(
     window.dabs.size * weights_file.tile_size(window.tile(0).cells(), usual_layers)
   )
   var report = Report(recipe)
-  for number in 0..window.dabs.size {
-    region = window.tile(number)
-    place = Place { column: region.x / recipe.tile_size, row: region.y / recipe.tile_size }
-    strokes = window.strokes(number)
-    neighbors = cuts?.around(place) else []
-    ground = Ground { region, limit: window.limits[number], grids: @grids, strokes, neighbors }
-    next = Region { ..region, x: region.x + region.width }
-    var ahead = Lookahead(next, weights.size, usual_layers * region.cells())
-    tile = @painter.paint(ground, () => ahead.step(@grids, weights))
+  each_tile(world, cuts, window, edit @grids, (place, ground) => {
+    var ahead = Lookahead.after(ground.region, weights.size, usual_layers * ground.region.cells())
+    tile = @painter.paint(ground, () => ahead.step(ground.grids, weights))
     weights_file.add_tile(edit weights, tile.layers)
-    @strip.add_tile(region, tile.layers, recipe.materials)
+    @strip.add_tile(ground.region, tile.layers, recipe.materials)
     report.add_tile(place, tile)
-  }
+  })
 
   Painted { weights, preview: @strip.finish(), report }
+}
+
+// Reads the window's part of each grid into `grids`, and visits its tiles from the left.
+fn each_tile(
+  world: World,
+  cuts: Cuts?,
+  window: Window,
+  edit grids: List<Rows>,
+  visit: fn(Place, Ground),
+) {
+  world.read_grids(window.area, edit grids)
+  for number, limit in window.limits {
+    region = window.tile(number)
+    place = Place { column: region.x / window.tile_size, row: region.y / window.tile_size }
+    strokes = window.strokes(number)
+    neighbors = cuts?.around(place) else []
+    visit(place, Ground { region, limit, grids, strokes, neighbors })
+  }
 }

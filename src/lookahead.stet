@@ -9,9 +9,10 @@ const line_size = 64
 // `end`.
 pub type Lookahead { tile: Region, x: Size = 0, y: Size = 0, at: Size, end: Size }
 
-// `tile` may be to the right of the grids, and the output beyond its list, since these are only
-// hints.
-pub fn Lookahead.new(tile: Region, output_start: Size, output_size: Size) -> Lookahead {
+// Looks ahead to the tile on the right of `current`. That may be past the end of the grids, and the
+// output beyond its list, since these are only hints.
+pub fn Lookahead.after(current: Region, output_start: Size, output_size: Size) -> Lookahead {
+  tile = Region { ..current, x: current.x + current.width }
   Lookahead { tile, at: output_start, end: output_start + output_size }
 }
 
