@@ -14,7 +14,7 @@ import ./patch {
 import ./recipe { Rule }
 import ./region { Region, nowhere }
 
-// Only the blocks that a rule may reach are kept. They're the first `used` of `covers`, whose room
+// Only the blocks that a rule may cover are kept. They're the first `used` of `covers`, whose room
 // is reused from tile to tile, as is that of `open` and `shares`.
 pub type Coats {
   pub readonly tile: Region = nowhere,

@@ -78,7 +78,7 @@ fn Test.new(condition: Condition, grid_count: Size) -> Test {
   Test { field, noise, ramp: Ramp(condition.edge) }
 }
 
-// Replaces `coats` with those of a tile. It calls `meanwhile` for each block that a rule reaches.
+// Replaces `coats` with those of a tile. It calls `meanwhile` for each block that a rule may cover.
 pub fn Surveyor.survey(edit self, tile: Region, grids: [Rows], edit coats: Coats, meanwhile: fn()) {
   require grids.size + @noises.size == @sheets.size
   claim @recipe == old @recipe
@@ -115,7 +115,7 @@ fn Surveyor.coat(
   claim @has_loaded(each, scene)
   claim coats.started() == (old coats).started() and coats.are_right_down_to(rule, scene)
 
-  blocks = @reach(rule, each, scene)
+  blocks = @find_blocks(rule, each, scene)
   proof sheets_give_cover(self, rule, each, scene, blocks)
   prove if blocks == 0 { is_blank(rule, each, scene) }
   if blocks == 0 { return }
@@ -172,15 +172,15 @@ inline fn extremes(block: patch.Block) -> (u16, u16) {
 }
 
 // Returns the blocks where a rule may give cover, and renders the noises that it needs there.
-fn Surveyor.reach(edit self, rule: Size, each: Patch, scene: ProofOnly<Scene>) -> Blocks {
+fn Surveyor.find_blocks(edit self, rule: Size, each: Patch, scene: ProofOnly<Scene>) -> Blocks {
   require rule < @rules.size
   proved require @has_loaded(each, scene)
   claim @has_loaded(each, scene)
-  claim @has_reached(rule, each, result)
+  claim @has_found_blocks(rule, each, result)
 
   if @rules[rule].strength == 0 { return 0 }
   loop {
-    blocks = narrow(patch.blocks_of(each), @ranges, edit @rules[rule].tests)
+    blocks = sift(patch.blocks_of(each), @ranges, edit @rules[rule].tests)
     field = @missing_field(@rules[rule].tests, blocks) else return blocks
     @render(field, each, scene)
   }
@@ -209,15 +209,15 @@ fn Surveyor.missing_field(self, tests: [Test], blocks: Blocks) -> Size? {
 }
 
 // Returns those of the blocks that no test rules out, and notes which each edge may cross.
-simd fn narrow(blocks: Blocks, ranges: [Ranges], edit tests: [Test]) -> Blocks {
-  claim is_narrowed(tests, ranges, blocks, result)
+simd fn sift(blocks: Blocks, ranges: [Ranges], edit tests: [Test]) -> Blocks {
+  claim is_sifted(tests, ranges, blocks, result)
   claim every number, test in tests {
     test == Test { ..(old tests)[number], crosses: test.crosses }
   }
 
   var left = blocks
   for done, edit test in tests {
-    invariant is_narrowed(tests[..done], ranges, blocks, left)
+    invariant is_sifted(tests[..done], ranges, blocks, left)
 
     (nowhere, everywhere) = test.verdicts(ranges)
     test.crosses = ~(nowhere | everywhere)

@@ -8,9 +8,9 @@ pub table Side | before: u8 | past: u8 {
 
 // A sample and its wobble add up to between -65535 and 131070, so a threshold that's further out
 // than this, even by half of the widest fade, acts just as one at this distance does.
-const reach = 1 << 18
+const max_threshold = 1 << 18
 
-type Start = i32 where -2 * reach <= it <= reach
+type Start = i32 where -2 * max_threshold <= it <= max_threshold
 type Width = u16 where it > 0
 
 // The edge rises from nothing at `start` to full cover at `start + width`, or the other way round
@@ -39,7 +39,7 @@ pub fn Edge.new(side: Side, threshold: i128, fade: u16 = 0, wobble: u16 = 0) -> 
   width = max(fade, 1)
   Edge {
     side,
-    start: i32(max(-reach, min(threshold, reach)) - Int(width).ceil_div(2)),
+    start: i32(max(-max_threshold, min(threshold, max_threshold)) - Int(width).ceil_div(2)),
     width,
     wobble,
   }
@@ -60,7 +60,7 @@ pub fn Edge.narrow(side: Side, low: i128, high: i128, wobble: u16) -> Edge {
     }
   }
 
-  start = Int(max(-256 * reach, min(low, 256 * reach)))
+  start = Int(max(-256 * max_threshold, min(low, 256 * max_threshold)))
   Edge {
     side,
     start: i32(start.floor_div(256)),

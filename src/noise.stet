@@ -202,7 +202,7 @@ inline fn ease_across(corners: [u16], picks: [Lane; lanes], easing: Row, strengt
   for k in 0..lanes { rights[k] = corners[k + 1] }
   for k in 0..lanes {
     (left, right) = (lefts[Int(picks[k])], rights[Int(picks[k])])
-    values[k] = blend(part_of(left, strength), part_of(right, strength), easing[k])
+    values[k] = interpolate(part_of(left, strength), part_of(right, strength), easing[k])
   }
 
   values
@@ -274,12 +274,26 @@ inline fn add_octave(
           == between(lines[line + 1][k], lines[line + 3][k], easing[y])
     }
 
-    add_blend(edit left[y], highest, lines[line], lines[line + 2], octave.strength, easing[y])
-    add_blend(edit right[y], highest, lines[line + 1], lines[line + 3], octave.strength, easing[y])
+    add_interpolated(
+      edit left[y],
+      highest,
+      lines[line],
+      lines[line + 2],
+      octave.strength,
+      easing[y],
+    )
+    add_interpolated(
+      edit right[y],
+      highest,
+      lines[line + 1],
+      lines[line + 3],
+      octave.strength,
+      easing[y],
+    )
   }
 }
 
-inline fn add_blend(
+inline fn add_interpolated(
   edit sums: Row,
   highest: u16,
   upper: Row,
@@ -298,10 +312,10 @@ inline fn add_blend(
   }
 
   // The claim shows that this never wraps, and a guard would slow the loop.
-  for k in 0..lanes { sums[k] = sums[k] +% blend(upper[k], lower[k], easing) }
+  for k in 0..lanes { sums[k] = sums[k] +% interpolate(upper[k], lower[k], easing) }
 }
 
-inline fn blend(from: u16, to: u16, easing: u16) -> u16 {
+inline fn interpolate(from: u16, to: u16, easing: u16) -> u16 {
   claim result <= max(from, to)
   claim result == between(from, to, easing)
 

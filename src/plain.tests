@@ -20,7 +20,7 @@ pub data Terrain {
 }
 
 // `weights` has a list for each cell, with an entry for each material.
-pub data PlainTile {
+pub data PlainPainting {
   weights: List<List<Int>>,
   matched: List<Bool>,
   shown_with_no_limit: List<Bool>,
@@ -31,14 +31,14 @@ pub data PlainTile {
   seams: List<Seam>,
 }
 
-pub fn paint_tile(recipe: PlainRecipe, ground: Terrain) -> PlainTile {
+pub fn paint_tile(recipe: PlainRecipe, ground: Terrain) -> PlainPainting {
   materials = List.filled_by(recipe.materials.size, m => Int(m))
   cells = List.filled_by(ground.region.width * ground.region.height, cell => Int(cell))
   covers = cells.map(cell => covers_at(recipe, ground, cell))
-  draft = cells.map(cell => paint_cell(recipe, strokes_at(recipe, ground, cell), covers[cell], []))
+  trial = cells.map(cell => paint_cell(recipe, strokes_at(recipe, ground, cell), covers[cell], []))
   by_hand = materials.map(m => cells.sum(cell => strokes_at(recipe, ground, cell)[m]))
   by_rules = materials.map(m => {
-    draft.sum(cell => cell.automatic[m] + if m == recipe.base { cell.rest } else { 0 })
+    trial.sum(cell => cell.automatic[m] + if m == recipe.base { cell.rest } else { 0 })
   })
 
   used = materials
@@ -55,7 +55,7 @@ pub fn paint_tile(recipe: PlainRecipe, ground: Terrain) -> PlainTile {
     m => ground.neighbors.filter(each => each.cut.dropped.has(m)).map(each => each.region)
   )
   final = if kept == ranked and ground.neighbors == [] {
-    draft
+    trial
   } else {
     cells.map(cell => {
       reaches = droppers.map(others => reach_at(ground.region, cell, others, recipe.blend))
@@ -106,12 +106,12 @@ pub fn paint_tile(recipe: PlainRecipe, ground: Terrain) -> PlainTile {
     if left == [] { none } else { Seam { material: m, weight: left.sum(), cells: left.size } }
   })
 
-  PlainTile {
+  PlainPainting {
     weights,
     matched: List.filled_by(recipe.rules.size, r => covers.any(cell => cell[r] > 0)),
     shown_with_no_limit: List.filled_by(
       recipe.rules.size,
-      r => draft.any(cell => cell.by_rule[r] > 0),
+      r => trial.any(cell => cell.by_rule[r] > 0),
     ),
     shown: List.filled_by(recipe.rules.size, r => final.any(cell => cell.by_rule[r] > 0)),
     kept,

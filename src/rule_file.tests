@@ -64,8 +64,8 @@ test "a threshold is exact, even far outside the range" {
   scale = Scale { field: :grid(0), low: 0, high: 255 }
   expect scale.first_sample_from(10) == 2570 and scale.first_sample_from(10.000001) == 2571
   expect scale.first_sample_from(-0.000001) == 0 and scale.first_sample_from(-1) == -257
-  narrow = "grid g 0 0.000001\nrule r paints snow\nwhere g above 9000000000000"
-  expect parse(opening + narrow).rules[0].conditions[0].edge.is_before(65535, 65535)
+  tiny = "grid g 0 0.000001\nrule r paints snow\nwhere g above 9000000000000"
+  expect parse(opening + tiny).rules[0].conditions[0].edge.is_before(65535, 65535)
 }
 
 test "every number is the one that the plain version reads" (seed: u32) {

@@ -102,7 +102,7 @@ pub fn Painter.paint(edit self, ground: Ground, meanwhile: fn()) -> Tile {
 
   cells = ground.region.cells()
   var canvas = Canvas(cells, ground.strokes)
-  (draft, choice) = @draft(ground, canvas, meanwhile)
+  (trial, choice) = @lay_trial(ground, canvas, meanwhile)
   Choice { usages, is_kept, filler } = choice
   dropped = dropped_materials(usages, is_kept)
   proof paint_is_measured(usages, ground.strokes)
@@ -128,7 +128,7 @@ pub fn Painter.paint(edit self, ground: Ground, meanwhile: fn()) -> Tile {
     edit layers,
     proof_only(kept.layering(is_kept)),
   )
-  fates = fates_of(@recipe.rules, @coats.matches(@recipe.rules.size), is_kept, draft, final)
+  fates = fates_of(@recipe.rules, @coats.matches(@recipe.rules.size), is_kept, trial, final)
 
   var conflicts = losses(ground, usages, dropped)
   if not @recipe.is_base_or_stand_in(filler)
@@ -153,7 +153,7 @@ pub fn Painter.cut(edit self, ground: Ground, meanwhile: fn()) -> Cut? {
     choice.is_right_for(plain_tile(old @recipe, ground), ground.limit) and choice.makes(result)
   }
 
-  (_, choice) = @draft(ground, Canvas(ground.region.cells(), ground.strokes), meanwhile)
+  (_, choice) = @lay_trial(ground, Canvas(ground.region.cells(), ground.strokes), meanwhile)
   dropped = dropped_materials(choice.usages, choice.is_kept)
   if dropped.is_empty() { return none }
   Cut { kept: kept_materials(choice.is_kept), dropped }
@@ -168,9 +168,14 @@ spec fn plain_tile(recipe: Recipe, ground: Ground) -> PlainTile {
   }
 }
 
-// Lays all the rules under the strokes, with no limit and no blending, and chooses the materials
-// from that. It leaves the tile's coats ready to be laid again.
-fn Painter.draft(edit self, ground: Ground, strokes: Canvas, meanwhile: fn()) -> (Laid, Choice) {
+// A tile's trial has all the rules under the strokes, with no limit and no blending. This lays it,
+// and chooses the materials from it. It leaves the tile's coats ready to be laid again.
+fn Painter.lay_trial(
+  edit self,
+  ground: Ground,
+  strokes: Canvas,
+  meanwhile: fn(),
+) -> (Laid, Choice) {
   spec plain = plain_tile(old @recipe, ground)
   proved require strokes.has_only(ground.strokes, ground.strokes.size)
   proved require strokes.cells() == ground.region.width * ground.region.height
@@ -180,7 +185,7 @@ fn Painter.draft(edit self, ground: Ground, strokes: Canvas, meanwhile: fn()) ->
   @surveyor.survey(ground.region, ground.grids, edit @coats, meanwhile)
   var layers = List<Layer>()
   anything = @recipe.materials.map(_ => true)
-  draft = @coats.lay(
+  trial = @coats.lay(
     @recipe.rules,
     strokes.open,
     anything,
@@ -188,8 +193,8 @@ fn Painter.draft(edit self, ground: Ground, strokes: Canvas, meanwhile: fn()) ->
     edit layers,
     proof_only(plain.unlimited()),
   )
-  choice = Choice(@usages(ground, draft, proof_only(plain)), ground.limit, @recipe)
-  (draft, choice)
+  choice = Choice(@usages(ground, trial, proof_only(plain)), ground.limit, @recipe)
+  (trial, choice)
 }
 
 // `filler` gets whatever weight the other materials leave.
@@ -453,10 +458,10 @@ fn losses(ground: Ground, usages: [Usage], dropped: [Size]) -> List<Conflict> {
   conflicts
 }
 
-fn Painter.usages(self, ground: Ground, draft: Laid, plain: ProofOnly<PlainTile>) -> List<Usage> {
+fn Painter.usages(self, ground: Ground, trial: Laid, plain: ProofOnly<PlainTile>) -> List<Usage> {
   spec unlimited = plain.unlimited()
   proved require plain.scene.recipe == @recipe and plain.strokes == ground.strokes
-  proved require draft.is_total_of(unlimited)
+  proved require trial.is_total_of(unlimited)
   claim measures(result, ground.strokes) and are_uses(result, plain)
 
   var usages = @recipe.materials.map(material => Usage { is_marked: material.is_marked })
@@ -464,7 +469,7 @@ fn Painter.usages(self, ground: Ground, draft: Laid, plain: ProofOnly<PlainTile>
 
   spec amounts = range_list(0, @recipe.rules.size).map(rule => unlimited.amount(rule))
   spec by_hand = usages
-  prove amounts.sum() == draft.amounts.sum()
+  prove amounts.sum() == trial.amounts.sum()
   for r, rule in @recipe.rules {
     invariant every material, usage in usages {
       usage.by_hand == by_hand[material].by_hand
@@ -472,10 +477,10 @@ fn Painter.usages(self, ground: Ground, draft: Laid, plain: ProofOnly<PlainTile>
         and usage.by_rules == model.amount_of(material, @recipe.rules[..r], amounts)
     }
 
-    usages[rule.material].by_rules += draft.amounts[r]
+    usages[rule.material].by_rules += trial.amounts[r]
   }
 
-  usages[@recipe.base].by_rules += draft.open
+  usages[@recipe.base].by_rules += trial.open
   usages
 }
 
@@ -541,7 +546,7 @@ fn fates_of(
   rules: [Rule],
   is_matched: [Bool],
   is_kept: [Bool],
-  draft: Laid,
+  trial: Laid,
   final: Laid,
 ) -> List<Fate> {
   claim result.size == final.amounts.size
@@ -550,13 +555,13 @@ fn fates_of(
   var fates = List.filled(final.amounts.size, Fate.unmatched)
   for rule, amount in final.amounts {
     fates[rule] =
-      fate_of(is_matched[rule], draft.amounts[rule], is_kept[rules[rule].material], amount)
+      fate_of(is_matched[rule], trial.amounts[rule], is_kept[rules[rule].material], amount)
   }
 
   fates
 }
 
-table fate_of(is_matched: Bool, draft_amount: Size, is_kept: Bool, final_amount: Size) -> Fate {
+table fate_of(is_matched: Bool, trial_amount: Size, is_kept: Bool, final_amount: Size) -> Fate {
   false | _ | _     | 0 => :unmatched
   true  | 0 | _     | 0 => :covered
   true  | _ | false | 0 => :dropped

@@ -22,8 +22,8 @@ def seconds_to_paint(areas):
 def layouts():
     rng = random.Random(1)
 
-    def scattered(count, max_side, reach=SIDE):
-        corners = [(rng.randrange(reach), rng.randrange(reach)) for _ in range(count)]
+    def scattered(count, max_side, extent=SIDE):
+        corners = [(rng.randrange(extent), rng.randrange(extent)) for _ in range(count)]
         return [(x, y, x + rng.randrange(max_side), y + rng.randrange(max_side)) for x, y in corners]
 
     yield "one for each tile", [(x, y, x, y) for y in range(SIDE) for x in range(SIDE)]

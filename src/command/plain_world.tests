@@ -4,7 +4,7 @@ import server/scenarios
 import ../blend { Cut, Neighbor }
 import ../canvas { Layer }
 import ../generated { any_blend, any_limits, any_marks, any_rule_file, any_samples, any_strokes }
-import ../plain { PlainTile, Terrain }
+import ../plain { PlainPainting, Terrain }
 import ../plain_rules { PlainRecipe }
 import ../region { Region }
 import ../tile { Conflict, Overlap }
@@ -110,7 +110,7 @@ data Prediction {
 }
 
 // `place` is how the report begins a line about the tile.
-data Placed { place: Text, limit: Int, tile: PlainTile }
+data Placed { place: Text, limit: Int, tile: PlainPainting }
 
 fn predict(world: Generated) -> Prediction {
   recipe = plain_rules.read(world.sketch.rules)
@@ -160,7 +160,7 @@ fn plain_cut(recipe: PlainRecipe, terrain: Terrain) -> Neighbor? {
   Neighbor { region: terrain.region, cut }
 }
 
-fn layers_of(tile: PlainTile) -> Layers {
+fn layers_of(tile: PlainPainting) -> Layers {
   List
     .filled_by(generated.material_count, m => ("m{m}", tile.weights.map(cell => u8(cell[m]))))
     .filter(layer => layer.1.any(weight => weight > 0))

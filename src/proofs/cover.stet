@@ -67,7 +67,7 @@ spec fn is_flat(edge: Edge, cover: u8, samples: Ranges, noises: Ranges, number: 
 
 // A block is only ruled out if an edge covers none of it. In one that's left, an edge is only
 // passed over if it covers all of it.
-spec fn is_narrowed(tests: [Test], ranges: [Ranges], blocks: Blocks, left: Blocks) -> Bool {
+spec fn is_sifted(tests: [Test], ranges: [Ranges], blocks: Blocks, left: Blocks) -> Bool {
   every number in 0..block_count {
     if has(left, number) {
       has(blocks, number) and every test in tests {
@@ -99,13 +99,13 @@ spec fn Surveyor.are_ready(self, tests: [Test], blocks: Blocks) -> Bool {
   }
 }
 
-spec fn Surveyor.has_reached(self, rule: Size, each: Patch, blocks: Blocks) -> Bool {
+spec fn Surveyor.has_found_blocks(self, rule: Size, each: Patch, blocks: Blocks) -> Bool {
   @rules.get(rule) is some(plan)
     and @are_ready(plan.tests, blocks)
     and if plan.strength == 0 {
       blocks == 0
     } else {
-      is_narrowed(plan.tests, @ranges, patch.blocks_of(each), blocks)
+      is_sifted(plan.tests, @ranges, patch.blocks_of(each), blocks)
     }
 }
 
@@ -170,7 +170,7 @@ proof fn sheets_give_cover(
   scene: Scene,
   blocks: Blocks,
 ) {
-  require surveyor.has_loaded(each, scene), surveyor.has_reached(rule, each, blocks)
+  require surveyor.has_loaded(each, scene), surveyor.has_found_blocks(rule, each, blocks)
   claim every y in 0..each.height {
     every x in 0..each.width {
       scene.cover_at(rule, each.x + x, each.y + y) == surveyor.cover_at(rule, blocks, x, y)
@@ -203,7 +203,7 @@ proof fn sheets_give_cell(
   x: Int,
   y: Int,
 ) {
-  require surveyor.has_loaded(each, scene), surveyor.has_reached(rule, each, blocks)
+  require surveyor.has_loaded(each, scene), surveyor.has_found_blocks(rule, each, blocks)
   require 0 <= x < each.width, 0 <= y < each.height
   claim scene.cover_at(rule, each.x + x, each.y + y) == surveyor.cover_at(rule, blocks, x, y)
 
