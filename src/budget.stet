@@ -33,41 +33,8 @@ pub spec fn is_fair(is_kept: [Bool], usages: [Usage], limit: Int) -> Bool {
     }
 }
 
-// Returns whether each material is kept. Of two that are used equally, the later is dropped first.
+// Returns whether each material is kept.
 pub fn choose(usages: [Usage], limit: Size) -> List<Bool> {
-  claim result.size == usages.size
-
-  // The tile is within its limit, and loses no more than it has to.
-  claim result.count(is_kept => is_kept)
-    == min(limit, usages.count(u => u.by_hand + u.by_rules > 0))
-
-  // No slot is spent on a material that the tile doesn't use.
-  claim every m in 0..usages.size {
-    if result[m] { usages[m].by_hand + usages[m].by_rules > 0 }
-  }
-
-  // A hand-painted material only gives way to one with as much hand paint, and an automatic one
-  // only to a hand-painted one, to one that's used as much or, if it's unmarked, to a marked one.
-  claim every kept in 0..usages.size {
-    every lost in 0..usages.size {
-      if result[kept] and not result[lost] {
-        usages[kept].by_hand >= usages[lost].by_hand
-          and (usages[kept].by_hand > 0
-            or usages[kept].by_rules >= usages[lost].by_rules
-            or (usages[kept].is_marked and not usages[lost].is_marked))
-      }
-    }
-  }
-
-  // A marked material that the tile would use never loses its slot to an unmarked automatic one.
-  claim every lost, usage in usages {
-    if usage.is_marked and usage.by_hand + usage.by_rules > 0 and not result[lost] {
-      every kept, other in usages {
-        if result[kept] { other.is_marked or other.by_hand > 0 }
-      }
-    }
-  }
-
   claim is_fair(result, usages, limit)
 
   var is_kept = usages.map(usage => usage.is_wanted())
@@ -97,4 +64,36 @@ fn next_to_drop(usages: [Usage], is_kept: [Bool]) -> Size {
   }
 
   least
+}
+
+// What artists can count on, in other words than `is_fair`'s, so that a slip there would show here.
+pub proof fn fairness_does_no_harm(is_kept: [Bool], usages: [Usage], limit: Size) {
+  require is_fair(is_kept, usages, limit)
+
+  // No slot is spent on a material that the tile doesn't use.
+  claim every m in 0..usages.size {
+    if is_kept[m] { usages[m].by_hand + usages[m].by_rules > 0 }
+  }
+
+  // A hand-painted material only gives way to one with as much hand paint, and an automatic one
+  // only to a hand-painted one, to one that's used as much or, if it's unmarked, to a marked one.
+  claim every kept in 0..usages.size {
+    every lost in 0..usages.size {
+      if is_kept[kept] and not is_kept[lost] {
+        usages[kept].by_hand >= usages[lost].by_hand
+          and (usages[kept].by_hand > 0
+            or usages[kept].by_rules >= usages[lost].by_rules
+            or (usages[kept].is_marked and not usages[lost].is_marked))
+      }
+    }
+  }
+
+  // A marked material that the tile would use never loses its slot to an unmarked automatic one.
+  claim every lost, usage in usages {
+    if usage.is_marked and usage.by_hand + usage.by_rules > 0 and not is_kept[lost] {
+      every kept, other in usages {
+        if is_kept[kept] { other.is_marked or other.by_hand > 0 }
+      }
+    }
+  }
 }
