@@ -1,15 +1,13 @@
 // Reads the artists' rule file, which README.md describes.
 import fnv
-import ./edge { Edge, Side }
+import ./edge { Side }
 import ./noise { Pattern, Spacing }
 import ./recipe { AreaLimit, Condition, Field, Limit, Material, Place, Recipe, Rule, TileSize }
+import ./scale { Scale }
 import ./words { Number, Problem, Words, refuse }
 
 // `line` is none if the mistake is something that the file lacks.
 pub data Mistake { line: Size?, message: Text }
-
-// A field, and what its darkest and brightest samples stand for.
-data Scale { field: Field, low: Number, high: Number } where low < high
 
 // Its line is kept, since it can only be checked once the tile size is known.
 data Blend { cells: Size, line: Size }
@@ -24,7 +22,7 @@ type Parser {
   area_limits: List<AreaLimit> = [],
   grids: List<Text> = [],
   noises: List<Pattern> = [],
-  scales: Map<Text, Scale> = Map(),
+  fields: Map<Text, (Field, Scale)> = Map(),
   materials: List<Material> = [],
   rules: List<Rule> = [],
 }
@@ -145,7 +143,7 @@ fn Parser.read_grid(edit self, edit words: Words) {
   low = words.number("the value of black")
   high = words.number("the value of white")
   if high <= low { refuse("the value of white has to be above that of black") }
-  @add_field(name, Scale { field: :grid(@grids.size), low, high })
+  @add_field(name, :grid(@grids.size), Scale { low, high })
   @grids.push(name)
 }
 
@@ -159,15 +157,15 @@ fn Parser.read_noise(edit self, edit words: Words) {
     1
   }
 
-  @add_field(name, Scale { field: :noise(@noises.size), low: 0, high: 100 })
+  @add_field(name, :noise(@noises.size), Scale { low: 0, high: 100 })
 
   // The name is the seed, so that adding or moving another noise doesn't change this one.
   @noises.push(Pattern { seed: fnv.hash_32(name), spacing, octaves })
 }
 
-fn Parser.add_field(edit self, name: Str, scale: Scale) {
-  if @scales.has(name) { refuse("there's already a grid or a noise named `{name}`") }
-  @scales[name] = scale
+fn Parser.add_field(edit self, name: Str, field: Field, scale: Scale) {
+  if @fields.has(name) { refuse("there's already a grid or a noise named `{name}`") }
+  @fields[name] = (field, scale)
 }
 
 fn Parser.read_material(edit self, edit words: Words) {
@@ -195,25 +193,36 @@ fn Parser.read_rule(edit self, edit words: Words, line: Size) {
 }
 
 fn Parser.read_condition(edit self, edit words: Words) {
-  scale = @read_field_name(edit words)
+  (field, scale) = @read_field_name(edit words)
   side = words.read("`above` or `below`", word => Side.from_name(word))
   threshold = words.number("a threshold")
-  fade: Number = if words.accept("fade") { words.number("a fade") } else { 0 }
-  scale.check_distance(fade)
+  fade: Number = if words.accept("fade") { fitting(words.number("a fade"), scale) } else { 0 }
   var wobble: u16 = 0, wobble_by: Size? = none
   if words.accept("wobble") {
-    wobble = scale.samples_in(words.number("a wobble"))
+    wobble = scale.samples_in(fitting(words.number("a wobble"), scale))
     words.demand("by")
-    :noise(number) = @read_field_name(edit words).field else refuse("a wobble has to be by a noise")
+    (:noise(number), _) = @read_field_name(edit words) else refuse("a wobble has to be by a noise")
     wobble_by = number
   }
 
   edit rule = @rules.last() else refuse("`where` has to follow a rule")
   rule.conditions.push(Condition {
-    field: scale.field,
+    field,
     edge: scale.edge(side, threshold, fade, wobble),
     wobble_by,
   })
+}
+
+// Returns a fade or a wobble, unless it has to be refused.
+fn fitting(distance: Number, scale: Scale) -> Number {
+  claim succeeds == (0 <= distance.units <= scale.high.units - scale.low.units)
+  claim if succeeds { result == distance }
+
+  if not scale.fits(distance) {
+    refuse("a fade or a wobble has to be from 0 to the whole range of its grid or noise")
+  }
+
+  distance
 }
 
 fn Parser.read_material_name(self, edit words: Words) -> Size {
@@ -222,90 +231,7 @@ fn Parser.read_material_name(self, edit words: Words) -> Size {
     else refuse("no material named `{name}` comes before this line")
 }
 
-fn Parser.read_field_name(self, edit words: Words) -> Scale {
+fn Parser.read_field_name(self, edit words: Words) -> (Field, Scale) {
   name = words.name("a grid or a noise")
-  @scales.get(name) else refuse("no grid or noise named `{name}` comes before this line")
-}
-
-fn Scale.span(self) -> i128 { i128(@high.units) - @low.units }
-
-// A fade is narrow if it's at least one sample wide, but under 256. Its ends are rounded inwards,
-// to 256ths of a sample. Any other is rounded to whole samples.
-fn Scale.edge(self, side: Side, threshold: Number, fade: Number, wobble: u16) -> Edge {
-  spec range = @high.units - @low.units
-  spec is_narrow = range <= fade.units * 65535 < 256 * range
-
-  // At a narrow fade's ends and beyond, give or take the wobble, the cover is all or nothing.
-  claim if is_narrow { succeeds }
-  claim if succeeds and is_narrow {
-    every sample: u16 {
-      every noise: u16 {
-        if 2 * @excess(sample - wobble, threshold) >= fade.units * 65535 {
-          result.cover_at(sample, noise) == side.past
-        }
-      }
-    }
-  }
-
-  claim if succeeds and is_narrow {
-    every sample: u16 {
-      every noise: u16 {
-        if 2 * @excess(sample + wobble, threshold) <= -fade.units * 65535 {
-          result.cover_at(sample, noise) == side.before
-        }
-      }
-    }
-  }
-
-  // And it's less than 2/256 of a sample narrower than it was written.
-  claim if succeeds and is_narrow {
-    result.fraction is not none and 0 <= 256 * fade.units * 65535 - result.width * range < 2 * range
-  }
-
-  width = i128(fade.units) * 65535
-  if not @span() <= width < 256 * @span() {
-    return Edge(side, @first_sample_from(threshold), @samples_in(fade), wobble)
-  }
-
-  middle = (i128(threshold.units) - @low.units) * 65535
-  low = divide_up(256 * middle - 128 * width, @span())
-  high = -divide_up(-256 * middle - 128 * width, @span())
-  Edge.narrow(side, low, high, wobble)
-}
-
-// How much more than `value` a sample stands for, times 65,535.
-spec fn Scale.excess(self, sample: Int, value: Number) -> Int {
-  @low.units * (65535 - sample) + @high.units * sample - value.units * 65535
-}
-
-// Returns the lowest sample that stands for `value` or more. It may be outside 0..=65535.
-fn Scale.first_sample_from(self, value: Number) -> i128 {
-  claim @excess(result - 1, value) < 0 <= @excess(result, value)
-
-  divide_up((i128(value.units) - @low.units) * 65535, @span())
-}
-
-fn divide_up(amount: i128, divisor: i128) -> i128 {
-  require divisor > 0
-  claim (result - 1) * divisor < amount <= result * divisor
-
-  amount / divisor + Int(amount % divisor > 0)
-}
-
-fn Scale.samples_in(self, distance: Number) -> u16 {
-  // Any distance that fits in the range becomes the nearest number of samples.
-  spec range = @high.units - @low.units
-  claim succeeds == (0 <= distance.units <= range)
-  claim if succeeds {
-    -range <= 2 * (result * range - distance.units * 65535) <= range
-  }
-
-  @check_distance(distance)
-  u16((i128(distance.units) * 65535 + @span() / 2) / @span())
-}
-
-fn Scale.check_distance(self, distance: Number) {
-  if not 0 <= distance.units <= @span() {
-    refuse("a fade or a wobble has to be from 0 to the whole range of its grid or noise")
-  }
+  @fields.get(name) else refuse("no grid or noise named `{name}` comes before this line")
 }
