@@ -16,7 +16,7 @@ None.
 7. With blending on, a cell that touches a tile which dropped a material has none of it, except hand
    paint and the ground's remainder, and the report lists all of that.
 8. Blending changes no cell whose gap to every other cut-down tile is the blend's width or more.
-9. For a fade of one step or more, with no wobble, a condition's cover is within 4 of the real
+9. For a fade of one sample or more, with no wobble, a condition's cover is within 4 of the real
    curve, and is exactly all or nothing at the fade's ends and beyond.
 10. The SIMD code gives exactly the weights that the plain version does, and the same world always
     gives the same files.

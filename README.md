@@ -76,13 +76,13 @@ the folder is passed over.
 
 A name has to be declared before it's used. [demo/rules.txt](demo/rules.txt) is a fuller example.
 
-A fade follows the curve 3t² − 2t³. Call 1/65,535 of a grid's or a noise's range a *step*.
-- For a fade of one step or more, with no wobble, the cover is within 4 of that curve, out of 255,
+A fade follows the curve 3t² − 2t³. Call 1/65,535 of a grid's or a noise's range a *sample*.
+- For a fade of one sample or more, with no wobble, the cover is within 4 of that curve, out of 255,
   for the numbers as written. At the fade's ends and beyond, it's exactly all or nothing.
-- A wobble moves that same curve, by whole steps.
-- A fade of under one step is a hard edge, and VALUE itself counts as above it.
-- For a fade of 256 steps or more, VALUE and WIDTH are rounded to whole steps. A narrow fade, from
-  one step up to 256, has its ends placed to 1/256 of a step.
+- A wobble moves that same curve, by whole samples.
+- A fade of under one sample is a hard edge, and VALUE itself counts as above it.
+- For a fade of 256 samples or more, VALUE and WIDTH are rounded to whole samples. A narrow fade, from
+  one sample up to 256, has its ends placed to 1/256 of a sample.
 
 ## How a tile is painted
 Strokes keep their exact weights, and the rules share what's left of each cell's 255. If the tile
@@ -183,11 +183,11 @@ A slip in one would be in both, so tests check them. The proofs don't say that p
 
 Also proved:
 - Blending's first pass chooses what a tile keeps and drops by the same rules as the painter.
-- Rounding to whole steps gives the first sample that reaches a threshold, and the nearest number of
-  steps to a fade or a wobble. That a fade which isn't narrow is rounded so is only tested. An edge
+- Rounding to whole samples gives the first sample that reaches a threshold, and the nearest number of
+  samples to a fade or a wobble. That a fade which isn't narrow is rounded so is only tested. An edge
   covers all or nothing of a sample that's further outside its fade than its wobble.
 - A narrow fade with no wobble is exactly all or nothing at its ends and beyond, for the numbers as
-  written, and its width is right to within 1/128 of a step.
+  written, and its width is right to within 1/128 of a sample.
 - Gathering the tiles into a report loses no conflict or seam, and a rule counts as showing there
   exactly if it did in some tile.
 - A run saves in this order: it finishes painting, passes its check for changed pictures, removes the
@@ -204,7 +204,7 @@ Only tested:
 - That comparison also covers why a rule never showed, an overlap's place and size, that hand paint
   is only said to fill a tile when it has to, the report's lines on conflicts, drops and seams, their
   order, and the exit code.
-- For a fade of a step or more, the cover is within 4 of the real curve, and exact at its ends.
+- For a fade of a sample or more, the cover is within 4 of the real curve, and exact at its ends.
 - The preview, and the rest of the report's wording.
 - A failing disk, or two runs at once, never leaves half a file or a mix of two runs' files. Before
   each of a run's file operations, a report is only there with its own weights and preview.

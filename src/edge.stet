@@ -10,15 +10,19 @@ pub table Side | before: u8 | past: u8 {
 // than this, even by half of the widest fade, acts just as one at this distance does.
 const max_threshold = 1 << 18
 
-type Start = i32 where -2 * max_threshold <= it <= max_threshold
-type Width = u16 where it > 0
+// Whole samples are too coarse for a narrow fade, so that's placed in subsamples, of which a sample
+// has 256. Each case has where the fade starts and how wide it is, both in the case's own unit.
+pub type Fade =
+  | whole(start_sample: SampleStart, samples: Width)
+  | narrow(start_subsample: SubsampleStart, subsamples: Width)
 
-// The edge rises from nothing at `start` to full cover at `start + width`, or the other way round
-// if its side is `below`. Noise may move a sample up or down by as much as `wobble`.
-//
-// Whole samples are too coarse for a narrow fade, so that has a `fraction`. It begins that many
-// 256ths of a sample after `start`, and its `width` is in 256ths too.
-pub data Edge { side: Side, start: Start, width: Width, wobble: u16, fraction: u8? = none }
+pub type SampleStart = i32 where -2 * max_threshold <= it <= max_threshold
+pub type SubsampleStart = i32 where -512 * max_threshold <= it <= 256 * max_threshold
+pub type Width = u16 where it > 0
+
+// The edge rises from nothing to full cover across its fade, or the other way round if its side is
+// `below`. Noise may move a sample up or down by as much as `wobble` samples.
+pub data Edge { side: Side, fade: Fade, wobble: u16 }
 
 // The fade is centered on the threshold. With no fade, the threshold itself counts as above.
 pub fn Edge.new(side: Side, threshold: i128, fade: u16 = 0, wobble: u16 = 0) -> Edge {
@@ -37,15 +41,11 @@ pub fn Edge.new(side: Side, threshold: i128, fade: u16 = 0, wobble: u16 = 0) -> 
   }
 
   width = max(fade, 1)
-  Edge {
-    side,
-    start: i32(max(-max_threshold, min(threshold, max_threshold)) - Int(width).ceil_div(2)),
-    width,
-    wobble,
-  }
+  start = i32(max(-max_threshold, min(threshold, max_threshold)) - Int(width).ceil_div(2))
+  Edge { side, fade: :whole(start, width), wobble }
 }
 
-// Returns an edge whose fade runs from `low` to `high`, which are in 256ths of a sample.
+// Returns an edge whose fade runs from `low` to `high`, which are in subsamples.
 pub fn Edge.narrow(side: Side, low: i128, high: i128, wobble: u16) -> Edge {
   require 0 < high - low <= 65535
   claim every sample: u16 {
@@ -60,13 +60,16 @@ pub fn Edge.narrow(side: Side, low: i128, high: i128, wobble: u16) -> Edge {
     }
   }
 
-  start = Int(max(-256 * max_threshold, min(low, 256 * max_threshold)))
-  Edge {
-    side,
-    start: i32(start.floor_div(256)),
-    width: u16(high - low),
-    wobble,
-    fraction: u8(start.floor_mod(256)),
+  start = i32(max(-256 * max_threshold, min(low, 256 * max_threshold)))
+  Edge { side, fade: :narrow(start, u16(high - low)), wobble }
+}
+
+// The curve is worked out at this many equal divisions of the fade. All that follows counts those,
+// and so needn't know how large they are.
+pub inline fn Fade.divisions(self) -> Width {
+  match self {
+    :whole(_, samples) => samples
+    :narrow(_, subsamples) => subsamples
   }
 }
 
@@ -76,7 +79,7 @@ pub inline fn Edge.is_before(self, sample: u16, noise: u16) -> Bool { @offset(sa
 
 // Whether it's at the far end of the fade or beyond. Then so is any higher one, with higher noise.
 pub inline fn Edge.is_past(self, sample: u16, noise: u16) -> Bool {
-  @offset(sample, noise) >= i32(@width)
+  @offset(sample, noise) >= i32(@fade.divisions())
 }
 
 // Skipping an edge by a block's lowest or highest sample and noise never changes a cell's cover.
@@ -108,7 +111,7 @@ pub inline fn Edge.cover_at(self, sample: u16, noise: u16) -> u8 {
 pub type Across = u16 where it <= 256
 
 pub inline fn Edge.across(self, distance: u16) -> Across {
-  require distance <= @width
+  require distance <= @fade.divisions()
 
   u16((u32(distance) * @gain()) >> 23)
 }
@@ -117,16 +120,21 @@ pub inline fn Side.cover(self, across: Across) -> u8 {
   if self is :above { smoothstep(across) } else { 255 - smoothstep(across) }
 }
 
-// Returns how far the sample is past the start of the fade, up to its width.
+// Returns how many of the fade's divisions the moved sample has crossed.
 pub inline fn Edge.distance(self, sample: u16, noise: u16) -> u16 {
-  u16(@offset(sample, noise).clamp(0, i32(@width)))
+  u16(@offset(sample, noise).clamp(0, i32(@fade.divisions())))
 }
 
-// How far the moved sample is past the start of the fade, in the same units as its width.
+// How many divisions the moved sample is past the start of the fade.
 inline fn Edge.offset(self, sample: u16, noise: u16) -> i32 {
-  whole = i32(sample) + @shift(noise) - @start
-  if @fraction is some(fraction) { 256 * whole - i32(fraction) } else { whole }
+  moved = @moved(sample, noise)
+  match @fade {
+    :whole(start, _) => moved - start
+    :narrow(start, _) => 256 * moved - start
+  }
 }
+
+pub inline fn Edge.moved(self, sample: u16, noise: u16) -> i32 { i32(sample) + @shift(noise) }
 
 inline fn Edge.shift(self, noise: u16) -> i32 {
   claim -@wobble <= result <= @wobble
@@ -134,8 +142,8 @@ inline fn Edge.shift(self, noise: u16) -> i32 {
   ((i32(noise) - 32768) * i32(@wobble)) >> 15
 }
 
-// Multiplying by this takes the place of dividing by the width.
-pub inline fn Edge.gain(self) -> u32 { (u32(1) << 31) / @width + 1 }
+// Multiplying by this takes the place of dividing by the number of divisions.
+pub inline fn Edge.gain(self) -> u32 { (u32(1) << 31) / @fade.divisions() + 1 }
 
 // Maps 0..=256 to 0..=255 along the curve 3t² - 2t³.
 inline fn smoothstep(across: Across) -> u8 {

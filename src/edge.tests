@@ -33,10 +33,11 @@ test "a threshold far outside the samples' range covers all or nothing" {
   expect Edge.narrow(:above, -far, 65535 - far, 65535).cover_at(0, 0) == 255
 }
 
-test "the cover is within 2 of the real curve" (threshold: u16, fade: Width, step: u8) {
+test "the cover is within 2 of the real curve" (threshold: u16, fade: Width, along: u8) {
   edge = Edge(:above, threshold, fade)
-  sample = u16.of(Int(edge.start) + Int(fade) * step / 255) else return
-  t = F64(Int(sample) - edge.start) / F64(fade)
+  :whole(start, _) = edge.fade else panic("it's in whole samples")
+  sample = u16.of(Int(start) + Int(fade) * along / 255) else return
+  t = F64(Int(sample) - start) / F64(fade)
   expect (F64(edge.cover_at(sample, no_shift)) - 255.0 * t * t * (3.0 - 2.0 * t)).abs() <= 2.0
 }
 

@@ -199,14 +199,13 @@ fn edge_at(condition: Condition, grids: [Int], noises: [Int]) -> Int {
     value += ((noises[number] - 32768) * edge.wobble).floor_div(32768)
   }
 
-  (position, start) = if edge.fraction is some(fraction) {
-    (256 * value, 256 * Int(edge.start) + fraction)
-  } else {
-    (value, Int(edge.start))
+  (position, start, width) = match edge.fade {
+    :whole(first, samples) => (value, Int(first), Int(samples))
+    :narrow(first, subsamples) => (256 * value, Int(first), Int(subsamples))
   }
 
-  distance = min(max(position - start, 0), Int(edge.width))
-  t = distance * (Int(2).pow(31) / edge.width + 1) / Int(2).pow(23)
+  distance = min(max(position - start, 0), width)
+  t = distance * (Int(2).pow(31) / width + 1) / Int(2).pow(23)
   rise = rounded(255 * (3 * 256 * t * t - 2 * t * t * t), 256 * 256 * 256)
   if edge.side is :above { rise } else { 255 - rise }
 }

@@ -67,21 +67,20 @@ fn condition(words: [Text], spans: Map<Text, Span>) -> Condition {
   side: Side = if words[2] == "above" { :above } else { :below }
   wobble = u16(rounded(millionths(word_after(words, "wobble") else "0") * 65535, range))
   edge = if 1 <= fade * 65535 / range < 256 {
-    // Its ends are the first and the last 256th of a step that are within the fade.
+    // Its ends are the first and the last 256th of a sample that are within the fade.
     first = ((2 * value - fade) * 65535 * 256).ceil_div(2 * range)
     last = ((2 * value + fade) * 65535 * 256).floor_div(2 * range)
-    Edge {
-      side,
-      start: i32(first >> 8),
-      width: u16(last - first),
-      wobble,
-      fraction: u8(first & 255),
-    }
+    Edge { side, fade: :narrow(i32(first), u16(last - first)), wobble }
   } else {
     // A hard edge rises between one sample and the next.
-    (first_above, steps) = ((value * 65535).ceil_div(range), rounded(fade * 65535, range))
-    (end, width) = if steps == 0 { (first_above, 1) } else { (first_above + steps / 2, steps) }
-    Edge { side, start: i32(end - width), width: u16(width), wobble }
+    (first_above, samples) = ((value * 65535).ceil_div(range), rounded(fade * 65535, range))
+    (end, width) = if samples == 0 {
+      (first_above, 1)
+    } else {
+      (first_above + samples / 2, samples)
+    }
+
+    Edge { side, fade: :whole(i32(end - width), u16(width)), wobble }
   }
 
   Condition {

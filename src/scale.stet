@@ -11,7 +11,7 @@ fn Scale.span(self) -> i128 { i128(@high.units) - @low.units }
 pub fn Scale.fits(self, distance: Number) -> Bool { 0 <= distance.units <= @span() }
 
 // A fade is narrow if it's at least one sample wide, but under 256. Its ends are rounded inwards,
-// to 256ths of a sample. Any other is rounded to whole samples.
+// to subsamples. Any other is rounded to whole samples.
 pub fn Scale.edge(self, side: Side, threshold: Number, fade: Number, wobble: u16) -> Edge {
   spec range = @high.units - @low.units
   spec is_narrow = range <= fade.units * 65535 < 256 * range
@@ -39,9 +39,10 @@ pub fn Scale.edge(self, side: Side, threshold: Number, fade: Number, wobble: u16
     }
   }
 
-  // And it's less than 2/256 of a sample narrower than it was written.
+  // And it's less than two subsamples narrower than it was written.
   claim if is_narrow {
-    result.fraction is not none and 0 <= 256 * fade.units * 65535 - result.width * range < 2 * range
+    result.fade is :narrow(_, subsamples)
+      and 0 <= 256 * fade.units * 65535 - subsamples * range < 2 * range
   }
 
   width = i128(fade.units) * 65535

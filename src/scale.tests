@@ -32,13 +32,13 @@ test "a condition's cover follows the numbers that the artist wrote" (
   side = each("above", "below")
   line = "where height {side} {threshold} fade {fade} wobble {wobble} by drifts"
   edge = edge_of("rule r paints snow\n{line}")
-  step = 2500.0 / 65535.0
+  per_sample = 2500.0 / 65535.0
   for sample in 0..=65535 by 257 {
-    moved = -100.0 + F64(sample) * step + F64(wobble) * (F64(noise) / 32768.0 - 1.0)
+    moved = -100.0 + F64(sample) * per_sample + F64(wobble) * (F64(noise) / 32768.0 - 1.0)
     cover = F64(edge.cover_at(u16(sample), noise))
     rise = if side == "above" { cover } else { 255.0 - cover }
-    expect real_rise(moved - 3.0 * step, threshold, fade) - 2.0 <= rise
-    expect rise <= real_rise(moved + 3.0 * step, threshold, fade) + 2.0
+    expect real_rise(moved - 3.0 * per_sample, threshold, fade) - 2.0 <= rise
+    expect rise <= real_rise(moved + 3.0 * per_sample, threshold, fade) + 2.0
   }
 }
 
@@ -51,7 +51,7 @@ fn real_rise(height: F64, threshold: Meters, fade: Meters) -> F64 {
   255.0 * t * t * (3.0 - 2.0 * t)
 }
 
-// A condition as it's written, in millionths. A step is 1/65,535 of the grid's range.
+// A condition as it's written, in millionths. A sample is 1/65,535 of the grid's range.
 data Written { black: Int, range: Int, threshold: Int, fade: Int }
 
 fn Written.edge(self, side: Side, more: Str = "") -> Edge {
@@ -60,13 +60,14 @@ fn Written.edge(self, side: Side, more: Str = "") -> Edge {
   edge_of("{grid}\nrule r paints snow\n{line}")
 }
 
-// Its fade is of one step or more. That's often just one, or close to 256, and it often lies across
-// an end of the range.
+// Its fade is of one sample or more. That's often just one, or close to 256, and it often lies
+// across an end of the range.
 fn any_fade(edit rng: random.Rng) -> Written {
   range = [65_535_000_000, 16_094_000_000, 51_000_000, 1 + rng.below(1 << 46)][rng.below(4)]
-  steps = [1, 1, 2, 3, 255, 256, 1 + rng.below(300), 1 + rng.below(65534)][rng.below(8)]
-  step = range.ceil_div(65535)
-  fade = (steps * range).ceil_div(65535) + [0, step - 1, rng.below(step)][rng.below(3)]
+  samples = [1, 1, 2, 3, 255, 256, 1 + rng.below(300), 1 + rng.below(65534)][rng.below(8)]
+  per_sample = range.ceil_div(65535)
+  fade =
+    (samples * range).ceil_div(65535) + [0, per_sample - 1, rng.below(per_sample)][rng.below(3)]
   middle = [0, range, rng.below(65536) * range / 65535][rng.below(3)]
   offset = [0, fade / 2, -(fade / 2), rng.below(2 * fade) - fade][rng.below(4)]
   black = [0, -rng.below(1 << 40)][rng.below(2)]
@@ -84,7 +85,7 @@ fn Written.samples(self) -> List<Int> {
   samples.filter(sample => 0 <= sample <= 65535)
 }
 
-test "a fade of a step or more is within 4 of the real curve, and exact at its ends" (seed: u32) {
+test "a fade of a sample or more is within 4 of the real curve, and exact at its ends" (seed: u32) {
   var rng = random.new(seed)
   for _ in 0..20 {
     (written, side) = (any_fade(edit rng), Side.all[rng.below(2)])
@@ -108,10 +109,10 @@ test "a fade of a step or more is within 4 of the real curve, and exact at its e
   }
 }
 
-test "a wobble moves a fade's curve by whole steps" (seed: u32, noise: u16, steps: u8) {
+test "a wobble moves a fade's curve by whole samples" (seed: u32, noise: u16, samples: u8) {
   var rng = random.new(seed)
   written = any_fade(edit rng)
-  wobble = Int(steps) * written.range / 65535
+  wobble = Int(samples) * written.range / 65535
   steady = written.edge(:above)
   wobbly = written.edge(:above, "wobble {Number.units(wobble)} by drifts")
   real = F64(wobble) * 65535.0 / F64(written.range) * (F64(noise) / 32768.0 - 1.0)
@@ -124,7 +125,7 @@ test "a wobble moves a fade's curve by whole steps" (seed: u32, noise: u16, step
   })
 }
 
-test "a fade of under one step, or of 256 or more, is in whole samples" {
+test "a fade of under one sample, or of 256 or more, is in whole samples" {
   written = Written { black: 0, range: 65_535_000_000, threshold: 1_000_100_000, fade: 0 }
   (fade, samples) = each((499_999, 0), (999_999, 1), (256_000_000, 256), (256_600_000, 257))
   expect Written { ..written, fade }.edge(:below) == Edge(:below, 1001, u16(samples))
