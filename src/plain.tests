@@ -73,14 +73,19 @@ pub fn paint_tile(recipe: PlainRecipe, ground: Terrain) -> PlainPainting {
     if by_hand[m] > 0 { conflicts.push(:stroke_dropped(m)) }
   }
 
-  is_forced = grounds.is_empty()
+  is_stroke_takeover = grounds.is_empty()
     and kept.all(m => by_hand[m] > 0)
     and banned.any(m => by_rules[m] >= by_rules[filler])
-  if is_forced and final.any(cell => cell.rest > 0) { conflicts.push(:stroke_spread(filler)) }
-  is_takeover = grounds.is_empty()
+  if is_stroke_takeover and final.any(cell => cell.rest > 0) {
+    conflicts.push(:stroke_takeover(filler))
+  }
+
+  is_mark_takeover = grounds.is_empty()
     and kept.any(m => by_hand[m] == 0)
     and dropped.any(m => by_rules[m] > by_rules[filler])
-  if is_takeover and final.any(cell => cell.rest > 0) { conflicts.push(:mark_spread(filler)) }
+  if is_mark_takeover and final.any(cell => cell.rest > 0) {
+    conflicts.push(:mark_takeover(filler))
+  }
 
   lackers = materials.map(
     m => ground.neighbors.filter(each => not each.cut.kept.has(m)).map(each => each.region)

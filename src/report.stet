@@ -189,8 +189,8 @@ fn describe(conflict: Conflict, recipe: Recipe) -> Text {
     :overlap(overlap) => "strokes of {names(overlap.materials, recipe)} add up to more than 255 in "
       + "{overlap.cells.with_noun("cell", "cells")}, first at x {overlap.x} y {overlap.y}"
     :stroke_dropped(material) => "too many materials are painted by hand, so the strokes of {names([material], recipe)} were dropped"
-    :stroke_spread(material) => "hand-painted materials take every slot, so {names([material], recipe)} also fills the unpainted ground"
-    :mark_spread(material) =>
+    :stroke_takeover(material) => "hand-painted materials take every slot, so {names([material], recipe)} also fills the unpainted ground"
+    :mark_takeover(material) =>
       "a marked material takes a slot, so {names([material], recipe)} fills the unpainted ground"
   }
 }

@@ -44,10 +44,10 @@ pub type Conflict =
   | stroke_dropped(material: Size)
 
   // Hand-painted materials took every slot, so this one also had to fill the unpainted ground.
-  | stroke_spread(material: Size)
+  | stroke_takeover(material: Size)
 
   // A mark cost a more-used material its slot, so this one had to fill the unpainted ground.
-  | mark_spread(material: Size)
+  | mark_takeover(material: Size)
 
 // The cells whose strokes add up to more than 255. `x` and `y` are the first one's place in the
 // world.
@@ -96,7 +96,7 @@ pub fn Painter.paint(edit self, ground: Ground, meanwhile: fn()) -> Tile {
   claim any choice: Choice {
     choice.is_right_for(plain, ground.limit)
       and result.follows(choice, plain)
-      and result.reports_spread(choice, plain)
+      and result.reports_takeover(choice, plain)
       and result.blames_marks_rightly(choice, plain)
   }
 
@@ -142,7 +142,7 @@ pub fn Painter.paint(edit self, ground: Ground, meanwhile: fn()) -> Tile {
   seams = blend.seams(ground.region, ground.neighbors, finished)
   tile = Tile { limit: ground.limit, layers: finished, fates, dropped, conflicts, seams }
   prove tile.follows(choice, plain)
-  prove tile.reports_spread(choice, plain)
+  prove tile.reports_takeover(choice, plain)
   prove tile.blames_marks_rightly(choice, plain)
   tile
 }
@@ -267,15 +267,15 @@ spec fn Tile.follows(self, choice: Choice, plain: PlainTile) -> Bool {
 
 // Bare ground that goes to the base or a stand-in is never a conflict. It only goes to another
 // material if the rules use none more, or if a conflict says so.
-spec fn Tile.reports_spread(self, choice: Choice, plain: PlainTile) -> Bool {
+spec fn Tile.reports_takeover(self, choice: Choice, plain: PlainTile) -> Bool {
   Choice { usages, filler, .. } = choice
   if filler == plain.scene.recipe.base or plain.scene.recipe.stand_ins.has(filler) {
-    return every conflict in @conflicts { conflict is not :stroke_spread(_) | :mark_spread(_) }
+    return every conflict in @conflicts { conflict is not :stroke_takeover(_) | :mark_takeover(_) }
   }
 
   if choice.leaves_bare_ground(plain) {
-    @conflicts.has(:stroke_spread(filler))
-      or @conflicts.has(:mark_spread(filler))
+    @conflicts.has(:stroke_takeover(filler))
+      or @conflicts.has(:mark_takeover(filler))
       or every usage in usages { usage.by_rules <= usages[filler].by_rules }
   }
 }
@@ -292,9 +292,10 @@ spec fn Tile.blames_marks_rightly(self, choice: Choice, plain: PlainTile) -> Boo
       choice.drops(lost) and usage.by_rules > usages[filler].by_rules
     }
 
-  (@conflicts.last() == :mark_spread(filler)) == is_takeover and every at, conflict in @conflicts {
-    if conflict is :mark_spread(_) { is_takeover and at == @conflicts.size - 1 }
-  }
+  (@conflicts.last() == :mark_takeover(filler)) == is_takeover
+    and every at, conflict in @conflicts {
+      if conflict is :mark_takeover(_) { is_takeover and at == @conflicts.size - 1 }
+    }
 }
 
 // The kept strokes and rules, once they're blended, don't cover all of the tile.
@@ -371,7 +372,7 @@ spec fn has_cause(conflict: Conflict, ground: Ground) -> Bool {
       weight_at(ground.strokes, cell) > 255
     }
     :stroke_dropped(_) => ground.strokes.size > ground.limit
-    :stroke_spread(_) | :mark_spread(_) => true
+    :stroke_takeover(_) | :mark_takeover(_) => true
   }
 }
 
@@ -442,7 +443,7 @@ fn losses(ground: Ground, usages: [Usage], dropped: [Size]) -> List<Conflict> {
     }
   }
 
-  claim every conflict in result { conflict is not :stroke_spread(_) | :mark_spread(_) }
+  claim every conflict in result { conflict is not :stroke_takeover(_) | :mark_takeover(_) }
   claim every conflict in result {
     has_cause(conflict, ground) or any material in dropped {
       usages[material].by_hand > 0 and conflict is :stroke_dropped(_)
@@ -520,26 +521,34 @@ fn takeover(filler: Size, usages: [Usage], is_kept: [Bool]) -> Conflict? {
     not is_kept[material] and usage.by_rules > usages[filler].by_rules
   }
 
-  claim (result == :mark_spread(filler)) == (has_automatic and is_outdone)
-  claim result == :mark_spread(filler)
-    or result == :stroke_spread(filler)
-    or (result is none and not is_outdone)
-
-  var keeps_automatic = false
-  for material, usage in usages {
-    if is_kept[material] and usage.by_hand == 0 { keeps_automatic = true }
+  spec is_tied = any material, usage in usages {
+    not is_kept[material] and usage.by_rules == usages[filler].by_rules
   }
 
-  for material, usage in usages {
-    if is_kept[material] { continue }
-    if keeps_automatic {
-      if usage.by_rules > usages[filler].by_rules { return :mark_spread(filler) }
-    } else if usage.by_rules >= usages[filler].by_rules {
-      return :stroke_spread(filler)
-    }
-  }
+  // Where hand paint takes every slot, a tie is a conflict. Where a mark takes one, it isn't.
+  claim (result == :stroke_takeover(filler)) == (not has_automatic and (is_outdone or is_tied))
+  claim (result == :mark_takeover(filler)) == (has_automatic and is_outdone)
+  claim result is none or result == :stroke_takeover(filler) or result == :mark_takeover(filler)
 
+  if is_stroke_takeover(filler, usages, is_kept) { return :stroke_takeover(filler) }
+  if is_mark_takeover(filler, usages, is_kept) { return :mark_takeover(filler) }
   none
+}
+
+fn is_stroke_takeover(filler: Size, usages: [Usage], is_kept: [Bool]) -> Bool {
+  not keeps_automatic(usages, is_kept) and any material, usage in usages {
+    not is_kept[material] and usage.by_rules >= usages[filler].by_rules
+  }
+}
+
+fn is_mark_takeover(filler: Size, usages: [Usage], is_kept: [Bool]) -> Bool {
+  keeps_automatic(usages, is_kept) and any material, usage in usages {
+    not is_kept[material] and usage.by_rules > usages[filler].by_rules
+  }
+}
+
+fn keeps_automatic(usages: [Usage], is_kept: [Bool]) -> Bool {
+  any material, usage in usages { is_kept[material] and usage.by_hand == 0 }
 }
 
 fn fates_of(

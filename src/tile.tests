@@ -184,18 +184,18 @@ test "strokes that add up to more than 255 are a conflict" {
 
 test "a stroke that has to fill the whole tile is a conflict" {
   tile = paint_row([50, 50], 1, [layer(sand, [0, 200])])
-  expect tile.layers == [layer(sand, [255, 255])] and tile.conflicts == [:stroke_spread(sand)]
+  expect tile.layers == [layer(sand, [255, 255])] and tile.conflicts == [:stroke_takeover(sand)]
   expect paint_row([50, 50], 1, [layer(sand, [255, 255])]).conflicts == []
 }
 
 test "a stroke that fills a tile is a conflict unless the rules use its material most" {
   dab = [layer(rock, [9, 0, 0])]
-  expect paint_row([50, 50, 150], 1, dab).conflicts == [:stroke_spread(rock)]
+  expect paint_row([50, 50, 150], 1, dab).conflicts == [:stroke_takeover(rock)]
   expect paint_row([50, 150, 150], 1, dab).conflicts == []
 }
 
 test "a stroke that fills a tile in place of a rule's material is a conflict, with no base in use" {
-  expect paint_row([300, 300, 0], 1, [layer(sand, [9, 0, 0])]).conflicts == [:stroke_spread(sand)]
+  expect paint_row([300, 300, 0], 1, [layer(sand, [9, 0, 0])]).conflicts == [:stroke_takeover(sand)]
 }
 
 test "a hand-painted base fills the tile with no conflict" {
@@ -213,12 +213,12 @@ test "where a mark costs a tile its base, a lesser-used material that fills it i
   dab = [layer(rock, [0, 9, 0, 0, 0, 0])]
   paved = paint_row([0, 50, 50, 50, 50, 50], 2, dab, "keep sand")
   expect paved.layers == [dab[0], layer(sand, [255, 246, 255, 255, 255, 255])]
-  expect paved.dropped == [grass] and paved.conflicts == [:mark_spread(sand)]
+  expect paved.dropped == [grass] and paved.conflicts == [:mark_takeover(sand)]
 
   rocky = paint_row([0, 150, 150, 50, 50, 50], 2, dab, "keep sand")
   expect rocky.layers
     == [layer(rock, [0, 255, 255, 255, 255, 255]), layer(sand, [255, 0, 0, 0, 0, 0])]
-  expect rocky.dropped == [grass] and rocky.conflicts == [:mark_spread(rock)]
+  expect rocky.dropped == [grass] and rocky.conflicts == [:mark_takeover(rock)]
 }
 
 test "a marked stand-in that fills a tile is no conflict, however little it's used" {
@@ -229,7 +229,7 @@ test "a marked stand-in that fills a tile is no conflict, however little it's us
 test "a mark's takeover is listed after an overlap" {
   strokes = [layer(rock, [200, 0, 0, 0]), layer(snow, [200, 0, 0, 0])]
   expect paint_row([50, 0, 50, 50], 3, strokes, "keep sand").conflicts
-    == [:overlap(Overlap { cells: 1, x: 10, y: 20, materials: [rock, snow] }), :mark_spread(sand)]
+    == [:overlap(Overlap { cells: 1, x: 10, y: 20, materials: [rock, snow] }), :mark_takeover(sand)]
 }
 
 // Blending
@@ -297,14 +297,14 @@ test "hand paint that has to fill what blending leaves bare is a conflict" {
   (heights, dab) = ([u16(300); 4], [layer(rock, [9, 0, 0, 0])])
   expect paint_row(heights, 1, dab).conflicts == []
   expect paint_row(heights, 1, dab, "blend 1", neighbors: next_door([grass], [rock])).conflicts
-    == [:stroke_spread(rock)]
+    == [:stroke_takeover(rock)]
 }
 
 test "a marked material that has to fill what blending leaves bare is a conflict" {
   (heights, lines) = ([u16(150), 300, 300, 300], "keep rock\nblend 1")
   expect paint_row(heights, 1, [], lines).conflicts == []
   expect paint_row(heights, 1, [], lines, neighbors: next_door([grass], [rock])).conflicts
-    == [:mark_spread(rock)]
+    == [:mark_takeover(rock)]
 }
 
 // Generated tiles
@@ -417,7 +417,7 @@ test "no hand paint is lost without a conflict that names its material" (seed: u
   named = tile.conflicts.flat_map(conflict => match conflict {
     :overlap(overlap) => overlap.materials
     :stroke_dropped(material) => [material]
-    :stroke_spread(_) | :mark_spread(_) => []
+    :stroke_takeover(_) | :mark_takeover(_) => []
   })
 
   for stroke in ground.strokes {
@@ -445,6 +445,6 @@ test "generated tiles reach every kind of conflict and fate" {
   conflicts = tiles.flat_map(tile => tile.conflicts)
   expect conflicts.any(conflict => conflict is :overlap(_))
   expect conflicts.any(conflict => conflict is :stroke_dropped(_))
-  expect conflicts.any(conflict => conflict is :stroke_spread(_))
-  expect conflicts.any(conflict => conflict is :mark_spread(_))
+  expect conflicts.any(conflict => conflict is :stroke_takeover(_))
+  expect conflicts.any(conflict => conflict is :mark_takeover(_))
 }

@@ -202,8 +202,8 @@ fn wording(conflict: Conflict) -> Text {
         + "{cells.with_noun("cell", "cells")}, first at x {x} y {y}"
     :stroke_dropped(m) =>
       "too many materials are painted by hand, so the strokes of m{m} were dropped"
-    :stroke_spread(m) =>
+    :stroke_takeover(m) =>
       "hand-painted materials take every slot, so m{m} also fills the unpainted ground"
-    :mark_spread(m) => "a marked material takes a slot, so m{m} fills the unpainted ground"
+    :mark_takeover(m) => "a marked material takes a slot, so m{m} fills the unpainted ground"
   }
 }
