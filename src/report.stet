@@ -2,8 +2,9 @@
 import leb128
 import ./blend { Seam }
 import ./canvas
+import ./fate { Fate }
 import ./recipe { Place, Recipe }
-import ./tile { Conflict, Fate, Tile }
+import ./tile { Conflict, Tile }
 
 // `shares` has an entry for each material, and `fates` has the best that each rule did in any tile.
 pub type Report {

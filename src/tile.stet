@@ -6,6 +6,8 @@ import ./budget { Usage }
 import ./canvas { Canvas, Layer, has_material, weight_at, weight_of }
 import ./coats { Coats, Laid }
 import ./cover { Surveyor }
+import ./choice { Choice, measures, paint_is_measured, strokes_only_give_way_to_strokes, usages_of }
+import ./fate { Fate, fates_of }
 import ./model { Layering, PlainTile, Scene }
 import ./patch
 import ./recipe { Limit, Recipe, Rule }
@@ -35,9 +37,6 @@ pub type Tile {
   claim @layers.size <= @limit
   claim canvas.is_in_order(@layers)
   claim every layer in @layers { not @dropped.has(layer.material) }
-
-// How far a rule got, from worst to best.
-pub type Fate = unmatched | covered | dropped | faded | shown
 
 pub type Conflict =
   | overlap(Overlap)
@@ -104,7 +103,7 @@ pub fn Painter.paint(edit self, ground: Ground, meanwhile: fn()) -> Tile {
   var canvas = Canvas(cells, ground.strokes)
   (trial, choice) = @lay_trial(ground, canvas, meanwhile)
   Choice { usages, is_kept, filler } = choice
-  dropped = dropped_materials(usages, is_kept)
+  dropped = choice.dropped()
   proof paint_is_measured(usages, ground.strokes)
   proof strokes_only_give_way_to_strokes(choice, ground.strokes, ground.limit)
 
@@ -154,9 +153,9 @@ pub fn Painter.cut(edit self, ground: Ground, meanwhile: fn()) -> Cut? {
   }
 
   (_, choice) = @lay_trial(ground, Canvas(ground.region.cells(), ground.strokes), meanwhile)
-  dropped = dropped_materials(choice.usages, choice.is_kept)
+  dropped = choice.dropped()
   if dropped.is_empty() { return none }
-  Cut { kept: kept_materials(choice.is_kept), dropped }
+  Cut { kept: choice.kept(), dropped }
 }
 
 spec fn plain_tile(recipe: Recipe, ground: Ground) -> PlainTile {
@@ -193,62 +192,9 @@ fn Painter.lay_trial(
     edit layers,
     proof_only(plain.unlimited()),
   )
-  choice = Choice(@usages(ground, trial, proof_only(plain)), ground.limit, @recipe)
+  choice =
+    Choice(usages_of(@recipe, ground.strokes, trial, proof_only(plain)), ground.limit, @recipe)
   (trial, choice)
-}
-
-// `filler` gets whatever weight the other materials leave.
-data Choice { usages: List<Usage>, is_kept: List<Bool>, filler: Size }
-
-fn Choice.new(take usages: List<Usage>, limit: Limit, recipe: Recipe) -> Choice {
-  claim result.usages == old usages and budget.is_fair(result.is_kept, result.usages, limit)
-  claim result.has_right_filler(recipe)
-
-  is_kept = budget.choose(usages, limit)
-  if is_kept[recipe.base] { return Choice { usages, is_kept, filler: recipe.base } }
-  filler =
-    recipe.stand_ins.first_where(material => is_kept[material]) else most_used(usages, is_kept)
-  Choice { usages, is_kept, filler }
-}
-
-spec fn Choice.is_right_for(self, plain: PlainTile, limit: Limit) -> Bool {
-  are_uses(@usages, plain)
-    and budget.is_fair(@is_kept, @usages, limit)
-    and @has_right_filler(plain.scene.recipe)
-}
-
-spec fn Choice.makes(self, cut: Cut?) -> Bool {
-  Cut { kept, dropped } = cut else return every material: Size { not @drops(material) }
-  not dropped.is_empty() and every material: Size {
-    kept.has(material) == (@is_kept.get(material) == true)
-      and dropped.has(material) == @drops(material)
-  }
-}
-
-spec fn Choice.drops(self, material: Size) -> Bool {
-  @usages.get(material) is some(usage) and usage.is_wanted() and @is_kept.get(material) == false
-}
-
-spec fn are_uses(usages: [Usage], plain: PlainTile) -> Bool {
-  opaque
-
-  usages.size == plain.scene.recipe.materials.size and every material, usage in usages {
-    usage.by_hand == model.use_by_hand(plain.strokes, material)
-      and usage.by_rules == plain.use_by_rules(material)
-      and usage.is_marked == plain.scene.recipe.materials[material].is_marked
-  }
-}
-
-spec fn Choice.has_right_filler(self, recipe: Recipe) -> Bool {
-  first = model.kept_grounds(recipe, @is_kept).first()
-    else return is_most_used(@filler, @usages, @is_kept)
-  @filler == first
-}
-
-spec fn is_most_used(best: Size, usages: [Usage], is_kept: [Bool]) -> Bool {
-  best < usages.size and is_kept.get(best) == true and every other, usage in usages {
-    if is_kept.get(other) == true { (usages[best].by_rules, other) >= (usage.by_rules, best) }
-  }
 }
 
 // Its weights, the rules that it says showed and the materials that it says it dropped all follow
@@ -296,13 +242,6 @@ spec fn Tile.blames_marks_rightly(self, choice: Choice, plain: PlainTile) -> Boo
     and every at, conflict in @conflicts {
       if conflict is :mark_takeover(_) { is_takeover and at == @conflicts.size - 1 }
     }
-}
-
-// The kept strokes and rules, once they're blended, don't cover all of the tile.
-spec fn Choice.leaves_bare_ground(self, plain: PlainTile) -> Bool {
-  rules = plain.with_strokes_of(@is_kept).layering(@is_kept)
-  laid = range_list(0, plain.scene.recipe.rules.size).map(rule => rules.amount(rule)).sum()
-  laid < rules.unpainted.sum()
 }
 
 spec fn has_weights(layers: [Layer], choice: Choice, plain: PlainTile) -> Bool {
@@ -376,32 +315,6 @@ spec fn has_cause(conflict: Conflict, ground: Ground) -> Bool {
   }
 }
 
-fn dropped_materials(usages: [Usage], is_kept: [Bool]) -> List<Size> {
-  require is_kept.size == usages.size
-  claim every material in result { material < usages.size and not is_kept[material] }
-  claim every material, usage in usages {
-    result.has(material) == (usage.is_wanted() and not is_kept[material])
-  }
-
-  var dropped = List<Size>()
-  for material, usage in usages {
-    if usage.is_wanted() and not is_kept[material] { dropped.push(material) }
-  }
-
-  dropped
-}
-
-fn kept_materials(is_kept: [Bool]) -> List<Size> {
-  claim every material: Size { result.has(material) == (is_kept.get(material) == true) }
-
-  var kept = List<Size>()
-  for material in 0..is_kept.size {
-    if is_kept[material] { kept.push(material) }
-  }
-
-  kept
-}
-
 fn kept_strokes(strokes: [Layer], is_kept: [Bool]) -> List<Layer> {
   claim are_kept(result, is_kept)
   claim result == strokes.filter(stroke => is_kept.get(stroke.material) == true)
@@ -459,59 +372,6 @@ fn losses(ground: Ground, usages: [Usage], dropped: [Size]) -> List<Conflict> {
   conflicts
 }
 
-fn Painter.usages(self, ground: Ground, trial: Laid, plain: ProofOnly<PlainTile>) -> List<Usage> {
-  spec unlimited = plain.unlimited()
-  proved require plain.scene.recipe == @recipe and plain.strokes == ground.strokes
-  proved require trial.is_total_of(unlimited)
-  claim measures(result, ground.strokes) and are_uses(result, plain)
-
-  var usages = @recipe.materials.map(material => Usage { is_marked: material.is_marked })
-  add_hand_paint(ground.strokes, edit usages)
-
-  spec amounts = range_list(0, @recipe.rules.size).map(rule => unlimited.amount(rule))
-  spec by_hand = usages
-  prove amounts.sum() == trial.amounts.sum()
-  for r, rule in @recipe.rules {
-    invariant every material, usage in usages {
-      usage.by_hand == by_hand[material].by_hand
-        and usage.is_marked == by_hand[material].is_marked
-        and usage.by_rules == model.amount_of(material, @recipe.rules[..r], amounts)
-    }
-
-    usages[rule.material].by_rules += trial.amounts[r]
-  }
-
-  usages[@recipe.base].by_rules += trial.open
-  usages
-}
-
-fn add_hand_paint(strokes: [Layer], edit usages: [Usage]) {
-  proved require every usage in usages { usage.by_hand == 0 and usage.by_rules == 0 }
-  claim measures(usages, strokes)
-  claim every material, usage in usages {
-    usage.by_hand == model.use_by_hand(strokes, material)
-      and usage.by_rules == 0
-      and usage.is_marked == (old usages)[material].is_marked
-  }
-
-  for stroke in strokes {
-    usages[stroke.material].by_hand += canvas.total(stroke.weights)
-  }
-}
-
-// Returns the first of the kept materials that the rules use most.
-fn most_used(usages: [Usage], is_kept: [Bool]) -> Size {
-  proved require is_kept.size == usages.size
-  claim is_most_used(result, usages, is_kept)
-
-  var best: Size = is_kept.find(true) else panic("a tile has cells, so it keeps a material")
-  for material, usage in usages {
-    if is_kept[material] and usage.by_rules > usages[best].by_rules { best = material }
-  }
-
-  best
-}
-
 // Returns the conflict if `filler` only replaces the base because hand paint or a mark took the
 // slot of a material that the rules would choose.
 fn takeover(filler: Size, usages: [Usage], is_kept: [Bool]) -> Conflict? {
@@ -549,33 +409,6 @@ fn is_mark_takeover(filler: Size, usages: [Usage], is_kept: [Bool]) -> Bool {
 
 fn keeps_automatic(usages: [Usage], is_kept: [Bool]) -> Bool {
   any material, usage in usages { is_kept[material] and usage.by_hand == 0 }
-}
-
-fn fates_of(
-  rules: [Rule],
-  is_matched: [Bool],
-  is_kept: [Bool],
-  trial: Laid,
-  final: Laid,
-) -> List<Fate> {
-  claim result.size == final.amounts.size
-  claim every rule, amount in final.amounts { (result[rule] is :shown) == (amount > 0) }
-
-  var fates = List.filled(final.amounts.size, Fate.unmatched)
-  for rule, amount in final.amounts {
-    fates[rule] =
-      fate_of(is_matched[rule], trial.amounts[rule], is_kept[rules[rule].material], amount)
-  }
-
-  fates
-}
-
-table fate_of(is_matched: Bool, trial_amount: Size, is_kept: Bool, final_amount: Size) -> Fate {
-  false | _ | _     | 0 => :unmatched
-  true  | 0 | _     | 0 => :covered
-  true  | _ | false | 0 => :dropped
-  true  | _ | true  | 0 => :faded
-  _     | _ | _     | _ => :shown
 }
 
 fn find_overlap(ground: Ground) -> Overlap? {
