@@ -2,12 +2,13 @@
 // been used before is likely to be in a cache, and needn't be cleared.
 import ./blend { Cut }
 import ./cuts { Cuts }
+import ./ground { Ground }
 import ./lookahead { Lookahead }
 import ./preview { Frame, Piece, Strip }
 import ./recipe { Place }
 import ./report { Report }
 import ./rows { Rows }
-import ./tile { Ground, Painter }
+import ./tile { Painter }
 import ./weights_file
 import ./window { Window }
 import ./world { World }

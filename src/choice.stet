@@ -143,7 +143,7 @@ spec fn are_uses(usages: [Usage], plain: PlainTile) -> Bool {
   }
 }
 
-spec fn Choice.has_right_filler(self, recipe: Recipe) -> Bool {
+pub spec fn Choice.has_right_filler(self, recipe: Recipe) -> Bool {
   first = model.kept_grounds(recipe, @is_kept).first()
     else return is_most_used(@filler, @usages, @is_kept)
   @filler == first

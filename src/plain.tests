@@ -3,11 +3,11 @@
 // proofs are about, so it would catch a slip that the model and the painter shared.
 import ./blend { Neighbor, Seam }
 import ./canvas { Layer }
+import ./conflict { Conflict, Overlap }
 import ./plain_noise { noise_at }
 import ./plain_rules { PlainRecipe, rounded }
 import ./recipe { Condition, Limit }
 import ./region { Region }
-import ./tile { Conflict, Overlap }
 
 // What's supplied for a tile, with each grid's samples row by row. `neighbors` are the other tiles
 // that were cut down, however far away they are.

@@ -2,9 +2,10 @@
 import leb128
 import ./blend { Seam }
 import ./canvas
+import ./conflict { Conflict }
 import ./fate { Fate }
 import ./recipe { Place, Recipe }
-import ./tile { Conflict, Tile }
+import ./tile { Tile }
 
 // `shares` has an entry for each material, and `fates` has the best that each rule did in any tile.
 pub type Report {

@@ -5,24 +5,16 @@ import ./blend { Cut, Neighbor, Seam }
 import ./budget { Usage }
 import ./canvas { Canvas, Layer, has_material, weight_at, weight_of }
 import ./coats { Coats, Laid }
+import ./conflict { Conflict, add_takeover, are_takeovers_right, has_cause, has_overlap_of, losses }
 import ./cover { Surveyor }
 import ./choice { Choice, measures, paint_is_measured, strokes_only_give_way_to_strokes, usages_of }
 import ./fate { Fate, fates_of }
+import ./ground { Ground }
 import ./model { Layering, PlainTile, Scene }
 import ./patch
 import ./recipe { Limit, Recipe, Rule }
 import ./region { Region }
 import ./rows { Rows }
-
-// What's supplied for a tile. `grids` are in the recipe's order, and `strokes` in their materials'.
-// `neighbors` are the cut-down tiles that it blends towards.
-pub data Ground {
-  region: Region,
-  limit: Limit,
-  grids: [Rows],
-  strokes: [Layer],
-  neighbors: [Neighbor],
-}
 
 // `fates` has an entry for each rule.
 pub type Tile {
@@ -37,20 +29,6 @@ pub type Tile {
   claim @layers.size <= @limit
   claim canvas.is_in_order(@layers)
   claim every layer in @layers { not @dropped.has(layer.material) }
-
-pub type Conflict =
-  | overlap(Overlap)
-  | stroke_dropped(material: Size)
-
-  // Hand-painted materials took every slot, so this one also had to fill the unpainted ground.
-  | stroke_takeover(material: Size)
-
-  // A mark cost a more-used material its slot, so this one had to fill the unpainted ground.
-  | mark_takeover(material: Size)
-
-// The cells whose strokes add up to more than 255. `x` and `y` are the first one's place in the
-// world.
-pub data Overlap { cells: Size, x: Size, y: Size, materials: List<Size> }
 
 // It has the room that it works in, so each core needs its own.
 pub type Painter { pub readonly recipe: Recipe, surveyor: Surveyor, coats: Coats }
@@ -95,8 +73,12 @@ pub fn Painter.paint(edit self, ground: Ground, meanwhile: fn()) -> Tile {
   claim any choice: Choice {
     choice.is_right_for(plain, ground.limit)
       and result.follows(choice, plain)
-      and result.reports_takeover(choice, plain)
-      and result.blames_marks_rightly(choice, plain)
+      and are_takeovers_right(
+        result.conflicts,
+        choice,
+        old @recipe,
+        choice.leaves_bare_ground(plain),
+      )
   }
 
   cells = ground.region.cells()
@@ -129,20 +111,15 @@ pub fn Painter.paint(edit self, ground: Ground, meanwhile: fn()) -> Tile {
   )
   fates = fates_of(@recipe.rules, @coats.matches(@recipe.rules.size), is_kept, trial, final)
 
+  prove (final.open > 0) == choice.leaves_bare_ground(plain)
   var conflicts = losses(ground, usages, dropped)
-  if not @recipe.is_base_or_stand_in(filler)
-      and final.open > 0
-      and takeover(filler, usages, is_kept) is some(conflict) {
-    conflicts.push(conflict)
-  }
+  add_takeover(edit conflicts, choice, @recipe, final.open > 0)
 
   finished = finish(canvas, layers, offers, choice, proof_only(kept))
   proof no_more_than_kept(finished, is_kept)
   seams = blend.seams(ground.region, ground.neighbors, finished)
   tile = Tile { limit: ground.limit, layers: finished, fates, dropped, conflicts, seams }
   prove tile.follows(choice, plain)
-  prove tile.reports_takeover(choice, plain)
-  prove tile.blames_marks_rightly(choice, plain)
   tile
 }
 
@@ -211,39 +188,6 @@ spec fn Tile.follows(self, choice: Choice, plain: PlainTile) -> Bool {
     }
 }
 
-// Bare ground that goes to the base or a stand-in is never a conflict. It only goes to another
-// material if the rules use none more, or if a conflict says so.
-spec fn Tile.reports_takeover(self, choice: Choice, plain: PlainTile) -> Bool {
-  Choice { usages, filler, .. } = choice
-  if filler == plain.scene.recipe.base or plain.scene.recipe.stand_ins.has(filler) {
-    return every conflict in @conflicts { conflict is not :stroke_takeover(_) | :mark_takeover(_) }
-  }
-
-  if choice.leaves_bare_ground(plain) {
-    @conflicts.has(:stroke_takeover(filler))
-      or @conflicts.has(:mark_takeover(filler))
-      or every usage in usages { usage.by_rules <= usages[filler].by_rules }
-  }
-}
-
-// A mark is blamed just if the tile keeps an automatic material, but neither the base nor a
-// stand-in, and gives bare ground to a material that the rules use less than a dropped one. That's
-// said once, and last.
-spec fn Tile.blames_marks_rightly(self, choice: Choice, plain: PlainTile) -> Bool {
-  Choice { usages, is_kept, filler } = choice
-  is_takeover = (any kept, usage in usages { is_kept.get(kept) == true and usage.by_hand == 0 })
-    and model.kept_grounds(plain.scene.recipe, is_kept).is_empty()
-    and choice.leaves_bare_ground(plain)
-    and any lost, usage in usages {
-      choice.drops(lost) and usage.by_rules > usages[filler].by_rules
-    }
-
-  (@conflicts.last() == :mark_takeover(filler)) == is_takeover
-    and every at, conflict in @conflicts {
-      if conflict is :mark_takeover(_) { is_takeover and at == @conflicts.size - 1 }
-    }
-}
-
 spec fn has_weights(layers: [Layer], choice: Choice, plain: PlainTile) -> Bool {
   opaque
 
@@ -299,22 +243,6 @@ fn finish(
   finished
 }
 
-spec fn has_overlap_of(conflicts: [Conflict], material: Size) -> Bool {
-  any conflict in conflicts {
-    conflict is :overlap(overlap) and overlap.materials.has(material)
-  }
-}
-
-spec fn has_cause(conflict: Conflict, ground: Ground) -> Bool {
-  match conflict {
-    :overlap(_) => any cell in 0..ground.region.width * ground.region.height {
-      weight_at(ground.strokes, cell) > 255
-    }
-    :stroke_dropped(_) => ground.strokes.size > ground.limit
-    :stroke_takeover(_) | :mark_takeover(_) => true
-  }
-}
-
 fn kept_strokes(strokes: [Layer], is_kept: [Bool]) -> List<Layer> {
   claim are_kept(result, is_kept)
   claim result == strokes.filter(stroke => is_kept.get(stroke.material) == true)
@@ -342,94 +270,4 @@ fn blank_layers(is_kept: [Bool], skipped: Size?, cells: Size) -> List<Layer> {
   }
 
   layers
-}
-
-// Returns the conflicts in which hand paint is lost.
-fn losses(ground: Ground, usages: [Usage], dropped: [Size]) -> List<Conflict> {
-  claim every material in dropped {
-    usages[material].by_hand == 0 or result.has(:stroke_dropped(material))
-  }
-
-  claim every cell in 0..ground.region.cells() {
-    every material: Size {
-      if is_crowded_in(ground.strokes, material, cell) { has_overlap_of(result, material) }
-    }
-  }
-
-  claim every conflict in result { conflict is not :stroke_takeover(_) | :mark_takeover(_) }
-  claim every conflict in result {
-    has_cause(conflict, ground) or any material in dropped {
-      usages[material].by_hand > 0 and conflict is :stroke_dropped(_)
-    }
-  }
-
-  var conflicts = List<Conflict>()
-  if find_overlap(ground) is some(overlap) { conflicts.push(:overlap(overlap)) }
-  for material in dropped {
-    if usages[material].by_hand > 0 { conflicts.push(:stroke_dropped(material)) }
-  }
-
-  conflicts
-}
-
-// Returns the conflict if `filler` only replaces the base because hand paint or a mark took the
-// slot of a material that the rules would choose.
-fn takeover(filler: Size, usages: [Usage], is_kept: [Bool]) -> Conflict? {
-  proved require is_kept.size == usages.size and filler < usages.size
-  spec has_automatic = any material, usage in usages { is_kept[material] and usage.by_hand == 0 }
-  spec is_outdone = any material, usage in usages {
-    not is_kept[material] and usage.by_rules > usages[filler].by_rules
-  }
-
-  spec is_tied = any material, usage in usages {
-    not is_kept[material] and usage.by_rules == usages[filler].by_rules
-  }
-
-  // Where hand paint takes every slot, a tie is a conflict. Where a mark takes one, it isn't.
-  claim (result == :stroke_takeover(filler)) == (not has_automatic and (is_outdone or is_tied))
-  claim (result == :mark_takeover(filler)) == (has_automatic and is_outdone)
-  claim result is none or result == :stroke_takeover(filler) or result == :mark_takeover(filler)
-
-  if is_stroke_takeover(filler, usages, is_kept) { return :stroke_takeover(filler) }
-  if is_mark_takeover(filler, usages, is_kept) { return :mark_takeover(filler) }
-  none
-}
-
-fn is_stroke_takeover(filler: Size, usages: [Usage], is_kept: [Bool]) -> Bool {
-  not keeps_automatic(usages, is_kept) and any material, usage in usages {
-    not is_kept[material] and usage.by_rules >= usages[filler].by_rules
-  }
-}
-
-fn is_mark_takeover(filler: Size, usages: [Usage], is_kept: [Bool]) -> Bool {
-  keeps_automatic(usages, is_kept) and any material, usage in usages {
-    not is_kept[material] and usage.by_rules > usages[filler].by_rules
-  }
-}
-
-fn keeps_automatic(usages: [Usage], is_kept: [Bool]) -> Bool {
-  any material, usage in usages { is_kept[material] and usage.by_hand == 0 }
-}
-
-fn find_overlap(ground: Ground) -> Overlap? {
-  claim if result is some(overlap) { has_cause(:overlap(overlap), ground) }
-  claim every cell in 0..ground.region.cells() {
-    every material: Size {
-      if is_crowded_in(ground.strokes, material, cell) {
-        result is some(overlap) and overlap.materials.has(material)
-      }
-    }
-  }
-
-  region = ground.region
-  crowded = canvas.crowded_cells(ground.strokes, region.cells())
-  first = (try crowded.first()).cell
-  Overlap {
-    cells: crowded.size,
-    x: region.x + first % region.width,
-    y: region.y + first / region.width,
-    materials: ground.strokes.filter_map(stroke => {
-      if crowded.any(each => stroke.weights[each.cell] > 0) { stroke.material } else { none }
-    }),
-  }
 }

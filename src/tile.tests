@@ -1,5 +1,6 @@
 import random
 import ./blend { Cut }
+import ./conflict { Overlap }
 import ./generated {
   any_blend, any_ground, any_large_ground, any_marks, any_neighbors, any_rule_file,
 }

@@ -3,11 +3,11 @@ import random { Rng }
 import server/scenarios
 import ../blend { Cut, Neighbor }
 import ../canvas { Layer }
+import ../conflict { Conflict, Overlap }
 import ../generated { any_blend, any_limits, any_marks, any_rule_file, any_samples, any_strokes }
 import ../plain { PlainPainting, Terrain }
 import ../plain_rules { PlainRecipe }
 import ../region { Region }
-import ../tile { Conflict, Overlap }
 import ./sketch { Layers, Sketch, Weights, on_machine, report, weights }
 
 test "a whole world's weights, report and exit code match the plain version" (seed: u32)

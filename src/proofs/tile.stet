@@ -14,10 +14,6 @@ proof fn no_more_than_kept(layers: [Layer], is_kept: [Bool]) {
   }
 }
 
-spec fn is_crowded_in(strokes: [Layer], material: Size, cell: Int) -> Bool {
-  weight_at(strokes, cell) > 255 and weight_of(strokes, material, cell) > 0
-}
-
 proof fn canvas_is_unpainted(strokes: Canvas, plain: PlainTile) {
   require strokes.has_only(plain.strokes, plain.strokes.size)
   require strokes.cells() == plain.region.width * plain.region.height
