@@ -4,10 +4,10 @@ part proofs/tile
 import ./blend { Cut, Neighbor, Seam }
 import ./budget { Usage }
 import ./canvas { Canvas, Layer, has_material, weight_at, weight_of }
+import ./choice { Choice, measures, paint_is_measured, strokes_only_give_way_to_strokes, usages_of }
 import ./coats { Coats, Laid }
 import ./conflict { Conflict, add_takeover, are_takeovers_right, has_cause, has_overlap_of, losses }
 import ./cover { Surveyor }
-import ./choice { Choice, measures, paint_is_measured, strokes_only_give_way_to_strokes, usages_of }
 import ./fate { Fate, fates_of }
 import ./ground { Ground }
 import ./model { Layering, PlainTile, Scene }
