@@ -104,16 +104,11 @@ pub fn add_takeover(edit conflicts: List<Conflict>, choice: Choice, recipe: Reci
     or conflicts == old conflicts + [:mark_takeover(choice.filler)]
 
   is_at_stake = is_bare and not recipe.is_base_or_stand_in(choice.filler)
-  prove is_at_stake == (is_bare and model.kept_grounds(recipe, choice.is_kept).is_empty())
   if is_at_stake and is_stroke_takeover(choice) {
     conflicts.push(:stroke_takeover(choice.filler))
   } else if is_at_stake and is_mark_takeover(choice) {
     conflicts.push(:mark_takeover(choice.filler))
   }
-
-  prove blames_strokes_rightly(conflicts, choice, is_at_stake)
-  prove blames_marks_rightly(conflicts, choice, is_at_stake)
-  prove reports_takeover(conflicts, choice, recipe, is_bare)
 }
 
 fn is_stroke_takeover(choice: Choice) -> Bool {

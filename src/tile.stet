@@ -228,8 +228,10 @@ fn finish(
   strokes.lay(layers)
   proof parts_add_up(old strokes, old layers, skipped, choice, plain, strokes)
   for done, reach in offers {
-    // The earlier offers have taken their parts, and what's open is the bare ground that they left.
+    // The earlier offers have taken their parts.
     invariant is_shared(strokes, grounds[..done], choice, plain)
+
+    // What's open is the bare ground that they left.
     invariant offers.is_empty() or is_bare(strokes, grounds[..done], choice, plain)
 
     spec was = strokes
