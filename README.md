@@ -32,8 +32,8 @@ written but there are conflicts, 2 for a bad input, and 3 if the output can't be
 - A material is *marked* if a `keep` line names it.
 - A *conflict* is a place where hand paint was lost, or where bare ground went to a material that the
   rules wouldn't choose.
-- A *sample* is the unit that a grid or a noise is measured in, which is 1/65,535 of its range. That's
-  so even for a grid of 8 bits.
+- A *sample* is the unit that a grid or a noise is measured in, which is 1/65,535 of its range.
+  That's so even for a grid of 8 bits.
 
 ## A world's folder
 | File | What it holds |
@@ -110,9 +110,9 @@ isn't enough, the marked automatic ones go next, and the hand-painted ones go la
 material's rules are switched off there, so what they covered shows through if the tile keeps it.
 That can leave a visible seam, so the report lists each such tile.
 
-The base can be dropped like any other material. Bare ground then goes to the first stand-in that the
-tile keeps, which is never a conflict. If it keeps none, the ground goes to the kept material that the
-rules use most.
+The base can be dropped like any other material. Bare ground then goes to the first stand-in that
+the tile keeps, which is never a conflict. If it keeps none, the ground goes to the kept material
+that the rules use most.
 
 So an unmarked base can give way to a thin marked material, which may then fill the tile. Marking the
 base too can prevent that, but doesn't always help. In the studio's 1,024-cell valley with `limit 2`,
@@ -181,15 +181,15 @@ Ctrl-C leaves the unfinished files in the output folder. They're hidden, can be 
 weights, and stay until the next run into that folder.
 
 ## Time and memory
-`python3 demo/make_world.py --studio FOLDER 16094` makes the studio's world, which is 100 square miles
-at a meter a cell, with 12 materials, six noises and 30 rules. Without the number, it makes the
-studio's 1,024-cell valley.
+`python3 demo/make_world.py --studio FOLDER 16094` makes the studio's world, which is 100 square
+miles at a meter a cell, with 12 materials, six noises and 30 rules. Without the number, it makes
+the studio's 1,024-cell valley.
 
-On four cores with AVX-512, painting that world takes about 1.2 seconds, in 35 MB with tiles of 64 and
-55 MB with tiles of 128. With only AVX2 it takes about 1.5 seconds. Writing its gigabyte of weights
-needs a disk that keeps up. Blending goes over the world twice, and takes two to two and a half times
-as long, in about 40 MB with tiles of 64. Cells are painted in blocks of 32 by 8, so a tile or a world
-that's narrower than that costs more for each cell.
+On four cores with AVX-512, painting that world takes about 1.2 seconds, in 35 MB with tiles of 64
+and 55 MB with tiles of 128. With only AVX2 it takes about 1.5 seconds. Writing its gigabyte of
+weights needs a disk that keeps up. Blending goes over the world twice, and takes two to two and a
+half times as long, in about 40 MB with tiles of 64. Cells are painted in blocks of 32 by 8, so a
+tile or a world that's narrower than that costs more for each cell.
 
 Memory grows with the tile size and the number of rules. With `tile 4096`, the studio's world takes
 about 2 GB, and over 8 GB with 100 more rules that cover it. It also grows with the number of cores,
@@ -203,8 +203,9 @@ the rules, samples, strokes, limit and neighbors that it was handed:
   [src/model.stet](src/model.stet). A rule counts as showing just if it gives some cell some weight.
 - The tile keeps as many materials as it can, drops the others in the order given above, and gives
   its bare ground to the right one. Blending's first pass chooses by the same rules.
-- Hand paint is never lost without a conflict that names it, and such a conflict always has a cause.
-  A takeover is reported exactly when it's due.
+- Hand paint is never lost without a conflict that names its material. Strokes are only said to
+  overlap if they add up to more than 255, and to be dropped if they're too many for the limit.
+- A takeover is reported exactly when it's due, ties included.
 - Blending leaves nothing of a material beside a tile that dropped it, except hand paint and the
   remainder, and the tile's seams have all of that. It changes no cell whose gap to every other
   cut-down tile is the blend's width or more.
