@@ -185,7 +185,7 @@ weights, and stay until the next run into that folder.
 miles at a meter a cell, with 12 materials, six noises and 30 rules. Without the number, it makes
 the studio's 1,024-cell valley.
 
-On four cores with AVX-512, painting that world takes about 1.2 seconds, in 35 MB with tiles of 64
+On four cores with AVX-512, painting the large one takes about 1.2 seconds, in 35 MB with tiles of 64
 and 55 MB with tiles of 128. With only AVX2 it takes about 1.5 seconds. Writing its gigabyte of
 weights needs a disk that keeps up. Blending goes over the world twice, and takes two to two and a
 half times as long, in about 40 MB with tiles of 64. Cells are painted in blocks of 32 by 8, so a
